@@ -1,0 +1,137 @@
+// Reads one issue's page layout export. README.md describes the format.
+import json
+import unicode
+import ./geometry { Area }
+
+pub data Style { font: Text = "", size: F64 = 0.0, is_bold: Bool = false, is_italic: Bool = false }
+
+// A box of text, or a picture. A picture has no text, and its style means nothing.
+pub data PageBox {
+  id: Text,
+  page: Size,  // a position in Issue.pages
+  area: Area,
+  has_border: Bool = false,
+  text: Text = "",
+  style: Style = Style {},
+  picture: Text? = none,
+}
+
+pub data Page { label: Text, area: Area }
+
+// The boxes of a page are next to each other in `boxes`, and the pages are in order.
+pub data Issue { paper: Text, date: Text, pages: List<Page>, boxes: List<PageBox> }
+
+// Gives each way of printing a page's number one spelling, so that "4A" and "a-4" are both "a4".
+pub fn page_key(label: Str) -> Text {
+  var letters = "", digits = ""
+  for c in unicode.lower(label).chars {
+    if unicode.is_letter(c) { letters.push_char(c) }
+    if c.is_digit() and (c != '0' or not digits.is_empty()) { digits.push_char(c) }
+  }
+
+  letters + digits
+}
+
+fn read_number(node: json.Node) -> F64 {
+  number = node.float()
+  if not number.is_finite() { fail node.error("must be a finite number") }
+  number
+}
+
+fn read_length(node: json.Node) -> F64 {
+  length = read_number(node)
+  if length < 0.0 { fail node.error("can't be negative") }
+  length
+}
+
+fn read_positive(node: json.Node) -> F64 {
+  length = read_number(node)
+  if length <= 0.0 { fail node.error("must be more than 0") }
+  length
+}
+
+fn read_style(node: json.Node) -> Style {
+  Style {
+    font: node.at("font").opt_text() else "",
+    size: read_positive(node.at("size")),
+    is_bold: node.at("bold").opt_bool() else false,
+    is_italic: node.at("italic").opt_bool() else false,
+  }
+}
+
+// Layout programs end their lines in several ways.
+fn with_plain_line_ends(text: Str) -> Text {
+  text
+    .replace("\r\n", "\n")
+    .replace("\r", "\n")
+    .replace("\u{2028}", "\n")
+    .replace("\u{2029}", "\n\n")
+}
+
+fn read_box(node: json.Node, page: Size) -> PageBox {
+  var box = PageBox {
+    id: node.at("id").text(min: 1),
+    page,
+    area: Area(
+      read_number(node.at("x")),
+      read_number(node.at("y")),
+      read_length(node.at("width")),
+      read_length(node.at("height")),
+    ),
+    has_border: node.at("border").opt_bool() else false,
+    picture: node.at("picture").opt_text(min: 1),
+  }
+
+  text = node.at("text").opt_text()
+  if (text is none) == (box.picture is none) {
+    fail node.error("must have either text or a picture")
+  }
+
+  if text is some(printed) and not unicode.trim(printed).is_empty() {
+    box.text = unicode.nfc(with_plain_line_ends(printed))
+    box.style = read_style(node)
+  }
+
+  box
+}
+
+fn read_page(node: json.Node) -> Page {
+  number = node.at("page")
+  label: Text = if number.as_int() is none { number.text() } else { "{number.int(min: 1)}" }
+  if page_key(label).is_empty() {
+    fail number.error("must be a page's number, such as 4 or A4")
+  }
+
+  Page {
+    label,
+    area: Area(0.0, 0.0, read_positive(node.at("width")), read_positive(node.at("height"))),
+  }
+}
+
+pub fn read_issue(source: [u8]) -> Issue {
+  document = json.parse(source.strip_prefix("\u{feff}") else source)
+  var issue = Issue {
+    paper: document.at("paper").text(min: 1),
+    date: document.at("date").text(min: 1),
+    pages: [],
+    boxes: [],
+  }
+
+  var ids = Set<Text>(), page_keys = Set<Text>()
+  for page_node in document.at("pages").items() {
+    page = read_page(page_node)
+    if not page_keys.add(page_key(page.label)) {
+      fail page_node.at("page").error("is also an earlier page's number")
+    }
+
+    for box_node in page_node.at("boxes").items() {
+      box = read_box(box_node, issue.pages.size)
+      if not ids.add(box.id) { fail box_node.at("id").error("is also an earlier box's id") }
+      issue.boxes.push(box)
+    }
+
+    issue.pages.push(page)
+  }
+
+  issue
+}

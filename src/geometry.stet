@@ -1,0 +1,27 @@
+// Rectangles on a page. Lengths are in points, from the page's top left corner.
+
+pub data Area { left: F64, top: F64, right: F64, bottom: F64 }
+
+pub fn Area.new(x: F64, y: F64, width: F64, height: F64) -> Area {
+  Area { left: x, top: y, right: x + width, bottom: y + height }
+}
+
+pub fn Area.width(self) -> F64 { @right - @left }
+pub fn Area.height(self) -> F64 { @bottom - @top }
+
+// How far the two run together from left to right. If they don't, it's minus the gap between them.
+pub fn Area.shared_width(self, other: Area) -> F64 {
+  min(@right, other.right) - max(@left, other.left)
+}
+
+// How far the two run together from top to bottom. If they don't, it's minus the gap between them.
+pub fn Area.shared_height(self, other: Area) -> F64 {
+  min(@bottom, other.bottom) - max(@top, other.top)
+}
+
+test "shared lengths are negative across a gap" {
+  column = Area(0.0, 0.0, 100.0, 300.0)
+  next = Area(110.0, 250.0, 100.0, 300.0)
+  expect column.shared_width(next) == -10.0 and column.shared_height(next) == 50.0
+  expect next.width() == 100.0 and next.height() == 300.0
+}
