@@ -1,0 +1,101 @@
+// Turns printed lines back into paragraphs, and repairs the words that were broken across them.
+import unicode
+import ./prose
+import ./words { WordList }
+
+const soft_hyphen = "\u{ad}"
+
+pub data Block { text: Text, is_subhead: Bool = false }
+
+// `doubts` has the broken words that the list couldn't settle. They keep their hyphens.
+pub type Flow { pub readonly blocks: List<Block> = [], pub readonly doubts: List<Text> = [] }
+
+pub fn Flow.new() -> Flow { Flow {} }
+
+// Adds the next printed line to a paragraph. Returns the broken word if it's in doubt.
+fn add_line(edit paragraph: Text, line: Str, list: WordList) -> Text? {
+  var doubt: Text? = none
+  if paragraph.ends_with(soft_hyphen) {
+    _ = paragraph.pop()
+  } else if (paragraph.strip_suffix("-") else paragraph.strip_suffix("\u{2010}")) is some(before) {
+    left = copy words.last_word(before)
+    right = words.first_word(line)
+    if before.ends_with(" ") or before.ends_with(" -") {
+      paragraph.add(" ")
+    } else if not left.is_empty() and not right.is_empty() {
+      match list.judge(left, right) {
+        :typesetters => _ = paragraph.pop()
+        :writers => {}
+        :suspended => paragraph.add(" ")
+        :doubtful => doubt = "{left}-{right}"
+      }
+    }
+  } else if not paragraph.is_empty() and not ends_with_closed_dash(paragraph) {
+    paragraph.add(" ")
+  }
+
+  // A soft hyphen is invisible unless it ends the line.
+  paragraph.add(unicode.words(line.replace(soft_hyphen, "")).join(" "))
+  if line.ends_with(soft_hyphen) { paragraph.add(soft_hyphen) }
+  doubt
+}
+
+fn ends_with_closed_dash(text: Str) -> Bool {
+  (text.strip_suffix("—") else text.strip_suffix("–")) is some(before) and not before.ends_with(" ")
+}
+
+fn is_indented(line: Str) -> Bool { line.chars.first() is some(c) and c.is_space() }
+
+// Joins all the lines of a headline or a caption into one.
+pub fn Flow.one_line(edit self, text: Str, list: WordList) -> Text {
+  var joined = ""
+  for line in text.lines().map(line => unicode.trim(line)) {
+    if not line.is_empty() and add_line(edit joined, line, list) is some(doubt) {
+      @doubts.push(doubt)
+    }
+  }
+
+  joined
+}
+
+pub fn Flow.add_subhead(edit self, text: Str, list: WordList) {
+  joined = @one_line(text, list)
+  @blocks.push(Block { text: joined, is_subhead: true })
+}
+
+// Adds a box of running text. An indent or a blank line begins a paragraph. So does the top of the
+// box, if it has no indents to go by and the text before it ended a sentence.
+pub fn Flow.add_text(edit self, text: Str, list: WordList) {
+  lines = text.lines()
+  var starts_paragraph = match @blocks.last() {
+    some(last) if not last.is_subhead => prose.ends_sentence(last.text)
+      and not prose.starts_in_lower_case(text)
+      and not lines.any(line => is_indented(line) and not line.is_blank())
+    else => true
+  }
+
+  for printed in lines {
+    line = unicode.trim(printed)
+    if line.is_empty() {
+      starts_paragraph = true
+      continue
+    }
+
+    if @blocks.is_empty() or ((starts_paragraph or is_indented(printed)) and not @is_mid_word()) {
+      @blocks.push(Block { text: "" })
+    }
+
+    starts_paragraph = false
+    if add_line(edit @blocks[@blocks.size - 1].text, line, list) is some(doubt) {
+      @doubts.push(doubt)
+    }
+  }
+}
+
+// No paragraph ends in half a word, even if the next line is indented, as it is beside a picture.
+fn Flow.is_mid_word(self) -> Bool {
+  last = @blocks.last() else return false
+  not last.is_subhead and ["-", "\u{2010}", soft_hyphen].any(hyphen => {
+    last.text.strip_suffix(hyphen) is some(before) and not words.last_word(before).is_empty()
+  })
+}
