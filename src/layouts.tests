@@ -1,0 +1,41 @@
+// Helpers that lay out test pages on a grid. A column is 140 points wide, with 10 to the next.
+import ./export { Issue, Page, PageBox, Style }
+import ./geometry { Area }
+
+pub const body_type = Style { font: "Times", size: 9.0 }
+
+// The area that starts at `column` and spans `span` of them.
+pub fn cell(column: Int, span: Int, top: Int, bottom: Int) -> Area {
+  Area(F64(20 + column * 150), F64(top), F64(span * 150 - 10), F64(bottom - top))
+}
+
+pub fn styled(id: Str, area: Area, text: Str, style: Style) -> PageBox {
+  PageBox { id, page: 0, area, text, style }
+}
+
+pub fn body(
+  id: Str,
+  area: Area,
+  text: Str = "The words of a story, which are set in body type.",
+) -> PageBox {
+  styled(id, area, text, body_type)
+}
+
+pub fn headline(id: Str, area: Area, text: Str = "News", size: F64 = 24.0) -> PageBox {
+  styled(id, area, text, Style { font: "Helvetica", size, is_bold: true })
+}
+
+pub fn picture(id: Str, area: Area) -> PageBox {
+  PageBox { id, page: 0, area, picture: "{id}.jpg" }
+}
+
+// The pages are numbered from 1.
+pub fn issue_of(pages: [List<PageBox>]) -> Issue {
+  var issue = Issue { paper: "The Millbrook Courier", date: "March 12, 1987", pages: [], boxes: [] }
+  for page, boxes in pages {
+    issue.pages.push(Page { label: "{page + 1}", area: Area(0.0, 0.0, 790.0, 1200.0) })
+    for box in boxes { issue.boxes.push(PageBox { ..box, page }) }
+  }
+
+  issue
+}

@@ -1,0 +1,48 @@
+// Tells what each box is for from its type and its words.
+import ./export { Issue, PageBox, Style }
+import ./ledger { Reason }
+import ./prose
+import ./sheet { Piece, Role, Sheet, body_style }
+
+const headline_scale = 1.25
+const max_headline_words = 30
+const max_subhead_words = 10
+
+fn text_role(text: Str, style: Style, body: Style) -> Role {
+  word_count = text.words().count()
+  if style.size >= body.size * headline_scale and word_count <= max_headline_words {
+    return :headline
+  }
+
+  stands_out = style.is_bold or style.size > body.size * 1.1
+  is_label = word_count <= max_subhead_words
+    and not prose.ends_sentence(text)
+    and not prose.starts_in_lower_case(text)
+    and not text.trim().ends_with("-")
+  if stands_out and is_label { :subhead } else { :body }
+}
+
+fn reason_to_ignore(issue: Issue, box: PageBox) -> Reason? {
+  page = issue.pages[box.page].area
+  if box.area.shared_width(page) < 0.0 or box.area.shared_height(page) < 0.0 { return :off_page }
+  if box.picture is none and box.text.is_empty() { return :empty }
+  none
+}
+
+// Returns a sheet for each page. Their pieces, one after another, are in the order of the boxes.
+pub fn read_sheets(issue: Issue) -> List<Sheet> {
+  body = body_style(issue)
+  var sheets = List.filled_by(issue.pages.size, page => Sheet { page, body, pieces: [] })
+  for at, box in issue.boxes {
+    sheets[box.page].pieces.push(Piece {
+      box: at,
+      role: if box.picture is none { text_role(box.text, box.style, body) } else { :photograph },
+      area: box.area,
+      text: box.text,
+      style: box.style,
+      left_out: reason_to_ignore(issue, box),
+    })
+  }
+
+  sheets
+}

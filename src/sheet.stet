@@ -1,0 +1,83 @@
+// A page that's being worked out: what each box is for, and which boxes are its neighbors.
+import ./export { Issue, PageBox, Style }
+import ./geometry { Area }
+import ./ledger { Reason }
+
+pub type Role = headline | subhead | body | photograph
+
+// What's known about a box so far.
+pub data Piece {
+  box: Size,  // a position in Issue.boxes
+  role: Role,
+  area: Area,
+  text: Text,
+  style: Style,
+  left_out: Reason? = none,
+}
+
+// `body` is the type that the issue's stories are set in.
+pub data Sheet { page: Size, body: Style, pieces: List<Piece> }
+
+// Distances are judged in ems, which is the size of the body type.
+pub fn Sheet.ems(self, count: F64) -> F64 { count * @body.size }
+
+// The widest gap between two boxes that are next to each other.
+pub fn Sheet.near(self) -> F64 { @ems(2.5) }
+
+// How far an edge can be out of line, or inside another box, without it meaning anything.
+pub fn Sheet.slack(self) -> F64 { @ems(1.0) }
+
+pub fn Sheet.find_all(self, matches: fn(Piece) -> Bool) -> List<Size> {
+  var found = List<Size>()
+  for at, piece in @pieces {
+    if matches(piece) { found.push(at) }
+  }
+
+  found
+}
+
+// Whether a reader's eye would stop at it on the way down a column.
+pub fn Piece.is_solid(self) -> Bool { @left_out is not some(:empty | :off_page) }
+
+pub fn Piece.is_kept_as(self, role: Role) -> Bool { @role == role and @left_out is none }
+
+pub fn Sheet.share_a_column(self, a: Area, b: Area) -> Bool {
+  a.shared_width(b) > min(@slack(), min(a.width(), b.width()) / 2.0)
+}
+
+pub fn Sheet.is_over(self, upper: Area, lower: Area) -> Bool {
+  upper.top < lower.top and upper.bottom <= lower.top + @slack() and @share_a_column(upper, lower)
+}
+
+// A headline can be further from its columns, which may leave room for a byline over the first.
+fn Sheet.reach_below(self, piece: Piece) -> F64 {
+  if piece.role is :headline { @ems(8.0) } else { @near() }
+}
+
+// The pieces that are directly above an area. There are several if it spans their columns.
+pub fn Sheet.above(self, area: Area) -> List<Size> {
+  over = @find_all(piece => @is_over(piece.area, area) and piece.is_solid())
+  lowest = over.map(at => @pieces[at].area.bottom).max() else return []
+  over.filter(at => {
+    piece = @pieces[at]
+    piece.area.bottom >= lowest - @slack() and area.top - piece.area.bottom <= @reach_below(piece)
+  })
+}
+
+// The type that most of the issue's text is set in. Boxes with borders are mostly advertisements.
+pub fn body_style(issue: Issue) -> Style {
+  var amounts = Map<(Text, u64), Int>()
+  var best = Style { size: 9.0 }, best_amount = 0
+  has_plain_text = issue.boxes.any(box => not box.has_border and not box.text.is_empty())
+  for box in issue.boxes {
+    if box.has_border and has_plain_text { continue }
+    edit amount = amounts.get_or_insert((box.style.font, box.style.size.bits()), 0)
+    amount += box.text.size
+    if amount > best_amount {
+      best = Style { font: box.style.font, size: box.style.size }
+      best_amount = amount
+    }
+  }
+
+  best
+}

@@ -1,0 +1,76 @@
+import ./export { PageBox, Style }
+import ./geometry { Area }
+import ./layouts { body, cell, headline, issue_of, picture, styled }
+import ./roles
+
+// Gives the ids in each story, and then each id that's left out, with the reason.
+fn gathered(take boxes: List<PageBox>) -> List<Text> {
+  issue = issue_of([boxes])
+  var sheet = copy roles.read_sheets(issue)[0]
+  var lines = gather(edit sheet).map(story => story.boxes.map(at => issue.boxes[at].id).join(" "))
+  for piece in sheet.pieces {
+    if piece.left_out is some(reason) { lines.push("{issue.boxes[piece.box].id}: {reason.name}") }
+  }
+
+  lines
+}
+
+test "columns are read down and then across, whatever their order in the export" {
+  expect gathered([
+    body("d", cell(2, 1, 140, 400)),
+    body("c", cell(1, 1, 300, 400)),
+    picture("p", cell(1, 1, 205, 295)),
+    body("b", cell(1, 1, 139, 200)),
+    headline("h", cell(0, 3, 100, 135)),
+    body("a", cell(0, 1, 141, 400)),
+  ]) == ["h p a b c d"]
+}
+
+test "each column belongs to the headline over it, even where one story wraps around another" {
+  expect gathered([
+    headline("h1", cell(0, 3, 100, 130)),
+    body("a", cell(0, 1, 135, 600)),
+    body("b", cell(1, 1, 135, 300)),
+    body("c", cell(2, 1, 135, 300)),
+    headline("h2", cell(1, 2, 310, 340)),
+    body("d", cell(1, 1, 345, 600)),
+    body("e", cell(2, 1, 345, 600)),
+    headline("h3", cell(3, 1, 100, 130)),
+    body("f", cell(3, 1, 135, 600)),
+  ]) == ["h1 a b c", "h3 f", "h2 d e"]
+}
+
+test "a wide first paragraph and an indented box keep their places" {
+  expect gathered([
+    headline("h", cell(0, 2, 100, 130)),
+    body("lead", cell(0, 2, 135, 200)),
+    body("a", cell(0, 1, 202, 250)),
+    body("indented", Area(90.0, 252.0, 70.0, 50.0)),
+    body("b", cell(0, 1, 304, 400)),
+    body("c", cell(1, 1, 201, 400)),
+  ]) == ["h lead a indented b c"]
+}
+
+test "a bold line in a column doesn't open a story" {
+  expect gathered([
+    headline("h", cell(0, 1, 100, 130)),
+    body("a", cell(0, 1, 135, 200)),
+    styled("s", cell(0, 1, 202, 214), "Costs rise", Style {
+      font: "Times",
+      size: 10.0,
+      is_bold: true,
+    }),
+    body("b", cell(0, 1, 216, 300)),
+  ]) == ["h a s b"]
+}
+
+test "a box isn't placed by guessing" {
+  expect gathered([
+    headline("h1", cell(0, 1, 100, 130)),
+    headline("h2", cell(1, 1, 100, 130)),
+    body("both", cell(0, 2, 135, 200)),
+    body("far", cell(0, 1, 400, 500)),
+    body("blank", cell(3, 1, 400, 500), ""),
+    body("spare", cell(6, 1, 400, 500)),
+  ]) == ["h1", "h2", "both: several_stories", "far: no_headline", "blank: empty", "spare: off_page"]
+}
