@@ -1,6 +1,8 @@
 // Helpers that lay out test pages on a grid. A column is 140 points wide, with 10 to the next.
+import ./edition { Edition, assemble }
 import ./export { Issue, Page, PageBox, Style }
 import ./geometry { Area }
+import ./words { WordList }
 
 pub const body_type = Style { font: "Times", size: 9.0 }
 
@@ -38,4 +40,15 @@ pub fn issue_of(pages: [List<PageBox>]) -> Issue {
   }
 
   issue
+}
+
+pub fn edition_of(pages: [List<PageBox>]) -> Edition {
+  assemble(issue_of(pages), WordList("bridge council another"))
+}
+
+// Gives the ids in each article, and then each id that's in the report, with the reason.
+pub fn outline(pages: [List<PageBox>]) -> List<Text> {
+  edition = edition_of(pages)
+  edition.articles.map(article => article.boxes.join(" "))
+    + edition.unplaced.map(entry => "{entry.id}: {entry.reason.name}")
 }

@@ -1,0 +1,53 @@
+// Writes up an article from its pieces.
+import ./export { Issue }
+import ./flow { Block, Flow }
+import ./prose
+import ./sheet { Piece }
+import ./words { WordList }
+
+// `warnings` are for the editor, who should look at the article before it's published.
+pub data Article {
+  headline: Text = "",
+  pages: List<Text> = [],
+  body: List<Block> = [],
+  boxes: List<Text> = [],
+  warnings: List<Text> = [],
+}
+
+// Text that starts or stops in the middle of a sentence has probably lost a column.
+fn loose_ends(body: [Block]) -> List<Text> {
+  var warnings = List<Text>()
+  if body.first() is some(first) and prose.starts_in_lower_case(first.text) {
+    warnings.push("the text starts in the middle of a sentence")
+  }
+
+  if body.last() is some(last) and not prose.ends_sentence(last.text) {
+    warnings.push("the text stops in the middle of a sentence")
+  }
+
+  warnings
+}
+
+// The pieces are in reading order.
+pub fn compose(issue: Issue, pieces: [Piece], list: WordList) -> Article {
+  var article = Article {}, flow = Flow()
+  for piece in pieces {
+    box = issue.boxes[piece.box]
+    article.boxes.push(box.id)
+    _ = article.pages.push_unique(issue.pages[box.page].label)
+    match piece.role {
+      :headline => article.headline = flow.one_line(piece.text, list)
+      :subhead => flow.add_subhead(piece.text, list)
+      :body => flow.add_text(piece.text, list)
+      :photograph => {}
+    }
+  }
+
+  article.body = flow.blocks
+  article.warnings = loose_ends(flow.blocks)
+  for doubt in flow.doubts {
+    _ = article.warnings.push_unique("the word list doesn't settle the hyphen in \"{doubt}\"")
+  }
+
+  article
+}

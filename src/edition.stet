@@ -1,0 +1,73 @@
+// Takes an issue through each step, from its boxes to its articles and the report.
+import ./article { Article, compose }
+import ./export { Issue }
+import ./ledger { Fate, Reason }
+import ./roles
+import ./sheet { Piece }
+import ./stories { Story }
+import ./words { WordList }
+
+pub data Unplaced { id: Text, page: Text, reason: Reason, text: Text, picture: Text? }
+
+pub data Edition { paper: Text, date: Text, articles: List<Article>, unplaced: List<Unplaced> }
+
+fn has_content(pieces: [Piece], boxes: [Size]) -> Bool {
+  boxes.any(box => pieces[box].role is :body | :photograph)
+}
+
+// A draft has an article's boxes, in reading order. A box that's in none has been left out.
+fn fates_of(pieces: [Piece], drafts: [List<Size>]) -> List<Fate> {
+  var articles = Map<Size, Size>()
+  for article, boxes in drafts {
+    for box in boxes { articles[box] = article }
+  }
+
+  pieces.map(piece => {
+    if piece.left_out is some(reason) { return Fate.reported(reason) }
+    :in_article(articles.get(piece.box) else panic("a box is in a story unless it's left out"))
+  })
+}
+
+fn unplaced(issue: Issue, at: Size, reason: Reason) -> Unplaced {
+  box = issue.boxes[at]
+  Unplaced {
+    id: box.id,
+    page: issue.pages[box.page].label,
+    reason,
+    text: box.text,
+    picture: box.picture,
+  }
+}
+
+pub fn assemble(issue: Issue, list: WordList) -> Edition {
+  var pieces = List<Piece>(), all_stories = List<Story>()
+  var sheets = roles.read_sheets(issue)
+  for edit sheet in sheets {
+    all_stories.append(stories.gather(edit sheet))
+    pieces.extend(sheet.pieces)
+  }
+
+  var drafts = List<List<Size>>()
+  for story in all_stories {
+    if has_content(pieces, story.boxes) {
+      drafts.push(story.boxes)
+    } else {
+      for box in story.boxes { pieces[box].left_out = :no_story }
+    }
+  }
+
+  var ranks = List.filled(pieces.size, 0)
+  for boxes in drafts {
+    for rank, box in boxes { ranks[box] = rank }
+  }
+
+  settled = ledger.settle(pieces.map(piece => piece.box), fates_of(pieces, drafts), drafts.size)
+  Edition {
+    paper: issue.paper,
+    date: issue.date,
+    articles: settled.articles.map(boxes => {
+      compose(issue, boxes.sorted_by(box => ranks[box]).map(box => pieces[box]), list)
+    }),
+    unplaced: settled.report.map(((box, reason)) => unplaced(issue, box, reason)),
+  }
+}
