@@ -1,4 +1,5 @@
 // Takes an issue through each step, from its boxes to its articles and the report.
+import json { Json }
 import ./article { Article, compose }
 import ./export { Issue }
 import ./ledger { Fate, Reason }
@@ -10,6 +11,8 @@ import ./words { WordList }
 pub data Unplaced { id: Text, page: Text, reason: Reason, text: Text, picture: Text? }
 
 pub data Edition { paper: Text, date: Text, articles: List<Article>, unplaced: List<Unplaced> }
+
+pub Edition is Json
 
 fn has_content(pieces: [Piece], boxes: [Size]) -> Bool {
   boxes.any(box => pieces[box].role is :body | :photograph)
