@@ -7,7 +7,10 @@ import ./words { WordList }
 
 // `warnings` are for the editor, who should look at the article before it's published.
 pub data Article {
+  kickers: List<Text> = [],
   headline: Text = "",
+  decks: List<Text> = [],
+  bylines: List<Text> = [],
   pages: List<Text> = [],
   body: List<Block> = [],
   boxes: List<Text> = [],
@@ -30,16 +33,26 @@ fn loose_ends(body: [Block]) -> List<Text> {
 
 // The pieces are in reading order.
 pub fn compose(issue: Issue, pieces: [Piece], list: WordList) -> Article {
-  var article = Article {}, flow = Flow()
+  var article = Article {}, flow = Flow(), headline_size = 0.0
   for piece in pieces {
     box = issue.boxes[piece.box]
     article.boxes.push(box.id)
     _ = article.pages.push_unique(issue.pages[box.page].label)
+    if piece.byline is some(byline) { article.bylines.push(byline) }
     match piece.role {
-      :headline => article.headline = flow.one_line(piece.text, list)
+      :kicker => article.kickers.push(flow.one_line(piece.text, list))
+      :headline => {
+        article.headline = flow.one_line(piece.text, list)
+        headline_size = piece.style.size
+      }
+      // Each line of a headline may have been exported as a box of its own.
+      :deck if piece.style.size == headline_size => {
+        article.headline = flow.one_line("{article.headline}\n{piece.text}", list)
+      }
+      :deck => article.decks.push(flow.one_line(piece.text, list))
       :subhead => flow.add_subhead(piece.text, list)
       :body => flow.add_text(piece.text, list)
-      :photograph => {}
+      :byline | :photograph => {}
     }
   }
 

@@ -2,6 +2,7 @@
 import json { Json }
 import ./article { Article, compose }
 import ./export { Issue }
+import ./headings
 import ./ledger { Fate, Reason }
 import ./roles
 import ./sheet { Piece }
@@ -46,6 +47,7 @@ pub fn assemble(issue: Issue, list: WordList) -> Edition {
   var pieces = List<Piece>(), all_stories = List<Story>()
   var sheets = roles.read_sheets(issue)
   for edit sheet in sheets {
+    headings.sort_out(edit sheet)
     all_stories.append(stories.gather(edit sheet))
     pieces.extend(sheet.pieces)
   }

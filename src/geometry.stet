@@ -8,6 +8,8 @@ pub fn Area.new(x: F64, y: F64, width: F64, height: F64) -> Area {
 
 pub fn Area.width(self) -> F64 { @right - @left }
 pub fn Area.height(self) -> F64 { @bottom - @top }
+pub fn Area.middle(self) -> F64 { (@left + @right) / 2.0 }
+pub fn Area.gap_down_to(self, lower: Area) -> F64 { lower.top - @bottom }
 
 // How far the two run together from left to right. If they don't, it's minus the gap between them.
 pub fn Area.shared_width(self, other: Area) -> F64 {

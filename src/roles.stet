@@ -1,10 +1,12 @@
 // Tells what each box is for from its type and its words.
+import ./bylines
 import ./export { Issue, PageBox, Style }
 import ./ledger { Reason }
 import ./prose
 import ./sheet { Piece, Role, Sheet, body_style }
 
 const headline_scale = 1.25
+const max_byline_scale = 1.5
 const max_headline_words = 30
 const max_subhead_words = 10
 
@@ -29,20 +31,41 @@ fn reason_to_ignore(issue: Issue, box: PageBox) -> Reason? {
   none
 }
 
+fn read_piece(issue: Issue, at: Size, body: Style) -> Piece {
+  box = issue.boxes[at]
+  var piece = Piece {
+    box: at,
+    role: :photograph,
+    area: box.area,
+    text: box.text,
+    style: box.style,
+    left_out: reason_to_ignore(issue, box),
+  }
+
+  if box.picture is not none { return piece }
+
+  if box.style.size < body.size * max_byline_scale
+      and bylines.split_off(piece.text) is some((byline, rest)) {
+    piece.byline = byline
+    piece.text = rest
+  }
+
+  piece.role = if piece.byline is none {
+    text_role(piece.text, box.style, body)
+  } else if piece.text.is_blank() {
+    :byline
+  } else {
+    :body
+  }
+
+  piece
+}
+
 // Returns a sheet for each page. Their pieces, one after another, are in the order of the boxes.
 pub fn read_sheets(issue: Issue) -> List<Sheet> {
   body = body_style(issue)
   var sheets = List.filled_by(issue.pages.size, page => Sheet { page, body, pieces: [] })
-  for at, box in issue.boxes {
-    sheets[box.page].pieces.push(Piece {
-      box: at,
-      role: if box.picture is none { text_role(box.text, box.style, body) } else { :photograph },
-      area: box.area,
-      text: box.text,
-      style: box.style,
-      left_out: reason_to_ignore(issue, box),
-    })
-  }
+  for at, box in issue.boxes { sheets[box.page].pieces.push(read_piece(issue, at, body)) }
 
   sheets
 }

@@ -3,15 +3,23 @@ import ./export { Issue, PageBox, Style }
 import ./geometry { Area }
 import ./ledger { Reason }
 
-pub type Role = headline | subhead | body | photograph
+pub type Role =
+  | kicker  // a label over a headline
+  | headline
+  | deck  // a further line under a headline
+  | byline
+  | subhead
+  | body
+  | photograph
 
 // What's known about a box so far.
 pub data Piece {
   box: Size,  // a position in Issue.boxes
   role: Role,
   area: Area,
-  text: Text,
+  text: Text,  // less any lines that have gone into the fields below
   style: Style,
+  byline: Text? = none,
   left_out: Reason? = none,
 }
 
@@ -36,6 +44,10 @@ pub fn Sheet.find_all(self, matches: fn(Piece) -> Bool) -> List<Size> {
   found
 }
 
+pub fn Sheet.from_the_top(self, matches: fn(Piece) -> Bool) -> List<Size> {
+  @find_all(matches).sorted_by(at => (@pieces[at].area.top, @pieces[at].area.left))
+}
+
 // Whether a reader's eye would stop at it on the way down a column.
 pub fn Piece.is_solid(self) -> Bool { @left_out is not some(:empty | :off_page) }
 
@@ -51,7 +63,7 @@ pub fn Sheet.is_over(self, upper: Area, lower: Area) -> Bool {
 
 // A headline can be further from its columns, which may leave room for a byline over the first.
 fn Sheet.reach_below(self, piece: Piece) -> F64 {
-  if piece.role is :headline { @ems(8.0) } else { @near() }
+  if piece.role is :headline | :deck { @ems(8.0) } else { @near() }
 }
 
 // The pieces that are directly above an area. There are several if it spans their columns.
@@ -60,8 +72,17 @@ pub fn Sheet.above(self, area: Area) -> List<Size> {
   lowest = over.map(at => @pieces[at].area.bottom).max() else return []
   over.filter(at => {
     piece = @pieces[at]
-    piece.area.bottom >= lowest - @slack() and area.top - piece.area.bottom <= @reach_below(piece)
+    piece.area.bottom >= lowest - @slack() and piece.area.gap_down_to(area) <= @reach_below(piece)
   })
+}
+
+// The pieces that are directly below an area.
+pub fn Sheet.below(self, area: Area) -> List<Size> {
+  under = @find_all(piece => {
+    @is_over(area, piece.area) and area.gap_down_to(piece.area) <= @near() and piece.is_solid()
+  })
+
+  under.filter(at => not under.any(other => @is_over(@pieces[other].area, @pieces[at].area)))
 }
 
 // The type that most of the issue's text is set in. Boxes with borders are mostly advertisements.

@@ -24,13 +24,14 @@ fn common_owner(owners: [Owner], pieces: [Size]) -> Owner {
 
 fn find_owners(sheet: Sheet) -> List<Owner> {
   var owners = List<Owner>.filled(sheet.pieces.size, :nobody(:no_headline))
-  kept = sheet.find_all(piece => piece.left_out is none)
-  for at in kept.sorted_by(at => sheet.pieces[at].area.top) {
+  for at in sheet.find_all(piece => piece.is_kept_as(:headline)) { owners[at] = :story(at) }
+
+  for at in sheet.from_the_top(piece => piece.left_out is none) {
     piece = sheet.pieces[at]
-    owners[at] = if piece.role is :headline {
-      :story(at)
-    } else {
-      common_owner(owners, sheet.above(piece.area))
+    owners[at] = match piece.role {
+      :headline => continue
+      :kicker => common_owner(owners, sheet.below(piece.area))
+      else => common_owner(owners, sheet.above(piece.area))
     }
   }
 

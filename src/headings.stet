@@ -1,0 +1,38 @@
+// Where lines of display type are stacked, only one is the headline. A smaller line over it is its
+// kicker, and the lines under it are its decks.
+import ./sheet { Piece, Sheet }
+
+fn is_lined_up(sheet: Sheet, a: Piece, b: Piece) -> Bool {
+  (a.area.left - b.area.left).abs() <= sheet.slack()
+    or (a.area.middle() - b.area.middle()).abs() <= sheet.slack()
+}
+
+// A bold line could instead be the last of the story above it.
+fn is_kicker(sheet: Sheet, label: Piece, headline: Piece) -> Bool {
+  gap = label.area.gap_down_to(headline.area)
+  match label.role {
+    :headline => label.style.size * 1.1 < headline.style.size
+    :subhead =>
+      sheet.above(label.area).all(at => sheet.pieces[at].area.gap_down_to(label.area) > gap)
+    else => false
+  }
+}
+
+pub fn sort_out(edit sheet: Sheet) {
+  for at in sheet.from_the_top(piece => piece.is_kept_as(:headline)) {
+    line = copy sheet.pieces[at]
+    for over in sheet.above(line.area) {
+      upper = copy sheet.pieces[over]
+      is_stacked = upper.left_out is none
+        and upper.area.gap_down_to(line.area) <= sheet.near()
+        and is_lined_up(sheet, upper, line)
+      if not is_stacked { continue }
+
+      if is_kicker(sheet, upper, line) {
+        sheet.pieces[over].role = :kicker
+      } else if upper.role is :headline | :deck {
+        sheet.pieces[at].role = :deck
+      }
+    }
+  }
+}

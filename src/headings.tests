@@ -1,0 +1,51 @@
+import ./export { Style }
+import ./layouts { body, cell, edition_of, headline, outline, styled }
+
+const bold = Style { font: "Helvetica", size: 9.0, is_bold: true }
+
+test "a kicker, a deck and a byline go with their headline" {
+  edition = edition_of([
+    [
+      headline("h1", cell(0, 2, 100, 130)),
+      body("a", cell(0, 1, 135, 300), "By Jo Cruz\nStaff Writer\n  The story above this one."),
+      styled("k", cell(0, 1, 315, 327), "TOWN HALL", bold),
+      headline("h2", cell(0, 2, 330, 360), "Council votes"),
+      headline("h3", cell(0, 2, 361, 390), "on bridge"),
+      headline("d", cell(0, 2, 392, 410), "Work starts in May", 14.0),
+      styled("by", cell(0, 1, 415, 427), "By Ann Lee", bold),
+      body("b", cell(0, 1, 430, 600)),
+      body("c", cell(1, 1, 430, 600)),
+    ],
+  ])
+
+  [first, second] = edition.articles else panic("expected two articles")
+  expect first.boxes == ["h1", "a"] and first.bylines == ["By Jo Cruz, Staff Writer"]
+  expect first.body.map(block => block.text) == ["The story above this one."]
+  expect second.boxes == ["k", "h2", "h3", "d", "by", "b", "c"]
+  expect second.kickers == ["TOWN HALL"] and second.headline == "Council votes on bridge"
+  expect second.decks == ["Work starts in May"] and second.bylines == ["By Ann Lee"]
+}
+
+test "a sidebar's headline under a banner isn't a deck" {
+  expect outline([
+    [
+      headline("k", cell(0, 1, 80, 98), "Flood", 14.0),
+      headline("banner", cell(0, 4, 100, 140), size: 36.0),
+      body("a", cell(0, 1, 145, 400)),
+      headline("side", cell(3, 1, 145, 170), size: 16.0),
+      body("b", cell(3, 1, 175, 400)),
+    ],
+  ]) == ["k banner a", "side b"]
+}
+
+test "a bold line that closes a story isn't the next one's kicker" {
+  expect outline([
+    [
+      headline("h1", cell(0, 1, 100, 130)),
+      body("a", cell(0, 1, 135, 300)),
+      styled("signed", cell(0, 1, 301, 312), "Ann Lee, Millbrook", bold),
+      headline("h2", cell(0, 1, 325, 350), "By Any Means"),
+      body("b", cell(0, 1, 355, 400)),
+    ],
+  ]) == ["h1 a signed", "h2 b"]
+}
