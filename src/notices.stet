@@ -1,0 +1,118 @@
+// Reads a notice such as "See BRIDGE, page 4" or "Continued from page 1".
+import unicode
+import ./export { Page, page_key }
+import ./prose
+
+pub type Direction = continues_on | continued_from
+
+// `page` is a page_key, and `cue` is in key words. It's empty if the notice prints none.
+pub data Notice { direction: Direction, page: Text, cue: List<Text> }
+
+const max_notice_words = 14
+const max_cue_words = 4
+
+const number_words: List<Text> = [
+  "one", "two", "three", "four", "five", "six", "seven", "eight", "nine", "ten", "eleven", "twelve",
+  "thirteen", "fourteen", "fifteen", "sixteen", "seventeen", "eighteen", "nineteen", "twenty",
+]
+
+fn is_continued(word: Str) -> Bool { word is "continued" | "continues" | "contd" | "cont" }
+
+// Splits a page_key such as "a4" into its section and its number.
+fn key_parts(key: Str) -> (Str, Str) { unicode.split_prefix_where(key, unicode.is_letter) }
+
+// Reads "4", "A4", "4-A" or "Four".
+fn read_number(words: [Text]) -> Text? {
+  if words is [word] and number_words.find(word) is some(at) { return "{at + 1}" }
+  if words.size > 2 or words.count(word => word.bytes.any(c => c.is_digit())) != 1 { return none }
+  key = page_key(words.join(""))
+  (section, number) = key_parts(key)
+  if section.size <= 1 and 1 <= number.size <= 3 { key } else { none }
+}
+
+// In a paper with sections, a bare number is in the notice's own section.
+fn in_section(key: Str, pages: [Page], here: Size) -> Text {
+  if not key_parts(key).0.is_empty() or pages.any(page => page_key(page.label) == key) {
+    return key
+  }
+
+  "{key_parts(page_key(pages[here].label)).0}{key}"
+}
+
+fn neighbor(pages: [Page], here: Size, step: i8) -> Text? {
+  key = page_key(pages[here].label)
+  (section, digits) = key_parts(key)
+  number = try digits.to_int()
+  "{section}{try number.checked_add(step)}"
+}
+
+// Reads words that name a page and nothing else, as "page 4, column 2" and "the back page" do.
+fn read_page(words: [Text], pages: [Page], here: Size) -> Text? {
+  match words {
+    ["the", ..] => read_page(words[1..], pages, here)
+    [_, .., "col" | "column", _] => read_page(words[..words.size - 2], pages, here)
+    ["front" | "first", "page"] => in_section("1", pages, here)
+    ["back" | "last", "page"] => page_key(pages[pages.size - 1].label)
+    ["next", "page"] => neighbor(pages, here, 1)
+    ["previous" | "preceding", "page"] => neighbor(pages, here, -1)
+    ["page" | "pg" | "p", ..] => in_section(try read_number(words[1..]), pages, here)
+    // Without the word "page", only a section's letter tells a page from any other number.
+    else => {
+      key = try read_number(words)
+      if key_parts(key).0.is_empty() { none } else { key }
+    }
+  }
+}
+
+// Reads the words that come before the page, and returns the cue among them.
+fn read_lead(words: [Text]) -> (Direction, [Text])? {
+  size = words.size
+  match words {
+    ["please", "see"] => (:continues_on, words[..0])
+    ["please", ..] => read_lead(words[1..])
+    [.., verb, "from"] if is_continued(verb) => (:continued_from, words[..size - 2])
+    [.., "from"] => (:continued_from, words[..size - 1])
+    ["see", _, .., verb, "on"] if is_continued(verb) => (:continues_on, words[1..size - 2])
+    ["story" | "article", verb, "on"] if is_continued(verb) => (:continues_on, words[..0])
+    [.., verb, "on" | "to"] if is_continued(verb) => (:continues_on, words[..size - 2])
+    [.., verb] if is_continued(verb) => (:continues_on, words[..size - 1])
+    ["see", _, .., "on"] => (:continues_on, words[1..size - 1])
+    ["see", _, ..] => (:continues_on, words[1..])
+    ["turn", "to", _, .., "on"] => (:continues_on, words[2..size - 1])
+    ["turn", "to", ..] => (:continues_on, words[2..])
+    else => none
+  }
+}
+
+// A cue is capitalized, which tells "See BRIDGE, page 4" from "See the results, page 4".
+fn is_cue(cue: [Text], line: Str) -> Bool {
+  capitalized = unicode
+    .split_where(line, c => not (unicode.is_letter(c) or c.is_digit() or prose.is_apostrophe(c)))
+    .filter(word => not prose.starts_in_lower_case(word))
+    .flat_map(prose.key_words)
+  cue.size <= max_cue_words and not cue.has("related") and cue.all(word => capitalized.has(word))
+}
+
+// Returns none unless the whole line is a notice. It's printed on `pages[here]`.
+pub fn read(line: Str, pages: [Page], here: Size) -> Notice? {
+  words = prose.key_words(line)
+  if words.size > max_notice_words { return none }
+  if prose.starts_in_lower_case(line) and not words.any(word => is_continued(word)) { return none }
+
+  // The cue may come last, as in "Continued on page 4, see BRIDGE".
+  end = words.find_last_where(word => word == "see") else 0
+  (front, last_cue) = if end > 0 and words[..end].any(word => is_continued(word)) {
+    (words[..end], words[end + 1..])
+  } else {
+    (words[..], words[..0])
+  }
+
+  for start in 1..front.size {
+    page = read_page(front[start..], pages, here) else continue
+    (direction, first_cue) = read_lead(front[..start]) else continue
+    cue = if first_cue.is_empty() { last_cue } else { first_cue }
+    return if is_cue(cue, line) { Notice { direction, page, cue } } else { none }
+  }
+
+  none
+}
