@@ -1,4 +1,5 @@
 // Writes up an article from its pieces.
+import ./chains { Break }
 import ./export { Issue }
 import ./flow { Block, Flow }
 import ./prose
@@ -13,18 +14,23 @@ pub data Article {
   bylines: List<Text> = [],
   pages: List<Text> = [],
   body: List<Block> = [],
+  missing_page: Text? = none,  // where the rest should have been, if it's incomplete
+  jump_headlines: List<Text> = [],
   boxes: List<Text> = [],
   warnings: List<Text> = [],
 }
 
 // Text that starts or stops in the middle of a sentence has probably lost a column.
-fn loose_ends(body: [Block]) -> List<Text> {
+fn loose_ends(body: [Block], broken_off: Break?) -> List<Text> {
   var warnings = List<Text>()
   if body.first() is some(first) and prose.starts_in_lower_case(first.text) {
     warnings.push("the text starts in the middle of a sentence")
   }
 
-  if body.last() is some(last) and not prose.ends_sentence(last.text) {
+  if broken_off is some(gap) {
+    problem = if gap.is_ambiguous { "more than one reading" } else { "no continuation" }
+    warnings.push("incomplete: {problem} fits its notice for page {gap.page}")
+  } else if body.last() is some(last) and not prose.ends_sentence(last.text) {
     warnings.push("the text stops in the middle of a sentence")
   }
 
@@ -32,8 +38,8 @@ fn loose_ends(body: [Block]) -> List<Text> {
 }
 
 // The pieces are in reading order.
-pub fn compose(issue: Issue, pieces: [Piece], list: WordList) -> Article {
-  var article = Article {}, flow = Flow(), headline_size = 0.0
+pub fn compose(issue: Issue, pieces: [Piece], broken_off: Break?, list: WordList) -> Article {
+  var article = Article { missing_page: broken_off?.page }, flow = Flow(), headline_size = 0.0
   for piece in pieces {
     box = issue.boxes[piece.box]
     article.boxes.push(box.id)
@@ -52,12 +58,13 @@ pub fn compose(issue: Issue, pieces: [Piece], list: WordList) -> Article {
       :deck => article.decks.push(flow.one_line(piece.text, list))
       :subhead => flow.add_subhead(piece.text, list)
       :body => flow.add_text(piece.text, list)
-      :byline | :photograph => {}
+      :jump_headline => article.jump_headlines.push(flow.one_line(piece.text, list))
+      :notice | :byline | :photograph => {}
     }
   }
 
   article.body = flow.blocks
-  article.warnings = loose_ends(flow.blocks)
+  article.warnings = loose_ends(flow.blocks, broken_off)
   for doubt in flow.doubts {
     _ = article.warnings.push_unique("the word list doesn't settle the hyphen in \"{doubt}\"")
   }

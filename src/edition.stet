@@ -1,6 +1,7 @@
 // Takes an issue through each step, from its boxes to its articles and the report.
 import json { Json }
 import ./article { Article, compose }
+import ./chains { Draft }
 import ./export { Issue }
 import ./headings
 import ./ledger { Fate, Reason }
@@ -19,11 +20,11 @@ fn has_content(pieces: [Piece], boxes: [Size]) -> Bool {
   boxes.any(box => pieces[box].role is :body | :photograph)
 }
 
-// A draft has an article's boxes, in reading order. A box that's in none has been left out.
-fn fates_of(pieces: [Piece], drafts: [List<Size>]) -> List<Fate> {
+// A box that's in no draft has been left out.
+fn fates_of(pieces: [Piece], drafts: [Draft]) -> List<Fate> {
   var articles = Map<Size, Size>()
-  for article, boxes in drafts {
-    for box in boxes { articles[box] = article }
+  for article, draft in drafts {
+    for box in draft.boxes { articles[box] = article }
   }
 
   pieces.map(piece => {
@@ -52,26 +53,27 @@ pub fn assemble(issue: Issue, list: WordList) -> Edition {
     pieces.extend(sheet.pieces)
   }
 
-  var drafts = List<List<Size>>()
-  for story in all_stories {
-    if has_content(pieces, story.boxes) {
-      drafts.push(story.boxes)
+  var drafts = List<Draft>()
+  for draft in chains.follow(issue, all_stories, edit pieces) {
+    if has_content(pieces, draft.boxes) {
+      drafts.push(draft)
     } else {
-      for box in story.boxes { pieces[box].left_out = :no_story }
+      for box in draft.boxes { pieces[box].left_out = :no_story }
     }
   }
 
   var ranks = List.filled(pieces.size, 0)
-  for boxes in drafts {
-    for rank, box in boxes { ranks[box] = rank }
+  for draft in drafts {
+    for rank, box in draft.boxes { ranks[box] = rank }
   }
 
   settled = ledger.settle(pieces.map(piece => piece.box), fates_of(pieces, drafts), drafts.size)
   Edition {
     paper: issue.paper,
     date: issue.date,
-    articles: settled.articles.map(boxes => {
-      compose(issue, boxes.sorted_by(box => ranks[box]).map(box => pieces[box]), list)
+    articles: List.filled_by(drafts.size, at => {
+      in_order = settled.articles[at].sorted_by(box => ranks[box]).map(box => pieces[box])
+      compose(issue, in_order, drafts[at].broken_off, list)
     }),
     unplaced: settled.report.map(((box, reason)) => unplaced(issue, box, reason)),
   }

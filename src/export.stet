@@ -32,6 +32,12 @@ pub fn page_key(label: Str) -> Text {
   letters + digits
 }
 
+// How the issue itself spells a page's number, if it has that page.
+pub fn Issue.page_label(self, key: Str) -> Text {
+  if @pages.first_where(page => page_key(page.label) == key) is some(page) { return page.label }
+  unicode.upper(key)
+}
+
 fn read_number(node: json.Node) -> F64 {
   number = node.float()
   if not number.is_finite() { fail node.error("must be a finite number") }

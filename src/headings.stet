@@ -18,7 +18,19 @@ fn is_kicker(sheet: Sheet, label: Piece, headline: Piece) -> Bool {
   }
 }
 
+// A jump headline may be too small to look like one, but it comes with a continued-from notice.
+fn is_jump_headline(sheet: Sheet, label: Piece) -> Bool {
+  label.continued_from is not none or sheet.below(label.area).any(at => {
+    under = sheet.pieces[at]
+    under.role is not :headline and under.continued_from is some(notice) and notice.cue.is_empty()
+  })
+}
+
 pub fn sort_out(edit sheet: Sheet) {
+  for at in sheet.find_all(piece => piece.is_kept_as(:subhead)) {
+    if is_jump_headline(sheet, sheet.pieces[at]) { sheet.pieces[at].role = :headline }
+  }
+
   for at in sheet.from_the_top(piece => piece.is_kept_as(:headline)) {
     line = copy sheet.pieces[at]
     for over in sheet.above(line.area) {

@@ -1,11 +1,13 @@
 // Accounts for every box. The articles and the report are both written from a Ledger.
 
-pub table Reason  | is_on_purpose: Bool | text: Str {
-  empty           | true                | "empty box"
-  off_page        | true                | "outside the page"
-  no_headline     | false               | "no headline found for it"
-  several_stories | false               | "could belong to more than one story"
-  no_story        | false               | "headline with no story"
+pub table Reason         | is_on_purpose: Bool | text: Str {
+  empty                  | true                | "empty box"
+  off_page               | true                | "outside the page"
+  no_headline            | false               | "no headline found for it"
+  several_stories        | false               | "could belong to more than one story"
+  no_story               | false               | "headline with no story"
+  stray_continuation     | false               | "continuation that no article leads to"
+  ambiguous_continuation | false               | "continuation that isn't the single candidate for its notice"
 }
 
 pub type Fate = in_article(Size) | reported(Reason)

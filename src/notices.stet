@@ -116,3 +116,58 @@ pub fn read(line: Str, pages: [Page], here: Size) -> Notice? {
 
   none
 }
+
+// A box's text without its notices.
+pub data Parted { continued_from: Notice?, text: Text, continues_on: Notice? }
+
+// Takes a notice out of `lines`, from the first of the ranges that holds one.
+fn take_out(
+  edit lines: List<Str>,
+  ranges: [(Int, Int)],
+  direction: Direction,
+  pages: [Page],
+  here: Size,
+) -> Notice? {
+  for (start, end) in ranges {
+    if start < 0 or end > lines.size { continue }
+    notice = read(lines[start..end].join(" "), pages, here) else continue
+    if notice.direction != direction { continue }
+    lines.remove_range(start, end)
+    return notice
+  }
+
+  none
+}
+
+// A notice takes one or two lines. It's at the top or the bottom of its box, or under a jump
+// headline that's in the same box. One line is tried first, so that no text is taken for a cue.
+pub fn split_off(text: Str, pages: [Page], here: Size) -> Parted {
+  var lines = unicode.split_suffix_where(text, c => c.is_space()).0.lines()
+  while lines.first() is some(line) and line.is_blank() { _ = lines.remove(0) }
+
+  // In a box of two lines, a first one in capitals is the cue.
+  both: List<(Int, Int)> = if lines is [first, _]
+      and prose.is_in_capitals(first)
+      and not prose.ends_sentence(first) {
+    [(0, 2)]
+  } else {
+    []
+  }
+
+  under_headline: List<(Int, Int)> = if lines.size <= 3 {
+    [(lines.size - 1, lines.size)]
+  } else {
+    []
+  }
+
+  top = both + [(0, 1)] + under_headline + [(0, 2)]
+  continued_from = take_out(edit lines, top, :continued_from, pages, here)
+  bottom = both + [(lines.size - 1, lines.size), (lines.size - 2, lines.size)]
+  continues_on = take_out(edit lines, bottom, :continues_on, pages, here)
+
+  if continued_from is none and continues_on is none {
+    return Parted { continued_from, text, continues_on }
+  }
+
+  Parted { continued_from, text: lines.join("\n"), continues_on }
+}

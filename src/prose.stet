@@ -22,6 +22,10 @@ pub fn starts_in_lower_case(text: Str) -> Bool {
   unicode.trim(text).chars.first() is some(c) and unicode.is_lower(c)
 }
 
+pub fn is_in_capitals(text: Str) -> Bool {
+  text.chars.any(unicode.is_upper) and not text.chars.any(unicode.is_lower)
+}
+
 pub fn ends_sentence(text: Str) -> Bool {
   (bare, _) = unicode.split_suffix_where(text, is_closing_mark)
   if bare.strip_suffix(".") is some(before) {

@@ -2,6 +2,7 @@
 import ./bylines
 import ./export { Issue, PageBox, Style }
 import ./ledger { Reason }
+import ./notices
 import ./prose
 import ./sheet { Piece, Role, Sheet, body_style }
 
@@ -16,7 +17,7 @@ fn text_role(text: Str, style: Style, body: Style) -> Role {
     return :headline
   }
 
-  stands_out = style.is_bold or style.size > body.size * 1.1
+  stands_out = style.is_bold or style.size > body.size * 1.1 or prose.is_in_capitals(text)
   is_label = word_count <= max_subhead_words
     and not prose.ends_sentence(text)
     and not prose.starts_in_lower_case(text)
@@ -44,18 +45,22 @@ fn read_piece(issue: Issue, at: Size, body: Style) -> Piece {
 
   if box.picture is not none { return piece }
 
+  parted = notices.split_off(box.text, issue.pages, box.page)
+  piece.continued_from = parted.continued_from
+  piece.continues_on = parted.continues_on
+  piece.text = parted.text
+
   if box.style.size < body.size * max_byline_scale
       and bylines.split_off(piece.text) is some((byline, rest)) {
     piece.byline = byline
     piece.text = rest
   }
 
-  piece.role = if piece.byline is none {
-    text_role(piece.text, box.style, body)
-  } else if piece.text.is_blank() {
-    :byline
-  } else {
-    :body
+  piece.role = match (piece.text.is_blank(), piece.byline is not none) {
+    (true, true) => :byline
+    (true, false) => :notice
+    (false, true) => :body
+    (false, false) => text_role(piece.text, box.style, body)
   }
 
   piece

@@ -2,11 +2,14 @@
 import ./export { Issue, PageBox, Style }
 import ./geometry { Area }
 import ./ledger { Reason }
+import ./notices { Notice }
 
 pub type Role =
   | kicker  // a label over a headline
   | headline
-  | deck  // a further line under a headline
+  | deck           // a further line under a headline
+  | jump_headline  // any of those three, over a continuation
+  | notice
   | byline
   | subhead
   | body
@@ -20,6 +23,8 @@ pub data Piece {
   text: Text,  // less any lines that have gone into the fields below
   style: Style,
   byline: Text? = none,
+  continued_from: Notice? = none,
+  continues_on: Notice? = none,
   left_out: Reason? = none,
 }
 

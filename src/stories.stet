@@ -22,6 +22,22 @@ fn common_owner(owners: [Owner], pieces: [Size]) -> Owner {
   found
 }
 
+// A continued-from notice opens a story, unless it has a jump headline over or under it.
+fn continuation_owner(sheet: Sheet, owners: [Owner], at: Size) -> Owner {
+  piece = sheet.pieces[at]
+  over = sheet.above(piece.area).filter(other => sheet.pieces[other].role is :headline | :deck)
+  if not over.is_empty() { return common_owner(owners, over) }
+
+  under = sheet.below(piece.area).filter(other => sheet.pieces[other].role is :headline)
+  if piece.role is :notice and not under.is_empty() { return common_owner(owners, under) }
+  :story(at)
+}
+
+// No text follows a continued-on notice.
+fn text_owner(sheet: Sheet, owners: [Owner], piece: Piece) -> Owner {
+  common_owner(owners, sheet.above(piece.area).filter(at => sheet.pieces[at].continues_on is none))
+}
+
 fn find_owners(sheet: Sheet) -> List<Owner> {
   var owners = List<Owner>.filled(sheet.pieces.size, :nobody(:no_headline))
   for at in sheet.find_all(piece => piece.is_kept_as(:headline)) { owners[at] = :story(at) }
@@ -31,6 +47,8 @@ fn find_owners(sheet: Sheet) -> List<Owner> {
     owners[at] = match piece.role {
       :headline => continue
       :kicker => common_owner(owners, sheet.below(piece.area))
+      _ if piece.continued_from is not none => continuation_owner(sheet, owners, at)
+      :body | :subhead => text_owner(sheet, owners, piece)
       else => common_owner(owners, sheet.above(piece.area))
     }
   }

@@ -1,0 +1,100 @@
+import ./export { PageBox, Style }
+import ./layouts { body, cell, edition_of, headline, outline, styled }
+
+// A headline and a column of text, whose ids are the story's name in capitals and in lower case.
+fn story(name: Str, column: Int, title: Str, text: Str) -> List<PageBox> {
+  [
+    headline(name.upper_ascii(), cell(column, 1, 100, 130), title),
+    body(name, cell(column, 1, 135, 400), text),
+  ]
+}
+
+test "a story is followed over three pages, and a word that's broken between two is repaired" {
+  edition = edition_of([
+    story("a", 0, "Span to close", "  So said the coun-")
+      + [body("on", cell(0, 1, 402, 412), "Please see BRIDGE,\npage 3")],
+    story("c", 0, "Bridge", "From page 3\nand left."),
+    story(
+      "b",
+      0,
+      "BRIDGE: Vote is split",
+      "Continued from page 1\ncil, which voted\nSee BRIDGE, page 2",
+    ),
+  ])
+
+  [article] = edition.articles else panic("expected one article")
+  expect article.headline == "Span to close" and article.pages == ["1", "3", "2"]
+  expect article.body.map(block => block.text) == ["So said the council, which voted and left."]
+  expect article.jump_headlines == ["BRIDGE: Vote is split", "Bridge"]
+  expect article.missing_page is none and article.warnings.is_empty()
+  expect edition.unplaced.is_empty()
+}
+
+test "cue words tell apart two stories that go to one page" {
+  expect outline([
+    story("a", 0, "One", "It\nSee BRIDGE, page 2") + story("b", 1, "Two", "It\nSee FAIR, page 2"),
+    story("y", 0, "FAIR\nContinued from page 1", "opens.") + story("x", 1, "Bridge", "closes."),
+  ]) == ["A a X x", "B b Y y"]
+}
+
+test "a continuation is kept apart from the story above it" {
+  top = each(
+    [body("n", cell(0, 1, 405, 428), "BRIDGE, from page 1")],
+    [styled("n", cell(0, 1, 405, 428), "BRIDGE\nFrom page 1", Style { size: 9.0, is_bold: true })],
+  )
+
+  expect outline([
+    story("a", 0, "One", "It\nSee BRIDGE, page 2"),
+    story("b", 0, "Two", "Another story, in the type that most of the issue is in.")
+      + top
+      + [body("x", cell(0, 1, 430, 500), "closes.")],
+  ]) == ["A a n x", "B b"]
+}
+
+test "a small jump headline is found by the notice under it" {
+  expect outline([
+    story("a", 0, "One", "It\nSee BRIDGE, page 2"),
+    story("b", 0, "Two", "Another story.") + [
+      body("j", cell(0, 1, 405, 415), "BRIDGE"),
+      body("x", cell(0, 1, 417, 500), "Continued from page 1\ncloses."),
+    ],
+  ]) == ["A a j x", "B b"]
+}
+
+test "with two candidates, neither is joined and the article is marked" {
+  pages = [
+    story("a", 0, "One", "It\nSee BRIDGE, page 2"),
+    story("x", 0, "Bridge club", "From page 1\nmeets.")
+      + story("y", 1, "Bridge", "From page 1\nfell."),
+  ]
+
+  expect outline(pages) == ["A a"] + ["X", "x", "Y", "y"].map(id => "{id}: ambiguous_continuation")
+  article = edition_of(pages).articles[0]
+  expect article.missing_page == "2"
+  expect article.warnings == ["incomplete: more than one reading fits its notice for page 2"]
+}
+
+test "a continuation with the wrong page or cue isn't joined" {
+  notice = each("See BRIDGE, page 3", "See FAIR, page 2")
+  pages = [story("a", 0, "One", "It\n{notice}"), story("x", 0, "Bridge", "From page 1\nfell.")]
+  expect outline(pages) == ["A a", "X: stray_continuation", "x: stray_continuation"]
+  expect edition_of(pages).articles[0].warnings[0].starts_with("incomplete: no continuation fits")
+}
+
+test "a story with two different notices follows neither" {
+  expect outline([
+    [
+      headline("A", cell(0, 2, 100, 130)),
+      body("a", cell(0, 1, 135, 400), "It\nSee BRIDGE, page 2"),
+      body("b", cell(1, 1, 135, 400), "It\nSee FAIR, page 2"),
+    ],
+    story("x", 0, "Bridge", "From page 1\nfell."),
+  ]) == ["A a b", "X: ambiguous_continuation", "x: ambiguous_continuation"]
+}
+
+test "continuations that lead to each other are reported" {
+  expect outline([
+    story("x", 0, "Loop", "From page 2\nand\nSee LOOP, page 2"),
+    story("y", 0, "Loop", "From page 1\nso\nSee LOOP, page 1"),
+  ]) == ["X", "x", "Y", "y"].map(id => "{id}: stray_continuation")
+}
