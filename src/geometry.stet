@@ -21,6 +21,15 @@ pub fn Area.shared_height(self, other: Area) -> F64 {
   min(@bottom, other.bottom) - max(@top, other.top)
 }
 
+pub fn Area.size(self) -> F64 { @width() * @height() }
+
+pub fn Area.contains(self, other: Area, slack: F64) -> Bool {
+  other.left >= @left - slack
+    and other.right <= @right + slack
+    and other.top >= @top - slack
+    and other.bottom <= @bottom + slack
+}
+
 test "shared lengths are negative across a gap" {
   column = Area(0.0, 0.0, 100.0, 300.0)
   next = Area(110.0, 250.0, 100.0, 300.0)

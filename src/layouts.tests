@@ -31,6 +31,8 @@ pub fn picture(id: Str, area: Area) -> PageBox {
   PageBox { id, page: 0, area, picture: "{id}.jpg" }
 }
 
+pub fn frame(id: Str, area: Area) -> PageBox { PageBox { id, page: 0, area, has_border: true } }
+
 // The pages are numbered from 1.
 pub fn issue_of(pages: [List<PageBox>]) -> Issue {
   var issue = Issue { paper: "The Millbrook Courier", date: "March 12, 1987", pages: [], boxes: [] }

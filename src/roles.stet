@@ -40,6 +40,7 @@ fn read_piece(issue: Issue, at: Size, body: Style) -> Piece {
     area: box.area,
     text: box.text,
     style: box.style,
+    has_border: box.has_border,
     left_out: reason_to_ignore(issue, box),
   }
 
@@ -66,11 +67,27 @@ fn read_piece(issue: Issue, at: Size, body: Style) -> Piece {
   piece
 }
 
+fn find_frames(edit sheet: Sheet) {
+  bordered = sheet.find_all(piece => piece.has_border)
+  for at in 0..sheet.pieces.size {
+    area = sheet.pieces[at].area
+    around = bordered.filter(other => {
+      frame = sheet.pieces[other].area
+      other != at and frame.size() >= area.size() and frame.contains(area, sheet.slack() / 2.0)
+    })
+
+    if around.min_by(other => sheet.pieces[other].area.size()) is some(smallest) {
+      sheet.pieces[at].frame = sheet.pieces[smallest].box
+    }
+  }
+}
+
 // Returns a sheet for each page. Their pieces, one after another, are in the order of the boxes.
 pub fn read_sheets(issue: Issue) -> List<Sheet> {
   body = body_style(issue)
   var sheets = List.filled_by(issue.pages.size, page => Sheet { page, body, pieces: [] })
   for at, box in issue.boxes { sheets[box.page].pieces.push(read_piece(issue, at, body)) }
+  for edit sheet in sheets { find_frames(edit sheet) }
 
   sheets
 }

@@ -22,6 +22,8 @@ pub data Piece {
   area: Area,
   text: Text,  // less any lines that have gone into the fields below
   style: Style,
+  has_border: Bool,
+  frame: Size? = none,  // the smallest other box that has a border and is around this one
   byline: Text? = none,
   continued_from: Notice? = none,
   continues_on: Notice? = none,
@@ -39,6 +41,13 @@ pub fn Sheet.near(self) -> F64 { @ems(2.5) }
 
 // How far an edge can be out of line, or inside another box, without it meaning anything.
 pub fn Sheet.slack(self) -> F64 { @ems(1.0) }
+
+pub fn Sheet.is_body_type(self, style: Style) -> Bool {
+  style.font == @body.font
+    and (style.size - @body.size).abs() <= @ems(0.05)
+    and not style.is_bold
+    and not style.is_italic
+}
 
 pub fn Sheet.find_all(self, matches: fn(Piece) -> Bool) -> List<Size> {
   var found = List<Size>()

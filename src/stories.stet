@@ -1,5 +1,5 @@
-// Gathers the pieces of one page into stories. A headline opens a story, and any other piece
-// belongs to the story of what's directly above it.
+// Gathers the pieces of one page into stories.
+import ./anchors { anchor_of }
 import ./ledger { Reason }
 import ./sheet { Piece, Sheet }
 
@@ -22,38 +22,31 @@ fn common_owner(owners: [Owner], pieces: [Size]) -> Owner {
   found
 }
 
-// A continued-from notice opens a story, unless it has a jump headline over or under it.
-fn continuation_owner(sheet: Sheet, owners: [Owner], at: Size) -> Owner {
-  piece = sheet.pieces[at]
-  over = sheet.above(piece.area).filter(other => sheet.pieces[other].role is :headline | :deck)
-  if not over.is_empty() { return common_owner(owners, over) }
-
-  under = sheet.below(piece.area).filter(other => sheet.pieces[other].role is :headline)
-  if piece.role is :notice and not under.is_empty() { return common_owner(owners, under) }
-  :story(at)
-}
-
-// No text follows a continued-on notice.
-fn text_owner(sheet: Sheet, owners: [Owner], piece: Piece) -> Owner {
-  common_owner(owners, sheet.above(piece.area).filter(at => sheet.pieces[at].continues_on is none))
-}
-
 fn find_owners(sheet: Sheet) -> List<Owner> {
+  links = sheet.pieces.map(piece => anchor_of(sheet, piece))
   var owners = List<Owner>.filled(sheet.pieces.size, :nobody(:no_headline))
-  for at in sheet.find_all(piece => piece.is_kept_as(:headline)) { owners[at] = :story(at) }
+  var is_settled = List.filled(sheet.pieces.size, false)
 
-  for at in sheet.from_the_top(piece => piece.left_out is none) {
-    piece = sheet.pieces[at]
-    owners[at] = match piece.role {
-      :headline => continue
-      :kicker => common_owner(owners, sheet.below(piece.area))
-      _ if piece.continued_from is not none => continuation_owner(sheet, owners, at)
-      :body | :subhead => text_owner(sheet, owners, piece)
-      else => common_owner(owners, sheet.above(piece.area))
+  // Most pieces follow a higher one, so a few rounds settle all but those that follow each other.
+  var waiting = sheet.from_the_top(piece => piece.left_out is none)
+  loop {
+    var later = List<Size>()
+    for at in waiting {
+      owners[at] = match links[at] {
+        :opens_story => :story(at)
+        :follows(others) if others.all(other => is_settled[other]) => common_owner(owners, others)
+        :follows(_) => {
+          later.push(at)
+          continue
+        }
+      }
+
+      is_settled[at] = true
     }
-  }
 
-  owners
+    if later.size == waiting.size { return owners }
+    waiting = later
+  }
 }
 
 // A box is past a column if it's clear of all the column's boxes, or stands beside one of them. So

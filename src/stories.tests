@@ -1,6 +1,6 @@
 import ./export { PageBox, Style }
 import ./geometry { Area }
-import ./layouts { body, cell, headline, issue_of, picture, styled }
+import ./layouts { body, cell, frame, headline, issue_of, picture, styled }
 import ./roles
 
 // Gives the ids in each story, and then each id that's left out, with the reason.
@@ -73,4 +73,36 @@ test "a box isn't placed by guessing" {
     body("blank", cell(3, 1, 400, 500), ""),
     body("spare", cell(6, 1, 400, 500)),
   ]) == ["h1", "h2", "both: several_stories", "far: no_headline", "blank: empty", "spare: off_page"]
+}
+
+test "a story carries on into columns that its headline doesn't cover" {
+  top = each(100, 135)
+  expect gathered([
+    headline("h", cell(0, 1, 100, 130)),
+    body("a", cell(0, 1, 135, 300)),
+    body("b", cell(1, 1, top - 1, 300)),
+    body("c", cell(2, 1, top - 2, 300)),
+  ]) == ["h a b c"]
+}
+
+test "half a sentence isn't given to the finished story above it" {
+  expect gathered([
+    headline("h1", cell(0, 2, 100, 130)),
+    body("a", cell(0, 1, 135, 300)),
+    body("b", cell(1, 1, 135, 300)),
+    headline("h2", cell(0, 1, 310, 340)),
+    body("c", cell(0, 1, 345, 500), "It was"),
+    body("d", cell(1, 1, 310, 500), "the end."),
+  ]) == ["h1 a b", "h2 c d"]
+}
+
+test "a column runs on past a boxed sidebar" {
+  expect gathered([
+    headline("h1", cell(0, 1, 100, 130)),
+    body("a", cell(0, 1, 135, 200), "It was"),
+    frame("f", cell(0, 1, 205, 400)),
+    headline("h2", cell(0, 1, 210, 240)),
+    body("s", cell(0, 1, 245, 395)),
+    body("b", cell(0, 1, 405, 500), "Monday."),
+  ]) == ["h1 a b", "h2 s", "f: empty"]
 }

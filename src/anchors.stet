@@ -1,0 +1,91 @@
+// Finds, for each piece, the neighbors whose story it's part of. Mostly they're directly above it.
+import ./prose
+import ./sheet { Piece, Sheet }
+
+// A piece that follows nothing is in no story.
+pub type Anchor = opens_story | follows(List<Size>)
+
+fn kept_above(sheet: Sheet, piece: Piece) -> List<Size> {
+  sheet.above(piece.area).filter(at => sheet.pieces[at].left_out is none)
+}
+
+fn headlines_below(sheet: Sheet, piece: Piece) -> List<Size> {
+  sheet.below(piece.area).filter(at => sheet.pieces[at].is_kept_as(:headline))
+}
+
+// A continued-from notice opens a story, unless it has a jump headline over or under it.
+fn continuation_anchor(sheet: Sheet, piece: Piece) -> Anchor {
+  over = kept_above(sheet, piece).filter(at => sheet.pieces[at].role is :headline | :deck)
+  if not over.is_empty() { return :follows(over) }
+
+  under = headlines_below(sheet, piece)
+  if piece.role is :notice and not under.is_empty() { :follows(under) } else { :opens_story }
+}
+
+// What stands just to the left, with its top at the same height. A story is carried that way into a
+// column that its headline doesn't cover.
+fn level_on_left(sheet: Sheet, piece: Piece) -> List<Size> {
+  sheet.find_all(other => {
+    other.left_out is none
+      and other.area.left < piece.area.left
+      and -sheet.slack() <= piece.area.left - other.area.right <= sheet.near()
+      and (other.area.top - piece.area.top).abs() <= sheet.near()
+      and other.frame == piece.frame
+  })
+}
+
+fn is_boxed_off(other: Piece, piece: Piece) -> Bool {
+  other.frame is not none and other.frame != piece.frame
+}
+
+// The text further up the column, if its sentence carries on here. That takes a story past a gap,
+// an advertisement or a boxed sidebar.
+fn interrupted_text(sheet: Sheet, piece: Piece) -> Size? {
+  over = sheet.find_all(other => {
+    sheet.is_over(other.area, piece.area)
+      and other.left_out is none
+      and not is_boxed_off(other, piece)
+  })
+
+  nearest = try over.max_by(at => sheet.pieces[at].area.bottom)
+  upper = sheet.pieces[nearest]
+  runs_on = upper.role is :body
+    and upper.continues_on is none
+    and upper.style == piece.style
+    and not prose.ends_sentence(upper.text)
+  if runs_on { nearest } else { none }
+}
+
+fn text_anchor(sheet: Sheet, piece: Piece) -> Anchor {
+  // No text follows a continued-on notice, or runs out of a boxed story.
+  over = kept_above(sheet, piece).filter(at => {
+    upper = sheet.pieces[at]
+    upper.continues_on is none and not (upper.role is :body and is_boxed_off(upper, piece))
+  })
+
+  if over.is_empty() {
+    if interrupted_text(sheet, piece) is some(upper) { return :follows([upper]) }
+    is_column = sheet.is_body_type(piece.style) and not piece.has_border
+    return :follows(if is_column { level_on_left(sheet, piece) } else { [] })
+  }
+
+  // Half a sentence doesn't follow a whole one, so this may be the next column of the story beside
+  // it.
+  is_misfit = prose.starts_in_lower_case(piece.text)
+    and over.all(
+      at => sheet.pieces[at].role is :body and prose.ends_sentence(sheet.pieces[at].text)
+    )
+  beside: List<Size> = if is_misfit { level_on_left(sheet, piece) } else { [] }
+  :follows(if beside.is_empty() { over } else { beside })
+}
+
+pub fn anchor_of(sheet: Sheet, piece: Piece) -> Anchor {
+  match piece.role {
+    _ if piece.left_out is not none => :follows([])
+    :headline => :opens_story
+    :kicker => :follows(headlines_below(sheet, piece))
+    _ if piece.continued_from is not none => continuation_anchor(sheet, piece)
+    :body | :subhead => text_anchor(sheet, piece)
+    else => :follows(kept_above(sheet, piece))
+  }
+}
