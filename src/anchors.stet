@@ -26,7 +26,7 @@ fn continuation_anchor(sheet: Sheet, piece: Piece) -> Anchor {
 // column that its headline doesn't cover.
 fn level_on_left(sheet: Sheet, piece: Piece) -> List<Size> {
   sheet.find_all(other => {
-    other.left_out is none
+    other.needs_story()
       and other.area.left < piece.area.left
       and -sheet.slack() <= piece.area.left - other.area.right <= sheet.near()
       and (other.area.top - piece.area.top).abs() <= sheet.near()
@@ -42,9 +42,7 @@ fn is_boxed_off(other: Piece, piece: Piece) -> Bool {
 // an advertisement or a boxed sidebar.
 fn interrupted_text(sheet: Sheet, piece: Piece) -> Size? {
   over = sheet.find_all(other => {
-    sheet.is_over(other.area, piece.area)
-      and other.left_out is none
-      and not is_boxed_off(other, piece)
+    sheet.is_over(other.area, piece.area) and other.needs_story() and not is_boxed_off(other, piece)
   })
 
   nearest = try over.max_by(at => sheet.pieces[at].area.bottom)
@@ -81,7 +79,7 @@ fn text_anchor(sheet: Sheet, piece: Piece) -> Anchor {
 
 pub fn anchor_of(sheet: Sheet, piece: Piece) -> Anchor {
   match piece.role {
-    _ if piece.left_out is not none => :follows([])
+    _ if not piece.needs_story() => :follows([])
     :headline => :opens_story
     :kicker => :follows(headlines_below(sheet, piece))
     _ if piece.continued_from is not none => continuation_anchor(sheet, piece)

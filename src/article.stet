@@ -3,8 +3,10 @@ import ./chains { Break }
 import ./export { Issue }
 import ./flow { Block, Flow }
 import ./prose
-import ./sheet { Piece }
+import ./sheet { Piece, Role }
 import ./words { WordList }
+
+pub data Figure { pictures: List<Text>, caption: Text = "", credit: Text = "" }
 
 // `warnings` are for the editor, who should look at the article before it's published.
 pub data Article {
@@ -14,6 +16,7 @@ pub data Article {
   bylines: List<Text> = [],
   pages: List<Text> = [],
   body: List<Block> = [],
+  figures: List<Figure> = [],
   missing_page: Text? = none,  // where the rest should have been, if it's incomplete
   jump_headlines: List<Text> = [],
   boxes: List<Text> = [],
@@ -35,6 +38,25 @@ fn loose_ends(body: [Block], broken_off: Break?) -> List<Text> {
   }
 
   warnings
+}
+
+fn text_of(pieces: [Piece], role: Role) -> Text {
+  pieces
+    .filter(piece => piece.role == role)
+    .sorted_by(piece => piece.area.top)
+    .map(piece => piece.text)
+    .join("\n")
+}
+
+fn figure_of(issue: Issue, parts: [Piece], edit flow: Flow, list: WordList) -> Figure {
+  boxes = parts.map(part => issue.boxes[part.box])
+  Figure {
+    // This orders a row from the left and a stack from the top, even if they're a little out of
+    // line.
+    pictures: boxes.sorted_by(box => box.area.left + box.area.top).filter_map(box => box.picture),
+    caption: flow.one_line(text_of(parts, :caption), list),
+    credit: flow.one_line(text_of(parts, :credit), list),
+  }
 }
 
 // The pieces are in reading order.
@@ -59,7 +81,11 @@ pub fn compose(issue: Issue, pieces: [Piece], broken_off: Break?, list: WordList
       :subhead => flow.add_subhead(piece.text, list)
       :body => flow.add_text(piece.text, list)
       :jump_headline => article.jump_headlines.push(flow.one_line(piece.text, list))
-      :notice | :byline | :photograph => {}
+      :photograph if piece.leader == piece.box => {
+        parts = pieces.filter(part => part.leader == piece.box)
+        article.figures.push(figure_of(issue, parts, edit flow, list))
+      }
+      :photograph | :caption | :credit | :notice | :byline => {}
     }
   }
 

@@ -1,6 +1,7 @@
 // Takes an issue through each step, from its boxes to its articles and the report.
 import json { Json }
 import ./article { Article, compose }
+import ./captions
 import ./chains { Draft }
 import ./export { Issue }
 import ./headings
@@ -20,7 +21,7 @@ fn has_content(pieces: [Piece], boxes: [Size]) -> Bool {
   boxes.any(box => pieces[box].role is :body | :photograph)
 }
 
-// A box that's in no draft has been left out.
+// A draft only lists leaders, and one that's in no draft has been left out.
 fn fates_of(pieces: [Piece], drafts: [Draft]) -> List<Fate> {
   var articles = Map<Size, Size>()
   for article, draft in drafts {
@@ -28,8 +29,8 @@ fn fates_of(pieces: [Piece], drafts: [Draft]) -> List<Fate> {
   }
 
   pieces.map(piece => {
-    if piece.left_out is some(reason) { return Fate.reported(reason) }
-    :in_article(articles.get(piece.box) else panic("a box is in a story unless it's left out"))
+    if pieces[piece.leader].left_out is some(reason) { return Fate.reported(reason) }
+    :in_article(articles.get(piece.leader) else panic("a box is in a story unless it's left out"))
   })
 }
 
@@ -48,6 +49,7 @@ pub fn assemble(issue: Issue, list: WordList) -> Edition {
   var pieces = List<Piece>(), all_stories = List<Story>()
   var sheets = roles.read_sheets(issue)
   for edit sheet in sheets {
+    captions.attach(edit sheet)
     headings.sort_out(edit sheet)
     all_stories.append(stories.gather(edit sheet))
     pieces.extend(sheet.pieces)
@@ -67,12 +69,13 @@ pub fn assemble(issue: Issue, list: WordList) -> Edition {
     for rank, box in draft.boxes { ranks[box] = rank }
   }
 
-  settled = ledger.settle(pieces.map(piece => piece.box), fates_of(pieces, drafts), drafts.size)
+  settled = ledger.settle(pieces.map(piece => piece.leader), fates_of(pieces, drafts), drafts.size)
   Edition {
     paper: issue.paper,
     date: issue.date,
     articles: List.filled_by(drafts.size, at => {
-      in_order = settled.articles[at].sorted_by(box => ranks[box]).map(box => pieces[box])
+      in_order =
+        settled.articles[at].sorted_by(box => ranks[pieces[box].leader]).map(box => pieces[box])
       compose(issue, in_order, drafts[at].broken_off, list)
     }),
     unplaced: settled.report.map(((box, reason)) => unplaced(issue, box, reason)),

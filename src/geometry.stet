@@ -30,6 +30,20 @@ pub fn Area.contains(self, other: Area, slack: F64) -> Bool {
     and other.bottom <= @bottom + slack
 }
 
+pub fn Area.has_sides_of(self, other: Area, slack: F64) -> Bool {
+  (@left - other.left).abs() <= slack and (@right - other.right).abs() <= slack
+}
+
+// The smallest area that has both.
+pub fn Area.union(self, other: Area) -> Area {
+  Area {
+    left: min(@left, other.left),
+    top: min(@top, other.top),
+    right: max(@right, other.right),
+    bottom: max(@bottom, other.bottom),
+  }
+}
+
 test "shared lengths are negative across a gap" {
   column = Area(0.0, 0.0, 100.0, 300.0)
   next = Area(110.0, 250.0, 100.0, 300.0)

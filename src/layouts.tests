@@ -27,6 +27,10 @@ pub fn headline(id: Str, area: Area, text: Str = "News", size: F64 = 24.0) -> Pa
   styled(id, area, text, Style { font: "Helvetica", size, is_bold: true })
 }
 
+pub fn caption(id: Str, area: Area, text: Str = "A caption.") -> PageBox {
+  styled(id, area, text, Style { font: "Helvetica", size: 8.0, is_italic: true })
+}
+
 pub fn picture(id: Str, area: Area) -> PageBox {
   PageBox { id, page: 0, area, picture: "{id}.jpg" }
 }

@@ -8,6 +8,7 @@ pub table Reason         | is_on_purpose: Bool | text: Str {
   no_story               | false               | "headline with no story"
   stray_continuation     | false               | "continuation that no article leads to"
   ambiguous_continuation | false               | "continuation that isn't the single candidate for its notice"
+  lone_photograph        | false               | "photograph, or its caption, with no story"
 }
 
 pub type Fate = in_article(Size) | reported(Reason)

@@ -36,6 +36,7 @@ fn read_piece(issue: Issue, at: Size, body: Style) -> Piece {
   box = issue.boxes[at]
   var piece = Piece {
     box: at,
+    leader: at,
     role: :photograph,
     area: box.area,
     text: box.text,

@@ -14,12 +14,15 @@ pub type Role =
   | subhead
   | body
   | photograph
+  | caption
+  | credit
 
 // What's known about a box so far.
 pub data Piece {
-  box: Size,  // a position in Issue.boxes
+  box: Size,     // a position in Issue.boxes
+  leader: Size,  // the box whose fate it shares, which is itself unless it's attached to another
   role: Role,
-  area: Area,
+  area: Area,  // with whatever is attached to it
   text: Text,  // less any lines that have gone into the fields below
   style: Style,
   has_border: Bool,
@@ -63,9 +66,19 @@ pub fn Sheet.from_the_top(self, matches: fn(Piece) -> Bool) -> List<Size> {
 }
 
 // Whether a reader's eye would stop at it on the way down a column.
-pub fn Piece.is_solid(self) -> Bool { @left_out is not some(:empty | :off_page) }
+pub fn Piece.is_solid(self) -> Bool {
+  @leader == @box and @left_out is not some(:empty | :off_page)
+}
 
-pub fn Piece.is_kept_as(self, role: Role) -> Bool { @role == role and @left_out is none }
+// Whether it has to be given to a story.
+pub fn Piece.needs_story(self) -> Bool { @leader == @box and @left_out is none }
+
+pub fn Piece.is_kept_as(self, role: Role) -> Bool { @role == role and @needs_story() }
+
+pub fn Sheet.attach(edit self, at: Size, leader: Size) {
+  @pieces[at].leader = @pieces[leader].box
+  @pieces[leader].area = @pieces[leader].area.union(@pieces[at].area)
+}
 
 pub fn Sheet.share_a_column(self, a: Area, b: Area) -> Bool {
   a.shared_width(b) > min(@slack(), min(a.width(), b.width()) / 2.0)

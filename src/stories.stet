@@ -28,7 +28,7 @@ fn find_owners(sheet: Sheet) -> List<Owner> {
   var is_settled = List.filled(sheet.pieces.size, false)
 
   // Most pieces follow a higher one, so a few rounds settle all but those that follow each other.
-  var waiting = sheet.from_the_top(piece => piece.left_out is none)
+  var waiting = sheet.from_the_top(piece => piece.needs_story())
   loop {
     var later = List<Size>()
     for at in waiting {
@@ -85,9 +85,12 @@ fn in_reading_order(sheet: Sheet, pieces: [Size]) -> List<Size> {
 pub fn gather(edit sheet: Sheet) -> List<Story> {
   var members = Map<Size, List<Size>>()
   for at, owner in find_owners(sheet) {
-    if sheet.pieces[at].left_out is not none { continue }
+    if not sheet.pieces[at].needs_story() { continue }
     match owner {
       :story(opener) => members.get_or_insert(opener, []).push(at)
+      :nobody(:no_headline) if sheet.pieces[at].role is :photograph => {
+        sheet.pieces[at].left_out = :lone_photograph
+      }
       :nobody(reason) => sheet.pieces[at].left_out = reason
     }
   }
