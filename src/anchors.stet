@@ -34,15 +34,13 @@ fn level_on_left(sheet: Sheet, piece: Piece) -> List<Size> {
   })
 }
 
-fn is_boxed_off(other: Piece, piece: Piece) -> Bool {
-  other.frame is not none and other.frame != piece.frame
-}
-
 // The text further up the column, if its sentence carries on here. That takes a story past a gap,
 // an advertisement or a boxed sidebar.
 fn interrupted_text(sheet: Sheet, piece: Piece) -> Size? {
   over = sheet.find_all(other => {
-    sheet.is_over(other.area, piece.area) and other.needs_story() and not is_boxed_off(other, piece)
+    sheet.is_over(other.area, piece.area)
+      and other.needs_story()
+      and not other.is_boxed_off_from(piece)
   })
 
   nearest = try over.max_by(at => sheet.pieces[at].area.bottom)
@@ -58,7 +56,7 @@ fn text_anchor(sheet: Sheet, piece: Piece) -> Anchor {
   // No text follows a continued-on notice, or runs out of a boxed story.
   over = kept_above(sheet, piece).filter(at => {
     upper = sheet.pieces[at]
-    upper.continues_on is none and not (upper.role is :body and is_boxed_off(upper, piece))
+    upper.continues_on is none and not (upper.role is :body and upper.is_boxed_off_from(piece))
   })
 
   if over.is_empty() {
@@ -77,6 +75,26 @@ fn text_anchor(sheet: Sheet, piece: Piece) -> Anchor {
   :follows(if beside.is_empty() { over } else { beside })
 }
 
+// Whether running text comes directly after it, and so has to be in the same story.
+pub fn has_text_below(sheet: Sheet, piece: Piece) -> Bool {
+  sheet.below(piece.area).any(at => {
+    sheet.pieces[at].is_kept_as(:body) and sheet.pieces[at].continued_from is none
+  })
+}
+
+// Only the pictures that text runs on from keep this choice. The others are looked at again.
+fn picture_anchor(sheet: Sheet, piece: Piece) -> Anchor {
+  under = headlines_below(sheet, piece)
+  over = kept_above(sheet, piece)
+  if not under.is_empty()
+      and has_text_below(sheet, piece)
+      and over.all(at => sheet.pieces[at].role is not :headline | :deck) {
+    return :follows(under)
+  }
+
+  :follows(if over.is_empty() { level_on_left(sheet, piece) } else { over })
+}
+
 pub fn anchor_of(sheet: Sheet, piece: Piece) -> Anchor {
   match piece.role {
     _ if not piece.needs_story() => :follows([])
@@ -84,6 +102,7 @@ pub fn anchor_of(sheet: Sheet, piece: Piece) -> Anchor {
     :kicker => :follows(headlines_below(sheet, piece))
     _ if piece.continued_from is not none => continuation_anchor(sheet, piece)
     :body | :subhead => text_anchor(sheet, piece)
+    :photograph => picture_anchor(sheet, piece)
     else => :follows(kept_above(sheet, piece))
   }
 }

@@ -75,6 +75,10 @@ pub fn Piece.needs_story(self) -> Bool { @leader == @box and @left_out is none }
 
 pub fn Piece.is_kept_as(self, role: Role) -> Bool { @role == role and @needs_story() }
 
+pub fn Piece.is_boxed_off_from(self, other: Piece) -> Bool {
+  @frame is not none and @frame != other.frame
+}
+
 pub fn Sheet.attach(edit self, at: Size, leader: Size) {
   @pieces[at].leader = @pieces[leader].box
   @pieces[leader].area = @pieces[leader].area.union(@pieces[at].area)

@@ -1,6 +1,7 @@
 // Gathers the pieces of one page into stories.
-import ./anchors { anchor_of }
+import ./anchors { anchor_of, has_text_below }
 import ./ledger { Reason }
+import ./photographs { Candidate }
 import ./sheet { Piece, Sheet }
 
 // As much of an article as is on one page. `boxes` are in reading order.
@@ -49,6 +50,36 @@ fn find_owners(sheet: Sheet) -> List<Owner> {
   }
 }
 
+// Finds the stories of the pictures that stand free, now that the stories' shapes are known.
+fn place_pictures(sheet: Sheet, edit owners: [Owner]) {
+  free =
+    sheet.from_the_top(piece => piece.is_kept_as(:photograph) and not has_text_below(sheet, piece))
+  var stories = Map<Size, Candidate>()
+  for at, owner in owners {
+    :story(story) = owner else continue
+    if free.has(at) { continue }
+    area = sheet.pieces[at].area
+    edit candidate = stories.get_or_insert(story, Candidate { story, area, pieces: [] })
+    candidate.area = candidate.area.union(area)
+    candidate.pieces.push(at)
+  }
+
+  var candidates = stories.values()
+  for at in free {
+    best = photographs.best_stories(sheet, sheet.pieces[at], candidates)
+    owners[at] = match best {
+      [] => :nobody(:no_headline)
+      [story] => :story(story)
+      else => :nobody(:several_stories)
+    }
+
+    // A picture under this one may touch the story through it.
+    for edit candidate in candidates {
+      if best == [candidate.story] { candidate.pieces.push(at) }
+    }
+  }
+}
+
 // A box is past a column if it's clear of all the column's boxes, or stands beside one of them. So
 // a first paragraph that spans two columns doesn't make them one, nor does an indent split one.
 fn is_past(sheet: Sheet, column: [Size], piece: Piece) -> Bool {
@@ -83,8 +114,11 @@ fn in_reading_order(sheet: Sheet, pieces: [Size]) -> List<Size> {
 
 // Returns the page's stories from the top down, and leaves out the pieces that are in none.
 pub fn gather(edit sheet: Sheet) -> List<Story> {
+  var owners = find_owners(sheet)
+  place_pictures(sheet, edit owners)
+
   var members = Map<Size, List<Size>>()
-  for at, owner in find_owners(sheet) {
+  for at, owner in owners {
     if not sheet.pieces[at].needs_story() { continue }
     match owner {
       :story(opener) => members.get_or_insert(opener, []).push(at)
