@@ -1,6 +1,7 @@
 // Ties each caption and credit to its photograph. From then on they're one piece on the page.
 import ./export { Style }
 import ./prose
+import ./sales
 import ./sheet { Piece, Sheet }
 
 const max_caption_words = 120
@@ -46,6 +47,17 @@ fn spans_picture(sheet: Sheet, piece: Piece, photograph: Piece) -> Bool {
     and piece.text.trim_start() == piece.text
 }
 
+// A border between them parts them, unless it's just the picture's own, or the caption's.
+fn is_parted_from(sheet: Sheet, piece: Piece, other: Piece) -> Bool {
+  if piece.frame == other.box or other.frame == piece.box { return false }
+  if piece.has_border and sales.is_sales_copy(piece.text) and not other.has_border { return true }
+  piece.frame != other.frame and not sheet.pieces.any(frame => {
+    other.frame == frame.box
+      and frame.frame == piece.frame
+      and other.area.contains(frame.area, sheet.slack())
+  })
+}
+
 // `figures` has, for each piece, a photograph that it's known to go with.
 fn parts_above(sheet: Sheet, figures: [Size?], piece: Piece) -> List<Size> {
   sheet.above(piece.area).filter(at => {
@@ -54,6 +66,7 @@ fn parts_above(sheet: Sheet, figures: [Size?], piece: Piece) -> List<Size> {
       return false
     }
 
+    if is_parted_from(sheet, piece, upper) { return false }
     if upper.role is :photograph {
       return has_caption_type(sheet, piece) or spans_picture(sheet, piece, upper)
     }
@@ -78,7 +91,7 @@ fn borders_on(sheet: Sheet, piece: Piece, photograph: Piece) -> Bool {
     upper.role is :headline | :byline and not sheet.share_a_column(upper.area, photograph.area)
   })
 
-  (is_beside or is_on_top) and not has_own_headline
+  (is_beside or is_on_top) and not has_own_headline and not is_parted_from(sheet, piece, photograph)
 }
 
 // Makes one figure of a caption and all that it's next to, which may be several photographs.

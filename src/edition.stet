@@ -1,5 +1,6 @@
 // Takes an issue through each step, from its boxes to its articles and the report.
 import json { Json }
+import ./adverts
 import ./article { Article, compose }
 import ./captions
 import ./chains { Draft }
@@ -7,7 +8,7 @@ import ./export { Issue }
 import ./headings
 import ./ledger { Fate, Reason }
 import ./roles
-import ./sheet { Piece }
+import ./sheet { Piece, Sheet }
 import ./stories { Story }
 import ./words { WordList }
 
@@ -16,6 +17,16 @@ pub data Unplaced { id: Text, page: Text, reason: Reason, text: Text, picture: T
 pub data Edition { paper: Text, date: Text, articles: List<Article>, unplaced: List<Unplaced> }
 
 pub Edition is Json
+
+fn read_page(edit sheet: Sheet) -> List<Story> {
+  adverts.remove_labels(edit sheet)
+  captions.attach(edit sheet)
+  adverts.remove_boxes(edit sheet)
+  adverts.remove_unframed(edit sheet)
+  headings.sort_out(edit sheet)
+  gathered = stories.gather(edit sheet)
+  adverts.remove_stories(edit sheet, gathered)
+}
 
 fn has_content(pieces: [Piece], boxes: [Size]) -> Bool {
   boxes.any(box => pieces[box].role is :body | :photograph)
@@ -49,9 +60,7 @@ pub fn assemble(issue: Issue, list: WordList) -> Edition {
   var pieces = List<Piece>(), all_stories = List<Story>()
   var sheets = roles.read_sheets(issue)
   for edit sheet in sheets {
-    captions.attach(edit sheet)
-    headings.sort_out(edit sheet)
-    all_stories.append(stories.gather(edit sheet))
+    all_stories.append(read_page(edit sheet))
     pieces.extend(sheet.pieces)
   }
 

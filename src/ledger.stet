@@ -3,12 +3,14 @@
 pub table Reason         | is_on_purpose: Bool | text: Str {
   empty                  | true                | "empty box"
   off_page               | true                | "outside the page"
+  advertisement          | true                | "advertisement"
   no_headline            | false               | "no headline found for it"
   several_stories        | false               | "could belong to more than one story"
   no_story               | false               | "headline with no story"
   stray_continuation     | false               | "continuation that no article leads to"
   ambiguous_continuation | false               | "continuation that isn't the single candidate for its notice"
   lone_photograph        | false               | "photograph, or its caption, with no story"
+  bare_picture           | false               | "picture with no caption, which may be an advertisement"
 }
 
 pub type Fate = in_article(Size) | reported(Reason)

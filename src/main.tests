@@ -11,6 +11,7 @@ const small_issue = """
       \{"id": "a", "x": 20, "y": 135, "width": 140, "height": 99, "size": 9,
         "text": "The coun-\\ncil met in Mill-\\nbrook."},
       \{"id": "p", "x": 20, "y": 240, "width": 140, "height": 99, "picture": "bridge.jpg"},
+      \{"id": "c", "x": 20, "y": 341, "width": 140, "height": 12, "size": 7, "text": "The span."},
       \{"id": "b", "x": 400, "y": 600, "width": 140, "height": 99, "size": 9, "text": "Stray\\nwords."},
       \{"id": "e", "x": 400, "y": 900, "width": 140, "height": 99, "text": ""}]}]}
   """

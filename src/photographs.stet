@@ -8,7 +8,8 @@ pub data Candidate { story: Size, area: Area, pieces: List<Size> }
 // The ways that a picture can touch a story, from the one that says most about it.
 type Contact =
   | under_headline  // or the headline is printed on it
-  | set_into        // the story's text is both over it and beside it, or runs around it
+  | wrapped         // it's inside a box of the story's text
+  | set_into        // the story's text is both over it and beside it
   | tops_story      // it's over the headline, and as wide as the story
   | flanks_story    // it's beside the story, and as tall
   | stacked         // it's directly over the headline, or under the text
@@ -35,7 +36,7 @@ fn contact(sheet: Sheet, picture: Area, over: [Size], under: [Size], story: Cand
 
   if above.any(is_heading) { return :under_headline }
   if pieces.first_where(piece => overlaps(sheet, piece.area, picture)) is some(piece) {
-    return if is_heading(piece) { :under_headline } else { :set_into }
+    return if is_heading(piece) { :under_headline } else { :wrapped }
   }
 
   if not above.is_empty() and is_alongside { return :set_into }
@@ -75,6 +76,9 @@ pub fn best_stories(sheet: Sheet, picture: Piece, stories: [Candidate]) -> List<
 
     if found == closest { best.push(story) }
   }
+
+  // A whole advertisement may be one picture, and it's stacked against whatever story is there.
+  if closest is not :under_headline | :wrapped and not sheet.has_caption(picture) { return [] }
 
   if closest is :tops_story and best is [lower] and upper is some(rival) {
     return nearer(sheet, picture.area, rival, lower)

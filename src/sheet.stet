@@ -79,6 +79,10 @@ pub fn Piece.is_boxed_off_from(self, other: Piece) -> Bool {
   @frame is not none and @frame != other.frame
 }
 
+pub fn Sheet.has_caption(self, picture: Piece) -> Bool {
+  @pieces.any(piece => piece.leader == picture.box and piece.role is :caption | :credit)
+}
+
 pub fn Sheet.attach(edit self, at: Size, leader: Size) {
   @pieces[at].leader = @pieces[leader].box
   @pieces[leader].area = @pieces[leader].area.union(@pieces[at].area)

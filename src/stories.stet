@@ -123,7 +123,8 @@ pub fn gather(edit sheet: Sheet) -> List<Story> {
     match owner {
       :story(opener) => members.get_or_insert(opener, []).push(at)
       :nobody(:no_headline) if sheet.pieces[at].role is :photograph => {
-        sheet.pieces[at].left_out = :lone_photograph
+        has_caption = sheet.has_caption(sheet.pieces[at])
+        sheet.pieces[at].left_out = if has_caption { :lone_photograph } else { :bare_picture }
       }
       :nobody(reason) => sheet.pieces[at].left_out = reason
     }

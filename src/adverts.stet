@@ -1,0 +1,103 @@
+// Removes advertisements. An export doesn't mark them, so they're known by a label, or by sales
+// copy that isn't in the paper's own type.
+import ./sales
+import ./sheet { Piece, Sheet }
+import ./stories { Story }
+
+fn is_label(piece: Piece) -> Bool { sales.is_label(piece.text) }
+
+fn is_news(piece: Piece) -> Bool {
+  piece.byline is not none or piece.continued_from is not none or piece.continues_on is not none
+}
+
+fn reads_as_advert(sheet: Sheet, group: [Size]) -> Bool {
+  pieces = group.map(at => sheet.pieces[at])
+  text = pieces.map(piece => piece.text).join("\n")
+  in_body_type =
+    pieces.filter(piece => sheet.is_body_type(piece.style)).sum(piece => piece.text.size)
+  not pieces.any(is_news) and in_body_type * 2 < text.size and sales.is_sales_copy(text)
+}
+
+// A caption isn't removed by itself, since it shares the fate of its photograph.
+fn remove(edit sheet: Sheet, group: [Size]) {
+  for at in group { sheet.pieces[at].left_out = :advertisement }
+}
+
+// The piece, and all that's inside it if it has a border.
+fn with_contents(sheet: Sheet, at: Size) -> List<Size> {
+  frame = sheet.pieces[at]
+  if not frame.has_border { return [at] }
+  sheet.find_all(piece => frame.area.contains(piece.area, sheet.slack() / 2.0))
+}
+
+// This comes before captions are looked for, so that a label isn't taken for one.
+pub fn remove_labels(edit sheet: Sheet) {
+  labeled =
+    sheet.find_all(piece => piece.text.lines().first() is some(line) and sales.is_label(line))
+  for at in labeled { remove(edit sheet, with_contents(sheet, at)) }
+}
+
+// What a label marks: the frame that it's at the top or the bottom of, or else what's under it.
+fn marked_by(sheet: Sheet, label: Piece) -> List<Size> {
+  frames = sheet.find_all(frame => {
+    label.frame == frame.box
+      and min(label.area.top - frame.area.top, frame.area.bottom - label.area.bottom)
+        <= sheet.near()
+  })
+
+  if frames.is_empty() { sheet.below(label.area) + frames_under(sheet, label) } else { frames }
+}
+
+fn frames_under(sheet: Sheet, label: Piece) -> List<Size> {
+  sheet.find_all(frame => {
+    frame.has_border
+      and sheet.is_over(label.area, frame.area)
+      and label.area.gap_down_to(frame.area) <= sheet.near()
+  })
+}
+
+// Removes those that can be told before the stories are gathered.
+pub fn remove_boxes(edit sheet: Sheet) {
+  for label in sheet.find_all(is_label) {
+    for at in marked_by(sheet, sheet.pieces[label]) {
+      // A headline goes later, with its story.
+      if sheet.pieces[at].role is :headline and not sheet.pieces[at].has_border { continue }
+      remove(edit sheet, with_contents(sheet, at))
+    }
+  }
+
+  // Many a news photograph has a border, and a caption that isn't in body type.
+  for at in sheet.find_all(piece => piece.has_border and piece.role is not :photograph) {
+    group = with_contents(sheet, at)
+    if reads_as_advert(sheet, group) { remove(edit sheet, group) }
+  }
+}
+
+// Removes a box in a font of its own that's stacked under a story's text, with nothing to mark it.
+pub fn remove_unframed(edit sheet: Sheet) {
+  for at in sheet.find_all(
+    piece => piece.is_kept_as(:body) and piece.style.font != sheet.body.font
+  ) {
+    is_under_text = sheet.above(sheet.pieces[at].area).any(over => {
+      sheet.pieces[over].role is :body and sheet.is_body_type(sheet.pieces[over].style)
+    })
+
+    if is_under_text and reads_as_advert(sheet, [at]) { remove(edit sheet, [at]) }
+  }
+}
+
+// Removes those that are laid out as stories, and returns the other stories.
+pub fn remove_stories(edit sheet: Sheet, take stories: List<Story>) -> List<Story> {
+  marked = sheet.find_all(is_label).flat_map(label => marked_by(sheet, sheet.pieces[label]))
+  var news = List<Story>()
+  for story in take stories {
+    group = sheet.find_all(piece => story.boxes.has(piece.box))
+    if group.any(at => marked.has(at)) or reads_as_advert(sheet, group) {
+      remove(edit sheet, group)
+    } else {
+      news.push(story)
+    }
+  }
+
+  news
+}

@@ -1,0 +1,74 @@
+import ./export { PageBox, Style }
+import ./layouts { body, caption, cell, frame, headline, outline, picture, styled }
+
+const news = "Tickets for the sale at 12 Main St. are $5, the council said, and anyone who wants one may call 555-0134."
+const sans = Style { font: "Futura", size: 10.0 }
+
+// Puts the boxes under a story, which reads like sales copy but is in body type.
+fn outline_under_story(boxes: List<PageBox>) -> List<Text> {
+  outline([[headline("h", cell(0, 2, 100, 130)), body("a", cell(0, 2, 135, 300), news)] + boxes])
+}
+
+fn removed(ids: [Str]) -> List<Text> { ids.map(id => "{id}: advertisement") }
+
+test "a frame of sales copy is removed with all that's in it" {
+  expect outline_under_story([
+    frame("f", cell(0, 2, 305, 600)),
+    headline("t", cell(0, 2, 310, 340), "Spring sale"),
+    picture("p", cell(0, 2, 345, 500)),
+    styled("x", cell(0, 2, 505, 590), "Mowers from $99.", sans),
+  ]) == ["h a"] + removed(["f", "t", "p", "x"])
+}
+
+test "sales copy with no frame is removed" {
+  offer = styled("x", cell(0, 2, 310, 400), "Mowers from $99. Call today.", sans)
+  expect outline_under_story([offer]) == ["h a"] + removed(["x"])
+  expect outline_under_story([
+    headline("t", cell(0, 2, 310, 340), "Spring sale"),
+    styled("x", cell(0, 2, 345, 400), "Mowers from $99.", sans),
+  ]) == ["h a"] + removed(["t", "x"])
+}
+
+test "a label removes what it marks, even if that looks like news" {
+  label = body("l", cell(0, 2, 305, 315), "PAID ADVERTISEMENT")
+  expect outline_under_story([label, picture("p", cell(0, 2, 318, 500))])
+    == ["h a"] + removed(["l", "p"])
+  expect outline_under_story([
+    label,
+    headline("t", cell(0, 2, 318, 340)),
+    body("x", cell(0, 2, 345, 400), "By Ann Lee\nDoctors are amazed."),
+    headline("i", cell(0, 2, 410, 440)),
+    body("b", cell(0, 2, 445, 500)),
+  ]) == ["h a", "i b"] + removed(["l", "t", "x"])
+}
+
+test "a boxed story in body type stays" {
+  expect outline_under_story([
+    frame("f", cell(0, 2, 305, 600)),
+    headline("t", cell(0, 2, 310, 340)),
+    body("x", cell(0, 2, 345, 590), news),
+  ]) == ["h a", "t x", "f: empty"]
+}
+
+test "a caption with a price and an address stays with its photograph" {
+  expect outline_under_story([
+    PageBox { ..picture("p", cell(0, 2, 305, 500)), has_border: each(false, true) },
+    caption("c", cell(0, 2, 503, 520), "12 Main St. sold for $90,000."),
+  ]) == ["h p c a"]
+}
+
+test "an advertisement under a photograph isn't its caption" {
+  offer = styled("x", cell(0, 1, 303, 400), "Mowers from $99. Call today.", sans)
+  expect outline([
+    [
+      headline("h", cell(0, 2, 100, 130)),
+      picture("p", cell(0, 1, 135, 300)),
+      body("a", cell(1, 1, 135, 300)),
+      PageBox { ..offer, has_border: true },
+    ],
+  ]) == ["h p a"] + removed(["x"])
+}
+
+test "a picture with no caption isn't taken into the story that it's stacked under" {
+  expect outline_under_story([picture("p", cell(0, 2, 305, 500))]) == ["h a", "p: bare_picture"]
+}
