@@ -5,6 +5,7 @@ import ./article { Article, compose }
 import ./captions
 import ./chains { Draft }
 import ./export { Issue }
+import ./furniture
 import ./headings
 import ./ledger { Fate, Reason }
 import ./roles
@@ -59,6 +60,7 @@ fn unplaced(issue: Issue, at: Size, reason: Reason) -> Unplaced {
 pub fn assemble(issue: Issue, list: WordList) -> Edition {
   var pieces = List<Piece>(), all_stories = List<Story>()
   var sheets = roles.read_sheets(issue)
+  furniture.remove(issue, edit sheets)
   for edit sheet in sheets {
     all_stories.append(read_page(edit sheet))
     pieces.extend(sheet.pieces)

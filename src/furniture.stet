@@ -1,0 +1,89 @@
+// Removes what's printed on a page whatever the news is: the nameplate, folios and section names.
+import ./export { Issue }
+import ./prose
+import ./sheet { Piece, Sheet }
+
+const margin_share = 0.06
+const max_folio_words = 20
+
+const section_names: List<Text> = [
+  "business", "classifieds", "community", "editorial", "lifestyle", "living", "local", "local news",
+  "obituaries", "opinion", "schools", "sports",
+]
+
+// Spaces around each word let a phrase be found with `contains`.
+fn phrase(text: Str) -> Text { " {prose.key_words(text).join(" ")} " }
+
+fn without_numbers(text: Str) -> List<Text> {
+  prose.key_words(text).filter(word => not word.bytes.any(c => c.is_digit()))
+}
+
+fn is_small_line(piece: Piece) -> Bool {
+  (piece.is_kept_as(:body) or piece.is_kept_as(:subhead))
+    and piece.continues_on is none
+    and piece.text.lines().size <= 2
+    and piece.text.words().count() <= max_folio_words
+}
+
+fn is_in_margin(issue: Issue, sheet: Sheet, piece: Piece) -> Bool {
+  height = issue.pages[sheet.page].area.height()
+  piece.area.bottom <= height * margin_share or piece.area.top >= height * (1.0 - margin_share)
+}
+
+fn paper_name(issue: Issue) -> Text { phrase(issue.paper).trim_prefix(" the ").trim() }
+
+fn is_nameplate(issue: Issue, piece: Piece) -> Bool {
+  piece.is_kept_as(:headline)
+    and phrase(piece.text).trim_prefix(" the ").trim() == paper_name(issue)
+}
+
+// `running_lines` has the pages that each line in a margin is on.
+fn is_folio(
+  issue: Issue,
+  sheet: Sheet,
+  piece: Piece,
+  running_lines: Map<List<Text>, Set<Size>>,
+) -> Bool {
+  if not is_small_line(piece) { return false }
+  if prose.key_words(piece.text) is ["vol" | "volume", _, "no" | "number" | "issue", ..] {
+    return true
+  }
+
+  if not is_in_margin(issue, sheet, piece) { return false }
+
+  words = without_numbers(piece.text)
+  words is [] | ["page"]
+    or phrase(piece.text).contains(" {paper_name(issue)} ")
+    or phrase(piece.text).contains(phrase(issue.date))
+    or running_lines.get(words) is some(pages) and pages.size > 1
+}
+
+// With text directly under it, as "Obituaries" may have, it's that text's headline.
+fn is_section_name(issue: Issue, sheet: Sheet, piece: Piece) -> Bool {
+  piece.is_kept_as(:headline)
+    and piece.area.top <= issue.pages[sheet.page].area.height() * margin_share * 2.0
+    and piece.continued_from is none
+    and section_names.has(prose.key_words(piece.text).join(" "))
+    and sheet.below(piece.area).all(at => sheet.pieces[at].role is :headline | :photograph)
+}
+
+pub fn remove(issue: Issue, edit sheets: [Sheet]) {
+  var running_lines = Map<List<Text>, Set<Size>>()
+  for sheet in sheets {
+    for piece in sheet.pieces {
+      if is_small_line(piece) and is_in_margin(issue, sheet, piece) {
+        _ = running_lines.get_or_insert(without_numbers(piece.text), Set()).add(sheet.page)
+      }
+    }
+  }
+
+  for edit sheet in sheets {
+    found = sheet.find_all(piece => {
+      is_nameplate(issue, piece)
+        or is_folio(issue, sheet, piece, running_lines)
+        or is_section_name(issue, sheet, piece)
+    })
+
+    for at in found { sheet.pieces[at].left_out = :furniture }
+  }
+}
