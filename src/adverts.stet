@@ -6,16 +6,14 @@ import ./stories { Story }
 
 fn is_label(piece: Piece) -> Bool { sales.is_label(piece.text) }
 
-fn is_news(piece: Piece) -> Bool {
-  piece.byline is not none or piece.continued_from is not none or piece.continues_on is not none
-}
-
 fn reads_as_advert(sheet: Sheet, group: [Size]) -> Bool {
   pieces = group.map(at => sheet.pieces[at])
   text = pieces.map(piece => piece.text).join("\n")
   in_body_type =
     pieces.filter(piece => sheet.is_body_type(piece.style)).sum(piece => piece.text.size)
-  not pieces.any(is_news) and in_body_type * 2 < text.size and sales.is_sales_copy(text)
+  not pieces.any(piece => piece.has_news_marks())
+    and in_body_type * 2 < text.size
+    and sales.is_sales_copy(text)
 }
 
 // A caption isn't removed by itself, since it shares the fate of its photograph.

@@ -17,6 +17,7 @@ pub data Article {
   pages: List<Text> = [],
   body: List<Block> = [],
   figures: List<Figure> = [],
+  quotes: List<Text> = [],     // the pull quotes that the body doesn't repeat
   missing_page: Text? = none,  // where the rest should have been, if it's incomplete
   jump_headlines: List<Text> = [],
   boxes: List<Text> = [],
@@ -85,7 +86,11 @@ pub fn compose(issue: Issue, pieces: [Piece], broken_off: Break?, list: WordList
         parts = pieces.filter(part => part.leader == piece.box)
         article.figures.push(figure_of(issue, parts, edit flow, list))
       }
-      :photograph | :caption | :credit | :notice | :byline => {}
+      :quote => {
+        speaker = text_of(pieces.filter(part => part.leader == piece.box), :attribution)
+        article.quotes.push(flow.one_line("{piece.text}\n{speaker}", list))
+      }
+      :photograph | :caption | :credit | :attribution | :notice | :byline => {}
     }
   }
 

@@ -19,9 +19,7 @@ fn is_credit(text: Str) -> Bool {
 
 fn could_be_caption(piece: Piece) -> Bool {
   (piece.is_kept_as(:body) or piece.is_kept_as(:subhead))
-    and piece.byline is none
-    and piece.continued_from is none
-    and piece.continues_on is none
+    and not piece.has_news_marks()
     and (is_credit(piece.text) or not prose.starts_in_lower_case(piece.text))
     and piece.text.words().count() <= max_caption_words
 }

@@ -8,6 +8,7 @@ import ./export { Issue }
 import ./furniture
 import ./headings
 import ./ledger { Fate, Reason }
+import ./quotes
 import ./roles
 import ./sheet { Piece, Sheet }
 import ./stories { Story }
@@ -23,6 +24,7 @@ fn read_page(edit sheet: Sheet) -> List<Story> {
   adverts.remove_labels(edit sheet)
   captions.attach(edit sheet)
   adverts.remove_boxes(edit sheet)
+  quotes.find(edit sheet)
   adverts.remove_unframed(edit sheet)
   headings.sort_out(edit sheet)
   gathered = stories.gather(edit sheet)
@@ -31,6 +33,16 @@ fn read_page(edit sheet: Sheet) -> List<Story> {
 
 fn has_content(pieces: [Piece], boxes: [Size]) -> Bool {
   boxes.any(box => pieces[box].role is :body | :photograph)
+}
+
+fn remove_repeated_quotes(edit pieces: [Piece], draft: Draft) {
+  story =
+    draft.boxes.filter(box => pieces[box].role is :body).map(box => pieces[box].text).join("\n")
+  for box in draft.boxes {
+    if pieces[box].role is :quote and quotes.is_repeated(pieces[box].text, story) {
+      pieces[box].left_out = :repeated_quote
+    }
+  }
 }
 
 // A draft only lists leaders, and one that's in no draft has been left out.
@@ -69,6 +81,7 @@ pub fn assemble(issue: Issue, list: WordList) -> Edition {
   var drafts = List<Draft>()
   for draft in chains.follow(issue, all_stories, edit pieces) {
     if has_content(pieces, draft.boxes) {
+      remove_repeated_quotes(edit pieces, draft)
       drafts.push(draft)
     } else {
       for box in draft.boxes { pieces[box].left_out = :no_story }

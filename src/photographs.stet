@@ -1,4 +1,5 @@
-// Chooses the story for a picture that no text runs on from, by the stories that it touches.
+// Chooses the story for a picture that no text runs on from, by the stories that it touches. A
+// pull quote is placed as a picture is.
 import ./geometry { Area }
 import ./sheet { Piece, Sheet }
 
@@ -14,10 +15,7 @@ type Contact =
   | flanks_story    // it's beside the story, and as tall
   | stacked         // it's directly over the headline, or under the text
   | level           // it's beside the story, and their tops or bottoms line up
-
-fn overlaps(sheet: Sheet, a: Area, b: Area) -> Bool {
-  a.shared_width(b) > sheet.slack() and a.shared_height(b) > sheet.slack()
-}
+  | beside          // this is only enough for a quote
 
 fn is_beside(sheet: Sheet, a: Area, b: Area) -> Bool {
   -sheet.near() <= a.shared_width(b) <= sheet.slack() and a.shared_height(b) > sheet.slack()
@@ -35,7 +33,7 @@ fn contact(sheet: Sheet, picture: Area, over: [Size], under: [Size], story: Cand
   has_level_bottom = (story.area.bottom - picture.bottom).abs() <= sheet.near()
 
   if above.any(is_heading) { return :under_headline }
-  if pieces.first_where(piece => overlaps(sheet, piece.area, picture)) is some(piece) {
+  if pieces.first_where(piece => sheet.overlap(piece.area, picture)) is some(piece) {
     return if is_heading(piece) { :under_headline } else { :wrapped }
   }
 
@@ -44,6 +42,7 @@ fn contact(sheet: Sheet, picture: Area, over: [Size], under: [Size], story: Cand
   if is_alongside and has_level_top and has_level_bottom { return :flanks_story }
   if is_on_top or not above.is_empty() { return :stacked }
   if is_alongside and (has_level_top or has_level_bottom) { return :level }
+  if is_alongside { return :beside }
   none
 }
 
@@ -58,7 +57,7 @@ fn nearer(sheet: Sheet, picture: Area, upper: Candidate, lower: Candidate) -> Li
 pub fn best_stories(sheet: Sheet, picture: Piece, stories: [Candidate]) -> List<Size> {
   over = sheet.above(picture.area)
   under = sheet.below(picture.area)
-  var best = List<Candidate>(), closest = Contact.level
+  var best = List<Candidate>(), closest = Contact.beside
   var upper: Candidate? = none
   for story in stories {
     if sheet.pieces[story.story].is_boxed_off_from(picture) { continue }
@@ -77,8 +76,11 @@ pub fn best_stories(sheet: Sheet, picture: Piece, stories: [Candidate]) -> List<
     if found == closest { best.push(story) }
   }
 
+  if picture.role is :photograph and closest is :beside { return [] }
+
   // A whole advertisement may be one picture, and it's stacked against whatever story is there.
-  if closest is not :under_headline | :wrapped and not sheet.has_caption(picture) { return [] }
+  is_bare = picture.role is :photograph and not sheet.has_caption(picture)
+  if is_bare and closest is not :under_headline | :wrapped { return [] }
 
   if closest is :tops_story and best is [lower] and upper is some(rival) {
     return nearer(sheet, picture.area, rival, lower)

@@ -16,6 +16,8 @@ pub type Role =
   | photograph
   | caption
   | credit
+  | quote
+  | attribution  // who said a quote
 
 // What's known about a box so far.
 pub data Piece {
@@ -83,6 +85,11 @@ pub fn Sheet.has_caption(self, picture: Piece) -> Bool {
   @pieces.any(piece => piece.leader == picture.box and piece.role is :caption | :credit)
 }
 
+// Only a story has a byline or a notice.
+pub fn Piece.has_news_marks(self) -> Bool {
+  @byline is not none or @continued_from is not none or @continues_on is not none
+}
+
 pub fn Sheet.attach(edit self, at: Size, leader: Size) {
   @pieces[at].leader = @pieces[leader].box
   @pieces[leader].area = @pieces[leader].area.union(@pieces[at].area)
@@ -94,6 +101,17 @@ pub fn Sheet.share_a_column(self, a: Area, b: Area) -> Bool {
 
 pub fn Sheet.is_over(self, upper: Area, lower: Area) -> Bool {
   upper.top < lower.top and upper.bottom <= lower.top + @slack() and @share_a_column(upper, lower)
+}
+
+pub fn Sheet.overlap(self, a: Area, b: Area) -> Bool {
+  a.shared_width(b) > @slack() and a.shared_height(b) > @slack()
+}
+
+// The boxes of running text that wrap around a piece.
+pub fn Sheet.text_around(self, inset: Piece) -> List<Size> {
+  @find_all(
+    piece => piece.is_kept_as(:body) and piece.box != inset.box and @overlap(piece.area, inset.area)
+  )
 }
 
 // A headline can be further from its columns, which may leave room for a byline over the first.

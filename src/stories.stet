@@ -50,10 +50,13 @@ fn find_owners(sheet: Sheet) -> List<Owner> {
   }
 }
 
-// Finds the stories of the pictures that stand free, now that the stories' shapes are known.
+// Finds the stories of the pictures and quotes that stand free, now that the stories' shapes are
+// known.
 fn place_pictures(sheet: Sheet, edit owners: [Owner]) {
-  free =
-    sheet.from_the_top(piece => piece.is_kept_as(:photograph) and not has_text_below(sheet, piece))
+  free = sheet.from_the_top(
+    piece => (piece.is_kept_as(:photograph) or piece.is_kept_as(:quote))
+      and not has_text_below(sheet, piece)
+  )
   var stories = Map<Size, Candidate>()
   for at, owner in owners {
     :story(story) = owner else continue

@@ -1,0 +1,72 @@
+import ./export { PageBox }
+import ./geometry { Area }
+import ./layouts { body, cell, edition_of, headline, outline }
+
+const speech =
+  "“We can’t wait for Mill-brook to flood,” said Ann Lee. “It is not safe to drive on it any more.”"
+
+test "a quote is repeated if its stretches are there word for word" {
+  expect is_repeated(
+    each(
+      "“We can't wait for Millbrook to flood.”",
+      "WE CAN’T WAIT … IT IS NOT SAFE",
+      "“We can’t wait,” Lee says. “It is not safe.”",
+      "It is not safe to dri-\nve on it\n— The mayor",
+    ),
+    speech,
+  )
+}
+
+test "a quote that says anything else isn't repeated" {
+  expect not is_repeated(
+    each(
+      "“We can”",
+      "“It is safe to drive on it.”",
+      "“We can’t wait,” said nobody.",
+      "It is not safe\n— or so they say",
+    ),
+    speech,
+  )
+}
+
+fn story_around(take inset: List<PageBox>, rest: Str = "The vote is on Monday.") -> List<PageBox> {
+  [headline("h", cell(0, 1, 100, 130)), body("a", cell(0, 1, 135, 300), speech)]
+    + inset
+    + [body("b", cell(0, 1, 380, 500), rest)]
+}
+
+test "a repeated quote is removed with its speaker, and the column runs on past it" {
+  text =
+    each("“We can’t wait.”", "It is not safe to drive.", "It is not safe to drive on it any more")
+  expect outline([
+    story_around([
+      headline("q", cell(0, 1, 305, 360), text, 16.0),
+      body("who", cell(0, 1, 362, 374), "— Ann Lee"),
+    ]),
+  ]) == ["h a b", "q: repeated_quote", "who: repeated_quote"]
+}
+
+test "a quote that the text wraps around, or that stands beside it, is removed" {
+  area = each(Area(80.0, 180.0, 140.0, 60.0), cell(1, 1, 200, 260))
+  expect outline([story_around([headline("q", area, "“We can’t wait.”", 16.0)], "x.")[..3]])
+    == ["h a", "q: repeated_quote"]
+}
+
+test "a quote that the article doesn't repeat is kept" {
+  edition = edition_of([
+    story_around([headline("q", cell(0, 1, 305, 375), "“We can wait.”\n— Jo Cruz", 16.0)]),
+  ])
+  expect edition.unplaced.is_empty() and edition.articles[0].quotes == ["“We can wait.” — Jo Cruz"]
+}
+
+test "a headline that's a quotation, or that the text repeats, still opens a story" {
+  (title, text) = each(
+    ("‘We can’t wait’", "So she said."),
+    ("“We can’t wait”", "So she said."),
+    ("“We can’t wait.”", "By Jo Cruz\nSo she said."),
+    ("It is not safe to drive", "It is not safe to drive, she said."),
+  )
+
+  expect outline([story_around([headline("t", cell(0, 1, 310, 375), title)], text)])
+    == ["h a", "t b"]
+}
