@@ -90,7 +90,7 @@ pub fn compose(issue: Issue, pieces: [Piece], broken_off: Break?, list: WordList
         speaker = text_of(pieces.filter(part => part.leader == piece.box), :attribution)
         article.quotes.push(flow.one_line("{piece.text}\n{speaker}", list))
       }
-      :photograph | :caption | :credit | :attribution | :notice | :byline => {}
+      :photograph | :caption | :credit | :attribution | :initial | :notice | :byline => {}
     }
   }
 

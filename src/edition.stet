@@ -7,6 +7,7 @@ import ./chains { Draft }
 import ./export { Issue }
 import ./furniture
 import ./headings
+import ./initials
 import ./ledger { Fate, Reason }
 import ./quotes
 import ./roles
@@ -20,7 +21,8 @@ pub data Edition { paper: Text, date: Text, articles: List<Article>, unplaced: L
 
 pub Edition is Json
 
-fn read_page(edit sheet: Sheet) -> List<Story> {
+fn read_page(edit sheet: Sheet, list: WordList) -> List<Story> {
+  initials.restore(edit sheet, list)
   adverts.remove_labels(edit sheet)
   captions.attach(edit sheet)
   adverts.remove_boxes(edit sheet)
@@ -74,7 +76,7 @@ pub fn assemble(issue: Issue, list: WordList) -> Edition {
   var sheets = roles.read_sheets(issue)
   furniture.remove(issue, edit sheets)
   for edit sheet in sheets {
-    all_stories.append(read_page(edit sheet))
+    all_stories.append(read_page(edit sheet, list))
     pieces.extend(sheet.pieces)
   }
 

@@ -13,6 +13,7 @@ pub type Role =
   | byline
   | subhead
   | body
+  | initial  // a paragraph's large first letter
   | photograph
   | caption
   | credit
