@@ -5,6 +5,7 @@ import system
 import ./edition { Edition, assemble }
 import ./export
 import ./report
+import ./site
 import ./words { WordList }
 
 // Reassembles one issue of a newspaper into web articles, and reports the boxes it can't place.
@@ -47,6 +48,12 @@ fn write_edition(edition: Edition, out: Path) {
   io.make_folders(out)
   io.save_new("{out}/articles.json", report.as_json(edition))
   io.save_new("{out}/report.txt", report.as_text(edition))
+  for at, article in edition.articles {
+    io.save_new("{out}/{site.file_name(at, article)}", site.article_page(edition, article))
+  }
+
+  // This comes last, so that a folder with an index is complete.
+  io.save_new("{out}/index.html", site.index_page(edition))
 }
 
 fn run(options: Options) {

@@ -48,6 +48,9 @@ test "writes the articles and the report" with scenarios {
 
       """
 
+    expect written("index.html").contains(`<a href="./01-bridge-vote.html">Bridge vote</a>`)
+    expect written("01-bridge-vote.html").contains("<p>The council met in Mill-brook.</p>")
+
     document = json.parse(written("articles.json"))
     expect document.at("articles").item(0).at("body").item(0).at("text").text()
       == "The council met in Mill-brook."
