@@ -1,22 +1,27 @@
-// articles EXPORT --words FILE --out FOLDER
+// articles EXPORT --words FILE --out FOLDER [--pictures FOLDER]
 import cli
 import io
 import system
 import ./edition { Edition, assemble }
 import ./export
+import ./pictures
 import ./report
 import ./site
 import ./words { WordList }
 
 // Reassembles one issue of a newspaper into web articles, and reports the boxes it can't place.
 data Options {
-  export: cli.File,  // the issue's page layout, as JSON
-  words: cli.File,   // the word list, with a word on each line
-  out: cli.File,     // a new or empty folder to write to
+  export: cli.File,     // the issue's page layout, as JSON
+  words: cli.File,      // the word list, with a word on each line
+  out: cli.File,        // a new or empty folder to write to
+  pictures: cli.File?,  // the folder to copy the pictures from
 }
 
 Options is cli.Cli {
-  export as "EXPORT", words as "--words FILE", out as "--out FOLDER"
+  export as "EXPORT",
+  words as "--words FILE",
+  out as "--out FOLDER",
+  pictures as "--pictures FOLDER"
 }
 
 // Each holds the message for the user.
@@ -44,12 +49,25 @@ fn check_is_unused(options: Options) {
   }
 }
 
-fn write_edition(edition: Edition, out: Path) {
+// The pictures to copy.
+data Originals { folder: io.Folder, names: Set<Text> }
+
+fn find_originals(options: Options, edit edition: Edition) -> Originals? {
+  folder = io.Folder.open_to_read((try options.pictures).path())
+  names = pictures.look_for(edit edition, folder)
+  Originals { folder, names }
+}
+
+fn write_edition(edition: Edition, originals: Originals?, out: Path) {
   io.make_folders(out)
   io.save_new("{out}/articles.json", report.as_json(edition))
   io.save_new("{out}/report.txt", report.as_text(edition))
   for at, article in edition.articles {
     io.save_new("{out}/{site.file_name(at, article)}", site.article_page(edition, article))
+  }
+
+  if originals is some(found) {
+    pictures.copy_all(found.names, found.folder, "{out}/pictures")
   }
 
   // This comes last, so that a folder with an index is complete.
@@ -58,11 +76,19 @@ fn write_edition(edition: Edition, out: Path) {
 
 fn run(options: Options) {
   // Nothing is overwritten or removed, since these calls can't do either.
-  claim never uses files except [files.read, io.make_folders, io.save_new]
+  claim never uses files except [
+    files.read,
+    io.make_folders,
+    io.save_new,
+    io.Folder.open_to_edit,
+    io.Folder.make_folders,
+    io.Folder.save_new,
+  ]
 
   check_is_unused(options)
-  edition = read_edition(options)
-  write_edition(edition, options.out.path()) catch e {
+  var edition = read_edition(options)
+  originals = find_originals(options, edit edition) catch e { fail Failure.cannot_start("{e}") }
+  write_edition(edition, originals, options.out.path()) catch e {
     fail Failure.write_failed("the output is incomplete: {e}")
   }
 

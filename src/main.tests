@@ -22,7 +22,12 @@ fn with_tool(scene: fn()) {
   scenarios.run(
     main,
     autostart: false,
-    files: [("issue.json", small_issue), ("words.txt", "council\n")],
+    files: [
+      ("issue.json", small_issue),
+      ("words.txt", "council\n"),
+      ("scans/bridge.jpg", "a photograph"),
+      ("scans/1987/old.jpg", "another"),
+    ],
     scene,
   )
 }
@@ -55,6 +60,26 @@ test "writes the articles and the report" with scenarios {
     expect document.at("articles").item(0).at("body").item(0).at("text").text()
       == "The council met in Mill-brook."
     expect document.at("unplaced").item(0).at("reason").text() == "no_headline"
+  })
+}
+
+test "copies the pictures that the articles use" with scenarios {
+  name = each("bridge.jpg", "1987/old.jpg")
+  with_tool(() => {
+    write_file("issue.json", small_issue.replace("bridge.jpg", name))
+    expect run_command("{command} --pictures scans").stdout.ends_with("1 to check\n")
+    expect written("pictures/{name}") == read_file("scans/{name}")
+  })
+}
+
+test "a picture that isn't in the folder is reported, and nothing else is copied for it"
+    with scenarios {
+  name = each("gone.jpg", "../words.txt", "/words.txt", "1987", "bridge.jpg/x")
+  with_tool(() => {
+    write_file("issue.json", small_issue.replace("bridge.jpg", name))
+    expect run_command("{command} --pictures scans").stdout.ends_with("2 to check\n")
+    expect written("report.txt").contains("the picture \"{name}\" isn't in the pictures folder")
+    expect read_file("site/words.txt") is none and read_file("site/pictures/words.txt") is none
   })
 }
 

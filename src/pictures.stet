@@ -1,0 +1,38 @@
+// Copies the articles' pictures to go with the web pages. An export chooses their names, so they're
+// read through a Folder, which no name or link can lead out of.
+import io
+import ./article { Article }
+import ./edition { Edition }
+
+fn names_in(article: Article) -> List<Text> { article.figures.flat_map(figure => figure.pictures) }
+
+fn is_there(source: io.Folder, name: Str) -> Bool {
+  stat = source.stat(name) catch io.Error { reason: :invalid | :link | :not_folder, .. } { none }
+  stat?.kind is some(:file)
+}
+
+// Returns the pictures that can be copied, and adds a warning to its article for each of the
+// others.
+pub fn look_for(edit edition: Edition, source: io.Folder) -> Set<Text> {
+  var found = Set<Text>()
+  for edit article in edition.articles {
+    for name in names_in(article) {
+      if is_there(source, name) {
+        _ = found.add(name)
+      } else {
+        _ = article.warnings.push_unique("the picture \"{name}\" isn't in the pictures folder")
+      }
+    }
+  }
+
+  found
+}
+
+pub fn copy_all(names: Set<Text>, source: io.Folder, to: Path) {
+  io.make_folders(to)
+  target = io.Folder.open_to_edit(to)
+  for name in names {
+    if name.cut_last('/') is (folder, some(_)) { target.make_folders(folder) }
+    target.save_new(name, source.read(name))
+  }
+}
