@@ -58,7 +58,8 @@ fn is_parted_from(sheet: Sheet, piece: Piece, other: Piece) -> Bool {
 
 // `figures` has, for each piece, a photograph that it's known to go with.
 fn parts_above(sheet: Sheet, figures: [Size?], piece: Piece) -> List<Size> {
-  sheet.above(piece.area).filter(at => {
+  // The lowest piece doesn't hide the others, since pictures may overlap.
+  sheet.find_all(upper => sheet.is_over(upper.area, piece.area)).filter(at => {
     upper = sheet.pieces[at]
     if figures[at] is none or upper.area.gap_down_to(piece.area) > caption_gap(sheet) {
       return false

@@ -35,6 +35,14 @@ test "a caption under two pictures keeps both" {
   ]) == [Figure { pictures: ["left.jpg", "right.jpg"], caption: "Before and after." }]
 }
 
+test "a picture that overlaps another doesn't take its caption away" {
+  expect figures_of([
+    picture("p", cell(1, 2, 135, 300)),
+    picture("inset", cell(2, 1, 250, 312)),
+    caption("c", cell(1, 2, 304, 330), "Here."),
+  ]) == [Figure { pictures: ["p.jpg", "inset.jpg"], caption: "Here." }]
+}
+
 test "stacked pictures keep their own captions" {
   expect figures_of([
     picture("p", cell(1, 2, 135, 300)),

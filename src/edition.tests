@@ -1,4 +1,5 @@
-import ./layouts { body, cell, edition_of, headline, outline }
+import ./export { PageBox }
+import ./layouts { body, caption, cell, edition_of, frame, headline, outline, picture }
 
 test "a story becomes an article, with its words repaired across the columns" {
   edition = edition_of([
@@ -32,3 +33,106 @@ test "a headline alone and a column alone are reported" {
 }
 
 test "an issue may be empty" { expect outline([]).is_empty() and outline([[]]).is_empty() }
+
+// The rest throws boxes at a few places on two pages, so that they often touch, tie and overlap.
+type Kind =
+  | title
+  | small_title
+  | text
+  | half_sentence
+  | byline
+  | leaving
+  | resuming
+  | photograph
+  | bare_picture
+  | quote
+  | initial
+  | border
+  | offer
+  | label
+
+type Spot = Int where 0 <= it <= 3
+data Thrown { kind: Kind, is_on_front: Bool, column: Spot, row: Spot, is_wide: Bool }
+
+// A box's id is also a word in its text, where it has room for one.
+fn boxes_for(id: Str, thrown: Thrown) -> List<PageBox> {
+  top = 100 + thrown.row * 60
+  span = if thrown.is_wide { 2 } else { 1 }
+  area = cell(thrown.column, span, top, top + 55)
+  other_page = if thrown.is_on_front { 2 } else { 1 }
+  [
+    match thrown.kind {
+      :title => headline(id, area, "Bridge {id}")
+      :small_title => headline(id, area, "Fair {id}", 14.0)
+      :text => body(id, area, "This is {id} and it is the longest text of all that are here.")
+      :half_sentence => body(id, area, "and {id} said the")
+      :byline => body(id, area, "By Ann {id}")
+      :leaving => body(id, area, "So {id} said\nSee BRIDGE, page {other_page}")
+      :resuming => body(id, area, "BRIDGE from page {other_page}\nand {id} left.")
+      :photograph => {
+        return [
+          picture(id, cell(thrown.column, span, top, top + 40)),
+          caption("{id}C", cell(thrown.column, span, top + 41, top + 55), "Of {id}C here."),
+        ]
+      }
+      :bare_picture => picture(id, area)
+      :quote => headline(id, area, "“It is the longest text.”", 14.0)
+      :initial => headline(id, area, "T")
+      :border => frame(id, cell(thrown.column, span, top - 2, top + 117))
+      :offer => caption(id, area, "Sale at {id} from $5")
+      :label => body(id, area, "ADVERTISEMENT")
+    },
+  ]
+}
+
+fn throw_all(thrown: [Thrown]) -> List<List<PageBox>> {
+  var pages: List<List<PageBox>> = [[], []]
+  for at, one in thrown {
+    pages[if one.is_on_front { 0 } else { 1 }].append(boxes_for("Q{at}Z", one))
+  }
+
+  pages
+}
+
+// All that a reader of the article is shown, and the jump headlines.
+fn shown(article: Article) -> Text {
+  figures = article.figures.flat_map(figure => figure.pictures + [figure.caption, figure.credit])
+  lines = article.kickers
+    + [article.headline]
+    + article.decks
+    + article.bylines
+    + article.jump_headlines
+    + article.body.map(block => block.text)
+    + article.quotes
+    + figures
+  lines.join(" ").replace(".jpg", " ") + " "
+}
+
+test "whatever the layout, each box and its words are in just one place" (thrown: List<Thrown>) {
+  pages = throw_all(thrown)
+  edition = edition_of(pages)
+  for box in pages[0] + pages[1] {
+    homes = edition.articles.flat_map(article => article.boxes).count(id => id == box.id)
+    expect homes + edition.unplaced.count(entry => entry.id == box.id) == 1
+    if box.picture is none and not box.text.contains(box.id) { continue }
+
+    for article in edition.articles {
+      times = shown(article).replace(",", " ").words().list().count(word => word == box.id)
+      expect times == if article.boxes.has(box.id) { 1 } else { 0 }
+    }
+  }
+}
+
+test "whatever is around it, a caption stays with its photograph" (thrown: List<Thrown>) {
+  edition = edition_of(throw_all(thrown))
+  for at, one in thrown {
+    if one.kind is not :photograph { continue }
+    (photograph, words) = ("Q{at}Z", "Q{at}ZC")
+    for article in edition.articles {
+      expect article.boxes.has(photograph) == article.boxes.has(words)
+      for figure in article.figures {
+        expect figure.pictures.has("{photograph}.jpg") == figure.caption.contains(words)
+      }
+    }
+  }
+}

@@ -1,5 +1,5 @@
 import ./geometry { Area }
-import ./layouts { body, cell, edition_of, headline }
+import ./layouts { body, caption, cell, edition_of, headline, outline, picture }
 
 test "an initial goes back on the front of its paragraph" {
   (initial, text, expected) = each(
@@ -18,4 +18,14 @@ test "an initial goes back on the front of its paragraph" {
 
   [article] = edition.articles else panic("expected one article")
   expect article.body[0].text == expected and article.boxes == ["h", "i", "a"]
+}
+
+test "an initial goes with its text when that turns out to be a caption" {
+  expect outline([
+    [
+      picture("p", cell(0, 1, 100, 300)),
+      headline("i", Area(20.0, 302.0, 15.0, 20.0), "T"),
+      caption("c", cell(0, 1, 302, 330), "he span."),
+    ],
+  ]) == ["p", "i", "c"].map(id => "{id}: lone_photograph")
 }

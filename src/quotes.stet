@@ -120,6 +120,7 @@ fn text_besides(sheet: Sheet, piece: Piece) -> Text {
 
 pub fn find(edit sheet: Sheet) {
   for at in sheet.find_all(piece => is_pull_quote(sheet, piece)) {
+    if sheet.pieces[at].role is :attribution { continue }
     sheet.pieces[at].role = :quote
     for under in sheet.below(sheet.pieces[at].area) {
       speaker = sheet.pieces[under]

@@ -91,8 +91,15 @@ pub fn Piece.has_news_marks(self) -> Bool {
   @byline is not none or @continued_from is not none or @continues_on is not none
 }
 
+// Whatever was attached to the piece goes along, so a leader is never attached to anything itself.
 pub fn Sheet.attach(edit self, at: Size, leader: Size) {
-  @pieces[at].leader = @pieces[leader].box
+  require @pieces[leader].leader == @pieces[leader].box
+
+  (from, to) = (@pieces[at].box, @pieces[leader].box)
+  for edit piece in @pieces {
+    if piece.leader == from { piece.leader = to }
+  }
+
   @pieces[leader].area = @pieces[leader].area.union(@pieces[at].area)
 }
 
