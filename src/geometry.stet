@@ -21,6 +21,8 @@ pub fn Area.shared_height(self, other: Area) -> F64 {
   min(@bottom, other.bottom) - max(@top, other.top)
 }
 
+pub fn Area.gap_to(self, other: Area) -> F64 { -min(@shared_width(other), @shared_height(other)) }
+
 pub fn Area.size(self) -> F64 { @width() * @height() }
 
 pub fn Area.contains(self, other: Area, slack: F64) -> Bool {

@@ -46,27 +46,28 @@ fn contact(sheet: Sheet, picture: Area, over: [Size], under: [Size], story: Cand
   none
 }
 
-// Between two stories of its own width, a picture belongs to the one that it's clearly nearer to.
-fn nearer(sheet: Sheet, picture: Area, upper: Candidate, lower: Candidate) -> List<Size> {
-  difference = upper.area.gap_down_to(picture) - picture.gap_down_to(lower.area)
-  if difference.abs() <= sheet.ems(0.25) { return [upper.story, lower.story] }
-  [if difference < 0.0 { upper.story } else { lower.story }]
+// Whether the picture and the story together make a rectangle.
+fn squares_off(sheet: Sheet, picture: Area, story: Candidate, found: Contact) -> Bool {
+  found is :tops_story | :flanks_story
+    or found is :stacked and story.area.has_sides_of(picture, sheet.slack())
+}
+
+// Among stories that fit it equally well, a picture belongs to the one that it's clearly nearest
+// to.
+fn nearest(sheet: Sheet, picture: Area, stories: [Candidate]) -> List<Candidate> {
+  least = stories.map(story => story.area.gap_to(picture)).min() else return []
+  stories.filter(story => story.area.gap_to(picture) <= least + sheet.ems(0.25))
 }
 
 // Returns the stories with the best claim to the picture. It's only placed if there's just one.
 pub fn best_stories(sheet: Sheet, picture: Piece, stories: [Candidate]) -> List<Size> {
   over = sheet.above(picture.area)
   under = sheet.below(picture.area)
-  var best = List<Candidate>(), closest = Contact.beside
-  var upper: Candidate? = none
+  var best = List<Candidate>(), squared = List<Candidate>(), closest = Contact.beside
   for story in stories {
     if sheet.pieces[story.story].is_boxed_off_from(picture) { continue }
     found = contact(sheet, picture.area, over, under, story) else continue
-    if found is :stacked
-        and story.area.top < picture.area.top
-        and story.area.has_sides_of(picture.area, sheet.slack()) {
-      upper = story
-    }
+    if squares_off(sheet, picture.area, story, found) { squared.push(story) }
 
     if Int(found) < Int(closest) {
       best.clear()
@@ -76,15 +77,13 @@ pub fn best_stories(sheet: Sheet, picture: Piece, stories: [Candidate]) -> List<
     if found == closest { best.push(story) }
   }
 
-  if picture.role is :photograph and closest is :beside { return [] }
+  if picture.role is :photograph {
+    if closest is :beside { return [] }
 
-  // A whole advertisement may be one picture, and it's stacked against whatever story is there.
-  is_bare = picture.role is :photograph and not sheet.has_caption(picture)
-  if is_bare and closest is not :under_headline | :wrapped { return [] }
-
-  if closest is :tops_story and best is [lower] and upper is some(rival) {
-    return nearer(sheet, picture.area, rival, lower)
+    // A whole advertisement may be one picture, and it's stacked against whatever story is there.
+    if closest is not :under_headline | :wrapped and not sheet.has_caption(picture) { return [] }
   }
 
+  if closest is :tops_story { best = nearest(sheet, picture.area, squared) }
   best.map(story => story.story)
 }

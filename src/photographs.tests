@@ -52,6 +52,7 @@ test "a picture that two stories have an equal claim to is reported with its cap
   boxes = each(
     story("a", 0, 2, 100, 300) + figure(0, 2, 310, 510) + story("b", 0, 2, 520, 700),
     story("a", 0, 1, 100, 400) + figure(1, 2, 100, 400) + story("b", 3, 1, 100, 400),
+    story("a", 1, 2, 100, 400) + figure(0, 1, 100, 400) + story("b", 0, 1, 411, 600),
     story("a", 0, 1, 410, 600) + figure(0, 2, 100, 400) + story("b", 1, 1, 410, 600),
   )
 

@@ -96,8 +96,10 @@ fn is_pull_quote(sheet: Sheet, piece: Piece) -> Bool {
   opens_story = under.any(other => other.byline is not none or other.continued_from is not none)
   if opens_story { return false }
 
-  splits_sentence =
-    under.any(other => other.role is :body and prose.starts_in_lower_case(other.text))
+  // Only the first column tells, since a story's other columns may start anywhere in a sentence.
+  splits_sentence = under.min_by(other => other.area.left) is some(first)
+    and first.role is :body
+    and prose.starts_in_lower_case(first.text)
   neighbors = over + sheet.text_around(piece)
   is_set_in_text = neighbors.any(at => {
     sheet.pieces[at].role is :body and sheet.pieces[at].style.size < sheet.ems(quote_scale)

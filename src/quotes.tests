@@ -70,3 +70,15 @@ test "a headline that's a quotation, or that the text repeats, still opens a sto
   expect outline([story_around([headline("t", cell(0, 1, 310, 375), title)], text)])
     == ["h a", "t b"]
 }
+
+test "a headline isn't a quote because its second column starts in the middle of a sentence" {
+  expect outline([
+    [
+      headline("h", cell(0, 2, 100, 130)),
+      body("a", cell(0, 2, 135, 300)),
+      headline("t", cell(0, 2, 310, 340), "Council puts off its vote"),
+      body("b", cell(0, 1, 345, 500), "It was"),
+      body("c", cell(1, 1, 345, 500), "too late."),
+    ],
+  ]) == ["h a", "t b c"]
+}
