@@ -27,7 +27,7 @@ fn read_number(words: [Text]) -> Text? {
   if words.size > 2 or words.count(word => word.bytes.any(c => c.is_digit())) != 1 { return none }
   key = page_key(words.join(""))
   (section, number) = key_parts(key)
-  if section.size <= 1 and 1 <= number.size <= 3 { key } else { none }
+  if section.size <= 1 and not number.is_empty() { key } else { none }
 }
 
 // In a paper with sections, a bare number is in the notice's own section.

@@ -28,6 +28,7 @@ test "the ways to say where a story goes" {
     )
   ) == "continues_on 4 []"
 
+  expect reading("Continued on page 1204") == "continues_on 1204 []"
   expect reading("Continued on next page") == "continues_on 3 []"
   expect reading("See SCHOOL BOARD, page 12") == "continues_on 12 [school board]"
 }
