@@ -97,7 +97,7 @@ pub fn compose(issue: Issue, pieces: [Piece], broken_off: Break?, list: WordList
   article.body = flow.blocks
   article.warnings = loose_ends(flow.blocks, broken_off)
   for doubt in flow.doubts {
-    _ = article.warnings.push_unique("the word list doesn't settle the hyphen in \"{doubt}\"")
+    article.warnings.push("the word list doesn't settle the hyphen in \"{doubt}\"")
   }
 
   article

@@ -8,7 +8,11 @@ const soft_hyphen = "\u{ad}"
 pub data Block { text: Text, is_subhead: Bool = false }
 
 // `doubts` has the broken words that the list couldn't settle. They keep their hyphens.
-pub type Flow { pub readonly blocks: List<Block> = [], pub readonly doubts: List<Text> = [] }
+pub type Flow {
+  pub readonly blocks: List<Block> = [],
+  pub readonly doubts: Set<Text> = Set(),
+  uses_indents: Bool = false,
+}
 
 pub fn Flow.new() -> Flow { Flow {} }
 
@@ -51,7 +55,7 @@ pub fn Flow.one_line(edit self, text: Str, list: WordList) -> Text {
   var joined = ""
   for line in text.lines().map(line => unicode.trim(line)) {
     if not line.is_empty() and add_line(edit joined, line, list) is some(doubt) {
-      @doubts.push(doubt)
+      _ = @doubts.add(doubt)
     }
   }
 
@@ -64,13 +68,13 @@ pub fn Flow.add_subhead(edit self, text: Str, list: WordList) {
 }
 
 // Adds a box of running text. An indent or a blank line begins a paragraph. So does the top of the
-// box, if it has no indents to go by and the text before it ended a sentence.
+// box, if the story has no indents to go by and the text before it ended a sentence.
 pub fn Flow.add_text(edit self, text: Str, list: WordList) {
   lines = text.lines()
+  if lines.any(line => is_indented(line) and not line.is_blank()) { @uses_indents = true }
   var starts_paragraph = match @blocks.last() {
-    some(last) if not last.is_subhead => prose.ends_sentence(last.text)
-      and not prose.starts_in_lower_case(text)
-      and not lines.any(line => is_indented(line) and not line.is_blank())
+    some(last) if not last.is_subhead =>
+      prose.ends_sentence(last.text) and not prose.starts_in_lower_case(text) and not @uses_indents
     else => true
   }
 
@@ -87,7 +91,7 @@ pub fn Flow.add_text(edit self, text: Str, list: WordList) {
 
     starts_paragraph = false
     if add_line(edit @blocks[@blocks.size - 1].text, line, list) is some(doubt) {
-      @doubts.push(doubt)
+      _ = @doubts.add(doubt)
     }
   }
 }

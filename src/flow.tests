@@ -25,7 +25,7 @@ test "the writer's own hyphens and dashes stay" {
 test "a word that the list can't settle keeps its hyphen, and is noted" {
   flow = flow_of(["will re-\nsign in Mill-\nbrook"])
   expect flow.blocks[0].text == "will re-sign in Mill-brook"
-  expect flow.doubts == ["re-sign", "Mill-brook"]
+  expect flow.doubts.keys() == ["re-sign", "Mill-brook"]
   expect paragraphs(["coun’-\ncil"]) == ["coun’-cil"]
 }
 
@@ -38,6 +38,7 @@ test "a paragraph runs on from one box to the next" {
   expect paragraphs(["It was the", "Mayor."]) == ["It was the Mayor."]
   expect paragraphs(["It was Mr.", "Lee."]) == ["It was Mr. Lee."]
   expect paragraphs(["  One.", "Two.\n  Three."]) == ["One. Two.", "Three."]
+  expect paragraphs(["  One.", "Two."]) == ["One. Two."]
   expect paragraphs(["One.", "Two."]) == ["One.", "Two."]
 }
 

@@ -21,7 +21,9 @@ fn with_initial(initial: Str, text: Str, list: WordList) -> Text {
   letter = words.last_word(initial)
   rest = words.first_word(text)
   is_word = letter is "A" | "I" and list.has(rest) and not list.has("{letter}{rest}")
-  if is_word { "  {initial} {text}" } else { "  {initial}{text}" }
+
+  // The blank line makes it begin a paragraph.
+  if is_word { "\n{initial} {text}" } else { "\n{initial}{text}" }
 }
 
 pub fn restore(edit sheet: Sheet, list: WordList) {
