@@ -1,5 +1,5 @@
 // Writes up an article from its pieces.
-import ./chains { Break }
+import ./chains { Break, Draft }
 import ./export { Issue }
 import ./flow { Block, Flow }
 import ./prose
@@ -61,8 +61,8 @@ fn figure_of(issue: Issue, parts: [Piece], edit flow: Flow, list: WordList) -> F
 }
 
 // The pieces are in reading order.
-pub fn compose(issue: Issue, pieces: [Piece], broken_off: Break?, list: WordList) -> Article {
-  var article = Article { missing_page: broken_off?.page }, flow = Flow(), headline_size = 0.0
+pub fn compose(issue: Issue, pieces: [Piece], draft: Draft, list: WordList) -> Article {
+  var article = Article { missing_page: draft.broken_off?.page }, flow = Flow(), headline_size = 0.0
   for piece in pieces {
     box = issue.boxes[piece.box]
     article.boxes.push(box.id)
@@ -95,7 +95,11 @@ pub fn compose(issue: Issue, pieces: [Piece], broken_off: Break?, list: WordList
   }
 
   article.body = flow.blocks
-  article.warnings = loose_ends(flow.blocks, broken_off)
+  article.warnings = loose_ends(flow.blocks, draft.broken_off)
+  for page in draft.unconfirmed {
+    article.warnings.push("the part on page {page} has the cue, but no continued-from notice")
+  }
+
   for doubt in flow.doubts {
     article.warnings.push("the word list doesn't settle the hyphen in \"{doubt}\"")
   }

@@ -10,8 +10,9 @@ import ./stories { Story }
 // A continued-on notice that couldn't be followed.
 pub data Break { page: Text, is_ambiguous: Bool }
 
-// An article's boxes in reading order.
-pub data Draft { boxes: List<Size>, broken_off: Break? }
+// An article's boxes in reading order. `unconfirmed` has the pages where it resumes under its cue,
+// but with no continued-from notice.
+pub data Draft { boxes: List<Size>, broken_off: Break?, unconfirmed: List<Text> }
 
 // A story with two different notices of one kind still competes for both, but isn't joined by
 // either.
@@ -123,17 +124,21 @@ pub fn follow(issue: Issue, stories: [Story], edit pieces: [Piece]) -> List<Draf
     if ties[first].is_continuation { continue }
 
     // This ends, since nothing leads to the first story, and no two lead to the same one.
-    var boxes = copy stories[first].boxes, last = first
+    var boxes = copy stories[first].boxes, unconfirmed = List<Text>(), last = first
     while ties[last].next is some(next) {
       last = next
       is_reached[last] = true
+      if stories[last].boxes.all(box => pieces[box].continued_from is none) {
+        unconfirmed.push(issue.pages[stories[last].page].label)
+      }
+
       for box in stories[last].boxes {
         if pieces[box].role is :kicker | :headline | :deck { pieces[box].role = :jump_headline }
         boxes.push(box)
       }
     }
 
-    drafts.push(Draft { boxes, broken_off: ties[last].broken_off })
+    drafts.push(Draft { boxes, broken_off: ties[last].broken_off, unconfirmed })
   }
 
   for at, story in stories {

@@ -98,3 +98,9 @@ test "continuations that lead to each other are reported" {
     story("y", 0, "Loop", "From page 1\nso\nSee LOOP, page 1"),
   ]) == ["X", "x", "Y", "y"].map(id => "{id}: stray_continuation")
 }
+
+test "a join that only a headline confirms is pointed out" {
+  pages = [story("a", 0, "One", "It\nSee BRIDGE, page 2"), story("x", 0, "Bridge", "fell.")]
+  expect edition_of(pages).articles.map(article => article.warnings)
+    == [["the part on page 2 has the cue, but no continued-from notice"]]
+}

@@ -102,7 +102,7 @@ pub fn assemble(issue: Issue, list: WordList) -> Edition {
     articles: List.filled_by(drafts.size, at => {
       in_order =
         settled.articles[at].sorted_by(box => ranks[pieces[box].leader]).map(box => pieces[box])
-      compose(issue, in_order, drafts[at].broken_off, list)
+      compose(issue, in_order, drafts[at], list)
     }),
     unplaced: settled.report.map(((box, reason)) => unplaced(issue, box, reason)),
   }
