@@ -146,15 +146,18 @@ pub fn Sheet.below(self, area: Area) -> List<Size> {
   under.filter(at => not under.any(other => @is_over(@pieces[other].area, @pieces[at].area)))
 }
 
-// The type that most of the issue's text is set in. Boxes with borders are mostly advertisements.
+// Classifieds and legal notices are set smaller than this, in points, and can fill whole pages.
+const least_story_size = 7.5
+
+// The type that most of the issue's text is set in, to a quarter of a point. Small print and boxes
+// with borders, which are mostly advertisements, count for a tenth.
 pub fn body_style(issue: Issue) -> Style {
   var amounts = Map<(Text, u64), Int>()
   var best = Style { size: 9.0 }, best_amount = 0
-  has_plain_text = issue.boxes.any(box => not box.has_border and not box.text.is_empty())
   for box in issue.boxes {
-    if box.has_border and has_plain_text { continue }
-    edit amount = amounts.get_or_insert((box.style.font, box.style.size.bits()), 0)
+    edit amount = amounts.get_or_insert((box.style.font, (box.style.size * 4.0).round().bits()), 0)
     amount += box.text.size
+      * if box.has_border or box.style.size < least_story_size { 1 } else { 10 }
     if amount > best_amount {
       best = Style { font: box.style.font, size: box.style.size }
       best_amount = amount

@@ -106,3 +106,10 @@ test "a column runs on past a boxed sidebar" {
     body("b", cell(0, 1, 405, 500), "Monday."),
   ]) == ["h1 a b", "h2 s", "f: empty"]
 }
+
+test "a page of small print doesn't make the stories' type look like headlines" {
+  notices =
+    styled("legal", cell(3, 1, 600, 900), "Notice is given. ".repeat(9), Style { size: 6.0 })
+  expect gathered([headline("h", cell(0, 1, 100, 130)), body("a", cell(0, 1, 135, 300)), notices])
+    == ["h a", "legal: no_headline"]
+}
