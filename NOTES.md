@@ -18,3 +18,39 @@
    make a word that's in my list.
 5. A pull quote is only removed if its article already says the same words.
 6. No file of mine is ever overwritten or removed.
+
+## Other rules
+An em is the size of the body type, which is the type that most of the issue's text is in.
+
+- **Headlines** are at least 1.25 ems in size and at most 30 words. Of those stacked and lined up, a
+  smaller one above is a kicker and those below are decks. A short bold or capital line is a subhead.
+- **Text** belongs to the story directly above it, within 2.5 ems, or 8 under a headline. With nothing
+  there, it carries on an unfinished sentence higher in its column, or else the story that's level
+  with it on the left. Text under two stories is reported.
+- **A byline** is "By" and a name of two or more words, with perhaps a job title on the next line.
+- **A notice** is a whole line or two, at the top or bottom of a box. Its cue is capitalized, and at
+  most four words. A bare page number is in the notice's own section.
+- **A continuation's cue** is in its notice, or before a colon in its headline. Otherwise the headline
+  only has to contain the cue. With no notice, it's a candidate if it has no byline and its headline
+  gives exactly the cue, and the report points that out.
+- A story with two different continued-on notices follows neither.
+- Jump headlines and notices count as their article's boxes, but aren't shown on its web page.
+- **A caption** is in other type than the body's, within 1.5 ems under its picture, or else beside, on
+  or over it. Body type only counts if it spans a picture of several columns, and is otherwise kept
+  as the story's text. Pictures that share a caption are placed together.
+- **A photograph** goes with the story that its text runs on from or that it fits best: under the
+  headline, set into the text, or making a rectangle with the story. A tie is reported, and so is one
+  that stands alone. The first leads the web page, and the others follow the text.
+- A picture with no caption may be an advertisement. It's only placed if it's under a headline, is
+  inside a box of text or has text running on under it.
+- **An advertisement** has a label such as "Paid advertisement", or else is mostly not in body type,
+  has no byline or notice, and shows two signs of selling, such as a price and a phone number.
+- The nameplate, folios, section names, empty boxes and boxes off the page are removed and reported.
+- **A pull quote** that its article doesn't repeat word for word is kept, after the text. A speaker's
+  name after a dash is removed with a repeated quote, whether or not the article has it.
+- **A hyphen** at the end of a line stays, and is reported, if the list has both spellings or neither.
+  A soft hyphen always goes. Case and a final 's are ignored when a word is looked up.
+- A large initial in a box of its own goes back on the front of its paragraph.
+- A picture's name is a path inside the `--pictures` folder. One that's missing, or that leads out of
+  it or through a link, is reported. Pictures are copied as they are, and not converted.
+- index.html is written last, so a folder without one is incomplete.

@@ -63,6 +63,20 @@ test "writes the articles and the report" with scenarios {
   })
 }
 
+const sample_issue: [u8] = embed "../sample/issue.json"
+const sample_words: [u8] = embed "../sample/words.txt"
+
+test "the sample gives the report that README.md shows" with scenarios {
+  with_tool(() => {
+    write_file("issue.json", sample_issue)
+    write_file("words.txt", sample_words)
+    expect run_command(command).stdout == "2 articles, 2 boxes not placed, 6 removed, 2 to check\n"
+    expect written("report.txt").contains(`"Science fair draws 60": incomplete`)
+    expect written("01-council-votes-to-close-span.html")
+      .contains("must be borrowed, and that needs the approval of voters at a special meeting")
+  })
+}
+
 test "copies the pictures that the articles use" with scenarios {
   name = each("bridge.jpg", "1987/old.jpg")
   with_tool(() => {

@@ -1,0 +1,6 @@
+approval
+borrowed
+children
+council
+meeting
+well-worn
