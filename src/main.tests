@@ -124,6 +124,22 @@ test "two issues that are written to one folder at once aren't mixed" with scena
   })
 }
 
+test "whatever fails, a folder with an index is complete" with scenarios {
+  with_tool(() => {
+    var exit_code = 0
+    simulate(() => {
+      exit_code = run_command("{command} --pictures scans").exit_code
+    })
+
+    if exit_code == 0 or read_file("site/index.html") is not none {
+      expect written("index.html").ends_with("</html>\n")
+      expect written("01-bridge-vote.html").ends_with("</html>\n")
+      expect written("report.txt").ends_with("empty box\n")
+      expect written("pictures/bridge.jpg") == "a photograph"
+    }
+  })
+}
+
 test "input that can't be used is refused before anything is written" with scenarios {
   with_tool(() => {
     expect run_command(command.replace("words.txt", "x"))
