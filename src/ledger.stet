@@ -53,14 +53,12 @@ pub fn settle(leaders: [Size], fates: [Fate], article_count: Size) -> Ledger {
 
   var articles = List.filled(article_count, List<Size>()), report = List<(Size, Reason)>()
   for box, leader in leaders {
-    invariant articles.size == article_count
     invariant every other: Int {
       articles.sum(boxes => boxes.count(each => each == other))
           + report.count(entry => entry.0 == other)
         == if 0 <= other < box { 1 } else { 0 }
     }
 
-    invariant every done in 0..box { leaders[done] < fates.size }
     invariant every done in 0..box {
       match fates[leaders[done]] {
         :in_article(article) => article < article_count and articles[article].has(done)
