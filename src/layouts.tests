@@ -2,6 +2,7 @@
 import ./edition { Edition, assemble }
 import ./export { Issue, Page, PageBox, Style }
 import ./geometry { Area }
+import ./report
 import ./words { WordList }
 
 pub const body_type = Style { font: "Times", size: 9.0 }
@@ -25,6 +26,10 @@ pub fn body(
 
 pub fn headline(id: Str, area: Area, text: Str = "News", size: F64 = 24.0) -> PageBox {
   styled(id, area, text, Style { font: "Helvetica", size, is_bold: true })
+}
+
+pub fn light_headline(id: Str, area: Area, text: Str, size: F64) -> PageBox {
+  styled(id, area, text, Style { font: "Helvetica", size })
 }
 
 pub fn caption(id: Str, area: Area, text: Str = "A caption.") -> PageBox {
@@ -58,3 +63,6 @@ pub fn outline(pages: [List<PageBox>]) -> List<Text> {
   edition.articles.map(article => article.boxes.join(" "))
     + edition.unplaced.map(entry => "{entry.id}: {entry.reason.name}")
 }
+
+// The line that the command prints.
+pub fn summary(pages: [List<PageBox>]) -> Text { report.summary(edition_of(pages)) }

@@ -1,6 +1,6 @@
 import ./export { PageBox }
 import ./geometry { Area }
-import ./layouts { body, cell, edition_of, headline, outline }
+import ./layouts { body, cell, edition_of, headline, light_headline, outline, summary }
 
 const speech =
   "“We can’t wait for Mill-brook to flood,” said Ann Lee. “It is not safe to drive on it any more.”"
@@ -81,4 +81,62 @@ test "a headline isn't a quote because its second column starts in the middle of
       body("c", cell(1, 1, 345, 500), "too late."),
     ],
   ]) == ["h a", "t b c"]
+}
+
+test "stacked stories without bylines each keep their headline" {
+  page: List<PageBox> = [
+    headline("h1", cell(0, 1, 120, 160), "Library adds hours", 18.0),
+    body(
+      "t1",
+      cell(0, 1, 164, 197),
+      "  The library will stay open late\non Fridays, its board decided at a\nmeeting this week.",
+    ),
+    headline("h2", cell(0, 1, 210, 250), "Fire damages home on Elm St.", 18.0),
+    body(
+      "t2",
+      cell(0, 1, 254, 287),
+      "  Nobody was hurt when a kitchen\nfire spread to the attic on Sunday\nmorning, the fire chief said.",
+    ),
+    light_headline("h3", cell(0, 1, 300, 340), "“Annie” opens Friday at school", 18.0),
+    body(
+      "t3",
+      cell(0, 1, 344, 377),
+      "  The drama club has rehearsed\nsince January, and the band will\nplay at both performances.",
+    ),
+    headline("h4", cell(0, 1, 390, 430), "Blood drive set for Friday at the Legion hall", 14.0),
+    body(
+      "t4",
+      cell(0, 1, 434, 467),
+      "  There is a blood drive set for\nFriday at the Legion hall, from\nnoon until six.",
+    ),
+  ]
+
+  expect outline([page]) == ["h1 t1", "h2 t2", "h3 t3", "h4 t4"]
+  expect summary([page]) == "4 articles, 0 boxes not placed, 0 removed, 0 to check"
+}
+
+test "a headline may end in Sr. or a.m." {
+  page: List<PageBox> = [
+    headline("h1", cell(0, 1, 120, 160), "Edna Cruz", 18.0),
+    body(
+      "t1",
+      cell(0, 1, 164, 197),
+      "  She taught the third grade for\nthirty years, and died on Monday\nat the county hospital.",
+    ),
+    headline("h2", cell(0, 1, 210, 250), "Harold J. “Hal” Brandt Sr.", 18.0),
+    body(
+      "t2",
+      cell(0, 1, 254, 287),
+      "  He farmed east of the river for\nfifty years, and died at home on\nSaturday at the age of 84.",
+    ),
+    headline("h3", cell(0, 1, 300, 340), "Polls will open at 7 a.m.", 18.0),
+    body(
+      "t3",
+      cell(0, 1, 344, 377),
+      "  Voters in both wards will use\nthe fire hall on Tuesday, the town\nclerk announced.",
+    ),
+  ]
+
+  expect outline([page]) == ["h1 t1", "h2 t2", "h3 t3"]
+  expect summary([page]) == "3 articles, 0 boxes not placed, 0 removed, 0 to check"
 }
