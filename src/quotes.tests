@@ -1,6 +1,8 @@
 import ./export { PageBox }
 import ./geometry { Area }
-import ./layouts { body, cell, edition_of, headline, light_headline, outline, summary }
+import ./layouts {
+  body, caption, cell, edition_of, headline, light_headline, outline, picture, summary,
+}
 
 const speech =
   "“We can’t wait for Mill-brook to flood,” said Ann Lee. “It is not safe to drive on it any more.”"
@@ -139,4 +141,87 @@ test "a headline may end in Sr. or a.m." {
 
   expect outline([page]) == ["h1 t1", "h2 t2", "h3 t3"]
   expect summary([page]) == "3 articles, 0 boxes not placed, 0 removed, 0 to check"
+}
+
+// The rest stacks drawn stories in a column. None has a byline, so only its headline parts it from
+// the one above.
+table Opening | text: Str {
+  plain       | "Crowd is due"
+  title       | "“Arsenic and Old Lace” opens"
+  exclaimed   | "“Oklahoma!” opens"
+  nickname    | "Harold “Hal” Brandt sings"
+}
+
+table Ending | text: Str {
+  word       | "at the school"
+  street     | "on Elm St."
+  weekday    | "on Friday."
+  time       | "at 7 p.m."
+  initials   | "in the U.S."
+  title      | "after “Annie.”"
+}
+
+type UnderHeadline = text | deck | photograph
+type PullQuote = absent | repeated | unrepeated
+
+data Stacked {
+  opening: Opening,
+  ending: Ending,
+  is_bold: Bool,
+  is_echoed: Bool,  // its first paragraph repeats its headline
+  under: UnderHeadline,
+  quote: PullQuote,
+}
+
+type Stack = List<Stacked> where it.size <= 4
+
+fn Stacked.title(self, at: Int) -> Text { "{@opening.text} in ward {at} {@ending.text}" }
+
+// Each box's id begins with the story's position.
+fn Stacked.boxes(self, at: Int) -> List<PageBox> {
+  top = 100 + at * 250
+  area = cell(0, 1, top, top + if @under is :text { 76 } else { 30 })
+  var boxes: List<PageBox> = [
+    if @is_bold {
+      headline("{at}h", area, @title(at), 18.0)
+    } else {
+      light_headline("{at}h", area, @title(at), 18.0)
+    },
+  ]
+
+  match @under {
+    :text => {}
+    :deck => boxes.push(headline("{at}d", cell(0, 1, top + 33, top + 76), "Seats are left", 13.0))
+    :photograph => {
+      boxes.push(picture("{at}p", cell(0, 1, top + 33, top + 64)))
+      boxes.push(caption("{at}c", cell(0, 1, top + 66, top + 76)))
+    }
+  }
+
+  lead = if @is_echoed { @title(at) } else { "It is news" }
+  sentence = "Ward {at} will vote on Monday."
+  boxes.push(
+    body("{at}a", cell(0, 1, top + 80, top + 140), "  {lead}\nor so we hear.\n  {sentence}")
+  )
+  if @quote is not :absent {
+    quote = if @quote is :repeated { sentence } else { "“Nobody has asked us.”" }
+    boxes.push(light_headline("{at}q", cell(0, 1, top + 144, top + 180), quote, 14.0))
+  }
+
+  text_top = top + if @quote is :absent { 144 } else { 184 }
+  boxes + [body("{at}b", cell(0, 1, text_top, top + 238), "  That is all that anyone knows.")]
+}
+
+test "whatever its headline says, a story is one article and has no part of another" (
+  stack: Stack,
+) {
+  printed = List.filled_by(stack.size, at => stack[at].boxes(at))
+  edition = edition_of([printed.flat_map(boxes => boxes)])
+  expect edition.articles.map(article => article.headline)
+    == List.filled_by(stack.size, at => stack[at].title(at))
+  expect edition.unplaced.all(entry => entry.reason is :repeated_quote)
+  for at, story in stack {
+    kept = printed[at].map(box => box.id).filter(id => id != "{at}q" or story.quote is :unrepeated)
+    expect edition.articles[at].boxes.sorted() == kept.sorted()
+  }
 }
