@@ -46,6 +46,10 @@ An em is the size of the body type, which is the type that most of the issue's t
 - **An advertisement** has a label such as "Paid advertisement", or else is mostly not in body type,
   has no byline or notice, and shows two signs of selling, such as a price and a phone number.
 - The nameplate, folios, section names, empty boxes and boxes off the page are removed and reported.
+- **A headline isn't taken for a pull quote** just because it ends in the period of a capitalized word
+  or of one like "a.m.", opens with a quoted title and goes on, or is repeated in the first paragraph
+  under it. That takes a new sentence under it, past any picture, deck or subhead, and a story that
+  doesn't repeat it elsewhere, on any of its pages.
 - **A pull quote** that its article doesn't repeat word for word is kept, after the text. A speaker's
   name after a dash is removed with a repeated quote, whether or not the article has it.
 - **A hyphen** at the end of a line stays, and is reported, if the list has both spellings or neither.

@@ -1,6 +1,6 @@
 // Recognizes a byline, in a box of its own or at the top of a column.
 import unicode
-import ./prose
+import ./prose { is_capitalized }
 
 const max_line_words = 9
 const name_links: List<Text> = ["and", "&", "with", "de", "la", "van", "von", "der", "the"]
@@ -9,8 +9,6 @@ const job_titles: List<Text> = [
   "writer", "writers", "editor", "reporter", "correspondent", "columnist", "publisher", "staff",
   "contributor", "press",
 ]
-
-fn is_capitalized(word: Str) -> Bool { word.chars.first() is some(c) and unicode.is_upper(c) }
 
 // "By Ann Lee" and "By Ann Lee, staff writer" are bylines, and "By Tuesday, the river" isn't.
 fn names_author(line: Str) -> Bool {

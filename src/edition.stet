@@ -9,6 +9,7 @@ import ./furniture
 import ./headings
 import ./initials
 import ./ledger { Fate, Reason }
+import ./lost_headlines
 import ./quotes
 import ./roles
 import ./sheet { Piece, Sheet }
@@ -21,16 +22,47 @@ pub data Edition { paper: Text, date: Text, articles: List<Article>, unplaced: L
 
 pub Edition is Json
 
-fn read_page(edit sheet: Sheet, list: WordList) -> List<Story> {
+fn read_page(edit sheet: Sheet, list: WordList, headlines: Set<Size>) -> List<Story> {
   initials.restore(edit sheet, list)
   adverts.remove_labels(edit sheet)
   captions.attach(edit sheet)
   adverts.remove_boxes(edit sheet)
-  quotes.find(edit sheet)
+  quotes.find(edit sheet, headlines)
   adverts.remove_unframed(edit sheet)
   headings.sort_out(edit sheet)
   gathered = stories.gather(edit sheet)
   adverts.remove_stories(edit sheet, gathered)
+}
+
+// Replaces `pieces` with one for each box.
+fn read_stories(
+  issue: Issue,
+  list: WordList,
+  headlines: Set<Size>,
+  edit pieces: List<Piece>,
+) -> List<Story> {
+  var sheets = roles.read_sheets(issue), all_stories = List<Story>()
+  furniture.remove(issue, edit sheets)
+  pieces.clear()
+  for edit sheet in sheets {
+    all_stories.append(read_page(edit sheet, list, headlines))
+    pieces.extend(sheet.pieces)
+  }
+
+  all_stories
+}
+
+// Reads the issue again whenever a pull quote turns out to be a headline. That ends, since no box
+// turns out to be one twice.
+fn read_drafts(issue: Issue, list: WordList, edit pieces: List<Piece>) -> List<Draft> {
+  var headlines = Set<Size>()
+  loop {
+    all_stories = read_stories(issue, list, headlines, edit pieces)
+    drafts = chains.follow(issue, all_stories, edit pieces)
+    found = lost_headlines.find(issue, pieces, drafts, list)
+    if found.is_empty() { return drafts }
+    headlines.extend(found)
+  }
 }
 
 fn has_content(pieces: [Piece], boxes: [Size]) -> Bool {
@@ -72,16 +104,8 @@ fn unplaced(issue: Issue, at: Size, reason: Reason) -> Unplaced {
 }
 
 pub fn assemble(issue: Issue, list: WordList) -> Edition {
-  var pieces = List<Piece>(), all_stories = List<Story>()
-  var sheets = roles.read_sheets(issue)
-  furniture.remove(issue, edit sheets)
-  for edit sheet in sheets {
-    all_stories.append(read_page(edit sheet, list))
-    pieces.extend(sheet.pieces)
-  }
-
-  var drafts = List<Draft>()
-  for draft in chains.follow(issue, all_stories, edit pieces) {
+  var pieces = List<Piece>(), drafts = List<Draft>()
+  for draft in read_drafts(issue, list, edit pieces) {
     if has_content(pieces, draft.boxes) {
       remove_repeated_quotes(edit pieces, draft)
       drafts.push(draft)

@@ -48,7 +48,7 @@ fn ends_with_closed_dash(text: Str) -> Bool {
   (text.strip_suffix("—") else text.strip_suffix("–")) is some(before) and not before.ends_with(" ")
 }
 
-fn is_indented(line: Str) -> Bool { line.chars.first() is some(c) and c.is_space() }
+pub fn is_indented(line: Str) -> Bool { line.chars.first() is some(c) and c.is_space() }
 
 // Joins all the lines of a headline or a caption into one.
 pub fn Flow.one_line(edit self, text: Str, list: WordList) -> Text {

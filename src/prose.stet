@@ -22,6 +22,8 @@ pub fn starts_in_lower_case(text: Str) -> Bool {
   unicode.trim(text).chars.first() is some(c) and unicode.is_lower(c)
 }
 
+pub fn is_capitalized(word: Str) -> Bool { word.chars.first() is some(c) and unicode.is_upper(c) }
+
 pub fn is_in_capitals(text: Str) -> Bool {
   text.chars.any(unicode.is_upper) and not text.chars.any(unicode.is_lower)
 }

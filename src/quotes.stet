@@ -1,10 +1,17 @@
 // Tells pull quotes from headlines, and finds whether an article repeats one.
 import unicode
+import ./flow
 import ./prose
 import ./sheet { Piece, Sheet }
 
 const quote_scale = 1.15
 const max_attribution_words = 12
+
+const title_links: List<Text> = [
+  "a", "an", "and", "at", "for", "in", "of", "on", "the", "to", "with",
+]
+
+const speech_verbs: List<Text> = ["added", "adds", "asked", "asks", "said", "says", "tells", "told"]
 
 fn is_double_quote(c: Char) -> Bool { c is '"' | '“' | '”' }
 
@@ -23,14 +30,16 @@ fn without_attribution(text: Str) -> Text {
 }
 
 // Hyphens are dropped, since the two copies of a quote break in different places.
-fn phrase(text: Str) -> Text {
+fn without_hyphens(text: Str) -> Text {
   var closed = text.lines().map(line => unicode.trim(line)).join("\n")
   for hyphen in ["-", "\u{2010}", "\u{ad}"] {
     closed = closed.replace("{hyphen}\n", "").replace(hyphen, "")
   }
 
-  " {prose.key_words(closed).join(" ")} "
+  closed
 }
+
+fn phrase(text: Str) -> Text { " {prose.key_words(without_hyphens(text)).join(" ")} " }
 
 // Each stretch between quotation marks or ellipses has to be there word for word. Outside the
 // marks, as in "Lee said", the words only have to be there somewhere.
@@ -61,10 +70,44 @@ fn is_display_text(sheet: Sheet, piece: Piece) -> Bool {
     and not piece.has_news_marks()
 }
 
-fn ends_with_period(text: Str) -> Bool {
-  unicode
-    .trim_where(text, c => c.is_space() or is_double_quote(c) or prose.is_apostrophe(c))
-    .ends_with(".")
+fn without_outer_marks(text: Str) -> Str {
+  unicode.trim_where(text, c => c.is_space() or is_double_quote(c) or prose.is_apostrophe(c))
+}
+
+fn ends_with_period(text: Str) -> Bool { without_outer_marks(text).ends_with(".") }
+
+// After a capitalized word or one like "a.m.", a period may only mark an abbreviation.
+fn ends_with_full_stop(text: Str) -> Bool {
+  closed = without_hyphens(text)
+  before = without_outer_marks(closed).strip_suffix(".") else return false
+  (_, word) = unicode.split_suffix_where(without_outer_marks(before), c => {
+    unicode.is_letter(c) or prose.is_apostrophe(c) or c == '.'
+  })
+
+  is_dotted = word.has('.') and word.split('.').all(part => part.char_count() == 1)
+  word.ends_with(".") or not (prose.is_capitalized(word) or is_dotted)
+}
+
+// Whether the first words in quotation marks are a title or a nickname. It takes two signs to make
+// them speech, since “Oklahoma!” has one.
+fn quotes_a_title(text: Str) -> Bool {
+  [before, quoted, after, ..] = unicode.split_where(text, is_double_quote) else return false
+  signs = [
+    unicode.words(quoted)
+      .any(word => prose.starts_in_lower_case(word) and not title_links.has(word)),
+    [",", ".", "!", "?", "…"].any(mark => quoted.ends_with(mark)),
+    prose.key_words("{before} {after}").any(word => speech_verbs.has(word)),
+  ]
+
+  signs.count(is_there => is_there) < 2
+}
+
+// Such as “Annie” opens Friday.
+fn opens_with_title(text: Str) -> Bool {
+  unicode.split_where(text, is_double_quote) is [before, _, after, ..]
+    and before.is_blank()
+    and not prose.key_words(after).is_empty()
+    and quotes_a_title(text)
 }
 
 // A headline may be a quotation too, but then it's in bold, and it isn't a sentence.
@@ -120,10 +163,70 @@ fn text_besides(sheet: Sheet, piece: Piece) -> Text {
     .join("\n")
 }
 
-pub fn find(edit sheet: Sheet) {
-  for at in sheet.find_all(piece => is_pull_quote(sheet, piece)) {
+// The first column under a piece, past what may stand between a headline of that size and its text.
+fn text_under(sheet: Sheet, piece: Piece, size: F64) -> Piece? {
+  under = sheet.below_within(piece.area, sheet.reach_below(piece))
+    .map(at => sheet.pieces[at])
+    .filter(other => other.needs_story())
+    .sorted_by(other => other.area.left)
+  first = try under.first()
+  is_between = first.role is :photograph | :byline | :subhead
+    or first.role is :headline and first.style.size < size
+  if is_between and text_under(sheet, first, size) is some(text) { return text }
+  try under.first_where(other => other.role is :body)
+}
+
+// A last line with no word in lower case may be a signature.
+fn breaks_off(piece: Piece) -> Bool {
+  piece.role is :body
+    and piece.continues_on is none
+    and not (prose.ends_sentence(piece.text) or ends_with_period(piece.text))
+    and unicode.trim(piece.text).lines().last() is some(line)
+    and unicode.words(line).any(prose.starts_in_lower_case)
+}
+
+// A capital doesn't tell by itself, since the sentence above may go on with a name.
+fn has_new_sentence_under(sheet: Sheet, piece: Piece, text: Piece) -> Bool {
+  over = sheet.above(piece.area)
+  runs_on = not over.is_empty() and over.all(at => breaks_off(sheet.pieces[at]))
+  not prose.starts_in_lower_case(text.text) and (flow.is_indented(text.text) or not runs_on)
+}
+
+// The box that a pull quote could be the headline of, if nothing on its page rules that out.
+fn may_head(sheet: Sheet, quote: Piece) -> Size? {
+  is_sure = quote.role is :body
+    or ends_with_full_stop(quote.text)
+    or without_attribution(quote.text) != quote.text
+    or is_marked_as_quote(quote, false) and not opens_with_title(quote.text)
+  if is_sure { return none }
+
+  text = try text_under(sheet, quote, quote.style.size)
+  if has_new_sentence_under(sheet, quote, text) { text.box } else { none }
+}
+
+// Settles it for a quote that may head the text under it. `paragraph` is the first of that text,
+// and `elsewhere` is the rest of the story that the quote would be in.
+pub fn is_headline(text: Str, paragraph: Str, elsewhere: Str) -> Bool {
+  // The words around a title are no speaker's, so they have to be repeated in order too.
+  words = if quotes_a_title(text) {
+    unicode.split_where(text, is_double_quote).join("")
+  } else {
+    copy text
+  }
+
+  (ends_with_period(text) or quotes_a_title(text) or is_repeated(text, paragraph))
+    and not is_repeated(words, elsewhere)
+}
+
+// `headlines` has the boxes that are known not to be quotes.
+pub fn find(edit sheet: Sheet, headlines: Set<Size>) {
+  found = sheet
+    .find_all(piece => not headlines.has(piece.box) and is_pull_quote(sheet, piece))
+    .map(at => (at, may_head(sheet, sheet.pieces[at])))
+  for (at, text) in found {
     if sheet.pieces[at].role is :attribution { continue }
     sheet.pieces[at].role = :quote
+    sheet.pieces[at].may_head = text
     for under in sheet.below(sheet.pieces[at].area) {
       speaker = sheet.pieces[under]
       if speaker.needs_story() and is_attribution(speaker.text) {

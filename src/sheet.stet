@@ -33,6 +33,7 @@ pub data Piece {
   byline: Text? = none,
   continued_from: Notice? = none,
   continues_on: Notice? = none,
+  may_head: Size? = none,  // the box of text under a pull quote that could instead be its headline
   left_out: Reason? = none,
 }
 
@@ -123,7 +124,7 @@ pub fn Sheet.text_around(self, inset: Piece) -> List<Size> {
 }
 
 // A headline can be further from its columns, which may leave room for a byline over the first.
-fn Sheet.reach_below(self, piece: Piece) -> F64 {
+pub fn Sheet.reach_below(self, piece: Piece) -> F64 {
   if piece.role is :headline | :deck { @ems(8.0) } else { @near() }
 }
 
@@ -138,9 +139,11 @@ pub fn Sheet.above(self, area: Area) -> List<Size> {
 }
 
 // The pieces that are directly below an area.
-pub fn Sheet.below(self, area: Area) -> List<Size> {
+pub fn Sheet.below(self, area: Area) -> List<Size> { @below_within(area, @near()) }
+
+pub fn Sheet.below_within(self, area: Area, reach: F64) -> List<Size> {
   under = @find_all(piece => {
-    @is_over(area, piece.area) and area.gap_down_to(piece.area) <= @near() and piece.is_solid()
+    @is_over(area, piece.area) and area.gap_down_to(piece.area) <= reach and piece.is_solid()
   })
 
   under.filter(at => not under.any(other => @is_over(@pieces[other].area, @pieces[at].area)))

@@ -1,0 +1,64 @@
+// Finds the headlines that were taken for pull quotes. That can only be done once the stories have
+// been followed, since a real quote may be repeated on another page.
+import ./chains { Draft }
+import ./export { Issue }
+import ./flow { Flow }
+import ./quotes
+import ./sheet { Piece }
+import ./words { WordList }
+
+// Returns the paragraph that the box `first` begins, and all the rest of the story.
+fn split_story(
+  issue: Issue,
+  story: [Piece],
+  quote: Piece,
+  first: Piece,
+  list: WordList,
+) -> (Text, Text) {
+  var onward = Flow(), elsewhere = List<Text>(), is_past_first = false
+  onward.add_text(first.text, list)
+  for piece in story {
+    // Under a wide headline, the paragraph goes on in the next column, and not in the text above.
+    is_over_quote = issue.boxes[piece.box].page == issue.boxes[quote.box].page
+      and piece.area.top < quote.area.top
+      and piece.area.shared_width(quote.area) > 0.0
+    follows = is_past_first and not is_over_quote
+    match piece.role {
+      _ if piece.box == first.box => is_past_first = true
+      :body if follows => onward.add_text(piece.text, list)
+      :subhead if follows => onward.add_subhead(piece.text, list)
+      :body => elsewhere.push(piece.text)
+      else => {}
+    }
+  }
+
+  var paragraphs = onward.blocks.map(block => block.text)
+  later = paragraphs.split_off(min(1, paragraphs.size))
+  (paragraphs.join("\n"), (elsewhere + later).join("\n"))
+}
+
+// The boxes of each draft, and then those of each page that are in none.
+fn groups_of(issue: Issue, drafts: [Draft]) -> List<List<Size>> {
+  drafted = Set.of(drafts.flat_map(draft => draft.boxes))
+  var left_over = List.filled(issue.pages.size, List<Size>())
+  for at, box in issue.boxes {
+    if not drafted.has(at) { left_over[box.page].push(at) }
+  }
+
+  drafts.map(draft => draft.boxes) + left_over
+}
+
+pub fn find(issue: Issue, pieces: [Piece], drafts: [Draft], list: WordList) -> List<Size> {
+  var found = List<Size>()
+  for group in groups_of(issue, drafts) {
+    for box in group {
+      quote = pieces[box]
+      first = quote.may_head else continue
+      story = group.map(other => pieces[other])
+      (paragraph, elsewhere) = split_story(issue, story, quote, pieces[first], list)
+      if quotes.is_headline(quote.text, paragraph, elsewhere) { found.push(box) }
+    }
+  }
+
+  found
+}
