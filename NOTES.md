@@ -18,6 +18,7 @@
    make a word that's in my list.
 5. A pull quote is only removed if its article already says the same words.
 6. No file of mine is ever overwritten or removed.
+7. The report points out every pull quote that an article keeps, as possibly a headline.
 
 ## Other rules
 An em is the size of the body type, which is the type that most of the issue's text is in.

@@ -1,10 +1,13 @@
 // Writes up an article from its pieces.
+import unicode
 import ./chains { Break, Draft }
 import ./export { Issue }
 import ./flow { Block, Flow }
 import ./prose
 import ./sheet { Piece, Role }
 import ./words { WordList }
+
+const opening_columns = 60
 
 pub data Figure { pictures: List<Text>, caption: Text = "", credit: Text = "" }
 
@@ -41,6 +44,10 @@ fn loose_ends(body: [Block], broken_off: Break?) -> List<Text> {
   warnings
 }
 
+fn quote_warning(quote: Str) -> Text {
+  "a pull quote is possibly a headline: \"{unicode.truncate(quote, opening_columns)}\""
+}
+
 fn text_of(pieces: [Piece], role: Role) -> Text {
   pieces
     .filter(piece => piece.role == role)
@@ -62,6 +69,10 @@ fn figure_of(issue: Issue, parts: [Piece], edit flow: Flow, list: WordList) -> F
 
 // The pieces are in reading order.
 pub fn compose(issue: Issue, pieces: [Piece], draft: Draft, list: WordList) -> Article {
+  // The editor is told of every pull quote that's kept, since it may hide where a story begins.
+  claim result.quotes.size == pieces.count(piece => piece.role is :quote)
+  claim every quote in result.quotes { result.warnings.has(quote_warning(quote)) }
+
   var article = Article { missing_page: draft.broken_off?.page }, flow = Flow(), headline_size = 0.0
   for piece in pieces {
     box = issue.boxes[piece.box]
@@ -104,5 +115,6 @@ pub fn compose(issue: Issue, pieces: [Piece], draft: Draft, list: WordList) -> A
     article.warnings.push("the word list doesn't settle the hyphen in \"{doubt}\"")
   }
 
+  article.warnings.append(article.quotes.map(quote => quote_warning(quote)))
   article
 }

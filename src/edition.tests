@@ -1,5 +1,6 @@
 import ./export { PageBox }
 import ./layouts { body, caption, cell, edition_of, frame, headline, outline, picture }
+import ./report
 
 test "a story becomes an article, with its words repaired across the columns" {
   edition = edition_of([
@@ -46,6 +47,7 @@ type Kind =
   | photograph
   | bare_picture
   | quote
+  | own_quote
   | initial
   | border
   | offer
@@ -77,6 +79,7 @@ fn boxes_for(id: Str, thrown: Thrown) -> List<PageBox> {
       }
       :bare_picture => picture(id, area)
       :quote => headline(id, area, "“It is the longest text.”", 14.0)
+      :own_quote => headline(id, area, "“Only {id} says so.”", 14.0)
       :initial => headline(id, area, "T")
       :border => frame(id, cell(thrown.column, span, top - 2, top + 117))
       :offer => caption(id, area, "Sale at {id} from $5")
@@ -135,4 +138,12 @@ test "whatever is around it, a caption stays with its photograph" (thrown: List<
       }
     }
   }
+}
+
+test "whatever the layout, the report points out each quote that's kept" (thrown: List<Thrown>) {
+  edition = edition_of(throw_all(thrown))
+  kept = edition.articles.flat_map(article => article.quotes)
+  listed = report.as_text(edition).lines().filter(line => line.contains("possibly a headline"))
+  expect listed.size == kept.size
+  for at, quote in kept { expect listed[at].contains(quote) }
 }

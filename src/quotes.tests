@@ -1,8 +1,9 @@
-import ./export { PageBox }
+import ./export { PageBox, Style }
 import ./geometry { Area }
 import ./layouts {
-  body, caption, cell, edition_of, headline, light_headline, outline, picture, summary,
+  body, caption, cell, edition_of, headline, light_headline, outline, picture, styled, summary,
 }
+import ./report
 
 const speech =
   "“We can’t wait for Mill-brook to flood,” said Ann Lee. “It is not safe to drive on it any more.”"
@@ -141,6 +142,49 @@ test "a headline may end in Sr. or a.m." {
 
   expect outline([page]) == ["h1 t1", "h2 t2", "h3 t3"]
   expect summary([page]) == "3 articles, 0 boxes not placed, 0 removed, 0 to check"
+}
+
+test "a quote that's kept is listed, and those that are removed aren't" {
+  italic = Style { font: "Times", size: 14.0, is_italic: true }
+  page: List<PageBox> = [
+    headline("h", cell(0, 1, 120, 142), "Bridge to close", 18.0),
+    body(
+      "t1",
+      cell(0, 1, 146, 201),
+      "  The bridge will close on Monday.\n  “We cannot wait for another\nwinter,” said Mayor Ruth Okafor.\n"
+        + "  Two of its girders have rusted\nthrough.",
+    ),
+    styled("q1", cell(0, 1, 206, 256), "“We cannot wait for\nanother winter.”", italic),
+    body(
+      "t2",
+      cell(0, 1, 262, 295),
+      "  The vote was four to one, after\na debate that lasted for most of\nthe evening.",
+    ),
+    styled("q2", cell(0, 1, 300, 350), "The bridge will close\non Monday.", italic),
+    body(
+      "t3",
+      cell(0, 1, 356, 389),
+      "  The county has promised half of\nthe cost, and the rest has to be\nborrowed.",
+    ),
+    styled("q3", cell(0, 1, 394, 444), "“The money is not\nthere.”\n— Hal Brandt", italic),
+    body("t4", cell(0, 1, 450, 472), "  Voters will decide at a special\nmeeting on March 30."),
+  ]
+
+  expect outline([page]) == ["h q3 t1 t2 t3 t4", "q1: repeated_quote", "q2: repeated_quote"]
+  expect summary([page]) == "1 article, 0 boxes not placed, 2 removed, 1 to check"
+  expect report.as_text(edition_of([page]))
+    .lines()
+    .has(
+      `  page 1, "Bridge to close": a pull quote is possibly a headline: `
+        + `"“The money is not there.” — Hal Brandt"`
+    )
+}
+
+test "a long quote is listed by its opening words" {
+  quote = "“We can wait,\nand wait, and wait,\nuntil the river has carried\nthe whole bridge away.”"
+  edition = edition_of([story_around([headline("q", cell(0, 1, 305, 375), quote, 16.0)])])
+  [warning] = edition.articles[0].warnings else panic("expected one warning")
+  expect warning.ends_with(`: "“We can wait, and wait, and wait, until the river has carri…"`)
 }
 
 // The rest stacks drawn stories in a column. None has a byline, so only its headline parts it from
