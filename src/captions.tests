@@ -1,6 +1,6 @@
 import ./article { Figure }
 import ./export { PageBox }
-import ./layouts { body, caption, cell, edition_of, headline, outline, picture }
+import ./layouts { body, caption, cell, edition_of, headline, outline, picture, summary }
 
 // A headline over three columns, with text in the first.
 fn story_with(boxes: List<PageBox>) -> List<PageBox> {
@@ -68,4 +68,49 @@ test "a photograph with no story is reported with its caption" {
   expect outline([
     story_with([picture("p", cell(3, 2, 950, 1050)), caption("c", cell(3, 2, 1053, 1070))]),
   ]) == ["h a", "p: lone_photograph", "c: lone_photograph"]
+}
+
+test "a photograph with no story is reported with its caption's large title" {
+  page: List<PageBox> = [
+    picture("geese", cell(0, 2, 120, 270)),
+    headline("title", cell(0, 2, 273, 291), "Signs of spring", 14.0),
+    caption("caption", cell(0, 2, 293, 303), "Geese pass over the pond."),
+    headline("h", cell(2, 2, 500, 522), "Library adds hours", 18.0),
+    body(
+      "t1",
+      cell(2, 1, 526, 559),
+      "  The library will stay open late\non Fridays, its board decided at a\nmeeting this week.",
+    ),
+    body(
+      "t2",
+      cell(3, 1, 526, 559),
+      "  Voters in both wards will use\nthe fire hall on Tuesday, the town\nclerk announced.",
+    ),
+  ]
+
+  expect outline([page])
+    == ["h t1 t2"] + ["geese", "title", "caption"].map(id => "{id}: lone_photograph")
+  expect summary([page]) == "1 article, 3 boxes not placed, 0 removed, 0 to check"
+}
+
+test "a large title begins its caption, and the text runs on under them" {
+  page: List<PageBox> = [
+    headline("h", cell(0, 2, 120, 148), "Library adds hours"),
+    body(
+      "t1",
+      cell(0, 1, 152, 372),
+      "  The library will stay open late\non Fridays, its board decided at a\nmeeting this week.\n"
+        + "  It will cost about",
+    ),
+    picture("library", cell(1, 1, 152, 252)),
+    headline("title", cell(1, 1, 255, 271), "Open late", 12.0),
+    caption("caption", cell(1, 1, 273, 283), "The library on Main Street."),
+    body("t2", cell(1, 1, 291, 372), "nine hundred dollars a year."),
+  ]
+
+  expect summary([page]) == "1 article, 0 boxes not placed, 0 removed, 0 to check"
+  article = edition_of([page]).articles[0]
+  expect article.figures
+    == [Figure { pictures: ["library.jpg"], caption: "Open late The library on Main Street." }]
+  expect article.body.last()?.text == "It will cost about nine hundred dollars a year."
 }
