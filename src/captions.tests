@@ -1,6 +1,6 @@
 import ./article { Figure }
-import ./export { PageBox }
-import ./layouts { body, caption, cell, edition_of, headline, outline, picture, summary }
+import ./export { PageBox, Style }
+import ./layouts { body, caption, cell, edition_of, headline, outline, picture, styled, summary }
 
 // A headline over three columns, with text in the first.
 fn story_with(boxes: List<PageBox>) -> List<PageBox> {
@@ -113,4 +113,53 @@ test "a large title begins its caption, and the text runs on under them" {
   expect article.figures
     == [Figure { pictures: ["library.jpg"], caption: "Open late The library on Main Street." }]
   expect article.body.last()?.text == "It will cost about nine hundred dollars a year."
+}
+
+type TitleSize = Int where 9 <= it <= 30
+type TitleWords = signs | quoted | abbreviated | ten
+type CreditPlace = absent | over_title | under_title | under_caption
+data Titled { size: TitleSize, words: TitleWords, credit: CreditPlace, is_pair: Bool }
+
+test "whatever its size and wording, a title begins its picture's caption" (titled: Titled) {
+  title = match titled.words {
+    :signs => "Signs of spring"
+    :quoted => "“Annie” takes a bow"
+    :abbreviated => "The view from Elm St."
+    :ten => "One two three four five six seven eight nine ten"
+  }
+
+  var boxes: List<PageBox> = if titled.is_pair {
+    [picture("p", cell(1, 1, 135, 300)), picture("q", cell(2, 1, 135, 300))]
+  } else {
+    [picture("p", cell(1, 2, 135, 300))]
+  }
+
+  pictures = boxes.filter_map(box => box.picture)
+  var top = 303
+  for place in [CreditPlace.over_title, :under_title, :under_caption] {
+    if titled.credit == place {
+      boxes.push(caption("credit", cell(1, 2, top, top + 12), "Photo by Ann Lee"))
+      top += 15
+    }
+
+    if place is :over_title {
+      style = Style { font: "Helvetica", size: F64(titled.size), is_bold: true }
+      boxes.push(styled("title", cell(1, 2, top, top + 30), title, style))
+      top += 33
+    } else if place is :under_title {
+      boxes.push(caption("c", cell(1, 2, top, top + 20), "Geese pass."))
+      top += 23
+    }
+  }
+
+  boxes.push(
+    body(
+      "b",
+      cell(1, 1, top, 500),
+      "  The story goes on, in the type that most of the issue is in.",
+    )
+  )
+  credit = if titled.credit is :absent { "" } else { "Photo by Ann Lee" }
+  expect figures_of(boxes) == [Figure { pictures, caption: "{title} Geese pass.", credit }]
+  expect edition_of([story_with(boxes)]).articles.size == 1
 }

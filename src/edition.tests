@@ -45,6 +45,7 @@ type Kind =
   | leaving
   | resuming
   | photograph
+  | titled_photograph
   | bare_picture
   | quote
   | own_quote
@@ -74,6 +75,13 @@ fn boxes_for(id: Str, thrown: Thrown) -> List<PageBox> {
       :photograph => {
         return [
           picture(id, cell(thrown.column, span, top, top + 40)),
+          caption("{id}C", cell(thrown.column, span, top + 41, top + 55), "Of {id}C here."),
+        ]
+      }
+      :titled_photograph => {
+        return [
+          picture(id, cell(thrown.column, span, top, top + 25)),
+          headline("{id}T", cell(thrown.column, span, top + 26, top + 40), "Title {id}T", 14.0),
           caption("{id}C", cell(thrown.column, span, top + 41, top + 55), "Of {id}C here."),
         ]
       }
@@ -126,15 +134,24 @@ test "whatever the layout, each box and its words are in just one place" (thrown
   }
 }
 
-test "whatever is around it, a caption stays with its photograph" (thrown: List<Thrown>) {
+fn reason_for(edition: Edition, id: Str) -> Reason? {
+  edition.unplaced.first_where(entry => entry.id == id)?.reason
+}
+
+test "whatever is around it, a caption and its title stay with their photograph" (
+  thrown: List<Thrown>,
+) {
   edition = edition_of(throw_all(thrown))
   for at, one in thrown {
-    if one.kind is not :photograph { continue }
-    (photograph, words) = ("Q{at}Z", "Q{at}ZC")
-    for article in edition.articles {
-      expect article.boxes.has(photograph) == article.boxes.has(words)
-      for figure in article.figures {
-        expect figure.pictures.has("{photograph}.jpg") == figure.caption.contains(words)
+    if one.kind is not :photograph | :titled_photograph { continue }
+    photograph = "Q{at}Z"
+    for words in boxes_for(photograph, one)[1..].map(box => box.id) {
+      expect reason_for(edition, photograph) == reason_for(edition, words)
+      for article in edition.articles {
+        expect article.boxes.has(photograph) == article.boxes.has(words)
+        for figure in article.figures {
+          expect figure.pictures.has("{photograph}.jpg") == figure.caption.contains(words)
+        }
       }
     }
   }
