@@ -13,7 +13,7 @@
 1. Nothing goes missing or appears twice: every box is in one article, or in the report with a reason.
 2. No story gets another story's ending: a continuation is joined only when a single candidate fits
    its page and cue word.
-3. A caption is never separated from its photograph.
+3. A caption, with its title, is never separated from its photograph.
 4. Repairing a broken word never changes what was written. It only takes out a hyphen, and only to
    make a word that's in my list.
 5. A pull quote is only removed if its article already says the same words.
@@ -39,6 +39,9 @@ An em is the size of the body type, which is the type that most of the issue's t
 - **A caption** is in other type than the body's, within 1.5 ems under its picture, or else beside, on
   or over it. Body type only counts if it spans a picture of several columns, and is otherwise kept
   as the story's text. Pictures that share a caption are placed together.
+- **A caption's title** in large type begins the caption. It's at most ten words, within 1.5 ems under
+  the picture or its credit, and at most an em wider than the pictures that share the caption. All
+  that starts directly under it has to be caption or credit, and body type never is.
 - **A photograph** goes with the story that its text runs on from or that it fits best: under the
   headline, set into the text, or making a rectangle with the story. A tie is reported, and so is one
   that stands alone. The first leads the web page, and the others follow the text.

@@ -1,11 +1,13 @@
 // Ties each caption and credit to its photograph. From then on they're one piece on the page.
 import ./export { Style }
+import ./geometry { Area }
 import ./prose
 import ./sales
 import ./sheet { Piece, Sheet }
 
 const max_caption_words = 120
 const max_credit_words = 10
+const max_title_words = 10
 
 fn caption_gap(sheet: Sheet) -> F64 { sheet.ems(1.5) }
 
@@ -56,27 +58,81 @@ fn is_parted_from(sheet: Sheet, piece: Piece, other: Piece) -> Bool {
   })
 }
 
-// `figures` has, for each piece, a photograph that it's known to go with.
-fn parts_above(sheet: Sheet, figures: [Size?], piece: Piece) -> List<Size> {
-  // The lowest piece doesn't hide the others, since pictures may overlap.
-  sheet.find_all(upper => sheet.is_over(upper.area, piece.area)).filter(at => {
-    upper = sheet.pieces[at]
-    if figures[at] is none or upper.area.gap_down_to(piece.area) > caption_gap(sheet) {
-      return false
-    }
+fn is_close_under(sheet: Sheet, piece: Piece, upper: Piece) -> Bool {
+  sheet.is_over(upper.area, piece.area)
+    and upper.area.gap_down_to(piece.area) <= caption_gap(sheet)
+    and not is_parted_from(sheet, piece, upper)
+}
 
-    if is_parted_from(sheet, piece, upper) { return false }
-    if upper.role is :photograph {
-      return has_caption_type(sheet, piece) or spans_picture(sheet, piece, upper)
-    }
+// Whether the text is the next part of a figure, if `upper` is in one.
+fn carries_on(sheet: Sheet, piece: Piece, upper: Piece) -> Bool {
+  if not is_close_under(sheet, piece, upper) { return false }
+  if upper.role is :photograph {
+    return has_caption_type(sheet, piece) or spans_picture(sheet, piece, upper)
+  }
 
-    // A caption may have a credit over or under it, a title over it, or a second paragraph.
-    has_caption_type(sheet, piece)
-      and (is_credit(piece.text)
-        or is_credit(upper.text)
-        or upper.role is :subhead
-        or upper.style == piece.style)
-  })
+  // A caption may have a credit over or under it, a title over it, or a second paragraph.
+  has_caption_type(sheet, piece)
+    and (is_credit(piece.text)
+      or is_credit(upper.text)
+      or upper.role is :subhead | :headline
+      or upper.style == piece.style)
+}
+
+// The parts of figures that match. `figures` has, for each piece, a photograph that it's known to
+// go with. The lowest part doesn't hide the others, since pictures may overlap.
+fn parts_above(
+  sheet: Sheet,
+  figures: [Size?],
+  piece: Piece,
+  matches: fn(Piece) -> Bool,
+) -> List<Size> {
+  sheet
+    .find_all(upper => sheet.is_over(upper.area, piece.area))
+    .filter(at => figures[at] is not none and matches(sheet.pieces[at]))
+}
+
+fn could_be_title(piece: Piece) -> Bool {
+  piece.is_kept_as(:headline)
+    and not piece.has_news_marks()
+    and piece.text.words().count() <= max_title_words
+}
+
+// Whether the picture's caption is under it, or under a credit there, with no story's text
+// alongside.
+fn has_caption_under(sheet: Sheet, upper: Piece, picture: Area) -> Bool {
+  under = sheet.below(upper.area).map(at => sheet.pieces[at])
+  top = under.map(piece => piece.area.top).min() else return false
+  first = under.filter(piece => piece.area.top <= top + sheet.slack())
+  first.all(piece => could_be_caption(piece) and has_caption_type(sheet, piece))
+    and first.any(piece => {
+      carries_on(sheet, piece, upper)
+        and sheet.share_a_column(piece.area, picture)
+        and (not is_credit(piece.text) or has_caption_under(sheet, piece, picture))
+    })
+}
+
+// What large type is tied to as a caption's title, or nothing if it's a headline.
+fn parts_above_title(sheet: Sheet, figures: [Size?], title: Piece) -> List<Size> {
+  parts = parts_above(sheet, figures, title, upper => is_close_under(sheet, title, upper))
+
+  // Only a credit may come between. Under a caption, it's the next story's headline.
+  if parts.any(
+    at => sheet.pieces[at].role is not :photograph and not is_credit(sheet.pieces[at].text)
+  ) {
+    return []
+  }
+
+  // Pictures that share the caption count as one.
+  var picture = sheet.pieces[parts.first() else return []].area
+  for at, figure in figures {
+    if sheet.pieces[at].role is :photograph and parts.any(part => figures[part] == figure) {
+      picture = picture.union(sheet.pieces[at].area)
+    }
+  }
+
+  fits = title.area.width() <= picture.width() + sheet.slack()
+  if fits and has_caption_under(sheet, title, picture) { parts } else { [] }
 }
 
 // Whether the text is on the picture, or runs along one of its sides.
@@ -109,13 +165,19 @@ pub fn attach(edit sheet: Sheet) {
   var figures = List<Size?>.filled(sheet.pieces.size, none)
   for at in photographs { figures[at] = at }
 
-  texts = sheet.from_the_top(could_be_caption)
-  for at in texts {
-    parts = parts_above(sheet, figures, sheet.pieces[at])
+  for at in sheet.from_the_top(piece => could_be_caption(piece) or could_be_title(piece)) {
+    piece = sheet.pieces[at]
+    parts = if piece.role is :headline {
+      parts_above_title(sheet, figures, piece)
+    } else {
+      parts_above(sheet, figures, piece, upper => carries_on(sheet, piece, upper))
+    }
+
     tie(edit figures, at, parts)
   }
 
   // Other places only count for a photograph that has no caption under it.
+  texts = sheet.from_the_top(could_be_caption)
   captioned = texts.filter(at => not is_credit(sheet.pieces[at].text)).map(at => figures[at])
   bare = photographs.filter(at => not captioned.has(figures[at]))
   for at in texts {
@@ -127,8 +189,10 @@ pub fn attach(edit sheet: Sheet) {
 
   for at, figure in figures {
     leader = figure else continue
-    if sheet.pieces[at].role is not :photograph {
-      sheet.pieces[at].role = if is_credit(sheet.pieces[at].text) { :credit } else { :caption }
+    sheet.pieces[at].role = match sheet.pieces[at].role {
+      :photograph => :photograph
+      :headline => :caption
+      else => if is_credit(sheet.pieces[at].text) { :credit } else { :caption }
     }
 
     sheet.attach(at, leader)

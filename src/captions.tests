@@ -1,6 +1,8 @@
 import ./article { Figure }
 import ./export { PageBox, Style }
-import ./layouts { body, caption, cell, edition_of, headline, outline, picture, styled, summary }
+import ./layouts {
+  body, caption, cell, edition_of, frame, headline, outline, picture, styled, summary,
+}
 
 // A headline over three columns, with text in the first.
 fn story_with(boxes: List<PageBox>) -> List<PageBox> {
@@ -113,6 +115,52 @@ test "a large title begins its caption, and the text runs on under them" {
   expect article.figures
     == [Figure { pictures: ["library.jpg"], caption: "Open late The library on Main Street." }]
   expect article.body.last()?.text == "It will cost about nine hundred dollars a year."
+}
+
+test "a large title isn't taken for a credit" {
+  expect figures_of([
+    picture("p", cell(1, 2, 135, 300)),
+    headline("t", cell(1, 2, 303, 320), "Photo finish", 14.0),
+    caption("c", cell(1, 2, 322, 340), "Lee wins."),
+  ]) == [Figure { pictures: ["p.jpg"], caption: "Photo finish Lee wins." }]
+}
+
+test "large type under a picture is otherwise still a headline" {
+  (title, text) = (headline("t", cell(0, 2, 303, 320)), caption("c", cell(0, 2, 322, 340)))
+  boxes: List<PageBox> = each(
+    [headline("t", title.area, "One two three four five six seven eight nine ten eleven"), text],
+    [headline("t", cell(0, 3, 303, 320)), text],
+    [headline("t", cell(0, 2, 314, 320)), text],
+    [caption("own", cell(0, 2, 301, 308)), headline("t", cell(0, 2, 310, 320)), text],
+    [title, body("c", text.area)],
+    [title, caption("c", text.area, "By Ann Lee\nIt fell.")],
+    [title, caption("c", cell(0, 1, 322, 340)), body("d", cell(1, 1, 322, 340))],
+    [
+      title,
+      caption("c", cell(0, 2, 322, 330), "Photo by Ann Lee"),
+      body("d", cell(0, 1, 332, 400)),
+    ],
+  )
+
+  page = [
+    picture("p", cell(0, 2, 135, 300)),
+    body("a", cell(4, 1, 600, 900), "Some text. ".repeat(9)),
+  ]
+  expect edition_of([page + boxes]).articles
+      .count(article => article.headline == boxes.first_where(box => box.id == "t")?.text)
+    == 1
+}
+
+test "a title keeps its caption where a framed photograph overlaps them" {
+  boxes = [("p", 1), ("q", 2)].flat_map(((id, span)) => [
+    picture(id, cell(2, span, 160, 185)),
+    headline("{id}T", cell(2, span, 186, 200), "Title", 14.0),
+    caption("{id}C", cell(2, span, 201, 215)),
+  ])
+
+  text = body("a", cell(4, 1, 600, 900), "Some text. ".repeat(9))
+  expect outline([boxes + [frame("f", cell(1, 2, 98, 217)), text]])[..6]
+    == boxes.map(box => "{box.id}: lone_photograph")
 }
 
 type TitleSize = Int where 9 <= it <= 30
