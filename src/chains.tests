@@ -1,5 +1,5 @@
 import ./export { PageBox, Style }
-import ./layouts { body, cell, edition_of, headline, outline, styled }
+import ./layouts { body, cell, edition_of, headline, outline, styled, summary }
 
 // A headline and a column of text, whose ids are the story's name in capitals and in lower case.
 fn story(name: Str, column: Int, title: Str, text: Str) -> List<PageBox> {
@@ -103,4 +103,68 @@ test "a join that only a headline confirms is pointed out" {
   pages = [story("a", 0, "One", "It\nSee BRIDGE, page 2"), story("x", 0, "Bridge", "fell.")]
   expect edition_of(pages).articles.map(article => article.warnings)
     == [["the part on page 2 has the cue, but no continued-from notice"]]
+}
+
+const bold = Style { font: "Helvetica", size: 9.0, is_bold: true }
+
+fn ending(id: Str, column: Int, title: Str, text: Str) -> List<PageBox> {
+  [
+    headline("{id}-head", cell(column, 1, 120, 142), title, 18.0),
+    styled("{id}-from", cell(column, 1, 146, 157), "Continued from Page 1", bold),
+    body(id, cell(column, 1, 160, 193), text),
+  ]
+}
+
+test "short notices are followed, and aren't shown" {
+  pages: List<List<PageBox>> = [
+    [
+      headline("bridge-head", cell(0, 1, 120, 142), "Bridge to close", 18.0),
+      body(
+        "bridge-1",
+        cell(0, 1, 146, 179),
+        "  The bridge will close in April,\nand the repairs will need the\napproval of",
+      ),
+      styled("bridge-on", cell(0, 1, 182, 193), "BRIDGE, Page 2", bold),
+      headline("levy-head", cell(2, 1, 120, 142), "Levy passes", 18.0),
+      body(
+        "levy-1",
+        cell(2, 1, 146, 179),
+        "  The school levy passed by nine\nvotes on Tuesday, and it will pay\nfor a new",
+      ),
+      styled("levy-on", cell(2, 1, 182, 193), "See Page 3", bold),
+    ],
+    ending("bridge-2", 0, "BRIDGE", "voters at a special meeting."),
+    ending("levy-2", 0, "Levy", "roof on the gymnasium."),
+  ]
+
+  expect summary(pages) == "2 articles, 0 boxes not placed, 0 removed, 0 to check"
+  articles = edition_of(pages).articles
+  expect articles.map(article => article.pages) == [["1", "2"], ["1", "3"]]
+  expect articles.flat_map(article => article.body.map(block => block.text)) == [
+    "The bridge will close in April, and the repairs will need the approval of voters at a "
+      + "special meeting.",
+    "The school levy passed by nine votes on Tuesday, and it will pay for a new roof on the "
+      + "gymnasium.",
+  ]
+}
+
+test "a short notice with two candidates joins neither" {
+  pages: List<List<PageBox>> = [
+    [
+      headline("bridge-head", cell(0, 1, 120, 142), "Bridge to close", 18.0),
+      body(
+        "bridge-1",
+        cell(0, 1, 146, 190),
+        "  The bridge will close in April,\nand the repairs will need the\n"
+          + "approval of the voters.\nBRIDGE, Page 2",
+      ),
+    ],
+    ending("left", 0, "BRIDGE", "  They will meet on March 30.")
+      + ending("right", 2, "BRIDGE", "  The card club meets at noon."),
+  ]
+
+  edition = edition_of(pages)
+  expect edition.articles[0].missing_page == "2"
+  expect edition.unplaced.all(entry => entry.reason is :ambiguous_continuation)
+  expect summary(pages) == "1 article, 6 boxes not placed, 0 removed, 1 to check"
 }
