@@ -1,0 +1,88 @@
+import ./edition { assemble }
+import ./export { PageBox, Style }
+import ./layouts { body, cell, headline, issue_of, styled }
+import ./words { WordList }
+
+const bold = Style { font: "Helvetica", size: 9.0, is_bold: true }
+
+// The front page has drawn stories that end in a line about page 2, which has drawn continuations.
+// A plain model says what each article should then be. With few topics, they often compete.
+type Topic = bridge | school | harvest
+type Form = full | cue_only | page_only | with_period
+data Start { topic: Topic, form: Form, has_own_box: Bool }
+data Rest { topic: Topic, is_from_front: Bool }
+type Starts = List<Start> where it.size <= 4
+type Rests = List<Rest> where it.size <= 4
+
+fn Start.line(self, section: Str) -> Text {
+  match @form {
+    :full => "See {@topic.name.upper_ascii()}, Page {section}2"
+    :cue_only => "{@topic.name.upper_ascii()}, Page {section}2"
+    :page_only => "See Page {section}2"
+    :with_period => "See Page {section}2."
+  }
+}
+
+fn Start.boxes(self, at: Int, section: Str) -> List<PageBox> {
+  title = headline("h{at}", cell(at, 1, 200, 230), "The {@topic.name} vote")
+  text = "  Story {at} begins here, in the type that most of the issue is in."
+  if not @has_own_box {
+    return [title, body("a{at}", cell(at, 1, 235, 400), "{text}\n{@line(section)}")]
+  }
+
+  [
+    title,
+    body("a{at}", cell(at, 1, 235, 400), text),
+    styled("n{at}", cell(at, 1, 403, 414), @line(section), bold),
+  ]
+}
+
+fn Rest.boxes(self, at: Int) -> List<PageBox> {
+  from = if @is_from_front { 1 } else { 3 }
+  [
+    headline("j{at}", cell(at, 1, 200, 230), @topic.name.upper_ascii()),
+    body("b{at}", cell(at, 1, 235, 400), "Continued from Page {from}\n  Rest {at} ends here."),
+  ]
+}
+
+fn Start.fits(self, rest: Rest) -> Bool { rest.is_from_front and rest.topic == @topic }
+
+fn Start.is_notice(self, starts: [Start], rests: [Rest]) -> Bool {
+  match @form {
+    :full => true
+    :with_period => false
+    :cue_only | :page_only => rests.any(rest => {
+      @fits(rest) and not starts.any(other => other.form is :full and other.fits(rest))
+    })
+  }
+}
+
+test "a story is whole or marked, and an index line is only text" (
+  starts: Starts,
+  rests: Rests,
+  has_sections: Bool,
+) {
+  section = if has_sections { "A" } else { "" }
+  var issue = issue_of([
+    List.filled_by(starts.size, at => starts[at].boxes(at, section)).flat_map(boxes => boxes),
+    List.filled_by(rests.size, at => rests[at].boxes(at)).flat_map(boxes => boxes),
+  ])
+
+  for edit page in issue.pages { page.label = "{section}{page.label}" }
+  articles = assemble(issue, WordList("")).articles
+  expect articles.size == starts.size
+
+  notices = starts.filter(start => start.is_notice(starts, rests))
+  for at, start in starts {
+    is_notice = start.is_notice(starts, rests)
+    is_joined = is_notice
+      and rests.count(rest => start.fits(rest)) == 1
+      and notices.count(other => other.topic == start.topic) == 1
+    text = articles[at].body.map(block => block.text).join(" ")
+    expect text.contains(start.line(section)) == not is_notice
+    expect (articles[at].missing_page is not none) == (is_notice and not is_joined)
+    for other, rest in rests {
+      expect text.contains("Rest {other}") == (is_joined and start.fits(rest))
+    }
+  }
+}
