@@ -19,9 +19,15 @@ fn is_credit(text: Str) -> Bool {
     and (words.size <= 3 or words.has("by") or not prose.ends_sentence(text))
 }
 
-fn could_be_caption(piece: Piece) -> Bool {
+// A caption may end with a line such as "GEESE, Page 2", which mustn't part it from its picture.
+fn is_marked_as_story(sheet: Sheet, piece: Piece) -> Bool {
+  if not piece.has_short_notice or sheet.is_body_type(piece.style) { return piece.has_news_marks() }
+  piece.byline is not none or piece.continued_from is not none
+}
+
+fn could_be_caption(sheet: Sheet, piece: Piece) -> Bool {
   (piece.is_kept_as(:body) or piece.is_kept_as(:subhead))
-    and not piece.has_news_marks()
+    and not is_marked_as_story(sheet, piece)
     and (is_credit(piece.text) or not prose.starts_in_lower_case(piece.text))
     and piece.text.words().count() <= max_caption_words
 }
@@ -92,9 +98,9 @@ fn parts_above(
     .filter(at => figures[at] is not none and matches(sheet.pieces[at]))
 }
 
-fn could_be_title(piece: Piece) -> Bool {
+fn could_be_title(sheet: Sheet, piece: Piece) -> Bool {
   piece.is_kept_as(:headline)
-    and not piece.has_news_marks()
+    and not is_marked_as_story(sheet, piece)
     and piece.text.words().count() <= max_title_words
 }
 
@@ -104,7 +110,7 @@ fn has_caption_under(sheet: Sheet, upper: Piece, picture: Area) -> Bool {
   under = sheet.below(upper.area).map(at => sheet.pieces[at])
   top = under.map(piece => piece.area.top).min() else return false
   first = under.filter(piece => piece.area.top <= top + sheet.slack())
-  first.all(piece => could_be_caption(piece) and has_caption_type(sheet, piece))
+  first.all(piece => could_be_caption(sheet, piece) and has_caption_type(sheet, piece))
     and first.any(piece => {
       carries_on(sheet, piece, upper)
         and sheet.share_a_column(piece.area, picture)
@@ -165,7 +171,9 @@ pub fn attach(edit sheet: Sheet) {
   var figures = List<Size?>.filled(sheet.pieces.size, none)
   for at in photographs { figures[at] = at }
 
-  for at in sheet.from_the_top(piece => could_be_caption(piece) or could_be_title(piece)) {
+  for at in sheet.from_the_top(
+    piece => could_be_caption(sheet, piece) or could_be_title(sheet, piece)
+  ) {
     piece = sheet.pieces[at]
     parts = if piece.role is :headline {
       parts_above_title(sheet, figures, piece)
@@ -177,7 +185,7 @@ pub fn attach(edit sheet: Sheet) {
   }
 
   // Other places only count for a photograph that has no caption under it.
-  texts = sheet.from_the_top(could_be_caption)
+  texts = sheet.from_the_top(piece => could_be_caption(sheet, piece))
   captioned = texts.filter(at => not is_credit(sheet.pieces[at].text)).map(at => figures[at])
   bare = photographs.filter(at => not captioned.has(figures[at]))
   for at in texts {

@@ -16,7 +16,7 @@ pub data Draft { boxes: List<Size>, broken_off: Break?, unconfirmed: List<Text> 
 
 // A story with two different notices of one kind still competes for both, but isn't joined by
 // either.
-data Link<T> { story: Size, end: T, is_alone: Bool }
+pub data Link<T> { story: Size, end: T, is_alone: Bool }
 
 fn notices_of(story: Story, pieces: [Piece], notice: fn(Piece) -> Notice?) -> List<Notice> {
   var found = List<Notice>()
@@ -27,7 +27,7 @@ fn notices_of(story: Story, pieces: [Piece], notice: fn(Piece) -> Notice?) -> Li
   found
 }
 
-fn headline_of(story: Story, pieces: [Piece]) -> Text {
+pub fn headline_of(story: Story, pieces: [Piece]) -> Text {
   story.boxes
     .filter(box => pieces[box].role is :kicker | :headline | :deck)
     .map(box => pieces[box].text)
@@ -55,7 +55,7 @@ fn departures_of(issue: Issue, stories: [Story], pieces: [Piece]) -> List<Link<D
   links
 }
 
-fn arrivals_of(issue: Issue, stories: [Story], pieces: [Piece]) -> List<Link<Arrival>> {
+pub fn arrivals_of(issue: Issue, stories: [Story], pieces: [Piece]) -> List<Link<Arrival>> {
   var links = List<Link<Arrival>>()
   for at, story in stories {
     page = page_key(issue.pages[story.page].label)

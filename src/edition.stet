@@ -13,6 +13,7 @@ import ./lost_headlines
 import ./quotes
 import ./roles
 import ./sheet { Piece, Sheet }
+import ./short_notices
 import ./stories { Story }
 import ./words { WordList }
 
@@ -34,26 +35,32 @@ fn read_page(edit sheet: Sheet, list: WordList, headlines: Set<Size>) -> List<St
   adverts.remove_stories(edit sheet, gathered)
 }
 
-// Replaces `pieces` with one for each box.
+// Replaces `pieces` with one for each box. It reads the issue again whenever a short notice turns
+// out to be text, which none does twice.
 fn read_stories(
   issue: Issue,
   list: WordList,
   headlines: Set<Size>,
   edit pieces: List<Piece>,
 ) -> List<Story> {
-  var sheets = roles.read_sheets(issue), all_stories = List<Story>()
-  furniture.remove(issue, edit sheets)
-  pieces.clear()
-  for edit sheet in sheets {
-    all_stories.append(read_page(edit sheet, list, headlines))
-    pieces.extend(sheet.pieces)
-  }
+  var index_lines = Set<Size>()
+  loop {
+    var sheets = roles.read_sheets(issue, index_lines), all_stories = List<Story>()
+    furniture.remove(issue, edit sheets)
+    pieces.clear()
+    for edit sheet in sheets {
+      all_stories.append(read_page(edit sheet, list, headlines))
+      pieces.extend(sheet.pieces)
+    }
 
-  all_stories
+    found = short_notices.find_unconfirmed(issue, all_stories, pieces)
+    if found.is_empty() { return all_stories }
+    index_lines.extend(found)
+  }
 }
 
-// Reads the issue again whenever a pull quote turns out to be a headline. That ends, since no box
-// turns out to be one twice.
+// Starts over whenever a pull quote turns out to be a headline, which none does twice. The short
+// notices are then judged afresh, since their stories have changed.
 fn read_drafts(issue: Issue, list: WordList, edit pieces: List<Piece>) -> List<Draft> {
   var headlines = Set<Size>()
   loop {

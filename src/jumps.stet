@@ -98,3 +98,28 @@ pub proof fn no_ending_is_shared(departures: [Departure], arrivals: [Arrival], a
     }
   }
 }
+
+// Whether a short line such as "BRIDGE, Page 2" is a notice, and not an index's.
+pub fn is_confirmed(short: Departure, full: [Departure], arrivals: [Arrival]) -> Bool {
+  arrivals.any(arrival => {
+    arrival.from_page is not none
+      and fits(short, arrival)
+      and not full.any(rival => fits(rival, arrival))
+  })
+}
+
+// A short line never gets an ending that a full notice leads to, or a story that doesn't say where
+// it's continued from.
+pub proof fn no_index_line_is_joined(
+  departures: [Departure],
+  full: [Departure],
+  arrivals: [Arrival],
+  from: Size,
+) {
+  require from < departures.size, is_confirmed(departures[from], full, arrivals)
+  claim if find_join(departures, arrivals, from) returns join {
+    if join is :joined(to) {
+      arrivals[to].from_page is not none and every rival in full { not fits(rival, arrivals[to]) }
+    }
+  }
+}

@@ -93,7 +93,33 @@ fn is_cue(cue: [Text], line: Str) -> Bool {
   cue.size <= max_cue_words and not cue.has("related") and cue.all(word => capitalized.has(word))
 }
 
-// Returns none unless the whole line is a notice. It's printed on `pages[here]`.
+// Reads "See Page 3". With a comma, as in "See PAGE, A3", that word is a cue.
+fn read_see_page(line: Str, pages: [Page], here: Size) -> Text? {
+  words = prose.key_words(line)
+  ["see", ..] = words else return none
+  if prose.key_words(line.cut(',').0) is ["see", "page"] { return none }
+  read_page(words[1..], pages, here)
+}
+
+// Reads a whole line such as "BRIDGE, Page 2" or "See Page 3", which an index may have too.
+pub fn read_short(line: Str, pages: [Page], here: Size) -> Notice? {
+  if prose.key_words(line).size > max_notice_words
+      or prose.starts_in_lower_case(line)
+      or prose.ends_sentence(line) {
+    return none
+  }
+
+  if read_see_page(line, pages, here) is some(page) {
+    return Notice { direction: :continues_on, page, cue: [] }
+  }
+
+  (front, some(back)) = line.cut(',') else return none
+  cue = prose.key_words(front)
+  if cue.is_empty() or not is_cue(cue, front) { return none }
+  Notice { direction: :continues_on, page: try read_page(prose.key_words(back), pages, here), cue }
+}
+
+// Returns none unless the whole line is a full notice. It's printed on `pages[here]`.
 pub fn read(line: Str, pages: [Page], here: Size) -> Notice? {
   words = prose.key_words(line)
   if words.size > max_notice_words { return none }
@@ -110,6 +136,7 @@ pub fn read(line: Str, pages: [Page], here: Size) -> Notice? {
   for start in 1..front.size {
     page = read_page(front[start..], pages, here) else continue
     (direction, first_cue) = read_lead(front[..start]) else continue
+    if read_see_page(line, pages, here) is not none { return none }
     cue = if first_cue.is_empty() { last_cue } else { first_cue }
     return if is_cue(cue, line) { Notice { direction, page, cue } } else { none }
   }
@@ -125,12 +152,11 @@ fn take_out(
   edit lines: List<Str>,
   ranges: [(Int, Int)],
   direction: Direction,
-  pages: [Page],
-  here: Size,
+  read_line: fn(Str) -> Notice?,
 ) -> Notice? {
   for (start, end) in ranges {
     if start < 0 or end > lines.size { continue }
-    notice = read(lines[start..end].join(" "), pages, here) else continue
+    notice = read_line(lines[start..end].join(" ")) else continue
     if notice.direction != direction { continue }
     lines.remove_range(start, end)
     return notice
@@ -139,21 +165,28 @@ fn take_out(
   none
 }
 
+fn printed_lines(text: Str) -> List<Str> {
+  var lines = unicode.split_suffix_where(text, c => c.is_space()).0.lines()
+  while lines.first() is some(line) and line.is_blank() { _ = lines.remove(0) }
+  lines
+}
+
+// In a box of two lines, a first one in capitals is the cue.
+fn whole_box(lines: [Str]) -> List<(Int, Int)> {
+  has_cue_line =
+    lines is [first, _] and prose.is_in_capitals(first) and not prose.ends_sentence(first)
+  if has_cue_line { [(0, 2)] } else { [] }
+}
+
+fn last_lines(lines: [Str]) -> List<(Int, Int)> {
+  [(lines.size - 1, lines.size), (lines.size - 2, lines.size)]
+}
+
 // A notice takes one or two lines. It's at the top or the bottom of its box, or under a jump
 // headline that's in the same box. One line is tried first, so that no text is taken for a cue.
 pub fn split_off(text: Str, pages: [Page], here: Size) -> Parted {
-  var lines = unicode.split_suffix_where(text, c => c.is_space()).0.lines()
-  while lines.first() is some(line) and line.is_blank() { _ = lines.remove(0) }
-
-  // In a box of two lines, a first one in capitals is the cue.
-  both: List<(Int, Int)> = if lines is [first, _]
-      and prose.is_in_capitals(first)
-      and not prose.ends_sentence(first) {
-    [(0, 2)]
-  } else {
-    []
-  }
-
+  var lines = printed_lines(text)
+  both = whole_box(lines)
   under_headline: List<(Int, Int)> = if lines.size <= 3 {
     [(lines.size - 1, lines.size)]
   } else {
@@ -161,13 +194,21 @@ pub fn split_off(text: Str, pages: [Page], here: Size) -> Parted {
   }
 
   top = both + [(0, 1)] + under_headline + [(0, 2)]
-  continued_from = take_out(edit lines, top, :continued_from, pages, here)
-  bottom = both + [(lines.size - 1, lines.size), (lines.size - 2, lines.size)]
-  continues_on = take_out(edit lines, bottom, :continues_on, pages, here)
+  continued_from = take_out(edit lines, top, :continued_from, line => read(line, pages, here))
+  bottom = both + last_lines(lines)
+  continues_on = take_out(edit lines, bottom, :continues_on, line => read(line, pages, here))
 
   if continued_from is none and continues_on is none {
     return Parted { continued_from, text, continues_on }
   }
 
   Parted { continued_from, text: lines.join("\n"), continues_on }
+}
+
+// Returns the rest of a box that ends with a short notice, and the notice.
+pub fn split_off_short(text: Str, pages: [Page], here: Size) -> (Text, Notice)? {
+  var lines = printed_lines(text)
+  bottom = whole_box(lines) + last_lines(lines)
+  notice = try take_out(edit lines, bottom, :continues_on, line => read_short(line, pages, here))
+  (lines.join("\n"), notice)
 }

@@ -1,9 +1,12 @@
 import ./geometry { Area }
 
+fn pages_of(labels: [Str]) -> List<Page> {
+  labels.map(label => Page { label, area: Area(0.0, 0.0, 1.0, 1.0) })
+}
+
 // Reads a line on the second of these pages.
 fn reading(line: Str, labels: [Str] = ["1", "2", "3", "4"]) -> Text {
-  pages = labels.map(label => Page { label, area: Area(0.0, 0.0, 1.0, 1.0) })
-  notice = read(line, pages, 1) else return "no notice"
+  notice = read(line, pages_of(labels), 1) else return "no notice"
   "{notice.direction.name} {notice.page} [{notice.cue.join(" ")}]"
 }
 
@@ -60,4 +63,36 @@ test "ordinary lines aren't notices" {
       "",
     )
   ) == "no notice"
+}
+
+fn short_reading(text: Str) -> Text {
+  (rest, notice) = split_off_short(text, pages_of(["A1", "A2", "A3"]), 0) else return "no notice"
+  "{rest}|{notice.page} [{notice.cue.join(" ")}]"
+}
+
+test "the short ways to say where a story goes" {
+  expect short_reading(each("BRIDGE, Page 2", "■ Bridge, pg. A2", "BRIDGE,\nPage Two"))
+    == "|a2 [bridge]"
+  expect short_reading(each("See Page 3", "(See page A3)", "See the back page")) == "|a3 []"
+  expect short_reading("It fell.\nSCHOOL BOARD, Page 2\n") == "It fell.|a2 [school board]"
+}
+
+test "other lines about a page aren't short notices" {
+  expect short_reading(
+    each(
+      "BRIDGE, Page 2.",
+      "(See Page 3.)",
+      "see page 3",
+      "BRIDGE Page 2",
+      "The results, page 2",
+      ", Page 2",
+      "BRIDGE, Page 2\nIt fell.",
+      "",
+    )
+  ) == "no notice"
+}
+
+test "the word Page isn't a cue just because a section's letter follows it" {
+  expect reading(each("See Page B4", "See Page 4-B."), ["A4", "B1", "B4"]) == "no notice"
+  expect reading("See PAGE, B4", ["A4", "B1", "B4"]) == "continues_on b4 [page]"
 }

@@ -1,6 +1,6 @@
 // Tells what each box is for from its type and its words.
 import ./bylines
-import ./export { Issue, PageBox, Style }
+import ./export { Issue, PageBox, Style, page_key }
 import ./ledger { Reason }
 import ./notices
 import ./prose
@@ -23,6 +23,15 @@ fn text_role(text: Str, style: Style, body: Style) -> Role {
     and not prose.starts_in_lower_case(text)
     and not text.trim().ends_with("-")
   if stands_out and is_label { :subhead } else { :body }
+}
+
+fn role_of(piece: Piece, body: Style) -> Role {
+  match (piece.text.is_blank(), piece.byline is not none) {
+    (true, true) => :byline
+    (true, false) => :notice
+    (false, true) => :body
+    (false, false) => text_role(piece.text, piece.style, body)
+  }
 }
 
 fn reason_to_ignore(issue: Issue, box: PageBox) -> Reason? {
@@ -58,14 +67,33 @@ fn read_piece(issue: Issue, at: Size, body: Style) -> Piece {
     piece.text = rest
   }
 
-  piece.role = match (piece.text.is_blank(), piece.byline is not none) {
-    (true, true) => :byline
-    (true, false) => :notice
-    (false, true) => :body
-    (false, false) => text_role(piece.text, box.style, body)
+  piece.role = role_of(piece, body)
+  piece
+}
+
+// A short notice needs a continuation from its page on the page that it names. Whether that one
+// fits is only known later.
+fn read_short_notices(issue: Issue, edit sheets: [Sheet], index_lines: Set<Size>) {
+  var jumps = Set<(Text, Text)>()
+  for sheet in sheets {
+    for piece in sheet.pieces {
+      notice = piece.continued_from else continue
+      _ = jumps.add((notice.page, page_key(issue.pages[sheet.page].label)))
+    }
   }
 
-  piece
+  for edit sheet in sheets {
+    here = page_key(issue.pages[sheet.page].label)
+    for edit piece in sheet.pieces {
+      if piece.continues_on is not none or index_lines.has(piece.box) { continue }
+      (text, notice) = notices.split_off_short(piece.text, issue.pages, sheet.page) else continue
+      if not jumps.has((here, notice.page)) { continue }
+      piece.text = text
+      piece.continues_on = notice
+      piece.has_short_notice = true
+      piece.role = role_of(piece, sheet.body)
+    }
+  }
 }
 
 fn find_frames(edit sheet: Sheet) {
@@ -84,10 +112,12 @@ fn find_frames(edit sheet: Sheet) {
 }
 
 // Returns a sheet for each page. Their pieces, one after another, are in the order of the boxes.
-pub fn read_sheets(issue: Issue) -> List<Sheet> {
+// `index_lines` has the boxes whose last lines are known not to be short notices.
+pub fn read_sheets(issue: Issue, index_lines: Set<Size>) -> List<Sheet> {
   body = body_style(issue)
   var sheets = List.filled_by(issue.pages.size, page => Sheet { page, body, pieces: [] })
   for at, box in issue.boxes { sheets[box.page].pieces.push(read_piece(issue, at, body)) }
+  read_short_notices(issue, edit sheets, index_lines)
   for edit sheet in sheets { find_frames(edit sheet) }
 
   sheets

@@ -33,6 +33,7 @@ pub data Piece {
   byline: Text? = none,
   continued_from: Notice? = none,
   continues_on: Notice? = none,
+  has_short_notice: Bool = false,  // continues_on is from a line that could be an index's
   may_head: Size? = none,  // the box of text under a pull quote that could instead be its headline
   left_out: Reason? = none,
 }

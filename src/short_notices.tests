@@ -1,9 +1,77 @@
 import ./edition { assemble }
 import ./export { PageBox, Style }
-import ./layouts { body, cell, headline, issue_of, styled }
+import ./layouts { body, caption, cell, edition_of, headline, issue_of, outline, picture, styled }
 import ./words { WordList }
 
 const bold = Style { font: "Helvetica", size: 9.0, is_bold: true }
+
+const bridge_ending: List<PageBox> = [
+  headline("j", cell(0, 1, 100, 130), "BRIDGE"),
+  body(
+    "x",
+    cell(0, 1, 135, 300),
+    "Continued from Page 1\n  It ends, in the type that most of the issue is in.",
+  ),
+]
+
+fn bridge_story(text: Str) -> List<PageBox> {
+  [headline("h", cell(0, 1, 100, 130), "Bridge to close"), body("a", cell(0, 1, 135, 300), text)]
+}
+
+test "a short line isn't joined to a headline with no continued-from notice" {
+  other = [headline("k", cell(2, 1, 100, 130), "FAIR"), body("y", cell(2, 1, 135, 300))]
+  pages = [bridge_story("  It fell.\nFAIR, Page 2"), bridge_ending + other]
+  expect outline(pages) == ["h a", "k y", "j: stray_continuation", "x: stray_continuation"]
+  expect edition_of(pages).articles[0].body[0].text == "It fell. FAIR, Page 2"
+}
+
+test "an index doesn't get the ending of text that has lost its headline" {
+  expect outline([
+    bridge_story("BRIDGE, Page 2") + [body("b", cell(3, 1, 600, 700), "It\nSee BRIDGE, page 2")],
+    bridge_ending,
+  ]) == ["h a", "b: no_headline", "j: stray_continuation", "x: stray_continuation"]
+}
+
+test "text runs on under an index line, to a real notice" {
+  expect outline([
+    bridge_story("  It fell.\nPHOTOS, Page 2")
+      + [body("b", cell(0, 1, 305, 400), "  Then\nSee Page 2")],
+    bridge_ending,
+  ]) == ["h a b j x"]
+}
+
+test "a caption that ends with a short line stays whole, and with its photograph" {
+  figure = [
+    picture("p", cell(0, 1, 305, 400)),
+    caption("c", cell(0, 1, 402, 425), "The span.\nBRIDGE, Page 2"),
+  ]
+  article = edition_of([bridge_story("  It fell.") + figure, bridge_ending]).articles[0]
+  expect article.figures.map(figure_shown => figure_shown.caption) == ["The span. BRIDGE, Page 2"]
+}
+
+test "a short notice in the margin isn't a folio" {
+  expect outline([
+    [
+      headline("h", cell(0, 1, 100, 130), "Bridge to close"),
+      body("a", cell(0, 1, 135, 1150)),
+      styled("n", cell(0, 1, 1152, 1163), "See Page 2", bold),
+    ],
+    bridge_ending + [styled("f", cell(3, 1, 1152, 1163), "See Page 1", bold)],
+  ])[0] == "h n a j x"
+}
+
+test "a short notice goes by a headline that was first taken for a quote" {
+  above: List<PageBox> = [
+    headline("o", cell(0, 1, 20, 50), "Levy passes"),
+    body("b", cell(0, 1, 55, 95)),
+  ]
+  story = [
+    headline("h", cell(0, 1, 100, 130), "Bridge to close on Elm St."),
+    body("a", cell(0, 1, 135, 300), "  It fell.\nSee Page 2"),
+  ]
+
+  expect outline([above + story, bridge_ending]) == ["o b", "h a j x"]
+}
 
 // The front page has drawn stories that end in a line about page 2, which has drawn continuations.
 // A plain model says what each article should then be. With few topics, they often compete.
