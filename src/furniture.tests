@@ -1,4 +1,5 @@
-import ./layouts { body, cell, headline, outline }
+import ./export { PageBox }
+import ./layouts { body, cell, edition_of, headline, outline, summary }
 
 test "the nameplate and the line under it aren't a story" {
   expect outline([
@@ -34,4 +35,45 @@ test "a section's name is only a headline if text comes under it" {
     ],
     [headline("o", cell(0, 1, 40, 80), "Obituaries"), body("b", cell(0, 1, 85, 300))],
   ]) == ["h a", "o b", "s: furniture"]
+}
+
+test "the first obituary and the first letter have their own headlines" {
+  pages: List<List<PageBox>> = [
+    [
+      headline("obituaries", cell(0, 2, 300, 328), "Obituaries"),
+      headline("h1", cell(0, 1, 332, 349), "Harold Brandt", 13.0),
+      body(
+        "t1",
+        cell(0, 1, 352, 385),
+        "  He farmed east of the river for\nfifty years, and died at home on\nSaturday at the age of 84.",
+      ),
+      headline("h2", cell(1, 1, 332, 349), "Edna Cruz", 13.0),
+      body(
+        "t2",
+        cell(1, 1, 352, 385),
+        "  She taught the third grade for\nthirty years, and died on Monday\nat the county hospital.",
+      ),
+    ],
+    [
+      headline("letters", cell(0, 2, 60, 88), "Letters to the editor"),
+      headline("h3", cell(0, 1, 92, 109), "Fix the bridge", 13.0),
+      body(
+        "t3",
+        cell(0, 1, 112, 145),
+        "  We have waited ten years for\nthe council to act, and that is\nlong enough.",
+      ),
+      headline("h4", cell(1, 1, 92, 109), "Thank you, firemen", 13.0),
+      body(
+        "t4",
+        cell(1, 1, 112, 145),
+        "  They came within five minutes,\nand we still have a home because\nof them.",
+      ),
+    ],
+  ]
+
+  articles = edition_of(pages).articles
+  expect articles.map(article => article.headline)
+    == ["Harold Brandt", "Edna Cruz", "Fix the bridge", "Thank you, firemen"]
+  expect articles.all(article => article.decks.is_empty())
+  expect summary(pages) == "4 articles, 0 boxes not placed, 2 removed, 0 to check"
 }
