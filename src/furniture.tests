@@ -77,3 +77,44 @@ test "the first obituary and the first letter have their own headlines" {
   expect articles.all(article => article.decks.is_empty())
   expect summary(pages) == "4 articles, 0 boxes not placed, 2 removed, 0 to check"
 }
+
+table Section | text: Str {
+  obituaries  | "OBITUARIES"
+  sports      | "Sports"
+  local_news  | "Local News"
+  letters     | "Letters"
+  to_editor   | "Letters to\nthe Editor"
+}
+
+type Top = Int where 0 <= it <= 900
+type ItemCount = Int where 1 <= it <= 4
+type ItemSize = Int where 12 <= it <= 23
+
+data Department {
+  section: Section,
+  top: Top,
+  count: ItemCount,
+  size: ItemSize,
+  is_under_story: Bool,
+}
+
+test "wherever a section is, its items have only their own headlines" (department: Department) {
+  top = department.top + if department.is_under_story { 200 } else { 0 }
+  var page: List<PageBox> = [
+    headline("name", cell(0, department.count, top, top + 28), department.section.text),
+  ]
+  var expected = List<Text>()
+  if department.is_under_story {
+    page.push(headline("h", cell(0, 1, top - 200, top - 170)))
+    page.push(body("a", cell(0, 1, top - 165, top - 5), "One.\nTwo.\nThree."))
+    expected.push("h a")
+  }
+
+  for at in 0..department.count {
+    page.push(headline("h{at}", cell(at, 1, top + 32, top + 56), "Item {at}", F64(department.size)))
+    page.push(body("a{at}", cell(at, 1, top + 60, top + 100)))
+    expected.push("h{at} a{at}")
+  }
+
+  expect outline([page]) == expected + ["name: furniture"]
+}
