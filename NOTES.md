@@ -8,6 +8,10 @@
   prints none either, the two page numbers decide. There must still be a single candidate.
 - **Is a story whose continuation can't be joined a "whole article"?** It's written, but it's marked
   as incomplete for its readers and in the report.
+- **Is "SCHOOLS" a section's name when it's over a continuation's deck,** and a full notice says "See
+  SCHOOLS" for that page? It's taken for the jump headline, since removing it would lose the ending.
+- **Is large type between a picture and sales copy a caption's title?** It is, as in "Bake sale" over
+  "Pies are $5", so an advertisement of that shape needs a frame or a label to be removed.
 
 ## Rules that must always hold
 1. Nothing goes missing or appears twice: every box is in one article, or in the report with a reason.
@@ -53,6 +57,8 @@ An em is the size of the body type, which is the type that most of the issue's t
 - **An advertisement** has a label such as "Paid advertisement", or else is mostly not in body type,
   has no byline or notice, and shows two signs of selling, such as a price and a phone number.
 - The nameplate, folios, section names, empty boxes and boxes off the page are removed and reported.
+- **A section's name** is removed wherever only smaller headlines are directly under it. In the top
+  12% of a page, pictures or headlines of any size may be under it, or nothing.
 - **A headline isn't taken for a pull quote** just because it ends in the period of a capitalized word
   or of one like "a.m.", opens with a quoted title and goes on, or is repeated in the first paragraph
   under it. That takes a new sentence under it, past any picture, deck or subhead, and a story that

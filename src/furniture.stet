@@ -1,5 +1,5 @@
 // Removes what's printed on a page whatever the news is: the nameplate, folios and section names.
-import ./export { Issue }
+import ./export { Issue, page_key }
 import ./prose
 import ./sheet { Piece, Sheet }
 
@@ -7,8 +7,20 @@ const margin_share = 0.06
 const max_folio_words = 20
 
 const section_names: List<Text> = [
-  "business", "classifieds", "community", "editorial", "lifestyle", "living", "local", "local news",
-  "obituaries", "opinion", "schools", "sports",
+  "business",
+  "classifieds",
+  "community",
+  "editorial",
+  "letters",
+  "letters to the editor",
+  "lifestyle",
+  "living",
+  "local",
+  "local news",
+  "obituaries",
+  "opinion",
+  "schools",
+  "sports",
 ]
 
 // Spaces around each word let a phrase be found with `contains`.
@@ -58,13 +70,40 @@ fn is_folio(
     or running_lines.get(words) is some(pages) and pages.size > 1
 }
 
-// With text directly under it, as "Obituaries" may have, it's that text's headline.
+// "SCHOOLS" may be the cue over a continuation's deck, and then the story can't be joined without
+// it.
+fn is_jump_cue(issue: Issue, sheets: [Sheet], sheet: Sheet, name: Piece) -> Bool {
+  page = page_key(issue.pages[sheet.page].label)
+  cue = prose.key_words(name.text)
+  heads_continuation = sheet.below(name.area).any(deck => {
+    sheet.below(sheet.pieces[deck].area).any(at => {
+      sheet.pieces[at].continued_from is some(notice) and notice.cue.is_empty()
+    })
+  })
+
+  heads_continuation and sheets.any(other => other.pieces.any(piece => {
+    not piece.has_short_notice
+      and piece.continues_on is some(notice)
+      and notice.page == page
+      and notice.cue == cue
+  }))
+}
+
+// With text directly under it, as "Obituaries" may have, it's that text's headline. Lower on the
+// page, it may also be the kicker or the first line of a headline that's no smaller.
 fn is_section_name(issue: Issue, sheet: Sheet, piece: Piece) -> Bool {
-  piece.is_kept_as(:headline)
-    and piece.area.top <= issue.pages[sheet.page].area.height() * margin_share * 2.0
+  is_named = piece.is_kept_as(:headline)
     and piece.continued_from is none
     and section_names.has(prose.key_words(piece.text).join(" "))
-    and sheet.below(piece.area).all(at => sheet.pieces[at].role is :headline | :photograph)
+  if not is_named { return false }
+
+  under = sheet.below(piece.area).map(at => sheet.pieces[at])
+  if piece.area.top <= issue.pages[sheet.page].area.height() * margin_share * 2.0 {
+    return under.all(other => other.role is :headline | :photograph)
+  }
+
+  not under.is_empty()
+    and under.all(other => other.role is :headline and other.style.size < piece.style.size)
 }
 
 pub fn remove(issue: Issue, edit sheets: [Sheet]) {
@@ -77,13 +116,14 @@ pub fn remove(issue: Issue, edit sheets: [Sheet]) {
     }
   }
 
-  for edit sheet in sheets {
+  for page in 0..sheets.size {
+    sheet = sheets[page]
     found = sheet.find_all(piece => {
       is_nameplate(issue, piece)
         or is_folio(issue, sheet, piece, running_lines)
-        or is_section_name(issue, sheet, piece)
+        or is_section_name(issue, sheet, piece) and not is_jump_cue(issue, sheets, sheet, piece)
     })
 
-    for at in found { sheet.pieces[at].left_out = :furniture }
+    for at in found { sheets[page].pieces[at].left_out = :furniture }
   }
 }

@@ -78,6 +78,30 @@ test "the first obituary and the first letter have their own headlines" {
   expect summary(pages) == "4 articles, 0 boxes not placed, 2 removed, 0 to check"
 }
 
+test "lower on a page, a section's name stays unless only smaller headlines are under it" {
+  under: List<PageBox> = each(
+    [headline("h", cell(0, 2, 332, 360), size: each(24.0, 30.0))],
+    [headline("h", cell(0, 1, 332, 360), size: 13.0), body("b", cell(1, 1, 332, 400))],
+  )
+
+  page = under + [headline("s", cell(0, 2, 300, 328), "Community"), body("a", cell(0, 1, 365, 400))]
+  expect edition_of([page]).unplaced.is_empty()
+}
+
+test "a section's name over a continuation only stays if it's the story's cue" {
+  (cue, expected) = each(("SCHOOLS", "h a s j b"), ("BUDGET", "h a j b, s: furniture"))
+
+  top = each(40, 300)
+  expect outline([
+    [headline("h", cell(0, 1, 100, 130)), body("a", cell(0, 1, 135, 300), "It\nSee {cue}, page 2")],
+    [
+      headline("s", cell(0, 1, top, top + 28), "Schools"),
+      headline("j", cell(0, 1, top + 32, top + 50), "Budget is cut", 13.0),
+      body("b", cell(0, 1, top + 54, 500), "Continued from page 1\nwas cut."),
+    ],
+  ]).join(", ") == expected
+}
+
 table Section | text: Str {
   obituaries  | "OBITUARIES"
   sports      | "Sports"
