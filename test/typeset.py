@@ -18,6 +18,8 @@ BODY = {"font": "Times", "size": 9}
 BOLD = {"font": "Helvetica", "size": 9, "bold": True}
 HEADLINE = {"font": "Helvetica", "size": 24, "bold": True}
 CAPTION = {"font": "Helvetica", "size": 8, "italic": True}
+TITLE = {"font": "Helvetica", "size": 12, "bold": True}
+SECTION = {"font": "Helvetica", "size": 30, "bold": True}
 QUOTE = {"font": "Times", "size": 14, "italic": True}
 
 
@@ -50,7 +52,8 @@ def write_text(rng, line_count):
 
 class Story:
     def __init__(self, rng, cue):
-        self.cue, self.headline, self.bylines = cue, phrase(rng, 5), []
+        wording = rng.choice(["{}", "{}", "{} on Elm St.", "{} at 7 p.m.", "“Annie” {} Jr."])
+        self.cue, self.headline, self.bylines = cue, wording.format(phrase(rng, 5)), []
         self.pages, self.figures, self.columns, self.quotes, self.boxes = [], [], [], [], []
 
 
@@ -110,10 +113,15 @@ class Issue:
         self.add_removed("advertisement", left, span, top + 245, 40,
                          text="Mowers from $99\nCall 555-0134", font="Futura", size=10)
 
-    def set_figure(self, story, left, span, top):
+    def set_figure(self, story, left, span, top, may_have_title=True):
         name, caption = f"p{self.box_count}.jpg", phrase(self.rng, 8) + "."
-        self.add(story, left, span, top, 90, picture=name, border=self.rng.random() < 0.5)
+        title = phrase(self.rng, 3) if may_have_title and self.rng.random() < 0.3 else ""
+        self.add(story, left, span, top, 72 if title else 90, picture=name,
+                 border=self.rng.random() < 0.5)
+        if title:
+            self.add(story, left, span, top + 75, 15, text=title, **TITLE)
         self.add(story, left, span, top + 93, 20, text=caption, **CAPTION)
+        caption = f"{title} {caption}".strip()
         story.figures.append({"pictures": [name], "caption": caption, "credit": ""})
 
     def set_story(self, story, from_page, left, span, top, may_jump):
@@ -125,10 +133,13 @@ class Issue:
             top += 117
         elif picture == "beside" and span > 1 and (left == 0) != (left + span == COLUMNS):
             # It's at the page's edge, where no other story flanks it.
-            self.set_figure(story, 0 if left == 0 else COLUMNS - 1, 1, top)
+            self.set_figure(story, 0 if left == 0 else COLUMNS - 1, 1, top, may_have_title=False)
             story.boxes[-2]["height"] = bottom - top - 23
             story.boxes[-1]["y"] = bottom - 20
             left, span = left + (left == 0), span - 1
+        elif picture == "none" and rng.random() < 0.2:
+            self.add_removed("furniture", left, span, top, 30, text="Local news", **SECTION)
+            top += 34
 
         title = f"{story.cue}: {phrase(rng, 3)}" if from_page else story.headline
         self.add(story, left, span, top, 28, text=title, **HEADLINE)
@@ -151,8 +162,8 @@ class Issue:
         if may_jump and len(self.waiting) < 2 and rng.random() < 0.4:
             self.waiting.append((story, number))
             bottoms[-1] -= 14
-            self.add(story, left + span - 1, 1, bottoms[-1] + 3, 11,
-                     text=f"See {story.cue}, page {number + 1}", **BOLD)
+            notice = rng.choice(["See {}, page {}", "{}, Page {}"]).format(story.cue, number + 1)
+            self.add(story, left + span - 1, 1, bottoms[-1] + 3, 11, text=notice, **BOLD)
 
         for column, (start, end) in enumerate(zip(tops, bottoms), left):
             if end - start > 200 and rng.random() < 0.15:
