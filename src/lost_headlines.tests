@@ -67,11 +67,19 @@ test "a headline may come under a signature" {
     == ["h a", "q b"]
 }
 
+test "a title needn't be capitalized as usual" {
+  large = each("“The sound of music” opens", "“OUR TOWN” OPENS", "“Oklahoma!” Opens Friday")
+  expect outline([column(opening, large, "  It is long.")]) == ["h a", "q b"]
+}
+
 test "speech, a full stop or a speaker's name still makes a quote" {
   large = each(
     "“The bridge will close on Monday.”",
     "“We cannot wait” says mayor",
     "“Never,” said the mayor",
+    "“We cannot wait”\nMayor Ann Lee",
+    "“Never!” — Ann Lee",
+    "“WE CANNOT WAIT,” LEE WARNED",
     "“Annie” was very good.",
     "The bridge will close for good.",
     "The bridge will close on Monday...",

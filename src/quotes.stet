@@ -88,18 +88,20 @@ fn ends_with_full_stop(text: Str) -> Bool {
   word.ends_with(".") or not (prose.is_capitalized(word) or is_dotted)
 }
 
-// Whether the first words in quotation marks are a title or a nickname. It takes two signs to make
-// them speech, since “Oklahoma!” has one.
+// Whether the first words in quotation marks are a title or a nickname, and not speech. With a
+// title's capitals they may end in a mark, as “Oklahoma!” does.
 fn quotes_a_title(text: Str) -> Bool {
   [before, quoted, after, ..] = unicode.split_where(text, is_double_quote) else return false
-  signs = [
-    unicode.words(quoted)
-      .any(word => prose.starts_in_lower_case(word) and not title_links.has(word)),
-    [",", ".", "!", "?", "…"].any(mark => quoted.ends_with(mark)),
-    prose.key_words("{before} {after}").any(word => speech_verbs.has(word)),
-  ]
+  words = unicode.words(quoted)
+  has_title_case = words.all(word => not prose.starts_in_lower_case(word) or title_links.has(word))
+    and (words.size == 1 or not prose.is_in_capitals(quoted))
+  is_punctuated = [",", ".", "!", "?", "…"].any(mark => quoted.ends_with(mark))
+  has_speaker =
+    is_attribution(after) or prose.key_words("{before} {after}").any(word => speech_verbs.has(word))
+  if has_title_case { return not (is_punctuated and has_speaker) }
 
-  signs.count(is_there => is_there) < 2
+  goes_on = prose.starts_in_lower_case(after) or prose.is_in_capitals(text)
+  goes_on and not is_punctuated and not has_speaker
 }
 
 // Such as “Annie” opens Friday.
