@@ -171,9 +171,9 @@ pub fn attach(edit sheet: Sheet) {
   var figures = List<Size?>.filled(sheet.pieces.size, none)
   for at in photographs { figures[at] = at }
 
-  for at in sheet.from_the_top(
-    piece => could_be_caption(sheet, piece) or could_be_title(sheet, piece)
-  ) {
+  texts_and_titles =
+    sheet.from_the_top(piece => could_be_caption(sheet, piece) or could_be_title(sheet, piece))
+  for at in texts_and_titles {
     piece = sheet.pieces[at]
     parts = if piece.role is :headline {
       parts_above_title(sheet, figures, piece)
@@ -185,7 +185,7 @@ pub fn attach(edit sheet: Sheet) {
   }
 
   // Other places only count for a photograph that has no caption under it.
-  texts = sheet.from_the_top(piece => could_be_caption(sheet, piece))
+  texts = texts_and_titles.filter(at => sheet.pieces[at].role is not :headline)
   captioned = texts.filter(at => not is_credit(sheet.pieces[at].text)).map(at => figures[at])
   bare = photographs.filter(at => not captioned.has(figures[at]))
   for at in texts {

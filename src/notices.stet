@@ -103,9 +103,9 @@ fn read_see_page(line: Str, pages: [Page], here: Size) -> Text? {
 
 // Reads a whole line such as "BRIDGE, Page 2" or "See Page 3", which an index may have too.
 pub fn read_short(line: Str, pages: [Page], here: Size) -> Notice? {
-  if prose.key_words(line).size > max_notice_words
-      or prose.starts_in_lower_case(line)
-      or prose.ends_sentence(line) {
+  if prose.starts_in_lower_case(line)
+      or prose.ends_sentence(line)
+      or prose.key_words(line).size > max_notice_words {
     return none
   }
 
