@@ -110,7 +110,7 @@ pub fn is_confirmed(short: Departure, full: [Departure], arrivals: [Arrival]) ->
 
 // A short line never gets an ending that a full notice leads to, or a story that doesn't say where
 // it's continued from.
-pub proof fn no_index_line_is_joined(
+pub proof fn short_notice_gets_no_other_ending(
   departures: [Departure],
   full: [Departure],
   arrivals: [Arrival],
