@@ -66,6 +66,7 @@ An em is the size of the body type, which is the type that most of the issue's t
 - **A pull quote** that its article doesn't repeat word for word is kept, after the text. A speaker's
   name after a dash is removed with a repeated quote, whether or not the article has it.
 - **A hyphen** at the end of a line stays, and is reported, if the list has both spellings or neither.
+  A space is only put after it in a pair such as "first- and second-grade", which is reported too.
   A soft hyphen always goes. Case and a final 's are ignored when a word is looked up.
 - A large initial in a box of its own goes back on the front of its paragraph.
 - A picture's name is a path inside the `--pictures` folder. One that's missing, or that leads out of

@@ -16,8 +16,23 @@ pub type Flow {
 
 pub fn Flow.new() -> Flow { Flow {} }
 
+// Such as "and second-grade", after "first-". Without the second hyphen, "or" is more likely the
+// end of a name such as "Pryor".
+fn follows_suspended_hyphen(line: Str) -> Bool {
+  unicode.words(line) is ["and" | "or", next, ..]
+    and next.cut('-').1 is some(rest)
+    and not words.first_word(rest).is_empty()
+}
+
+// A soft hyphen is invisible unless it ends the line.
+fn tidied(line: Str) -> Text {
+  visible = unicode.words(line.replace(soft_hyphen, "")).join(" ")
+  if line.ends_with(soft_hyphen) { visible + soft_hyphen } else { visible }
+}
+
 // Adds the next printed line to a paragraph. Returns the broken word if it's in doubt.
-fn add_line(edit paragraph: Text, line: Str, list: WordList) -> Text? {
+fn add_line(edit paragraph: Text, printed: Str, list: WordList) -> Text? {
+  line = tidied(printed)
   var doubt: Text? = none
   if paragraph.ends_with(soft_hyphen) {
     _ = paragraph.pop()
@@ -30,7 +45,10 @@ fn add_line(edit paragraph: Text, line: Str, list: WordList) -> Text? {
       match list.judge(left, right) {
         :typesetters => _ = paragraph.pop()
         :writers => {}
-        :suspended => paragraph.add(" ")
+        :doubtful if follows_suspended_hyphen(line) => {
+          paragraph.add(" ")
+          doubt = "{left}- {right}"
+        }
         :doubtful => doubt = "{left}-{right}"
       }
     }
@@ -38,9 +56,7 @@ fn add_line(edit paragraph: Text, line: Str, list: WordList) -> Text? {
     paragraph.add(" ")
   }
 
-  // A soft hyphen is invisible unless it ends the line.
-  paragraph.add(unicode.words(line.replace(soft_hyphen, "")).join(" "))
-  if line.ends_with(soft_hyphen) { paragraph.add(soft_hyphen) }
+  paragraph.add(line)
   doubt
 }
 

@@ -17,9 +17,27 @@ test "a broken word is repaired if the list has it" {
 }
 
 test "the writer's own hyphens and dashes stay" {
-  flow = flow_of(["his son-in-\nlaw, 1985-\n86, first-\nand last -\nor—\nnot —\nso"])
+  flow = flow_of(["his son-in-\nlaw, 1985-\n86, first- and last -\nor—\nnot —\nso"])
   expect flow.blocks[0].text == "his son-in-law, 1985-86, first- and last - or—not — so"
   expect flow.doubts.is_empty()
+}
+
+test "a hyphen over and or or is only followed by a space if another compound comes next" {
+  (printed, text, doubt) = each(
+    ("Pry-\nor said", "Pry-or said", "Pry-or"),
+    ("Pry-\nor re-\nsigned", "Pry-or re-signed", "Pry-or"),
+    ("Holl-\nand, well-known", "Holl-and, well-known", "Holl-and"),
+    ("first-\nand last", "first-and last", "first-and"),
+    ("first-\nand second-grade", "first- and second-grade", "first- and"),
+  )
+
+  flow = flow_of([printed])
+  expect flow.blocks[0].text == text and flow.doubts.has(doubt)
+}
+
+test "a soft hyphen doesn't hide the rest of a word from the list" {
+  expect paragraphs(["fi-\nnal\u{ad}ist"]) == ["fi-nalist"]
+  expect paragraphs(["coun-\nc\u{ad}il"]) == ["council"]
 }
 
 test "a word that the list can't settle keeps its hyphen, and is noted" {
@@ -66,4 +84,61 @@ test "only spacing and the hyphens of listed words change" (boxes: List<List<Scr
   before = without(texts.join(""), [" ", "\n", soft_hyphen])
   after = without(paragraphs(texts.map(text => text[..])).join(""), [" ", soft_hyphen])
   expect after.replace("coun-cil", "council") == before.replace("coun-cil", "council")
+}
+
+// The rest typesets drawn words, and expects them back exactly, with their spacing. Each word is in
+// two halves, which its writer may have hyphenated. `listed` is what the list has of it.
+type Listed = this_spelling | both | neither
+
+table Written  | left: Str | mark: Str | right: Str | listed: Listed {
+  council      | "coun"    | ""        | "cil"      | :this_spelling
+  cafes        | "“Ca"     | ""        | "fé’s,”"   | :this_spelling
+  son_in_law   | "son-in"  | "-"       | "law"      | :this_spelling
+  resign       | "re"      | ""        | "sign"     | :both
+  re_sign      | "re"      | "-"       | "sign"     | :both
+  pryor        | "Pry"     | ""        | "or"       | :neither
+  holland      | "Holl"    | ""        | "and"      | :neither
+  second_grade | "second"  | "-"       | "grade"    | :neither
+}
+
+type LineEnd = absent | after | inside | soft
+data Typeset { word: Written, line_end: LineEnd, ends_box: Bool }
+
+fn Typeset.printed(self) -> Text {
+  end = if @ends_box { "|" } else { "\n" }
+  match @line_end {
+    :absent => "{@word.left}{@word.mark}{@word.right} "
+    :after => "{@word.left}{@word.mark}{@word.right}{end}"
+    :inside => "{@word.left}-{end}{@word.right} "
+    :soft => "{@word.left}{@word.mark}{soft_hyphen}{end}{@word.right} "
+  }
+}
+
+fn Typeset.is_in_doubt(self) -> Bool { @line_end is :inside and @word.listed is not :this_spelling }
+
+// Whether its first line has a hyphen with letters after it.
+fn Typeset.shows_compound(self) -> Bool {
+  @word is :son_in_law or @word.mark == "-" and @line_end is :absent | :after
+}
+
+test "words come back as they were written, or else are noted" (drawn: List<Typeset>) {
+  var expected = List<Text>(), doubts = Set<Text>()
+  for at, one in drawn {
+    word = one.word
+    if not one.is_in_doubt() {
+      expected.push("{word.left}{word.mark}{word.right}")
+      continue
+    }
+
+    // "Pry-" over "or second-grade" can't be told from "first-" over it.
+    reads_as_suspended =
+      word.right is "and" | "or" and drawn.get(at + 1) is some(next) and next.shows_compound()
+    noted = "{word.left}-{if reads_as_suspended { " " } else { "" }}{word.right}"
+    expected.push(noted)
+    _ = doubts.add(noted)
+  }
+
+  flow = flow_of(drawn.map(one => one.printed()).join("").split('|').list())
+  expect flow.blocks.map(block => block.text).join("\n") == expected.join(" ")
+  expect flow.doubts == doubts
 }

@@ -28,7 +28,6 @@ pub fn WordList.has(self, word: Str) -> Bool { is_listed(@words, word) }
 pub type Hyphen =
   | typesetters  // it only marks where the line broke
   | writers      // it's part of the word
-  | suspended    // it's followed by a space, as in "first- and second-grade"
   | doubtful     // the list has both spellings, or neither
 
 pub fn WordList.judge(self, left: Str, right: Str) -> Hyphen {
@@ -38,7 +37,6 @@ pub fn WordList.judge(self, left: Str, right: Str) -> Hyphen {
   match (@has(closed_up(left, right)), is_listed(@hyphenated, "{left}-{right}")) {
     (true, false) => :typesetters
     (false, true) => :writers
-    (false, false) if right == "and" or right == "or" => :suspended
     else => :doubtful
   }
 }
