@@ -30,20 +30,42 @@ fn tidied(line: Str) -> Text {
   if line.ends_with(soft_hyphen) { visible + soft_hyphen } else { visible }
 }
 
-// Adds the next printed line to a paragraph. Returns the broken word if it's in doubt.
-fn add_line(edit paragraph: Text, printed: Str, list: WordList) -> Text? {
-  line = tidied(printed)
+fn before_hyphen(text: Str) -> Str? {
+  claim if result is some(before) { text == before + "-" or text == before + "\u{2010}" }
+
+  text.strip_suffix("-") else text.strip_suffix("\u{2010}")
+}
+
+// Whether a hyphen between the two has part of a word on each side.
+spec fn breaks_word(before: Str, line: Str) -> Bool {
+  not words.last_word(before).is_empty() and not words.first_word(line).is_empty()
+}
+
+// Adds the next tidied line to a paragraph. Returns the broken word if it's in doubt.
+fn add_line(edit paragraph: Text, line: Str, list: WordList) -> Text? {
+  // Nothing is lost but a soft hyphen, or a hyphen whose two sides make a word that's in the list.
+  // Nothing is added but a space.
+  claim paragraph == old paragraph + line
+    or paragraph == old paragraph + " " + line
+    or (old paragraph).strip_suffix(soft_hyphen) is some(before) and paragraph == before + line
+    or before_hyphen(old paragraph) is some(before)
+      and paragraph == before + line
+      and list.has(words.closed_up(words.last_word(before), words.first_word(line)))
+
+  // A space is never put into a broken word without a warning.
+  claim if before_hyphen(old paragraph) is some(before) and breaks_word(before, line) {
+    result is not none or paragraph == old paragraph + line or paragraph == before + line
+  }
+
   var doubt: Text? = none
-  if paragraph.ends_with(soft_hyphen) {
-    _ = paragraph.pop()
-  } else if (paragraph.strip_suffix("-") else paragraph.strip_suffix("\u{2010}")) is some(before) {
+  if paragraph.strip_suffix(soft_hyphen) is some(before) {
+    paragraph.truncate(before.size)
+  } else if before_hyphen(paragraph) is some(before) {
     left = copy words.last_word(before)
     right = words.first_word(line)
-    if before.ends_with(" ") or before.ends_with(" -") {
-      paragraph.add(" ")
-    } else if not left.is_empty() and not right.is_empty() {
+    if not left.is_empty() and not right.is_empty() {
       match list.judge(left, right) {
-        :typesetters => _ = paragraph.pop()
+        :typesetters => paragraph.truncate(before.size)
         :writers => {}
         :doubtful if follows_suspended_hyphen(line) => {
           paragraph.add(" ")
@@ -51,6 +73,8 @@ fn add_line(edit paragraph: Text, printed: Str, list: WordList) -> Text? {
         }
         :doubtful => doubt = "{left}-{right}"
       }
+    } else if before.ends_with(" ") or before.ends_with(" -") {
+      paragraph.add(" ")
     }
   } else if not paragraph.is_empty() and not ends_with_closed_dash(paragraph) {
     paragraph.add(" ")
@@ -70,7 +94,7 @@ pub fn is_indented(line: Str) -> Bool { line.chars.first() is some(c) and c.is_s
 pub fn Flow.one_line(edit self, text: Str, list: WordList) -> Text {
   var joined = ""
   for line in text.lines().map(line => unicode.trim(line)) {
-    if not line.is_empty() and add_line(edit joined, line, list) is some(doubt) {
+    if not line.is_empty() and add_line(edit joined, tidied(line), list) is some(doubt) {
       _ = @doubts.add(doubt)
     }
   }
@@ -106,7 +130,7 @@ pub fn Flow.add_text(edit self, text: Str, list: WordList) {
     }
 
     starts_paragraph = false
-    if add_line(edit @blocks[@blocks.size - 1].text, line, list) is some(doubt) {
+    if add_line(edit @blocks[@blocks.size - 1].text, tidied(line), list) is some(doubt) {
       _ = @doubts.add(doubt)
     }
   }

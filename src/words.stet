@@ -41,7 +41,11 @@ pub fn WordList.judge(self, left: Str, right: Str) -> Hyphen {
   }
 }
 
-fn closed_up(left: Str, right: Str) -> Text { "{left}{right}" }
+pub fn closed_up(left: Str, right: Str) -> Text {
+  claim result == left + right
+
+  "{left}{right}"
+}
 
 fn is_in_word(c: Char) -> Bool { unicode.is_letter(c) or prose.is_apostrophe(c) }
 
