@@ -12,6 +12,8 @@
   SCHOOLS" for that page? It's taken for the jump headline, since removing it would lose the ending.
 - **Is large type between a picture and sales copy a caption's title?** It is, as in "Bake sale" over
   "Pies are $5", so an advertisement of that shape needs a frame or a label to be removed.
+- **Does rule 5 cover a speaker's name after a dash,** as in "— Ann Lee" under a quote? It's taken not
+  to, so a repeated quote is removed even if that name is wrong. articles.json has its full text.
 
 ## Rules that must always hold
 1. Nothing goes missing or appears twice: every box is in one article, or in the report with a reason.
@@ -65,6 +67,10 @@ An em is the size of the body type, which is the type that most of the issue's t
   doesn't repeat it elsewhere, on any of its pages.
 - **A pull quote** that its article doesn't repeat word for word is kept, after the text. A speaker's
   name after a dash is removed with a repeated quote, whether or not the article has it.
+- **Word for word** ignores case and the marks around a word, but not those in it, as in "re-sign" or
+  "$2,500". A hyphen at the end of a line may go if the list has neither spelling. The parts around
+  an ellipsis have to be in order. "Lee said" may be moved or reworded as "said Ann Lee", but only if
+  one paragraph has all that's quoted, and each "said" or "says" in it is Lee's.
 - **A hyphen** at the end of a line stays, and is reported, if the list has both spellings or neither.
   A space is only put after it in a pair such as "first- and second-grade", which is reported too.
   A soft hyphen always goes. Case and a final 's are ignored when a word is looked up.

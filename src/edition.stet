@@ -11,10 +11,12 @@ import ./initials
 import ./ledger { Fate, Reason }
 import ./lost_headlines
 import ./quotes
+import ./repeats { Quote }
 import ./roles
 import ./sheet { Piece, Sheet }
 import ./short_notices
 import ./stories { Story }
+import ./wording
 import ./words { WordList }
 
 pub data Unplaced { id: Text, page: Text, reason: Reason, text: Text, picture: Text? }
@@ -76,11 +78,14 @@ fn has_content(pieces: [Piece], boxes: [Size]) -> Bool {
   boxes.any(box => pieces[box].role is :body | :photograph)
 }
 
-fn remove_repeated_quotes(edit pieces: [Piece], draft: Draft) {
-  story =
-    draft.boxes.filter(box => pieces[box].role is :body).map(box => pieces[box].text).join("\n")
-  for box in draft.boxes {
-    if pieces[box].role is :quote and quotes.is_repeated(pieces[box].text, story) {
+fn remove_repeated_quotes(edit pieces: [Piece], draft: Draft, list: WordList) {
+  pulled = draft.boxes.filter(box => pieces[box].role is :quote)
+  if pulled.is_empty() { return }
+
+  texts = draft.boxes.filter(box => pieces[box].role is :body).map(box => pieces[box].text)
+  story = wording.paragraphs_of(texts, list)
+  for box in pulled {
+    if repeats.is_repeated(Quote(pieces[box].text, list), story) {
       pieces[box].left_out = :repeated_quote
     }
   }
@@ -114,7 +119,7 @@ pub fn assemble(issue: Issue, list: WordList) -> Edition {
   var pieces = List<Piece>(), drafts = List<Draft>()
   for draft in read_drafts(issue, list, edit pieces) {
     if has_content(pieces, draft.boxes) {
-      remove_repeated_quotes(edit pieces, draft)
+      remove_repeated_quotes(edit pieces, draft, list)
       drafts.push(draft)
     } else {
       for box in draft.boxes { pieces[box].left_out = :no_story }

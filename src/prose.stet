@@ -7,6 +7,7 @@ const titles: List<Text> = [
 ]
 
 pub fn is_apostrophe(c: Char) -> Bool { c is '\'' | '’' }
+pub fn is_double_quote(c: Char) -> Bool { c is '"' | '“' | '”' }
 fn is_closing_mark(c: Char) -> Bool { c is '"' | '\'' | '”' | '’' | ')' | ']' or c.is_space() }
 
 // The words of a text, without case or punctuation, for comparing it with another.

@@ -1,4 +1,4 @@
-// Tells pull quotes from headlines, and finds whether an article repeats one.
+// Tells pull quotes from headlines.
 import unicode
 import ./flow
 import ./prose
@@ -13,8 +13,6 @@ const title_links: List<Text> = [
 
 const speech_verbs: List<Text> = ["added", "adds", "asked", "asks", "said", "says", "tells", "told"]
 
-fn is_double_quote(c: Char) -> Bool { c is '"' | '“' | '”' }
-
 // Such as "— Mayor Ann Lee".
 fn is_attribution(text: Str) -> Bool {
   unicode.trim(text).chars.first() is some('—' | '–' | '-')
@@ -23,7 +21,7 @@ fn is_attribution(text: Str) -> Bool {
     and text.words().count() <= max_attribution_words
 }
 
-fn without_attribution(text: Str) -> Text {
+pub fn without_attribution(text: Str) -> Text {
   lines = text.lines()
   end = lines.find_last_where(line => is_attribution(line)) else return text
   if end > 0 and is_attribution(lines[end..].join(" ")) { lines[..end].join("\n") } else { text }
@@ -41,12 +39,13 @@ fn without_hyphens(text: Str) -> Text {
 
 fn phrase(text: Str) -> Text { " {prose.key_words(without_hyphens(text)).join(" ")} " }
 
-// Each stretch between quotation marks or ellipses has to be there word for word. Outside the
-// marks, as in "Lee said", the words only have to be there somewhere.
-pub fn is_repeated(quote: Str, story: Str) -> Bool {
+// Whether it looks like an excerpt, which is a sign of a quote, but isn't enough to remove one.
+// Each stretch between quotation marks or ellipses has to be there, apart from punctuation. Outside
+// the marks, as in "Lee said", the words only have to be there somewhere.
+fn resembles(quote: Str, story: Str) -> Bool {
   said = phrase(story)
   text = without_attribution(quote).replace(". . .", "…").replace("...", "…")
-  parts = unicode.split_where(text, is_double_quote)
+  parts = unicode.split_where(text, prose.is_double_quote)
   for at, part in parts {
     is_found = if parts.size >= 3 and at % 2 == 0 {
       phrase(part).words().all(word => word is "said" | "says" or said.contains(" {word} "))
@@ -71,7 +70,7 @@ fn is_display_text(sheet: Sheet, piece: Piece) -> Bool {
 }
 
 fn without_outer_marks(text: Str) -> Str {
-  unicode.trim_where(text, c => c.is_space() or is_double_quote(c) or prose.is_apostrophe(c))
+  unicode.trim_where(text, c => c.is_space() or prose.is_double_quote(c) or prose.is_apostrophe(c))
 }
 
 fn ends_with_period(text: Str) -> Bool { without_outer_marks(text).ends_with(".") }
@@ -91,7 +90,7 @@ fn ends_with_full_stop(text: Str) -> Bool {
 // Whether the first words in quotation marks are a title or a nickname, and not speech. With a
 // title's capitals they may end in a mark, as “Oklahoma!” does.
 fn quotes_a_title(text: Str) -> Bool {
-  [before, quoted, after, ..] = unicode.split_where(text, is_double_quote) else return false
+  [before, quoted, after, ..] = unicode.split_where(text, prose.is_double_quote) else return false
   words = unicode.words(quoted)
   has_title_case = words.all(word => not prose.starts_in_lower_case(word) or title_links.has(word))
     and (words.size == 1 or not prose.is_in_capitals(quoted))
@@ -106,7 +105,7 @@ fn quotes_a_title(text: Str) -> Bool {
 
 // Such as “Annie” opens Friday.
 fn opens_with_title(text: Str) -> Bool {
-  unicode.split_where(text, is_double_quote) is [before, _, after, ..]
+  unicode.split_where(text, prose.is_double_quote) is [before, _, after, ..]
     and before.is_blank()
     and not prose.key_words(after).is_empty()
     and quotes_a_title(text)
@@ -117,7 +116,7 @@ fn is_marked_as_quote(piece: Piece, splits_sentence: Bool) -> Bool {
   if without_attribution(piece.text) != piece.text { return true }
   has_headline_type = piece.style.is_bold and not piece.style.is_italic
   unicode.trim(piece.text).chars.first() is some(c)
-    and is_double_quote(c)
+    and prose.is_double_quote(c)
     and (ends_with_period(piece.text) or splits_sentence or not has_headline_type)
 }
 
@@ -127,7 +126,7 @@ fn reads_as_excerpt(sheet: Sheet, piece: Piece, splits_sentence: Bool) -> Bool {
     if ends_with_period(piece.text) or splits_sentence and not piece.text.has(':') { return true }
   }
 
-  word_count >= 8 and is_repeated(piece.text, text_besides(sheet, piece))
+  word_count >= 8 and resembles(piece.text, text_besides(sheet, piece))
 }
 
 // Mistaking a headline for a quote would run two stories together, so it takes more than big type.
@@ -211,13 +210,13 @@ fn may_head(sheet: Sheet, quote: Piece) -> Size? {
 pub fn is_headline(text: Str, paragraph: Str, elsewhere: Str) -> Bool {
   // The words around a title are no speaker's, so they have to be repeated in order too.
   words = if quotes_a_title(text) {
-    unicode.split_where(text, is_double_quote).join("")
+    unicode.split_where(text, prose.is_double_quote).join("")
   } else {
     copy text
   }
 
-  (ends_with_period(text) or quotes_a_title(text) or is_repeated(text, paragraph))
-    and not is_repeated(words, elsewhere)
+  (ends_with_period(text) or quotes_a_title(text) or resembles(text, paragraph))
+    and not resembles(words, elsewhere)
 }
 
 // `headlines` has the boxes that are known not to be quotes.

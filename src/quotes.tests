@@ -8,8 +8,8 @@ import ./report
 const speech =
   "“We can’t wait for Mill-brook to flood,” said Ann Lee. “It is not safe to drive on it any more.”"
 
-test "a quote is repeated if its stretches are there word for word" {
-  expect is_repeated(
+test "a quote resembles a story that has its stretches" {
+  expect resembles(
     each(
       "“We can't wait for Millbrook to flood.”",
       "WE CAN’T WAIT … IT IS NOT SAFE",
@@ -20,8 +20,8 @@ test "a quote is repeated if its stretches are there word for word" {
   )
 }
 
-test "a quote that says anything else isn't repeated" {
-  expect not is_repeated(
+test "a quote that says anything else doesn't" {
+  expect not resembles(
     each(
       "“We can”",
       "“It is safe to drive on it.”",

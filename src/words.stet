@@ -41,6 +41,14 @@ pub fn WordList.judge(self, left: Str, right: Str) -> Hyphen {
   }
 }
 
+// Whether these are two parts of a word, and the list has it neither with a hyphen nor without.
+pub fn WordList.has_neither(self, left: Str, right: Str) -> Bool {
+  not left.is_empty()
+    and not right.is_empty()
+    and not @has(closed_up(left, right))
+    and not is_listed(@hyphenated, "{left}-{right}")
+}
+
 pub fn closed_up(left: Str, right: Str) -> Text {
   claim result == left + right
 

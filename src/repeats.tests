@@ -1,0 +1,140 @@
+import ./layouts { body, cell, headline, outline }
+
+const list = "resign re-sign council well-worn"
+
+fn repeats(story: Str, quote: Str) -> Bool {
+  is_repeated(Quote(quote, WordList(list)), wording.paragraphs_of([story], WordList(list)))
+}
+
+const speech = "“We can’t wait for Mill-\nbrook to flood,” said Ann Lee. “It is not safe to drive on it any more.”"
+
+test "a quote is repeated if its stretches are there word for word" {
+  expect repeats(
+    speech,
+    each(
+      "“We can't wait for Millbrook to flood.”",
+      "WE CAN’T WAIT … IT IS NOT SAFE",
+      "“We can’t wait,” Lee says. “It is not safe.”",
+      "“It is not safe,” Ann Lee said.",
+      "“To flood,” said Ann Lee",
+      "It is not safe to dri-\nve on it\n— The mayor",
+    ),
+  )
+}
+
+test "a quote that says anything else isn't repeated" {
+  (story, quote) = each(
+    (speech[..], "“We can”"),
+    (speech[..], "“It is safe to drive on it.”"),
+    (speech[..], "It is not safe\n— or so they say"),
+    (speech[..], "It is not safe . . . we can’t wait"),
+    ("I will resign.", "“I will re-sign.”"),
+    ("I will re-sign.", "“I will resign.”"),
+    ("I will resign.", "“I will re-\nsign.”"),
+    ("It is well-\nworn.", "“It is wellworn.”"),
+    ("We were ready.", "“We’re ready.”"),
+    ("So were we.", "“So we’re”"),
+    ("It costs $2,500.", "“It costs $2.”"),
+    ("It costs $5.", "“It costs 5%.”"),
+    ("So 1.5 tons fell.", "“5 tons fell.”"),
+    ("It was -5 at noon.", "“It was 5 at noon.”"),
+    ("It fell 2 feet.", "“It fell 2½ feet.”"),
+    ("It was 1985-\n86.", "“It was 198586.”"),
+  )
+
+  expect not repeats(story, quote)
+}
+
+test "nor is one that gives the words to another speaker" {
+  story = each(
+    "“I will resign,” Lee said of the vote, but Cruz would not.",
+    "“I will resign,” Lee said. Cruz would not.",
+    "“I will resign,” Lee said. “I won’t,” Cruz said.",
+    "“I will resign,” Lee wrote.\n  “I won’t,” Cruz said.",
+    "“I will resign,” said a friend of Cruz.",
+    "Cruz never said, “I will resign.”",
+  )
+
+  expect not repeats(story, "“I will resign,” Cruz said.")
+}
+
+test "such a quote stays in its article" {
+  expect outline([
+    [
+      headline("h", cell(0, 1, 100, 130)),
+      body("a", cell(0, 1, 135, 300), "“I will resign,” Lee said of the vote, but Cruz would not."),
+      headline("q", cell(0, 1, 305, 375), "“I will re-sign,” Cruz said.", 16.0),
+      body("b", cell(0, 1, 380, 500)),
+    ],
+  ]) == ["h q a b"]
+}
+
+// The rest draws a story and a quote from words that look alike, and breaks their lines
+// differently. `broken` is how a word is printed over two lines. The list settles all of those that
+// differ.
+table Term  | text: Str   | broken: Str {
+  resign    | "resign"    | "re\u{ad}\nsign"
+  re_sign   | "re-sign"   | "re-\nsign"
+  well      | "well"      | "WELL\n"
+  we_will   | "we’ll"     | "(we'll)\n"
+  council   | "council"   | "Coun-\ncil"
+  millbrook | "Millbrook" | "Mill-\nbrook"
+  two       | "$2"        | "$2,\n"
+  thousands | "$2,500"    | "$2,500.\n"
+}
+
+data Printed { term: Term, is_broken: Bool }
+type Excerpt = List<Printed> where 1 <= it.size <= 3
+
+fn print(terms: [Printed]) -> Text {
+  terms.map(one => if one.is_broken { one.term.broken } else { one.term.text }).join(" ")
+}
+
+fn has_run(story: [Printed], quote: [Printed]) -> Bool {
+  for start in 0..=story.size - quote.size {
+    if story[start..][..quote.size].map(one => one.term) == quote.map(one => one.term) {
+      return true
+    }
+  }
+
+  false
+}
+
+test "a quote is repeated just when the story has its words, wherever their lines break" (
+  story: List<Printed>,
+  quote: Excerpt,
+) {
+  expect repeats(print(story), "“{print(quote)}”") == has_run(story, quote)
+
+  rebroken = quote.map(one => Printed { ..one, is_broken: not one.is_broken })
+  expect repeats(print(story + rebroken + story), "“{print(quote)}”")
+}
+
+type Person = lee | cruz
+type Tag = before | after | verb_first
+data Remark { term: Term, speaker: Person, tag: Tag, mentioned: Person }
+
+fn Person.printed(self) -> Str {
+  if self is :lee { "Lee" } else { "Cruz" }
+}
+
+fn Remark.paragraph(self) -> Text {
+  (words, name) = (@term.text, @speaker.printed())
+  sentence = match @tag {
+    :before => "{name} said, “Yes, {words}.”"
+    :after => "“Yes, {words},” {name} said."
+    :verb_first => "“Yes, {words},” said Mayor Jo {name}."
+  }
+
+  "  {sentence} {@mentioned.printed()} left.\n"
+}
+
+test "a quote with a speaker is repeated just when that speaker said it" (
+  remarks: List<Remark>,
+  term: Term,
+  speaker: Person,
+) {
+  story = remarks.map(remark => remark.paragraph()).join("")
+  expect repeats(story, "“Yes, {term.text},” {speaker.printed()} says.")
+    == remarks.any(remark => remark.term == term and remark.speaker == speaker)
+}
