@@ -16,7 +16,7 @@ import ./roles
 import ./sheet { Piece, Sheet }
 import ./short_notices
 import ./stories { Story }
-import ./wording
+import ./wording { Paragraph }
 import ./words { WordList }
 
 pub data Unplaced { id: Text, page: Text, reason: Reason, text: Text, picture: Text? }
@@ -78,17 +78,24 @@ fn has_content(pieces: [Piece], boxes: [Size]) -> Bool {
   boxes.any(box => pieces[box].role is :body | :photograph)
 }
 
-fn remove_repeated_quotes(edit pieces: [Piece], draft: Draft, list: WordList) {
-  pulled = draft.boxes.filter(box => pieces[box].role is :quote)
-  if pulled.is_empty() { return }
-
+fn body_of(pieces: [Piece], draft: Draft, list: WordList) -> List<Paragraph> {
   texts = draft.boxes.filter(box => pieces[box].role is :body).map(box => pieces[box].text)
-  story = wording.paragraphs_of(texts, list)
-  for box in pulled {
-    if repeats.is_repeated(Quote(pieces[box].text, list), story) {
-      pieces[box].left_out = :repeated_quote
-    }
+  wording.paragraphs_of(texts, list)
+}
+
+fn repeated_quotes(pieces: [Piece], draft: Draft, list: WordList) -> List<Size> {
+  // Only a pull quote is removed this way, and only if the text of its own article repeats it.
+  claim every box in result {
+    draft.boxes.has(box)
+      and pieces[box].role is :quote
+      and repeats.is_repeated(Quote(pieces[box].text, list), body_of(pieces, draft, list))
   }
+
+  pulled = draft.boxes.filter(box => pieces[box].role is :quote)
+  if pulled.is_empty() { return [] }
+
+  story = body_of(pieces, draft, list)
+  pulled.filter(box => repeats.is_repeated(Quote(pieces[box].text, list), story))
 }
 
 // A draft only lists leaders, and one that's in no draft has been left out.
@@ -119,7 +126,7 @@ pub fn assemble(issue: Issue, list: WordList) -> Edition {
   var pieces = List<Piece>(), drafts = List<Draft>()
   for draft in read_drafts(issue, list, edit pieces) {
     if has_content(pieces, draft.boxes) {
-      remove_repeated_quotes(edit pieces, draft, list)
+      for box in repeated_quotes(pieces, draft, list) { pieces[box].left_out = :repeated_quote }
       drafts.push(draft)
     } else {
       for box in draft.boxes { pieces[box].left_out = :no_story }

@@ -30,7 +30,35 @@ pub fn Quote.new(printed: Str, list: WordList) -> Quote {
   quote
 }
 
+spec fn is_same_word(a: Word, b: Word) -> Bool {
+  any spelling in [a.published, a.closed] { spelling == b.published or spelling == b.closed }
+}
+
+spec fn stands_at(said: [Word], stretch: [Word], at: Int) -> Bool {
+  0 <= at <= said.size - stretch.size
+    and every offset, word in stretch { is_same_word(said[at + offset], word) }
+}
+
+// Whether the stretches are all there, one after another, by the position `end`.
+spec fn come_in_order(said: [Word], stretches: [List<Word>], end: Int) -> Bool {
+  last = stretches.last() else return end >= 0
+  any at in 0..=end - last.size {
+    stands_at(said, last, at) and come_in_order(said, stretches[..stretches.size - 1], at)
+  }
+}
+
+spec fn says(said: [Word], stretches: [List<Word>]) -> Bool {
+  come_in_order(said, stretches, said.size)
+}
+
+spec fn is_speaker(paragraph: Paragraph, name: [Word]) -> Bool {
+  paragraph.speakers.size > 0
+    and every speaker in paragraph.speakers { stands_at(speaker, name, speaker.size - name.size) }
+}
+
 fn is_same(a: Word, b: Word) -> Bool {
+  claim result == is_same_word(a, b)
+
   a.published == b.published
     or a.published == b.closed
     or a.closed == b.published
@@ -38,6 +66,8 @@ fn is_same(a: Word, b: Word) -> Bool {
 }
 
 fn is_at(said: [Word], stretch: [Word], at: Int) -> Bool {
+  claim result == stands_at(said, stretch, at)
+
   if at < 0 or at > said.size - stretch.size { return false }
   for offset, word in stretch {
     if not is_same(said[at + offset], word) { return false }
@@ -48,6 +78,14 @@ fn is_at(said: [Word], stretch: [Word], at: Int) -> Bool {
 
 // Returns where the stretch first ends, if it starts no sooner than `from`.
 fn find_end(said: [Word], stretch: [Word], from: Size) -> Size? {
+  claim if result is some(end) {
+    end - stretch.size >= from and stands_at(said, stretch, end - stretch.size)
+  }
+
+  claim every at in from..=said.size {
+    if stands_at(said, stretch, at) { result is some(end) and end <= at + stretch.size }
+  }
+
   for at in from..=said.size {
     if is_at(said, stretch, at) { return at + stretch.size }
   }
@@ -55,9 +93,42 @@ fn find_end(said: [Word], stretch: [Word], from: Size) -> Size? {
   none
 }
 
+proof fn first_ones_come_too(
+  said: [Word],
+  stretches: [List<Word>],
+  count: Int,
+  end: Int,
+  by_end: Int,
+) {
+  require 0 <= count <= stretches.size, end <= by_end
+  claim if come_in_order(said, stretches, end) { come_in_order(said, stretches[..count], by_end) }
+  decreases stretches.size
+
+  if count < stretches.size {
+    prove every at in 0..=end {
+      if come_in_order(said, stretches[..stretches.size - 1], at) {
+        come_in_order(said, stretches[..count], by_end)
+      }
+    } by {
+      first_ones_come_too(said, stretches[..stretches.size - 1], count, at, by_end)
+    }
+  }
+}
+
 fn has_in_order(said: [Word], stretches: [List<Word>]) -> Bool {
+  claim result == says(said, stretches)
+
   var from: Size = 0
-  for stretch in stretches { from = find_end(said, stretch, from) else return false }
+  for done, stretch in stretches {
+    invariant from <= said.size
+    invariant every end in 0..=said.size {
+      come_in_order(said, stretches[..done], end) == (end >= from)
+    }
+
+    proof first_ones_come_too(said, stretches, done + 1, said.size, said.size)
+    from = find_end(said, stretch, from) else return false
+  }
+
   true
 }
 
@@ -68,10 +139,28 @@ fn is_named(speaker: [Word], name: [Word]) -> Bool {
 }
 
 fn is_only_speaker(paragraph: Paragraph, name: [Word]) -> Bool {
+  claim if result { is_speaker(paragraph, name) }
+
   not paragraph.speakers.is_empty() and paragraph.speakers.all(speaker => is_named(speaker, name))
 }
 
+spec fn all_words(story: [Paragraph]) -> [Word] { story.flat_map(paragraph => paragraph.words) }
+
 pub fn is_repeated(quote: Quote, story: [Paragraph]) -> Bool {
+  // The story has all of its words in order. Or else it has the quoted ones, and if the quote names
+  // a speaker, they're in a paragraph in which nobody else speaks.
+  claim if result {
+    says(all_words(story), quote.whole)
+      or quote.names.is_empty() and says(all_words(story), quote.quoted)
+      or any paragraph in story {
+        says(paragraph.words, quote.quoted)
+          and every name in quote.names { is_speaker(paragraph, name) }
+      }
+  }
+
+  // A plain excerpt is always found.
+  claim if says(all_words(story), quote.whole) { result }
+
   said = story.flat_map(paragraph => paragraph.words)
   if has_in_order(said, quote.whole) { return true }
   if quote.names.is_empty() { return has_in_order(said, quote.quoted) }
