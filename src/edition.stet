@@ -122,7 +122,7 @@ fn unplaced(issue: Issue, at: Size, reason: Reason) -> Unplaced {
   }
 }
 
-pub fn assemble(issue: Issue, list: WordList) -> Edition {
+fn assemble_in_order(issue: Issue, list: WordList) -> Edition {
   var pieces = List<Piece>(), drafts = List<Draft>()
   for draft in read_drafts(issue, list, edit pieces) {
     if has_content(pieces, draft.boxes) {
@@ -149,4 +149,14 @@ pub fn assemble(issue: Issue, list: WordList) -> Edition {
     }),
     unplaced: settled.report.map(((box, reason)) => unplaced(issue, box, reason)),
   }
+}
+
+pub fn assemble(issue: Issue, list: WordList) -> Edition {
+  var edition = assemble_in_order(Issue { ..issue, boxes: export.in_page_order(issue.boxes) }, list)
+
+  // The editor looks the reported boxes up in the export, so they keep its order.
+  var positions = Map<Text, Size>()
+  for at, box in issue.boxes { positions[box.id] = at }
+  edition.unplaced.sort_by(entry => positions.get(entry.id) else panic("each id is a box's"))
+  edition
 }

@@ -1,5 +1,9 @@
-import ./export { PageBox }
-import ./layouts { body, caption, cell, edition_of, frame, headline, outline, picture }
+import random
+import ./export { PageBox, Style }
+import ./geometry { Area }
+import ./layouts {
+  body, body_type, caption, cell, edition_of, frame, headline, outline, picture, styled,
+}
 import ./report
 
 test "a story becomes an article, with its words repaired across the columns" {
@@ -163,4 +167,42 @@ test "whatever the layout, the report points out each quote that's kept" (thrown
   listed = report.as_text(edition).lines().filter(line => line.contains("possibly a headline"))
   expect listed.size == kept.size
   for at, quote in kept { expect listed[at].contains(quote) }
+}
+
+// The report lists its boxes in the export's order, so that's the one thing that may differ.
+fn is_same_edition(a: Edition, b: Edition) -> Bool {
+  a.articles == b.articles
+    and a.unplaced.sorted_by(entry => entry.id) == b.unplaced.sorted_by(entry => entry.id)
+}
+
+test "the order of the boxes changes nothing" (thrown: List<Thrown>, seed: u64) {
+  var pages = throw_all(thrown), rng = random.new(seed)
+  edition = edition_of(pages)
+  for edit boxes in pages { rng.shuffle(edit boxes) }
+  expect is_same_edition(edition_of(pages), edition)
+}
+
+test "nor does it where they tie" {
+  top = headline("h", cell(0, 1, 100, 130))
+  column = cell(0, 1, 135, 300)
+  boxes: List<PageBox> = each(
+    // Two frames of one size that overlap.
+    [
+      top,
+      body("a", column),
+      body("b", cell(0, 1, 305, 380)),
+      frame("f", Area(18.0, 98.0, 144.0, 250.0)),
+      frame("g", Area(18.0, 133.0, 144.0, 250.0)),
+    ][..],
+    // A notice that's printed over another box.
+    [top, body("a", column), body("n", column, "It fell.\nSee BRIDGE, page 2")][..],
+    // Two fonts that have as much of the text.
+    [
+      top,
+      body("a", column, "It fell down."),
+      styled("b", cell(1, 1, 135, 300), "It fell down.", Style { ..body_type, font: "Bell" }),
+    ][..],
+  )
+
+  expect is_same_edition(edition_of([boxes]), edition_of([boxes.reversed()]))
 }

@@ -21,6 +21,19 @@ pub data Page { label: Text, area: Area }
 // The boxes of a page are next to each other in `boxes`, and the pages are in order.
 pub data Issue { paper: Text, date: Text, pages: List<Page>, boxes: List<PageBox> }
 
+// Many choices between boxes go to the first of those that tie. This puts the boxes in an order
+// that the export's own has no part in: from the top of each page, and by id if two start at one
+// point.
+pub fn in_page_order(boxes: [PageBox]) -> List<PageBox> {
+  boxes.sorted_by(box => box.id).sorted_by(box => (box.page, box.area.top, box.area.left))
+}
+
+// However an export lists its boxes, they're worked on in the same order.
+pub proof fn export_order_is_ignored(a: [PageBox], b: [PageBox]) {
+  require is_permutation(a, b), a.all_distinct(box => box.id)
+  claim identical(in_page_order(a), in_page_order(b))
+}
+
 // Gives each way of printing a page's number one spelling, so that "4A" and "a-4" are both "a4".
 pub fn page_key(label: Str) -> Text {
   var letters = "", digits = ""
