@@ -50,7 +50,8 @@ An em is the size of the body type, which is the type that most of the issue's t
   as the story's text. Pictures that share a caption are placed together.
 - **A caption's title** in large type begins the caption. It's at most ten words, within 1.5 ems under
   the picture or its credit, and at most an em wider than the pictures that share the caption. All
-  that starts directly under it has to be caption or credit, and body type never is.
+  that starts directly under it has to be caption or credit, and body type never is. A box that's
+  printed right over the caption doesn't count.
 - **A photograph** goes with the story that its text runs on from or that it fits best: under the
   headline, set into the text, or making a rectangle with the story. A tie is reported, and so is one
   that stands alone. The first leads the web page, and the others follow the text.

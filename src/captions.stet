@@ -104,14 +104,24 @@ fn could_be_title(sheet: Sheet, piece: Piece) -> Bool {
     and piece.text.words().count() <= max_title_words
 }
 
+// A column that wraps around a box overlaps it too, but runs on below it.
+fn is_printed_over(sheet: Sheet, piece: Piece, other: Piece) -> Bool {
+  sheet.overlap(piece.area, other.area)
+    and (piece.area.bottom - other.area.bottom).abs() <= sheet.slack()
+}
+
 // Whether the picture's caption is under it, or under a credit there, with no story's text
 // alongside.
 fn has_caption_under(sheet: Sheet, upper: Piece, picture: Area) -> Bool {
   under = sheet.below(upper.area).map(at => sheet.pieces[at])
   top = under.map(piece => piece.area.top).min() else return false
   first = under.filter(piece => piece.area.top <= top + sheet.slack())
-  first.all(piece => could_be_caption(sheet, piece) and has_caption_type(sheet, piece))
-    and first.any(piece => {
+  captions =
+    first.filter(piece => could_be_caption(sheet, piece) and has_caption_type(sheet, piece))
+  first.all(
+    piece => captions.any(other => other.box == piece.box or is_printed_over(sheet, piece, other))
+  )
+    and captions.any(piece => {
       carries_on(sheet, piece, upper)
         and sheet.share_a_column(piece.area, picture)
         and (not is_credit(piece.text) or has_caption_under(sheet, piece, picture))

@@ -211,3 +211,19 @@ test "whatever its size and wording, a title begins its picture's caption" (titl
   expect figures_of(boxes) == [Figure { pictures, caption: "{title} Geese pass.", credit }]
   expect edition_of([story_with(boxes)]).articles.size == 1
 }
+
+test "a title keeps its caption if a box is printed over that, but not if a column wraps around it" {
+  (bottom, expected) = each(
+    (350, ["p", "t", "c"].map(id => "{id}: lone_photograph") + ["x: no_headline"]),
+    (600, ["t c x", "p: bare_picture"]),
+  )
+
+  expect outline([
+    [
+      picture("p", cell(0, 1, 100, 300)),
+      headline("t", cell(0, 1, 302, 320), "Geese return", 14.0),
+      caption("c", cell(0, 1, 322, 350)),
+      body("x", cell(0, 1, 322, bottom)),
+    ],
+  ]) == expected
+}

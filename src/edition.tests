@@ -1,6 +1,8 @@
 import random
+import unicode
 import ./export { PageBox, Style }
 import ./geometry { Area }
+import ./jumbles { Thrown, boxes_for, throw_all }
 import ./layouts {
   body, body_type, caption, cell, edition_of, frame, headline, outline, picture, styled,
 }
@@ -38,76 +40,6 @@ test "a headline alone and a column alone are reported" {
 }
 
 test "an issue may be empty" { expect outline([]).is_empty() and outline([[]]).is_empty() }
-
-// The rest throws boxes at a few places on two pages, so that they often touch, tie and overlap.
-type Kind =
-  | title
-  | small_title
-  | text
-  | half_sentence
-  | byline
-  | leaving
-  | resuming
-  | photograph
-  | titled_photograph
-  | bare_picture
-  | quote
-  | own_quote
-  | initial
-  | border
-  | offer
-  | label
-
-type Spot = Int where 0 <= it <= 3
-data Thrown { kind: Kind, is_on_front: Bool, column: Spot, row: Spot, is_wide: Bool }
-
-// A box's id is also a word in its text, where it has room for one.
-fn boxes_for(id: Str, thrown: Thrown) -> List<PageBox> {
-  top = 100 + thrown.row * 60
-  span = if thrown.is_wide { 2 } else { 1 }
-  area = cell(thrown.column, span, top, top + 55)
-  other_page = if thrown.is_on_front { 2 } else { 1 }
-  [
-    match thrown.kind {
-      :title => headline(id, area, "Bridge {id}")
-      :small_title => headline(id, area, "Fair {id}", 14.0)
-      :text => body(id, area, "This is {id} and it is the longest text of all that are here.")
-      :half_sentence => body(id, area, "and {id} said the")
-      :byline => body(id, area, "By Ann {id}")
-      :leaving => body(id, area, "So {id} said\nSee BRIDGE, page {other_page}")
-      :resuming => body(id, area, "BRIDGE from page {other_page}\nand {id} left.")
-      :photograph => {
-        return [
-          picture(id, cell(thrown.column, span, top, top + 40)),
-          caption("{id}C", cell(thrown.column, span, top + 41, top + 55), "Of {id}C here."),
-        ]
-      }
-      :titled_photograph => {
-        return [
-          picture(id, cell(thrown.column, span, top, top + 25)),
-          headline("{id}T", cell(thrown.column, span, top + 26, top + 40), "Title {id}T", 14.0),
-          caption("{id}C", cell(thrown.column, span, top + 41, top + 55), "Of {id}C here."),
-        ]
-      }
-      :bare_picture => picture(id, area)
-      :quote => headline(id, area, "“It is the longest text.”", 14.0)
-      :own_quote => headline(id, area, "“Only {id} says so.”", 14.0)
-      :initial => headline(id, area, "T")
-      :border => frame(id, cell(thrown.column, span, top - 2, top + 117))
-      :offer => caption(id, area, "Sale at {id} from $5")
-      :label => body(id, area, "ADVERTISEMENT")
-    },
-  ]
-}
-
-fn throw_all(thrown: [Thrown]) -> List<List<PageBox>> {
-  var pages: List<List<PageBox>> = [[], []]
-  for at, one in thrown {
-    pages[if one.is_on_front { 0 } else { 1 }].append(boxes_for("Q{at}Z", one))
-  }
-
-  pages
-}
 
 // All that a reader of the article is shown, and the jump headlines.
 fn shown(article: Article) -> Text {
@@ -166,7 +98,9 @@ test "whatever the layout, the report points out each quote that's kept" (thrown
   kept = edition.articles.flat_map(article => article.quotes)
   listed = report.as_text(edition).lines().filter(line => line.contains("possibly a headline"))
   expect listed.size == kept.size
-  for at, quote in kept { expect listed[at].contains(quote) }
+  for at, quote in kept {
+    expect listed[at].ends_with("\"{unicode.truncate(quote, 60)}\"")
+  }
 }
 
 // The report lists its boxes in the export's order, so that's the one thing that may differ.

@@ -3,6 +3,9 @@ import json
 import sim
 import tasks
 import server/scenarios { CommandResult, read_file, run_command, start_command, write_file }
+import ./export { PageBox }
+import ./jumbles { Thrown, throw_all }
+import ./ledger { Reason }
 
 const small_issue = """
   \{"paper": "Courier", "date": "March 12, 1987", "pages": [
@@ -165,4 +168,84 @@ test "a damaged export is refused or assembled" (position: u16, new_byte: u8?) {
     limits: tasks.Limits { cpu: :total(1s), memory: 1 << 28 },
     () => report.as_text(assemble(issue, WordList(""))).size,
   )
+}
+
+// The rest exports a drawn layout, and looks for its boxes in the files that the command writes.
+fn box_as_json(box: PageBox) -> Text {
+  (area, style) = (box.area, box.style)
+  content = if box.picture is some(name) {
+    "\"picture\": {json.encode(name)}"
+  } else {
+    "\"text\": {json.encode(box.text)}, \"font\": \"{style.font}\", \"size\": {style.size}, "
+      + "\"bold\": {style.is_bold}, \"italic\": {style.is_italic}"
+  }
+
+  "\{\"id\": \"{box.id}\", \"x\": {area.left}, \"y\": {area.top}, \"width\": {area.width()}, "
+    + "\"height\": {area.height()}, \"border\": {box.has_border}, {content}}"
+}
+
+fn export_of(pages: [List<PageBox>]) -> Text {
+  listed = List.filled_by(pages.size, at => {
+    boxes = pages[at].map(box_as_json).join(", ")
+    "\{\"page\": {at + 1}, \"width\": 790, \"height\": 1200, \"boxes\": [{boxes}]}"
+  })
+
+  "\{\"paper\": \"Courier\", \"date\": \"March 12, 1987\", \"pages\": [{listed.join(", ")}]}"
+}
+
+// The <article> of each page that the index links to.
+fn linked_articles() -> List<Text> {
+  written("index.html").split_text(`<a href="./`).list()[1..].map(link => {
+    copy written(link.cut('"').0).cut_text("<article>").1 else panic("a page has an article")
+  })
+}
+
+// What a page has to have of a box, if that tells it from the others. A notice isn't shown.
+fn trace_of(box: PageBox) -> Text? {
+  if box.picture is some(name) { return "src=\"./pictures/{name}\"" }
+  if not box.text.contains(box.id) { return none }
+  box.text.lines().filter(line => not line.contains(" page ")).join(" ")
+}
+
+// A caption is also its pictures' description, which a reader doesn't see.
+fn without_descriptions(html: Str) -> Text {
+  parts = html.split_text(` alt="`).list()
+  parts[0] + parts[1..].map(part => part.cut('"').1 else "").join("")
+}
+
+fn count_of_whole(html: Str, trace: Str) -> Int {
+  html.count("{trace} ") + html.count("{trace}<") + html.count("{trace}>")
+}
+
+test "each box is on one web page or in report.txt" (thrown: List<Thrown>) with scenarios {
+  pages = throw_all(thrown)
+  with_tool(() => {
+    write_file("issue.json", export_of(pages))
+    expect run_command(command).exit_code == 0
+    web_pages = linked_articles().map(html => without_descriptions(html))
+    document = json.parse(written("articles.json"))
+    articles = document.at("articles").items().list()
+    expect web_pages.size == articles.size
+
+    for page, boxes in pages {
+      for box in boxes {
+        start = "  page {page + 1}, box {box.id}: "
+        listed = written("report.txt")
+          .lines()
+          .filter_map(line => line.strip_prefix(start))
+          .map(rest => copy rest)
+        homes = articles.map(
+          article => article.at("boxes").items().list().count(id => id.text() == box.id)
+        )
+        expect listed.size + homes.sum() == 1
+        expect listed.all(rest => Reason.all.any(reason => rest.starts_with(reason.text)))
+
+        trace = trace_of(box) else continue
+        for at, html in web_pages {
+          is_hidden = articles[at].at("jump_headlines").items().any(line => line.text() == trace)
+          expect count_of_whole(html, trace) == if is_hidden { 0 } else { homes[at] }
+        }
+      }
+    }
+  })
 }
