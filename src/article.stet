@@ -69,6 +69,8 @@ fn figure_of(issue: Issue, parts: [Piece], edit flow: Flow, list: WordList) -> F
 
 // The pieces are in reading order.
 pub fn compose(issue: Issue, pieces: [Piece], draft: Draft, list: WordList) -> Article {
+  claim result.boxes == pieces.map(piece => issue.boxes[piece.box].id)
+
   // The editor is told of every pull quote that's kept, since it may hide where a story begins.
   claim result.quotes.size == pieces.count(piece => piece.role is :quote)
   claim every quote in result.quotes { result.warnings.has(quote_warning(quote)) }

@@ -4,7 +4,7 @@ import ./adverts
 import ./article { Article, compose }
 import ./captions
 import ./chains { Draft }
-import ./export { Issue }
+import ./export { Issue, PageBox }
 import ./furniture
 import ./headings
 import ./initials
@@ -122,14 +122,30 @@ fn unplaced(issue: Issue, at: Size, reason: Reason) -> Unplaced {
   }
 }
 
-fn assemble_in_order(issue: Issue, list: WordList) -> Edition {
-  var pieces = List<Piece>(), drafts = List<Draft>()
-  for draft in read_drafts(issue, list, edit pieces) {
-    if has_content(pieces, draft.boxes) {
-      for box in repeated_quotes(pieces, draft, list) { pieces[box].left_out = :repeated_quote }
-      drafts.push(draft)
-    } else {
-      for box in draft.boxes { pieces[box].left_out = :no_story }
+// How many times an edition has a box, in its articles and its report together.
+pub spec fn times_listed(edition: Edition, id: Text) -> Int {
+  edition.articles.sum(article => article.boxes.count(each => each == id))
+    + edition.unplaced.count(entry => entry.id == id)
+}
+
+spec fn has_each_box_once(edition: Edition, boxes: [PageBox]) -> Bool {
+  every box in boxes { times_listed(edition, box.id) == 1 }
+}
+
+fn write_up(issue: Issue, pieces: [Piece], drafts: [Draft], list: WordList) -> Edition {
+  require pieces.size == issue.boxes.size, every at, piece in pieces { piece.box == at }
+  claim if issue.boxes.all_distinct(box => box.id) { has_each_box_once(result, issue.boxes) }
+
+  // An article that has a photograph has all that's tied to it, and no other article has any of it.
+  claim if issue.boxes.all_distinct(box => box.id) {
+    every a, first in pieces {
+      every b, second in pieces {
+        if first.leader == second.leader {
+          every article in result.articles {
+            article.boxes.has(issue.boxes[a].id) == article.boxes.has(issue.boxes[b].id)
+          }
+        }
+      }
     }
   }
 
@@ -139,24 +155,103 @@ fn assemble_in_order(issue: Issue, list: WordList) -> Edition {
   }
 
   settled = ledger.settle(pieces.map(piece => piece.leader), fates_of(pieces, drafts), drafts.size)
+  var articles = List<Article>()
+  for at, boxes in settled.articles {
+    invariant if issue.boxes.all_distinct(box => box.id) {
+      every position, box in issue.boxes {
+        articles.sum(article => article.boxes.count(each => each == box.id))
+          == settled.articles[..at].sum(done => done.count(each => each == position))
+      }
+    }
+
+    invariant articles.size == at
+    invariant if issue.boxes.all_distinct(box => box.id) {
+      every done, article in articles {
+        every position, box in issue.boxes {
+          article.boxes.has(box.id) == settled.articles[done].has(position)
+        }
+      }
+    }
+
+    articles.push(write_article(issue, pieces, boxes, ranks, drafts[at], list))
+  }
+
   Edition {
     paper: issue.paper,
     date: issue.date,
-    articles: List.filled_by(drafts.size, at => {
-      in_order =
-        settled.articles[at].sorted_by(box => ranks[pieces[box].leader]).map(box => pieces[box])
-      compose(issue, in_order, drafts[at], list)
-    }),
-    unplaced: settled.report.map(((box, reason)) => unplaced(issue, box, reason)),
+    articles,
+    unplaced: list_unplaced(issue, settled.report),
   }
 }
 
-pub fn assemble(issue: Issue, list: WordList) -> Edition {
-  var edition = assemble_in_order(Issue { ..issue, boxes: export.in_page_order(issue.boxes) }, list)
+// `ranks` has each leader's position in its draft.
+fn write_article(
+  issue: Issue,
+  pieces: [Piece],
+  boxes: [Size],
+  ranks: [Int],
+  draft: Draft,
+  list: WordList,
+) -> Article {
+  proved require pieces.size == issue.boxes.size, every at, piece in pieces { piece.box == at }
+  proved require every box in boxes { box < pieces.size }
+  claim if issue.boxes.all_distinct(box => box.id) {
+    every position, box in issue.boxes {
+      result.boxes.count(each => each == box.id) == boxes.count(each => each == position)
+    }
+  }
+
+  // A box is read where its leader is.
+  in_order = boxes.sorted_by(box => ranks[pieces[box].leader])
+  article = compose(issue, in_order.map(box => pieces[box]), draft, list)
+  prove article.boxes == in_order.map(box => issue.boxes[box].id)
+  prove every position, box in issue.boxes {
+    if issue.boxes.all_distinct(each => each.id) {
+      article.boxes.count(each => each == box.id) == in_order.count(each => each == position)
+    }
+  }
+
+  article
+}
+
+fn list_unplaced(issue: Issue, report: [(Size, Reason)]) -> List<Unplaced> {
+  proved require every entry in report { entry.0 < issue.boxes.size }
+  claim if issue.boxes.all_distinct(box => box.id) {
+    every position, box in issue.boxes {
+      result.count(entry => entry.id == box.id) == report.count(entry => entry.0 == position)
+    }
+  }
+
+  report.map(((box, reason)) => unplaced(issue, box, reason))
+}
+
+// Returns the drafts that become articles, less the quotes that they repeat.
+fn choose_drafts(issue: Issue, list: WordList, edit pieces: List<Piece>) -> List<Draft> {
+  var drafts = List<Draft>()
+  for draft in read_drafts(issue, list, edit pieces) {
+    if has_content(pieces, draft.boxes) {
+      for box in repeated_quotes(pieces, draft, list) { pieces[box].left_out = :repeated_quote }
+      drafts.push(draft)
+    } else {
+      for box in draft.boxes { pieces[box].left_out = :no_story }
+    }
+  }
+
+  drafts
+}
+
+pub fn assemble(exported: Issue, list: WordList) -> Edition {
+  // Every box of the export is listed by one article or as unplaced, and only once.
+  claim if exported.boxes.all_distinct(box => box.id) { has_each_box_once(result, exported.boxes) }
+
+  issue = Issue { ..exported, boxes: export.in_page_order(exported.boxes) }
+  var pieces = List<Piece>()
+  drafts = choose_drafts(issue, list, edit pieces)
+  var edition = write_up(issue, pieces, drafts, list)
 
   // The editor looks the reported boxes up in the export, so they keep its order.
   var positions = Map<Text, Size>()
-  for at, box in issue.boxes { positions[box.id] = at }
+  for at, box in exported.boxes { positions[box.id] = at }
   edition.unplaced.sort_by(entry => positions.get(entry.id) else panic("each id is a box's"))
   edition
 }

@@ -25,6 +25,8 @@ pub data Issue { paper: Text, date: Text, pages: List<Page>, boxes: List<PageBox
 // that the export's own has no part in: from the top of each page, and by id if two start at one
 // point.
 pub fn in_page_order(boxes: [PageBox]) -> List<PageBox> {
+  claim is_permutation(result, boxes)
+
   boxes.sorted_by(box => box.id).sorted_by(box => (box.page, box.area.top, box.area.left))
 }
 
@@ -128,6 +130,8 @@ fn read_page(node: json.Node) -> Page {
 }
 
 pub fn read_issue(source: [u8]) -> Issue {
+  claim if succeeds { result.boxes.all_distinct(box => box.id) }
+
   document = json.parse(source.strip_prefix("\u{feff}") else source)
   var issue = Issue {
     paper: document.at("paper").text(min: 1),
@@ -138,12 +142,18 @@ pub fn read_issue(source: [u8]) -> Issue {
 
   var ids = Set<Text>(), page_keys = Set<Text>()
   for page_node in document.at("pages").items() {
+    invariant issue.boxes.all_distinct(box => box.id)
+    invariant every box in issue.boxes { ids.has(box.id) }
+
     page = read_page(page_node)
     if not page_keys.add(page_key(page.label)) {
       fail page_node.at("page").error("is also an earlier page's number")
     }
 
     for box_node in page_node.at("boxes").items() {
+      invariant issue.boxes.all_distinct(box => box.id)
+      invariant every box in issue.boxes { ids.has(box.id) }
+
       box = read_box(box_node, issue.pages.size)
       if not ids.add(box.id) { fail box_node.at("id").error("is also an earlier box's id") }
       issue.boxes.push(box)

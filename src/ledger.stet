@@ -32,6 +32,13 @@ pub fn settle(leaders: [Size], fates: [Fate], article_count: Size) -> Ledger {
       == 1
   }
 
+  // It lists nothing else.
+  claim every boxes in result.articles {
+    every box in boxes { box < leaders.size }
+  }
+
+  claim every entry in result.report { entry.0 < leaders.size }
+
   // A box is in the article that was chosen for its leader, or is reported with its reason.
   claim result.articles.size == article_count
   claim every box, leader in leaders {
