@@ -59,6 +59,17 @@ fn find_originals(options: Options, edit edition: Edition) -> Originals? {
 }
 
 fn write_edition(edition: Edition, originals: Originals?, out: Path) {
+  // The report and each article's page are saved.
+  claim if succeeds {
+    any io.save_new(_, bytes) returned _ { bytes == report.as_text(edition) }
+  }
+
+  claim if succeeds {
+    every article in edition.articles {
+      any io.save_new(_, bytes) returned _ { bytes == site.article_page(edition, article) }
+    }
+  }
+
   io.make_folders(out)
   io.save_new("{out}/articles.json", report.as_json(edition))
   io.save_new("{out}/report.txt", report.as_text(edition))

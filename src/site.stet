@@ -3,6 +3,7 @@ import markup
 import unicode
 import ./article { Article, Figure }
 import ./edition { Edition }
+import ./flow { Block }
 import ./prose
 
 const style: Html = embed "style.html"
@@ -57,22 +58,30 @@ fn figure_html(figure: Figure) -> Html {
   "<figure>{images}{caption}</figure>\n"
 }
 
+fn block_html(block: Block) -> Html {
+  if block.is_subhead { "<h2>{block.text}</h2>\n" } else { "<p>{block.text}</p>\n" }
+}
+
+fn quote_html(quote: Str) -> Html { "<blockquote>{quote}</blockquote>\n" }
+
 // The first figure leads the article, and the others follow its text.
 fn body_html(article: Article) -> List<Html> {
-  var parts = article.figures.first_items(1).map(figure_html)
-  for block in article.body {
-    parts.push(if block.is_subhead { "<h2>{block.text}</h2>\n" } else { "<p>{block.text}</p>\n" })
-  }
+  // No paragraph, kept quote or figure is left off the page.
+  claim every block in article.body { result.has(block_html(block)) }
+  claim every quote in article.quotes { result.has(quote_html(quote)) }
+  claim every figure in article.figures { result.has(figure_html(figure)) }
 
+  var parts = article.figures.map(figure_html)
+  later_figures = parts.split_off(min(1, parts.size))
+  parts.append(article.body.map(block_html))
   if article.missing_page is some(page) {
     parts.append(paragraphs("missing", [
       "This story continued on page {page}. The rest of it is missing here.",
     ]))
   }
 
-  for quote in article.quotes { parts.push("<blockquote>{quote}</blockquote>\n") }
-  for at in 1..article.figures.size { parts.push(figure_html(article.figures[at])) }
-  parts
+  parts.append(article.quotes.map(quote => quote_html(quote)))
+  parts + later_figures
 }
 
 pub fn article_page(edition: Edition, article: Article) -> Text {

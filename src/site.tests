@@ -1,5 +1,3 @@
-import ./flow { Block }
-
 fn edition_with(article: Article) -> Edition {
   Edition { paper: "Courier", date: "March 12, 1987", articles: [article], unplaced: [] }
 }
