@@ -1,10 +1,11 @@
 // Writes up an article from its pieces.
 import unicode
-import ./chains { Break, Draft }
+import ./chains { Draft }
 import ./export { Issue }
 import ./flow { Block, Flow }
 import ./prose
 import ./sheet { Piece, Role }
+import ./ties { Break }
 import ./words { WordList }
 
 const opening_columns = 60

@@ -1,22 +1,21 @@
 // Follows each story from page to page.
 import ./export { Issue, page_key }
-import ./jumps { Arrival, Departure, Join }
+import ./jumps { Arrival, Departure }
 import ./ledger { Reason }
 import ./notices { Notice }
 import ./prose
 import ./sheet { Piece }
 import ./stories { Story }
+import ./ties { Break, Link, Ties }
 
-// A continued-on notice that couldn't be followed.
-pub data Break { page: Text, is_ambiguous: Bool }
-
-// An article's boxes in reading order. `unconfirmed` has the pages where it resumes under its cue,
-// but with no continued-from notice.
-pub data Draft { boxes: List<Size>, broken_off: Break?, unconfirmed: List<Text> }
-
-// A story with two different notices of one kind still competes for both, but isn't joined by
-// either.
-pub data Link<T> { story: Size, end: T, is_alone: Bool }
+// An article's stories and their boxes, in reading order. `unconfirmed` has the pages where it
+// resumes under its cue, but with no continued-from notice.
+pub data Draft {
+  stories: List<Size>,
+  boxes: List<Size>,
+  broken_off: Break?,
+  unconfirmed: List<Text>,
+}
 
 fn notices_of(story: Story, pieces: [Piece], notice: fn(Piece) -> Notice?) -> List<Notice> {
   var found = List<Notice>()
@@ -40,110 +39,155 @@ fn label_of(headline: Str) -> List<Text>? {
   prose.key_words(label)
 }
 
-fn departures_of(issue: Issue, stories: [Story], pieces: [Piece]) -> List<Link<Departure>> {
-  var links = List<Link<Departure>>()
-  for at, story in stories {
-    page = page_key(issue.pages[story.page].label)
-    headline = prose.key_words(headline_of(story, pieces))
-    printed = notices_of(story, pieces, piece => piece.continues_on)
-    for notice in printed {
-      end = Departure { page, to_page: notice.page, cue: notice.cue, headline }
-      links.push(Link { story: at, end, is_alone: printed.size == 1 })
-    }
+fn departures_in(issue: Issue, story: Story, pieces: [Piece]) -> List<Departure> {
+  page = page_key(issue.pages[story.page].label)
+  headline = prose.key_words(headline_of(story, pieces))
+  notices_of(story, pieces, piece => piece.continues_on)
+    .map(notice => Departure { page, to_page: notice.page, cue: notice.cue, headline })
+}
+
+fn arrivals_in(issue: Issue, story: Story, pieces: [Piece]) -> List<Arrival> {
+  page = page_key(issue.pages[story.page].label)
+  title = headline_of(story, pieces)
+  headline = prose.key_words(title)
+  printed = notices_of(story, pieces, piece => piece.continued_from)
+
+  // With a byline, it's a story of its own that happens to have that headline.
+  if printed.is_empty() and story.boxes.all(box => pieces[box].byline is none) {
+    return [Arrival { page, from_page: none, cue: label_of(title) else headline, headline }]
   }
 
-  links
+  printed.map(notice => {
+    cue = if notice.cue.is_empty() { label_of(title) else [] } else { copy notice.cue }
+    Arrival { page, from_page: notice.page, cue, headline }
+  })
+}
+
+fn departures_of(issue: Issue, stories: [Story], pieces: [Piece]) -> List<Link<Departure>> {
+  claim ties.has_true_flags(result)
+
+  ties.links_of(stories.map(story => departures_in(issue, story, pieces)))
 }
 
 pub fn arrivals_of(issue: Issue, stories: [Story], pieces: [Piece]) -> List<Link<Arrival>> {
-  var links = List<Link<Arrival>>()
-  for at, story in stories {
-    page = page_key(issue.pages[story.page].label)
-    title = headline_of(story, pieces)
-    headline = prose.key_words(title)
-    printed = notices_of(story, pieces, piece => piece.continued_from)
-    for notice in printed {
-      cue = if notice.cue.is_empty() { label_of(title) else [] } else { copy notice.cue }
-      end = Arrival { page, from_page: notice.page, cue, headline }
-      links.push(Link { story: at, end, is_alone: printed.size == 1 })
-    }
+  claim ties.has_true_flags(result)
 
-    // With a byline, it's a story of its own that happens to have that headline.
-    if printed.is_empty() and story.boxes.all(box => pieces[box].byline is none) {
-      end = Arrival { page, from_page: none, cue: label_of(title) else headline, headline }
-      links.push(Link { story: at, end, is_alone: true })
-    }
-  }
-
-  links
+  ties.links_of(stories.map(story => arrivals_in(issue, story, pieces)))
 }
 
-// How a story is linked to the others.
-data Ties {
-  next: Size? = none,
-  broken_off: Break? = none,
-  is_continuation: Bool = false,
-  is_contested: Bool = false,
+spec fn is_whole(stories: [Story], all_ties: [Ties], draft: Draft) -> Bool {
+  all_ties.size == stories.size
+    and ties.is_chain(all_ties, draft.stories)
+    and all_ties[draft.stories[draft.stories.size - 1]].next is none
+    and draft.broken_off == all_ties[draft.stories[draft.stories.size - 1]].broken_off
+    and draft.boxes == draft.stories.flat_map(story => stories[story].boxes)
 }
 
-fn find_ties(issue: Issue, stories: [Story], pieces: [Piece]) -> List<Ties> {
-  leaving = departures_of(issue, stories, pieces)
-  resuming = arrivals_of(issue, stories, pieces)
-  departures = leaving.map(link => link.end)
-  arrivals = resuming.map(link => link.end)
-
-  var ties = List.filled(stories.size, Ties {})
-  for link in resuming {
-    if link.end.from_page is not none { ties[link.story].is_continuation = true }
-  }
-
-  for at, link in leaving {
-    join = jumps.find_join(departures, arrivals, at)
-    if join is :joined(to) and link.is_alone and resuming[to].is_alone {
-      ties[link.story].next = resuming[to].story
-      ties[resuming[to].story].is_continuation = true
-      continue
-    }
-
-    page = issue.page_label(link.end.to_page)
-    ties[link.story].broken_off = Break { page, is_ambiguous: join is not :missing }
-    for other in resuming {
-      if jumps.fits(link.end, other.end) { ties[other.story].is_contested = true }
+spec fn are_apart(drafts: [Draft]) -> Bool {
+  every a, one in drafts {
+    every b, other in drafts {
+      every i, story in one.stories {
+        every j, same in other.stories {
+          if story == same { a == b and i == j }
+        }
+      }
     }
   }
+}
 
-  ties
+fn drafts_of(issue: Issue, stories: [Story], pieces: [Piece], all_ties: [Ties]) -> List<Draft> {
+  proved require all_ties.size == stories.size, ties.never_merge(all_ties)
+  claim every draft in result { is_whole(stories, all_ties, draft) }
+  claim are_apart(result)
+
+  var drafts = List<Draft>()
+  for first in 0..stories.size {
+    invariant every draft in drafts {
+      is_whole(stories, all_ties, draft) and draft.stories[0] < first
+    }
+
+    invariant drafts.all_distinct(draft => draft.stories[0])
+
+    if all_ties[first].is_continuation { continue }
+    chain = ties.chain_from(all_ties, first)
+    drafts.push(Draft {
+      stories: chain,
+      boxes: chain.flat_map(story => stories[story].boxes),
+      broken_off: all_ties[chain[chain.size - 1]].broken_off,
+      unconfirmed: chain[1..]
+        .filter(story => stories[story].boxes.all(box => pieces[box].continued_from is none))
+        .map(story => issue.pages[stories[story].page].label),
+    })
+  }
+
+  prove every a, one in drafts {
+    every b, other in drafts {
+      every i, story in one.stories {
+        every j, same in other.stories {
+          if story == same { a == b and i == j }
+        }
+      }
+    }
+  } by {
+    ties.chains_never_meet(all_ties, one.stories, other.stories, i, j)
+  }
+
+  drafts
 }
 
 // Returns a draft for each story that isn't a continuation, and leaves out the continuations that
 // none of them leads to.
 pub fn follow(issue: Issue, stories: [Story], edit pieces: [Piece]) -> List<Draft> {
-  ties = find_ties(issue, stories, pieces)
-  var drafts = List<Draft>(), is_reached = List.filled(stories.size, false)
-  for first in 0..stories.size {
-    if ties[first].is_continuation { continue }
-
-    // This ends, since nothing leads to the first story, and no two lead to the same one.
-    var boxes = copy stories[first].boxes, unconfirmed = List<Text>(), last = first
-    while ties[last].next is some(next) {
-      last = next
-      is_reached[last] = true
-      if stories[last].boxes.all(box => pieces[box].continued_from is none) {
-        unconfirmed.push(issue.pages[stories[last].page].label)
+  // A draft has its stories' boxes and no others, and each story after its first is the only
+  // candidate for the notice in the one before.
+  claim every draft in result {
+    draft.boxes == draft.stories.flat_map(story => stories[story].boxes)
+      and every at in 1..draft.stories.size {
+        ties.is_only_candidate(
+          departures_of(issue, stories, old pieces),
+          arrivals_of(issue, stories, old pieces),
+          draft.stories[at - 1],
+          draft.stories[at],
+        )
       }
+  }
 
-      for box in stories[last].boxes {
+  // A draft never stops short of such a candidate, and it's marked if it stops at a notice.
+  claim every draft in result {
+    draft.stories.last() is some(last)
+      and every next in 0..stories.size {
+        not ties.is_only_candidate(
+          departures_of(issue, stories, old pieces),
+          arrivals_of(issue, stories, old pieces),
+          last,
+          next,
+        )
+      }
+      and every link in departures_of(issue, stories, old pieces) {
+        if link.story == last { draft.broken_off is not none }
+      }
+  }
+
+  // No story is in two drafts, or twice in one.
+  claim are_apart(result)
+
+  leaving = departures_of(issue, stories, pieces)
+  all_ties = ties.find(issue, stories.size, leaving, arrivals_of(issue, stories, pieces))
+  drafts = drafts_of(issue, stories, pieces, all_ties)
+
+  var is_reached = List.filled(stories.size, false)
+  for draft in drafts {
+    for later in draft.stories[1..] {
+      is_reached[later] = true
+      for box in stories[later].boxes {
         if pieces[box].role is :kicker | :headline | :deck { pieces[box].role = :jump_headline }
-        boxes.push(box)
       }
     }
-
-    drafts.push(Draft { boxes, broken_off: ties[last].broken_off, unconfirmed })
   }
 
   for at, story in stories {
-    if not ties[at].is_continuation or is_reached[at] { continue }
-    reason: Reason = if ties[at].is_contested {
+    if not all_ties[at].is_continuation or is_reached[at] { continue }
+    reason: Reason = if all_ties[at].is_contested {
       :ambiguous_continuation
     } else {
       :stray_continuation

@@ -57,7 +57,12 @@ pub fn fits(departure: Departure, arrival: Arrival) -> Bool {
     and cue_fits(departure, arrival)
 }
 
-spec fn is_only_match(departures: [Departure], arrivals: [Arrival], from: Int, to: Int) -> Bool {
+pub spec fn is_only_match(
+  departures: [Departure],
+  arrivals: [Arrival],
+  from: Int,
+  to: Int,
+) -> Bool {
   0 <= from < departures.size
     and 0 <= to < arrivals.size
     and fits(departures[from], arrivals[to])
