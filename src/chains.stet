@@ -18,6 +18,14 @@ pub data Draft {
 }
 
 fn notices_of(story: Story, pieces: [Piece], notice: fn(Piece) -> Notice?) -> List<Notice> {
+  claim every box in story.boxes {
+    if notice(pieces[box]) is some(each) { result.has(each) }
+  }
+
+  claim every each in result {
+    any box in story.boxes { notice(pieces[box]) == each }
+  }
+
   var found = List<Notice>()
   for box in story.boxes {
     if notice(pieces[box]) is some(each) { _ = found.push_unique(each) }
@@ -40,6 +48,21 @@ fn label_of(headline: Str) -> List<Text>? {
 }
 
 fn departures_in(issue: Issue, story: Story, pieces: [Piece]) -> List<Departure> {
+  // There's one for each different notice that the story prints, with that notice's page and cue.
+  claim every box in story.boxes {
+    if pieces[box].continues_on is some(notice) {
+      result.any(end => end.to_page == notice.page and end.cue == notice.cue)
+    }
+  }
+
+  claim every end in result {
+    any box in story.boxes {
+      pieces[box].continues_on is some(notice)
+        and end.to_page == notice.page
+        and end.cue == notice.cue
+    }
+  }
+
   page = page_key(issue.pages[story.page].label)
   headline = prose.key_words(headline_of(story, pieces))
   notices_of(story, pieces, piece => piece.continues_on)
@@ -47,6 +70,15 @@ fn departures_in(issue: Issue, story: Story, pieces: [Piece]) -> List<Departure>
 }
 
 fn arrivals_in(issue: Issue, story: Story, pieces: [Piece]) -> List<Arrival> {
+  // It's on the story's own page, and never hides where the story says that it's from.
+  claim every end in result { end.page == page_key(issue.pages[story.page].label) }
+  claim every box in story.boxes {
+    if pieces[box].continued_from is some(notice) {
+      result.any(end => end.from_page == notice.page)
+        and result.all(end => end.from_page is not none)
+    }
+  }
+
   page = page_key(issue.pages[story.page].label)
   title = headline_of(story, pieces)
   headline = prose.key_words(title)

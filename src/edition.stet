@@ -100,9 +100,22 @@ fn repeated_quotes(pieces: [Piece], draft: Draft, list: WordList) -> List<Size> 
 
 // A draft only lists leaders, and one that's in no draft has been left out.
 fn fates_of(pieces: [Piece], drafts: [Draft]) -> List<Fate> {
+  claim result.size == pieces.size
+  claim every at, fate in result {
+    if fate is :in_article(article) {
+      article < drafts.size and drafts[article].boxes.has(pieces[at].leader)
+    }
+  }
+
   var articles = Map<Size, Size>()
   for article, draft in drafts {
-    for box in draft.boxes { articles[box] = article }
+    invariant every box, home in articles { home < drafts.size and drafts[home].boxes.has(box) }
+
+    for box in draft.boxes {
+      invariant every done, home in articles { home < drafts.size and drafts[home].boxes.has(done) }
+
+      articles[box] = article
+    }
   }
 
   pieces.map(piece => {
@@ -135,6 +148,17 @@ spec fn has_each_box_once(edition: Edition, boxes: [PageBox]) -> Bool {
 fn write_up(issue: Issue, pieces: [Piece], drafts: [Draft], list: WordList) -> Edition {
   require pieces.size == issue.boxes.size, every at, piece in pieces { piece.box == at }
   claim if issue.boxes.all_distinct(box => box.id) { has_each_box_once(result, issue.boxes) }
+
+  // An article only has the boxes of its own draft, and those that are tied to them.
+  claim if issue.boxes.all_distinct(box => box.id) {
+    every at, article in result.articles {
+      every position, piece in pieces {
+        if article.boxes.has(issue.boxes[position].id) {
+          drafts[at].boxes.has(pieces[piece.leader].leader)
+        }
+      }
+    }
+  }
 
   // An article that has a photograph has all that's tied to it, and no other article has any of it.
   claim if issue.boxes.all_distinct(box => box.id) {

@@ -48,6 +48,12 @@ pub fn settle(leaders: [Size], fates: [Fate], article_count: Size) -> Ledger {
     }
   }
 
+  claim every article, boxes in result.articles {
+    every box in boxes {
+      fates[leaders[box]] is :in_article(chosen) and chosen == article
+    }
+  }
+
   // Boxes with the same leader are never separated.
   claim every a in 0..leaders.size {
     every b in 0..leaders.size {
