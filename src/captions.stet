@@ -113,6 +113,8 @@ fn is_printed_over(sheet: Sheet, piece: Piece, other: Piece) -> Bool {
 // Whether the picture's caption is under it, or under a credit there, with no story's text
 // alongside.
 fn has_caption_under(sheet: Sheet, upper: Piece, picture: Area) -> Bool {
+  decreases sheet.count_below(upper.area.top)
+
   under = sheet.below(upper.area).map(at => sheet.pieces[at])
   top = under.map(piece => piece.area.top).min() else return false
   first = under.filter(piece => piece.area.top <= top + sheet.slack())

@@ -4,6 +4,7 @@ import ./adverts
 import ./article { Article, compose }
 import ./captions
 import ./chains { Draft }
+import ./counting { counts_fewer }
 import ./export { Issue, PageBox }
 import ./furniture
 import ./headings
@@ -26,6 +27,13 @@ pub data Edition { paper: Text, date: Text, articles: List<Article>, unplaced: L
 pub Edition is Json
 
 fn read_page(edit sheet: Sheet, list: WordList, headlines: Set<Size>) -> List<Story> {
+  claim sheet.pieces.size == old sheet.pieces.size
+  claim every at, piece in sheet.pieces {
+    piece.box == (old sheet).pieces[at].box
+      and piece.has_short_notice == (old sheet).pieces[at].has_short_notice
+      and (piece.may_head == (old sheet).pieces[at].may_head or not headlines.has(piece.box))
+  }
+
   initials.restore(edit sheet, list)
   adverts.remove_labels(edit sheet)
   captions.attach(edit sheet)
@@ -37,40 +45,81 @@ fn read_page(edit sheet: Sheet, list: WordList, headlines: Set<Size>) -> List<St
   adverts.remove_stories(edit sheet, gathered)
 }
 
+// Whether it's one of the issue's boxes, and makes no guess that's been overruled.
+spec fn is_fresh(issue: Issue, piece: Piece, index_lines: Set<Size>, headlines: Set<Size>) -> Bool {
+  piece.box < issue.boxes.size
+    and not (piece.has_short_notice and index_lines.has(piece.box))
+    and not (piece.may_head is not none and headlines.has(piece.box))
+}
+
 // Replaces `pieces` with one for each box. It reads the issue again whenever a short notice turns
-// out to be text, which none does twice.
+// out to be text.
 fn read_stories(
   issue: Issue,
   list: WordList,
   headlines: Set<Size>,
   edit pieces: List<Piece>,
 ) -> List<Story> {
+  claim terminates
+  claim every piece in pieces {
+    piece.box < issue.boxes.size and (piece.may_head is none or not headlines.has(piece.box))
+  }
+
   var index_lines = Set<Size>()
   loop {
+    decreases boxes_outside(issue, index_lines)
+
     var sheets = roles.read_sheets(issue, index_lines), all_stories = List<Story>()
     furniture.remove(issue, edit sheets)
     pieces.clear()
-    for edit sheet in sheets {
+    for at, edit sheet in sheets {
+      invariant every piece in pieces { is_fresh(issue, piece, index_lines, headlines) }
+      invariant every later in at..sheets.size {
+        every piece in sheets[later].pieces { is_fresh(issue, piece, index_lines, headlines) }
+      }
+
       all_stories.append(read_page(edit sheet, list, headlines))
       pieces.extend(sheet.pieces)
     }
 
     found = short_notices.find_unconfirmed(issue, all_stories, pieces)
     if found.is_empty() { return all_stories }
-    index_lines.extend(found)
+    overrule(issue, edit index_lines, found)
   }
 }
 
-// Starts over whenever a pull quote turns out to be a headline, which none does twice. The short
+spec fn boxes_outside(issue: Issue, overruled: Set<Size>) -> Int {
+  range_list(0, issue.boxes.size).count(box => not overruled.has(box))
+}
+
+fn overrule(issue: Issue, edit overruled: Set<Size>, found: [Size]) {
+  proved require found.size > 0, found[0] < issue.boxes.size, not overruled.has(found[0])
+  claim boxes_outside(issue, overruled) < boxes_outside(issue, old overruled)
+
+  spec before = overruled
+  overruled.extend(found)
+  proof counts_fewer(
+    range_list(0, issue.boxes.size),
+    box => not overruled.has(box),
+    box => not before.has(box),
+    found[0],
+  )
+}
+
+// Starts over whenever a pull quote turns out to be a headline. The short
 // notices are then judged afresh, since their stories have changed.
 fn read_drafts(issue: Issue, list: WordList, edit pieces: List<Piece>) -> List<Draft> {
+  claim terminates
+
   var headlines = Set<Size>()
   loop {
+    decreases boxes_outside(issue, headlines)
+
     all_stories = read_stories(issue, list, headlines, edit pieces)
     drafts = chains.follow(issue, all_stories, edit pieces)
     found = lost_headlines.find(issue, pieces, drafts, list)
     if found.is_empty() { return drafts }
-    headlines.extend(found)
+    overrule(issue, edit headlines, found)
   }
 }
 
@@ -267,6 +316,7 @@ fn choose_drafts(issue: Issue, list: WordList, edit pieces: List<Piece>) -> List
 pub fn assemble(exported: Issue, list: WordList) -> Edition {
   // Every box of the export is listed by one article or as unplaced, and only once.
   claim if exported.boxes.all_distinct(box => box.id) { has_each_box_once(result, exported.boxes) }
+  claim terminates
 
   issue = Issue { ..exported, boxes: export.in_page_order(exported.boxes) }
   var pieces = List<Piece>()

@@ -49,6 +49,10 @@ fn groups_of(issue: Issue, drafts: [Draft]) -> List<List<Size>> {
 }
 
 pub fn find(issue: Issue, pieces: [Piece], drafts: [Draft], list: WordList) -> List<Size> {
+  claim every box in result {
+    pieces.any(piece => piece.box == box and piece.may_head is not none)
+  }
+
   var found = List<Size>()
   for group in groups_of(issue, drafts) {
     for box in group {
@@ -56,7 +60,7 @@ pub fn find(issue: Issue, pieces: [Piece], drafts: [Draft], list: WordList) -> L
       first = quote.may_head else continue
       story = group.map(other => pieces[other])
       (paragraph, elsewhere) = split_story(issue, story, quote, pieces[first], list)
-      if quotes.is_headline(quote.text, paragraph, elsewhere) { found.push(box) }
+      if quotes.is_headline(quote.text, paragraph, elsewhere) { found.push(quote.box) }
     }
   }
 

@@ -166,6 +166,8 @@ fn text_besides(sheet: Sheet, piece: Piece) -> Text {
 
 // The first column under a piece, past what may stand between a headline of that size and its text.
 fn text_under(sheet: Sheet, piece: Piece, size: F64) -> Piece? {
+  decreases sheet.count_below(piece.area.top)
+
   under = sheet.below_within(piece.area, sheet.reach_below(piece))
     .map(at => sheet.pieces[at])
     .filter(other => other.needs_story())
@@ -221,6 +223,12 @@ pub fn is_headline(text: Str, paragraph: Str, elsewhere: Str) -> Bool {
 
 // `headlines` has the boxes that are known not to be quotes.
 pub fn find(edit sheet: Sheet, headlines: Set<Size>) {
+  claim sheet.pieces.size == old sheet.pieces.size
+  claim every at, piece in sheet.pieces {
+    piece.may_head == (old sheet).pieces[at].may_head
+      or not headlines.has((old sheet).pieces[at].box)
+  }
+
   found = sheet
     .find_all(piece => not headlines.has(piece.box) and is_pull_quote(sheet, piece))
     .map(at => (at, may_head(sheet, sheet.pieces[at])))

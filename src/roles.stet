@@ -71,9 +71,17 @@ fn read_piece(issue: Issue, at: Size, body: Style) -> Piece {
   piece
 }
 
+// Whether it takes none of the known index lines for a notice.
+spec fn heeds(sheet: Sheet, index_lines: Set<Size>) -> Bool {
+  every piece in sheet.pieces { not (piece.has_short_notice and index_lines.has(piece.box)) }
+}
+
 // A short notice needs a continuation from its page on the page that it names. Whether that one
 // fits is only known later.
 fn read_short_notices(issue: Issue, edit sheets: [Sheet], index_lines: Set<Size>) {
+  proved require every sheet in sheets { heeds(sheet, index_lines) }
+  claim every sheet in sheets { heeds(sheet, index_lines) }
+
   var jumps = Set<(Text, Text)>()
   for sheet in sheets {
     for piece in sheet.pieces {
@@ -83,8 +91,12 @@ fn read_short_notices(issue: Issue, edit sheets: [Sheet], index_lines: Set<Size>
   }
 
   for edit sheet in sheets {
+    invariant every each in sheets { heeds(each, index_lines) }
+
     here = page_key(issue.pages[sheet.page].label)
     for edit piece in sheet.pieces {
+      invariant heeds(sheet, index_lines)
+
       if piece.continues_on is not none or index_lines.has(piece.box) { continue }
       (text, notice) = notices.split_off_short(piece.text, issue.pages, sheet.page) else continue
       if not jumps.has((here, notice.page)) { continue }
@@ -114,6 +126,11 @@ fn find_frames(edit sheet: Sheet) {
 // Returns a sheet for each page. Their pieces, one after another, are in the order of the boxes.
 // `index_lines` has the boxes whose last lines are known not to be short notices.
 pub fn read_sheets(issue: Issue, index_lines: Set<Size>) -> List<Sheet> {
+  claim every sheet in result {
+    heeds(sheet, index_lines)
+      and every piece in sheet.pieces { piece.box < issue.boxes.size and piece.may_head is none }
+  }
+
   body = body_style(issue)
   var sheets = List.filled_by(issue.pages.size, page => Sheet { page, body, pieces: [] })
   for at, box in issue.boxes { sheets[box.page].pieces.push(read_piece(issue, at, body)) }

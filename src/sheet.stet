@@ -1,4 +1,5 @@
 // A page that's being worked out: what each box is for, and which boxes are its neighbors.
+import ./counting { counts_fewer }
 import ./export { Issue, PageBox, Style }
 import ./geometry { Area }
 import ./ledger { Reason }
@@ -58,6 +59,8 @@ pub fn Sheet.is_body_type(self, style: Style) -> Bool {
 }
 
 pub fn Sheet.find_all(self, matches: fn(Piece) -> Bool) -> List<Size> {
+  claim every at in result { at < @pieces.size and matches(@pieces[at]) }
+
   var found = List<Size>()
   for at, piece in @pieces {
     if matches(piece) { found.push(at) }
@@ -139,13 +142,31 @@ pub fn Sheet.above(self, area: Area) -> List<Size> {
   })
 }
 
+// How many pieces start below a height. A walk down the page ends, since that gets smaller.
+pub spec fn Sheet.count_below(self, top: F64) -> Int {
+  @pieces.count(piece => top < piece.area.top)
+}
+
 // The pieces that are directly below an area.
 pub fn Sheet.below(self, area: Area) -> List<Size> { @below_within(area, @near()) }
 
 pub fn Sheet.below_within(self, area: Area, reach: F64) -> List<Size> {
+  claim every at in result {
+    at < @pieces.size and @count_below(@pieces[at].area.top) < @count_below(area.top)
+  }
+
   under = @find_all(piece => {
     @is_over(area, piece.area) and area.gap_down_to(piece.area) <= reach and piece.is_solid()
   })
+
+  prove every at in under { @count_below(@pieces[at].area.top) < @count_below(area.top) } by {
+    counts_fewer(
+      @pieces,
+      piece => @pieces[at].area.top < piece.area.top,
+      piece => area.top < piece.area.top,
+      at,
+    )
+  }
 
   under.filter(at => not under.any(other => @is_over(@pieces[other].area, @pieces[at].area)))
 }

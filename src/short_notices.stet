@@ -21,11 +21,16 @@ fn headlines_over_notices(stories: [Story], pieces: [Piece]) -> Map<Size, List<T
 
 // Returns the boxes whose short notices are only text.
 pub fn find_unconfirmed(issue: Issue, stories: [Story], pieces: [Piece]) -> List<Size> {
+  claim every box in result {
+    pieces.any(piece => piece.box == box and piece.has_short_notice)
+  }
+
   if not pieces.any(piece => piece.has_short_notice) { return [] }
 
   headlines = headlines_over_notices(stories, pieces)
   var full = List<Departure>(), short = List<(Size, Departure)>(), storyless = List<Size>()
-  for box, piece in pieces {
+  for piece in pieces {
+    box = piece.box
     notice = piece.continues_on else continue
     departure = Departure {
       page: page_key(issue.pages[issue.boxes[box].page].label),
