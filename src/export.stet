@@ -27,13 +27,32 @@ pub data Issue { paper: Text, date: Text, pages: List<Page>, boxes: List<PageBox
 pub fn in_page_order(boxes: [PageBox]) -> List<PageBox> {
   claim is_permutation(result, boxes)
 
-  boxes.sorted_by(box => box.id).sorted_by(box => (box.page, box.area.top, box.area.left))
+  in_id_order(boxes).sorted_by(box => (box.page, box.area.top, box.area.left))
+}
+
+fn in_id_order(boxes: [PageBox]) -> List<PageBox> {
+  claim is_permutation(result, boxes)
+  claim every at in 1..result.size { result[at - 1].id <= result[at].id }
+
+  boxes.sorted_by(box => box.id)
+}
+
+proof fn one_id_order(a: [PageBox], b: [PageBox]) {
+  require is_permutation(a, b), a.all_distinct(box => box.id)
+  claim identical(in_id_order(a), in_id_order(b))
+
+  (first, second) = (in_id_order(a), in_id_order(b))
+  prove is_permutation(first, second)
+  prove second.all_distinct(box => box.id)
+  permutation_sorted(first, second, (one, other) => one.id < other.id)
 }
 
 // However an export lists its boxes, they're worked on in the same order.
 pub proof fn export_order_is_ignored(a: [PageBox], b: [PageBox]) {
   require is_permutation(a, b), a.all_distinct(box => box.id)
   claim identical(in_page_order(a), in_page_order(b))
+
+  one_id_order(a, b)
 }
 
 // Gives each way of printing a page's number one spelling, so that "4A" and "a-4" are both "a4".
