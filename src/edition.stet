@@ -27,6 +27,7 @@ pub data Edition { paper: Text, date: Text, articles: List<Article>, unplaced: L
 pub Edition is Json
 
 fn read_page(edit sheet: Sheet, list: WordList, headlines: Set<Size>) -> List<Story> {
+  // It brings back no guess that's been overruled, which is why reading the issue again ends.
   claim sheet.pieces.size == old sheet.pieces.size
   claim every at, piece in sheet.pieces {
     piece.box == (old sheet).pieces[at].box
@@ -106,8 +107,8 @@ fn overrule(issue: Issue, edit overruled: Set<Size>, found: [Size]) {
   )
 }
 
-// Starts over whenever a pull quote turns out to be a headline. The short
-// notices are then judged afresh, since their stories have changed.
+// Starts over whenever a pull quote turns out to be a headline. The short notices are then judged
+// afresh, since their stories have changed.
 fn read_drafts(issue: Issue, list: WordList, edit pieces: List<Piece>) -> List<Draft> {
   claim terminates
 
@@ -160,11 +161,7 @@ fn fates_of(pieces: [Piece], drafts: [Draft]) -> List<Fate> {
   for article, draft in drafts {
     invariant every box, home in articles { home < drafts.size and drafts[home].boxes.has(box) }
 
-    for box in draft.boxes {
-      invariant every done, home in articles { home < drafts.size and drafts[home].boxes.has(done) }
-
-      articles[box] = article
-    }
+    for box in draft.boxes { articles[box] = article }
   }
 
   pieces.map(piece => {

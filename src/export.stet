@@ -42,8 +42,6 @@ proof fn one_id_order(a: [PageBox], b: [PageBox]) {
   claim identical(in_id_order(a), in_id_order(b))
 
   (first, second) = (in_id_order(a), in_id_order(b))
-  prove is_permutation(first, second)
-  prove second.all_distinct(box => box.id)
   permutation_sorted(first, second, (one, other) => one.id < other.id)
 }
 
@@ -161,9 +159,6 @@ pub fn read_issue(source: [u8]) -> Issue {
 
   var ids = Set<Text>(), page_keys = Set<Text>()
   for page_node in document.at("pages").items() {
-    invariant issue.boxes.all_distinct(box => box.id)
-    invariant every box in issue.boxes { ids.has(box.id) }
-
     page = read_page(page_node)
     if not page_keys.add(page_key(page.label)) {
       fail page_node.at("page").error("is also an earlier page's number")

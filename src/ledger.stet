@@ -79,12 +79,6 @@ pub fn settle(leaders: [Size], fates: [Fate], article_count: Size) -> Ledger {
       }
     }
 
-    invariant every article, boxes in articles {
-      every done in boxes {
-        done < box and fates[leaders[done]] is :in_article(chosen) and chosen == article
-      }
-    }
-
     invariant every entry in report { entry.0 < box and fates[leaders[entry.0]] is :reported(_) }
 
     match fates[leader] {

@@ -120,7 +120,6 @@ fn has_in_order(said: [Word], stretches: [List<Word>]) -> Bool {
 
   var from: Size = 0
   for done, stretch in stretches {
-    invariant from <= said.size
     invariant every end in 0..=said.size {
       come_in_order(said, stretches[..done], end) == (end >= from)
     }

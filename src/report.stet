@@ -49,9 +49,7 @@ fn with_line_ends(lines: [Text]) -> Text {
   claim every line in lines { result.contains(line) }
 
   var text = ""
-  for at, line in lines {
-    invariant every done in lines[..at] { text.contains(done) }
-
+  for line in lines {
     text.add(line)
     text.add("\n")
   }

@@ -159,6 +159,7 @@ pub fn Sheet.below_within(self, area: Area, reach: F64) -> List<Size> {
     @is_over(area, piece.area) and area.gap_down_to(piece.area) <= reach and piece.is_solid()
   })
 
+  // What's below one of them is below the area too, and so is that one itself.
   prove every at in under { @count_below(@pieces[at].area.top) < @count_below(area.top) } by {
     counts_fewer(
       @pieces,

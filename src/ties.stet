@@ -44,15 +44,8 @@ pub fn links_of<T: Copy>(ends: [List<T>]) -> List<Link<T>> {
 
   var links = List<Link<T>>()
   for story, own in ends {
-    invariant has_true_flags(links)
     invariant every link in links {
       link.story < story and any end in ends[link.story] { identical(end, link.end) }
-    }
-
-    invariant every done in 0..story {
-      every end in ends[done] {
-        any link in links { link.story == done and identical(link.end, end) }
-      }
     }
 
     links.append(own.map(end => Link { story, end, is_alone: own.size == 1 }))
@@ -206,10 +199,11 @@ pub fn chain_from(ties: [Ties], first: Size) -> List<Size> {
   var chain: List<Size> = [first]
   while ties[chain[chain.size - 1]].next is some(next) {
     invariant is_chain(ties, chain) and chain[0] == first
-    invariant chain.size <= ties.size
     decreases ties.size - chain.size
 
     chain.push(next)
+
+    // No story comes twice, so the chain can't be longer than the list of them.
     prove every i in 0..chain.size {
       every j in 0..i { chain[i] != chain[j] }
     } by {
