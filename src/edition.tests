@@ -103,6 +103,21 @@ test "whatever the layout, the report points out each quote that's kept" (thrown
   }
 }
 
+test "whatever the layout, a quote is only removed if an article has its words" (
+  thrown: List<Thrown>,
+) {
+  edition = edition_of(throw_all(thrown))
+  for entry in edition.unplaced {
+    // A speaker's name goes with the quote that it's under.
+    if entry.reason is not :repeated_quote or not entry.text.starts_with("“") { continue }
+    words = entry.text.trim_prefix("“").trim_suffix(".”").lower_ascii()
+    expect edition.articles.any(article => {
+      article.pages.has(entry.page)
+        and article.body.any(block => block.text.lower_ascii().contains(words))
+    })
+  }
+}
+
 // The report lists its boxes in the export's order, so that's the one thing that may differ.
 fn is_same_edition(a: Edition, b: Edition) -> Bool {
   a.articles == b.articles
