@@ -75,6 +75,8 @@ An em is the size of the body type, which is the type that most of the issue's t
 - **A hyphen** at the end of a line stays, and is reported, if the list has both spellings or neither.
   A space is only put after it in a pair such as "first- and second-grade", which is reported too.
   A soft hyphen always goes. Case and a final 's are ignored when a word is looked up.
+- Where boxes tie, as two frames of one size do, the higher one counts first, then the one on the
+  left, and then the one whose id sorts first.
 - A large initial in a box of its own goes back on the front of its paragraph.
 - A picture's name is a path inside the `--pictures` folder. One that's missing, or that leads out of
   it or through a link, is reported. Pictures are copied as they are, and not converted.
