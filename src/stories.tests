@@ -113,3 +113,20 @@ test "a page of small print doesn't make the stories' type look like headlines" 
   expect gathered([headline("h", cell(0, 1, 100, 130)), body("a", cell(0, 1, 135, 300)), notices])
     == ["h a", "legal: no_headline"]
 }
+
+test "a box that spans the columns is read after all that's over it" {
+  top = [
+    headline("h", cell(0, 2, 100, 130)),
+    body("a", cell(0, 1, 135, 300)),
+    body("b", cell(1, 1, 135, 300)),
+  ]
+
+  expect gathered(top + [body("note", cell(0, 2, 303, 330))]) == ["h a b note"]
+  expect gathered(
+    top + [
+      body("s", cell(0, 2, 303, 315), "COSTS RISE"),
+      body("c", cell(0, 1, 318, 400)),
+      body("d", cell(1, 1, 318, 400)),
+    ]
+  ) == ["h a b s c d"]
+}
