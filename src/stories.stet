@@ -92,8 +92,19 @@ fn is_past(sheet: Sheet, column: [Size], piece: Piece) -> Bool {
   })
 }
 
+// Whether no text is read before text that's printed over it, in any column that they share.
+spec fn reads_downward(sheet: Sheet, order: [Size]) -> Bool {
+  every later in 0..order.size {
+    every earlier in 0..later {
+      not sheet.is_over(sheet.pieces[order[later]].area, sheet.pieces[order[earlier]].area)
+    }
+  }
+}
+
 // Reads down each column, from the left one to the right one.
 fn in_columns(sheet: Sheet, pieces: [Size]) -> List<Size> {
+  claim reads_downward(sheet, result)
+
   var columns = List<List<Size>>()
   for at in pieces.sorted_by(at => (sheet.pieces[at].area.left, sheet.pieces[at].area.top)) {
     if columns.last() is not some(column) or is_past(sheet, column, sheet.pieces[at]) {

@@ -130,3 +130,30 @@ test "a box that spans the columns is read after all that's over it" {
     ]
   ) == ["h a b s c d"]
 }
+
+// A drawn story runs down the page in tiers. Each is one wide box, or a box in each column.
+type Tier = wide | in_columns
+type Tiers = List<Tier> where 1 <= it.size <= 6
+type ColumnCount = Int where 1 <= it <= 4
+
+test "a story is read a tier at a time, and then any column that runs beside the tiers" (
+  tiers: Tiers,
+  span: ColumnCount,
+  has_long_column: Bool,
+) {
+  var boxes: List<PageBox> = [headline("h", cell(0, 5, 100, 130))], top = 135
+  for run in tiers.chunks_by(tier => tier) {
+    for column in 0..if run[0] is :wide { 1 } else { span } {
+      for row in 0..run.size {
+        area =
+          cell(column, if run[0] is :wide { span } else { 1 }, top + row * 50, top + row * 50 + 47)
+        boxes.push(body("{boxes.size}", area))
+      }
+    }
+
+    top += run.size * 50
+  }
+
+  if has_long_column { boxes.push(body("long", cell(span, 1, 135, 500))) }
+  expect gathered(boxes.reversed()) == [boxes.map(box => box.id).join(" ")]
+}
