@@ -33,7 +33,8 @@ An em is the size of the body type, which is the type that most of the issue's t
   smaller one above is a kicker and those below are decks. A short bold or capital line is a subhead.
 - **Text** belongs to the story directly above it, within 2.5 ems, or 8 under a headline. With nothing
   there, it carries on an unfinished sentence higher in its column, or else the story that's level
-  with it on the left. Text under two stories is reported.
+  with it on the left. Text under two stories is reported. A box that spans columns is read after
+  all that's over it in any of them.
 - **A byline** is "By" and a name of two or more words, with perhaps a job title on the next line.
 - **A notice** is a whole line or two, at the top or bottom of a box. Its cue is capitalized, and at
   most four words. A bare page number is in the notice's own section.

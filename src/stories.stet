@@ -92,19 +92,8 @@ fn is_past(sheet: Sheet, column: [Size], piece: Piece) -> Bool {
   })
 }
 
-// Whether no text is read before text that's printed over it, in any column that they share.
-spec fn reads_downward(sheet: Sheet, order: [Size]) -> Bool {
-  every later in 0..order.size {
-    every earlier in 0..later {
-      not sheet.is_over(sheet.pieces[order[later]].area, sheet.pieces[order[earlier]].area)
-    }
-  }
-}
-
 // Reads down each column, from the left one to the right one.
 fn in_columns(sheet: Sheet, pieces: [Size]) -> List<Size> {
-  claim reads_downward(sheet, result)
-
   var columns = List<List<Size>>()
   for at in pieces.sorted_by(at => (sheet.pieces[at].area.left, sheet.pieces[at].area.top)) {
     if columns.last() is not some(column) or is_past(sheet, column, sheet.pieces[at]) {
@@ -117,13 +106,46 @@ fn in_columns(sheet: Sheet, pieces: [Size]) -> List<Size> {
   columns.flat_map(column => column.sorted_by(at => sheet.pieces[at].area.top))
 }
 
+// Keeps the order of `pieces`, except that each waits for all that's over it. So a box that spans
+// several columns comes after the last of them, and before what's under it in the first.
+fn downward(sheet: Sheet, take pieces: List<Piece>) -> List<Piece> {
+  // No text is read before text that's printed over it, in any column that they share.
+  claim every later in 0..result.size {
+    every earlier in 0..later { not sheet.is_over(result[later].area, result[earlier].area) }
+  }
+
+  claim is_permutation(result, old pieces)
+
+  var order = List<Piece>(), waiting = pieces
+  while not waiting.is_empty() {
+    invariant is_permutation(order + waiting, old pieces)
+    invariant every done in order {
+      every piece in waiting { not sheet.is_over(piece.area, done.area) }
+    }
+
+    invariant every later in 0..order.size {
+      every earlier in 0..later { not sheet.is_over(order[later].area, order[earlier].area) }
+    }
+
+    decreases waiting.size
+
+    next = waiting.find_where(
+      piece => waiting.all(other => not sheet.is_over(other.area, piece.area))
+    ) else panic("nothing is over the highest")
+    order.push(waiting.remove(next))
+  }
+
+  order
+}
+
 fn is_running_text(piece: Piece) -> Bool { piece.role is :body | :subhead }
 
 // Headlines and pictures span columns, so they're put first, from the top down.
-fn in_reading_order(sheet: Sheet, pieces: [Size]) -> List<Size> {
-  display = pieces.filter(at => not is_running_text(sheet.pieces[at]))
-  display.sorted_by(at => (sheet.pieces[at].area.top, sheet.pieces[at].area.left))
-    + in_columns(sheet, pieces.filter(at => is_running_text(sheet.pieces[at])))
+fn in_reading_order(sheet: Sheet, pieces: [Size]) -> List<Piece> {
+  display = pieces.map(at => sheet.pieces[at]).filter(piece => not is_running_text(piece))
+  text = in_columns(sheet, pieces.filter(at => is_running_text(sheet.pieces[at])))
+  display.sorted_by(piece => (piece.area.top, piece.area.left))
+    + downward(sheet, text.map(at => sheet.pieces[at]))
 }
 
 // Returns the page's stories from the top down, and leaves out the pieces that are in none.
@@ -148,6 +170,6 @@ pub fn gather(edit sheet: Sheet) -> List<Story> {
     .sorted_by(entry => (sheet.pieces[entry.key].area.top, sheet.pieces[entry.key].area.left))
     .map(entry => Story {
       page: sheet.page,
-      boxes: in_reading_order(sheet, entry.value).map(at => sheet.pieces[at].box),
+      boxes: in_reading_order(sheet, entry.value).map(piece => piece.box),
     })
 }
