@@ -1,5 +1,7 @@
+import ./article { Article }
+import ./edition { assemble }
 import ./geometry { Area }
-import ./layouts { body, caption, cell, edition_of, headline, outline, picture }
+import ./layouts { body, caption, cell, edition_of, headline, issue_of, outline, picture }
 
 test "an initial goes back on the front of its paragraph" {
   (initial, text, expected) = each(
@@ -28,4 +30,29 @@ test "an initial goes with its text when that turns out to be a caption" {
       caption("c", cell(0, 1, 302, 330), "he span."),
     ],
   ]) == ["p", "i", "c"].map(id => "{id}: lone_photograph")
+}
+
+fn opened_with(initial: Str, text: Str, list: Str) -> Article {
+  issue = issue_of([
+    [
+      headline("h", cell(0, 1, 100, 130)),
+      headline("i", Area(20.0, 133.0, 25.0, 35.0), initial, 36.0),
+      body("a", cell(0, 1, 135, 300), text),
+    ],
+  ])
+
+  copy assemble(issue, WordList(list)).articles[0]
+}
+
+test "the word A isn't run into a name or a number" {
+  text = each("Millbrook man won.", "45-year-old man won.", "$2 million bond passed.")
+  article = opened_with("A", text, "man")
+  expect article.body[0].text == "A {text}" and article.warnings.is_empty()
+}
+
+test "the editor is told if an initial can be read both ways" {
+  expect opened_with("A", "new library opened.", "new anew").warnings
+    == [`the word list doesn't settle whether a space follows the large initial in "Anew"`]
+  expect opened_with("A", " new library opened.", "new anew").body[0].text
+    == "A new library opened."
 }
