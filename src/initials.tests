@@ -56,3 +56,36 @@ test "the editor is told if an initial can be read both ways" {
   expect opened_with("A", " new library opened.", "new anew").body[0].text
     == "A new library opened."
 }
+
+// Each is printed with its first letter as an initial. `is_clear` says that the list below, or the
+// opening's own spelling, leaves one reading.
+table Opening | text: Str         | is_clear: Bool {
+  the         | "The vote"        | true
+  after       | "After the vote"  | true
+  lead_in     | "AFTER THE VOTE"  | true
+  it          | "It"              | true
+  i_am        | "I’m told it"     | true
+  i_think     | "I think it"      | true
+  i_95        | "I-95"            | true
+  initials    | "A.J. Lee"        | true
+  bridge      | "A bridge"        | true
+  place       | "A Millbrook man" | true
+  number      | "A 45-year-old"   | true
+  price       | "A $2 fee"        | true
+  quoted      | "A “new” bridge"  | true
+  a_new       | "A new bridge"    | false
+  about       | "About half"      | false
+  unlisted    | "A tornado"       | false
+  name        | "Ann Lee"         | false
+}
+
+test "an opening comes back as it was written, or else is noted" (
+  opening: Opening,
+  is_indented: Bool,
+) {
+  written = "{opening.text} fell."
+  text = (if is_indented { "    " } else { "" }) + written[1..].trim()
+  article = opened_with(written[..1], text, "t it after think bridge new anew bout about")
+  expect article.warnings.is_empty() == opening.is_clear
+  if opening.is_clear { expect article.body[0].text == written }
+}
