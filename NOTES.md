@@ -78,7 +78,9 @@ An em is the size of the body type, which is the type that most of the issue's t
   A soft hyphen always goes. Case and a final 's are ignored when a word is looked up.
 - Where boxes tie, as two frames of one size do, the higher one counts first, then the one on the
   left, and then the one whose id sorts first.
-- A large initial in a box of its own goes back on the front of its paragraph.
+- A large initial in a box of its own goes back on the front of its paragraph. "A" or "I" is a word
+  by itself before a name, a number or a listed word. If the list has both readings, as for "A new"
+  and "Anew", or neither, it's reported, and only has a space after it if the export has one.
 - A picture's name is a path inside the `--pictures` folder. One that's missing, or that leads out of
   it or through a link, is reported. Pictures are copied as they are, and not converted.
 - index.html is written last, so a folder without one is incomplete.

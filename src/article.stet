@@ -114,6 +114,12 @@ pub fn compose(issue: Issue, pieces: [Piece], draft: Draft, list: WordList) -> A
     article.warnings.push("the part on page {page} has the cue, but no continued-from notice")
   }
 
+  for opening in pieces.filter_map(piece => piece.doubtful_opening) {
+    article.warnings.push(
+      "the word list doesn't settle whether a space follows the large initial in \"{opening}\""
+    )
+  }
+
   for doubt in flow.doubts {
     article.warnings.push("the word list doesn't settle the hyphen in \"{doubt}\"")
   }

@@ -1,5 +1,7 @@
 // A paragraph's large first letter is often exported as a box of its own. This puts it back.
 import unicode
+import ./flow
+import ./prose
 import ./sheet { Piece, Sheet }
 import ./words { WordList }
 
@@ -16,22 +18,46 @@ fn begins_at(sheet: Sheet, text: Piece, initial: Piece) -> Bool {
     and initial.area.left - sheet.slack() <= text.area.left <= initial.area.right + sheet.slack()
 }
 
-// "A" and "I" are words by themselves, so the list decides whether a space comes after them.
-fn with_initial(initial: Str, text: Str, list: WordList) -> Text {
-  letter = words.last_word(initial)
+// How an initial stands to the text after it.
+type Reading = begins_word | own_word | doubtful
+
+// Only "A" and "I" are words by themselves.
+fn read(letter: Str, text: Str, list: WordList) -> Reading {
+  first = text.chars.first() else return :begins_word
+  if letter is not "A" | "I" or prose.is_apostrophe(first) or first is '-' | '.' | ',' {
+    return :begins_word
+  }
+
   rest = words.first_word(text)
-  is_word = letter is "A" | "I" and list.has(rest) and not list.has("{letter}{rest}")
+  is_name = prose.is_capitalized(rest) and not prose.is_in_capitals(rest)
+  if rest.is_empty() or is_name { return :own_word }
+
+  // Many a list has each letter of the alphabet.
+  match (list.has("{letter}{rest}"), list.has(rest) and rest.char_count() > 1) {
+    (true, false) => :begins_word
+    (false, true) => :own_word
+    else => :doubtful
+  }
+}
+
+fn put_back(initial: Str, edit piece: Piece, list: WordList) {
+  text = unicode.trim(piece.text)
+  reading = read(words.last_word(initial), text, list)
+
+  // A space that's exported may only make room for the initial, so it's no more than a hint.
+  has_space = reading is :own_word or reading is :doubtful and flow.is_indented(piece.text)
+  opening = if has_space { "{initial} " } else { copy initial }
+  if reading is :doubtful { piece.doubtful_opening = opening + words.first_word(text) }
 
   // The blank line makes it begin a paragraph.
-  if is_word { "\n{initial} {text}" } else { "\n{initial}{text}" }
+  piece.text = "\n{opening}{text}"
 }
 
 pub fn restore(edit sheet: Sheet, list: WordList) {
   for at in sheet.find_all(is_initial) {
     initial = copy sheet.pieces[at]
     [first] = sheet.find_all(text => begins_at(sheet, text, initial)) else continue
-    text = with_initial(unicode.trim(initial.text), unicode.trim(sheet.pieces[first].text), list)
-    sheet.pieces[first].text = text
+    put_back(unicode.trim(initial.text), edit sheet.pieces[first], list)
     sheet.pieces[at].role = :initial
     sheet.attach(at, first)
   }

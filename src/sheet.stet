@@ -36,6 +36,7 @@ pub data Piece {
   continues_on: Notice? = none,
   has_short_notice: Bool = false,  // continues_on is from a line that could be an index's
   may_head: Size? = none,  // the box of text under a pull quote that could instead be its headline
+  doubtful_opening: Text? = none,  // its large initial and the next word, if a space may part them
   left_out: Reason? = none,
 }
 
