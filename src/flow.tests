@@ -1,4 +1,5 @@
 const list = "council\nbridge\nresign\nre-sign\nson-in-law\ndoesn't\nfinal\nCafé\n"
+  + "stand\nsera\nleeward\nMcDonald\n"
 
 fn flow_of(boxes: [Str]) -> Flow {
   var flow = Flow()
@@ -34,6 +35,13 @@ test "a hyphen over and or or is only followed by a space if another compound co
   flow = flow_of([printed])
   expect flow.blocks[0].text == text and flow.doubts.has(doubt)
 }
+
+test "a hyphen isn't dropped for a listed word that the text only resembles" {
+  text = each("1st-\nand-10", "1970s-\nera", "Lee-\nWard wedding")
+  expect paragraphs([text]) == [text.replace("\n", "")]
+}
+
+test "no space is put after a slash" { expect paragraphs(["and/\nor"]) == ["and/or"] }
 
 test "a soft hyphen doesn't hide the rest of a word from the list" {
   expect paragraphs(["fi-\nnal\u{ad}ist"]) == ["fi-nalist"]
