@@ -150,3 +150,24 @@ test "words come back as they were written, or else are noted" (drawn: List<Type
   expect flow.blocks.map(block => block.text).join("\n") == expected.join(" ")
   expect flow.doubts == doubts
 }
+
+// The list has a word that each of these resembles once its hyphen is gone, and only has some.
+table Lookalike | left: Str | right: Str | is_listed: Bool {
+  stand         | "st"      | "and"      | true
+  capitals      | "ST"      | "AND"      | true
+  ordinal       | "1st"     | "and"      | false
+  decade        | "1970s"   | "era"      | false
+  model         | "coun"    | "cil2"     | false
+  leeward       | "Lee"     | "ward"     | true
+  couple        | "Lee"     | "Ward"     | false
+  name          | "Mc"      | "Donald"   | true
+  possessive    | "Mc"      | "Donald’s" | true
+}
+
+test "a hyphen only goes if the whole word that's left is listed" (word: Lookalike) {
+  (before, after) = each(("", ""), ("the “", ",” he"), ("(‘", "’)"), ("so—", "/no"))
+  flow = flow_of(["{before}{word.left}-\n{word.right}{after}"])
+  hyphen = if word.is_listed { "" } else { "-" }
+  expect flow.blocks[0].text == "{before}{word.left}{hyphen}{word.right}{after}"
+  expect flow.doubts.is_empty() == word.is_listed
+}
