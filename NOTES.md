@@ -75,7 +75,9 @@ An em is the size of the body type, which is the type that most of the issue's t
   one paragraph has all that's quoted, and each "said" or "says" in it is Lee's.
 - **A hyphen** at the end of a line stays, and is reported, if the list has both spellings or neither.
   A space is only put after it in a pair such as "first- and second-grade", which is reported too.
-  A soft hyphen always goes. Case and a final 's are ignored when a word is looked up.
+  A soft hyphen always goes. Case and a final 's are ignored when a word is looked up, but its
+  digits aren't, nor is a capital after a small letter at the break, as in "Lee-Ward" or "McDonald".
+- A dash or a slash at the end of a line has no space after it unless it has one before it.
 - Where boxes tie, as two frames of one size do, the higher one counts first, then the one on the
   left, and then the one whose id sorts first.
 - A large initial in a box of its own goes back on the front of its paragraph. "A" or "I" is a word

@@ -76,7 +76,7 @@ fn add_line(edit paragraph: Text, line: Str, list: WordList) -> Text? {
     } else if before.ends_with(" ") or before.ends_with(" -") {
       paragraph.add(" ")
     }
-  } else if not paragraph.is_empty() and not ends_with_closed_dash(paragraph) {
+  } else if not paragraph.is_empty() and not ends_with_closed_mark(paragraph) {
     paragraph.add(" ")
   }
 
@@ -84,8 +84,9 @@ fn add_line(edit paragraph: Text, line: Str, list: WordList) -> Text? {
   doubt
 }
 
-fn ends_with_closed_dash(text: Str) -> Bool {
-  (text.strip_suffix("—") else text.strip_suffix("–")) is some(before) and not before.ends_with(" ")
+// A dash or a slash with no space before it has none after it.
+fn ends_with_closed_mark(text: Str) -> Bool {
+  ["—", "–", "/"].any(mark => text.strip_suffix(mark) is some(before) and not before.ends_with(" "))
 }
 
 pub fn is_indented(line: Str) -> Bool { line.chars.first() is some(c) and c.is_space() }

@@ -3,19 +3,21 @@ import unicode
 import ./prose
 
 // `hyphenated` has each two parts that an entry joins, so "son-in-law" gives "son-in" and "in-law".
-pub type WordList { words: Set<Text>, hyphenated: Set<Text> }
+// `written` has the entries with their own capitals.
+pub type WordList { words: Set<Text>, hyphenated: Set<Text>, written: Set<Text> }
 
 fn spelling_key(word: Str) -> Text { unicode.fold_full(word).replace("’", "'") }
 
 pub fn WordList.new(list: Str) -> WordList {
-  var words = Set<Text>(), hyphenated = Set<Text>()
+  var words = Set<Text>(), hyphenated = Set<Text>(), written = Set<Text>()
   for entry in unicode.words(unicode.nfc(list.trim_prefix("\u{feff}"))) {
+    _ = written.add(entry.replace("’", "'"))
     parts = spelling_key(entry).split('-').map(part => copy part)
     if parts is [word] { _ = words.add(word) }
     for at in 1..parts.size { _ = hyphenated.add("{parts[at - 1]}-{parts[at]}") }
   }
 
-  WordList { words, hyphenated }
+  WordList { words, hyphenated, written }
 }
 
 fn is_listed(entries: Set<Text>, word: Str) -> Bool {
@@ -24,6 +26,13 @@ fn is_listed(entries: Set<Text>, word: Str) -> Bool {
 }
 
 pub fn WordList.has(self, word: Str) -> Bool { is_listed(@words, word) }
+
+// A capital after a small letter has to be in the list too, or "Lee-Ward" would pass for "leeward".
+fn WordList.has_closed_up(self, left: Str, right: Str) -> Bool {
+  word = closed_up(left, right)
+  has_inner_capital = prose.is_capitalized(right) and not prose.is_in_capitals(left)
+  @has(word) and (not has_inner_capital or @written.has(word.replace("’", "'").trim_suffix("'s")))
+}
 
 pub type Hyphen =
   | typesetters  // it only marks where the line broke
@@ -34,7 +43,7 @@ pub fn WordList.judge(self, left: Str, right: Str) -> Hyphen {
   // A hyphen is only taken out to make a word that's in the list.
   claim if result is :typesetters { @has(closed_up(left, right)) }
 
-  match (@has(closed_up(left, right)), is_listed(@hyphenated, "{left}-{right}")) {
+  match (@has_closed_up(left, right), is_listed(@hyphenated, "{left}-{right}")) {
     (true, false) => :typesetters
     (false, true) => :writers
     else => :doubtful
@@ -55,15 +64,20 @@ pub fn closed_up(left: Str, right: Str) -> Text {
   "{left}{right}"
 }
 
-fn is_in_word(c: Char) -> Bool { unicode.is_letter(c) or prose.is_apostrophe(c) }
+fn is_in_word(c: Char) -> Bool {
+  unicode.is_letter(c) or c.is_digit() or prose.is_apostrophe(c)
+}
 
 // These leave out a single quotation mark on the word's outer side, which looks like an apostrophe.
+// The digits of "1st" are part of its word, but there's no word at the hyphen of "1985-86".
 pub fn last_word(text: Str) -> Str {
-  (_, word) = unicode.split_suffix_where(text, is_in_word)
-  unicode.split_prefix_where(word, prose.is_apostrophe).1
+  (_, run) = unicode.split_suffix_where(text, is_in_word)
+  word = unicode.split_prefix_where(run, prose.is_apostrophe).1
+  if word.bytes.last() is some(c) and c.is_digit() { "" } else { word }
 }
 
 pub fn first_word(text: Str) -> Str {
-  (word, _) = unicode.split_prefix_where(text, is_in_word)
-  unicode.split_suffix_where(word, prose.is_apostrophe).0
+  (run, _) = unicode.split_prefix_where(text, is_in_word)
+  word = unicode.split_suffix_where(run, prose.is_apostrophe).0
+  if word.bytes.first() is some(c) and c.is_digit() { "" } else { word }
 }
