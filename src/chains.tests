@@ -168,3 +168,12 @@ test "a short notice with two candidates joins neither" {
   expect edition.unplaced.all(entry => entry.reason is :ambiguous_continuation)
   expect summary(pages) == "1 article, 6 boxes not placed, 0 removed, 1 to check"
 }
+
+test "a road or a club isn't a page" {
+  page = story("a", 0, "Chase ends", "  Police said that the chase\ncontinued on I-95.")
+    + story("b", 1, "Work continues on I-95", "  Crews are paving.")
+    + story("c", 2, "Lessons from 4-H", "  Members spoke.")
+  expect outline([page]) == ["A a", "B b", "C c"]
+  expect edition_of([page]).articles[0].body[0].text
+    == "Police said that the chase continued on I-95."
+}
