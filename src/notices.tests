@@ -96,3 +96,34 @@ test "the word Page isn't a cue just because a section's letter follows it" {
   expect reading(each("See Page B4", "See Page 4-B."), ["A4", "B1", "B4"]) == "no notice"
   expect reading("See PAGE, B4", ["A4", "B1", "B4"]) == "continues_on b4 [page]"
 }
+
+table Lead  | text: Str {
+  sentence  | "continued on"
+  subject   | "Work continues on"
+  onward    | "Chase Continued To"
+  lessons   | "Lessons from"
+  origin    | "From"
+  direction | "Turn to"
+}
+
+const letters = "ABCDEFGHIJKLMNOQRSTUVWXYZ"  // P stands for "page".
+
+type Letter = Int where 0 <= it < 25
+type Number = Int where 1 <= it <= 99
+
+test "a letter and a number in a sentence are only a page if the issue has it" (
+  lead: Lead,
+  letter: Letter,
+  number: Number,
+) {
+  section = letters[letter..letter + 1]
+  line = "{lead.text} {each("{section}-{number}", "{number}-{section}", "{section}{number}")}"
+  expect reading(line, ["A100", "B100"]) == "no notice"
+  expect reading(line, ["A100", "B100", "{section}{number}"])
+    .contains(" {section.lower_ascii()}{number} ")
+}
+
+test "a line that can only be a notice may name a page that's missing from the export" {
+  line = each("See BRIDGE, C4", "Please turn to BRIDGE, C4", "(Continued on C4)", "Turn to page C4")
+  expect reading(line, ["A1", "A2"]).starts_with("continues_on c4")
+}
