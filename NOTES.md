@@ -37,7 +37,8 @@ An em is the size of the body type, which is the type that most of the issue's t
   all that's over it in any of them.
 - **A byline** is "By" and a name of two or more words, with perhaps a job title on the next line.
 - **A notice** is a whole line or two, at the top or bottom of a box. Its cue is capitalized, and at
-  most four words. A bare page number is in the notice's own section.
+  most four words. A bare page number is in the notice's own section. Without the word "page", one
+  such as "I-95" has to be in the issue, unless the line opens with "See", "Please" or "Continued".
 - **A short notice,** "BRIDGE, Page 2" or "See Page 3" with no closing period, only counts if that
   page has a continued-from notice that fits it, and that no full notice fits, even one in no story.
   Otherwise it's text, as it also is at the end of a caption, or in no story itself.

@@ -119,6 +119,16 @@ pub fn read_short(line: Str, pages: [Page], here: Size) -> Notice? {
   Notice { direction: :continues_on, page: try read_page(prose.key_words(back), pages, here), cue }
 }
 
+// "I-95" and "4-H" read as pages too. So if the issue has no such page, the line has to say "page",
+// or open as only a notice does.
+fn means_a_page(line: Str, words: [Text], page: Str, pages: [Page]) -> Bool {
+  words.any(word => word is "page" | "pg" | "p")
+    or pages.any(each => page_key(each.label) == page)
+    or words is [first, ..]
+      and (first is "see" | "please" or is_continued(first))
+      and not prose.starts_in_lower_case(line)
+}
+
 // Returns none unless the whole line is a full notice. It's printed on `pages[here]`.
 pub fn read(line: Str, pages: [Page], here: Size) -> Notice? {
   words = prose.key_words(line)
@@ -137,6 +147,7 @@ pub fn read(line: Str, pages: [Page], here: Size) -> Notice? {
     page = read_page(front[start..], pages, here) else continue
     (direction, first_cue) = read_lead(front[..start]) else continue
     if read_see_page(line, pages, here) is not none { return none }
+    if not means_a_page(line, words, page, pages) { return none }
     cue = if first_cue.is_empty() { last_cue } else { first_cue }
     return if is_cue(cue, line) { Notice { direction, page, cue } } else { none }
   }
