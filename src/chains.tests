@@ -177,3 +177,20 @@ test "a road or a club isn't a page" {
   expect edition_of([page]).articles[0].body[0].text
     == "Police said that the chase continued on I-95."
 }
+
+test "the space under a continued-from notice doesn't split a paragraph" {
+  top = each("Continued from page 1", "BRIDGE\nContinued from page 1", "Continued from\npage 1")
+  gap = each("\n", "\n\n", "\n \n\n")
+  (rest, expected) = each(
+    ("close in May.", "The span will close in May."),
+    ("Mayor Lee said.", "The span will Mayor Lee said."),
+    ("  It is old.", "The span will|It is old."),
+  )
+
+  edition = edition_of([
+    story("a", 0, "Span", "  The span will{gap}See BRIDGE, page 2"),
+    story("x", 0, "Bridge", top + gap + rest),
+  ])
+
+  expect edition.articles[0].body.map(block => block.text).join("|") == expected
+}
