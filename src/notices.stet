@@ -169,7 +169,10 @@ fn take_out(
     if start < 0 or end > lines.size { continue }
     notice = read_line(lines[start..end].join(" ")) else continue
     if notice.direction != direction { continue }
-    lines.remove_range(start, end)
+
+    // The space under it is the notice's own, and doesn't begin a paragraph.
+    blanks = lines[end..].find_where(line => not line.is_blank()) else lines.size - end
+    lines.remove_range(start, end + blanks)
     return notice
   }
 
