@@ -194,3 +194,30 @@ test "the space under a continued-from notice doesn't split a paragraph" {
 
   expect edition.articles[0].body.map(block => block.text).join("|") == expected
 }
+
+test "a story doesn't get the ending of a column that has no headline" {
+  expect outline([
+    story("a", 0, "Span to close", "  The span will\nContinued on page 2")
+      + [body("o", cell(2, 1, 500, 600), "  My tomatoes will\nContinued on page 2")],
+    story("x", 0, "BRIDGE", "Continued from page 1\nclose in May.")
+      + [body("y", cell(2, 1, 500, 600), "Continued from page 1\nripen in July.")],
+  ])[0] == "A a"
+}
+
+test "nor another story's, because its own couldn't be placed" {
+  expect outline([
+    story("a", 0, "Span to close", "  The span will\nSee BRIDGE, page 2"),
+    story("y", 3, "Bridge", "  The card club met.") + [
+      headline("j", cell(0, 1, 100, 130)),
+      headline("k", cell(1, 1, 100, 130)),
+      body("x", cell(0, 2, 135, 300), "BRIDGE from page 1\nclose in May."),
+    ],
+  ])[..2] == ["A a", "Y y"]
+}
+
+test "nor because the headline over its own gives a time" {
+  front = story("a", 0, "Span to close", "  The span will\nSee BRIDGE, page 2")
+  own = story("x", 0, "Bridge hearing is at 7:30", "From page 1\nclose in May.")
+  expect outline([front, own + story("y", 1, "Bridge club", "From page 1\nmet.")])[0] == "A a"
+  expect outline([front, own]) == ["A a X x"]
+}
