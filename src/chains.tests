@@ -221,3 +221,49 @@ test "nor because the headline over its own gives a time" {
   expect outline([front, own + story("y", 1, "Bridge club", "From page 1\nmet.")])[0] == "A a"
   expect outline([front, own]) == ["A a X x"]
 }
+
+// Drawn columns go from page 1 to page 2. One under two headlines is in no story.
+type Cue = bridge | fair
+data Jump { cue: Cue, is_placed: Bool, gives_time: Bool }
+type Jumps = List<Jump> where it.size <= 4
+
+fn Jump.boxes(self, id: Str, row: Int, text: Str) -> List<PageBox> {
+  top = 100 + row * 200
+  title = if @gives_time { "The {@cue.name} opens at 7:30" } else { "The {@cue.name} opens" }
+  var boxes: List<PageBox> = [
+    headline("{id}h", cell(0, 1, top, top + 30), title),
+    body(id, cell(0, 2, top + 35, top + 100), text),
+  ]
+
+  if not @is_placed { boxes.push(headline("{id}k", cell(1, 1, top, top + 30))) }
+  boxes
+}
+
+test "an ending is joined just when no other printed notice competes, in a story or not" (
+  starts: Jumps,
+  rests: Jumps,
+) {
+  text = "It is in the type that most of the issue is in, and runs for long enough to show that."
+  var pages: List<List<PageBox>> = [[], []]
+  for at, start in starts {
+    notice = "See {start.cue.name.upper_ascii()}, page 2"
+    pages[0].append(start.boxes("a{at}", at, "{text}\n{notice}"))
+  }
+
+  for at, rest in rests {
+    cue = if rest.is_placed { "" } else { rest.cue.name.upper_ascii() }
+    pages[1].append(rest.boxes("x{at}", at, "{cue} Continued from page 1\n{text}"))
+  }
+
+  articles = edition_of(pages).articles
+  for at, start in starts {
+    for other, rest in rests {
+      is_sure = start.is_placed
+        and rest.is_placed
+        and start.cue == rest.cue
+        and (starts + rests).count(jump => jump.cue == start.cue) == 2
+      expect articles.any(article => article.boxes.has("a{at}") and article.boxes.has("x{other}"))
+        == is_sure
+    }
+  }
+}
