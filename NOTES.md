@@ -42,10 +42,11 @@ An em is the size of the body type, which is the type that most of the issue's t
 - **A short notice,** "BRIDGE, Page 2" or "See Page 3" with no closing period, only counts if that
   page has a continued-from notice that fits it, and that no full notice fits, even one in no story.
   Otherwise it's text, as it also is at the end of a caption, or in no story itself.
-- **A continuation's cue** is in its notice, or before a colon in its headline. Otherwise the headline
-  only has to contain the cue. With no notice, it's a candidate if it has no byline and its headline
-  gives exactly the cue, and the report points that out.
+- **A continuation's cue** is in its notice, or before a colon in its headline, though not that of
+  "7:30". Otherwise the headline only has to contain the cue. With no notice, it's a candidate if it
+  has no byline and its headline gives exactly the cue, and the report points that out.
 - A story with two different continued-on notices follows neither.
+- A notice in a box that's reported or removed still counts as a rival, unless it's off the page.
 - Jump headlines and notices count as their article's boxes, but aren't shown on its web page.
 - **A caption** is in other type than the body's, within 1.5 ems under its picture, or else beside, on
   or over it. Body type only counts if it spans a picture of several columns, and is otherwise kept

@@ -41,9 +41,13 @@ pub fn headline_of(story: Story, pieces: [Piece]) -> Text {
     .join(" ")
 }
 
-// The cue in a headline such as "BRIDGE: Council is split".
+// The cue in a headline such as "BRIDGE: Council is split". The colon of "7:30" marks none.
 fn label_of(headline: Str) -> List<Text>? {
-  (label, some(_)) = headline.cut(':') else return none
+  (label, some(rest)) = headline.cut(':') else return none
+  if [label.bytes.last(), rest.bytes.first()].all(side => side is some(c) and c.is_digit()) {
+    return none
+  }
+
   prose.key_words(label)
 }
 
@@ -95,16 +99,61 @@ fn arrivals_in(issue: Issue, story: Story, pieces: [Piece]) -> List<Arrival> {
   })
 }
 
+// Whether it's printed, but is in no story. Its notices can't be followed, but they still compete.
+fn is_stray(piece: Piece) -> Bool { piece.left_out is some(reason) and reason is not :off_page }
+
+fn page_of(issue: Issue, piece: Piece) -> Text {
+  page_key(issue.pages[issue.boxes[piece.box].page].label)
+}
+
+fn stray_departures(issue: Issue, pieces: [Piece]) -> List<Departure> {
+  pieces.filter_map(piece => {
+    if not is_stray(piece) { return none }
+    notice = try piece.continues_on
+    Departure { page: page_of(issue, piece), to_page: notice.page, cue: notice.cue, headline: [] }
+  })
+}
+
+fn stray_arrivals(issue: Issue, pieces: [Piece]) -> List<Arrival> {
+  pieces.filter_map(piece => {
+    if not is_stray(piece) { return none }
+    notice = try piece.continued_from
+    Arrival { page: page_of(issue, piece), from_page: notice.page, cue: notice.cue, headline: [] }
+  })
+}
+
 fn departures_of(issue: Issue, stories: [Story], pieces: [Piece]) -> List<Link<Departure>> {
   claim ties.has_true_flags(result)
 
-  ties.links_of(stories.map(story => departures_in(issue, story, pieces)))
+  // A notice isn't followed if it also fits a continuation that's in no story.
+  claim every link in result {
+    every rival in stray_arrivals(issue, pieces) {
+      not (link.is_alone and jumps.fits(link.end, rival))
+    }
+  }
+
+  rivals = stray_arrivals(issue, pieces)
+  ties.links_of(stories.map(story => departures_in(issue, story, pieces))).map(link => Link {
+    ..link,
+    is_alone: link.is_alone and not rivals.any(rival => jumps.fits(link.end, rival)),
+  })
 }
 
 pub fn arrivals_of(issue: Issue, stories: [Story], pieces: [Piece]) -> List<Link<Arrival>> {
   claim ties.has_true_flags(result)
 
-  ties.links_of(stories.map(story => arrivals_in(issue, story, pieces)))
+  // Nor is a continuation joined if a notice that's in no story fits it.
+  claim every link in result {
+    every rival in stray_departures(issue, pieces) {
+      not (link.is_alone and jumps.fits(rival, link.end))
+    }
+  }
+
+  rivals = stray_departures(issue, pieces)
+  ties.links_of(stories.map(story => arrivals_in(issue, story, pieces))).map(link => Link {
+    ..link,
+    is_alone: link.is_alone and not rivals.any(rival => jumps.fits(rival, link.end)),
+  })
 }
 
 spec fn is_whole(stories: [Story], all_ties: [Ties], draft: Draft) -> Bool {

@@ -7,7 +7,7 @@ import ./jumps { Arrival, Departure }
 pub data Break { page: Text, is_ambiguous: Bool }
 
 // A story with two different notices of one kind still competes for both, but isn't joined by
-// either.
+// either. Nor is a link alone if a notice that's in no story fits it.
 pub data Link<T> { story: Size, end: T, is_alone: Bool }
 
 // How a story is linked to the others.
