@@ -157,3 +157,13 @@ test "a story is read a tier at a time, and then any column that runs beside the
   if has_long_column { boxes.push(body("long", cell(span, 1, 135, 500))) }
   expect gathered(boxes.reversed()) == [boxes.map(box => box.id).join(" ")]
 }
+
+test "a continuation's second column isn't given to the story above it" {
+  expect gathered([
+    headline("h", cell(0, 2, 100, 130)),
+    body("a", cell(0, 1, 135, 300)),
+    body("b", cell(1, 1, 135, 300)),
+    body("x", cell(0, 1, 315, 400), "BRIDGE from page 2\nclose, said"),
+    body("y", cell(1, 1, 315, 400), "Mayor Lee."),
+  ]) == ["h a b", "x", "y: several_stories"]
+}
