@@ -167,3 +167,47 @@ test "a continuation's second column isn't given to the story above it" {
     body("y", cell(1, 1, 315, 400), "Mayor Lee."),
   ]) == ["h a b", "x", "y: several_stories"]
 }
+
+table Leg   | text: Str {
+  mid_way   | "the end of it."
+  name      | "Mayor Lee said so."
+  paragraph | "  It is old."
+}
+
+type Legs = List<Leg> where it.size <= 3
+
+test "however its columns begin, no part of a continuation goes to the story above it" (
+  legs: Legs,
+  has_own_notice: Bool,
+  is_signed: Bool,
+) {
+  var boxes: List<PageBox> = [headline("h", cell(0, legs.size + 1, 100, 130))]
+  for column in 0..=legs.size {
+    text = if is_signed { "Write to lee@courier.com" } else { "That is all." }
+    boxes.push(body("a{column}", cell(column, 1, 135, 300), text))
+  }
+
+  above = boxes.map(box => box.id).join(" ")
+  if has_own_notice {
+    boxes.push(body("n", cell(0, 1, 310, 321), "BRIDGE from page 2"))
+    boxes.push(body("x", cell(0, 1, 323, 400), "close."))
+  } else {
+    boxes.push(body("x", cell(0, 1, 310, 400), "BRIDGE from page 2\nclose."))
+  }
+
+  for at, leg in legs {
+    boxes.push(body("y{at}", cell(at + 1, 1, 310, 400), leg.text))
+  }
+
+  expect gathered(boxes)[0] == above
+}
+
+test "a story's own column runs on beside a continuation" {
+  expect gathered([
+    headline("h", cell(0, 2, 100, 130)),
+    body("a", cell(0, 1, 135, 300)),
+    body("b", cell(1, 1, 135, 313)),
+    body("c", cell(1, 1, 315, 400)),
+    body("x", cell(0, 1, 315, 400), "BRIDGE from page 2\nclose."),
+  ]) == ["h a b c", "x"]
+}
