@@ -35,6 +35,9 @@ An em is the size of the body type, which is the type that most of the issue's t
   there, it carries on an unfinished sentence higher in its column, or else the story that's level
   with it on the left. Text under two stories is reported. A box that spans columns is read after
   all that's over it in any of them.
+- A column that starts after a gap, level with a continued-from notice on its left, could be the
+  continuation's or the story's above it. It's reported, unless it starts in the middle of a sentence
+  and the story above has ended its own.
 - **A byline** is "By" and a name of two or more words, with perhaps a job title on the next line.
 - **A notice** is a whole line or two, at the top or bottom of a box. Its cue is capitalized, and at
   most four words. A bare page number is in the notice's own section. Without the word "page", one

@@ -52,6 +52,21 @@ fn interrupted_text(sheet: Sheet, piece: Piece) -> Size? {
   if runs_on { nearest } else { none }
 }
 
+// A continuation may have no headline to part its later columns from the story `over` them. All
+// that shows one is a gap, at the height where the continuation begins.
+fn may_be_continuation(sheet: Sheet, piece: Piece, over: [Size]) -> Bool {
+  over.all(at => {
+    upper = sheet.pieces[at]
+    upper.role is :body and upper.area.gap_down_to(piece.area) > sheet.slack() / 2.0
+  })
+    and sheet.pieces.any(other => {
+      other.continued_from is not none
+        and other.needs_story()
+        and other.area.left < piece.area.left
+        and (other.area.top - piece.area.top).abs() <= sheet.near()
+    })
+}
+
 fn text_anchor(sheet: Sheet, piece: Piece) -> Anchor {
   // No text follows a continued-on notice, or runs out of a boxed story.
   over = kept_above(sheet, piece).filter(at => {
@@ -71,8 +86,10 @@ fn text_anchor(sheet: Sheet, piece: Piece) -> Anchor {
     and over.all(
       at => sheet.pieces[at].role is :body and prose.ends_sentence(sheet.pieces[at].text)
     )
-  beside: List<Size> = if is_misfit { level_on_left(sheet, piece) } else { [] }
-  :follows(if beside.is_empty() { over } else { beside })
+  if not is_misfit and not may_be_continuation(sheet, piece, over) { return :follows(over) }
+
+  beside = level_on_left(sheet, piece)
+  :follows(if is_misfit and not beside.is_empty() { beside } else { over + beside })
 }
 
 // Whether running text comes directly after it, and so has to be in the same story.
