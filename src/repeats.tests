@@ -1,4 +1,6 @@
-import ./layouts { body, cell, headline, outline }
+import ./edition { Edition }
+import ./export { PageBox }
+import ./layouts { body, cell, edition_of, headline, outline }
 
 const list = "resign re-sign council well-worn"
 
@@ -137,4 +139,30 @@ test "a quote with a speaker is repeated just when that speaker said it" (
   story = remarks.map(remark => remark.paragraph()).join("")
   expect repeats(story, "“Yes, {term.text},” {speaker.printed()} says.")
     == remarks.any(remark => remark.term == term and remark.speaker == speaker)
+}
+
+fn quoted_between(inset: List<PageBox>) -> Edition {
+  edition_of([
+    [
+      headline("h", cell(0, 1, 100, 130)),
+      body(
+        "a",
+        cell(0, 1, 135, 300),
+        "  “We asked for help,” Ann Lee said, at the end of a long night.",
+      ),
+      body("b", cell(0, 1, 370, 500)),
+    ] + inset,
+  ])
+}
+
+test "a line after a dash isn't removed for a speaker's name if it says something" {
+  quote = headline("q", cell(0, 1, 305, 365), "“We asked for help\n— I got nothing”", 16.0)
+  expect quoted_between([quote]).articles[0].quotes == ["“We asked for help — I got nothing”"]
+
+  edition = quoted_between([
+    headline("q", cell(0, 1, 305, 340), "“We asked for help.”", 16.0),
+    body("item", cell(0, 1, 343, 365), "- Approved a new truck for\nthe highway crew;"),
+  ])
+
+  expect edition.articles[0].boxes == ["h", "a", "item", "b"]
 }
