@@ -1,6 +1,6 @@
 import ./edition { Edition }
 import ./export { PageBox }
-import ./layouts { body, cell, edition_of, headline, outline }
+import ./layouts { body, caption, cell, edition_of, headline, outline }
 
 const list = "resign re-sign council well-worn"
 
@@ -148,7 +148,7 @@ fn quoted_between(inset: List<PageBox>) -> Edition {
       body(
         "a",
         cell(0, 1, 135, 300),
-        "  “We asked for help,” Ann Lee said, at the end of a long night.",
+        "  “We asked for help,” said Ann Lee, at the end of a long night.",
       ),
       body("b", cell(0, 1, 370, 500)),
     ] + inset,
@@ -165,4 +165,40 @@ test "a line after a dash isn't removed for a speaker's name if it says somethin
   ])
 
   expect edition.articles[0].boxes == ["h", "a", "item", "b"]
+}
+
+table DashLine | text: Str                        | is_name: Bool {
+  name         | "Ann Lee"                        | true
+  surname      | "Lee"                            | true
+  job_after    | "Ann Lee, who farms here"        | true
+  job_before   | "Town clerk Ann Lee"             | true
+  job          | "The mayor"                      | true
+  clause       | "I got nothing"                  | false
+  answer       | "Yes, we got nothing"            | false
+  item         | "Approved a truck for Millbrook" | false
+  description  | "A farmer from east of town"     | false
+}
+
+type Place = inside_marks | last_line | body_box | italic_box
+
+test "only a name goes with a removed quote, and any other line is published" (
+  line: DashLine,
+  place: Place,
+) {
+  text = "{each("— ", "–", "- ")}{line.text}"
+  (whole, upper, lower) = (cell(0, 1, 305, 365), cell(0, 1, 305, 345), cell(0, 1, 348, 365))
+  edition = quoted_between(match place {
+    :inside_marks => [headline("q", whole, "“We asked for help\n{text}”", 16.0)]
+    :last_line => [headline("q", whole, "“We asked for help.”\n{text}", 16.0)]
+    :body_box => [headline("q", upper, "“We asked for help.”", 16.0), body("s", lower, text)]
+    :italic_box => [headline("q", upper, "“We asked for help.”", 16.0), caption("s", lower, text)]
+  })
+
+  article = edition.articles[0]
+  published = article.quotes + article.body.map(block => block.text)
+  if line.is_name and place is not :inside_marks {
+    expect article.boxes == ["h", "a", "b"]
+  } else {
+    expect published.any(part => part.contains(text))
+  }
 }
