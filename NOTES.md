@@ -73,7 +73,9 @@ An em is the size of the body type, which is the type that most of the issue's t
   under it. That takes a new sentence under it, past any picture, deck or subhead, and a story that
   doesn't repeat it elsewhere, on any of its pages.
 - **A pull quote** that its article doesn't repeat word for word is kept, after the text. A speaker's
-  name after a dash is removed with a repeated quote, whether or not the article has it.
+  name after a dash is removed with a repeated quote, whether or not the article has it. That's one
+  word, two such as "The mayor", or words that end in two capitalized ones, with perhaps a comma and
+  a description. Any other line after a dash keeps the quote, or in body type is the story's text.
 - **Word for word** ignores case and the marks around a word, but not those in it, as in "re-sign" or
   "$2,500". A hyphen at the end of a line may go if the list has neither spelling. The parts around
   an ellipsis have to be in order. "Lee said" may be moved or reworded as "said Ann Lee", but only if

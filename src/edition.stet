@@ -133,19 +133,25 @@ fn body_of(pieces: [Piece], draft: Draft, list: WordList) -> List<Paragraph> {
   wording.paragraphs_of(texts, list)
 }
 
+// A pull quote with the line under it, if that's a box of its own.
+fn quote_at(pieces: [Piece], box: Size, list: WordList) -> Quote {
+  under = pieces.filter(piece => piece.leader == box and piece.role is :attribution)
+  Quote(([pieces[box].text] + under.map(piece => piece.text)).join("\n"), list)
+}
+
 fn repeated_quotes(pieces: [Piece], draft: Draft, list: WordList) -> List<Size> {
   // Only a pull quote is removed this way, and only if the text of its own article repeats it.
   claim every box in result {
     draft.boxes.has(box)
       and pieces[box].role is :quote
-      and repeats.is_repeated(Quote(pieces[box].text, list), body_of(pieces, draft, list))
+      and repeats.is_repeated(quote_at(pieces, box, list), body_of(pieces, draft, list))
   }
 
   pulled = draft.boxes.filter(box => pieces[box].role is :quote)
   if pulled.is_empty() { return [] }
 
   story = body_of(pieces, draft, list)
-  pulled.filter(box => repeats.is_repeated(Quote(pieces[box].text, list), story))
+  pulled.filter(box => repeats.is_repeated(quote_at(pieces, box, list), story))
 }
 
 // A draft only lists leaders, and one that's in no draft has been left out.

@@ -19,12 +19,37 @@ fn is_attribution(text: Str) -> Bool {
     and not prose.starts_in_lower_case(unicode.trim_where(text, c => not unicode.is_letter(c)))
     and not prose.ends_sentence(text)
     and text.words().count() <= max_attribution_words
+    and text.chars.list().count(prose.is_double_quote) % 2 == 0
 }
 
-pub fn without_attribution(text: Str) -> Text {
+// Whether an attribution only names someone, as "— Town clerk Ann Lee", "— Ann Lee, a farmer" and
+// "— The mayor" do.
+fn only_names(attribution: Str) -> Bool {
+  (front, description) = attribution.cut(',')
+  match unicode.words(unicode.trim_where(front, c => not unicode.is_letter(c))) {
+    [_] => description is none
+    ["The" | "A" | "An", _] => true
+    [.., first, last] => prose.is_capitalized(first) and prose.is_capitalized(last)
+    [] => false
+  }
+}
+
+// In body type, a line that opens with a dash may be an item of the story's own.
+fn gives_speaker(sheet: Sheet, piece: Piece) -> Bool {
+  is_attribution(piece.text) and (only_names(piece.text) or not sheet.is_body_type(piece.style))
+}
+
+fn without_attribution(text: Str) -> Text {
   lines = text.lines()
   end = lines.find_last_where(line => is_attribution(line)) else return text
   if end > 0 and is_attribution(lines[end..].join(" ")) { lines[..end].join("\n") } else { text }
+}
+
+// All of a quote that its article has to repeat for it to be removed.
+pub fn without_name(text: Str) -> Text {
+  bare = without_attribution(text)
+  lines = text.lines()
+  if only_names(lines[bare.lines().size..].join(" ")) { bare } else { copy text }
 }
 
 // Hyphens are dropped, since the two copies of a quote break in different places.
@@ -136,7 +161,7 @@ fn is_pull_quote(sheet: Sheet, piece: Piece) -> Bool {
   over = sheet.above(piece.area).filter(at => sheet.pieces[at].needs_story())
   under = sheet.below(piece.area)
     .map(at => sheet.pieces[at])
-    .filter(other => other.needs_story() and not is_attribution(other.text))
+    .filter(other => other.needs_story() and not gives_speaker(sheet, other))
   opens_story = under.any(other => other.byline is not none or other.continued_from is not none)
   if opens_story { return false }
 
@@ -238,7 +263,7 @@ pub fn find(edit sheet: Sheet, headlines: Set<Size>) {
     sheet.pieces[at].may_head = text
     for under in sheet.below(sheet.pieces[at].area) {
       speaker = sheet.pieces[under]
-      if speaker.needs_story() and is_attribution(speaker.text) {
+      if speaker.needs_story() and gives_speaker(sheet, speaker) {
         sheet.pieces[under].role = :attribution
         sheet.attach(under, at)
       }

@@ -14,7 +14,7 @@ fn stretches_of(text: Str, list: WordList) -> List<List<Word>> {
 }
 
 pub fn Quote.new(printed: Str, list: WordList) -> Quote {
-  text = wording.joined(quotes.without_attribution(printed), list)
+  text = wording.joined(quotes.without_name(printed), list)
   parts = unicode.split_where(text, prose.is_double_quote)
   var quote = Quote { whole: stretches_of(text, list), quoted: [], names: [] }
   for at, part in parts {

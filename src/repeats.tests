@@ -1,6 +1,6 @@
 import ./edition { Edition }
 import ./export { PageBox }
-import ./layouts { body, caption, cell, edition_of, headline, outline }
+import ./layouts { body, caption, cell, edition_of, headline, light_headline, outline }
 
 const list = "resign re-sign council well-worn"
 
@@ -156,7 +156,7 @@ fn quoted_between(inset: List<PageBox>) -> Edition {
 }
 
 test "a line after a dash isn't removed for a speaker's name if it says something" {
-  quote = headline("q", cell(0, 1, 305, 365), "“We asked for help\n— I got nothing”", 16.0)
+  quote = light_headline("q", cell(0, 1, 305, 365), "“We asked for help\n— I got nothing”", 16.0)
   expect quoted_between([quote]).articles[0].quotes == ["“We asked for help — I got nothing”"]
 
   edition = quoted_between([
@@ -188,7 +188,7 @@ test "only a name goes with a removed quote, and any other line is published" (
   text = "{each("— ", "–", "- ")}{line.text}"
   (whole, upper, lower) = (cell(0, 1, 305, 365), cell(0, 1, 305, 345), cell(0, 1, 348, 365))
   edition = quoted_between(match place {
-    :inside_marks => [headline("q", whole, "“We asked for help\n{text}”", 16.0)]
+    :inside_marks => [light_headline("q", whole, "“We asked for help\n{text}”", 16.0)]
     :last_line => [headline("q", whole, "“We asked for help.”\n{text}", 16.0)]
     :body_box => [headline("q", upper, "“We asked for help.”", 16.0), body("s", lower, text)]
     :italic_box => [headline("q", upper, "“We asked for help.”", 16.0), caption("s", lower, text)]
