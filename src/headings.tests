@@ -49,3 +49,25 @@ test "a bold line that closes a story isn't the next one's kicker" {
     ],
   ]) == ["h1 a signed", "h2 b"]
 }
+
+test "a small headline that reads like a byline still opens its story" {
+  title = each("Library Hires New Staff", "By The Numbers")
+  edition = edition_of([
+    [
+      headline("h1", cell(0, 1, 100, 130)),
+      body("a", cell(0, 1, 135, 300)),
+      headline("h2", cell(0, 1, 310, 325), title, 13.0),
+      body("b", cell(0, 1, 330, 500)),
+    ],
+  ])
+
+  expect edition.articles.map(article => article.headline) == ["News", title]
+}
+
+test "a sentence that opens with By isn't a byline" {
+  text = "  By Christmas Eve,\nMain Street was dark."
+  article = edition_of([
+    [headline("h", cell(0, 1, 100, 130)), body("a", cell(0, 1, 135, 300), text)],
+  ]).articles[0]
+  expect article.body[0].text == "By Christmas Eve, Main Street was dark."
+}
