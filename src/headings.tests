@@ -1,4 +1,4 @@
-import ./export { Style }
+import ./export { PageBox, Style }
 import ./layouts { body, cell, edition_of, headline, outline, styled }
 
 const bold = Style { font: "Helvetica", size: 9.0, is_bold: true }
@@ -70,4 +70,41 @@ test "a sentence that opens with By isn't a byline" {
     [headline("h", cell(0, 1, 100, 130)), body("a", cell(0, 1, 135, 300), text)],
   ]).articles[0]
   expect article.body[0].text == "By Christmas Eve, Main Street was dark."
+}
+
+table Title | text: Str {
+  plain     | "Library adds hours"
+  staff     | "Library Hires New Staff"
+  editor    | "New editor"
+  special   | "Special to the Fair"
+  numbers   | "By The Numbers"
+  two_lines | "By Any Means\nSays the Board"
+}
+
+type TitleSize = Int where 12 <= it <= 20
+type BylineSize = Int where 8 <= it <= 13
+data Item { title: Title, size: TitleSize, byline_size: BylineSize?, gives_job: Bool }
+type Items = List<Item> where it.size <= 4
+
+test "whatever their wording and size, stacked stories keep their headlines and bylines" (
+  items: Items,
+) {
+  var page: List<PageBox> = [headline("h", cell(0, 1, 100, 130)), body("a", cell(0, 1, 135, 195))]
+  var expected: List<(Text, List<Text>)> = [("News", [])]
+  for at, item in items {
+    var top = 230 + at * 200, bylines = List<Text>()
+    page.push(headline("h{at}", cell(0, 1, top - 30, top - 2), item.title.text, F64(item.size)))
+    if item.byline_size is some(size) {
+      bylines = if item.gives_job { ["By Ann Lee", "Staff Writer"] } else { ["By Ann Lee"] }
+      for line in bylines {
+        page.push(headline("{line} {at}", cell(0, 1, top, top + 14), line, F64(size)))
+        top += 15
+      }
+    }
+
+    page.push(body("a{at}", cell(0, 1, top, 395 + at * 200), "Some text. ".repeat(20)))
+    expected.push((item.title.text.replace("\n", " "), bylines))
+  }
+
+  expect edition_of([page]).articles.map(article => (article.headline, article.bylines)) == expected
 }
