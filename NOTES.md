@@ -39,6 +39,8 @@ An em is the size of the body type, which is the type that most of the issue's t
   continuation's or the story's above it. It's reported, unless it starts in the middle of a sentence
   and the story above has ended its own.
 - **A byline** is "By" and a name of two or more words, with perhaps a job title on the next line.
+  In a headline's size, it's a headline if it's directly under body type, and so is a job title with
+  no byline over it.
 - **A notice** is a whole line or two, at the top or bottom of a box. Its cue is capitalized, and at
   most four words. A bare page number is in the notice's own section. Without the word "page", one
   such as "I-95" has to be in the issue, unless the line opens with "See", "Please" or "Continued".

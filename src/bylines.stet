@@ -45,9 +45,13 @@ pub fn split_off(text: Str) -> (Text, Text)? {
 
   end = if lines.get(1) is some(second) and gives_job(second) { 2 } else { 1 }
   rest = lines[end..].join("\n")
-  if prose.starts_in_lower_case(rest) { return none }
+  is_unfinished = unicode.trim(lines[end - 1]).ends_with(",") and not rest.is_blank()
+  if is_unfinished or prose.starts_in_lower_case(rest) { return none }
   (lines[..end].map(line => unicode.words(line).join(" ")).join(", "), rest)
 }
+
+// Whether a byline names its author, and doesn't only give a job.
+pub fn has_name(byline: Str) -> Bool { prose.key_words(byline) is ["by", ..] }
 
 expect split_off("By Ann Lee\nStaff writer") == ("By Ann Lee, Staff writer", "")
 

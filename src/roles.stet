@@ -108,6 +108,26 @@ fn read_short_notices(issue: Issue, edit sheets: [Sheet], index_lines: Set<Size>
   }
 }
 
+// A small headline may be worded like a byline, as "By The Numbers" and "Library Hires New Staff"
+// are. But an author isn't named under the end of a story, and a job's title needs a name over it.
+fn is_headline_after_all(sheet: Sheet, piece: Piece) -> Bool {
+  line = piece.byline else return false
+  if piece.style.size < sheet.ems(headline_scale) { return false }
+
+  over = sheet.above(piece.area).map(at => sheet.pieces[at])
+  if not bylines.has_name(line) { return over.all(upper => upper.role is not :byline) }
+  not over.is_empty()
+    and over.all(upper => upper.role is :notice or sheet.is_body_type(upper.style))
+}
+
+fn restore_headlines(edit sheet: Sheet) {
+  for at in sheet.find_all(piece => is_headline_after_all(sheet, piece)) {
+    edit piece = sheet.pieces[at]
+    piece.put_byline_back()
+    piece.role = role_of(piece, sheet.body)
+  }
+}
+
 fn find_frames(edit sheet: Sheet) {
   bordered = sheet.find_all(piece => piece.has_border)
   for at in 0..sheet.pieces.size {
@@ -135,7 +155,10 @@ pub fn read_sheets(issue: Issue, index_lines: Set<Size>) -> List<Sheet> {
   var sheets = List.filled_by(issue.pages.size, page => Sheet { page, body, pieces: [] })
   for at, box in issue.boxes { sheets[box.page].pieces.push(read_piece(issue, at, body)) }
   read_short_notices(issue, edit sheets, index_lines)
-  for edit sheet in sheets { find_frames(edit sheet) }
+  for edit sheet in sheets {
+    restore_headlines(edit sheet)
+    find_frames(edit sheet)
+  }
 
   sheets
 }

@@ -97,6 +97,12 @@ pub fn Piece.has_news_marks(self) -> Bool {
   @byline is not none or @continued_from is not none or @continues_on is not none
 }
 
+// Makes the byline part of the text again, once it's known to be something else.
+pub fn Piece.put_byline_back(edit self) {
+  line = @byline.take() else return
+  @text = if @text.is_blank() { line } else { "{line}\n{@text}" }
+}
+
 // Whatever was attached to the piece goes along, so a leader is never attached to anything itself.
 pub fn Sheet.attach(edit self, at: Size, leader: Size) {
   require @pieces[leader].leader == @pieces[leader].box
