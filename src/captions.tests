@@ -227,3 +227,49 @@ test "a title keeps its caption if a box is printed over that, but not if a colu
     ],
   ]) == expected
 }
+
+test "a credit doesn't come between a caption and its picture" {
+  credit =
+    each("Associated Press", "By Ann Lee", "Ann Lee/The Courier", "Courtesy of the Lee family")
+  expect figures_of([
+    picture("p", cell(1, 2, 135, 300)),
+    styled("credit", cell(1, 2, 302, 314), credit, Style { font: "Helvetica", size: 6.0 }),
+    caption("c", cell(1, 2, 316, 340), "Geese pass."),
+  ]) == [Figure { pictures: ["p.jpg"], caption: "Geese pass.", credit }]
+}
+
+test "a caption isn't taken for a byline or for the story's text" {
+  text = each("The Library Staff", "iPads arrive at school.", "Ann Lee, ".repeat(65) + "and Jo.")
+  edition = edition_of([
+    story_with([
+      body("b", cell(1, 1, 500, 900), "Some text. ".repeat(99)),
+      picture("p", cell(1, 2, 135, 300)),
+      caption("c", cell(1, 2, 303, 340), text),
+    ]),
+  ])
+
+  expect edition.articles[0].figures == [Figure { pictures: ["p.jpg"], caption: text }]
+}
+
+test "a caption in two columns is whole, and in order" {
+  rest = each("pond.", "Mill Pond.")
+  expect figures_of([
+    picture("p", cell(1, 2, 135, 300)),
+    caption("c", cell(1, 1, 304, 340), "Geese pass the"),
+    caption("d", cell(2, 1, 303, 340), rest),
+  ]) == [Figure { pictures: ["p.jpg"], caption: "Geese pass the {rest}" }]
+}
+
+test "a caption that ends in a notice stays with its picture, and the notice is followed" {
+  edition = edition_of([
+    [
+      headline("h", cell(0, 2, 100, 130)),
+      picture("p", cell(0, 2, 135, 300)),
+      caption("c", cell(0, 2, 303, 340), "Geese pass.\nSee GEESE, page 2"),
+    ],
+    [body("x", cell(0, 1, 135, 300), "GEESE from page 1\n  They are early, the warden said.")],
+  ])
+
+  expect edition.articles.map(article => (article.figures, article.pages))
+    == [([Figure { pictures: ["p.jpg"], caption: "Geese pass." }], ["1", "2"])]
+}
