@@ -273,3 +273,88 @@ test "a caption that ends in a notice stays with its picture, and the notice is 
   expect edition.articles.map(article => (article.figures, article.pages))
     == [([Figure { pictures: ["p.jpg"], caption: "Geese pass." }], ["1", "2"])]
 }
+
+// The rest draws what a caption and its credit say, and how they're set.
+table Wording | first: Str            | rest: Str {
+  sentence    | "Geese pass over the" | "pond at dawn."
+  name        | "Geese pass over"     | "Mill Pond."
+  two         | "Geese pass."         | "They are early."
+  job         | "The Library"         | "Staff"
+  brand       | "iPads arrive at"     | "school."
+}
+
+table Credit | text: Str {
+  photo_by   | "Photo by Ann Lee"
+  by_name    | "By Ann Lee"
+  agency     | "Associated Press"
+  slashed    | "Ann Lee/The Courier"
+  staff      | "Ann Lee/Staff"
+  courtesy   | "Courtesy of the Lee family"
+  bare_name  | "LEE STUDIO"
+}
+
+type Setting = one_box | side_by_side | stacked | bold_lead_in
+
+data Captioned {
+  wording: Wording,
+  setting: Setting,
+  credit: Credit?,
+  is_credit_first: Bool,
+  has_text_under: Bool,
+}
+
+fn Captioned.boxes(self) -> List<PageBox> {
+  (first, rest) = (@wording.first, @wording.rest)
+  top = if @credit is not none and @is_credit_first { 316 } else { 303 }
+  (upper, lower) = (cell(1, 2, top, top + 12), cell(1, 2, top + 13, top + 25))
+  var boxes: List<PageBox> = match @setting {
+    :one_box => [caption("c", upper.union(lower), "{first} {rest}")]
+    :side_by_side => [
+      caption("c", cell(1, 1, top + 1, top + 25), first),
+      caption("d", cell(2, 1, top, top + 25), rest),
+    ]
+    :stacked => [caption("c", upper, first), caption("d", lower, rest)]
+    :bold_lead_in => [headline("c", upper, first, 8.0), caption("d", lower, rest)]
+  }
+
+  if @credit is some(credit) {
+    area = if @is_credit_first { cell(1, 2, 302, 313) } else { cell(2, 1, 330, 341) }
+    boxes.push(styled("credit", area, credit.text, Style { font: "Futura", size: 6.0 }))
+  }
+
+  if @has_text_under { boxes.push(body("b", cell(1, 2, 344, 500), "  It goes on.")) }
+  boxes + [picture("p", cell(1, 2, 135, 300))]
+}
+
+test "whatever a caption and its credit say, they're whole and with their picture" (
+  drawn: Captioned,
+) {
+  text = "  The story is in the type that most of the issue is in. ".repeat(3)
+  page =
+    story_with(drawn.boxes()).map(box => if box.id == "a" { PageBox { ..box, text } } else { box })
+  [article] = edition_of([page]).articles else panic("expected one article")
+  expect article.bylines.is_empty()
+    and article.body.size == if drawn.has_text_under { 2 } else { 1 }
+  expect article.figures == [
+    Figure {
+      pictures: ["p.jpg"],
+      caption: "{drawn.wording.first} {drawn.wording.rest}",
+      credit: drawn.credit?.text else "",
+    },
+  ]
+}
+
+test "a byline under a picture is still its story's" {
+  text = each(
+    body("b", cell(1, 1, 340, 500)),
+    styled("b", cell(1, 1, 340, 500), "It fell.", Style { size: 9.0 }),
+  )
+  over: List<PageBox> = each(
+    [picture("p", cell(1, 1, 135, 320))],
+    [picture("p", cell(1, 1, 135, 300)), caption("c", cell(1, 1, 303, 320))],
+  )
+
+  byline = headline("by", cell(1, 1, 323, 335), "By Ann Lee", each(8.0, 9.0))
+  article = edition_of([story_with(over + [byline, text])]).articles[0]
+  expect article.bylines == ["By Ann Lee"] and article.body.size == 2
+}
