@@ -55,7 +55,12 @@ An em is the size of the body type, which is the type that most of the issue's t
 - Jump headlines and notices count as their article's boxes, but aren't shown on its web page.
 - **A caption** is in other type than the body's, within 1.5 ems under its picture, or else beside, on
   or over it. Body type only counts if it spans a picture of several columns, and is otherwise kept
-  as the story's text. Pictures that share a caption are placed together.
+  as the story's text. Pictures that share a caption are placed together. It's at most 120 words,
+  unless most are capitalized, and only starts in lower case if it carries on from another box. A
+  full notice after its last sentence is its story's.
+- **A credit** is at most ten words. It mentions a photo, or reads like "Ann Lee/The Courier",
+  "Associated Press" or "Courtesy of…", or is a name in type of at most 0.75 em. Under a picture, "By
+  Ann Lee" is one if it's that small or heads no story, and a job title alone is the picture's too.
 - **A caption's title** in large type begins the caption. It's at most ten words, within 1.5 ems under
   the picture or its credit, and at most an em wider than the pictures that share the caption. All
   that starts directly under it has to be caption or credit, and body type never is. A box that's

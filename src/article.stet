@@ -49,12 +49,16 @@ fn quote_warning(quote: Str) -> Text {
   "a pull quote is possibly a headline: \"{unicode.truncate(quote, opening_columns)}\""
 }
 
+// The top of the highest part that's level with it, as the columns of one caption are.
+fn row_of(parts: [Piece], part: Piece) -> F64 {
+  tops =
+    parts.map(other => other.area.top).filter(top => top >= part.area.top - part.style.size / 2.0)
+  tops.min() else panic("it's one of the parts")
+}
+
 fn text_of(pieces: [Piece], role: Role) -> Text {
-  pieces
-    .filter(piece => piece.role == role)
-    .sorted_by(piece => piece.area.top)
-    .map(piece => piece.text)
-    .join("\n")
+  parts = pieces.filter(piece => piece.role == role)
+  parts.sorted_by(part => (row_of(parts, part), part.area.left)).map(part => part.text).join("\n")
 }
 
 fn figure_of(issue: Issue, parts: [Piece], edit flow: Flow, list: WordList) -> Figure {

@@ -1,42 +1,129 @@
 // Ties each caption and credit to its photograph. From then on they're one piece on the page.
+import unicode
+import ./bylines
 import ./export { Style }
+import ./flow
 import ./geometry { Area }
 import ./prose
 import ./sales
 import ./sheet { Piece, Sheet }
+import ./words { first_word }
 
 const max_caption_words = 120
 const max_credit_words = 10
 const max_title_words = 10
+const credit_scale = 0.75
 
 fn caption_gap(sheet: Sheet) -> F64 { sheet.ems(1.5) }
 
 // Such as "Staff photo by Ann Lee" or "Submitted photo".
-fn is_credit(text: Str) -> Bool {
+fn names_photo(text: Str) -> Bool {
   words = prose.key_words(text)
   words.size <= max_credit_words
     and words.first_items(3).any(word => word is "photo" | "photos" | "photograph")
     and (words.size <= 3 or words.has("by") or not prose.ends_sentence(text))
 }
 
+// Such as "Ann Lee/The Courier", "Associated Press" or "Courtesy of the Lee family".
+fn names_source(text: Str) -> Bool {
+  if text.cut('/') is (name, some(_)) {
+    words = unicode.words(name)
+    return words.size >= 2 and words.all(prose.is_capitalized)
+  }
+
+  prose.key_words(text) is ["courtesy", "of", ..] | [.., "associated", "press"]
+}
+
+// A credit may have been read as a byline.
+fn is_credit(sheet: Sheet, piece: Piece) -> Bool {
+  text = piece.byline else piece.text
+  if names_photo(text) { return true }
+  if text.words().count() > max_credit_words or prose.ends_sentence(text) { return false }
+
+  is_small_name = piece.style.size <= sheet.ems(credit_scale)
+    and unicode.words(text).last() is some(word)
+    and prose.is_capitalized(word)
+  is_small_name or names_source(text) or names_author(sheet, piece)
+}
+
 // A caption may end with a line such as "GEESE, Page 2", which mustn't part it from its picture.
 fn is_marked_as_story(sheet: Sheet, piece: Piece) -> Bool {
-  if not piece.has_short_notice or sheet.is_body_type(piece.style) { return piece.has_news_marks() }
-  piece.byline is not none or piece.continued_from is not none
+  if piece.byline is not none or piece.continued_from is not none { return true }
+  may_end_caption =
+    piece.has_short_notice or prose.ends_sentence(piece.text) and not flow.is_indented(piece.text)
+  piece.continues_on is not none and (sheet.is_body_type(piece.style) or not may_end_caption)
+}
+
+// The names of a team or a class may run to any length.
+fn is_short_text(piece: Piece) -> Bool {
+  (piece.is_kept_as(:body) or piece.is_kept_as(:subhead))
+    and (piece.text.words().count() <= max_caption_words
+      or unicode.words(piece.text).count(prose.is_capitalized) * 2 > piece.text.words().count())
+}
+
+// A word such as "iPads" may begin a sentence.
+fn starts_mid_sentence(text: Str) -> Bool {
+  prose.starts_in_lower_case(text)
+    and not first_word(unicode.trim(text)).chars.any(unicode.is_upper)
+    and not names_photo(text)
+}
+
+fn has_same_font(a: Piece, b: Piece) -> Bool {
+  a.style.font == b.style.font and a.style.size == b.style.size
+}
+
+// Whether a caption could break off just over it, or in the column on its left.
+fn has_earlier_part(sheet: Sheet, piece: Piece) -> Bool {
+  has_caption_type(sheet, piece) and sheet.pieces.any(other => {
+    if not has_same_font(other, piece) or not is_short_text(other) { return false }
+    is_on_left = other.area.left < piece.area.left
+      and (other.area.top - piece.area.top).abs() <= sheet.slack()
+      and sheet.pieces.any(
+        upper => is_close_under(sheet, piece, upper) and is_close_under(sheet, other, upper)
+      )
+    (is_on_left or is_close_under(sheet, piece, other)) and not prose.ends_sentence(other.text)
+  })
+}
+
+// Whether it's a byline with a name, in type that's too large to be a sure credit.
+fn names_author(sheet: Sheet, piece: Piece) -> Bool {
+  piece.byline is some(line)
+    and bylines.has_name(line)
+    and piece.style.size > sheet.ems(credit_scale)
+}
+
+// Whether a line such as "By Ann Lee" or "The Library Staff" could be a picture's, and no story's.
+fn is_doubtful_byline(sheet: Sheet, piece: Piece) -> Bool {
+  if not piece.is_kept_as(:byline) or not has_caption_type(sheet, piece) { return false }
+  if piece.continued_from is not none or piece.continues_on is not none { return false }
+
+  heads_story = sheet.below(piece.area).map(at => sheet.pieces[at]).any(under => {
+    under.role is :byline | :photograph
+      or under.role is :body | :subhead and under.style.size >= sheet.body.size
+  })
+
+  if not heads_story or piece.style.size <= sheet.ems(credit_scale) { return true }
+
+  not names_author(sheet, piece) and sheet.above(piece.area).all(at => {
+    upper = sheet.pieces[at]
+    upper.role is :photograph
+      or is_credit(sheet, upper) and not names_author(sheet, upper)
+      or is_short_text(upper) and has_same_font(upper, piece)
+  })
 }
 
 fn could_be_caption(sheet: Sheet, piece: Piece) -> Bool {
-  (piece.is_kept_as(:body) or piece.is_kept_as(:subhead))
-    and not is_marked_as_story(sheet, piece)
-    and (is_credit(piece.text) or not prose.starts_in_lower_case(piece.text))
-    and piece.text.words().count() <= max_caption_words
+  is_doubtful_byline(sheet, piece)
+    or is_short_text(piece)
+      and not is_marked_as_story(sheet, piece)
+      and (not starts_mid_sentence(piece.text) or has_earlier_part(sheet, piece))
 }
 
 // Type that's only larger than the body's is for a story that matters, and not for a caption.
 fn has_caption_type(sheet: Sheet, piece: Piece) -> Bool {
   is_enlarged = piece.style.size > sheet.body.size
     and sheet.is_body_type(Style { ..piece.style, size: sheet.body.size })
-  is_credit(piece.text) or not (sheet.is_body_type(piece.style) or is_enlarged)
+  names_photo(piece.text) or not (sheet.is_body_type(piece.style) or is_enlarged)
 }
 
 fn column_width(sheet: Sheet) -> F64? {
@@ -77,12 +164,14 @@ fn carries_on(sheet: Sheet, piece: Piece, upper: Piece) -> Bool {
     return has_caption_type(sheet, piece) or spans_picture(sheet, piece, upper)
   }
 
-  // A caption may have a credit over or under it, a title over it, or a second paragraph.
+  // A caption may have a credit over or under it, a title or a bold opening over it, or a second
+  // paragraph.
   has_caption_type(sheet, piece)
-    and (is_credit(piece.text)
-      or is_credit(upper.text)
+    and (is_credit(sheet, piece)
+      or is_credit(sheet, upper)
       or upper.role is :subhead | :headline
-      or upper.style == piece.style)
+      or upper.style == piece.style
+      or upper.style.is_bold and has_same_font(upper, piece))
 }
 
 // The parts of figures that match. `figures` has, for each piece, a photograph that it's known to
@@ -126,7 +215,7 @@ fn has_caption_under(sheet: Sheet, upper: Piece, picture: Area) -> Bool {
     and captions.any(piece => {
       carries_on(sheet, piece, upper)
         and sheet.share_a_column(piece.area, picture)
-        and (not is_credit(piece.text) or has_caption_under(sheet, piece, picture))
+        and (not is_credit(sheet, piece) or has_caption_under(sheet, piece, picture))
     })
 }
 
@@ -136,7 +225,7 @@ fn parts_above_title(sheet: Sheet, figures: [Size?], title: Piece) -> List<Size>
 
   // Only a credit may come between. Under a caption, it's the next story's headline.
   if parts.any(
-    at => sheet.pieces[at].role is not :photograph and not is_credit(sheet.pieces[at].text)
+    at => sheet.pieces[at].role is not :photograph and not is_credit(sheet, sheet.pieces[at])
   ) {
     return []
   }
@@ -198,13 +287,19 @@ pub fn attach(edit sheet: Sheet) {
 
   // Other places only count for a photograph that has no caption under it.
   texts = texts_and_titles.filter(at => sheet.pieces[at].role is not :headline)
-  captioned = texts.filter(at => not is_credit(sheet.pieces[at].text)).map(at => figures[at])
+  captioned = texts.filter(at => not is_credit(sheet, sheet.pieces[at])).map(at => figures[at])
   bare = photographs.filter(at => not captioned.has(figures[at]))
   for at in texts {
     piece = sheet.pieces[at]
     if figures[at] is not none or not has_caption_type(sheet, piece) { continue }
-    candidates = if is_credit(piece.text) { photographs } else { bare }
-    tie(edit figures, at, candidates.filter(other => borders_on(sheet, piece, sheet.pieces[other])))
+    parts = if piece.role is :byline or starts_mid_sentence(piece.text) {
+      parts_above(sheet, figures, piece, upper => carries_on(sheet, piece, upper))
+    } else {
+      candidates = if is_credit(sheet, piece) { photographs } else { bare }
+      candidates.filter(other => borders_on(sheet, piece, sheet.pieces[other]))
+    }
+
+    tie(edit figures, at, parts)
   }
 
   for at, figure in figures {
@@ -212,9 +307,15 @@ pub fn attach(edit sheet: Sheet) {
     sheet.pieces[at].role = match sheet.pieces[at].role {
       :photograph => :photograph
       :headline => :caption
-      else => if is_credit(sheet.pieces[at].text) { :credit } else { :caption }
+      else => if is_credit(sheet, sheet.pieces[at]) { :credit } else { :caption }
     }
 
+    sheet.pieces[at].put_byline_back()
     sheet.attach(at, leader)
+
+    // A story only follows its leaders' notices.
+    if not sheet.pieces[at].has_short_notice and sheet.pieces[leader].continues_on is none {
+      sheet.pieces[leader].continues_on = sheet.pieces[at].continues_on.take()
+    }
   }
 }
