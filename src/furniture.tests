@@ -1,5 +1,5 @@
 import ./export { PageBox }
-import ./layouts { body, cell, edition_of, headline, outline, summary }
+import ./layouts { body, caption, cell, edition_of, headline, outline, picture, summary }
 
 test "the nameplate and the line under it aren't a story" {
   expect outline([
@@ -141,4 +141,25 @@ test "wherever a section is, its items have only their own headlines" (departmen
   }
 
   expect outline([page]) == expected + ["name: furniture"]
+}
+
+// A story whose picture ends near the foot of the page.
+fn at_foot(id: Str, under: List<PageBox>) -> List<PageBox> {
+  [
+    headline("{id}h", cell(0, 2, 900, 930)),
+    body("{id}a", cell(0, 1, 935, 1135), "  Some text. ".repeat(20)),
+    picture("{id}p", cell(1, 1, 935, 1130)),
+  ] + under
+}
+
+test "a caption, a credit or a story's last line at the foot of a page isn't a folio" {
+  named = caption("c", cell(1, 1, 1133, 1148), "The Millbrook Courier turns 100.")
+  expect outline([at_foot("", [named])]) == ["h p c a"]
+
+  last = body("b", cell(0, 1, 1137, 1160), "Send entries to the Millbrook Courier\nby Friday.")
+  expect outline([at_foot("", [last])]) == ["h p a b"]
+
+  credited =
+    ["1", "2"].map(id => at_foot(id, [caption(id, cell(1, 1, 1133, 1143), "Photo by Ann Lee")]))
+  expect outline(credited) == ["1h 1p 1 1a", "2h 2p 2 2a"]
 }
