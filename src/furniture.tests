@@ -163,3 +163,50 @@ test "a caption, a credit or a story's last line at the foot of a page isn't a f
     ["1", "2"].map(id => at_foot(id, [caption(id, cell(1, 1, 1133, 1143), "Photo by Ann Lee")]))
   expect outline(credited) == ["1h 1p 1 1a", "2h 2p 2 2a"]
 }
+
+table Mention | text: Str {
+  paper       | "Lee joins the Millbrook Courier."
+  date        | "The span fell on March 12, 1987."
+  unfinished  | "Readers of the Millbrook Courier"
+}
+
+table Folio | text: Str {
+  paper     | "The Millbrook Courier"
+  date      | "Thursday, March 12, 1987"
+  page      | "Page 2, The Millbrook Courier, Millbrook, N.Y."
+}
+
+type Credit = absent | photo_by | slashed
+type Lift = Int where 0 <= it <= 80
+type PageCount = Int where 1 <= it <= 3
+
+test "however near the foot of the page its story ends, only the folio is removed" (
+  mention: Mention,
+  folio: Folio,
+  credit: Credit,
+  lift: Lift,
+  page_count: PageCount,
+) {
+  end = 1170 - lift
+  pages = List.filled_by(page_count, page => {
+    own = "Lee ".repeat(page)
+    var boxes: List<PageBox> = [
+      headline("{page}h", cell(0, 2, 900, 930)),
+      body("{page}a", cell(0, 1, 935, end - 13), "  Some text. ".repeat(20)),
+      body("{page}b", cell(0, 1, end - 11, end), "And {own}{mention.text}"),
+      picture("{page}p", cell(1, 1, 935, end - 26)),
+      caption("{page}c", cell(1, 1, end - 24, end - 12), own + mention.text),
+      body("folio {page}", cell(0, 2, 1175, 1185), folio.text),
+    ]
+
+    line = if credit is :slashed { "Ann Lee/Millbrook Courier" } else { "Photo by Ann Lee" }
+    if credit is not :absent {
+      boxes.push(caption("{page}r", cell(1, 1, end - 10, end), line))
+    }
+
+    boxes
+  })
+
+  expect edition_of(pages).unplaced.map(entry => "{entry.id}: {entry.reason.name}")
+    == List.filled_by(page_count, page => "folio {page}: furniture")
+}
