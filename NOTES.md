@@ -73,6 +73,9 @@ An em is the size of the body type, which is the type that most of the issue's t
 - **An advertisement** has a label such as "Paid advertisement", or else is mostly not in body type,
   has no byline or notice, and shows two signs of selling, such as a price and a phone number.
 - The nameplate, folios, section names, empty boxes and boxes off the page are removed and reported.
+- **A folio** is a short line in the top or bottom 6% of a page that gives the page, the paper or the
+  date, or is on several pages. One that says more is kept if it's on one page only, and is under a
+  picture or runs on in a column. So is a credit under a picture.
 - **A section's name** is removed wherever only smaller headlines are directly under it. In the top
   12% of a page, pictures or headlines of any size may be under it, or nothing.
 - **A headline isn't taken for a pull quote** just because it ends in the period of a capitalized word

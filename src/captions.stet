@@ -34,6 +34,8 @@ fn names_source(text: Str) -> Bool {
   prose.key_words(text) is ["courtesy", "of", ..] | [.., "associated", "press"]
 }
 
+pub fn reads_as_credit(text: Str) -> Bool { names_photo(text) or names_source(text) }
+
 // A credit may have been read as a byline.
 fn is_credit(sheet: Sheet, piece: Piece) -> Bool {
   text = piece.byline else piece.text
@@ -155,6 +157,17 @@ fn is_close_under(sheet: Sheet, piece: Piece, upper: Piece) -> Bool {
   sheet.is_over(upper.area, piece.area)
     and upper.area.gap_down_to(piece.area) <= caption_gap(sheet)
     and not is_parted_from(sheet, piece, upper)
+}
+
+// Whether it's where a caption or a credit would be: close under a picture, or under a box that is.
+pub fn is_under_picture(sheet: Sheet, piece: Piece) -> Bool {
+  sheet.pieces.any(upper => {
+    is_close_under(sheet, piece, upper)
+      and (upper.role is :photograph
+        or sheet.pieces.any(
+          picture => picture.role is :photograph and is_close_under(sheet, upper, picture)
+        ))
+  })
 }
 
 // Whether the text is the next part of a figure, if `upper` is in one.

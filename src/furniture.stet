@@ -1,10 +1,16 @@
 // Removes what's printed on a page whatever the news is: the nameplate, folios and section names.
+import unicode
+import ./captions
 import ./export { Issue, page_key }
 import ./prose
 import ./sheet { Piece, Sheet }
 
 const margin_share = 0.06
 const max_folio_words = 20
+
+const weekdays: List<Text> = [
+  "monday", "tuesday", "wednesday", "thursday", "friday", "saturday", "sunday",
+]
 
 const section_names: List<Text> = [
   "business",
@@ -49,6 +55,22 @@ fn is_nameplate(issue: Issue, piece: Piece) -> Bool {
     and phrase(piece.text).trim_prefix(" the ").trim() == paper_name(issue)
 }
 
+// Whether a line says more than which paper, day and page it's on.
+fn has_own_words(issue: Issue, words: [Text]) -> Bool {
+  known = prose.key_words("the {issue.paper} {issue.date}")
+  not words.has("page") and words.any(word => not known.has(word) and not weekdays.has(word))
+}
+
+fn is_line_of_column(sheet: Sheet, piece: Piece) -> Bool {
+  unicode.words(piece.text).any(prose.starts_in_lower_case) and sheet.pieces.any(other => {
+    other.box != piece.box
+      and other.role is :body
+      and other.style == piece.style
+      and other.area.has_sides_of(piece.area, sheet.slack())
+      and other.area.gap_to(piece.area) <= sheet.slack()
+  })
+}
+
 // `running_lines` has the pages that each line in a margin is on.
 fn is_folio(
   issue: Issue,
@@ -64,10 +86,20 @@ fn is_folio(
   if not is_in_margin(issue, sheet, piece) { return false }
 
   words = without_numbers(piece.text)
-  words is [] | ["page"]
-    or phrase(piece.text).contains(" {paper_name(issue)} ")
+  if words is [] | ["page"] { return true }
+
+  is_running = running_lines.get(words) is some(pages) and pages.size > 1
+  names_issue = phrase(piece.text).contains(" {paper_name(issue)} ")
     or phrase(piece.text).contains(phrase(issue.date))
-    or running_lines.get(words) is some(pages) and pages.size > 1
+  if not is_running and not names_issue { return false }
+  if not has_own_words(issue, words) { return true }
+
+  // A credit may be on several pages, but a caption or a line of text only on one.
+  if captions.is_under_picture(sheet, piece) {
+    is_running and not captions.reads_as_credit(piece.text)
+  } else {
+    is_running or not is_line_of_column(sheet, piece)
+  }
 }
 
 // "SCHOOLS" may be the cue over a continuation's deck, and then the story can't be joined without
