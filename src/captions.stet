@@ -215,6 +215,7 @@ fn is_printed_over(sheet: Sheet, piece: Piece, other: Piece) -> Bool {
 // Whether the picture's caption is under it, or under a credit there, with no story's text
 // alongside.
 fn has_caption_under(sheet: Sheet, upper: Piece, picture: Area) -> Bool {
+  claim terminates
   decreases sheet.count_below(upper.area.top)
 
   under = sheet.below(upper.area).map(at => sheet.pieces[at])
@@ -222,6 +223,10 @@ fn has_caption_under(sheet: Sheet, upper: Piece, picture: Area) -> Bool {
   first = under.filter(piece => piece.area.top <= top + sheet.slack())
   captions =
     first.filter(piece => could_be_caption(sheet, piece) and has_caption_type(sheet, piece))
+  prove every piece in captions {
+    sheet.count_below(piece.area.top) < sheet.count_below(upper.area.top)
+  }
+
   first.all(
     piece => captions.any(other => other.box == piece.box or is_printed_over(sheet, piece, other))
   )
@@ -280,7 +285,8 @@ fn tie(edit figures: [Size?], caption: Size, parts: [Size]) {
   figures[caption] = figure
 }
 
-pub fn attach(edit sheet: Sheet) {
+// Returns, for each piece that's in a figure, the photograph that leads it.
+fn find_figures(sheet: Sheet) -> List<Size?> {
   photographs = sheet.find_all(piece => piece.is_kept_as(:photograph))
   var figures = List<Size?>.filled(sheet.pieces.size, none)
   for at in photographs { figures[at] = at }
@@ -315,7 +321,11 @@ pub fn attach(edit sheet: Sheet) {
     tie(edit figures, at, parts)
   }
 
-  for at, figure in figures {
+  figures
+}
+
+pub fn attach(edit sheet: Sheet) {
+  for at, figure in find_figures(sheet) {
     leader = figure else continue
     sheet.pieces[at].role = match sheet.pieces[at].role {
       :photograph => :photograph
