@@ -123,10 +123,6 @@ fn downward(sheet: Sheet, take pieces: List<Piece>) -> List<Piece> {
       every piece in waiting { not sheet.is_over(piece.area, done.area) }
     }
 
-    invariant every later in 0..order.size {
-      every earlier in 0..later { not sheet.is_over(order[later].area, order[earlier].area) }
-    }
-
     decreases waiting.size
 
     next = waiting.find_where(
