@@ -14,6 +14,15 @@
   "Pies are $5", so an advertisement of that shape needs a frame or a label to be removed.
 - **Does rule 5 cover a speaker's name after a dash,** as in "— Ann Lee" under a quote? It's taken not
   to, so a repeated quote is removed even if that name is wrong. articles.json has its full text.
+- **May a notice share the text's last line?** It's taken not to. In "Ann Lee (Continued on page 2)"
+  the name is read as the cue, so it's left off the page, and the story is marked as incomplete.
+  Reading it as text would do the opposite to "Bridge (Continued on page 2)".
+- **May a notice's box lie inside the foot of its column's box?** It's taken not to. The notice and the
+  continuation are reported, but the story isn't marked as incomplete.
+- **Should a bold line in a column open a story,** as over a brief? Under 1.25 ems it's a subhead, so
+  such briefs are published as one article, with no warning.
+- **Should doubtful advertisements be listed apart?** A calendar in small type with a price and an
+  address is removed as one, and so is a framed photograph whose caption says "paid for by".
 
 ## Rules that must always hold
 1. Nothing goes missing or appears twice: every box is in one article, or in the report with a reason.
