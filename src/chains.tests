@@ -267,3 +267,42 @@ test "an ending is joined just when no other printed notice competes, in a story
     }
   }
 }
+
+const bridge_text = "  The council will close the bridge\nin May, and expects the repairs to\ntake most of the summer."
+
+const library_text = "  The library will stay open late\non Fridays.\n  The cost falls on\n"
+
+test "a notice that ends the text's last line is followed, and only takes capitals for its cue" {
+  pages: List<List<PageBox>> = [
+    story("a", 0, "Bridge to close", "  It was signed by\nAnn Lee. (Continued on page 2)")
+      + story("b", 1, "Library adds hours", library_text + "the town (Continued on page 2)")
+      + story("c", 2, "Home is damaged", "  Nobody was hurt.\nFIRE (Continued on page 2)"),
+    ending("x", 0, "BRIDGE", "  The voters will meet in April.")
+      + ending("y", 1, "LIBRARY", "and the county alike.")
+      + ending("z", 2, "FIRE", "  The family is with friends."),
+  ]
+
+  expect summary(pages) == "3 articles, 0 boxes not placed, 0 removed, 0 to check"
+  expect edition_of(pages).articles.map(article => article.body.map(block => block.text)) == [
+    ["It was signed by Ann Lee.", "The voters will meet in April."],
+    [
+      "The library will stay open late on Fridays.",
+      "The cost falls on the town and the county alike.",
+    ],
+    ["Nobody was hurt.", "The family is with friends."],
+  ]
+}
+
+test "a story doesn't get the ending of one whose notice shares a line with its text" {
+  pages: List<List<PageBox>> = [
+    story("a", 0, "Bridge to close", bridge_text + "\n(Continued on page 2)")
+      + story("b", 2, "Library adds hours", library_text + "the town (Continued on page 2)"),
+    [
+      styled("from", cell(0, 1, 126, 137), "Continued from page 1", bold),
+      body("x", cell(0, 1, 140, 173), "and the county alike."),
+    ],
+  ]
+
+  expect summary(pages) == "2 articles, 2 boxes not placed, 0 removed, 2 to check"
+  expect edition_of(pages).articles.map(article => article.missing_page) == ["2", "2"]
+}
