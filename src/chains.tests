@@ -306,3 +306,67 @@ test "a story doesn't get the ending of one whose notice shares a line with its 
   expect summary(pages) == "2 articles, 2 boxes not placed, 0 removed, 2 to check"
   expect edition_of(pages).articles.map(article => article.missing_page) == ["2", "2"]
 }
+
+// The rest draws how each story's notice is printed. None gives a cue, so each fits its own story's
+// ending, and any ending that has no headline.
+table LastWords | text: Str {
+  lower_case    | "the town"
+  name          | "Ann Lee"
+  sentence      | "Ann Lee."
+  number        | "$2,500"
+  aside         | "the town (and county)"
+  some_capitals | "the FBI"
+  many_capitals | "THE TOWN AND THE COUNTY ALIKE"
+}
+
+table Parenthesis | text: Str {
+  plain           | "(Continued on page 2)"
+  lower_case      | "(continued on Page Two)"
+  shortened       | "(Cont’d on p. 2)"
+  with_column     | "(Cont. on Page 2, Col. 3)."
+}
+
+type Setting = own_line | same_line | wrapped
+type Rest = absent | headed | bare
+data Broken { last_words: LastWords, notice: Parenthesis, setting: Setting, rest: Rest }
+type Front = List<Broken> where it.size <= 3
+
+const topics: List<Text> = ["Bridge", "Library", "Harvest"]
+
+fn Broken.start(self, at: Int) -> List<PageBox> {
+  text = "  Story {at} is in the type that most of the issue is in, says\n{@last_words.text}"
+  notice = @notice.text
+  story("a{at}", at, "{topics[at]} news", match @setting {
+    :own_line => "{text}\n{notice}"
+    :same_line => "{text} {notice}"
+    :wrapped => "{text} {notice.replace(" on ", "\non ")}"
+  })
+}
+
+fn Broken.end(self, at: Int) -> List<PageBox> {
+  boxes = ending("x{at}", at, topics[at], "and ends in {at}.")
+  match @rest {
+    :absent => []
+    :headed => boxes
+    :bare => copy boxes[1..]
+  }
+}
+
+test "however its notice is set, a story keeps its words, and has its own ending or is marked" (
+  front: Front,
+) {
+  articles = edition_of([
+    List.filled_by(front.size, at => front[at].start(at)).flat_map(boxes => boxes),
+    List.filled_by(front.size, at => front[at].end(at)).flat_map(boxes => boxes),
+  ]).articles
+
+  expect articles.size == front.size
+  for at, one in front {
+    is_sure =
+      one.rest is not :absent and (front.size == 1 or front.all(other => other.rest is not :bare))
+    start = "Story {at} is in the type that most of the issue is in, says {one.last_words.text}"
+    expect articles[at].body.map(block => block.text)
+      == [if is_sure { "{start} and ends in {at}." } else { start }]
+    expect (articles[at].missing_page is none) == is_sure
+  }
+}
