@@ -14,9 +14,6 @@
   "Pies are $5", so an advertisement of that shape needs a frame or a label to be removed.
 - **Does rule 5 cover a speaker's name after a dash,** as in "— Ann Lee" under a quote? It's taken not
   to, so a repeated quote is removed even if that name is wrong. articles.json has its full text.
-- **May a notice share the text's last line?** It's taken not to. In "Ann Lee (Continued on page 2)"
-  the name is read as the cue, so it's left off the page, and the story is marked as incomplete.
-  Reading it as text would do the opposite to "Bridge (Continued on page 2)".
 - **May a notice's box lie inside the foot of its column's box?** It's taken not to. The notice and the
   continuation are reported, but the story isn't marked as incomplete.
 - **Should a bold line in a column open a story,** as over a brief? Under 1.25 ems it's a subhead, so
@@ -53,6 +50,10 @@ An em is the size of the body type, which is the type that most of the issue's t
 - **A notice** is a whole line or two, at the top or bottom of a box. Its cue is capitalized, and at
   most four words. A bare page number is in the notice's own section. Without the word "page", one
   such as "I-95" has to be in the issue, unless the line opens with "See", "Please" or "Continued".
+- A full continued-on notice in parentheses may also end the text's last line, or wrap onto it, if it
+  opens with "Continued", "Cont'd" or "Cont.". It's read as if it had its own line, and the words
+  before it stay in the story. They're its cue only if they could be one, and are all in capitals or
+  are all else that's in the box.
 - **A short notice,** "BRIDGE, Page 2" or "See Page 3" with no closing period, only counts if that
   page has a continued-from notice that fits it, and that no full notice fits, even one in no story.
   Otherwise it's text, as it also is at the end of a caption, or in no story itself.
@@ -66,7 +67,7 @@ An em is the size of the body type, which is the type that most of the issue's t
   or over it. Body type only counts if it spans a picture of several columns, and is otherwise kept
   as the story's text. Pictures that share a caption are placed together. It's at most 120 words,
   unless most are capitalized, and only starts in lower case if it carries on from another box. A
-  full notice after its last sentence is its story's.
+  full notice after its last sentence, or on its last line, is its story's.
 - **A credit** is at most ten words. It mentions a photo, or reads like "Ann Lee/The Courier",
   "Associated Press" or "Courtesy of…", or is a name in type of at most 0.75 em. Under a picture, "By
   Ann Lee" is one if it's that small or heads no story, and a job title alone is the picture's too.

@@ -48,11 +48,13 @@ fn is_credit(sheet: Sheet, piece: Piece) -> Bool {
   is_small_name or names_source(text) or names_author(sheet, piece)
 }
 
-// A caption may end with a line such as "GEESE, Page 2", which mustn't part it from its picture.
+// A caption may end with a line such as "GEESE, Page 2" or "the pond (Continued on page 2)", which
+// mustn't part it from its picture.
 fn is_marked_as_story(sheet: Sheet, piece: Piece) -> Bool {
   if piece.byline is not none or piece.continued_from is not none { return true }
-  may_end_caption =
-    piece.has_short_notice or prose.ends_sentence(piece.text) and not flow.is_indented(piece.text)
+  may_end_caption = piece.has_short_notice
+    or (piece.has_run_in_notice or prose.ends_sentence(piece.text))
+      and not flow.is_indented(piece.text)
   piece.continues_on is not none and (sheet.is_body_type(piece.style) or not may_end_caption)
 }
 

@@ -274,6 +274,21 @@ test "a caption that ends in a notice stays with its picture, and the notice is 
     == [([Figure { pictures: ["p.jpg"], caption: "Geese pass." }], ["1", "2"])]
 }
 
+test "so does one whose last line ends in a notice, even with no period" {
+  text = each("Geese pass.", "Geese over the pond", "Signs of spring\nat Mill Pond")
+  edition = edition_of([
+    [
+      headline("h", cell(0, 2, 100, 130)),
+      picture("p", cell(0, 2, 135, 300)),
+      caption("c", cell(0, 2, 303, 340), "{text} (Continued on page 2)"),
+    ],
+    [body("x", cell(0, 1, 135, 300), "From page 1\n  They are early, the warden said on Monday.")],
+  ])
+
+  expect edition.articles.map(article => (article.figures, article.pages))
+    == [([Figure { pictures: ["p.jpg"], caption: text.replace("\n", " ") }], ["1", "2"])]
+}
+
 // The rest draws what a caption and its credit say, and how they're set.
 table Wording | first: Str            | rest: Str {
   sentence    | "Geese pass over the" | "pond at dawn."

@@ -156,7 +156,12 @@ pub fn read(line: Str, pages: [Page], here: Size) -> Notice? {
 }
 
 // A box's text without its notices.
-pub data Parted { continued_from: Notice?, text: Text, continues_on: Notice? }
+pub data Parted {
+  continued_from: Notice?,
+  text: Text,
+  continues_on: Notice?,
+  has_run_in_notice: Bool = false,  // continues_on shared a line with the text
+}
 
 // Takes a notice out of `lines`, from the first of the ranges that holds one.
 fn take_out(
@@ -196,10 +201,33 @@ fn last_lines(lines: [Str]) -> List<(Int, Int)> {
   [(lines.size - 1, lines.size), (lines.size - 2, lines.size)]
 }
 
+// Whether the words are a continued-on notice such as "(Continued on page 2)", and no more.
+fn is_in_parentheses(notice: Str, pages: [Page], here: Size) -> Bool {
+  printed_lines(notice).size <= 2
+    and notice.cut(')').1 is some(after)
+    and prose.key_words(after).is_empty()
+    and prose.key_words(notice) is ["continued" | "contd" | "cont", ..]
+    and read(notice, pages, here)?.direction == :continues_on
+}
+
+// Breaks the line before a notice in parentheses that ends the text, unless the words there are its
+// cue.
+fn with_notice_on_own_line(text: Str, pages: [Page], here: Size) -> Text {
+  (front, some(back)) = text.cut_last('(') else return text
+  notice = "({back}"
+  if not is_in_parentheses(notice, pages, here) { return text }
+
+  (earlier, words) = unicode.split_suffix_where(front, c => c != '\n')
+  has_cue = (prose.is_in_capitals(words) or earlier.is_blank())
+    and read(words + notice, pages, here) is not none
+  if has_cue or prose.key_words(words).is_empty() { text } else { "{front.trim_end()}\n{notice}" }
+}
+
 // A notice takes one or two lines. It's at the top or the bottom of its box, or under a jump
 // headline that's in the same box. One line is tried first, so that no text is taken for a cue.
 pub fn split_off(text: Str, pages: [Page], here: Size) -> Parted {
-  var lines = printed_lines(text)
+  printed = with_notice_on_own_line(text, pages, here)
+  var lines = printed_lines(printed)
   both = whole_box(lines)
   under_headline: List<(Int, Int)> = if lines.size <= 3 {
     [(lines.size - 1, lines.size)]
@@ -216,7 +244,12 @@ pub fn split_off(text: Str, pages: [Page], here: Size) -> Parted {
     return Parted { continued_from, text, continues_on }
   }
 
-  Parted { continued_from, text: lines.join("\n"), continues_on }
+  Parted {
+    continued_from,
+    text: lines.join("\n"),
+    continues_on,
+    has_run_in_notice: printed != text,
+  }
 }
 
 // Returns the rest of a box that ends with a short notice, and the notice.

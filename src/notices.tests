@@ -127,3 +127,49 @@ test "a line that can only be a notice may name a page that's missing from the e
   line = each("See BRIDGE, C4", "Please turn to BRIDGE, C4", "(Continued on C4)", "Turn to page C4")
   expect reading(line, ["A1", "A2"]).starts_with("continues_on c4")
 }
+
+fn parting(text: Str) -> Text {
+  parted = split_off(text, pages_of(["1", "2"]), 0)
+  notice = parted.continues_on else return parted.text
+  "{parted.text}|{notice.page} [{notice.cue.join(" ")}]"
+}
+
+test "the words before a notice in parentheses are its cue if they're in capitals or alone" {
+  expect parting("It fell.\nFIRE (Continued on page 2)") == "It fell.|2 [fire]"
+  expect parting("It fell.\nFIRE (Continued\non page 2)") == "It fell.|2 [fire]"
+  expect parting("Fire (Continued on page 2)") == "|2 [fire]"
+  expect parting("SCHOOL\nBOARD (Continued on page 2)") == "|2 [school board]"
+  expect parting("It fell.\n■ (Continued on page 2)") == "It fell.|2 []"
+}
+
+test "any other words before it stay as they were printed" {
+  words = each(
+    "It fell.\nFire",
+    "It fell.\n  The coun-",
+    "COSTS RISE\nAnn Lee",
+    "the town",
+    "Ann Lee And Jo Cruz Did",
+  )
+
+  expect parting("{words} (Continued on page 2)\n") == "{words}|2 []"
+  expect parting("{words}(Continued on page 2, see FIRE)") == "{words}|2 [fire]"
+}
+
+test "what's left of a continuation's box isn't a box by itself" {
+  expect parting("Continued from page 2\nAnn Lee (Continued on page 2)") == "Ann Lee|2 []"
+}
+
+test "no other notice may share a line with the text" {
+  text = "It fell on\nthe town " + each(
+    "(See BRIDGE, page 2)",
+    "(Continues on page 2)",
+    "(Continued from page 2)",
+    "(Continued on Monday)",
+    "(Continued on page 2) today.",
+    "(Continued on page 2)\nIt is old.",
+    "(Continued on page 2",
+    "Continued on page 2",
+  )
+
+  expect parting(text) == text
+}

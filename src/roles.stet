@@ -59,6 +59,7 @@ fn read_piece(issue: Issue, at: Size, body: Style) -> Piece {
   parted = notices.split_off(box.text, issue.pages, box.page)
   piece.continued_from = parted.continued_from
   piece.continues_on = parted.continues_on
+  piece.has_run_in_notice = parted.has_run_in_notice
   piece.text = parted.text
 
   if box.style.size < body.size * max_byline_scale
