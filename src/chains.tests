@@ -370,3 +370,36 @@ test "however its notice is set, a story keeps its words, and has its own ending
     expect (articles[at].missing_page is none) == is_sure
   }
 }
+
+const bridge_rest = ending("x", 0, "BRIDGE", "  The voters will meet in April.")
+
+test "a notice that's laid over the foot of its column is followed" {
+  pages: List<List<PageBox>> = [
+    [
+      headline("h", cell(0, 2, 100, 122), "Bridge to close", 18.0),
+      body("a", cell(0, 1, 126, 426), bridge_text),
+      body("b", cell(1, 1, 126, 426), "  It needs a new deck and rails."),
+      styled("on", cell(1, 1, 415, 426), "See BRIDGE, page 2", bold),
+    ],
+    bridge_rest,
+  ]
+
+  expect summary(pages) == "1 article, 0 boxes not placed, 0 removed, 0 to check"
+  expect edition_of(pages).articles[0].pages == ["1", "2"]
+}
+
+test "so is a short one, and a story is marked if such a notice leads nowhere" {
+  pages: List<List<PageBox>> = [
+    story("a", 0, "Bridge to close", bridge_text)
+      + story("b", 2, "Library adds hours", "  The library will stay open late.")
+      + [
+        styled("on", cell(0, 1, 379, 390), "BRIDGE, Page 2", bold),
+        styled("on2", cell(2, 1, 389, 400), "See LIBRARY, page 3", bold),
+      ],
+    bridge_rest,
+  ]
+
+  expect summary(pages) == "2 articles, 0 boxes not placed, 0 removed, 1 to check"
+  expect edition_of(pages).articles.map(article => (article.pages, article.missing_page))
+    == [(["1", "2"], none), (["1"], "3")]
+}
