@@ -1,5 +1,6 @@
 import ./export { PageBox, Style }
-import ./layouts { body, cell, edition_of, headline, outline, styled, summary }
+import ./geometry { Area }
+import ./layouts { body, caption, cell, edition_of, headline, outline, picture, styled, summary }
 
 // A headline and a column of text, whose ids are the story's name in capitals and in lower case.
 fn story(name: Str, column: Int, title: Str, text: Str) -> List<PageBox> {
@@ -402,4 +403,58 @@ test "so is a short one, and a story is marked if such a notice leads nowhere" {
   expect summary(pages) == "2 articles, 0 boxes not placed, 0 removed, 1 to check"
   expect edition_of(pages).articles.map(article => (article.pages, article.missing_page))
     == [(["1", "2"], none), (["1"], "3")]
+}
+
+// The rest draws where a notice's box is in a column that ends at 400, and what comes under it.
+table Pointer | text: Str {
+  full        | "See BRIDGE, page 2"
+  two_lines   | "BRIDGE\n(Continued on page 2)"
+  cue_only    | "BRIDGE, Page 2"
+  page_only   | "See Page 2"
+  astray      | "See BRIDGE, page 3"
+}
+
+type Underneath = nothing | text | next_story | photograph | quote
+type Rise = Int where -1 <= it <= 22
+type Height = Int where 8 <= it <= 22
+
+data Laid {
+  pointer: Pointer,
+  rise: Rise,
+  height: Height,
+  is_short_column: Bool,
+  underneath: Underneath,
+}
+
+fn Laid.pages(self, foot: Int, notice: Area) -> List<List<PageBox>> {
+  top = if @is_short_column { 340 } else { 135 }
+  under: List<PageBox> = match @underneath {
+    :nothing => []
+    :text => [body("u", cell(0, 1, 404, 500), "Mayor Lee.")]
+    :next_story => [
+      headline("t", cell(0, 1, 404, 440), "Fire damages home on Elm St.", 18.0),
+      body("u", cell(0, 1, 444, 500), "Nobody was hurt."),
+    ]
+    :photograph => [picture("p", cell(0, 1, 404, 480)), caption("c", cell(0, 1, 482, 500))]
+    :quote => [headline("q", cell(0, 1, 404, 440), "“It is old.”", 14.0)]
+  }
+
+  [
+    [
+      headline("h", cell(0, 1, top - 35, top - 5), "Bridge to close"),
+      body("a", cell(0, 1, top, foot), bridge_text.trim_suffix(" summer.")),
+      styled("on", notice, @pointer.text, bold),
+    ] + under,
+    bridge_rest,
+  ]
+}
+
+test "a notice over its column's foot gives the edition that it would directly under it" (
+  laid: Laid,
+) {
+  bottom = 400 - laid.rise
+  edition = edition_of(laid.pages(400, cell(0, 1, bottom - laid.height, bottom)))
+  expect edition.articles[0].pages.has("2") == (laid.pointer is not :astray)
+  expect (edition.articles[0].missing_page == "3") == (laid.pointer is :astray)
+  expect edition == edition_of(laid.pages(387, cell(0, 1, 389, 400)))
 }
