@@ -14,8 +14,6 @@
   "Pies are $5", so an advertisement of that shape needs a frame or a label to be removed.
 - **Does rule 5 cover a speaker's name after a dash,** as in "— Ann Lee" under a quote? It's taken not
   to, so a repeated quote is removed even if that name is wrong. articles.json has its full text.
-- **May a notice's box lie inside the foot of its column's box?** It's taken not to. The notice and the
-  continuation are reported, but the story isn't marked as incomplete.
 - **Should a bold line in a column open a story,** as over a brief? Under 1.25 ems it's a subhead, so
   such briefs are published as one article, with no warning.
 - **Should doubtful advertisements be listed apart?** A calendar in small type with a price and an
@@ -54,9 +52,13 @@ An em is the size of the body type, which is the type that most of the issue's t
   opens with "Continued", "Cont'd" or "Cont.". It's read as if it had its own line, and the words
   before it stay in the story. They're its cue only if they could be one, and are all in capitals or
   are all else that's in the box.
+- A box that holds only a continued-on notice, full or short, is read as if directly under a column's
+  box if it overlaps that box, and ends no more than 2.5 ems above its foot. So no text follows it.
+  It's reported if it would then be under two stories, or under a story and a column that's in none.
 - **A short notice,** "BRIDGE, Page 2" or "See Page 3" with no closing period, only counts if that
   page has a continued-from notice that fits it, and that no full notice fits, even one in no story.
-  Otherwise it's text, as it also is at the end of a caption, or in no story itself.
+  Otherwise it's text, as it also is at the end of a caption, or in no story itself. But one in a box
+  of its own that could be either of two stories' stays a notice, unless a full one has its ending.
 - **A continuation's cue** is in its notice, or before a colon in its headline, though not that of
   "7:30". Otherwise the headline only has to contain the cue. With no notice, it's a candidate if it
   has no byline and its headline gives exactly the cue, and the report points that out.

@@ -2,8 +2,10 @@
 import ./prose
 import ./sheet { Piece, Sheet }
 
-// A piece that follows nothing is in no story.
-pub type Anchor = opens_story | follows(List<Size>)
+pub type Anchor =
+  | opens_story
+  | follows(List<Size>)  // a piece that follows nothing is in no story
+  | ends(List<Size>)     // the columns that a notice is laid over, which all have to be one story's
 
 fn kept_above(sheet: Sheet, piece: Piece) -> List<Size> {
   sheet.above(piece.area).filter(at => sheet.pieces[at].left_out is none)
@@ -44,7 +46,7 @@ fn interrupted_text(sheet: Sheet, piece: Piece) -> Size? {
   })
 
   nearest = try over.max_by(at => sheet.pieces[at].area.bottom)
-  upper = sheet.pieces[nearest]
+  upper = sheet.pieces[sheet.foot_of(nearest, piece.area)]
   runs_on = upper.role is :body
     and upper.continues_on is none
     and upper.style == piece.style
@@ -112,6 +114,21 @@ fn picture_anchor(sheet: Sheet, piece: Piece) -> Anchor {
   :follows(if over.is_empty() { level_on_left(sheet, piece) } else { over })
 }
 
+// A wide notice may be laid over one column, and be directly under a shorter one beside that.
+fn notice_anchor(sheet: Sheet, piece: Piece) -> Anchor {
+  over = kept_above(sheet, piece)
+  behind = sheet.find_all(column => sheet.is_on_foot(piece, column))
+  if behind.is_empty() { return :follows(over) }
+
+  beside = over.filter(at => {
+    upper = sheet.pieces[at]
+    upper.role is :body
+      and not behind.any(column => sheet.is_over(upper.area, sheet.pieces[column].area))
+  })
+
+  :ends(behind + beside)
+}
+
 pub fn anchor_of(sheet: Sheet, piece: Piece) -> Anchor {
   match piece.role {
     _ if not piece.needs_story() => :follows([])
@@ -120,6 +137,7 @@ pub fn anchor_of(sheet: Sheet, piece: Piece) -> Anchor {
     _ if piece.continued_from is not none => continuation_anchor(sheet, piece)
     :body | :subhead => text_anchor(sheet, piece)
     :photograph => picture_anchor(sheet, piece)
+    :notice => notice_anchor(sheet, piece)
     else => :follows(kept_above(sheet, piece))
   }
 }

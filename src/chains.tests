@@ -458,3 +458,53 @@ test "a notice over its column's foot gives the edition that it would directly u
   expect (edition.articles[0].missing_page == "3") == (laid.pointer is :astray)
   expect edition == edition_of(laid.pages(387, cell(0, 1, 389, 400)))
 }
+
+test "a notice is only on a column's foot if it ends within 2.5 ems of it, and is alone in its box" {
+  (area, text, is_followed) = each(
+    (Area(20.0, 366.5, 140.0, 11.0), "See BRIDGE, page 2", true),
+    (Area(20.0, 366.0, 140.0, 11.0), "See BRIDGE, page 2", false),
+    (Area(90.0, 385.0, 70.0, 30.0), "See BRIDGE, page 2", true),
+    (Area(155.0, 385.0, 140.0, 11.0), "See BRIDGE, page 2", false),
+    (Area(20.0, 378.0, 140.0, 22.0), "It is old.\nSee BRIDGE, page 2", false),
+  )
+
+  front = story("a", 0, "Bridge to close", bridge_text) + [styled("on", area, text, bold)]
+  expect outline([front, bridge_rest])[0]
+    == if is_followed { "A on a x-head x-from x" } else { "A a" }
+}
+
+test "a notice that's laid over two stories' columns is reported, and neither gets its ending" {
+  pointer = each(Pointer.all)
+  other: List<PageBox> = each(
+    story("b", 1, "Library adds hours", bridge_text),
+    [headline("B", cell(1, 1, 300, 330)), body("b", cell(1, 1, 335, 400))],
+    [headline("B", cell(1, 1, 100, 130)), body("b", cell(1, 1, 135, 386))],
+    [body("b", cell(1, 1, 200, 400))],
+  )
+
+  notice = styled("on", cell(0, 2, 388, 399), pointer.text, bold)
+  edition =
+    edition_of([story("a", 0, "Bridge to close", bridge_text) + other + [notice], bridge_rest])
+  expect edition.articles.all(article => article.pages == ["1"])
+  expect edition.unplaced.any(entry => entry.id == "on" and entry.reason is :several_stories)
+}
+
+test "such a short notice is a rival to another short one, but not to a full one" {
+  (last_line, pages) = each(("BRIDGE, Page 2", "1"), ("See BRIDGE, page 2", "1 2"))
+  front = story("a", 0, "One", bridge_text)
+    + story("b", 1, "Two", bridge_text)
+    + story("c", 3, "Three", "  It fell.\n{last_line}")
+    + [styled("on", cell(0, 2, 388, 399), "BRIDGE, Page 2", bold)]
+  expect edition_of([front, bridge_rest]).articles[2].pages.join(" ") == pages
+}
+
+test "a notice that's laid over two columns of one story is followed" {
+  front: List<PageBox> = [
+    headline("h", cell(0, 2, 100, 130), "Bridge to close"),
+    body("a", cell(0, 1, 135, 400), bridge_text),
+    body("b", cell(1, 1, 135, 400)),
+    styled("on", cell(0, 2, 388, 399), each("See BRIDGE, page 2", "See Page 2"), bold),
+  ]
+
+  expect outline([front, bridge_rest]) == ["h on a b x-head x-from x"]
+}

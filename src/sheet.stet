@@ -140,14 +140,36 @@ pub fn Sheet.reach_below(self, piece: Piece) -> F64 {
   if piece.role is :headline | :deck { @ems(8.0) } else { @near() }
 }
 
+// Whether a box that holds only a continued-on notice is laid over the foot of a column's box. It's
+// then read as if it were directly under that.
+pub fn Sheet.is_on_foot(self, notice: Piece, column: Piece) -> Bool {
+  notice.is_kept_as(:notice)
+    and notice.continued_from is none
+    and notice.continues_on is not none
+    and column.is_kept_as(:body)
+    and @share_a_column(notice.area, column.area)
+    and notice.area.shared_height(column.area) > 0.0
+    and not @is_over(notice.area, column.area)
+    and column.area.bottom - notice.area.bottom <= @near()
+}
+
+// What's met first on the way up from an area to the piece `at`: a notice on its foot, or the
+// piece.
+pub fn Sheet.foot_of(self, at: Size, area: Area) -> Size {
+  @pieces.find_where(notice => @is_on_foot(notice, @pieces[at]) and @is_over(notice.area, area))
+    else at
+}
+
 // The pieces that are directly above an area. There are several if it spans their columns.
 pub fn Sheet.above(self, area: Area) -> List<Size> {
   over = @find_all(piece => @is_over(piece.area, area) and piece.is_solid())
   lowest = over.map(at => @pieces[at].area.bottom).max() else return []
-  over.filter(at => {
+  nearest = over.filter(at => {
     piece = @pieces[at]
     piece.area.bottom >= lowest - @slack() and piece.area.gap_down_to(area) <= @reach_below(piece)
   })
+
+  nearest.map(at => @foot_of(at, area))
 }
 
 // How many pieces start below a height. A walk down the page ends, since that gets smaller.

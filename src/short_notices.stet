@@ -29,6 +29,7 @@ pub fn find_unconfirmed(issue: Issue, stories: [Story], pieces: [Piece]) -> List
 
   headlines = headlines_over_notices(stories, pieces)
   var full = List<Departure>(), short = List<(Size, Departure)>(), storyless = List<Size>()
+  var shared = List<(Size, Departure)>()
   for piece in pieces {
     box = piece.box
     notice = piece.continues_on else continue
@@ -44,6 +45,8 @@ pub fn find_unconfirmed(issue: Issue, stories: [Story], pieces: [Piece]) -> List
       if piece.left_out is not some(:off_page) { full.push(departure) }
     } else if headlines.has(box) {
       short.push((box, departure))
+    } else if piece.role is :notice and piece.left_out is some(:several_stories) {
+      shared.push((box, departure))
     } else {
       storyless.push(box)
     }
@@ -51,6 +54,13 @@ pub fn find_unconfirmed(issue: Issue, stories: [Story], pieces: [Piece]) -> List
 
   arrivals = chains.arrivals_of(issue, stories, pieces).map(link => link.end)
   misfits = short.filter(entry => not jumps.is_confirmed(entry.1, full, arrivals))
+
+  // A box that could end either of two stories stays in the report, as a rival to all but a full
+  // notice. As text, it might be published in one of them.
+  for (box, departure) in shared {
+    fitting = arrivals.filter(arrival => jumps.fits(departure, arrival))
+    if fitting.any(arrival => full.any(rival => jumps.fits(rival, arrival))) { storyless.push(box) }
+  }
 
   // No text follows a notice, so a false one may be what cut another off from its story.
   if misfits.is_empty() { storyless } else { misfits.map(entry => entry.0) }

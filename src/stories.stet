@@ -35,11 +35,13 @@ fn find_owners(sheet: Sheet) -> List<Owner> {
     for at in waiting {
       owners[at] = match links[at] {
         :opens_story => :story(at)
-        :follows(others) if others.all(other => is_settled[other]) => common_owner(owners, others)
-        :follows(_) => {
+        :follows(others) | :ends(others) if not others.all(other => is_settled[other]) => {
           later.push(at)
           continue
         }
+        :ends(columns) if columns.any(other => owners[other] != owners[columns[0]]) =>
+          :nobody(:several_stories)
+        :follows(others) | :ends(others) => common_owner(owners, others)
       }
 
       is_settled[at] = true
