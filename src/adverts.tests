@@ -1,5 +1,8 @@
 import ./export { PageBox, Style }
-import ./layouts { body, caption, cell, frame, headline, outline, picture, styled }
+import ./layouts {
+  body, caption, cell, edition_of, frame, headline, outline, picture, styled, summary,
+}
+import ./report
 
 const news = "Tickets for the sale at 12 Main St. are $5, the council said, and anyone who wants one may call 555-0134."
 const sans = Style { font: "Futura", size: 10.0 }
@@ -71,4 +74,37 @@ test "an advertisement under a photograph isn't its caption" {
 
 test "a picture with no caption isn't taken into the story that it's stacked under" {
   expect outline_under_story([picture("p", cell(0, 2, 305, 500))]) == ["h a", "p: bare_picture"]
+}
+
+// A story in two columns, with a picture under them, and then the boxes.
+fn illustrated(name: Str, title: Str, boxes: List<PageBox>) -> List<PageBox> {
+  [
+    headline("{name}-h", cell(0, 2, 100, 122), title, 18.0),
+    body("{name}-a", cell(0, 1, 126, 259), news),
+    body("{name}-b", cell(1, 1, 126, 259), news),
+    picture(name, cell(0, 2, 270, 330)),
+  ] + boxes
+}
+
+test "a picture whose caption is sales copy stays in its story, and is listed" {
+  pages = [
+    illustrated("logo", "Library adds hours", [
+      headline("name", cell(0, 2, 333, 353), "Joe’s Hardware", 16.0),
+      caption("copy", cell(0, 2, 355, 377), "Spring sale! Rakes $5.99\n12 N. Main St. 555-0134"),
+    ]),
+    illustrated("van", "Home is damaged", [
+      caption("pitch", cell(0, 2, 333, 355), "Cruz Roofing. Free estimates.\nCall 555-0177."),
+    ]),
+    illustrated("span", "Bridge to close", [
+      caption("cost", cell(0, 2, 333, 355), "The bridge cost $40,000 to build."),
+    ]),
+  ]
+
+  expect summary(pages) == "3 articles, 0 boxes not placed, 0 removed, 2 to check"
+  expect report.as_text(edition_of(pages)).lines().filter(line => line.starts_with("  ")) == [
+    `  page 1, "Library adds hours": a picture is possibly an advertisement: `
+      + `"Joe’s Hardware Spring sale! Rakes $5.99 12 N. Main St. 555-…"`,
+    `  page 2, "Home is damaged": a picture is possibly an advertisement: `
+      + `"Cruz Roofing. Free estimates. Call 555-0177."`,
+  ]
 }
