@@ -108,3 +108,38 @@ test "a picture whose caption is sales copy stays in its story, and is listed" {
       + `"Cruz Roofing. Free estimates. Call 555-0177."`,
   ]
 }
+
+// The rest draws what's under a picture. Each part shows one sign of selling, or none.
+data Signs { in_title: Bool?, in_caption: Bool, in_credit: Bool? }
+
+test "a picture is listed once, just when its title, caption and credit show two signs" (
+  signs: Signs,
+  has_second_picture: Bool,
+) {
+  var boxes = List<PageBox>(), top = 333
+  if has_second_picture { boxes.push(picture("inset", cell(1, 1, 300, 331))) }
+  if signs.in_title is some(sells) {
+    boxes.push(
+      headline("t", cell(0, 2, top, top + 20), if sells { "Bake sale" } else { "Pies" }, 16.0)
+    )
+    top += 22
+  }
+
+  text = if signs.in_caption { each("Pies are $5.", "Call 555-\n0134.") } else { "Pies cool." }
+  boxes.push(caption("c", cell(0, 2, top, top + 20), text))
+  if signs.in_credit is some(sells) {
+    boxes.push(
+      caption(
+        "by",
+        cell(1, 1, top + 22, top + 32),
+        "Photo by {if sells { "lee.com" } else { "Lee" }}",
+      )
+    )
+  }
+
+  edition = edition_of([illustrated("p", "Fair opens", boxes)])
+  expect edition.unplaced.is_empty() and edition.articles[0].figures.size == 1
+  shown = [signs.in_title, signs.in_caption, signs.in_credit].count(sign => sign == true)
+  expect report.as_text(edition).count("possibly an advertisement")
+    == if shown >= 2 { 1 } else { 0 }
+}

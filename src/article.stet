@@ -4,6 +4,7 @@ import ./chains { Draft }
 import ./export { Issue }
 import ./flow { Block, Flow }
 import ./prose
+import ./sales
 import ./sheet { Piece, Role }
 import ./ties { Break }
 import ./words { WordList }
@@ -49,6 +50,13 @@ fn quote_warning(quote: Str) -> Text {
   "a pull quote is possibly a headline: \"{unicode.truncate(quote, opening_columns)}\""
 }
 
+// All that's published under its pictures. A caption begins with any title.
+fn Figure.wording(self) -> Text { "{@caption} {@credit}".trim() }
+
+fn advert_warning(figure: Figure) -> Text {
+  "a picture is possibly an advertisement: \"{unicode.truncate(figure.wording(), opening_columns)}\""
+}
+
 // The top of the highest part that's level with it, as the columns of one caption are.
 fn row_of(parts: [Piece], part: Piece) -> F64 {
   tops =
@@ -79,6 +87,11 @@ pub fn compose(issue: Issue, pieces: [Piece], draft: Draft, list: WordList) -> A
   // The editor is told of every pull quote that's kept, since it may hide where a story begins.
   claim result.quotes.size == pieces.count(piece => piece.role is :quote)
   claim every quote in result.quotes { result.warnings.has(quote_warning(quote)) }
+
+  // No picture is published over sales copy without a warning.
+  claim every figure in result.figures {
+    if sales.is_sales_copy(figure.wording()) { result.warnings.has(advert_warning(figure)) }
+  }
 
   var article = Article { missing_page: draft.broken_off?.page }, flow = Flow(), headline_size = 0.0
   for piece in pieces {
