@@ -10,8 +10,6 @@
   as incomplete for its readers and in the report.
 - **Is "SCHOOLS" a section's name when it's over a continuation's deck,** and a full notice says "See
   SCHOOLS" for that page? It's taken for the jump headline, since removing it would lose the ending.
-- **Is large type between a picture and sales copy a caption's title?** It is, as in "Bake sale" over
-  "Pies are $5", so an advertisement of that shape needs a frame or a label to be removed.
 - **Does rule 5 cover a speaker's name after a dash,** as in "— Ann Lee" under a quote? It's taken not
   to, so a repeated quote is removed even if that name is wrong. articles.json has its full text.
 - **Should a bold line in a column open a story,** as over a brief? Under 1.25 ems it's a subhead, so
@@ -29,6 +27,7 @@
 5. A pull quote is only removed if its article already says the same words.
 6. No file of mine is ever overwritten or removed.
 7. The report points out every pull quote that an article keeps, as possibly a headline.
+8. A picture whose caption is sales copy is never published without a warning.
 
 ## Other rules
 An em is the size of the body type, which is the type that most of the issue's text is in.
@@ -84,6 +83,9 @@ An em is the size of the body type, which is the type that most of the issue's t
   inside a box of text or has text running on under it.
 - **An advertisement** has a label such as "Paid advertisement", or else is mostly not in body type,
   has no byline or notice, and shows two signs of selling, such as a price and a phone number.
+- A picture whose caption, with any title and credit, shows those signs stays where it is, since "Bake
+  sale" over "Pies are $5" may be news. It's listed to check, by its opening words, as possibly an
+  advertisement. Pictures that share a caption are listed once.
 - The nameplate, folios, section names, empty boxes and boxes off the page are removed and reported.
 - **A folio** is a short line in the top or bottom 6% of a page that gives the page, the paper or the
   date, or is on several pages. One that says more is kept if it's on one page only, and is under a

@@ -141,6 +141,8 @@ pub fn compose(issue: Issue, pieces: [Piece], draft: Draft, list: WordList) -> A
     article.warnings.push("the word list doesn't settle the hyphen in \"{doubt}\"")
   }
 
+  selling = article.figures.filter(figure => sales.is_sales_copy(figure.wording()))
+  article.warnings.append(selling.map(figure => advert_warning(figure)))
   article.warnings.append(article.quotes.map(quote => quote_warning(quote)))
   article
 }
