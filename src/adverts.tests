@@ -143,3 +143,20 @@ test "a picture is listed once, just when its title, caption and credit show two
   expect report.as_text(edition).count("possibly an advertisement")
     == if shown >= 2 { 1 } else { 0 }
 }
+
+test "a calendar isn't among the boxes that were removed on purpose" {
+  calendar = "FRIDAY: Fish fry, Legion hall,\n12 Main St. $6.\nSATURDAY: Story hour at the library."
+  offer = styled("ad", cell(0, 2, 500, 560), "Joe’s Hardware\nSpring sale! Rakes $5.99", sans)
+  page: List<PageBox> = [
+    headline("h", cell(0, 2, 100, 122), "Library adds hours", 18.0),
+    body("a", cell(0, 2, 126, 259), news),
+    headline("ch", cell(2, 1, 100, 122), "Coming events", 18.0),
+    styled("cal", cell(2, 1, 126, 186), calendar, Style { font: "Times", size: 7.0 }),
+    PageBox { ..offer, has_border: true },
+  ]
+
+  expect summary([page]) == "1 article, 2 boxes not placed, 1 removed, 0 to check"
+  expect report.as_text(edition_of([page])).contains(
+    "could not be placed (2)\n  page 1, box ch: possibly an advertisement: \"Coming events\"\n"
+  )
+}
