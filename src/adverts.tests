@@ -160,3 +160,46 @@ test "a calendar isn't among the boxes that were removed on purpose" {
     "could not be placed (2)\n  page 1, box ch: possibly an advertisement: \"Coming events\"\n"
   )
 }
+
+// The rest draws how sales copy is set under a story, and what else says that it's an
+// advertisement.
+type Shape = one_box | headed | with_picture
+type Mark = unmarked | label | own_frame | page_frame
+
+test "sales copy is in no article, and is only removed on purpose under a label or in a border" (
+  shape: Shape,
+  mark: Mark,
+  has_ruled_picture: Bool,
+) {
+  pitch = styled("x", cell(0, 2, 345, 400), "Mowers from $99. Call today.", sans)
+  title = headline("t", cell(0, 2, 320, 342), "Mowers")
+  offer: List<PageBox> = match shape {
+    :one_box => [PageBox { ..pitch, area: cell(0, 2, 320, 400) }]
+    :headed => [title, pitch]
+    :with_picture => [
+      title,
+      PageBox { ..pitch, area: cell(0, 1, 345, 400) },
+      PageBox { ..picture("p", cell(1, 1, 345, 375)), has_border: has_ruled_picture },
+      caption("c", cell(1, 1, 377, 400)),
+    ]
+  }
+
+  marks: List<PageBox> = match mark {
+    :unmarked => []
+    :label => [body("l", cell(0, 2, 305, 315), "ADVERTISEMENT")]
+    :own_frame => [frame("f", cell(0, 2, 315, 405))]
+    :page_frame => [frame("f", cell(0, 5, 90, 1100))]
+  }
+
+  story: List<PageBox> = [
+    headline("h", cell(0, 2, 100, 130)),
+    body("a", cell(0, 2, 135, 300), news),
+  ]
+  edition = edition_of([story + offer + marks])
+  expect edition.articles.map(article => article.boxes) == [["h", "a"]]
+  for entry in edition.unplaced.filter(entry => offer.any(box => box.id == entry.id)) {
+    expect entry.reason.is_on_purpose == (mark is not :unmarked)
+    expect entry.reason.text
+      == if mark is :unmarked { "possibly an advertisement" } else { "advertisement" }
+  }
+}
