@@ -14,8 +14,6 @@
   to, so a repeated quote is removed even if that name is wrong. articles.json has its full text.
 - **Should a bold line in a column open a story,** as over a brief? Under 1.25 ems it's a subhead, so
   such briefs are published as one article, with no warning.
-- **Should doubtful advertisements be listed apart?** A calendar in small type with a price and an
-  address is removed as one, and so is a framed photograph whose caption says "paid for by".
 
 ## Rules that must always hold
 1. Nothing goes missing or appears twice: every box is in one article, or in the report with a reason.
@@ -83,6 +81,8 @@ An em is the size of the body type, which is the type that most of the issue's t
   inside a box of text or has text running on under it.
 - **An advertisement** has a label such as "Paid advertisement", or else is mostly not in body type,
   has no byline or notice, and shows two signs of selling, such as a price and a phone number.
+  With a label or a border around it, it's removed on purpose. With neither, it's also in no article,
+  but is listed and counted among the boxes that could not be placed, as possibly an advertisement.
 - A picture whose caption, with any title and credit, shows those signs stays where it is, since "Bake
   sale" over "Pies are $5" may be news. It's listed to check, by its opening words, as possibly an
   advertisement. Pictures that share a caption are listed once.

@@ -21,6 +21,15 @@ fn remove(edit sheet: Sheet, group: [Size]) {
   for at in group { sheet.pieces[at].left_out = :advertisement }
 }
 
+// A calendar may read as sales copy too, so with no border around it, it's for the editor to judge.
+fn remove_for_wording(edit sheet: Sheet, group: [Size]) {
+  if group.all(at => sheet.pieces[at].has_border or sheet.pieces[at].frame is not none) {
+    remove(edit sheet, group)
+  } else {
+    for at in group { sheet.pieces[at].left_out = :possible_advertisement }
+  }
+}
+
 // The piece, and all that's inside it if it has a border.
 fn with_contents(sheet: Sheet, at: Size) -> List<Size> {
   frame = sheet.pieces[at]
@@ -80,8 +89,16 @@ pub fn remove_unframed(edit sheet: Sheet) {
       sheet.pieces[over].role is :body and sheet.is_body_type(sheet.pieces[over].style)
     })
 
-    if is_under_text and reads_as_advert(sheet, [at]) { remove(edit sheet, [at]) }
+    if is_under_text and reads_as_advert(sheet, [at]) { remove_for_wording(edit sheet, [at]) }
   }
+}
+
+// What `remove_unframed` took from under a story's text, and which that story's label also covers.
+fn sales_copy_under(sheet: Sheet, group: [Size]) -> List<Size> {
+  sheet.find_all(piece => {
+    piece.left_out is some(:possible_advertisement)
+      and sheet.above(piece.area).any(at => group.has(at))
+  })
 }
 
 // Removes those that are laid out as stories, and returns the other stories.
@@ -90,8 +107,10 @@ pub fn remove_stories(edit sheet: Sheet, take stories: List<Story>) -> List<Stor
   var news = List<Story>()
   for story in take stories {
     group = sheet.find_all(piece => story.boxes.has(piece.box))
-    if group.any(at => marked.has(at)) or reads_as_advert(sheet, group) {
-      remove(edit sheet, group)
+    if group.any(at => marked.has(at)) {
+      remove(edit sheet, group + sales_copy_under(sheet, group))
+    } else if reads_as_advert(sheet, group) {
+      remove_for_wording(edit sheet, group)
     } else {
       news.push(story)
     }

@@ -23,13 +23,13 @@ test "a frame of sales copy is removed with all that's in it" {
   ]) == ["h a"] + removed(["f", "t", "p", "x"])
 }
 
-test "sales copy with no frame is removed" {
+test "sales copy with no frame is left out, as possibly an advertisement" {
   offer = styled("x", cell(0, 2, 310, 400), "Mowers from $99. Call today.", sans)
-  expect outline_under_story([offer]) == ["h a"] + removed(["x"])
+  expect outline_under_story([offer]) == ["h a", "x: possible_advertisement"]
   expect outline_under_story([
     headline("t", cell(0, 2, 310, 340), "Spring sale"),
     styled("x", cell(0, 2, 345, 400), "Mowers from $99.", sans),
-  ]) == ["h a"] + removed(["t", "x"])
+  ]) == ["h a", "t: possible_advertisement", "x: possible_advertisement"]
 }
 
 test "a label removes what it marks, even if that looks like news" {
@@ -43,6 +43,15 @@ test "a label removes what it marks, even if that looks like news" {
     headline("i", cell(0, 2, 410, 440)),
     body("b", cell(0, 2, 445, 500)),
   ]) == ["h a", "i b"] + removed(["l", "t", "x"])
+}
+
+test "a label covers the sales copy at the end of its story" {
+  expect outline_under_story([
+    body("l", cell(0, 2, 305, 315), "PAID ADVERTISEMENT"),
+    headline("t", cell(0, 2, 318, 340)),
+    body("x", cell(0, 2, 345, 400), "Doctors are amazed."),
+    styled("y", cell(0, 2, 405, 430), "Only $5. Call today.", sans),
+  ]) == ["h a"] + removed(["l", "t", "x", "y"])
 }
 
 test "a boxed story in body type stays" {
