@@ -1,6 +1,6 @@
 import ./edition { Edition }
 import ./export { PageBox }
-import ./layouts { body, caption, cell, edition_of, headline, light_headline, outline }
+import ./layouts { body, caption, cell, edition_of, headline, light_headline, outline, summary }
 
 const list = "resign re-sign council well-worn"
 
@@ -201,4 +201,29 @@ test "only a name goes with a removed quote, and any other line is published" (
   } else {
     expect published.any(part => part.contains(text))
   }
+}
+
+test "a quote that's signed by somebody who isn't in its article is kept, and listed" {
+  quote = "“We cannot wait for another winter.”"
+  signed: List<List<PageBox>> = [
+    [light_headline("q", cell(0, 1, 175, 215), "{quote}\n— Tom Cruz", 13.0)],
+    [light_headline("q", cell(0, 1, 175, 215), "{quote}\n— Mayor Ann Lee, a farmer", 13.0)],
+    [
+      light_headline("q", cell(0, 1, 175, 203), quote, 13.0),
+      caption("n", cell(0, 1, 205, 215), "— Jo Park"),
+    ],
+  ]
+
+  text = "  The board met on Monday.\n  “We cannot wait for another\nwinter,” Lee said."
+  pages = signed.map(
+    inset => inset + [
+      headline("h", cell(0, 1, 100, 122), "Board will not wait", 18.0),
+      body("a", cell(0, 1, 126, 170), text),
+      body("b", cell(0, 1, 220, 253)),
+    ]
+  )
+
+  expect summary(pages) == "3 articles, 0 boxes not placed, 1 removed, 2 to check"
+  expect edition_of(pages).articles.map(article => article.quotes)
+    == [["{quote} — Tom Cruz"], [], ["{quote} — Jo Park"]]
 }
