@@ -227,3 +227,58 @@ test "a quote that's signed by somebody who isn't in its article is kept, and li
   expect edition_of(pages).articles.map(article => article.quotes)
     == [["{quote} — Tom Cruz"], [], ["{quote} — Jo Park"]]
 }
+
+// The rest draws who signs a quote, and whom its article mentions. `key` is the word that counts.
+table Signature | text: Str                         | key: Str {
+  surname       | "Lee"                             | "lee"
+  capitals      | "ANN LEE"                         | "lee"
+  described     | "Mayor Ann Lee, a farmer"         | "lee"
+  two_commas    | "Tom Cruz, a neighbor of Lee, 52" | "cruz"
+  first_name    | "Lee Cruz"                        | "cruz"
+  possessive    | "Tom Cruz’s"                      | "cruz"
+  job           | "The mayor"                       | "mayor"
+  two_lines     | "Ann\nLee-Ward"                   | "lee-ward"
+  broken        | "Ann Lee-\nWard"                  | "lee-ward"
+}
+
+table Mention | text: Str     | key: Str {
+  plain       | "Lee"         | "lee"
+  possessive  | "LEE'S"       | "lee"
+  bracketed   | "(Cruz’s)"    | "cruz"
+  title       | "Mayor"       | "mayor"
+  compound    | "Lee-\nWard," | "lee-ward"
+  longer      | "Leeds"       | "leeds"
+  plural      | "mayors"      | "mayors"
+  first_name  | "Ann"         | "ann"
+  description | "farmer"      | "farmer"
+}
+
+type Mentions = List<Mention> where it.size <= 3
+
+test "a signed quote is removed just when its article's text has the name's last word" (
+  signature: Signature,
+  mentions: Mentions,
+  has_own_box: Bool,
+) {
+  (quote, name) = ("“We asked for help.”", "{each("— ", "–", "- ")}{signature.text}")
+  inset: List<PageBox> = if has_own_box {
+    [headline("q", cell(0, 1, 305, 340), quote, 16.0), caption("s", cell(0, 1, 343, 365), name)]
+  } else {
+    [headline("q", cell(0, 1, 305, 365), "{quote}\n{name}", 16.0)]
+  }
+
+  named = mentions.map(mention => mention.text).join(" and ")
+  edition = edition_of([
+    [
+      headline("h", cell(0, 1, 100, 130), "Lee, Cruz and the mayor"),
+      body("a", cell(0, 1, 135, 300), "  {quote} So it was said, at the end of a long night."),
+      body("b", cell(0, 1, 370, 500), "  We heard from {named} as well."),
+      headline("other", cell(2, 1, 100, 130)),
+      body("c", cell(2, 1, 135, 300), "  Lee, Cruz, Lee-Ward and the mayor are in another story."),
+    ] + inset,
+  ])
+
+  is_named = mentions.any(mention => mention.key == signature.key)
+  expect edition.unplaced.size == if is_named { inset.size } else { 0 }
+  expect edition.articles[0].quotes.size == if is_named { 0 } else { 1 }
+}
