@@ -10,8 +10,6 @@
   as incomplete for its readers and in the report.
 - **Is "SCHOOLS" a section's name when it's over a continuation's deck,** and a full notice says "See
   SCHOOLS" for that page? It's taken for the jump headline, since removing it would lose the ending.
-- **Does rule 5 cover a speaker's name after a dash,** as in "— Ann Lee" under a quote? It's taken not
-  to, so a repeated quote is removed even if that name is wrong. articles.json has its full text.
 - **Should a bold line in a column open a story,** as over a brief? Under 1.25 ems it's a subhead, so
   such briefs are published as one article, with no warning.
 
@@ -22,7 +20,8 @@
 3. A caption, with its title, is never separated from its photograph.
 4. Repairing a broken word never changes what was written. It only takes out a hyphen, and only to
    make a word that's in my list.
-5. A pull quote is only removed if its article already says the same words.
+5. A pull quote is only removed if its article has its words, and the last word of any name that
+   signs it.
 6. No file of mine is ever overwritten or removed.
 7. The report points out every pull quote that an article keeps, as possibly a headline.
 8. A picture whose caption is sales copy is never published without a warning.
@@ -96,10 +95,11 @@ An em is the size of the body type, which is the type that most of the issue's t
   or of one like "a.m.", opens with a quoted title and goes on, or is repeated in the first paragraph
   under it. That takes a new sentence under it, past any picture, deck or subhead, and a story that
   doesn't repeat it elsewhere, on any of its pages.
-- **A pull quote** that its article doesn't repeat word for word is kept, after the text. A speaker's
-  name after a dash is removed with a repeated quote, whether or not the article has it. That's one
-  word, two such as "The mayor", or words that end in two capitalized ones, with perhaps a comma and
-  a description. Any other line after a dash keeps the quote, or in body type is the story's text.
+- **A pull quote** that its article doesn't repeat word for word is kept, after the text. So is one
+  that's signed after a dash, in its box or the next, unless the article's text has the name's last
+  word before any comma, ignoring case and a final 's. A name is one word, two such as "The mayor", or
+  words that end in two capitalized ones, with perhaps a comma and a description. Any other line after
+  a dash keeps the quote, or in body type is the story's text.
 - **Word for word** ignores case and the marks around a word, but not those in it, as in "re-sign" or
   "$2,500". A hyphen at the end of a line may go if the list has neither spelling. The parts around
   an ellipsis have to be in order. "Lee said" may be moved or reworded as "said Ann Lee", but only if

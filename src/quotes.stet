@@ -22,12 +22,16 @@ fn is_attribution(text: Str) -> Bool {
     and text.chars.list().count(prose.is_double_quote) % 2 == 0
 }
 
+// What an attribution has between its dash and any comma.
+fn name_in(attribution: Str) -> Str {
+  unicode.trim_where(attribution.cut(',').0, c => not unicode.is_letter(c))
+}
+
 // Whether an attribution only names someone, as "— Town clerk Ann Lee", "— Ann Lee, a farmer" and
 // "— The mayor" do.
 fn only_names(attribution: Str) -> Bool {
-  (front, description) = attribution.cut(',')
-  match unicode.words(unicode.trim_where(front, c => not unicode.is_letter(c))) {
-    [_] => description is none
+  match unicode.words(name_in(attribution)) {
+    [_] => not attribution.has(',')
     ["The" | "A" | "An", _] => true
     [.., first, last] => prose.is_capitalized(first) and prose.is_capitalized(last)
     [] => false
@@ -45,11 +49,11 @@ fn without_attribution(text: Str) -> Text {
   if end > 0 and is_attribution(lines[end..].join(" ")) { lines[..end].join("\n") } else { text }
 }
 
-// All of a quote that its article has to repeat for it to be removed.
-pub fn without_name(text: Str) -> Text {
+// Returns what a quote says, and the name that signs it, which is empty if there's none.
+pub fn split_off_name(text: Str) -> (Text, Text) {
   bare = without_attribution(text)
-  lines = text.lines()
-  if only_names(lines[bare.lines().size..].join(" ")) { bare } else { copy text }
+  attribution = text.lines()[bare.lines().size..].join("\n")
+  if only_names(attribution) { (bare, name_in(attribution)) } else { (text, "") }
 }
 
 // Hyphens are dropped, since the two copies of a quote break in different places.

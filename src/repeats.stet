@@ -7,16 +7,23 @@ import ./words { WordList }
 
 // A pull quote's words, in the stretches that its ellipses leave. If it has quotation marks,
 // they're also divided into the stretches inside those and the names outside, as in “No,” Lee said.
-pub data Quote { whole: List<List<Word>>, quoted: List<List<Word>>, names: List<List<Word>> }
+pub data Quote {
+  whole: List<List<Word>>,
+  quoted: List<List<Word>>,
+  names: List<List<Word>>,
+  signer: Word?,  // the last word of the name after its dash
+}
 
 fn stretches_of(text: Str, list: WordList) -> List<List<Word>> {
   text.split_text("…").map(stretch => wording.words_of(stretch, list))
 }
 
 pub fn Quote.new(printed: Str, list: WordList) -> Quote {
-  text = wording.joined(quotes.without_name(printed), list)
+  (said, signature) = quotes.split_off_name(printed)
+  signer = wording.words_of(wording.joined(signature, list), list).last()
+  text = wording.joined(said, list)
   parts = unicode.split_where(text, prose.is_double_quote)
-  var quote = Quote { whole: stretches_of(text, list), quoted: [], names: [] }
+  var quote = Quote { whole: stretches_of(text, list), quoted: [], names: [], signer }
   for at, part in parts {
     if parts.size < 3 or at % 2 == 1 {
       quote.quoted.append(stretches_of(part, list))
@@ -145,6 +152,27 @@ fn is_only_speaker(paragraph: Paragraph, name: [Word]) -> Bool {
 
 spec fn all_words(story: [Paragraph]) -> [Word] { story.flat_map(paragraph => paragraph.words) }
 
+spec fn is_same_name(a: Word, b: Word) -> Bool {
+  any one in [a.published, a.closed] {
+    any other in [b.published, b.closed] { one.trim_suffix("'s") == other.trim_suffix("'s") }
+  }
+}
+
+spec fn has_signer(said: [Word], quote: Quote) -> Bool {
+  quote.signer is not some(name) or any word in said { is_same_name(word, name) }
+}
+
+fn without_possessive(word: Word) -> Word {
+  Word { published: word.published.trim_suffix("'s"), closed: word.closed.trim_suffix("'s") }
+}
+
+fn mentions(said: [Word], name: Word) -> Bool {
+  claim result == any word in said { is_same_name(word, name) }
+
+  bare = without_possessive(name)
+  said.any(word => is_same(without_possessive(word), bare))
+}
+
 pub fn is_repeated(quote: Quote, story: [Paragraph]) -> Bool {
   // The story has all of its words in order. Or else it has the quoted ones, and if the quote names
   // a speaker, they're in a paragraph in which nobody else speaks.
@@ -157,10 +185,14 @@ pub fn is_repeated(quote: Quote, story: [Paragraph]) -> Bool {
       }
   }
 
-  // A plain excerpt is always found.
-  claim if says(all_words(story), quote.whole) { result }
+  // It has the last word of any name that signs the quote, give or take a final 's.
+  claim if result { has_signer(all_words(story), quote) }
+
+  // A plain excerpt is then always found.
+  claim if says(all_words(story), quote.whole) and has_signer(all_words(story), quote) { result }
 
   said = story.flat_map(paragraph => paragraph.words)
+  if quote.signer is some(name) and not mentions(said, name) { return false }
   if has_in_order(said, quote.whole) { return true }
   if quote.names.is_empty() { return has_in_order(said, quote.quoted) }
 

@@ -19,7 +19,7 @@ test "a quote is repeated if its stretches are there word for word" {
       "“We can’t wait,” Lee says. “It is not safe.”",
       "“It is not safe,” Ann Lee said.",
       "“To flood,” said Ann Lee",
-      "It is not safe to dri-\nve on it\n— The mayor",
+      "It is not safe to dri-\nve on it\n— Mayor Lee",
     ),
   )
 }
@@ -29,6 +29,7 @@ test "a quote that says anything else isn't repeated" {
     (speech[..], "“We can”"),
     (speech[..], "“It is safe to drive on it.”"),
     (speech[..], "It is not safe\n— or so they say"),
+    (speech[..], "It is not safe to dri-\nve on it\n— The mayor"),
     (speech[..], "It is not safe . . . we can’t wait"),
     ("I will resign.", "“I will re-sign.”"),
     ("I will re-sign.", "“I will resign.”"),
@@ -148,7 +149,7 @@ fn quoted_between(inset: List<PageBox>) -> Edition {
       body(
         "a",
         cell(0, 1, 135, 300),
-        "  “We asked for help,” said Ann Lee, at the end of a long night.",
+        "  “We asked for help,” said Mayor Ann Lee, at the end of a long night.",
       ),
       body("b", cell(0, 1, 370, 500)),
     ] + inset,
