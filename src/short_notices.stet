@@ -2,7 +2,7 @@
 // notice, since what fits it depends on its story's headline. This finds where that was wrong.
 import ./chains
 import ./export { Issue, page_key }
-import ./jumps { Departure }
+import ./jumps { Arrival, Departure }
 import ./prose
 import ./sheet { Piece }
 import ./stories { Story }
@@ -19,11 +19,19 @@ fn headlines_over_notices(stories: [Story], pieces: [Piece]) -> Map<Size, List<T
   headlines
 }
 
+fn has_full_rival(short: Departure, full: [Departure], arrivals: [Arrival]) -> Bool {
+  arrivals.any(
+    arrival => jumps.fits(short, arrival) and full.any(rival => jumps.fits(rival, arrival))
+  )
+}
+
+pub spec fn has_short_notice(pieces: [Piece], box: Size) -> Bool {
+  pieces.any(piece => piece.box == box and piece.has_short_notice)
+}
+
 // Returns the boxes whose short notices are only text.
 pub fn find_unconfirmed(issue: Issue, stories: [Story], pieces: [Piece]) -> List<Size> {
-  claim every box in result {
-    pieces.any(piece => piece.box == box and piece.has_short_notice)
-  }
+  claim every box in result { has_short_notice(pieces, box) }
 
   if not pieces.any(piece => piece.has_short_notice) { return [] }
 
@@ -31,6 +39,10 @@ pub fn find_unconfirmed(issue: Issue, stories: [Story], pieces: [Piece]) -> List
   var full = List<Departure>(), short = List<(Size, Departure)>(), storyless = List<Size>()
   var shared = List<(Size, Departure)>()
   for piece in pieces {
+    invariant every entry in short { has_short_notice(pieces, entry.0) }
+    invariant every entry in shared { has_short_notice(pieces, entry.0) }
+    invariant every box in storyless { has_short_notice(pieces, box) }
+
     box = piece.box
     notice = piece.continues_on else continue
     departure = Departure {
@@ -57,11 +69,12 @@ pub fn find_unconfirmed(issue: Issue, stories: [Story], pieces: [Piece]) -> List
 
   // A box that could end either of two stories stays in the report, as a rival to all but a full
   // notice. As text, it might be published in one of them.
-  for (box, departure) in shared {
-    fitting = arrivals.filter(arrival => jumps.fits(departure, arrival))
-    if fitting.any(arrival => full.any(rival => jumps.fits(rival, arrival))) { storyless.push(box) }
-  }
+  outranked = shared.filter(entry => has_full_rival(entry.1, full, arrivals))
 
   // No text follows a notice, so a false one may be what cut another off from its story.
-  if misfits.is_empty() { storyless } else { misfits.map(entry => entry.0) }
+  if misfits.is_empty() {
+    storyless + outranked.map(entry => entry.0)
+  } else {
+    misfits.map(entry => entry.0)
+  }
 }
