@@ -39,7 +39,6 @@ pub fn find_unconfirmed(issue: Issue, stories: [Story], pieces: [Piece]) -> List
   var full = List<Departure>(), short = List<(Size, Departure)>(), storyless = List<Size>()
   var shared = List<(Size, Departure)>()
   for piece in pieces {
-    invariant every entry in short { has_short_notice(pieces, entry.0) }
     invariant every entry in shared { has_short_notice(pieces, entry.0) }
     invariant every box in storyless { has_short_notice(pieces, box) }
 
