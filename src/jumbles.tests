@@ -9,6 +9,9 @@ pub type Kind =
   | half_sentence
   | byline
   | leaving
+  | run_in_notice
+  | laid_notice
+  | laid_short_notice
   | resuming
   | photograph
   | titled_photograph
@@ -32,6 +35,7 @@ pub fn boxes_for(id: Str, thrown: Thrown) -> List<PageBox> {
   top = 100 + thrown.row * 60
   span = if thrown.is_wide { 2 } else { 1 }
   area = cell(thrown.column, span, top, top + 55)
+  foot = cell(thrown.column, span, top + 40, top + 51)
   other_page = if thrown.is_on_front { 2 } else { 1 }
   [
     match thrown.kind {
@@ -41,6 +45,9 @@ pub fn boxes_for(id: Str, thrown: Thrown) -> List<PageBox> {
       :half_sentence => body(id, area, "and {id} said the")
       :byline => body(id, area, "By Ann {id}")
       :leaving => body(id, area, "So {id} said\nSee BRIDGE, page {other_page}")
+      :run_in_notice => body(id, area, "So {id} said\nof it (Continued on page {other_page})")
+      :laid_notice => body(id, foot, "See BRIDGE, page {other_page}")
+      :laid_short_notice => body(id, foot, "BRIDGE, Page {other_page}")
       :resuming => body(id, area, "BRIDGE from page {other_page}\nand {id} left.")
       :photograph => {
         return [

@@ -161,9 +161,9 @@ class Issue:
 
         if may_jump and len(self.waiting) < 2 and rng.random() < 0.4:
             self.waiting.append((story, number))
-            bottoms[-1] -= 14
             notice = rng.choice(["See {}, page {}", "{}, Page {}"]).format(story.cue, number + 1)
-            self.add(story, left + span - 1, 1, bottoms[-1] + 3, 11, text=notice, **BOLD)
+            self.add(story, left + span - 1, 1, bottoms[-1] - 11, 11, text=notice, **BOLD)
+            bottoms[-1] -= rng.choice([14, 14, 0])  # The column may run on behind its notice.
 
         for column, (start, end) in enumerate(zip(tops, bottoms), left):
             if end - start > 200 and rng.random() < 0.15:
