@@ -283,3 +283,16 @@ test "a signed quote is removed just when its article's text has the name's last
   expect edition.unplaced.size == if is_named { inset.size } else { 0 }
   expect edition.articles[0].quotes.size == if is_named { 0 } else { 1 }
 }
+
+test "a name that ends in a period signs its quote too" {
+  (quote, name) =
+    ("“We asked for help.”", each("— Jo Park Jr.", "— Jo Park.", "— Jo Park, a farmer."))
+  (upper, lower) = (cell(0, 1, 305, 345), cell(0, 1, 348, 365))
+  inset: List<PageBox> = each(
+    [headline("q", upper.union(lower), "{quote}\n{name}", 16.0)][..],
+    [headline("q", upper, quote, 16.0), caption("s", lower, name)][..],
+    [headline("q", upper, quote, 16.0), body("s", lower, name)][..],
+  )
+
+  expect quoted_between(inset).articles[0].quotes == ["{quote} {name}"]
+}
