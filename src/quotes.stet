@@ -38,9 +38,17 @@ fn only_names(attribution: Str) -> Bool {
   }
 }
 
+// Such as "— Jo Park Jr.". A single word, as in "— Yes.", may be a sentence.
+fn is_name_with_period(text: Str) -> Bool {
+  bare = unicode.trim(text).strip_suffix(".") else return false
+  is_attribution(bare) and only_names(bare) and unicode.words(name_in(bare)).size > 1
+}
+
 // In body type, a line that opens with a dash may be an item of the story's own.
 fn gives_speaker(sheet: Sheet, piece: Piece) -> Bool {
-  is_attribution(piece.text) and (only_names(piece.text) or not sheet.is_body_type(piece.style))
+  is_name_with_period(piece.text)
+    or is_attribution(piece.text)
+      and (only_names(piece.text) or not sheet.is_body_type(piece.style))
 }
 
 fn without_attribution(text: Str) -> Text {
