@@ -1,17 +1,7 @@
 # Notes
 
 ## Open questions about the spec
-- **What does an export look like?** SPEC.md names no format, so the program reads a JSON one of its
-  own, with one issue in a file. It holds position and type style, and never a box's purpose.
-- **What if a notice prints no cue word,** as in a bare "Continued on page 4"? Then the cue or
-  headline over the continuation has to share a word with the story's headline. If the continuation
-  prints none either, the two page numbers decide. There must still be a single candidate.
-- **Is a story whose continuation can't be joined a "whole article"?** It's written, but it's marked
-  as incomplete for its readers and in the report.
-- **Is "SCHOOLS" a section's name when it's over a continuation's deck,** and a full notice says "See
-  SCHOOLS" for that page? It's taken for the jump headline, since removing it would lose the ending.
-- **Should a bold line in a column open a story,** as over a brief? Under 1.25 ems it's a subhead, so
-  such briefs are published as one article, with no warning.
+None.
 
 ## Rules that must always hold
 1. Nothing goes missing or appears twice: every box is in one article, or in the report with a reason.
@@ -30,7 +20,8 @@
 An em is the size of the body type, which is the type that most of the issue's text is in.
 
 - **Headlines** are at least 1.25 ems in size and at most 30 words. Of those stacked and lined up, a
-  smaller one above is a kicker and those below are decks. A short bold or capital line is a subhead.
+  smaller one above is a kicker and those below are decks. A short bold or capital line is a subhead,
+  and never opens a story.
 - **Text** belongs to the story directly above it, within 2.5 ems, or 8 under a headline. With nothing
   there, it carries on an unfinished sentence higher in its column, or else the story that's level
   with it on the left. Text under two stories is reported. A box that spans columns is read after
@@ -58,6 +49,11 @@ An em is the size of the body type, which is the type that most of the issue's t
 - **A continuation's cue** is in its notice, or before a colon in its headline, though not that of
   "7:30". Otherwise the headline only has to contain the cue. With no notice, it's a candidate if it
   has no byline and its headline gives exactly the cue, and the report points that out.
+- If a notice prints no cue, as in "Continued on page 4", the cue or headline over the continuation has
+  to share a word with the story's headline. If the continuation prints none either, the two page
+  numbers decide. There must still be a single candidate.
+- A story whose continuation can't be joined is written, but is marked as incomplete for its readers
+  and in the report.
 - A story with two different continued-on notices follows neither.
 - A notice in a box that's reported or removed still counts as a rival, unless it's off the page.
 - Jump headlines and notices count as their article's boxes, but aren't shown on its web page.
@@ -90,7 +86,8 @@ An em is the size of the body type, which is the type that most of the issue's t
   date, or is on several pages. One that says more is kept if it's on one page only, and is under a
   picture or runs on in a column. So is a credit under a picture.
 - **A section's name** is removed wherever only smaller headlines are directly under it. In the top
-  12% of a page, pictures or headlines of any size may be under it, or nothing.
+  12% of a page, pictures or headlines of any size may be under it, or nothing. But over a
+  continuation's deck, it's the jump headline if a full notice for that page gives it as the cue.
 - **A headline isn't taken for a pull quote** just because it ends in the period of a capitalized word
   or of one like "a.m.", opens with a quoted title and goes on, or is repeated in the first paragraph
   under it. That takes a new sentence under it, past any picture, deck or subhead, and a story that
@@ -99,7 +96,8 @@ An em is the size of the body type, which is the type that most of the issue's t
   that's signed after a dash, in its box or the next, unless the article's text has the name's last
   word before any comma, ignoring case and a final 's. A name is one word, two such as "The mayor", or
   words that end in two capitalized ones, with perhaps a comma and a description. Any other line after
-  a dash keeps the quote, or in body type is the story's text.
+  a dash keeps the quote, or in body type is the story's text. A name of two or more words that ends
+  in a period, as "— Jo Park Jr." does, has to be repeated like a speaker who's named outside the marks.
 - **Word for word** ignores case and the marks around a word, but not those in it, as in "re-sign" or
   "$2,500". A hyphen at the end of a line may go if the list has neither spelling. The parts around
   an ellipsis have to be in order. "Lee said" may be moved or reworded as "said Ann Lee", but only if
