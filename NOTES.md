@@ -1,20 +1,27 @@
 # Notes
 
 ## Open questions about the spec
-None.
+1. Should `join` settle "the part on page 2 has the cue, but no continued-from notice"? That's still
+   true after the join, so the warning stays.
+2. Should `place` and `publish` take a subhead, a byline or a notice that's a box of its own? They
+   aren't body text, so they're refused. One that's reported can only be dropped or made a headline.
 
 ## Rules that must always hold
-1. Nothing goes missing or appears twice: every box is in one article, or in the report with a reason.
-2. No story gets another story's ending: a continuation is joined only when a single candidate fits
-   its page and cue word.
-3. A caption, with its title, is never separated from its photograph.
+1. Nothing goes missing or appears twice: whatever I decide, every box is in one article, or in the
+   report with a reason.
+2. No story gets another story's ending: unless I join it, a continuation is joined only when a single
+   candidate fits its page and cue word. The ends that I've joined still count as candidates.
+3. Whatever I decide, a caption, with its title, is never separated from its photograph. A box that I
+   make a headline isn't a caption or a title.
 4. Repairing a broken word never changes what was written. It only takes out a hyphen, and only to
    make a word that's in my list.
-5. A pull quote is only removed if its article has its words, and the last word of any name that
-   signs it.
+5. A pull quote that I didn't drop is only removed if its finished article has its words, and the last
+   word of any name that signs it.
 6. No file of mine is ever overwritten or removed.
 7. The report points out every pull quote that an article keeps, as possibly a headline.
 8. A picture whose caption is sales copy is never published without a warning.
+9. A run that succeeds has carried out every decision, whatever their order in the file.
+10. No decision silences a warning that's still true.
 
 ## Other rules
 An em is the size of the body type, which is the type that most of the issue's text is in.
@@ -115,3 +122,31 @@ An em is the size of the body type, which is the type that most of the issue's t
 - A picture's name is a path inside the `--pictures` folder. One that's missing, or that leads out of
   it or through a link, is reported. Pictures are copied as they are, and not converted.
 - index.html is written last, so a folder without one is incomplete.
+- A line under "To check" ends with the id of its quote, its picture or the box that prints its
+  notice. Any other, such as one about a missing continued-from notice, has the article's first box.
+  articles.json has the warnings without these ids.
+
+## Other rules for decisions
+- Comments and blank lines may come before the `issue` line, and count in the lines' numbers. An id in
+  double quotes ends at the first one that has a space or the line's end after it.
+- In `publish`, `place`, `join` and `drop`, naming a large initial names the text that it begins.
+- **`headline`** uses all of the box's words. Lines under it become its decks, and a smaller one over it
+  is still a kicker. A wider headline over it keeps any other columns. Its story isn't taken for an
+  advertisement, but what's in a frame with a label needs `news` too.
+- A story that's made by `headline` or `publish` only continues another if I join it, and my headline
+  is then a jump headline. A continued-from notice in it still counts as a rival.
+- **`news`** brings back the advertisement's frame and label too. Each frame under a shared label is an
+  advertisement of its own. The box has to end up in an article, or if it's a frame or a label,
+  something that was taken with it does. It doesn't place a picture that has no caption.
+- **`publish`** and **`place`** take along a caption's notice, which still counts from the page that it's
+  printed on. A short notice in text that they or `join` take is judged in its new story.
+- What's placed by a box follows that box to its new story. A picture that's already in the story goes
+  after the others, and doesn't change the order of anything else.
+- A story that's left with neither a headline nor a continued-from notice is reported, unless I join it.
+- **`join`** takes only the box that it names from text that's in no story, and `place` can add more. A
+  story whose ending it takes is marked as incomplete. An ending that it displaces is reported, or is
+  an article again if it has no continued-from notice.
+- Moves and joins may show that a doubtful headline is a repeated quote, but never turn a quote into a
+  headline.
+- **`drop`** changes no join: a dropped notice still leads on, competes or leaves its story incomplete.
+  A kicker, a deck, a jump headline or a headline with no story is dropped alone.
