@@ -112,9 +112,9 @@ test "a picture whose caption is sales copy stays in its story, and is listed" {
   expect summary(pages) == "3 articles, 0 boxes not placed, 0 removed, 2 to check"
   expect report.as_text(edition_of(pages)).lines().filter(line => line.starts_with("  ")) == [
     `  page 1, "Library adds hours": a picture is possibly an advertisement: `
-      + `"Joe’s Hardware Spring sale! Rakes $5.99 12 N. Main St. 555-…"`,
+      + `"Joe’s Hardware Spring sale! Rakes $5.99 12 N. Main St. 555-…" (box logo)`,
     `  page 2, "Home is damaged": a picture is possibly an advertisement: `
-      + `"Cruz Roofing. Free estimates. Call 555-0177."`,
+      + `"Cruz Roofing. Free estimates. Call 555-0177." (box van)`,
   ]
 }
 

@@ -1,4 +1,5 @@
 // Writes up an article from its pieces.
+import json { Json }
 import unicode
 import ./chains { Draft }
 import ./export { Issue }
@@ -6,12 +7,20 @@ import ./flow { Block, Flow }
 import ./prose
 import ./sales
 import ./sheet { Piece, Role }
-import ./ties { Break }
 import ./words { WordList }
 
 const opening_columns = 60
 
 pub data Figure { pictures: List<Text>, caption: Text = "", credit: Text = "" }
+
+// `box` is the id of the box that the editor would name to settle it.
+pub data Warning { text: Text, box: Text }
+
+// articles.json only has the text, and is never read back.
+pub Warning is StandIn {
+  fn stand_in(self) -> Text { copy @text }
+  fn from_stand_in(take _text: Text) -> Warning? { none }
+}
 
 // `warnings` are for the editor, who should look at the article before it's published.
 pub data Article {
@@ -26,24 +35,49 @@ pub data Article {
   missing_page: Text? = none,  // where the rest should have been, if it's incomplete
   jump_headlines: List<Text> = [],
   boxes: List<Text> = [],
-  warnings: List<Text> = [],
+  warnings: List<Warning> = [],
+  picture_boxes: Map<Text, Text> = Map(),  // the id of the first box with each picture's name
 }
 
+pub Article is Json { skip picture_boxes }
+
 // Text that starts or stops in the middle of a sentence has probably lost a column.
-fn loose_ends(body: [Block], broken_off: Break?) -> List<Text> {
-  var warnings = List<Text>()
+fn loose_ends(issue: Issue, body: [Block], draft: Draft, first_box: Str) -> List<Warning> {
+  var warnings = List<Warning>()
   if body.first() is some(first) and prose.starts_in_lower_case(first.text) {
-    warnings.push("the text starts in the middle of a sentence")
+    warnings.push(Warning { text: "the text starts in the middle of a sentence", box: first_box })
   }
 
-  if broken_off is some(gap) {
+  if draft.broken_off is some(gap) {
     problem = if gap.is_ambiguous { "more than one reading" } else { "no continuation" }
-    warnings.push("incomplete: {problem} fits its notice for page {gap.page}")
+    warnings.push(Warning {
+      text: "incomplete: {problem} fits its notice for page {gap.page}",
+      box: issue.boxes[draft.last_notice else panic("a story only breaks off at a notice")].id,
+    })
   } else if body.last() is some(last) and not prose.ends_sentence(last.text) {
-    warnings.push("the text stops in the middle of a sentence")
+    warnings.push(Warning { text: "the text stops in the middle of a sentence", box: first_box })
   }
 
   warnings
+}
+
+fn doubts(pieces: [Piece], draft: Draft, flow: Flow) -> List<Text> {
+  var found = List<Text>()
+  for page in draft.unconfirmed {
+    found.push("the part on page {page} has the cue, but no continued-from notice")
+  }
+
+  for opening in pieces.filter_map(piece => piece.doubtful_opening) {
+    found.push(
+      "the word list doesn't settle whether a space follows the large initial in \"{opening}\""
+    )
+  }
+
+  for doubt in flow.doubts {
+    found.push("the word list doesn't settle the hyphen in \"{doubt}\"")
+  }
+
+  found
 }
 
 fn quote_warning(quote: Str) -> Text {
@@ -80,24 +114,30 @@ fn figure_of(issue: Issue, parts: [Piece], edit flow: Flow, list: WordList) -> F
   }
 }
 
+spec fn warns(warnings: [Warning], text: Text) -> Bool {
+  any warning in warnings { warning.text == text }
+}
+
 // The pieces are in reading order.
 pub fn compose(issue: Issue, pieces: [Piece], draft: Draft, list: WordList) -> Article {
   claim result.boxes == pieces.map(piece => issue.boxes[piece.box].id)
 
   // The editor is told of every pull quote that's kept, since it may hide where a story begins.
   claim result.quotes.size == pieces.count(piece => piece.role is :quote)
-  claim every quote in result.quotes { result.warnings.has(quote_warning(quote)) }
+  claim every quote in result.quotes { warns(result.warnings, quote_warning(quote)) }
 
   // No picture is published over sales copy without a warning.
   claim every figure in result.figures {
-    if sales.is_sales_copy(figure.wording()) { result.warnings.has(advert_warning(figure)) }
+    if sales.is_sales_copy(figure.wording()) { warns(result.warnings, advert_warning(figure)) }
   }
 
   var article = Article { missing_page: draft.broken_off?.page }, flow = Flow(), headline_size = 0.0
+  var of_figures = List<Warning>(), of_quotes = List<Warning>()
   for piece in pieces {
     box = issue.boxes[piece.box]
     article.boxes.push(box.id)
     _ = article.pages.push_unique(issue.pages[box.page].label)
+    if box.picture is some(name) { _ = article.picture_boxes.get_or_insert(name, box.id) }
     if piece.byline is some(byline) { article.bylines.push(byline) }
     match piece.role {
       :kicker => article.kickers.push(flow.one_line(piece.text, list))
@@ -115,34 +155,28 @@ pub fn compose(issue: Issue, pieces: [Piece], draft: Draft, list: WordList) -> A
       :jump_headline => article.jump_headlines.push(flow.one_line(piece.text, list))
       :photograph if piece.leader == piece.box => {
         parts = pieces.filter(part => part.leader == piece.box)
-        article.figures.push(figure_of(issue, parts, edit flow, list))
+        figure = figure_of(issue, parts, edit flow, list)
+        if sales.is_sales_copy(figure.wording()) {
+          of_figures.push(Warning { text: advert_warning(figure), box: box.id })
+        }
+
+        article.figures.push(figure)
       }
       :quote => {
         speaker = text_of(pieces.filter(part => part.leader == piece.box), :attribution)
-        article.quotes.push(flow.one_line("{piece.text}\n{speaker}", list))
+        quote = flow.one_line("{piece.text}\n{speaker}", list)
+        of_quotes.push(Warning { text: quote_warning(quote), box: box.id })
+        article.quotes.push(quote)
       }
       :photograph | :caption | :credit | :attribution | :initial | :notice | :byline => {}
     }
   }
 
+  first_box = copy article.boxes[0]
   article.body = flow.blocks
-  article.warnings = loose_ends(flow.blocks, draft.broken_off)
-  for page in draft.unconfirmed {
-    article.warnings.push("the part on page {page} has the cue, but no continued-from notice")
-  }
-
-  for opening in pieces.filter_map(piece => piece.doubtful_opening) {
-    article.warnings.push(
-      "the word list doesn't settle whether a space follows the large initial in \"{opening}\""
-    )
-  }
-
-  for doubt in flow.doubts {
-    article.warnings.push("the word list doesn't settle the hyphen in \"{doubt}\"")
-  }
-
-  selling = article.figures.filter(figure => sales.is_sales_copy(figure.wording()))
-  article.warnings.append(selling.map(figure => advert_warning(figure)))
-  article.warnings.append(article.quotes.map(quote => quote_warning(quote)))
+  article.warnings = loose_ends(issue, flow.blocks, draft, first_box)
+    + doubts(pieces, draft, flow).map(text => Warning { text, box: first_box })
+    + of_figures
+    + of_quotes
   article
 }

@@ -341,6 +341,7 @@ pub fn attach(edit sheet: Sheet) {
     // A story only follows its leaders' notices.
     if not sheet.pieces[at].has_short_notice and sheet.pieces[leader].continues_on is none {
       sheet.pieces[leader].continues_on = sheet.pieces[at].continues_on.take()
+      sheet.pieces[leader].notice_from = sheet.pieces[at].box
     }
   }
 }

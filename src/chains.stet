@@ -14,6 +14,7 @@ pub data Draft {
   stories: List<Size>,
   boxes: List<Size>,
   broken_off: Break?,
+  last_notice: Size?,  // the box that prints the notice that it's broken off at
   unconfirmed: List<Text>,
 }
 
@@ -156,6 +157,15 @@ pub fn arrivals_of(issue: Issue, stories: [Story], pieces: [Piece]) -> List<Link
   })
 }
 
+fn notice_at(issue: Issue, story: Story, pieces: [Piece], broken_off: Break?) -> Size? {
+  gap = try broken_off
+  box = try story.boxes.first_where(
+    box => pieces[box].continues_on is some(notice) and issue.page_label(notice.page) == gap.page
+  )
+
+  pieces[box].notice_from else box
+}
+
 spec fn is_whole(stories: [Story], all_ties: [Ties], draft: Draft) -> Bool {
   all_ties.size == stories.size
     and ties.is_chain(all_ties, draft.stories)
@@ -191,10 +201,12 @@ fn drafts_of(issue: Issue, stories: [Story], pieces: [Piece], all_ties: [Ties]) 
 
     if all_ties[first].is_continuation { continue }
     chain = ties.chain_from(all_ties, first)
+    last = chain[chain.size - 1]
     drafts.push(Draft {
       stories: chain,
       boxes: chain.flat_map(story => stories[story].boxes),
-      broken_off: all_ties[chain[chain.size - 1]].broken_off,
+      broken_off: all_ties[last].broken_off,
+      last_notice: notice_at(issue, stories[last], pieces, all_ties[last].broken_off),
       unconfirmed: chain[1..]
         .filter(story => stories[story].boxes.all(box => pieces[box].continued_from is none))
         .map(story => issue.pages[stories[story].page].label),

@@ -1,6 +1,8 @@
 import ./export { PageBox, Style }
 import ./geometry { Area }
-import ./layouts { body, caption, cell, edition_of, headline, outline, picture, styled, summary }
+import ./layouts {
+  body, caption, cell, edition_of, headline, outline, picture, styled, summary, warnings_of,
+}
 
 // A headline and a column of text, whose ids are the story's name in capitals and in lower case.
 fn story(name: Str, column: Int, title: Str, text: Str) -> List<PageBox> {
@@ -72,14 +74,16 @@ test "with two candidates, neither is joined and the article is marked" {
   expect outline(pages) == ["A a"] + ["X", "x", "Y", "y"].map(id => "{id}: ambiguous_continuation")
   article = edition_of(pages).articles[0]
   expect article.missing_page == "2"
-  expect article.warnings == ["incomplete: more than one reading fits its notice for page 2"]
+  expect warnings_of(article)
+    == ["incomplete: more than one reading fits its notice for page 2 (box a)"]
 }
 
 test "a continuation with the wrong page or cue isn't joined" {
   notice = each("See BRIDGE, page 3", "See FAIR, page 2")
   pages = [story("a", 0, "One", "It\n{notice}"), story("x", 0, "Bridge", "From page 1\nfell.")]
   expect outline(pages) == ["A a", "X: stray_continuation", "x: stray_continuation"]
-  expect edition_of(pages).articles[0].warnings[0].starts_with("incomplete: no continuation fits")
+  expect edition_of(pages).articles[0].warnings[0].text
+    .starts_with("incomplete: no continuation fits")
 }
 
 test "a story with two different notices follows neither" {
@@ -102,8 +106,23 @@ test "continuations that lead to each other are reported" {
 
 test "a join that only a headline confirms is pointed out" {
   pages = [story("a", 0, "One", "It\nSee BRIDGE, page 2"), story("x", 0, "Bridge", "fell.")]
-  expect edition_of(pages).articles.map(article => article.warnings)
-    == [["the part on page 2 has the cue, but no continued-from notice"]]
+  expect edition_of(pages).articles.map(warnings_of)
+    == [["the part on page 2 has the cue, but no continued-from notice (box A)"]]
+}
+
+test "an incomplete article's warning names the box that prints its last notice" {
+  first = story("a", 0, "One", "  It begins in the type that the paper uses.\nSee BRIDGE, page 2")
+  rest = story("x", 0, "Bridge", "From page 1\nIt goes on.")
+  last: List<PageBox> = each(
+    [body("n", cell(0, 1, 402, 412), "See BRIDGE, page 3")][..],
+    [
+      picture("p", cell(0, 1, 405, 500)),
+      caption("n", cell(0, 1, 502, 522), "The span.\nSee BRIDGE, page 3"),
+    ][..],
+  )
+
+  expect edition_of([first, rest + last]).articles.map(warnings_of)
+    == [["incomplete: no continuation fits its notice for page 3 (box n)"]]
 }
 
 const bold = Style { font: "Helvetica", size: 9.0, is_bold: true }

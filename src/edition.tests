@@ -5,6 +5,7 @@ import ./geometry { Area }
 import ./jumbles { Thrown, boxes_for, throw_all }
 import ./layouts {
   body, body_type, caption, cell, edition_of, frame, headline, outline, picture, styled,
+  warnings_of,
 }
 import ./report
 
@@ -22,7 +23,7 @@ test "a story becomes an article, with its words repaired across the columns" {
   expect article.headline == "Vote on bridge" and article.pages == ["2"]
   expect article.body.map(block => block.text)
     == ["On Monday night, for another time, the council met in Mill-brook.", "It voted."]
-  expect article.warnings == [`the word list doesn't settle the hyphen in "Mill-brook"`]
+  expect warnings_of(article) == [`the word list doesn't settle the hyphen in "Mill-brook" (box h)`]
 }
 
 test "a story with loose ends has warnings" {
@@ -30,8 +31,10 @@ test "a story with loose ends has warnings" {
     [headline("h", cell(0, 1, 100, 130)), body("a", cell(0, 1, 135, 300), "was all that the")],
   ])
 
-  expect edition.articles[0].warnings
-    == ["the text starts in the middle of a sentence", "the text stops in the middle of a sentence"]
+  expect warnings_of(edition.articles[0]) == [
+    "the text starts in the middle of a sentence (box h)",
+    "the text stops in the middle of a sentence (box h)",
+  ]
 }
 
 test "a headline alone and a column alone are reported" {
@@ -99,7 +102,7 @@ test "whatever the layout, the report points out each quote that's kept" (thrown
   listed = report.as_text(edition).lines().filter(line => line.contains("possibly a headline"))
   expect listed.size == kept.size
   for at, quote in kept {
-    expect listed[at].ends_with("\"{unicode.truncate(quote, 60)}\"")
+    expect listed[at].cut_text(" (box ").0.ends_with("\"{unicode.truncate(quote, 60)}\"")
   }
 }
 

@@ -51,7 +51,7 @@ test "the word A isn't run into a name or a number" {
 }
 
 test "the editor is told if an initial can be read both ways" {
-  expect opened_with("A", "new library opened.", "new anew").warnings
+  expect opened_with("A", "new library opened.", "new anew").warnings.map(warning => warning.text)
     == [`the word list doesn't settle whether a space follows the large initial in "Anew"`]
   expect opened_with("A", " new library opened.", "new anew").body[0].text
     == "A new library opened."

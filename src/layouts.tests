@@ -1,4 +1,5 @@
 // Helpers that lay out test pages on a grid. A column is 140 points wide, with 10 to the next.
+import ./article { Article }
 import ./edition { Edition, assemble }
 import ./export { Issue, Page, PageBox, Style }
 import ./geometry { Area }
@@ -66,3 +67,8 @@ pub fn outline(pages: [List<PageBox>]) -> List<Text> {
 
 // The line that the command prints.
 pub fn summary(pages: [List<PageBox>]) -> Text { report.summary(edition_of(pages)) }
+
+// Gives each warning as the report ends its line.
+pub fn warnings_of(article: Article) -> List<Text> {
+  article.warnings.map(warning => "{warning.text} (box {warning.box})")
+}

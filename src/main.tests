@@ -49,7 +49,7 @@ test "writes the articles and the report" with scenarios {
         page 1, box b: no headline found for it: "Stray words."
 
       To check in the articles (1)
-        page 1, "Bridge vote": the word list doesn't settle the hyphen in "Mill-brook"
+        page 1, "Bridge vote": the word list doesn't settle the hyphen in "Mill-brook" (box h)
 
       Boxes removed on purpose (1)
         page 1, box e: empty box
@@ -62,6 +62,8 @@ test "writes the articles and the report" with scenarios {
     document = json.parse(written("articles.json"))
     expect document.at("articles").item(0).at("body").item(0).at("text").text()
       == "The council met in Mill-brook."
+    expect document.at("articles").item(0).at("warnings").item(0).text()
+      == `the word list doesn't settle the hyphen in "Mill-brook"`
     expect document.at("unplaced").item(0).at("reason").text() == "no_headline"
   })
 }
@@ -95,7 +97,8 @@ test "a picture that isn't in the folder is reported, and nothing else is copied
   with_tool(() => {
     write_file("issue.json", small_issue.replace("bridge.jpg", name))
     expect run_command("{command} --pictures scans").stdout.ends_with("2 to check\n")
-    expect written("report.txt").contains("the picture \"{name}\" isn't in the pictures folder")
+    expect written("report.txt")
+      .contains("the picture \"{name}\" isn't in the pictures folder (box p)\n")
     expect read_file("site/words.txt") is none and read_file("site/pictures/words.txt") is none
   })
 }

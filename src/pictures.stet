@@ -1,7 +1,7 @@
 // Copies the articles' pictures to go with the web pages. An export chooses their names, so they're
 // read through a Folder, which no name or link can lead out of.
 import io
-import ./article { Article }
+import ./article { Article, Warning }
 import ./edition { Edition }
 
 fn names_in(article: Article) -> List<Text> { article.figures.flat_map(figure => figure.pictures) }
@@ -20,7 +20,9 @@ pub fn look_for(edit edition: Edition, source: io.Folder) -> Set<Text> {
       if is_there(source, name) {
         _ = found.add(name)
       } else {
-        _ = article.warnings.push_unique("the picture \"{name}\" isn't in the pictures folder")
+        box = article.picture_boxes.get(name) else panic("each picture is a box's")
+        warning = Warning { text: "the picture \"{name}\" isn't in the pictures folder", box }
+        _ = article.warnings.push_unique(warning)
       }
     }
   }

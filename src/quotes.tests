@@ -176,7 +176,7 @@ test "a quote that's kept is listed, and those that are removed aren't" {
     .lines()
     .has(
       `  page 1, "Bridge to close": a pull quote is possibly a headline: `
-        + `"“The money is not there.” — Hal Brandt"`
+        + `"“The money is not there.” — Hal Brandt" (box q3)`
     )
 }
 
@@ -184,7 +184,7 @@ test "a long quote is listed by its opening words" {
   quote = "“We can wait,\nand wait, and wait,\nuntil the river has carried\nthe whole bridge away.”"
   edition = edition_of([story_around([headline("q", cell(0, 1, 305, 375), quote, 16.0)])])
   [warning] = edition.articles[0].warnings else panic("expected one warning")
-  expect warning.ends_with(`: "“We can wait, and wait, and wait, until the river has carri…"`)
+  expect warning.text.ends_with(`: "“We can wait, and wait, and wait, until the river has carri…"`)
 }
 
 // The rest stacks drawn stories in a column. None has a byline, so only its headline parts it from

@@ -2,7 +2,7 @@
 import json
 import printf
 import unicode
-import ./article { Article }
+import ./article { Article, Warning }
 import ./edition { Edition, Unplaced }
 
 const excerpt_columns = 60
@@ -20,10 +20,10 @@ fn describe(entry: Unplaced) -> Text {
   "{place}: \"{unicode.truncate(on_one_line(entry.text), excerpt_columns)}\""
 }
 
-fn describe_warning(article: Article, warning: Str) -> Text {
-  claim result.ends_with(warning)
+fn describe_warning(article: Article, warning: Warning) -> Text {
+  claim result.ends_with(warning.text + " (box " + warning.box + ")")
 
-  "page {article.pages[0]}, \"{article.headline}\": {warning}"
+  "page {article.pages[0]}, \"{article.headline}\": {warning.text} (box {warning.box})"
 }
 
 fn item(text: Str) -> Text { "  {on_one_line(text)}" }

@@ -36,6 +36,7 @@ pub data Piece {
   continues_on: Notice? = none,
   has_short_notice: Bool = false,  // continues_on is from a line that could be an index's
   has_run_in_notice: Bool = false,  // continues_on shared a line with the text
+  notice_from: Size? = none,  // the caption that prints a photograph's continues_on
   may_head: Size? = none,  // the box of text under a pull quote that could instead be its headline
   doubtful_opening: Text? = none,  // its large initial and the next word, if a space may part them
   left_out: Reason? = none,
