@@ -61,9 +61,12 @@ fn loose_ends(issue: Issue, body: [Block], draft: Draft, first_box: Str) -> List
   warnings
 }
 
-fn doubts(pieces: [Piece], draft: Draft, flow: Flow) -> List<Text> {
+fn doubts(issue: Issue, pieces: [Piece], draft: Draft, flow: Flow) -> List<Text> {
   var found = List<Text>()
-  for page in draft.unconfirmed {
+  for story in draft.unconfirmed {
+    // The editor may have dropped all of it.
+    if not story.boxes.any(box => draft.boxes.has(box)) { continue }
+    page = issue.pages[story.page].label
     found.push("the part on page {page} has the cue, but no continued-from notice")
   }
 
@@ -175,7 +178,7 @@ pub fn compose(issue: Issue, pieces: [Piece], draft: Draft, list: WordList) -> A
   first_box = copy article.boxes[0]
   article.body = flow.blocks
   article.warnings = loose_ends(issue, flow.blocks, draft, first_box)
-    + doubts(pieces, draft, flow).map(text => Warning { text, box: first_box })
+    + doubts(issue, pieces, draft, flow).map(text => Warning { text, box: first_box })
     + of_figures
     + of_quotes
   article

@@ -8,14 +8,19 @@ import ./sheet { Piece }
 import ./stories { Story }
 import ./ties { Break, Link, Ties }
 
-// An article's stories and their boxes, in reading order. `unconfirmed` has the pages where it
-// resumes under its cue, but with no continued-from notice.
+// An article's stories and their boxes, in reading order. `unconfirmed` has the stories that
+// resume it under its cue, but with no continued-from notice.
 pub data Draft {
   stories: List<Size>,
   boxes: List<Size>,
   broken_off: Break?,
   last_notice: Size?,  // the box that prints the notice that it's broken off at
-  unconfirmed: List<Text>,
+  unconfirmed: List<Story>,
+}
+
+// Whether there's enough for an article.
+pub fn Draft.has_content(self, pieces: [Piece]) -> Bool {
+  @boxes.any(box => pieces[box].role is :body | :photograph)
 }
 
 fn notices_of(story: Story, pieces: [Piece], notice: fn(Piece) -> Notice?) -> List<Notice> {
@@ -209,7 +214,7 @@ fn drafts_of(issue: Issue, stories: [Story], pieces: [Piece], all_ties: [Ties]) 
       last_notice: notice_at(issue, stories[last], pieces, all_ties[last].broken_off),
       unconfirmed: chain[1..]
         .filter(story => stories[story].boxes.all(box => pieces[box].continued_from is none))
-        .map(story => issue.pages[stories[story].page].label),
+        .map(story => stories[story]),
     })
   }
 

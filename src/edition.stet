@@ -5,6 +5,8 @@ import ./article { Article, compose }
 import ./captions
 import ./chains { Draft }
 import ./counting { counts_fewer }
+import ./decisions { Decision }
+import ./drops
 import ./export { Issue, PageBox }
 import ./furniture
 import ./headings
@@ -122,10 +124,6 @@ fn read_drafts(issue: Issue, list: WordList, edit pieces: List<Piece>) -> List<D
     if found.is_empty() { return drafts }
     overrule(issue, edit headlines, found)
   }
-}
-
-fn has_content(pieces: [Piece], boxes: [Size]) -> Bool {
-  boxes.any(box => pieces[box].role is :body | :photograph)
 }
 
 fn body_of(pieces: [Piece], draft: Draft, list: WordList) -> List<Paragraph> {
@@ -302,10 +300,16 @@ fn list_unplaced(issue: Issue, report: [(Size, Reason)]) -> List<Unplaced> {
 }
 
 // Returns the drafts that become articles, less the quotes that they repeat.
-fn choose_drafts(issue: Issue, list: WordList, edit pieces: List<Piece>) -> List<Draft> {
+fn choose_drafts(
+  issue: Issue,
+  list: WordList,
+  decided: [Decision],
+  edit pieces: List<Piece>,
+) -> List<Draft> {
+  followed = read_drafts(issue, list, edit pieces)
   var drafts = List<Draft>()
-  for draft in read_drafts(issue, list, edit pieces) {
-    if has_content(pieces, draft.boxes) {
+  for draft in drops.carry_out(decided, followed, edit pieces) {
+    if draft.has_content(pieces) {
       for box in repeated_quotes(pieces, draft, list) { pieces[box].left_out = :repeated_quote }
       drafts.push(draft)
     } else {
@@ -316,14 +320,19 @@ fn choose_drafts(issue: Issue, list: WordList, edit pieces: List<Piece>) -> List
   drafts
 }
 
-pub fn assemble(exported: Issue, list: WordList) -> Edition {
+// `file` has the editor's decisions. It fails if they can't all be carried out.
+pub fn assemble(exported: Issue, list: WordList, file: Str? = none) -> Edition {
   // Every box of the export is listed by one article or as unplaced, and only once.
-  claim if exported.boxes.all_distinct(box => box.id) { has_each_box_once(result, exported.boxes) }
+  claim if succeeds and exported.boxes.all_distinct(box => box.id) {
+    has_each_box_once(result, exported.boxes)
+  }
+
   claim terminates
 
   issue = Issue { ..exported, boxes: export.in_page_order(exported.boxes) }
+  decided: List<Decision> = if file is some(text) { decisions.read(text, issue) } else { [] }
   var pieces = List<Piece>()
-  drafts = choose_drafts(issue, list, edit pieces)
+  drafts = choose_drafts(issue, list, decided, edit pieces)
   var edition = write_up(issue, pieces, drafts, list)
 
   // The editor looks the reported boxes up in the export, so they keep its order.

@@ -59,11 +59,12 @@ pub fn edition_of(pages: [List<PageBox>]) -> Edition {
 }
 
 // Gives the ids in each article, and then each id that's in the report, with the reason.
-pub fn outline(pages: [List<PageBox>]) -> List<Text> {
-  edition = edition_of(pages)
+pub fn outline_of(edition: Edition) -> List<Text> {
   edition.articles.map(article => article.boxes.join(" "))
     + edition.unplaced.map(entry => "{entry.id}: {entry.reason.name}")
 }
+
+pub fn outline(pages: [List<PageBox>]) -> List<Text> { outline_of(edition_of(pages)) }
 
 // The line that the command prints.
 pub fn summary(pages: [List<PageBox>]) -> Text { report.summary(edition_of(pages)) }

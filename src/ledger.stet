@@ -6,6 +6,7 @@ pub table Reason         | is_on_purpose: Bool | text: Str {
   advertisement          | true                | "advertisement"
   furniture              | true                | "nameplate, folio or section name"
   repeated_quote         | true                | "pull quote that its article repeats"
+  dropped                | true                | "dropped by the editor"
   possible_advertisement | false               | "possibly an advertisement"
   no_headline            | false               | "no headline found for it"
   several_stories        | false               | "could belong to more than one story"

@@ -1,4 +1,4 @@
-// articles EXPORT --words FILE --out FOLDER [--pictures FOLDER]
+// articles EXPORT --words FILE --out FOLDER [--pictures FOLDER] [--decisions FILE]
 import cli
 import io
 import system
@@ -11,30 +11,38 @@ import ./words { WordList }
 
 // Reassembles one issue of a newspaper into web articles, and reports the boxes it can't place.
 data Options {
-  export: cli.File,     // the issue's page layout, as JSON
-  words: cli.File,      // the word list, with a word on each line
-  out: cli.File,        // a new or empty folder to write to
-  pictures: cli.File?,  // the folder to copy the pictures from
+  export: cli.File,      // the issue's page layout, as JSON
+  words: cli.File,       // the word list, with a word on each line
+  out: cli.File,         // a new or empty folder to write to
+  pictures: cli.File?,   // the folder to copy the pictures from
+  decisions: cli.File?,  // the editor's decisions, with one on each line
 }
 
 Options is cli.Cli {
   export as "EXPORT",
   words as "--words FILE",
   out as "--out FOLDER",
-  pictures as "--pictures FOLDER"
+  pictures as "--pictures FOLDER",
+  decisions as "--decisions FILE"
 }
 
 // Each holds the message for the user.
-type Failure = bad_export(Text) | cannot_start(Text) | write_failed(Text)
+type Failure = bad_input(Text) | cannot_start(Text) | write_failed(Text)
+
+fn read_decisions(file: cli.File?) -> Text? { io.read_text((try file).path()) }
 
 fn read_edition(options: Options) -> Edition {
   source = io.read(options.export.path()) catch e { fail Failure.cannot_start("{e}") }
   list = io.read_text(options.words.path()) catch e { fail Failure.cannot_start("{e}") }
+  decided = read_decisions(options.decisions) catch e { fail Failure.cannot_start("{e}") }
   issue = export.read_issue(source) catch e {
-    fail Failure.bad_export("{options.export.text()}: {e}")
+    fail Failure.bad_input("{options.export.text()}: {e}")
   }
 
-  assemble(issue, WordList(list))
+  assemble(issue, WordList(list), decided) catch refusal {
+    file = options.decisions else panic("only decisions are refused")
+    fail Failure.bad_input("{file.text()}: {refusal.message()}")
+  }
 }
 
 // A folder that's in use may hold another issue, or articles that the editor has corrected.
@@ -114,7 +122,7 @@ fn main() -> u8 {
   options = cli.read<Options>("articles") catch e { return cli.report(e) }
   run(options) catch failure {
     return match failure {
-      :bad_export(message) => report_error(1, message)
+      :bad_input(message) => report_error(1, message)
       :cannot_start(message) => report_error(2, message)
       :write_failed(message) => report_error(3, message)
     }

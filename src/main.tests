@@ -161,6 +161,30 @@ test "input that can't be used is refused before anything is written" with scena
   })
 }
 
+test "decisions are read from a file, and nothing is written if they're refused" with scenarios {
+  deciding = "{command} --decisions decisions.txt"
+  with_tool(() => {
+    expect run_command(deciding) == CommandResult {
+      exit_code: 2,
+      stderr: "articles: \"decisions.txt\": no such file or folder\n",
+    }
+
+    write_file("decisions.txt", "issue March 19, 1987\ndrop b\n")
+    expect run_command(deciding) == CommandResult {
+      exit_code: 1,
+      stderr: "articles: decisions.txt: line 1: "
+        + "for this export, the file has to begin with \"issue March 12, 1987\"\n",
+    }
+
+    expect read_file("site/articles.json") is none
+
+    write_file("decisions.txt", "issue March 12, 1987\ndrop b\n")
+    expect run_command(deciding)
+      == CommandResult { stdout: "1 article, 0 boxes not placed, 2 removed, 1 to check\n" }
+    expect written("report.txt").contains(`page 1, box b: dropped by the editor: "Stray words."`)
+  })
+}
+
 // Changes one byte of a valid export, or cuts it off there.
 test "a damaged export is refused or assembled" (position: u16, new_byte: u8?) {
   var source = copy small_issue.bytes
