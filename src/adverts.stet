@@ -4,7 +4,7 @@ import ./sales
 import ./sheet { Piece, Sheet }
 import ./stories { Story }
 
-fn is_label(piece: Piece) -> Bool { sales.is_label(piece.text) }
+fn is_label(piece: Piece) -> Bool { sales.is_label(piece.text) and not piece.is_editors_headline }
 
 fn reads_as_advert(sheet: Sheet, group: [Size]) -> Bool {
   pieces = group.map(at => sheet.pieces[at])
@@ -39,8 +39,12 @@ fn with_contents(sheet: Sheet, at: Size) -> List<Size> {
 
 // This comes before captions are looked for, so that a label isn't taken for one.
 pub fn remove_labels(edit sheet: Sheet) {
-  labeled =
-    sheet.find_all(piece => piece.text.lines().first() is some(line) and sales.is_label(line))
+  labeled = sheet.find_all(piece => {
+    piece.text.lines().first() is some(line)
+      and sales.is_label(line)
+      and not piece.is_editors_headline
+  })
+
   for at in labeled { remove(edit sheet, with_contents(sheet, at)) }
 }
 
@@ -107,7 +111,9 @@ pub fn remove_stories(edit sheet: Sheet, take stories: List<Story>) -> List<Stor
   var news = List<Story>()
   for story in take stories {
     group = sheet.find_all(piece => story.boxes.has(piece.box))
-    if group.any(at => marked.has(at)) {
+    if group.any(at => sheet.pieces[at].is_editors_headline) {
+      news.push(story)
+    } else if group.any(at => marked.has(at)) {
       remove(edit sheet, group + sales_copy_under(sheet, group))
     } else if reads_as_advert(sheet, group) {
       remove_for_wording(edit sheet, group)

@@ -144,8 +144,16 @@ fn spans_picture(sheet: Sheet, piece: Piece, photograph: Piece) -> Bool {
     and piece.text.trim_start() == piece.text
 }
 
-// A border between them parts them, unless it's just the picture's own, or the caption's.
+// A border between them parts them, unless it's just the picture's own, or the caption's. So does
+// the editor's headline, which may be smaller than the gap under a picture.
 fn is_parted_from(sheet: Sheet, piece: Piece, other: Piece) -> Bool {
+  has_headline_between = sheet.pieces.any(line => {
+    line.is_editors_headline
+      and sheet.is_over(other.area, line.area)
+      and sheet.is_over(line.area, piece.area)
+  })
+
+  if has_headline_between { return true }
   if piece.frame == other.box or other.frame == piece.box { return false }
   if piece.has_border and sales.is_sales_copy(piece.text) and not other.has_border { return true }
   piece.frame != other.frame and not sheet.pieces.any(frame => {
@@ -204,6 +212,7 @@ fn parts_above(
 
 fn could_be_title(sheet: Sheet, piece: Piece) -> Bool {
   piece.is_kept_as(:headline)
+    and not piece.is_editors_headline
     and not is_marked_as_story(sheet, piece)
     and piece.text.words().count() <= max_title_words
 }

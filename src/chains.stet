@@ -6,7 +6,7 @@ import ./notices { Notice }
 import ./prose
 import ./sheet { Piece }
 import ./stories { Story }
-import ./ties { Break, Link, Ties }
+import ./ties { Break, Link, Start, Ties }
 
 // An article's stories and their boxes, in reading order. `unconfirmed` has the stories that
 // resume it under its cue, but with no continued-from notice.
@@ -94,8 +94,11 @@ fn arrivals_in(issue: Issue, story: Story, pieces: [Piece]) -> List<Arrival> {
   headline = prose.key_words(title)
   printed = notices_of(story, pieces, piece => piece.continued_from)
 
-  // With a byline, it's a story of its own that happens to have that headline.
-  if printed.is_empty() and story.boxes.all(box => pieces[box].byline is none) {
+  // With a byline, or on the editor's word, it's a story of its own that happens to have that
+  // headline.
+  is_own_story =
+    story.opens_article(pieces) or story.boxes.any(box => pieces[box].byline is not none)
+  if printed.is_empty() and not is_own_story {
     return [Arrival { page, from_page: none, cue: label_of(title) else headline, headline }]
   }
 
@@ -233,6 +236,15 @@ fn drafts_of(issue: Issue, stories: [Story], pieces: [Piece], all_ties: [Ties]) 
   drafts
 }
 
+fn ties_of(issue: Issue, stories: [Story], pieces: [Piece]) -> List<Ties> {
+  leaving = departures_of(issue, stories, pieces)
+  found = ties.find(issue, stories.size, leaving, arrivals_of(issue, stories, pieces))
+  ties.overrule(found, stories.map(story => Start {
+    page: issue.pages[story.page].label,
+    opens_article: story.opens_article(pieces),
+  }))
+}
+
 // Returns a draft for each story that isn't a continuation, and leaves out the continuations that
 // none of them leads to.
 pub fn follow(issue: Issue, stories: [Story], edit pieces: [Piece]) -> List<Draft> {
@@ -269,8 +281,7 @@ pub fn follow(issue: Issue, stories: [Story], edit pieces: [Piece]) -> List<Draf
   // No story is in two drafts, or twice in one.
   claim are_apart(result)
 
-  leaving = departures_of(issue, stories, pieces)
-  all_ties = ties.find(issue, stories.size, leaving, arrivals_of(issue, stories, pieces))
+  all_ties = ties_of(issue, stories, pieces)
   drafts = drafts_of(issue, stories, pieces, all_ties)
 
   var is_reached = List.filled(stories.size, false)

@@ -3,7 +3,7 @@ import unicode
 import ./export { Issue }
 
 // A box is named by its position in the issue.
-pub type Action = drop
+pub type Action = headline | drop
 
 pub data Decision { line: Int, box: Size, action: Action }
 
@@ -52,6 +52,7 @@ fn Line.take_box(edit self, positions: Map<Text, Size>) -> Size {
 fn read_decision(take line: Line, positions: Map<Text, Size>) -> Decision {
   word = line.take_word()
   (box, action) = match word {
+    "headline" => (line.take_box(positions), Action.headline)
     "drop" => (line.take_box(positions), Action.drop)
     else => fail line.refusal("\"{word}\" isn't a decision")
   }

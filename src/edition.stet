@@ -13,6 +13,8 @@ import ./headings
 import ./initials
 import ./ledger { Fate, Reason }
 import ./lost_headlines
+import ./marks { Marks }
+import ./outcomes
 import ./quotes
 import ./repeats { Quote }
 import ./roles
@@ -60,6 +62,7 @@ spec fn is_fresh(issue: Issue, piece: Piece, index_lines: Set<Size>, headlines: 
 fn read_stories(
   issue: Issue,
   list: WordList,
+  marked: Marks,
   headlines: Set<Size>,
   edit pieces: List<Piece>,
 ) -> List<Story> {
@@ -81,6 +84,7 @@ fn read_stories(
         every piece in sheets[later].pieces { is_fresh(issue, piece, index_lines, headlines) }
       }
 
+      marked.apply(issue, edit sheet)
       all_stories.append(read_page(edit sheet, list, headlines))
       pieces.extend(sheet.pieces)
     }
@@ -111,14 +115,19 @@ fn overrule(issue: Issue, edit overruled: Set<Size>, found: [Size]) {
 
 // Starts over whenever a pull quote turns out to be a headline. The short notices are then judged
 // afresh, since their stories have changed.
-fn read_drafts(issue: Issue, list: WordList, edit pieces: List<Piece>) -> List<Draft> {
+fn read_drafts(
+  issue: Issue,
+  list: WordList,
+  marked: Marks,
+  edit pieces: List<Piece>,
+) -> List<Draft> {
   claim terminates
 
   var headlines = Set<Size>()
   loop {
     decreases boxes_outside(issue, headlines)
 
-    all_stories = read_stories(issue, list, headlines, edit pieces)
+    all_stories = read_stories(issue, list, marked, headlines, edit pieces)
     drafts = chains.follow(issue, all_stories, edit pieces)
     found = lost_headlines.find(issue, pieces, drafts, list)
     if found.is_empty() { return drafts }
@@ -306,9 +315,10 @@ fn choose_drafts(
   decided: [Decision],
   edit pieces: List<Piece>,
 ) -> List<Draft> {
-  followed = read_drafts(issue, list, edit pieces)
+  marked = Marks { headlines: marks.headlines_in(issue, decided) }
+  followed = read_drafts(issue, list, marked, edit pieces)
   var drafts = List<Draft>()
-  for draft in drops.carry_out(decided, followed, edit pieces) {
+  for draft in drops.carry_out(issue, decided, followed, edit pieces) {
     if draft.has_content(pieces) {
       for box in repeated_quotes(pieces, draft, list) { pieces[box].left_out = :repeated_quote }
       drafts.push(draft)
@@ -317,6 +327,7 @@ fn choose_drafts(
     }
   }
 
+  outcomes.check(issue, decided, followed, drafts, pieces)
   drafts
 }
 

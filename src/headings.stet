@@ -11,7 +11,7 @@ fn is_lined_up(sheet: Sheet, a: Piece, b: Piece) -> Bool {
 fn is_kicker(sheet: Sheet, label: Piece, headline: Piece) -> Bool {
   gap = label.area.gap_down_to(headline.area)
   match label.role {
-    :headline => label.style.size * 1.1 < headline.style.size
+    :headline => not label.is_editors_headline and label.style.size * 1.1 < headline.style.size
     :subhead =>
       sheet.above(label.area).all(at => sheet.pieces[at].area.gap_down_to(label.area) > gap)
     else => false
@@ -42,7 +42,7 @@ pub fn sort_out(edit sheet: Sheet) {
 
       if is_kicker(sheet, upper, line) {
         sheet.pieces[over].role = :kicker
-      } else if upper.role is :headline | :deck {
+      } else if upper.role is :headline | :deck and not line.is_editors_headline {
         sheet.pieces[at].role = :deck
       }
     }

@@ -8,7 +8,10 @@ import ./words { WordList }
 // It may have a quotation mark before it.
 fn is_initial(piece: Piece) -> Bool {
   letters = unicode.trim_where(piece.text, c => c.is_space() or c is '"' | '“' | '‘').char_list()
-  piece.is_kept_as(:headline) and letters is [letter] and unicode.is_upper(letter)
+  piece.is_kept_as(:headline)
+    and not piece.is_editors_headline
+    and letters is [letter]
+    and unicode.is_upper(letter)
 }
 
 fn begins_at(sheet: Sheet, text: Piece, initial: Piece) -> Bool {

@@ -46,6 +46,7 @@ fn is_name_with_period(text: Str) -> Bool {
 
 // In body type, a line that opens with a dash may be an item of the story's own.
 fn gives_speaker(sheet: Sheet, piece: Piece) -> Bool {
+  if piece.is_editors_headline { return false }
   is_name_with_period(piece.text)
     or is_attribution(piece.text)
       and (only_names(piece.text) or not sheet.is_body_type(piece.style))

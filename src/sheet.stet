@@ -39,6 +39,7 @@ pub data Piece {
   notice_from: Size? = none,  // the caption that prints a photograph's continues_on
   may_head: Size? = none,  // the box of text under a pull quote that could instead be its headline
   doubtful_opening: Text? = none,  // its large initial and the next word, if a space may part them
+  is_editors_headline: Bool = false,
   left_out: Reason? = none,
 }
 
@@ -94,9 +95,12 @@ pub fn Sheet.has_caption(self, picture: Piece) -> Bool {
   @pieces.any(piece => piece.leader == picture.box and piece.role is :caption | :credit)
 }
 
-// Only a story has a byline or a notice.
+// Only a story has a byline, a notice or a headline that the editor chose.
 pub fn Piece.has_news_marks(self) -> Bool {
-  @byline is not none or @continued_from is not none or @continues_on is not none
+  @byline is not none
+    or @continued_from is not none
+    or @continues_on is not none
+    or @is_editors_headline
 }
 
 // Makes the byline part of the text again, once it's known to be something else.

@@ -7,6 +7,11 @@ import ./sheet { Piece, Sheet }
 // As much of an article as is on one page. `boxes` are in reading order.
 pub data Story { page: Size, boxes: List<Size> }
 
+// Whether the editor made it a new article, so that no notice leads to it.
+pub fn Story.opens_article(self, pieces: [Piece]) -> Bool {
+  @boxes.any(box => pieces[box].is_editors_headline)
+}
+
 // A story is known by the position of the piece that opens it.
 type Owner = story(Size) | nobody(Reason)
 

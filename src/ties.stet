@@ -173,6 +173,23 @@ fn mark_contested(edit ties: [Ties], departure: Departure, resuming: [Link<Arriv
   }
 }
 
+// How a story begins. `page` is its page's label.
+pub data Start { page: Text, opens_article: Bool }
+
+// Undoes each tie to a story that the editor made a new article.
+pub fn overrule(found: [Ties], starts: [Start]) -> List<Ties> {
+  List.filled_by(found.size, story => {
+    var tie = copy found[story]
+    if tie.next is some(next) and starts[next].opens_article {
+      tie.next = none
+      tie.broken_off = Break { page: starts[next].page, is_ambiguous: false }
+    }
+
+    if starts[story].opens_article { tie.is_continuation = false }
+    tie
+  })
+}
+
 // Whether it begins with a story that's no continuation, and each of its stories leads to the next.
 pub spec fn is_chain(ties: [Ties], chain: [Size]) -> Bool {
   chain.size > 0
