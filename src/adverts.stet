@@ -1,5 +1,6 @@
 // Removes advertisements. An export doesn't mark them, so they're known by a label, or by sales
 // copy that isn't in the paper's own type.
+import ./ledger { Reason }
 import ./sales
 import ./sheet { Piece, Sheet }
 import ./stories { Story }
@@ -16,18 +17,37 @@ fn reads_as_advert(sheet: Sheet, group: [Size]) -> Bool {
     and sales.is_sales_copy(text)
 }
 
+fn is_spared(piece: Piece) -> Bool { piece.is_editors_news or piece.is_editors_headline }
+
+// The piece `advert` stands for the whole advertisement.
+fn count_in(edit sheet: Sheet, at: Size, advert: Size) {
+  box = sheet.pieces[advert].box
+  _ = sheet.pieces[at].adverts.push_unique(box)
+}
+
 // A caption isn't removed by itself, since it shares the fate of its photograph.
-fn remove(edit sheet: Sheet, group: [Size]) {
-  for at in group { sheet.pieces[at].left_out = :advertisement }
+fn remove(edit sheet: Sheet, group: [Size], advert: Size, reason: Reason = :advertisement) {
+  for at in group {
+    count_in(edit sheet, at, advert)
+    if not is_spared(sheet.pieces[at]) { sheet.pieces[at].left_out = reason }
+  }
 }
 
 // A calendar may read as sales copy too, so with no border around it, it's for the editor to judge.
 fn remove_for_wording(edit sheet: Sheet, group: [Size]) {
-  if group.all(at => sheet.pieces[at].has_border or sheet.pieces[at].frame is not none) {
-    remove(edit sheet, group)
-  } else {
-    for at in group { sheet.pieces[at].left_out = :possible_advertisement }
-  }
+  is_framed = group.all(at => sheet.pieces[at].has_border or sheet.pieces[at].frame is not none)
+  remove(
+    edit sheet,
+    group,
+    group[0],
+    if is_framed { :advertisement } else { :possible_advertisement },
+  )
+}
+
+// All the boxes that were taken for an advertisement along with this one. `pieces` has the issue's.
+pub fn taken_with(pieces: [Piece], box: Size) -> List<Size> {
+  own = pieces[pieces[box].leader].adverts
+  pieces.filter(piece => piece.adverts.any(advert => own.has(advert))).map(piece => piece.box)
 }
 
 // The piece, and all that's inside it if it has a border.
@@ -45,7 +65,7 @@ pub fn remove_labels(edit sheet: Sheet) {
       and not piece.is_editors_headline
   })
 
-  for at in labeled { remove(edit sheet, with_contents(sheet, at)) }
+  for at in labeled { remove(edit sheet, with_contents(sheet, at), at) }
 }
 
 // What a label marks: the frame that it's at the top or the bottom of, or else what's under it.
@@ -73,14 +93,18 @@ pub fn remove_boxes(edit sheet: Sheet) {
     for at in marked_by(sheet, sheet.pieces[label]) {
       // A headline goes later, with its story.
       if sheet.pieces[at].role is :headline and not sheet.pieces[at].has_border { continue }
-      remove(edit sheet, with_contents(sheet, at))
+
+      // Frames that share a label are separate advertisements.
+      advert = if sheet.pieces[at].has_border { at } else { label }
+      count_in(edit sheet, label, advert)
+      remove(edit sheet, with_contents(sheet, at), advert)
     }
   }
 
   // Many a news photograph has a border, and a caption that isn't in body type.
   for at in sheet.find_all(piece => piece.has_border and piece.role is not :photograph) {
     group = with_contents(sheet, at)
-    if reads_as_advert(sheet, group) { remove(edit sheet, group) }
+    if reads_as_advert(sheet, group) { remove(edit sheet, group, at) }
   }
 }
 
@@ -107,14 +131,15 @@ fn sales_copy_under(sheet: Sheet, group: [Size]) -> List<Size> {
 
 // Removes those that are laid out as stories, and returns the other stories.
 pub fn remove_stories(edit sheet: Sheet, take stories: List<Story>) -> List<Story> {
-  marked = sheet.find_all(is_label).flat_map(label => marked_by(sheet, sheet.pieces[label]))
+  labels = sheet.find_all(is_label).map(label => (label, marked_by(sheet, sheet.pieces[label])))
   var news = List<Story>()
   for story in take stories {
     group = sheet.find_all(piece => story.boxes.has(piece.box))
-    if group.any(at => sheet.pieces[at].is_editors_headline) {
+    if group.any(at => is_spared(sheet.pieces[at])) {
       news.push(story)
-    } else if group.any(at => marked.has(at)) {
-      remove(edit sheet, group + sales_copy_under(sheet, group))
+    } else if labels.first_where(entry => group.any(at => entry.1.has(at))) is some((label, _)) {
+      count_in(edit sheet, label, label)
+      remove(edit sheet, group + sales_copy_under(sheet, group), label)
     } else if reads_as_advert(sheet, group) {
       remove_for_wording(edit sheet, group)
     } else {

@@ -3,7 +3,7 @@ import unicode
 import ./export { Issue }
 
 // A box is named by its position in the issue.
-pub type Action = headline | drop
+pub type Action = headline | news | drop
 
 pub data Decision { line: Int, box: Size, action: Action }
 
@@ -53,6 +53,7 @@ fn read_decision(take line: Line, positions: Map<Text, Size>) -> Decision {
   word = line.take_word()
   (box, action) = match word {
     "headline" => (line.take_box(positions), Action.headline)
+    "news" => (line.take_box(positions), Action.news)
     "drop" => (line.take_box(positions), Action.drop)
     else => fail line.refusal("\"{word}\" isn't a decision")
   }

@@ -135,6 +135,16 @@ fn read_drafts(
   }
 }
 
+// What was taken for an advertisement is only known from reading the issue without `news`.
+fn read_marks(issue: Issue, list: WordList, decided: [Decision]) -> Marks {
+  marked = Marks { headlines: marks.headlines_in(issue, decided) }
+  if not decided.any(decision => decision.action is :news) { return marked }
+
+  var pieces = List<Piece>()
+  _ = read_drafts(issue, list, marked, edit pieces)
+  Marks { ..marked, news: marks.news_in(decided, pieces) }
+}
+
 fn body_of(pieces: [Piece], draft: Draft, list: WordList) -> List<Paragraph> {
   texts = draft.boxes.filter(box => pieces[box].role is :body).map(box => pieces[box].text)
   wording.paragraphs_of(texts, list)
@@ -315,7 +325,7 @@ fn choose_drafts(
   decided: [Decision],
   edit pieces: List<Piece>,
 ) -> List<Draft> {
-  marked = Marks { headlines: marks.headlines_in(issue, decided) }
+  marked = read_marks(issue, list, decided)
   followed = read_drafts(issue, list, marked, edit pieces)
   var drafts = List<Draft>()
   for draft in drops.carry_out(issue, decided, followed, edit pieces) {
@@ -327,7 +337,7 @@ fn choose_drafts(
     }
   }
 
-  outcomes.check(issue, decided, followed, drafts, pieces)
+  outcomes.check(issue, decided, marked, followed, drafts, pieces)
   drafts
 }
 

@@ -3,7 +3,7 @@ import ./decided {
   pull_quote, refusal, story,
 }
 import ./export { PageBox }
-import ./layouts { body, caption, cell, edition_of, headline, picture, warnings_of }
+import ./layouts { body, caption, cell, edition_of, frame, headline, outline, picture, warnings_of }
 import ./report
 
 fn briefs(title: Str = "Around town") -> List<PageBox> {
@@ -120,4 +120,87 @@ test "a headline that can't be made is refused" {
     == "line 2 and line 3: box s2 is dropped, so no other decision can name it"
   expect refusal(pages, "headline s2\ndrop a\ndrop b")
     == "line 2 and line 4: box s2 ends up in no article (headline with no story)"
+}
+
+const calendar = "Fish fry, Friday. Tickets are $5.\nCall 555-0199 for a table."
+
+// A headline over small type that reads as sales copy. Their ids end in "-h" and "-text".
+fn events(name: Str, column: Int, top: Int = 100) -> List<PageBox> {
+  [
+    headline("{name}-h", cell(column, 1, top, top + 22), "Coming events", 18.0),
+    caption("{name}-text", cell(column, 1, top + 26, top + 86), calendar),
+  ]
+}
+
+test "a calendar is read as news, and an advertisement that was a photograph is dropped" {
+  first = story("a", 0, "Library adds hours", library_text + "\n" + more_text) + [
+    picture("logo", cell(0, 1, 232, 312)),
+    headline("name", cell(0, 1, 315, 331), "Joe’s Hardware", 14.0),
+    caption("copy", cell(0, 1, 333, 353), "Spring sale! Rakes $5.99\n12 N. Main St. 555-0134"),
+  ]
+
+  pages = [first, events("c", 0)]
+  lines = "news {each("c-h", "c-text")}\ndrop name\ndrop logo"
+  expect decided_outline(pages, lines)
+    == ["A a", "c-h c-text", "logo: dropped", "name: dropped", "copy: dropped"]
+  expect report.summary(decide(pages, lines))
+    == "2 articles, 0 boxes not placed, 3 removed, 0 to check"
+}
+
+test "all that shares a frame is read as news, and nothing else is" {
+  page = story("a", 4, "One", more_text + "\n" + bridge_text)
+    + [frame("f", cell(0, 2, 95, 300))]
+    + events("c", 0)
+    + events("d", 1)
+    + events("e", 3)
+  expect decided_outline([page], "news {each("f", "c-h", "d-text")}") == [
+    "c-h c-text",
+    "d-h d-text",
+    "A a",
+    "f: empty",
+    "e-h: possible_advertisement",
+    "e-text: possible_advertisement",
+  ]
+}
+
+test "a label comes back with its story" {
+  page = [bold_line("label", 0, 85, "ADVERTISEMENT")] + story("a", 0, "One")
+  expect decided_outline([page], "news {each("label", "A", "a")}") == ["label A a"]
+  expect decided_outline([page], "news a\ndrop label") == ["A a", "label: dropped"]
+}
+
+test "a frame that only shares the label is still an advertisement" {
+  page = story("a", 4, "One", more_text + "\n" + bridge_text)
+    + [body("label", cell(0, 2, 80, 90), "ADVERTISEMENTS")]
+    + [frame("f", cell(0, 1, 95, 300)), frame("g", cell(1, 1, 95, 300))]
+    + events("c", 0)
+    + events("d", 1)
+  lines = decided_outline([page], "news d-text\ndrop label")
+  expect lines.has("d-h d-text") and lines.has("c-text: advertisement")
+}
+
+test "sales copy under a story goes back into it" {
+  page = story("a", 0, "One", more_text) + [caption("more", cell(0, 1, 230, 260), calendar)]
+  expect decided_outline([page], "news more") == ["A a more"]
+}
+
+test "news changes nothing in an article, not even a warning about its picture" {
+  page = story("a", 0, "One", more_text) + figure("p", 0, 230, calendar)
+  edition = decide([page], "news {each("a", "p", "p-cap")}")
+  expect edition == edition_of([page]) and edition.articles[0].warnings.size == 1
+}
+
+test "news with no headline is refused, unless it's given one" {
+  page = story("a", 4, "One", more_text) + [
+    frame("f", cell(0, 1, 95, 300)),
+    bold_line("label", 0, 97, "ADVERTISEMENT"),
+    body("s", cell(0, 1, 130, 141), "Coming events."),
+    caption("text", cell(0, 1, 143, 200), calendar),
+  ]
+
+  expect outline([page]).has("text: advertisement")
+  expect refusal([page], "news text")
+    == "line 2: box text ends up in no article (no headline found for it)"
+  expect refusal([page], "news f") == "line 2: box f ends up in no article (empty box)"
+  expect decided_outline([page], "news s\nheadline s").has("label s text")
 }

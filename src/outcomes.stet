@@ -3,12 +3,18 @@ import ./chains { Draft }
 import ./decisions { Decision, Refusal }
 import ./drops
 import ./export { Issue }
+import ./marks { Marks }
+import ./sales
 import ./sheet { Piece }
+
+// A frame or a label only stands for the rest of its advertisement.
+fn is_wrapper(piece: Piece) -> Bool { piece.left_out is some(:empty) or sales.is_label(piece.text) }
 
 // `followed` has the drafts as they were before anything was dropped.
 pub fn check(
   issue: Issue,
   decisions: [Decision],
+  marked: Marks,
   followed: [Draft],
   finished: [Draft],
   pieces: [Piece],
@@ -17,6 +23,12 @@ pub fn check(
   for decision in decisions {
     box = pieces[decision.box].leader
     if decision.action is :drop or in_articles.has(box) { continue }
+    if decision.action is :news
+        and is_wrapper(pieces[box])
+        and marked.news.get(decision.box) is some(along)
+        and along.any(each => in_articles.has(each)) {
+      continue
+    }
 
     reason = pieces[box].left_out else panic("a box is in an article unless it's left out")
     fail Refusal(

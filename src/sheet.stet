@@ -39,7 +39,10 @@ pub data Piece {
   notice_from: Size? = none,  // the caption that prints a photograph's continues_on
   may_head: Size? = none,  // the box of text under a pull quote that could instead be its headline
   doubtful_opening: Text? = none,  // its large initial and the next word, if a space may part them
+  // a box that stands for each advertisement that it was taken for part of
+  adverts: List<Size> = [],
   is_editors_headline: Bool = false,
+  is_editors_news: Bool = false,
   left_out: Reason? = none,
 }
 
