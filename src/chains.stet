@@ -42,8 +42,10 @@ fn notices_of(story: Story, pieces: [Piece], notice: fn(Piece) -> Notice?) -> Li
 
 pub fn headline_of(story: Story, pieces: [Piece]) -> Text {
   story.boxes
-    .filter(box => pieces[box].role is :kicker | :headline | :deck)
-    .map(box => pieces[box].text)
+    .filter_map(box => {
+      piece = pieces[box]
+      if piece.role is :kicker | :headline | :deck { piece.text } else { piece.published_as }
+    })
     .join(" ")
 }
 

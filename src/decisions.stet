@@ -3,7 +3,7 @@ import unicode
 import ./export { Issue }
 
 // A box is named by its position in the issue.
-pub type Action = headline | news | drop
+pub type Action = headline | news | publish(words: Text) | drop
 
 pub data Decision { line: Int, box: Size, action: Action }
 
@@ -49,11 +49,19 @@ fn Line.take_box(edit self, positions: Map<Text, Size>) -> Size {
   positions.get(id) else fail @refusal("the export has no box \"{id}\"")
 }
 
+fn plain_words(text: Str) -> Text { unicode.words(unicode.nfc(text)).join(" ") }
+
+fn Line.take_headline(edit self) -> Text {
+  if @rest.is_empty() { fail @refusal("the headline's words are missing") }
+  plain_words(replace(edit @rest, ""))
+}
+
 fn read_decision(take line: Line, positions: Map<Text, Size>) -> Decision {
   word = line.take_word()
   (box, action) = match word {
     "headline" => (line.take_box(positions), Action.headline)
     "news" => (line.take_box(positions), Action.news)
+    "publish" => (line.take_box(positions), Action.publish(line.take_headline()))
     "drop" => (line.take_box(positions), Action.drop)
     else => fail line.refusal("\"{word}\" isn't a decision")
   }
@@ -61,8 +69,6 @@ fn read_decision(take line: Line, positions: Map<Text, Size>) -> Decision {
   if not line.rest.is_empty() { fail line.refusal("\"{line.rest}\" is left over at the end") }
   Decision { line: line.number, box, action }
 }
-
-fn plain_words(text: Str) -> Text { unicode.words(unicode.nfc(text)).join(" ") }
 
 fn check_date(take line: Line, issue: Issue) {
   if line.take_word() != "issue" or plain_words(line.rest) != plain_words(issue.date) {

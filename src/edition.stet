@@ -14,6 +14,7 @@ import ./initials
 import ./ledger { Fate, Reason }
 import ./lost_headlines
 import ./marks { Marks }
+import ./moves
 import ./outcomes
 import ./quotes
 import ./repeats { Quote }
@@ -115,12 +116,12 @@ fn overrule(issue: Issue, edit overruled: Set<Size>, found: [Size]) {
 
 // Starts over whenever a pull quote turns out to be a headline. The short notices are then judged
 // afresh, since their stories have changed.
-fn read_drafts(
+fn read_printed(
   issue: Issue,
   list: WordList,
   marked: Marks,
   edit pieces: List<Piece>,
-) -> List<Draft> {
+) -> List<Story> {
   claim terminates
 
   var headlines = Set<Size>()
@@ -128,9 +129,10 @@ fn read_drafts(
     decreases boxes_outside(issue, headlines)
 
     all_stories = read_stories(issue, list, marked, headlines, edit pieces)
-    drafts = chains.follow(issue, all_stories, edit pieces)
+    var followed = copy pieces
+    drafts = chains.follow(issue, all_stories, edit followed)
     found = lost_headlines.find(issue, pieces, drafts, list)
-    if found.is_empty() { return drafts }
+    if found.is_empty() { return all_stories }
     overrule(issue, edit headlines, found)
   }
 }
@@ -141,7 +143,7 @@ fn read_marks(issue: Issue, list: WordList, decided: [Decision]) -> Marks {
   if not decided.any(decision => decision.action is :news) { return marked }
 
   var pieces = List<Piece>()
-  _ = read_drafts(issue, list, marked, edit pieces)
+  _ = read_printed(issue, list, marked, edit pieces)
   Marks { ..marked, news: marks.news_in(decided, pieces) }
 }
 
@@ -326,7 +328,9 @@ fn choose_drafts(
   edit pieces: List<Piece>,
 ) -> List<Draft> {
   marked = read_marks(issue, list, decided)
-  followed = read_drafts(issue, list, marked, edit pieces)
+  printed = read_printed(issue, list, marked, edit pieces)
+  moved = moves.carry_out(issue, decided, printed, edit pieces)
+  followed = chains.follow(issue, moved, edit pieces)
   var drafts = List<Draft>()
   for draft in drops.carry_out(issue, decided, followed, edit pieces) {
     if draft.has_content(pieces) {

@@ -43,6 +43,7 @@ pub data Piece {
   adverts: List<Size> = [],
   is_editors_headline: Bool = false,
   is_editors_news: Bool = false,
+  published_as: Text? = none,  // the headline that the editor wrote for it
   left_out: Reason? = none,
 }
 

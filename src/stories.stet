@@ -4,12 +4,13 @@ import ./ledger { Reason }
 import ./photographs { Candidate }
 import ./sheet { Piece, Sheet }
 
-// As much of an article as is on one page. `boxes` are in reading order.
-pub data Story { page: Size, boxes: List<Size> }
+// As much of an article as is on one page. `boxes` are in reading order, and it's listed by where
+// the box `opener` is.
+pub data Story { page: Size, opener: Size, boxes: List<Size> }
 
 // Whether the editor made it a new article, so that no notice leads to it.
 pub fn Story.opens_article(self, pieces: [Piece]) -> Bool {
-  @boxes.any(box => pieces[box].is_editors_headline)
+  @boxes.any(box => pieces[box].is_editors_headline or pieces[box].published_as is not none)
 }
 
 // A story is known by the position of the piece that opens it.
@@ -173,6 +174,7 @@ pub fn gather(edit sheet: Sheet) -> List<Story> {
     .sorted_by(entry => (sheet.pieces[entry.key].area.top, sheet.pieces[entry.key].area.left))
     .map(entry => Story {
       page: sheet.page,
+      opener: sheet.pieces[entry.key].box,
       boxes: in_reading_order(sheet, entry.value).map(piece => piece.box),
     })
 }
