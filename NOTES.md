@@ -141,7 +141,8 @@ An em is the size of the body type, which is the type that most of the issue's t
 - **`publish`** and **`place`** take along a caption's notice, which still counts from the page that it's
   printed on. A short notice in text that they or `join` take is judged in its new story.
 - What's placed by a box follows that box to its new story. A picture that's already in the story goes
-  after the others, and doesn't change the order of anything else.
+  after the others, and doesn't change the order of anything else. A page that only has an article's
+  picture is listed after those that it runs on.
 - A story that's left with neither a headline nor a continued-from notice is reported, unless I join it.
 - **`join`** takes only the box that it names from text that's in no story, and `place` can add more. A
   story whose ending it takes is marked as incomplete. An ending that it displaces is reported, or is

@@ -136,6 +136,13 @@ pub fn compose(issue: Issue, pieces: [Piece], draft: Draft, list: WordList) -> A
 
   var article = Article { missing_page: draft.broken_off?.page }, flow = Flow(), headline_size = 0.0
   var of_figures = List<Warning>(), of_quotes = List<Warning>()
+
+  // A page that only has a picture of the article's comes after those that it runs on.
+  for piece in pieces {
+    if piece.role is :photograph | :caption | :credit and piece.published_as is none { continue }
+    _ = article.pages.push_unique(issue.pages[issue.boxes[piece.box].page].label)
+  }
+
   for piece in pieces {
     box = issue.boxes[piece.box]
     article.boxes.push(box.id)

@@ -23,18 +23,18 @@ pub fn Draft.has_content(self, pieces: [Piece]) -> Bool {
   @boxes.any(box => pieces[box].role is :body | :photograph)
 }
 
-fn notices_of(story: Story, pieces: [Piece], notice: fn(Piece) -> Notice?) -> List<Notice> {
+fn from_notices_in(story: Story, pieces: [Piece]) -> List<Notice> {
   claim every box in story.boxes {
-    if notice(pieces[box]) is some(each) { result.has(each) }
+    if pieces[box].continued_from is some(each) { result.has(each) }
   }
 
   claim every each in result {
-    any box in story.boxes { notice(pieces[box]) == each }
+    any box in story.boxes { pieces[box].continued_from == each }
   }
 
   var found = List<Notice>()
   for box in story.boxes {
-    if notice(pieces[box]) is some(each) { _ = found.push_unique(each) }
+    if pieces[box].continued_from is some(each) { _ = found.push_unique(each) }
   }
 
   found
@@ -75,10 +75,17 @@ fn departures_in(issue: Issue, story: Story, pieces: [Piece]) -> List<Departure>
     }
   }
 
-  page = page_key(issue.pages[story.page].label)
   headline = prose.key_words(headline_of(story, pieces))
-  notices_of(story, pieces, piece => piece.continues_on)
-    .map(notice => Departure { page, to_page: notice.page, cue: notice.cue, headline })
+  var found = List<Departure>()
+  for box in story.boxes {
+    notice = pieces[box].continues_on else continue
+
+    // A picture that the editor placed may have brought its caption's notice from another page.
+    page = page_of(issue, pieces[box])
+    _ = found.push_unique(Departure { page, to_page: notice.page, cue: notice.cue, headline })
+  }
+
+  found
 }
 
 fn arrivals_in(issue: Issue, story: Story, pieces: [Piece]) -> List<Arrival> {
@@ -94,7 +101,7 @@ fn arrivals_in(issue: Issue, story: Story, pieces: [Piece]) -> List<Arrival> {
   page = page_key(issue.pages[story.page].label)
   title = headline_of(story, pieces)
   headline = prose.key_words(title)
-  printed = notices_of(story, pieces, piece => piece.continued_from)
+  printed = from_notices_in(story, pieces)
 
   // With a byline, or on the editor's word, it's a story of its own that happens to have that
   // headline.

@@ -25,8 +25,10 @@ pub fn carry_out(
 ) -> List<Draft> {
   drops = drops_in(decisions, pieces)
   for decision in decisions {
-    if decision.action is not :drop and drops.get(pieces[decision.box].leader) is some(drop) {
-      id = issue.boxes[decision.box].id
+    if decision.action is :drop { continue }
+    for box in decision.named() {
+      drop = drops.get(pieces[box].leader) else continue
+      id = issue.boxes[box].id
       fail Refusal([drop, decision], "box {id} is dropped, so no other decision can name it")
     }
   }

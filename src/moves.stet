@@ -1,8 +1,8 @@
-// Carries out `publish`, which takes a box out of the story that its page gave it.
+// Carries out `publish` and `place`, which take a box out of the story that its page gave it.
 import ./decisions { Decision, Refusal }
 import ./export { Issue }
 import ./sheet { Piece }
-import ./stories { Story }
+import ./stories { Story, homes_of }
 
 // The box may only be of the wrong kind because another line made it a headline.
 fn wrong_kind(
@@ -16,23 +16,117 @@ fn wrong_kind(
   Refusal([decision] + causes, "box {issue.boxes[box].id} isn't {wanted}")
 }
 
-// The decision that moves each leader.
-fn moves_in(issue: Issue, decisions: [Decision], pieces: [Piece]) -> Map<Size, Decision> {
-  var moves = Map<Size, Decision>()
+// `other` is the leader that it's placed by, or none if it's published as `words`.
+data Move { decision: Decision, other: Size? = none, words: Text? = none }
+
+// Returns each leader's move.
+fn moves_in(issue: Issue, decisions: [Decision], pieces: [Piece]) -> Map<Size, Move> {
+  var moves = Map<Size, Move>()
   for decision in decisions {
-    if decision.action is not :publish(_) { continue }
+    move = match decision.action {
+      :publish(words) => Move { decision, words }
+      :place(other) => Move { decision, other: pieces[other].leader }
+      else => continue
+    }
+
     box = pieces[decision.box].leader
     if pieces[box].role is not :body | :photograph {
       fail wrong_kind(issue, decisions, decision, decision.box, "a picture or body text")
     }
 
-    first = moves.get_or_insert(box, decision)
-    if first.action != decision.action {
-      fail Refusal([first, decision], "box {issue.boxes[decision.box].id} is moved to two places")
+    first = moves.get_or_insert(box, move)
+    if first.other != move.other or first.words != move.words {
+      id = issue.boxes[decision.box].id
+      fail Refusal([first.decision, decision], "box {id} is moved to two places")
     }
   }
 
   moves
+}
+
+fn check_texts(issue: Issue, decisions: [Decision], moves: Map<Size, Move>, pieces: [Piece]) {
+  var followers = Map<Size, Decision>()
+  for box, move in moves {
+    other = move.other else continue
+    if pieces[box].role is not :body { continue }
+
+    page = issue.boxes[box].page
+    if pieces[other].role is not :body or issue.boxes[other].page != page {
+      fail wrong_kind(
+        issue,
+        decisions,
+        move.decision,
+        other,
+        "body text on page {issue.pages[page].label}",
+      )
+    }
+
+    if followers.get(other) is some(first) {
+      fail Refusal([first, move.decision], "two texts are placed after box {issue.boxes[other].id}")
+    }
+
+    followers[other] = move.decision
+  }
+}
+
+// Each placed box with the one that it's placed by, which comes earlier if it's placed too.
+fn placings_in(moves: Map<Size, Move>) -> List<(Size, Size)> {
+  var placings = Map<Size, Size>()
+  for start, _ in moves {
+    var path = Map<Size, Size>(), box = start
+    for _ in 0..=moves.size {
+      if placings.has(box) { break }
+      other = moves.get(box)?.other else break
+      if path.has(box) {
+        boxes = path.keys()
+        circle = boxes[boxes.find(box) else panic("it's on the path")..]
+        fail Refusal(
+          circle.filter_map(each => moves.get(each)?.decision),
+          "boxes are placed in a circle",
+        )
+      }
+
+      path[box] = other
+      box = other
+    }
+
+    for entry in path.entry_list().reversed() { placings[entry.key] = entry.value }
+  }
+
+  placings.map((box, other) => (box, other))
+}
+
+// Puts the `placed` pictures after the story's others. Those that it already has only trade places.
+fn with_pictures(boxes: [Size], placed: [Size], pieces: [Piece]) -> List<Size> {
+  others = boxes.filter(box => pieces[box].role is :photograph and not placed.has(box))
+  var waiting = (others + placed.sorted()).reversed()
+  (boxes + placed.filter(box => not boxes.has(box))).map(box => {
+    if pieces[box].role is :photograph { waiting.pop() else panic("each has a place") } else { box }
+  })
+}
+
+// `stories` still have the pictures that are placed, but not the texts.
+fn place_all(issue: Issue, moves: Map<Size, Move>, edit stories: [Story], pieces: [Piece]) {
+  var homes = homes_of(stories), pictures = List.filled(stories.size, List<Size>())
+  for (box, other) in placings_in(moves) {
+    home = homes.get(other) else {
+      move = moves.get(box) else panic("it's placed")
+      fail Refusal([move.decision], "box {issue.boxes[other].id} is in no story")
+    }
+
+    homes[box] = home
+    if pieces[box].role is :photograph {
+      pictures[home].push(box)
+    } else {
+      edit boxes = stories[home].boxes
+      boxes.insert((boxes.find(other) else panic("it's in its home")) + 1, box)
+    }
+  }
+
+  for at, edit story in stories {
+    story.boxes =
+      with_pictures(story.boxes.filter(box => homes.get(box) == at), pictures[at], pieces)
+  }
 }
 
 fn story_of_one(issue: Issue, box: Size) -> Story {
@@ -55,16 +149,23 @@ pub fn carry_out(
   edit pieces: [Piece],
 ) -> List<Story> {
   moves = moves_in(issue, decisions, pieces)
-  var stories =
-    printed.map(story => Story { ..story, boxes: story.boxes.filter(box => not moves.has(box)) })
-  for box in moves.keys().sorted() {
-    pieces[box].left_out = none
-    if moves.get(box)?.action is some(:publish(words)) {
-      pieces[box].published_as = words
-      stories.push(story_of_one(issue, box))
-    }
+  check_texts(issue, decisions, moves, pieces)
+
+  var stories = copy printed
+  for edit story in stories {
+    story.boxes.retain(
+      box => moves.get(box) is not some(move)
+        or move.other is not none and pieces[box].role is :photograph
+    )
   }
 
+  for box in moves.keys().sorted() {
+    pieces[box].left_out = none
+    pieces[box].published_as = moves.get(box)?.words
+    if pieces[box].published_as is not none { stories.push(story_of_one(issue, box)) }
+  }
+
+  place_all(issue, moves, edit stories, pieces)
   for story in stories.filter(story => not has_opening(story, pieces)) {
     for box in story.boxes { pieces[box].left_out = :no_headline }
   }

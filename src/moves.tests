@@ -4,7 +4,8 @@ import ./decided {
   quoted_story, refusal, story,
 }
 import ./export { PageBox }
-import ./layouts { body, caption, cell, headline, warnings_of }
+import ./layouts { body, caption, cell, edition_of, headline, picture, warnings_of }
+import ./report
 
 test "a lone photograph is published, and listed by its page and position" {
   pages = [
@@ -71,4 +72,123 @@ test "what can't be published is refused" {
     == "line 2 and line 3: box p-cap is moved to two places"
   expect refusal(pages, "publish a One\nheadline a")
     == "line 2 and line 3: box a isn't a picture or body text"
+}
+
+fn bridge_and_pictures() -> List<List<PageBox>> {
+  [
+    [
+      headline("h", cell(0, 2, 100, 122), "Bridge to close", 18.0),
+      body("a", cell(0, 1, 126, 226), bridge_text),
+      body("b", cell(1, 1, 126, 226), more_text),
+    ],
+    figure("geese", 0, 100) + [
+      picture("span", cell(2, 2, 400, 520)),
+      caption("span cap", cell(2, 2, 523, 533), "The bridge was built in 1911."),
+      picture("logo", cell(0, 1, 700, 760)),
+    ],
+  ]
+}
+
+test "a picture is placed from another page" {
+  lines = "# Page 2\npublish geese-cap Spring comes early\n\nplace \"span cap\" h\ndrop logo"
+  edition = decide(bridge_and_pictures(), lines)
+  expect report.summary(edition) == "2 articles, 0 boxes not placed, 1 removed, 0 to check"
+  expect edition.articles.map(article => article.headline)
+    == ["Bridge to close", "Spring comes early"]
+  expect edition.articles[0].pages == ["1", "2"]
+  expect edition.articles[0].figures
+    == [Figure { pictures: ["span.jpg"], caption: "The bridge was built in 1911." }]
+}
+
+test "placed pictures follow the story's others in page order, and their pages come last" {
+  pages = [
+    story("a", 0, "One", "{bridge_text}\nSee BRIDGE, page 3") + figure("own", 0, 230),
+    figure("high", 2, 100) + figure("low", 0, 400),
+    continuation("BRIDGE", more_text) + figure("later", 0, 204),
+  ]
+
+  article = decide(
+    pages,
+    each("place low a\nplace high A", "place high low\nplace low own-cap"),
+  ).articles[0]
+  expect article.figures.flat_map(shown => shown.pictures)
+    == ["own.jpg", "high.jpg", "low.jpg", "later.jpg"]
+  expect article.pages == ["1", "3", "2"]
+}
+
+test "a placing that's already so changes nothing, and another changes the leading picture" {
+  page = figure("top", 0, 24)
+    + story("a", 0, "One")
+    + [body("b", cell(0, 1, 230, 300))]
+    + figure("end", 0, 304)
+  expect decide([page], "place end a\nplace b a\nplace end-cap a") == edition_of([page])
+  expect decide([page], "place end a\nplace top a") == edition_of([page])
+  expect decided_outline([page], "place top a") == ["end end-cap A top top-cap a b"]
+}
+
+test "placed text mends a word, repeats a quote and leads to the story's ending" {
+  last = "cil. “We cannot wait for another winter,” Lee said.\n"
+  pages = [
+    quoted_story("  The vote was four to one in the coun-")
+      + story("c", 2, "Library adds hours", library_text)
+      + [body("d", cell(1, 2, 232, 272), last + "See BRIDGE, page 2")],
+    continuation("BRIDGE", "  The voters will meet in April."),
+  ]
+
+  expect decided_outline(pages, "place d b") == ["h a b d jh jf j", "C c", "q: repeated_quote"]
+  edition = decide(pages, "place d b")
+  expect report.summary(edition) == "2 articles, 0 boxes not placed, 1 removed, 0 to check"
+  expect edition.articles[0].body[1].text.contains("in the council.")
+}
+
+test "what's placed by a box follows it" {
+  page = story("a", 0, "One")
+    + story("b", 2, "Two")
+    + [body("c", cell(2, 1, 230, 300)), body("x", cell(4, 1, 600, 700))]
+    + figure("p", 0, 600)
+  expect decided_outline([page], "place p x\nplace x b\nplace b a") == ["A a b x p p-cap", "B c"]
+  expect decided_outline([page], "place p x\nplace x b\npublish b New")
+    == ["A a", "B c", "b x p p-cap"]
+}
+
+test "a caption's notice counts from the page that it's printed on" {
+  pages = [
+    story("a", 0, "One"),
+    figure("p", 0, 100, "The span.\nSee BRIDGE, page 3"),
+    story("x", 0, "Bridge", "From page 2\nIt ends.") + story("y", 2, "Bridge", "From page 1\nSo."),
+  ]
+
+  expect decided_outline(pages, "place p a")[0] == "A a p p-cap X x"
+}
+
+test "what can't be placed is refused" {
+  var pages = bridge_and_pictures()
+  pages[0].append([body("x", cell(4, 1, 600, 700)), body("y", cell(2, 1, 800, 900))])
+  pages[1].append(story("z", 4, "Two"))
+  for (lines, expected) in [
+    ("place h a", "line 2: box h isn't a picture or body text"),
+    ("place x h", "line 2: box h isn't body text on page 1"),
+    ("place x z", "line 2: box z isn't body text on page 1"),
+    ("place x y", "line 2: box y is in no story"),
+    ("place span geese", "line 2: box geese is in no story"),
+    ("place x a\nplace x b", "line 2 and line 3: box x is moved to two places"),
+    ("publish x New\nplace x b", "line 2 and line 3: box x is moved to two places"),
+    ("place x a\nplace y a", "line 2 and line 3: two texts are placed after box a"),
+    ("place a a", "line 2: boxes are placed in a circle"),
+    ("place span a\nplace a b\nplace b a", "line 3 and line 4: boxes are placed in a circle"),
+    (
+      "place span a\n\ndrop \"span cap\"",
+      "line 2 and line 4: box span is dropped, so no other decision can name it",
+    ),
+    (
+      "place span a\ndrop a",
+      "line 2 and line 3: box a is dropped, so no other decision can name it",
+    ),
+    (
+      "drop b\ndrop h\nplace span a",
+      "line 3 and line 4: box span ends up in no article (dropped by the editor)",
+    ),
+  ] {
+    expect refusal(pages, lines) == expected
+  }
 }

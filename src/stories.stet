@@ -13,6 +13,16 @@ pub fn Story.opens_article(self, pieces: [Piece]) -> Bool {
   @boxes.any(box => pieces[box].is_editors_headline or pieces[box].published_as is not none)
 }
 
+// The position of each box's story.
+pub fn homes_of(stories: [Story]) -> Map<Size, Size> {
+  var homes = Map<Size, Size>()
+  for at, story in stories {
+    for box in story.boxes { homes[box] = at }
+  }
+
+  homes
+}
+
 // A story is known by the position of the piece that opens it.
 type Owner = story(Size) | nobody(Reason)
 
