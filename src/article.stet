@@ -149,7 +149,14 @@ pub fn compose(issue: Issue, pieces: [Piece], draft: Draft, list: WordList) -> A
     _ = article.pages.push_unique(issue.pages[box.page].label)
     if box.picture is some(name) { _ = article.picture_boxes.get_or_insert(name, box.id) }
     if piece.byline is some(byline) { article.bylines.push(byline) }
-    if piece.published_as is some(words) { article.headline = words }
+    if piece.published_as is some(words) {
+      if article.headline.is_empty() {
+        article.headline = words
+      } else {
+        article.jump_headlines.push(words)
+      }
+    }
+
     match piece.role {
       :kicker => article.kickers.push(flow.one_line(piece.text, list))
       :headline => {

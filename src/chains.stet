@@ -6,7 +6,7 @@ import ./notices { Notice }
 import ./prose
 import ./sheet { Piece }
 import ./stories { Story }
-import ./ties { Break, Link, Start, Ties }
+import ./ties { Break, Join, Link, Start, Ties }
 
 // An article's stories and their boxes, in reading order. `unconfirmed` has the stories that
 // resume it under its cue, but with no continued-from notice.
@@ -174,6 +174,14 @@ pub fn arrivals_of(issue: Issue, stories: [Story], pieces: [Piece]) -> List<Link
   })
 }
 
+// The editor may have joined two stories that don't even share a cue.
+fn has_only_cue(issue: Issue, story: Story, next: Story, pieces: [Piece]) -> Bool {
+  arrivals_in(issue, next, pieces).any(arrival => {
+    arrival.from_page is none
+      and departures_in(issue, story, pieces).any(departure => jumps.fits(departure, arrival))
+  })
+}
+
 fn notice_at(issue: Issue, story: Story, pieces: [Piece], broken_off: Break?) -> Size? {
   gap = try broken_off
   box = try story.boxes.first_where(
@@ -224,9 +232,10 @@ fn drafts_of(issue: Issue, stories: [Story], pieces: [Piece], all_ties: [Ties]) 
       boxes: chain.flat_map(story => stories[story].boxes),
       broken_off: all_ties[last].broken_off,
       last_notice: notice_at(issue, stories[last], pieces, all_ties[last].broken_off),
-      unconfirmed: chain[1..]
-        .filter(story => stories[story].boxes.all(box => pieces[box].continued_from is none))
-        .map(story => stories[story]),
+      unconfirmed: List
+        .filled_by(chain.size - 1, at => at + 1)
+        .filter(at => has_only_cue(issue, stories[chain[at - 1]], stories[chain[at]], pieces))
+        .map(at => stories[chain[at]]),
     })
   }
 
@@ -245,18 +254,21 @@ fn drafts_of(issue: Issue, stories: [Story], pieces: [Piece], all_ties: [Ties]) 
   drafts
 }
 
-fn ties_of(issue: Issue, stories: [Story], pieces: [Piece]) -> List<Ties> {
+pub fn ties_of(issue: Issue, stories: [Story], joins: [Join], pieces: [Piece]) -> List<Ties> {
   leaving = departures_of(issue, stories, pieces)
   found = ties.find(issue, stories.size, leaving, arrivals_of(issue, stories, pieces))
-  ties.overrule(found, stories.map(story => Start {
+  starts = stories.map(story => Start {
     page: issue.pages[story.page].label,
+    has_notice: story.boxes.any(box => pieces[box].continued_from is not none),
     opens_article: story.opens_article(pieces),
-  }))
+  })
+
+  ties.overrule(found, starts, joins)
 }
 
 // Returns a draft for each story that isn't a continuation, and leaves out the continuations that
 // none of them leads to.
-pub fn follow(issue: Issue, stories: [Story], edit pieces: [Piece]) -> List<Draft> {
+pub fn follow(issue: Issue, stories: [Story], joins: [Join], edit pieces: [Piece]) -> List<Draft> {
   // A draft has its stories' boxes and no others, and each story after its first is the only
   // candidate for the notice in the one before.
   claim every draft in result {
@@ -290,7 +302,7 @@ pub fn follow(issue: Issue, stories: [Story], edit pieces: [Piece]) -> List<Draf
   // No story is in two drafts, or twice in one.
   claim are_apart(result)
 
-  all_ties = ties_of(issue, stories, pieces)
+  all_ties = ties_of(issue, stories, joins, pieces)
   drafts = drafts_of(issue, stories, pieces, all_ties)
 
   var is_reached = List.filled(stories.size, false)

@@ -3,12 +3,18 @@ import unicode
 import ./export { Issue }
 
 // A box is named by its position in the issue.
-pub type Action = headline | news | publish(words: Text) | place(other: Size) | drop
+pub type Action =
+  | headline
+  | news
+  | publish(words: Text)
+  | place(other: Size)
+  | join(other: Size)
+  | drop
 
 pub data Decision { line: Int, box: Size, action: Action }
 
 pub fn Decision.named(self) -> List<Size> {
-  if @action is :place(other) { [@box, other] } else { [@box] }
+  if @action is :place(other) | :join(other) { [@box, other] } else { [@box] }
 }
 
 // `lines` has the line that's at fault, or all those that conflict.
@@ -67,6 +73,7 @@ fn read_decision(take line: Line, positions: Map<Text, Size>) -> Decision {
     "news" => (line.take_box(positions), Action.news)
     "publish" => (line.take_box(positions), Action.publish(line.take_headline()))
     "place" => (line.take_box(positions), Action.place(line.take_box(positions)))
+    "join" => (line.take_box(positions), Action.join(line.take_box(positions)))
     "drop" => (line.take_box(positions), Action.drop)
     else => fail line.refusal("\"{word}\" isn't a decision")
   }

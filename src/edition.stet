@@ -11,6 +11,7 @@ import ./export { Issue, PageBox }
 import ./furniture
 import ./headings
 import ./initials
+import ./joins
 import ./ledger { Fate, Reason }
 import ./lost_headlines
 import ./marks { Marks }
@@ -114,6 +115,16 @@ fn overrule(issue: Issue, edit overruled: Set<Size>, found: [Size]) {
   )
 }
 
+fn follow_as_decided(
+  issue: Issue,
+  decided: [Decision],
+  printed: [Story],
+  edit pieces: [Piece],
+) -> List<Draft> {
+  moved = moves.carry_out(issue, decided, printed, edit pieces)
+  chains.follow(issue, moved, joins.between(issue, decided, moved, pieces), edit pieces)
+}
+
 // Starts over whenever a pull quote turns out to be a headline. The short notices are then judged
 // afresh, since their stories have changed.
 fn read_printed(
@@ -130,7 +141,7 @@ fn read_printed(
 
     all_stories = read_stories(issue, list, marked, headlines, edit pieces)
     var followed = copy pieces
-    drafts = chains.follow(issue, all_stories, edit followed)
+    drafts = chains.follow(issue, all_stories, [], edit followed)
     found = lost_headlines.find(issue, pieces, drafts, list)
     if found.is_empty() { return all_stories }
     overrule(issue, edit headlines, found)
@@ -329,8 +340,7 @@ fn choose_drafts(
 ) -> List<Draft> {
   marked = read_marks(issue, list, decided)
   printed = read_printed(issue, list, marked, edit pieces)
-  moved = moves.carry_out(issue, decided, printed, edit pieces)
-  followed = chains.follow(issue, moved, edit pieces)
+  followed = follow_as_decided(issue, decided, printed, edit pieces)
   var drafts = List<Draft>()
   for draft in drops.carry_out(issue, decided, followed, edit pieces) {
     if draft.has_content(pieces) {

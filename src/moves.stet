@@ -134,8 +134,9 @@ fn story_of_one(issue: Issue, box: Size) -> Story {
 }
 
 // A continuation may have had only its notice to open it.
-fn has_opening(story: Story, pieces: [Piece]) -> Bool {
+fn has_opening(story: Story, joined: Set<Size>, pieces: [Piece]) -> Bool {
   story.opens_article(pieces)
+    or story.boxes.any(box => joined.has(box))
     or story.boxes.any(
       box => pieces[box].role is :headline or pieces[box].continued_from is not none
     )
@@ -165,12 +166,24 @@ pub fn carry_out(
     if pieces[box].published_as is not none { stories.push(story_of_one(issue, box)) }
   }
 
+  // Text that's joined from no story becomes one, so that more can be placed in it.
+  joined = Set.of(decisions.filter_map(decision => {
+    if decision.action is :join(other) { pieces[other].leader } else { none }
+  }))
+
+  for box in joined.keys().sorted() {
+    if pieces[box].role is :body and pieces[box].left_out is not none {
+      pieces[box].left_out = none
+      stories.push(story_of_one(issue, box))
+    }
+  }
+
   place_all(issue, moves, edit stories, pieces)
-  for story in stories.filter(story => not has_opening(story, pieces)) {
+  for story in stories.filter(story => not has_opening(story, joined, pieces)) {
     for box in story.boxes { pieces[box].left_out = :no_headline }
   }
 
   stories
-    .filter(story => has_opening(story, pieces))
+    .filter(story => has_opening(story, joined, pieces))
     .sorted_by(story => (story.page, pieces[story.opener].area.top, pieces[story.opener].area.left))
 }

@@ -173,21 +173,39 @@ fn mark_contested(edit ties: [Ties], departure: Departure, resuming: [Link<Arriv
   }
 }
 
-// How a story begins. `page` is its page's label.
-pub data Start { page: Text, opens_article: Bool }
+// How a story begins. `page` is its page's label, and the notice is a continued-from one.
+pub data Start { page: Text, has_notice: Bool, opens_article: Bool }
 
-// Undoes each tie to a story that the editor made a new article.
-pub fn overrule(found: [Ties], starts: [Start]) -> List<Ties> {
-  List.filled_by(found.size, story => {
-    var tie = copy found[story]
-    if tie.next is some(next) and starts[next].opens_article {
+// The editor's word that `next` continues `story`.
+pub data Join { story: Size, next: Size }
+
+// Whether the editor has said what leads to a story, or that nothing does.
+fn is_spoken_for(story: Size, starts: [Start], joins: [Join]) -> Bool {
+  starts[story].opens_article or joins.any(join => join.next == story)
+}
+
+// Makes the editor's joins, and undoes the ties that go against a decision. Those were `found` with
+// every story as a rival, so no other tie comes of it.
+pub fn overrule(found: [Ties], starts: [Start], joins: [Join]) -> List<Ties> {
+  var ties = List.filled_by(found.size, story => {
+    start = starts[story]
+    var tie = Ties { ..found[story], is_continuation: start.has_notice and not start.opens_article }
+    if joins.first_where(join => join.story == story) is some(join) {
+      tie.next = join.next
+      tie.broken_off = none
+    } else if tie.next is some(next) and is_spoken_for(next, starts, joins) {
       tie.next = none
       tie.broken_off = Break { page: starts[next].page, is_ambiguous: false }
     }
 
-    if starts[story].opens_article { tie.is_continuation = false }
     tie
   })
+
+  for story in 0..ties.size {
+    if ties[story].next is some(next) { ties[next].is_continuation = true }
+  }
+
+  ties
 }
 
 // Whether it begins with a story that's no continuation, and each of its stories leads to the next.
