@@ -139,7 +139,7 @@ An em is the size of the body type, which is the type that most of the issue's t
   advertisement of its own. The box has to end up in an article, or if it's a frame or a label,
   something that was taken with it does. It doesn't place a picture that has no caption.
 - **`publish`** and **`place`** take along a caption's notice, which still counts from the page that it's
-  printed on. A short notice in text that they or `join` take is judged in its new story.
+  printed on. In a story that they or `join` name, a line that could be a short notice is judged again.
 - What's placed by a box follows that box to its new story. A picture that's already in the story goes
   after the others, and doesn't change the order of anything else. A page that only has an article's
   picture is listed after those that it runs on.

@@ -17,6 +17,8 @@ pub fn Decision.named(self) -> List<Size> {
   if @action is :place(other) | :join(other) { [@box, other] } else { [@box] }
 }
 
+pub fn Decision.changes_stories(self) -> Bool { @action is :publish(_) | :place(_) | :join(_) }
+
 // `lines` has the line that's at fault, or all those that conflict.
 pub data Refusal { lines: List<Int>, problem: Text }
 

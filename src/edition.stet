@@ -122,6 +122,9 @@ fn follow_as_decided(
   edit pieces: [Piece],
 ) -> List<Draft> {
   moved = moves.carry_out(issue, decided, printed, edit pieces)
+  named =
+    decided.filter(decision => decision.changes_stories()).flat_map(decision => decision.named())
+  short_notices.judge_again(issue, moved, Set.of(named.map(box => pieces[box].leader)), edit pieces)
   chains.follow(issue, moved, joins.between(issue, decided, moved, pieces), edit pieces)
 }
 

@@ -192,3 +192,30 @@ test "what can't be placed is refused" {
     expect refusal(pages, lines) == expected
   }
 }
+
+test "a short notice in text from no story is followed from the story that it's put in" {
+  text = "It goes on."
+  pages = [
+    story("a", 0, "One") + [body("x", cell(3, 1, 600, 700), "{text}\nBRIDGE, Page 2")],
+    continuation("BRIDGE", more_text),
+  ]
+
+  edition = decide(pages, each("place x a", "publish x Words", "join a x"))
+  expect edition.unplaced.is_empty()
+  expect edition.articles.any(article => {
+    article.boxes.ends_with(["x", "jh", "jf", "j"])
+      and article.body.any(block => block.text.ends_with(text))
+  })
+}
+
+test "but it stays text if a full notice has that ending" {
+  pages = [
+    story("a", 0, "One")
+      + story("b", 1, "Two", "{library_text}\nSee BRIDGE, page 2")
+      + [body("x", cell(3, 1, 600, 700), "  Inside:\nBRIDGE, Page 2")],
+    continuation("BRIDGE", more_text),
+  ]
+
+  expect decided_outline(pages, "place x a") == ["A a x", "B b jh jf j"]
+  expect decide(pages, "place x a").articles[0].body[1].text == "Inside: BRIDGE, Page 2"
+}

@@ -3,6 +3,7 @@
 import ./chains
 import ./export { Issue, page_key }
 import ./jumps { Arrival, Departure }
+import ./notices { Notice }
 import ./prose
 import ./sheet { Piece }
 import ./stories { Story }
@@ -17,6 +18,11 @@ fn headlines_over_notices(stories: [Story], pieces: [Piece]) -> Map<Size, List<T
   }
 
   headlines
+}
+
+fn departure_at(issue: Issue, box: Size, notice: Notice, headline: [Text]) -> Departure {
+  page = page_key(issue.pages[issue.boxes[box].page].label)
+  Departure { page, to_page: notice.page, cue: notice.cue, headline }
 }
 
 fn has_full_rival(short: Departure, full: [Departure], arrivals: [Arrival]) -> Bool {
@@ -44,12 +50,7 @@ pub fn find_unconfirmed(issue: Issue, stories: [Story], pieces: [Piece]) -> List
 
     box = piece.box
     notice = piece.continues_on else continue
-    departure = Departure {
-      page: page_key(issue.pages[issue.boxes[box].page].label),
-      to_page: notice.page,
-      cue: notice.cue,
-      headline: headlines.get(box) else [],
-    }
+    departure = departure_at(issue, box, notice, headlines.get(box) else [])
 
     // A full notice counts even in no story, or an index would get the end of its text.
     if not piece.has_short_notice {
@@ -75,5 +76,35 @@ pub fn find_unconfirmed(issue: Issue, stories: [Story], pieces: [Piece]) -> List
     storyless + outranked.map(entry => entry.0)
   } else {
     misfits.map(entry => entry.0)
+  }
+}
+
+// A line that went back to being text may be a notice after all, once the editor has put it or its
+// continuation in a story. This looks again at the stories that have any of the `named` boxes.
+pub fn judge_again(issue: Issue, stories: [Story], named: Set<Size>, edit pieces: [Piece]) {
+  if named.is_empty() { return }
+
+  headlines = headlines_over_notices(stories, pieces)
+  arrivals = chains.arrivals_of(issue, stories, pieces).map(link => link.end)
+  full = pieces.filter_map(piece => {
+    if piece.has_short_notice or piece.left_out is some(:off_page) { return none }
+    departure_at(issue, piece.box, try piece.continues_on, headlines.get(piece.box) else [])
+  })
+
+  for story in stories.filter(story => story.boxes.any(box => named.has(box))) {
+    headline = prose.key_words(chains.headline_of(story, pieces))
+    for box in story.boxes {
+      edit piece = pieces[box]
+      if piece.role is not :body | :subhead or piece.continues_on is not none { continue }
+      (text, notice) = notices.split_off_short(piece.text, issue.pages, story.page) else continue
+      if not jumps.is_confirmed(departure_at(issue, box, notice, headline), full, arrivals) {
+        continue
+      }
+
+      if text.is_blank() { piece.role = :notice }
+      piece.text = text
+      piece.continues_on = notice
+      piece.has_short_notice = true
+    }
   }
 }
