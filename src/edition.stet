@@ -5,7 +5,7 @@ import ./article { Article, compose }
 import ./captions
 import ./chains { Draft }
 import ./counting { counts_fewer }
-import ./decisions { Decision }
+import ./decisions { Decision, Refusal }
 import ./drops
 import ./export { Issue, PageBox }
 import ./furniture
@@ -128,12 +128,39 @@ fn follow_as_decided(
   chains.follow(issue, moved, joins.between(issue, decided, moved, pieces), edit pieces)
 }
 
+// Text that the editor adds to a story may show that it's a quote after all. Taking text away never
+// makes one a headline, since that would split an article that the editor saw whole.
+fn find_lost_headlines(
+  issue: Issue,
+  list: WordList,
+  decided: [Decision],
+  printed: [Story],
+  pieces: [Piece],
+) -> List<Size> {
+  if pieces.all(piece => piece.may_head is none) { return [] }
+
+  var as_printed = copy pieces
+  found =
+    lost_headlines.find(issue, pieces, chains.follow(issue, printed, [], edit as_printed), list)
+  if found.is_empty() or not decided.any(decision => decision.changes_stories()) { return found }
+
+  // A decision may need the stories that these headlines open. If it's faulty, it's refused later.
+  var as_decided = copy pieces
+  drafts = follow_as_decided(issue, decided, printed, edit as_decided) catch Refusal(_) {
+    return found
+  }
+
+  still_lost = lost_headlines.find(issue, as_decided, drafts, list)
+  found.filter(box => still_lost.has(box))
+}
+
 // Starts over whenever a pull quote turns out to be a headline. The short notices are then judged
 // afresh, since their stories have changed.
 fn read_printed(
   issue: Issue,
   list: WordList,
   marked: Marks,
+  decided: [Decision],
   edit pieces: List<Piece>,
 ) -> List<Story> {
   claim terminates
@@ -143,9 +170,7 @@ fn read_printed(
     decreases boxes_outside(issue, headlines)
 
     all_stories = read_stories(issue, list, marked, headlines, edit pieces)
-    var followed = copy pieces
-    drafts = chains.follow(issue, all_stories, [], edit followed)
-    found = lost_headlines.find(issue, pieces, drafts, list)
+    found = find_lost_headlines(issue, list, decided, all_stories, pieces)
     if found.is_empty() { return all_stories }
     overrule(issue, edit headlines, found)
   }
@@ -157,7 +182,7 @@ fn read_marks(issue: Issue, list: WordList, decided: [Decision]) -> Marks {
   if not decided.any(decision => decision.action is :news) { return marked }
 
   var pieces = List<Piece>()
-  _ = read_printed(issue, list, marked, edit pieces)
+  _ = read_printed(issue, list, marked, [], edit pieces)
   Marks { ..marked, news: marks.news_in(decided, pieces) }
 }
 
@@ -342,7 +367,7 @@ fn choose_drafts(
   edit pieces: List<Piece>,
 ) -> List<Draft> {
   marked = read_marks(issue, list, decided)
-  printed = read_printed(issue, list, marked, edit pieces)
+  printed = read_printed(issue, list, marked, decided, edit pieces)
   followed = follow_as_decided(issue, decided, printed, edit pieces)
   var drafts = List<Draft>()
   for draft in drops.carry_out(issue, decided, followed, edit pieces) {

@@ -1,3 +1,4 @@
+import ./decided { decided_outline }
 import ./export { PageBox }
 import ./layouts { body, cell, headline, light_headline, outline }
 
@@ -30,6 +31,23 @@ test "so is one that only its continuation repeats" {
     column(opening, closing, "  It voted.\nSee BRIDGE, page 2"),
     [body("c", cell(0, 1, 100, 300), "BRIDGE, from page 1\n  {closing}")],
   ]) == ["h a b c", "q: repeated_quote"]
+}
+
+test "so is one that's only repeated by text that the editor joins or places" {
+  page = column(opening, closing, "  It voted.") + [body("c", cell(3, 1, 600, 700), "  {closing}")]
+  expect outline([page]) == ["h a", "q b", "c: no_headline"]
+  expect decided_outline([page], each("join b c", "place c b")) == ["h a b c", "q: repeated_quote"]
+  expect decided_outline([page], "headline q\nplace c b") == ["h a", "q b c"]
+}
+
+test "a quote doesn't become a headline when the text that repeats it is taken away" {
+  page = column(opening, closing, "  It voted.") + [body("c", cell(0, 1, 504, 600), "  {closing}")]
+  expect decided_outline([page], "publish c Words") == ["h q a b", "c"]
+  expect decided_outline([page], "drop c") == ["h q a b", "c: dropped"]
+}
+
+test "a story that such a headline opens can be joined to the one over it" {
+  expect decided_outline([column(opening, closing, "  It voted.")], "join a b") == ["h a q b"]
 }
 
 test "a headline isn't a quote because another story repeats it" {
