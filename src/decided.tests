@@ -7,7 +7,7 @@ import ./words { WordList }
 
 // The first of `lines` is line 2 of the file.
 pub fn decide(pages: [List<PageBox>], lines: Str) -> Edition {
-  assemble(issue_of(pages), WordList("council"), "issue March 12, 1987\n{lines}")
+  assemble(issue_of(pages), WordList("bridge council another"), "issue March 12, 1987\n{lines}")
 }
 
 pub fn decided_outline(pages: [List<PageBox>], lines: Str) -> List<Text> {
