@@ -55,6 +55,7 @@ class Story:
         wording = rng.choice(["{}", "{}", "{} on Elm St.", "{} at 7 p.m.", "“Annie” {} Jr."])
         self.cue, self.headline, self.bylines = cue, wording.format(phrase(rng, 5)), []
         self.pages, self.figures, self.columns, self.quotes, self.boxes = [], [], [], [], []
+        self.heads = []
 
 
 class Issue:
@@ -142,7 +143,7 @@ class Issue:
             top += 34
 
         title = f"{story.cue}: {phrase(rng, 3)}" if from_page else story.headline
-        self.add(story, left, span, top, 28, text=title, **HEADLINE)
+        story.heads.append(self.add(story, left, span, top, 28, text=title, **HEADLINE))
         tops, bottoms = [top + 32] * span, [bottom] * span
         if from_page:
             self.add(story, left, 1, tops[0], 11, text=f"Continued from page {from_page}", **BOLD)
@@ -182,16 +183,36 @@ class Issue:
             box.update(text=f"“{sentence}.”", **QUOTE)
 
 
-def check(seed, page_count):
-    issue, out = Issue(seed, page_count), f"site-{seed}"
-    with open("issue.json", "w") as file:
-        json.dump({"paper": "The Courier", "date": "March 12, 1987", "pages": issue.pages}, file)
+def decisions_that_are_so(issue):
+    """Names every headline, jump, column and picture, and asks for what's already there."""
+    page_of = {box["id"]: page["page"] for page in issue.pages for box in page["boxes"]}
+    lines = []
+    for story in issue.stories:
+        heads, columns = ([box["id"] for box in boxes] for boxes in (story.heads, story.columns))
+        lines += [f"headline {heads[0]}", f"news {columns[0]}"]
+        lines += [f"join {first} {second}" for first, second in zip(heads, heads[1:])]
+        lines += [f"place {second} {first}" for first, second in zip(columns, columns[1:])
+                  if page_of[first] == page_of[second]]
+        lines += [f"place {box['id']} {head}" for box in story.boxes if "picture" in box
+                  for head in heads if page_of[head] == page_of[box["id"]]]
+    issue.rng.shuffle(lines)
+    return lines
+
+
+def run(out, *options):
     started = time.time()
-    command = [os.environ["PROGRAM"], "issue.json", "--words", "words.txt", "--out", out]
+    command = [os.environ["PROGRAM"], "issue.json", "--words", "words.txt", "--out", out, *options]
     subprocess.run(command, check=True, stdout=subprocess.DEVNULL)
     seconds = time.time() - started
     with open(f"{out}/articles.json") as file:
-        edition = json.load(file)
+        return json.load(file), seconds
+
+
+def check(seed, page_count):
+    issue = Issue(seed, page_count)
+    with open("issue.json", "w") as file:
+        json.dump({"paper": "The Courier", "date": "March 12, 1987", "pages": issue.pages}, file)
+    edition, seconds = run(f"site-{seed}")
 
     reported = {entry["id"]: entry["reason"] for entry in edition["unplaced"]}
     assert reported == issue.removed, (seed, reported.items() ^ issue.removed.items())
@@ -207,7 +228,14 @@ def check(seed, page_count):
                     "body": story.paragraphs}
         for part, value in expected.items():
             assert found[part] == value, (seed, part, found[part], value)
-    return f"{page_count} pages, {issue.box_count} boxes: {seconds:.1f} s"
+
+    lines = decisions_that_are_so(issue)
+    with open("decisions.txt", "w") as file:
+        file.write("\n".join(["issue March 12, 1987"] + lines))
+    decided, more_seconds = run(f"decided-{seed}", "--decisions", "decisions.txt")
+    assert decided == edition, seed
+    return (f"{page_count} pages, {issue.box_count} boxes: {seconds:.1f} s, "
+            f"or {more_seconds:.1f} s with {len(lines)} decisions")
 
 
 with open("words.txt", "w") as file:
