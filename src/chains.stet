@@ -255,6 +255,8 @@ fn drafts_of(issue: Issue, stories: [Story], pieces: [Piece], all_ties: [Ties]) 
 }
 
 pub fn ties_of(issue: Issue, stories: [Story], joins: [Join], pieces: [Piece]) -> List<Ties> {
+  proved require ties.are_one_to_one(joins, stories.size)
+
   leaving = departures_of(issue, stories, pieces)
   found = ties.find(issue, stories.size, leaving, arrivals_of(issue, stories, pieces))
   starts = stories.map(story => Start {
@@ -269,30 +271,47 @@ pub fn ties_of(issue: Issue, stories: [Story], joins: [Join], pieces: [Piece]) -
 // Returns a draft for each story that isn't a continuation, and leaves out the continuations that
 // none of them leads to.
 pub fn follow(issue: Issue, stories: [Story], joins: [Join], edit pieces: [Piece]) -> List<Draft> {
-  // A draft has its stories' boxes and no others, and each story after its first is the only
-  // candidate for the notice in the one before.
+  proved require ties.are_one_to_one(joins, stories.size)
+
+  // A draft has its stories' boxes and no others. Each story after its first was joined to the one
+  // before by the editor, or else is the only candidate for its notice, among all of the stories.
   claim every draft in result {
     draft.boxes == draft.stories.flat_map(story => stories[story].boxes)
       and every at in 1..draft.stories.size {
-        ties.is_only_candidate(
-          departures_of(issue, stories, old pieces),
-          arrivals_of(issue, stories, old pieces),
-          draft.stories[at - 1],
-          draft.stories[at],
-        )
+        joins.any(join => join.story == draft.stories[at - 1] and join.next == draft.stories[at])
+          or ties.is_only_candidate(
+            departures_of(issue, stories, old pieces),
+            arrivals_of(issue, stories, old pieces),
+            draft.stories[at - 1],
+            draft.stories[at],
+          )
       }
   }
 
-  // A draft never stops short of such a candidate, and it's marked if it stops at a notice.
+  // A draft follows each of the editor's joins that it comes to.
+  claim every draft in result {
+    every at, story in draft.stories {
+      every join in joins {
+        if join.story == story {
+          at + 1 < draft.stories.size and draft.stories[at + 1] == join.next
+        }
+      }
+    }
+  }
+
+  // It never stops short of an only candidate, unless the editor has joined that to another story
+  // or made it an article. It's marked if it stops at a notice.
   claim every draft in result {
     draft.stories.last() is some(last)
       and every next in 0..stories.size {
-        not ties.is_only_candidate(
-          departures_of(issue, stories, old pieces),
-          arrivals_of(issue, stories, old pieces),
-          last,
-          next,
-        )
+        joins.any(join => join.next == next)
+          or stories[next].opens_article(old pieces)
+          or not ties.is_only_candidate(
+            departures_of(issue, stories, old pieces),
+            arrivals_of(issue, stories, old pieces),
+            last,
+            next,
+          )
       }
       and every link in departures_of(issue, stories, old pieces) {
         if link.story == last { draft.broken_off is not none }

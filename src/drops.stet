@@ -6,6 +6,12 @@ import ./sheet { Piece }
 
 // The first decision that drops each leader.
 fn drops_in(decisions: [Decision], pieces: [Piece]) -> Map<Size, Decision> {
+  claim every decision in decisions {
+    if decision.action is :drop {
+      decision.box < pieces.size and result.has(pieces[decision.box].leader)
+    }
+  }
+
   var drops = Map<Size, Decision>()
   for decision in decisions {
     if decision.action is :drop {
@@ -23,6 +29,26 @@ pub fn carry_out(
   drafts: [Draft],
   edit pieces: [Piece],
 ) -> List<Draft> {
+  // What's named is left out as dropped, with all that's tied to it, and is in no draft.
+  claim every at, piece in pieces { piece.leader == (old pieces)[at].leader }
+  claim if succeeds {
+    every decision in decisions {
+      if decision.action is :drop {
+        every at, piece in pieces {
+          if pieces.get(decision.box)?.leader == at {
+            piece.left_out == :dropped and every draft in result { not draft.boxes.has(at) }
+          }
+        }
+      }
+    }
+  }
+
+  // No warning about a notice is lost.
+  claim if succeeds {
+    result.size == drafts.size
+      and every at, draft in result { draft.broken_off == drafts[at].broken_off }
+  }
+
   drops = drops_in(decisions, pieces)
   for decision in decisions {
     if decision.action is :drop { continue }
@@ -35,11 +61,16 @@ pub fn carry_out(
 
   var dropped = Set.of(drops.keys())
   for draft in drafts {
+    invariant every box, _ in drops { dropped.has(box) }
+
     loses_headline = draft.boxes.any(box => pieces[box].role is :headline and dropped.has(box))
     if loses_headline and draft.has_content(pieces) { dropped.extend(draft.boxes) }
   }
 
-  for box in dropped { pieces[box].left_out = :dropped }
+  for at, edit piece in pieces {
+    if dropped.has(at) { piece.left_out = :dropped }
+  }
+
   drafts.map(draft => Draft { ..draft, boxes: draft.boxes.filter(box => not dropped.has(box)) })
 }
 

@@ -137,6 +137,10 @@ fn find_lost_headlines(
   printed: [Story],
   pieces: [Piece],
 ) -> List<Size> {
+  claim every box in result {
+    pieces.any(piece => piece.box == box and piece.may_head is not none)
+  }
+
   if pieces.all(piece => piece.may_head is none) { return [] }
 
   var as_printed = copy pieces

@@ -1,11 +1,21 @@
 // Reads each `join` as a join between two stories, once the boxes have been moved.
-import arrays
 import ./chains
 import ./decisions { Decision, Refusal }
 import ./export { Issue }
 import ./sheet { Piece }
 import ./stories { Story, homes_of }
 import ./ties { Join, Ties }
+
+fn story_of(
+  issue: Issue,
+  decision: Decision,
+  box: Size,
+  homes: Map<Size, Size>,
+  pieces: [Piece],
+) -> Size {
+  homes.get(pieces[box].leader)
+    else fail Refusal([decision], "box {issue.boxes[box].id} is in no story")
+}
 
 fn check_for_circles(made: [(Join, Decision)], all_ties: [Ties]) {
   for (join, _) in made {
@@ -27,18 +37,21 @@ pub fn between(
   stories: [Story],
   pieces: [Piece],
 ) -> List<Join> {
+  claim if succeeds { ties.are_one_to_one(result, stories.size) }
+
   if not decisions.any(decision => decision.action is :join(_)) { return [] }
 
   homes = homes_of(stories)
   var made = List<(Join, Decision)>()
   for decision in decisions {
-    :join(other) = decision.action else continue
-    ends = arrays.map([decision.box, other], box => {
-      homes.get(pieces[box].leader)
-        else fail Refusal([decision], "box {issue.boxes[box].id} is in no story")
-    })
+    invariant ties.are_one_to_one(made.map(entry => entry.0), stories.size)
 
-    join = Join { story: ends[0], next: ends[1] }
+    :join(other) = decision.action else continue
+    join = Join {
+      story: story_of(issue, decision, decision.box, homes, pieces),
+      next: story_of(issue, decision, other, homes, pieces),
+    }
+
     rival = made.first_where(entry => entry.0.story == join.story or entry.0.next == join.next)
     if rival is some((other_join, first)) {
       if other_join == join { continue }

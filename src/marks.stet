@@ -27,6 +27,14 @@ pub fn news_in(decisions: [Decision], pieces: [Piece]) -> Map<Size, List<Size>> 
 
 // A continued-from notice in a new headline is kept, so that it still counts as a rival.
 pub fn Marks.apply(self, issue: Issue, edit sheet: Sheet) {
+  // It brings back no guess that's been overruled.
+  claim sheet.pieces.size == old sheet.pieces.size
+  claim every at, piece in sheet.pieces {
+    piece.box == (old sheet).pieces[at].box
+      and piece.may_head == (old sheet).pieces[at].may_head
+      and (not piece.has_short_notice or (old sheet).pieces[at].has_short_notice)
+  }
+
   var news = Set<Size>()
   for piece in sheet.pieces {
     if @news.get(piece.box) is some(boxes) { news.extend(boxes) }

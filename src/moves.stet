@@ -149,6 +149,9 @@ pub fn carry_out(
   printed: [Story],
   edit pieces: [Piece],
 ) -> List<Story> {
+  // No box is untied from another, so a caption goes where its photograph does.
+  claim every at, piece in pieces { piece.leader == (old pieces)[at].leader }
+
   moves = moves_in(issue, decisions, pieces)
   check_texts(issue, decisions, moves, pieces)
 

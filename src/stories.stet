@@ -15,6 +15,8 @@ pub fn Story.opens_article(self, pieces: [Piece]) -> Bool {
 
 // The position of each box's story.
 pub fn homes_of(stories: [Story]) -> Map<Size, Size> {
+  claim every box, home in result { home < stories.size and stories[home].boxes.has(box) }
+
   var homes = Map<Size, Size>()
   for at, story in stories {
     for box in story.boxes { homes[box] = at }

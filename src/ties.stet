@@ -179,6 +179,15 @@ pub data Start { page: Text, has_notice: Bool, opens_article: Bool }
 // The editor's word that `next` continues `story`.
 pub data Join { story: Size, next: Size }
 
+// Whether they're between these stories, with no two at one end.
+pub spec fn are_one_to_one(joins: [Join], story_count: Int) -> Bool {
+  every one in joins {
+    one.story < story_count
+      and one.next < story_count
+      and every other in joins { (one.story == other.story) == (one.next == other.next) }
+  }
+}
+
 // Whether the editor has said what leads to a story, or that nothing does.
 fn is_spoken_for(story: Size, starts: [Start], joins: [Join]) -> Bool {
   starts[story].opens_article or joins.any(join => join.next == story)
@@ -187,6 +196,22 @@ fn is_spoken_for(story: Size, starts: [Start], joins: [Join]) -> Bool {
 // Makes the editor's joins, and undoes the ties that go against a decision. Those were `found` with
 // every story as a rival, so no other tie comes of it.
 pub fn overrule(found: [Ties], starts: [Start], joins: [Join]) -> List<Ties> {
+  proved require starts.size == found.size, never_merge(found), are_one_to_one(joins, found.size)
+  claim result.size == found.size and never_merge(result)
+  claim every join in joins { result[join.story].next == join.next }
+
+  // Any other story leads where it did, or else is marked as broken off.
+  claim every story, tie in result {
+    if not joins.any(join => join.story == story) {
+      if found[story].next is some(next)
+          and (starts[next].opens_article or joins.any(join => join.next == next)) {
+        tie.next is none and tie.broken_off is not none
+      } else {
+        tie.next == found[story].next and tie.broken_off == found[story].broken_off
+      }
+    }
+  }
+
   var ties = List.filled_by(found.size, story => {
     start = starts[story]
     var tie = Ties { ..found[story], is_continuation: start.has_notice and not start.opens_article }
