@@ -82,6 +82,19 @@ test "the sample gives the report that README.md shows" with scenarios {
   })
 }
 
+const sample_decisions: [u8] = embed "../sample/decisions.txt"
+
+test "the sample's decisions settle its lone photograph" with scenarios {
+  with_tool(() => {
+    write_file("issue.json", sample_issue)
+    write_file("words.txt", sample_words)
+    write_file("decisions.txt", sample_decisions)
+    expect run_command("{command} --decisions decisions.txt").stdout
+      == "3 articles, 0 boxes not placed, 6 removed, 2 to check\n"
+    expect written("03-spring-comes-early.html").contains("The first geese of spring")
+  })
+}
+
 test "copies the pictures that the articles use" with scenarios {
   name = each("bridge.jpg", "1987/old.jpg")
   with_tool(() => {
