@@ -134,12 +134,14 @@ An em is the size of the body type, which is the type that most of the issue's t
   is still a kicker. A wider headline over it keeps any other columns. Its story isn't taken for an
   advertisement, but what's in a frame with a label needs `news` too.
 - A story that's made by `headline` or `publish` only continues another if I join it, and my headline
-  is then a jump headline. A continued-from notice in it still counts as a rival.
+  is then a jump headline. A continued-from notice in it still counts as a rival, but a headline that
+  only gives a cue no longer does.
 - **`news`** brings back the advertisement's frame and label too. Each frame under a shared label is an
   advertisement of its own. The box has to end up in an article, or if it's a frame or a label,
   something that was taken with it does. It doesn't place a picture that has no caption.
-- **`publish`** and **`place`** take along a caption's notice, which still counts from the page that it's
-  printed on. In a story that they or `join` name, a line that could be a short notice is judged again.
+- **`publish`** and **`place`** take along a caption's notice, which still counts from the page that
+  it's printed on. In a story that they or `join` name, a line that could be a short notice is judged
+  again.
 - What's placed by a box follows that box to its new story. A picture that's already in the story goes
   after the others, and doesn't change the order of anything else. A page that only has an article's
   picture is listed after those that it runs on.

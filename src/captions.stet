@@ -151,6 +151,7 @@ fn is_parted_from(sheet: Sheet, piece: Piece, other: Piece) -> Bool {
     line.is_editors_headline
       and sheet.is_over(other.area, line.area)
       and sheet.is_over(line.area, piece.area)
+      and other.area.gap_down_to(piece.area) > line.area.height() / 2.0
   })
 
   if has_headline_between { return true }

@@ -83,6 +83,14 @@ test "an article's own headline is left as it is" {
   expect decide([page], "headline h\nheadline h") == edition_of([page])
 }
 
+test "a headline that's printed across a picture and its caption doesn't part them" {
+  page = figure("p", 1, 100)
+    + [headline("h", cell(0, 2, 155, 169), "Bridge", 14.0), body("a", cell(0, 1, 173, 300))]
+  lines = decided_outline([page], "headline h")
+  expect lines == outline([page]) and lines.any(line => line.contains("p-cap"))
+  expect not lines.has("p: bare_picture")
+}
+
 test "a jump headline begins an article, and the story that led to it is incomplete" {
   pages = [
     story("a", 0, "One", "{bridge_text}\nSee BRIDGE, page 2"),
