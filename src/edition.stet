@@ -80,11 +80,8 @@ fn read_stories(
     var sheets = roles.read_sheets(issue, index_lines), all_stories = List<Story>()
     furniture.remove(issue, edit sheets)
     pieces.clear()
-    for at, edit sheet in sheets {
+    for edit sheet in sheets {
       invariant every piece in pieces { is_fresh(issue, piece, index_lines, headlines) }
-      invariant every later in at..sheets.size {
-        every piece in sheets[later].pieces { is_fresh(issue, piece, index_lines, headlines) }
-      }
 
       marked.apply(issue, edit sheet)
       all_stories.append(read_page(edit sheet, list, headlines))

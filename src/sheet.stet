@@ -200,6 +200,7 @@ pub fn Sheet.below_within(self, area: Area, reach: F64) -> List<Size> {
 
   // What's below one of them is below the area too, and so is that one itself.
   prove every at in under { @count_below(@pieces[at].area.top) < @count_below(area.top) } by {
+    // The piece `at` is the one that only the area has below it.
     counts_fewer(
       @pieces,
       piece => @pieces[at].area.top < piece.area.top,

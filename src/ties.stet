@@ -267,6 +267,7 @@ pub fn chain_from(ties: [Ties], first: Size) -> List<Size> {
     prove every i in 0..chain.size {
       every j in 0..i { chain[i] != chain[j] }
     } by {
+      // A story that came twice would have two places in one chain.
       chains_never_meet(ties, chain, chain, i, j)
     }
 
