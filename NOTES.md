@@ -1,10 +1,10 @@
 # Notes
 
 ## Open questions about the spec
-1. Should `join` settle "the part on page 2 has the cue, but no continued-from notice"? That's still
-   true after the join, so the warning stays.
-2. Should `place` and `publish` take a subhead, a byline or a notice that's a box of its own? They
-   aren't body text, so they're refused. One that's reported can only be dropped or made a headline.
+1. Is a page or a copied picture mine once I've changed it? It's taken to be, so by rule 6 `--again`
+   refuses the run, until I move that file out of the folder or delete it.
+2. Should `--again` remove a picture that I put in pictures/ myself, once no article uses it? The
+   ticket says that it mustn't linger, but rule 6 outranks that. It stays, and the run names it.
 
 ## Rules that must always hold
 1. Nothing goes missing or appears twice: whatever I decide, every box is in one article, or in the
@@ -17,11 +17,15 @@
    make a word that's in my list.
 5. A pull quote that I didn't drop is only removed if its finished article has its words, and the last
    word of any name that signs it.
-6. No file of mine is ever overwritten or removed.
+6. No file of mine is ever overwritten or removed. That's any that the command didn't write, or that
+   I've changed since.
 7. The report points out every pull quote that an article keeps, as possibly a headline.
 8. A picture whose caption is sales copy is never published without a warning.
 9. A run that succeeds has carried out every decision, whatever their order in the file.
 10. No decision silences a warning that's still true.
+11. After a run with `--again` succeeds, the articles, index, report and pictures are as a run into a
+    new folder would write them.
+12. A run that's refused changes nothing in the folder.
 
 ## Other rules
 An em is the size of the body type, which is the type that most of the issue's text is in.
@@ -142,14 +146,31 @@ An em is the size of the body type, which is the type that most of the issue's t
 - **`publish`** and **`place`** take along a caption's notice, which still counts from the page that
   it's printed on. In a story that they or `join` name, a line that could be a short notice is judged
   again.
+- In **`place`**, a subhead or a byline counts as body text, as either box, but is still published as
+  what it is. A byline is read before its story's text, so what's placed after it opens that text.
+  `publish` refuses both, and neither decision takes a notice in its own box. A short notice that's
+  gone back to being text isn't one, until it's judged again.
 - What's placed by a box follows that box to its new story. A picture that's already in the story goes
   after the others, and doesn't change the order of anything else. A page that only has an article's
   picture is listed after those that it runs on.
 - A story that's left with neither a headline nor a continued-from notice is reported, unless I join it.
 - **`join`** takes only the box that it names from text that's in no story, and `place` can add more. A
   story whose ending it takes is marked as incomplete. An ending that it displaces is reported, or is
-  an article again if it has no continued-from notice.
+  an article again if it has no continued-from notice. The warning that a part has the cue, but no
+  continued-from notice, stays after a `join`.
 - Moves and joins may show that a doubtful headline is a repeated quote, but never turn a quote into a
   headline.
 - **`drop`** changes no join: a dropped notice still leads on, competes or leaves its story incomplete.
   A kicker, a deck, a jump headline or a headline with no story is dropped alone.
+
+## Other rules for `--again`
+- Every run lists what it writes in written.json. `--again` refuses a folder in use that has no such
+  list, or whose paper or date is spelled in any other way.
+- A file of mine stays, unless it's in the way: the run has something else to write under its name, or
+  it's one of the command's that I've changed. The run is then refused with exit code 2, and names
+  each such file. A link is never followed, and counts as a file of mine.
+- A file that's just what the run would write is never in the way. Such a page counts as the
+  command's, but a picture of mine stays mine.
+- What I've deleted is written again. Without `--pictures`, those that were copied before are removed.
+- A run that failed or was stopped is finished by running it with `--again`. Runs into one folder take
+  turns.
