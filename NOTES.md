@@ -147,9 +147,9 @@ An em is the size of the body type, which is the type that most of the issue's t
   it's printed on. In a story that they or `join` name, a line that could be a short notice is judged
   again.
 - In **`place`**, a subhead or a byline counts as body text, as either box, but is still published as
-  what it is. A byline is read before its story's text, so what's placed after it opens that text.
-  `publish` refuses both, and neither decision takes a notice in its own box. A short notice that's
-  gone back to being text isn't one, until it's judged again.
+  what it is. What's placed after a byline follows any of the story's text that's printed over that,
+  or else opens the story. `publish` refuses both, and neither decision takes a notice in its own box.
+  A short notice that's gone back to being text isn't one, until it's judged again.
 - What's placed by a box follows that box to its new story. A picture that's already in the story goes
   after the others, and doesn't change the order of anything else. A page that only has an article's
   picture is listed after those that it runs on.

@@ -19,6 +19,13 @@ fn wrong_kind(
 // `other` is the leader that it's placed by, or none if it's published as `words`.
 data Move { decision: Decision, other: Size? = none, words: Text? = none }
 
+// In `place`, a subhead or a byline counts as body text.
+fn is_placed_as_text(piece: Piece) -> Bool { piece.role is :body | :subhead | :byline }
+
+fn can_move(piece: Piece, move: Move) -> Bool {
+  piece.role is :body | :photograph or move.other is not none and is_placed_as_text(piece)
+}
+
 // Returns each leader's move.
 fn moves_in(issue: Issue, decisions: [Decision], pieces: [Piece]) -> Map<Size, Move> {
   var moves = Map<Size, Move>()
@@ -30,7 +37,7 @@ fn moves_in(issue: Issue, decisions: [Decision], pieces: [Piece]) -> Map<Size, M
     }
 
     box = pieces[decision.box].leader
-    if pieces[box].role is not :body | :photograph {
+    if not can_move(pieces[box], move) {
       fail wrong_kind(issue, decisions, decision, decision.box, "a picture or body text")
     }
 
@@ -48,10 +55,10 @@ fn check_texts(issue: Issue, decisions: [Decision], moves: Map<Size, Move>, piec
   var followers = Map<Size, Decision>()
   for box, move in moves {
     other = move.other else continue
-    if pieces[box].role is not :body { continue }
+    if not is_placed_as_text(pieces[box]) { continue }
 
     page = issue.boxes[box].page
-    if pieces[other].role is not :body or issue.boxes[other].page != page {
+    if not is_placed_as_text(pieces[other]) or issue.boxes[other].page != page {
       fail wrong_kind(
         issue,
         decisions,
@@ -105,6 +112,23 @@ fn with_pictures(boxes: [Size], placed: [Size], pieces: [Piece]) -> List<Size> {
   })
 }
 
+// A story lists its bylines before its text, wherever they're printed. This puts each one after any
+// text that's over it, so that what's placed after the byline goes there too.
+fn put_bylines_in_text(edit boxes: List<Size>, pieces: [Piece]) {
+  for byline in boxes.filter(box => pieces[box].role is :byline).reversed() {
+    area = pieces[byline].area
+    over = boxes.find_last_where(box => {
+      upper = pieces[box]
+      upper.role is :body | :subhead
+        and upper.area.top < area.top
+        and upper.area.shared_width(area) > 0.0
+    }) else continue
+
+    boxes.insert(over + 1, byline)
+    _ = boxes.remove(boxes.find(byline) else panic("it's the story's"))
+  }
+}
+
 // `stories` still have the pictures that are placed, but not the texts.
 fn place_all(issue: Issue, moves: Map<Size, Move>, edit stories: [Story], pieces: [Piece]) {
   var homes = homes_of(stories), pictures = List.filled(stories.size, List<Size>())
@@ -155,8 +179,16 @@ pub fn carry_out(
   moves = moves_in(issue, decisions, pieces)
   check_texts(issue, decisions, moves, pieces)
 
+  before_texts = Set.of(moves.filter_map((box, move) => {
+    if is_placed_as_text(pieces[box]) { move.other } else { none }
+  }))
+
   var stories = copy printed
   for edit story in stories {
+    if story.boxes.any(box => pieces[box].role is :byline and before_texts.has(box)) {
+      put_bylines_in_text(edit story.boxes, pieces)
+    }
+
     story.boxes.retain(
       box => moves.get(box) is not some(move)
         or move.other is not none and pieces[box].role is :photograph

@@ -219,3 +219,84 @@ test "but it stays text if a full notice has that ending" {
   expect decided_outline(pages, "place x a") == ["A a x", "B b jh jf j"]
   expect decide(pages, "place x a").articles[0].body[1].text == "Inside: BRIDGE, Page 2"
 }
+
+const fire_text = "  Nobody was hurt when a kitchen fire\nspread to the attic on Sunday\nmorning, the fire chief said."
+
+// The byline `name`, the text `c`, the subhead `sub` and the text `d`, with no headline.
+fn headless_column() -> List<PageBox> {
+  [
+    bold_line("name", 2, 400, "By Ann Lee"),
+    body("c", cell(2, 1, 414, 474), library_text),
+    bold_line("sub", 2, 478, "Kitchen fire"),
+    body("d", cell(2, 1, 491, 551), fire_text),
+  ]
+}
+
+test "a subhead and a byline are placed like text, but published as what they are" {
+  edition = decide(
+    [bridge_and_pictures()[0] + headless_column()],
+    "publish c Library adds hours\nplace sub c\nplace d sub\nplace name d",
+  )
+
+  expect report.summary(edition) == "2 articles, 0 boxes not placed, 0 removed, 0 to check"
+  library = edition.articles[1]
+  expect library.bylines == ["By Ann Lee"]
+  expect library.body.map(block => (block.text.first_bytes(12), block.is_subhead))
+    == [("The library ", false), ("Kitchen fire", true), ("Nobody was h", false)]
+}
+
+test "text that's placed after a byline opens the story, and follows it to another" {
+  page = story("a", 0, "One") + [headline("C", cell(2, 1, 374, 396), "Two")] + headless_column()
+  expect decided_outline([page], "place d name") == ["A a", "C name d c sub"]
+  expect decided_outline([page], "place d name\nplace name a") == ["A a name d", "C c sub"]
+  expect decide([page], "place name a").articles.map(article => article.bylines)
+    == [["By Ann Lee"], []]
+  expect decide([page], "place c name\nplace sub c\nplace d sub") == edition_of([page])
+}
+
+test "after a byline that's further down a column, it goes where that's printed" {
+  page = [
+    headline("A", cell(2, 1, 274, 296), "One"),
+    body("a", cell(2, 1, 300, 396)),
+    body("x", cell(4, 1, 600, 700)),
+    body("y", cell(0, 1, 800, 900)),
+  ] + headless_column()
+
+  expect decide([page], "place c name").articles[0].body == edition_of([page]).articles[0].body
+  expect decided_outline([page], each("place x name\nplace y a", "place y a\nplace x name"))
+    == ["A a y name x c sub d"]
+}
+
+test "a subhead or a byline has the limits of text, and isn't published by itself" {
+  pages = [story("a", 0, "One") + headless_column(), story("z", 0, "Two")]
+  id = each("sub", "name")
+  expect refusal(pages, "publish {id} Words") == "line 2: box {id} isn't a picture or body text"
+  expect refusal(pages, "place {id} z") == "line 2: box z isn't body text on page 1"
+  expect refusal(pages, "place z {id}") == "line 2: box {id} isn't body text on page 2"
+  expect refusal(pages, "place {id} A") == "line 2: box A isn't body text on page 1"
+  expect refusal(pages, "place a {id}") == "line 2: box {id} is in no story"
+  expect refusal(pages, "place {id} a\nplace c a")
+    == "line 2 and line 3: two texts are placed after box a"
+}
+
+test "a notice in its own box is neither placed nor published" {
+  pages = [
+    story("a", 0, "One") + [bold_line("on", 0, 230, each("See BRIDGE, page 2", "BRIDGE, Page 2"))],
+    continuation("BRIDGE", more_text),
+  ]
+
+  (id, text, page) = each(("on", "a", 1), ("jf", "j", 2))
+  expect refusal(pages, each("place {id} {text}", "publish {id} Words"))
+    == "line 2: box {id} isn't a picture or body text"
+  expect refusal(pages, "place {text} {id}") == "line 2: box {id} isn't body text on page {page}"
+}
+
+test "a bold line that went back to being text is placed, and then judged again" {
+  pages = [
+    story("a", 0, "One") + [bold_line("x", 3, 600, "BRIDGE, Page 2")],
+    continuation("BRIDGE", more_text),
+  ]
+
+  expect decided_outline(pages, "place x a") == ["A a x jh jf j"]
+  expect decide(pages, "place x a").articles[0].body.all(block => not block.is_subhead)
+}
