@@ -4,7 +4,8 @@ import io
 import system
 import ./edition { Edition, assemble }
 import ./export
-import ./pictures
+import ./output { Output }
+import ./pictures { Originals }
 import ./report
 import ./site
 import ./words { WordList }
@@ -57,49 +58,37 @@ fn check_is_unused(options: Options) {
   }
 }
 
-// The pictures to copy.
-data Originals { folder: io.Folder, names: Set<Text> }
-
 fn find_originals(options: Options, edit edition: Edition) -> Originals? {
   folder = io.Folder.open_to_read((try options.pictures).path())
   names = pictures.look_for(edit edition, folder)
   Originals { folder, names }
 }
 
-fn write_edition(edition: Edition, originals: Originals?, out: Path) {
+fn write_edition(options: Options, edition: Edition, originals: Originals?) {
   // The report and each article's page are saved.
   claim if succeeds {
-    any io.save_new(_, bytes) returned _ { bytes == report.as_text(edition) }
+    any io.Folder.save_new(_, _, bytes) returned _ { bytes == report.as_text(edition) }
   }
 
   claim if succeeds {
     every article in edition.articles {
-      any io.save_new(_, bytes) returned _ { bytes == site.article_page(edition, article) }
+      any io.Folder.save_new(_, _, bytes) returned _ {
+        bytes == site.article_page(edition, article)
+      }
     }
   }
 
-  io.make_folders(out)
-  io.save_new("{out}/articles.json", report.as_json(edition))
-  io.save_new("{out}/report.txt", report.as_text(edition))
-  for at, article in edition.articles {
-    io.save_new("{out}/{site.file_name(at, article)}", site.article_page(edition, article))
+  made = Output(edition, originals) catch e { fail Failure.cannot_start("{e}") }
+  made.write(originals, io.Folder.open_or_create(options.out.path())) catch e {
+    fail Failure.write_failed("the output is incomplete: {e}")
   }
-
-  if originals is some(found) {
-    pictures.copy_all(found.names, found.folder, "{out}/pictures")
-  }
-
-  // This comes last, so that a folder with an index is complete.
-  io.save_new("{out}/index.html", site.index_page(edition))
 }
 
 fn run(options: Options) {
   // Nothing is overwritten or removed, since these calls can't do either.
   claim never uses files except [
     files.read,
-    io.make_folders,
-    io.save_new,
-    io.Folder.open_to_edit,
+    io.Folder.open_or_create,
     io.Folder.make_folders,
     io.Folder.save_new,
   ]
@@ -107,10 +96,7 @@ fn run(options: Options) {
   check_is_unused(options)
   var edition = read_edition(options)
   originals = find_originals(options, edit edition) catch e { fail Failure.cannot_start("{e}") }
-  write_edition(edition, originals, options.out.path()) catch e {
-    fail Failure.write_failed("the output is incomplete: {e}")
-  }
-
+  write_edition(options, edition, originals)
   Console.print(report.summary(edition))
 }
 

@@ -4,6 +4,7 @@ import sim
 import tasks
 import server/scenarios { CommandResult, read_file, run_command, start_command, write_file }
 import ./export { PageBox }
+import ./inventory { Inventory, Item, Items, file_with }
 import ./jumbles { Thrown, throw_all }
 import ./ledger { Reason }
 
@@ -101,6 +102,24 @@ test "copies the pictures that the articles use" with scenarios {
     write_file("issue.json", small_issue.replace("bridge.jpg", name))
     expect run_command("{command} --pictures scans").stdout.ends_with("1 to check\n")
     expect written("pictures/{name}") == read_file("scans/{name}")
+  })
+}
+
+test "lists what it writes" with scenarios {
+  with_tool(() => {
+    write_file("issue.json", small_issue.replace("bridge.jpg", "1987/old.jpg"))
+    expect run_command("{command} --pictures scans").exit_code == 0
+    listed = json.decode<Inventory>(written("written.json"))
+    expect (listed.paper, listed.date) == ("Courier", "March 12, 1987")
+
+    var items = Items.of_pairs([("pictures", Item.folder), ("pictures/1987", Item.folder)])
+    for name in [
+      "articles.json", "report.txt", "01-bridge-vote.html", "index.html", "pictures/1987/old.jpg",
+    ] {
+      items[name] = file_with(written(name))
+    }
+
+    expect listed.items == items
   })
 }
 

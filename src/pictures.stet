@@ -3,6 +3,14 @@
 import io
 import ./article { Article, Warning }
 import ./edition { Edition }
+import ./inventory { Items }
+
+// The pictures to copy.
+pub data Originals { folder: io.Folder, names: Set<Text> }
+
+const folder_name = "pictures"
+
+fn path_of(name: Str) -> Text { "{folder_name}/{name}" }
 
 fn names_in(article: Article) -> List<Text> { article.figures.flat_map(figure => figure.pictures) }
 
@@ -30,11 +38,22 @@ pub fn look_for(edit edition: Edition, source: io.Folder) -> Set<Text> {
   found
 }
 
-pub fn copy_all(names: Set<Text>, source: io.Folder, to: Path) {
-  io.make_folders(to)
-  target = io.Folder.open_to_edit(to)
-  for name in names {
-    if name.cut_last('/') is (folder, some(_)) { target.make_folders(folder) }
-    target.save_new(name, source.read(name))
+// What `copy_into` makes.
+pub fn Originals.copies(self) -> Items {
+  var items = Items()
+  items[folder_name] = :folder
+  for name in @names {
+    for folder in inventory.folders_over(path_of(name)) { items[folder] = :folder }
+    items[path_of(name)] = inventory.file_with(@folder.read(name))
+  }
+
+  items
+}
+
+pub fn Originals.copy_into(self, out: io.Folder) {
+  out.make_folders(folder_name)
+  for name in @names {
+    if name.cut_last('/') is (folder, some(_)) { out.make_folders(path_of(folder)) }
+    out.save_new(path_of(name), @folder.read(name))
   }
 }

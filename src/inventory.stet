@@ -1,0 +1,32 @@
+// The list of what a run writes, which is saved with it. A later run goes by it to tell the
+// command's files from the editor's.
+import codec
+import json { Json }
+import sha256
+
+pub const file_name = "written.json"
+
+// A file is known by its contents, so one that's been corrected no longer matches.
+pub type Item = folder | file(digest: Text)
+
+// By their paths in the folder. A folder comes before what's in it.
+pub type Items = Map<Text, Item>
+
+pub data Inventory { paper: Text, date: Text, items: Items }
+
+pub Inventory is Json { is_saved = true }
+
+pub fn file_with(contents: [u8]) -> Item { :file(codec.hex(sha256.sha256(contents))) }
+
+// The folders that a path leads through, from the top down.
+pub fn folders_over(path: Str) -> List<Text> {
+  var folders = List<Text>()
+  for at, byte in path.bytes {
+    if byte == '/' { folders.push(path[..at]) }
+  }
+
+  folders
+}
+
+expect folders_over("pictures/1987/old.jpg") == ["pictures", "pictures/1987"]
+expect folders_over("index.html").is_empty()
