@@ -5,6 +5,7 @@ import json { Json }
 import sha256
 
 pub const file_name = "written.json"
+pub const pictures_folder = "pictures"
 
 // A file is known by its contents, so one that's been corrected no longer matches.
 pub type Item = folder | file(digest: Text)

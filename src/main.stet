@@ -1,11 +1,14 @@
-// articles EXPORT --words FILE --out FOLDER [--pictures FOLDER] [--decisions FILE]
+// articles EXPORT --words FILE --out FOLDER [--again] [--pictures FOLDER] [--decisions FILE]
 import cli
 import io
+import json
 import system
 import ./edition { Edition, assemble }
 import ./export
+import ./inventory { Inventory }
 import ./output { Output }
 import ./pictures { Originals }
+import ./renewal { InTheWay, Renewal }
 import ./report
 import ./site
 import ./words { WordList }
@@ -15,6 +18,7 @@ data Options {
   export: cli.File,      // the issue's page layout, as JSON
   words: cli.File,       // the word list, with a word on each line
   out: cli.File,         // a new or empty folder to write to
+  again: Bool,           // let --out be an earlier run of this issue, and bring it up to date
   pictures: cli.File?,   // the folder to copy the pictures from
   decisions: cli.File?,  // the editor's decisions, with one on each line
 }
@@ -40,22 +44,51 @@ fn read_edition(options: Options) -> Edition {
     fail Failure.bad_input("{options.export.text()}: {e}")
   }
 
+  if options.again { _ = earlier_run(options, issue.paper, issue.date) }
   assemble(issue, WordList(list), decided) catch refusal {
     file = options.decisions else panic("only decisions are refused")
     fail Failure.bad_input("{file.text()}: {refusal.message()}")
   }
 }
 
+fn names_in_out(options: Options) -> List<Text> {
+  io.list_names(options.out.path()) catch e {
+    if e.reason is :missing { return [] }
+    fail Failure.cannot_start("{e}")
+  }
+}
+
 // A folder that's in use may hold another issue, or articles that the editor has corrected.
 fn check_is_unused(options: Options) {
-  names = io.list_names(options.out.path()) catch e {
-    if e.reason is :missing { return }
+  if not names_in_out(options).is_empty() {
+    fail Failure.cannot_start("{options.out.text()} isn't empty, so name a new folder for --out")
+  }
+}
+
+// It's none if the folder is new or empty. Any other folder has to be this issue's.
+fn earlier_run(options: Options, paper: Str, date: Str) -> Inventory? {
+  out = options.out.text()
+  names = names_in_out(options)
+  if names.is_empty() { return none }
+  if not names.has(inventory.file_name) {
+    fail Failure.cannot_start(
+      "{out} has no {inventory.file_name} from an earlier run, so name a new folder for --out"
+    )
+  }
+
+  source = io.Folder.open_to_read(options.out.path()).read(inventory.file_name) catch e {
     fail Failure.cannot_start("{e}")
   }
 
-  if not names.is_empty() {
-    fail Failure.cannot_start("{options.out.text()} isn't empty, so name a new folder for --out")
+  earlier = json.decode_saved<Inventory>(source) catch e {
+    fail Failure.cannot_start("{out}: {inventory.file_name} is damaged: {e}")
   }
+
+  if earlier.paper != paper or earlier.date != date {
+    fail Failure.cannot_start("{out} has another issue: {earlier.paper}, {earlier.date}")
+  }
+
+  earlier
 }
 
 fn find_originals(options: Options, edit edition: Edition) -> Originals? {
@@ -63,6 +96,25 @@ fn find_originals(options: Options, edit edition: Edition) -> Originals? {
   names = pictures.look_for(edit edition, folder)
   Originals { folder, names }
 }
+
+// It's none for an ordinary run.
+fn plan_renewal(options: Options, edition: Edition, made: Output, out: io.Folder) -> Renewal? {
+  if not options.again {
+    check_is_unused(options)
+    return none
+  }
+
+  earlier = try earlier_run(options, edition.paper, edition.date)
+  made.plan_over(earlier, out) catch e {
+    fail Failure.cannot_start(match e {
+      io.Error(problem) => "{problem}"
+      InTheWay(mine) => "this run would overwrite or remove what you've changed or added, "
+        + "so move these out of {options.out.text()} first: {mine.paths.join(", ")}"
+    })
+  }
+}
+
+fn incomplete(problem: io.Error) -> Failure { :write_failed("the output is incomplete: {problem}") }
 
 fn write_edition(options: Options, edition: Edition, originals: Originals?) {
   // The report and each article's page are saved.
@@ -79,21 +131,30 @@ fn write_edition(options: Options, edition: Edition, originals: Originals?) {
   }
 
   made = Output(edition, originals) catch e { fail Failure.cannot_start("{e}") }
-  made.write(originals, io.Folder.open_or_create(options.out.path())) catch e {
-    fail Failure.write_failed("the output is incomplete: {e}")
+  out = io.Folder.open_or_create(options.out.path()) catch e { fail incomplete(e) }
+
+  // Another run may have written there since the folder was first checked.
+  _lock = out.lock() catch e { fail incomplete(e) }
+  if plan_renewal(options, edition, made, out) is some(plan) {
+    made.write_again(originals, out, plan) catch e { fail incomplete(e) }
+  } else {
+    made.write(originals, out) catch e { fail incomplete(e) }
   }
 }
 
 fn run(options: Options) {
-  // Nothing is overwritten or removed, since these calls can't do either.
+  // Only `--again` overwrites or removes anything, since the other calls can't do either.
+  claim if not options.again { Output.write_again never called }
   claim never uses files except [
     files.read,
     io.Folder.open_or_create,
+    io.Folder.lock,
     io.Folder.make_folders,
     io.Folder.save_new,
+    Output.write_again,
   ]
 
-  check_is_unused(options)
+  if not options.again { check_is_unused(options) }
   var edition = read_edition(options)
   originals = find_originals(options, edit edition) catch e { fail Failure.cannot_start("{e}") }
   write_edition(options, edition, originals)

@@ -2,8 +2,9 @@
 import io
 import json
 import ./edition { Edition }
-import ./inventory { Inventory, Items }
+import ./inventory { Inventory, Item, Items }
 import ./pictures { Originals }
+import ./renewal { Found, Renewal }
 import ./report
 import ./site
 
@@ -36,12 +37,57 @@ pub fn Output.new(edition: Edition, originals: Originals?) -> Output {
 
 fn as_json(listed: Inventory) -> Text { json.pretty(json.encode(listed)) + "\n" }
 
-pub fn Output.write(self, originals: Originals?, out: io.Folder) {
-  // This comes first, so that all that an unfinished run leaves is listed.
-  out.save_new(inventory.file_name, as_json(@listed))
+fn Output.fill(self, originals: Originals?, out: io.Folder, kept: Set<Text>) {
   for document in @documents { out.save_new(document.name, document.text) }
-  if originals is some(found) { found.copy_into(out) }
+  if originals is some(found) { found.copy_into(out, kept) }
 
   // This comes last, so that a folder with an index is complete.
   out.save_new(index_name, @index)
+}
+
+pub fn Output.write(self, originals: Originals?, out: io.Folder) {
+  // This comes first, so that all that an unfinished run leaves is listed.
+  out.save_new(inventory.file_name, as_json(@listed))
+  @fill(originals, out, Set())
+}
+
+// Of the folders, a run only writes in pictures/, so the others aren't entered.
+fn survey(out: io.Folder, earlier: Items, wanted: Items) -> Found {
+  var found = Found()
+  for entry in out.walk(enter: path => earlier.has(path) or wanted.has(path)) {
+    found[entry.name] = match entry.stat.kind {
+      :folder => Item.folder
+      :file if earlier.has(entry.name) or wanted.has(entry.name) =>
+        inventory.file_with(out.read(entry.name))
+      else => none
+    }
+  }
+
+  found
+}
+
+pub fn Output.plan_over(self, earlier: Inventory, out: io.Folder) -> Renewal {
+  renewal.plan(survey(out, earlier.items, @listed.items), earlier.items, @listed.items)
+}
+
+fn remove(out: io.Folder, path: Text, item: Item) {
+  if item is :folder {
+    _ = out.remove_folder_if_empty(path)
+    return
+  }
+
+  // The editor may have saved it since the survey.
+  if inventory.file_with(out.read(path)) != item { fail out.error(path, :changed) }
+  out.remove(path)
+}
+
+// Wherever this is stopped, the folder's inventory lists all of the command's files that are there.
+pub fn Output.write_again(self, originals: Originals?, out: io.Folder, plan: Renewal) {
+  // The index goes first, so that a folder that still has one is complete.
+  for (path, item) in plan.removed.sorted_by(entry => entry.0 != index_name) {
+    remove(out, path, item)
+  }
+
+  out.save(inventory.file_name, as_json(Inventory { ..@listed, items: plan.items }))
+  @fill(originals, out, plan.kept)
 }

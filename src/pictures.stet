@@ -3,14 +3,12 @@
 import io
 import ./article { Article, Warning }
 import ./edition { Edition }
-import ./inventory { Items }
+import ./inventory { Items, pictures_folder }
 
 // The pictures to copy.
 pub data Originals { folder: io.Folder, names: Set<Text> }
 
-const folder_name = "pictures"
-
-fn path_of(name: Str) -> Text { "{folder_name}/{name}" }
+fn path_of(name: Str) -> Text { "{pictures_folder}/{name}" }
 
 fn names_in(article: Article) -> List<Text> { article.figures.flat_map(figure => figure.pictures) }
 
@@ -41,7 +39,7 @@ pub fn look_for(edit edition: Edition, source: io.Folder) -> Set<Text> {
 // What `copy_into` makes.
 pub fn Originals.copies(self) -> Items {
   var items = Items()
-  items[folder_name] = :folder
+  items[pictures_folder] = :folder
   for name in @names {
     for folder in inventory.folders_over(path_of(name)) { items[folder] = :folder }
     items[path_of(name)] = inventory.file_with(@folder.read(name))
@@ -50,9 +48,11 @@ pub fn Originals.copies(self) -> Items {
   items
 }
 
-pub fn Originals.copy_into(self, out: io.Folder) {
-  out.make_folders(folder_name)
+// `kept` has the paths that are already as they should be.
+pub fn Originals.copy_into(self, out: io.Folder, kept: Set<Text>) {
+  out.make_folders(pictures_folder)
   for name in @names {
+    if kept.has(path_of(name)) { continue }
     if name.cut_last('/') is (folder, some(_)) { out.make_folders(path_of(folder)) }
     out.save_new(path_of(name), @folder.read(name))
   }

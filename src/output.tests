@@ -1,0 +1,186 @@
+// These tests run the real main on a simulated machine, into a folder that it has written before.
+import server/scenarios {
+  CommandResult, main_host, read_file, remove_file, run_command, write_file,
+}
+import ./main
+
+const bridge_issue = """
+  \{"paper": "The Millbrook Courier", "date": "March 12, 1987", "pages": [
+    \{"page": 1, "width": 630, "height": 900, "boxes": [
+      \{"id": "h", "x": 20, "y": 100, "width": 290, "height": 22,
+        "text": "Bridge to close", "font": "Helvetica", "size": 18, "bold": true},
+      \{"id": "a", "x": 20, "y": 126, "width": 140, "height": 100, "font": "Times", "size": 9,
+        "text": "  The council will close the bridge\\nin May, and expects the repairs to\\ntake most of the summer."},
+      \{"id": "b", "x": 170, "y": 126, "width": 140, "height": 100, "font": "Times", "size": 9,
+        "text": "  There will be more to tell in next\\nweek’s paper, after the council has\\nmet again on Monday night."}]},
+    \{"page": 2, "width": 630, "height": 900, "boxes": [
+      \{"id": "geese", "x": 20, "y": 100, "width": 290, "height": 120, "picture": "geese.jpg"},
+      \{"id": "geese-cap", "x": 20, "y": 223, "width": 290, "height": 10,
+        "text": "The first geese pass over the pond.", "font": "Helvetica", "size": 8, "italic": true},
+      \{"id": "span", "x": 320, "y": 400, "width": 290, "height": 120, "picture": "span.jpg"},
+      \{"id": "span cap", "x": 320, "y": 523, "width": 290, "height": 10,
+        "text": "The bridge was built in 1911.", "font": "Helvetica", "size": 8, "italic": true},
+      \{"id": "logo", "x": 20, "y": 700, "width": 140, "height": 60, "picture": "logo.jpg"}]}]}
+  """
+
+const plain = "issue.json --words words.txt"
+const with_geese = "{plain} --pictures scans --decisions first.txt"
+const without_geese = "{plain} --pictures scans --decisions second.txt"
+const geese_page = "02-spring-comes-early.html"
+
+fn with_tool(scene: fn()) {
+  scenarios.run(
+    main.main,
+    autostart: false,
+    files: [
+      ("issue.json", bridge_issue),
+      ("words.txt", "council\n"),
+      ("scans/geese.jpg", "geese"),
+      ("scans/span.jpg", "span"),
+      ("scans/logo.jpg", "logo"),
+      (
+        "first.txt",
+        "issue March 12, 1987\npublish geese Spring comes early\nplace span h\ndrop logo\n",
+      ),
+      ("second.txt", "issue March 12, 1987\ndrop geese\nplace span h\ndrop logo\n"),
+      ("faulty.txt", "issue March 12, 1987\ndrop ducks\n"),
+    ],
+    scene,
+  )
+}
+
+type Files = Map<Text, Text>
+
+fn files_in(folder: Str) -> Files {
+  var files = Files()
+  for path in main_host().edit_disk(disk => disk.files.keys()).sorted() {
+    name = path.strip_prefix("{folder}/") else continue
+    files[name] = read_file(path) else panic("it's listed")
+  }
+
+  files
+}
+
+fn is_folder(path: Str) -> Bool { main_host().edit_disk(disk => disk.is_folder(path)) }
+
+fn again(command: Str) -> CommandResult { run_command("{command} --again --out site") }
+
+// What the command writes into a new folder, which has to be given a new name each time.
+fn fresh(command: Str, folder: Str = "fresh") -> Files {
+  expect run_command("{command} --out {folder}").exit_code == 0
+  files_in(folder)
+}
+
+fn expect_refusal(arguments: Str, exit_code: Int, message: Str) {
+  before = files_in("site")
+  expect run_command("{arguments} --out site")
+    == CommandResult { exit_code, stderr: "articles: {message}\n" }
+  expect files_in("site") == before
+}
+
+test "an issue is settled over several runs into one folder" with scenarios {
+  with_tool(() => {
+    expect run_command("{plain} --pictures scans --out site")
+      == CommandResult { stdout: "1 article, 5 boxes not placed, 0 removed, 0 to check\n" }
+    expect again(with_geese)
+      == CommandResult { stdout: "2 articles, 0 boxes not placed, 1 removed, 0 to check\n" }
+    expect files_in("site") == fresh(with_geese, "first")
+    expect files_in("site").has(geese_page) and read_file("site/pictures/geese.jpg") == "geese"
+
+    expect_refusal(without_geese, 2, "site isn't empty, so name a new folder for --out")
+    write_file("next.json", bridge_issue.replace("March 12", "March 19"))
+    expect_refusal(
+      "next.json --words words.txt --again",
+      2,
+      "site has another issue: The Millbrook Courier, March 12, 1987",
+    )
+    expect_refusal(
+      "{plain} --pictures scans --decisions faulty.txt --again",
+      1,
+      `faulty.txt: line 2: the export has no box "ducks"`,
+    )
+
+    expect again(without_geese)
+      == CommandResult { stdout: "1 article, 0 boxes not placed, 3 removed, 0 to check\n" }
+    expect files_in("site") == fresh(without_geese, "second")
+    expect files_in("site").keys() == [
+      "01-bridge-to-close.html", "articles.json", "index.html", "pictures/span.jpg", "report.txt",
+      "written.json",
+    ]
+  })
+}
+
+test "with a new or empty folder, it's an ordinary run" with scenarios {
+  is_there = each(false, true)
+  with_tool(() => {
+    if is_there {
+      write_file("site/x", "")
+      remove_file("site/x")
+    }
+
+    expect again("{plain} --decisions faulty.txt").exit_code == 1 and is_folder("site") == is_there
+    expect again(with_geese).exit_code == 0
+    expect files_in("site") == fresh(with_geese)
+  })
+}
+
+test "another paper's folder is refused, and so is one that no run is known to have written"
+    with scenarios {
+  with_tool(() => {
+    write_file("other.json", bridge_issue.replace("Courier", "Herald"))
+    expect again("other.json --words words.txt").exit_code == 0
+    command = "{plain} --decisions faulty.txt --again"
+    expect_refusal(command, 2, "site has another issue: The Millbrook Herald, March 12, 1987")
+
+    write_file("site/written.json", `{"paper": "The Millbrook Courier"}`)
+    expect_refusal(command, 2, `site: written.json is damaged: "date": is needed`)
+
+    remove_file("site/written.json")
+    expect_refusal(
+      command,
+      2,
+      "site has no written.json from an earlier run, so name a new folder for --out",
+    )
+  })
+}
+
+fn in_the_way(paths: Str) -> Text {
+  "this run would overwrite or remove what you've changed or added, "
+    + "so move these out of site first: {paths}"
+}
+
+test "a file that the editor has changed stops the run, until it's taken away" with scenarios {
+  path = each(
+    "01-bridge-to-close.html",
+    geese_page,
+    "index.html",
+    "report.txt",
+    "articles.json",
+    "pictures/geese.jpg",
+    "pictures/span.jpg",
+  )
+  command = each(with_geese, without_geese, plain)
+  with_tool(() => {
+    expect again(with_geese).exit_code == 0
+    write_file("site/{path}", "corrected")
+    expect_refusal("{command} --again", 2, in_the_way(path))
+
+    remove_file("site/{path}")
+    expect again(command).exit_code == 0
+    expect files_in("site") == fresh(command)
+    expect is_folder("site/pictures") == is_folder("fresh/pictures")
+  })
+}
+
+test "so does one that the editor added where the run has to write" with scenarios {
+  path = each(geese_page, "{geese_page}/notes.txt", "pictures", "pictures/geese.jpg")
+  with_tool(() => {
+    expect again(plain).exit_code == 0
+    write_file("site/{path}", "mine")
+    expect_refusal(
+      "{with_geese} --again",
+      2,
+      in_the_way(if path.ends_with(".txt") { "{geese_page}, {path}" } else { copy path }),
+    )
+  })
+}

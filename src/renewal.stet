@@ -1,0 +1,53 @@
+// Decides what `--again` does with each thing that's in the folder.
+import ./inventory { Item, Items, folders_over, pictures_folder }
+
+// What's in the folder, with each folder before what's in it. It's none for a link, or for anything
+// else that can't be an item of either run.
+pub type Found = Map<Text, Item?>
+
+// `kept` has the pictures and their folders that are already as they should be. `items` is what
+// will be the command's afterward.
+pub data Renewal { removed: List<(Text, Item)>, kept: Set<Text>, items: Items }
+
+// The editor's files that would have to be overwritten or removed.
+pub data InTheWay { paths: List<Text> }
+
+type Verdict = remove(Item) | keep | leave_alone | in_the_way
+
+fn is_in_pictures(path: Str) -> Bool { path.cut('/').0 == pictures_folder }
+
+fn judge(path: Text, found: Item?, earlier: Items, wanted: Items) -> Verdict {
+  if found is some(item) {
+    is_right = wanted.get(path) == item
+    if is_right and is_in_pictures(path) { return :keep }
+
+    // A page that's right is written again, so that the index can be removed first and saved last.
+    if is_right or earlier.get(path) == item { return :remove(item) }
+  }
+
+  is_in_place_of_file = folders_over(path).any(folder => wanted.get(folder) is some(:file(_)))
+  if wanted.has(path) or earlier.has(path) or is_in_place_of_file {
+    :in_the_way
+  } else {
+    :leave_alone
+  }
+}
+
+pub fn plan(found: Found, earlier: Items, wanted: Items) -> Renewal {
+  var removed = List<(Text, Item)>(), kept = Set<Text>(), in_the_way = List<Text>()
+  for path, item in found {
+    match judge(path, item, earlier, wanted) {
+      :remove(own) => removed.push((path, own))
+      :keep => _ = kept.add(path)
+      :leave_alone => {}
+      :in_the_way => in_the_way.push(path)
+    }
+  }
+
+  if not in_the_way.is_empty() { fail InTheWay { paths: in_the_way } }
+
+  // A picture that the editor put there may be the only copy, so it stays the editor's.
+  var items = copy wanted
+  items.retain((path, item) => not kept.has(path) or earlier.get(path) == item)
+  Renewal { removed: removed.reversed(), kept, items }
+}
