@@ -19,6 +19,9 @@ pub Inventory is Json { is_saved = true }
 
 pub fn file_with(contents: [u8]) -> Item { :file(codec.hex(sha256.sha256(contents))) }
 
+// The folder itself counts.
+pub fn is_in_pictures(path: Str) -> Bool { path.cut('/').0 == pictures_folder }
+
 // The folders that a path leads through, from the top down.
 pub fn folders_over(path: Str) -> List<Text> {
   var folders = List<Text>()

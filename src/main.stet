@@ -137,6 +137,9 @@ fn write_edition(options: Options, edition: Edition, originals: Originals?) {
   _lock = out.lock() catch e { fail incomplete(e) }
   if plan_renewal(options, edition, made, out) is some(plan) {
     made.write_again(originals, out, plan) catch e { fail incomplete(e) }
+    for path in pictures.unused_among(plan.left_alone, edition) {
+      io.print_error("articles: no article uses {path}, but it's yours, so it's still there")
+    }
   } else {
     made.write(originals, out) catch e { fail incomplete(e) }
   }

@@ -51,10 +51,10 @@ pub fn Output.write(self, originals: Originals?, out: io.Folder) {
   @fill(originals, out, Set())
 }
 
-// Of the folders, a run only writes in pictures/, so the others aren't entered.
+// A run writes in no other folder than pictures/, so the editor's others aren't entered.
 fn survey(out: io.Folder, earlier: Items, wanted: Items) -> Found {
   var found = Found()
-  for entry in out.walk(enter: path => earlier.has(path) or wanted.has(path)) {
+  for entry in out.walk(enter: path => inventory.is_in_pictures(path)) {
     found[entry.name] = match entry.stat.kind {
       :folder => Item.folder
       :file if earlier.has(entry.name) or wanted.has(entry.name) =>

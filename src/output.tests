@@ -177,10 +177,84 @@ test "so does one that the editor added where the run has to write" with scenari
   with_tool(() => {
     expect again(plain).exit_code == 0
     write_file("site/{path}", "mine")
-    expect_refusal(
-      "{with_geese} --again",
-      2,
-      in_the_way(if path.ends_with(".txt") { "{geese_page}, {path}" } else { copy path }),
-    )
+    expect_refusal("{with_geese} --again", 2, in_the_way(path.trim_suffix("/notes.txt")))
+  })
+}
+
+fn unused(path: Str) -> Text {
+  "articles: no article uses {path}, but it's yours, so it's still there\n"
+}
+
+test "the editor's other files stay" with scenarios {
+  mine = Files.of(
+    [
+      "notes.txt",
+      "03-letter.html",
+      "drafts/{geese_page}",
+      "pictures/.DS_Store",
+      "pictures/a/me.jpg",
+    ],
+    path => (copy path, "mine"),
+  )
+
+  command = each(without_geese, plain)
+  with_tool(() => {
+    expect again(with_geese).exit_code == 0
+    for path, text in mine { write_file("site/{path}", text) }
+    expect again(command).stderr == unused("pictures/a/me.jpg")
+
+    var expected = fresh(command)
+    for path, text in mine { expected[path] = text }
+    expect files_in("site") == expected
+  })
+}
+
+test "a picture that the editor put there stays, and is pointed out once it's unused"
+    with scenarios {
+  source = each("", "--pictures scans", "--pictures site/pictures")
+  with_tool(() => {
+    expect again("{plain} --decisions first.txt").exit_code == 0
+    write_file("site/pictures/geese.jpg", "geese")
+    write_file("site/pictures/span.jpg", "span")
+    expect again("{plain} {source} --decisions first.txt")
+      == CommandResult { stdout: "2 articles, 0 boxes not placed, 1 removed, 0 to check\n" }
+    expect again("{plain} {source} --decisions second.txt") == CommandResult {
+      stdout: "1 article, 0 boxes not placed, 3 removed, 0 to check\n",
+      stderr: unused("pictures/geese.jpg"),
+    }
+
+    expect read_file("site/pictures/geese.jpg") == "geese"
+    expect read_file("site/pictures/span.jpg") == "span" and not files_in("site").has(geese_page)
+  })
+}
+
+test "a page that the editor corrected just as the run does is the command's again" with scenarios {
+  with_tool(() => {
+    expect again(with_geese).exit_code == 0
+    write_file("issue.json", bridge_issue.replace("the pond", "the lake"))
+    page = read_file("site/{geese_page}") else panic("it was written")
+    write_file("site/{geese_page}", page.replace("the pond", "the lake"))
+    expect again(with_geese).exit_code == 0 and again(without_geese).exit_code == 0
+    expect files_in("site") == fresh(without_geese)
+  })
+}
+
+test "a picture is copied again when its scan changes or moves" with scenarios {
+  (before, after) = each(
+    ("geese.jpg", "geese.jpg"),
+    ("old/1987/geese.jpg", "geese.jpg"),
+    ("birds", "birds/geese.jpg"),
+    ("birds/geese.jpg", "birds"),
+  )
+
+  with_tool(() => {
+    for (name, source) in [(before, "earlier"), (after, "later")] {
+      write_file("issue.json", bridge_issue.replace("geese.jpg", name))
+      write_file("{source}/{name}", source)
+      expect again(with_geese.replace("scans", source)).exit_code == 0
+    }
+
+    expect read_file("site/pictures/{after}") == "later" and not is_folder("site/pictures/old")
+    expect files_in("site") == fresh(with_geese.replace("scans", "later"))
   })
 }

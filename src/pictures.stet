@@ -36,6 +36,17 @@ pub fn look_for(edit edition: Edition, source: io.Folder) -> Set<Text> {
   found
 }
 
+// Those of `paths` that are in the pictures' folder, but in no article. A hidden file, such as a
+// Mac leaves in any folder, isn't a picture.
+pub fn unused_among(paths: [Text], edition: Edition) -> List<Text> {
+  used = Set.of(edition.articles.flat_map(names_in).map(name => path_of(name)))
+  paths.filter(
+    path => path.starts_with("{pictures_folder}/")
+      and not path.contains("/.")
+      and not used.has(path)
+  )
+}
+
 // What `copy_into` makes.
 pub fn Originals.copies(self) -> Items {
   var items = Items()

@@ -1,20 +1,21 @@
 // Decides what `--again` does with each thing that's in the folder.
-import ./inventory { Item, Items, folders_over, pictures_folder }
+import ./inventory { Item, Items, folders_over, is_in_pictures }
 
 // What's in the folder, with each folder before what's in it. It's none for a link, or for anything
 // else that can't be an item of either run.
 pub type Found = Map<Text, Item?>
 
-// `kept` has the pictures and their folders that are already as they should be. `items` is what
-// will be the command's afterward.
-pub data Renewal { removed: List<(Text, Item)>, kept: Set<Text>, items: Items }
+pub data Renewal {
+  removed: List<(Text, Item)>,  // with each folder after what's in it
+  kept: Set<Text>,              // the pictures and their folders that are already as they should be
+  left_alone: List<Text>,       // the editor's other files
+  items: Items,                 // what will be the command's afterward
+}
 
 // The editor's files that would have to be overwritten or removed.
 pub data InTheWay { paths: List<Text> }
 
 type Verdict = remove(Item) | keep | leave_alone | in_the_way
-
-fn is_in_pictures(path: Str) -> Bool { path.cut('/').0 == pictures_folder }
 
 fn judge(path: Text, found: Item?, earlier: Items, wanted: Items) -> Verdict {
   if found is some(item) {
@@ -34,12 +35,13 @@ fn judge(path: Text, found: Item?, earlier: Items, wanted: Items) -> Verdict {
 }
 
 pub fn plan(found: Found, earlier: Items, wanted: Items) -> Renewal {
-  var removed = List<(Text, Item)>(), kept = Set<Text>(), in_the_way = List<Text>()
+  var removed = List<(Text, Item)>(), kept = Set<Text>()
+  var left_alone = List<Text>(), in_the_way = List<Text>()
   for path, item in found {
     match judge(path, item, earlier, wanted) {
       :remove(own) => removed.push((path, own))
       :keep => _ = kept.add(path)
-      :leave_alone => {}
+      :leave_alone => if item != :folder { left_alone.push(path) }
       :in_the_way => in_the_way.push(path)
     }
   }
@@ -49,5 +51,5 @@ pub fn plan(found: Found, earlier: Items, wanted: Items) -> Renewal {
   // A picture that the editor put there may be the only copy, so it stays the editor's.
   var items = copy wanted
   items.retain((path, item) => not kept.has(path) or earlier.get(path) == item)
-  Renewal { removed: removed.reversed(), kept, items }
+  Renewal { removed: removed.reversed(), kept, left_alone, items }
 }
