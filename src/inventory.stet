@@ -1,6 +1,7 @@
 // The list of what a run writes, which is saved with it. A later run goes by it to tell the
 // command's files from the editor's.
 import codec
+import file_trees
 import json { Json }
 import sha256
 
@@ -21,6 +22,9 @@ pub fn file_with(contents: [u8]) -> Item { :file(codec.hex(sha256.sha256(content
 
 // The folder itself counts.
 pub fn is_in_pictures(path: Str) -> Bool { path.cut('/').0 == pictures_folder }
+
+// Whether it's named like the hidden file that a save leaves if it's stopped.
+pub fn is_unfinished(path: Str) -> Bool { file_trees.is_unfinished(path.cut_last('/').1 else path) }
 
 // The folders that a path leads through, from the top down.
 pub fn folders_over(path: Str) -> List<Text> {

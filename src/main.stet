@@ -65,11 +65,11 @@ fn check_is_unused(options: Options) {
   }
 }
 
-// It's none if the folder is new or empty. Any other folder has to be this issue's.
+// It's none if no run has saved anything in the folder. Any other folder has to be this issue's.
 fn earlier_run(options: Options, paper: Str, date: Str) -> Inventory? {
   out = options.out.text()
   names = names_in_out(options)
-  if names.is_empty() { return none }
+  if names.all(name => inventory.is_unfinished(name)) { return none }
   if not names.has(inventory.file_name) {
     fail Failure.cannot_start(
       "{out} has no {inventory.file_name} from an earlier run, so name a new folder for --out"
@@ -114,6 +114,11 @@ fn plan_renewal(options: Options, edition: Edition, made: Output, out: io.Folder
   }
 }
 
+// Some network disks have no locks. A run there still only removes what it knows to be its own.
+fn take_turn(out: io.Folder) -> io.Lock? {
+  out.lock() catch io.Error { reason: :unsupported, .. } { return none }
+}
+
 fn incomplete(problem: io.Error) -> Failure { :write_failed("the output is incomplete: {problem}") }
 
 fn write_edition(options: Options, edition: Edition, originals: Originals?) {
@@ -134,7 +139,7 @@ fn write_edition(options: Options, edition: Edition, originals: Originals?) {
   out = io.Folder.open_or_create(options.out.path()) catch e { fail incomplete(e) }
 
   // Another run may have written there since the folder was first checked.
-  _lock = out.lock() catch e { fail incomplete(e) }
+  _lock = take_turn(out) catch e { fail incomplete(e) }
   if plan_renewal(options, edition, made, out) is some(plan) {
     made.write_again(originals, out, plan) catch e { fail incomplete(e) }
     for path in pictures.unused_among(plan.left_alone, edition) {

@@ -55,10 +55,11 @@ pub fn Output.write(self, originals: Originals?, out: io.Folder) {
 fn survey(out: io.Folder, earlier: Items, wanted: Items) -> Found {
   var found = Found()
   for entry in out.walk(enter: path => inventory.is_in_pictures(path)) {
-    found[entry.name] = match entry.stat.kind {
+    path = entry.name
+    found[path] = match entry.stat.kind {
       :folder => Item.folder
-      :file if earlier.has(entry.name) or wanted.has(entry.name) =>
-        inventory.file_with(out.read(entry.name))
+      :file if earlier.has(path) or wanted.has(path) or inventory.is_unfinished(path) =>
+        inventory.file_with(out.read(path))
       else => none
     }
   }

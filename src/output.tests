@@ -1,6 +1,7 @@
 // These tests run the real main on a simulated machine, into a folder that it has written before.
+import sim
 import server/scenarios {
-  CommandResult, main_host, read_file, remove_file, run_command, write_file,
+  CommandResult, check_concurrent, main_host, read_file, remove_file, run_command, write_file,
 }
 import ./main
 
@@ -256,5 +257,49 @@ test "a picture is copied again when its scan changes or moves" with scenarios {
 
     expect read_file("site/pictures/{after}") == "later" and not is_folder("site/pictures/old")
     expect files_in("site") == fresh(with_geese.replace("scans", "later"))
+  })
+}
+
+test "whatever stops a run, an index means a whole site, and the next run finishes" with scenarios {
+  (is_first, next) = each((true, without_geese), (false, without_geese), (false, with_geese))
+  with_tool(() => {
+    write_file("renamed.txt", "issue March 12, 1987\npublish geese Geese\nplace logo h\n")
+    renamed = "{plain} --pictures scans --decisions renamed.txt"
+    (before, after) = (fresh(with_geese, "before"), fresh(renamed, "after"))
+    if not is_first { expect again(with_geese).exit_code == 0 }
+
+    var exit_code = 0
+    simulate(() => { exit_code = again(renamed).exit_code })
+
+    left = files_in("site")
+    if exit_code == 0 { expect left == after }
+    if left.has("index.html") { expect left == before or left == after }
+
+    expect again(next) == run_command("{next} --out fresh")
+    expect files_in("site") == files_in("fresh")
+  })
+}
+
+test "two runs into one folder take turns" with scenarios {
+  (is_first, other) = each(
+    (false, "{without_geese} --again"),
+    (true, "{without_geese} --again"),
+    (true, copy without_geese),
+    (true, "next.json --words words.txt --again"),
+  )
+
+  with_tool(() => {
+    write_file("next.json", bridge_issue.replace("March 12", "March 19"))
+    if not is_first { expect again("{plain} --pictures scans").exit_code == 0 }
+    check_concurrent("{with_geese} --again --out site", "{other} --out site")
+  })
+}
+
+test "a disk with no locks can still be written to" with scenarios {
+  with_tool(() => {
+    main_host().edit_disk(disk => disk.has_flock = false)
+    expect run_command("{with_geese} --out site").exit_code == 0
+    expect again(without_geese).exit_code == 0
+    expect files_in("site") == fresh(without_geese)
   })
 }

@@ -1,5 +1,5 @@
 // Decides what `--again` does with each thing that's in the folder.
-import ./inventory { Item, Items, folders_over, is_in_pictures }
+import ./inventory { Item, Items, folders_over, is_in_pictures, is_unfinished }
 
 // What's in the folder, with each folder before what's in it. It's none for a link, or for anything
 // else that can't be an item of either run.
@@ -24,6 +24,7 @@ fn judge(path: Text, found: Item?, earlier: Items, wanted: Items) -> Verdict {
 
     // A page that's right is written again, so that the index can be removed first and saved last.
     if is_right or earlier.get(path) == item { return :remove(item) }
+    if item is :file(_) and is_unfinished(path) { return :remove(item) }
   }
 
   is_in_place_of_file = folders_over(path).any(folder => wanted.get(folder) is some(:file(_)))
