@@ -1,4 +1,5 @@
 // These tests run the real main on a simulated machine, into a folder that it has written before.
+import file_details
 import sim
 import server/scenarios {
   CommandResult, check_concurrent, main_host, read_file, remove_file, run_command, write_file,
@@ -59,6 +60,11 @@ fn files_in(folder: Str) -> Files {
     files[name] = read_file(path) else panic("it's listed")
   }
 
+  files
+}
+
+fn together(take files: Files, more: Files) -> Files {
+  for path, text in more { files[path] = text }
   files
 }
 
@@ -203,10 +209,7 @@ test "the editor's other files stay" with scenarios {
     expect again(with_geese).exit_code == 0
     for path, text in mine { write_file("site/{path}", text) }
     expect again(command).stderr == unused("pictures/a/me.jpg")
-
-    var expected = fresh(command)
-    for path, text in mine { expected[path] = text }
-    expect files_in("site") == expected
+    expect files_in("site") == together(fresh(command), mine)
   })
 }
 
@@ -301,5 +304,65 @@ test "a disk with no locks can still be written to" with scenarios {
     expect run_command("{with_geese} --out site").exit_code == 0
     expect again(without_geese).exit_code == 0
     expect files_in("site") == fresh(without_geese)
+  })
+}
+
+test "a picture that can't be read is refused before anything changes" with scenarios {
+  with_tool(() => {
+    expect again(without_geese).exit_code == 0
+    main_host().run_function(() => file_details.chmod("scans/geese.jpg", 0))
+    expect_refusal("{with_geese} --again", 2, `"scans/geese.jpg": access is denied`)
+  })
+}
+
+table Run    | command: Text {
+  undecided  | plain
+  geese      | with_geese
+  no_geese   | without_geese
+  no_scans   | "{plain} --decisions first.txt"
+  renumbered | "{plain} --pictures scans --decisions renumbered.txt"
+}
+
+table Place    | path: Text {
+  index        | "index.html"
+  bridge_page  | "01-bridge-to-close.html"
+  second_page  | geese_page
+  geese_photo  | "pictures/geese.jpg"
+  bridge_photo | "pictures/span.jpg"
+  notes        | "notes.txt"
+}
+
+type Step = run(Run) | write(Place) | delete(Place)
+type Steps = List<Step> where it.size <= 10
+
+test "over any history, the editor's files stay, and the rest are as in a new folder" (steps: Steps)
+    with scenarios {
+  with_tool(() => {
+    write_file("renumbered.txt", "issue March 12, 1987\ndrop h\npublish geese Spring comes early\n")
+    var mine = Files(), last = fresh(with_geese)
+    expect again(with_geese).exit_code == 0
+    for at, step in steps {
+      match step {
+        :write(place) => {
+          mine[place.path] = "version {at}"
+          write_file("site/{place.path}", "version {at}")
+        }
+        :delete(place) => if read_file("site/{place.path}") is not none {
+          _ = mine.swap_remove(place.path)
+          remove_file("site/{place.path}")
+        }
+        :run(run) => {
+          (before, wanted) = (files_in("site"), fresh(run.command, "fresh-{at}"))
+          if mine.any((path, _) => last.has(path) or wanted.has(path)) {
+            expect again(run.command).exit_code == 2 and files_in("site") == before
+            continue
+          }
+
+          expect again(run.command).exit_code == 0
+          expect files_in("site") == together(wanted, mine)
+          last = wanted
+        }
+      }
+    }
   })
 }

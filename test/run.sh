@@ -26,6 +26,15 @@ expect_text site/report.txt 'Courier, 1987-03-12'
 expect_exit 2 "$PROGRAM" issue.json --words words.txt --out site
 expect_text err "isn't empty"
 
+# The editor's link isn't followed or replaced, though --out itself may be one.
+ln -s site current
+expect_exit 0 "$PROGRAM" issue.json --words words.txt --again --out current
+mv site/report.txt kept.txt
+ln -s ../kept.txt site/report.txt
+expect_exit 2 "$PROGRAM" issue.json --words words.txt --again --out site
+expect_text err 'out of site first: report.txt'
+test -L site/report.txt
+
 expect_exit 2 "$PROGRAM" missing --words words.txt --out other
 expect_text err 'no such file or folder'
 

@@ -6,6 +6,7 @@ than any weekly.
 """
 import json
 import os
+import pathlib
 import random
 import subprocess
 import time
@@ -208,6 +209,29 @@ def run(out, *options):
         return json.load(file), seconds
 
 
+def contents(folder):
+    return {path.relative_to(folder): path.is_file() and path.read_bytes()
+            for path in pathlib.Path(folder).rglob("*")}
+
+
+def check_again(seed, page_count):
+    """Follows `check`. Dropping every other article renumbers the rest in its folder."""
+    issue = Issue(seed, page_count)
+    os.makedirs("scans", exist_ok=True)
+    for story in issue.stories:
+        for figure in story.figures:
+            pathlib.Path("scans", figure["pictures"][0]).write_text(figure["caption"])
+    run(f"site-{seed}", "--again", "--pictures", "scans")
+
+    drops = [f"drop {story.heads[0]['id']}" for story in issue.stories[::2]]
+    pathlib.Path("drops.txt").write_text("\n".join(["issue March 12, 1987"] + drops))
+    options = "--pictures", "scans", "--decisions", "drops.txt"
+    _, seconds = run(f"site-{seed}", "--again", *options)
+    run(f"fresh-{seed}", *options)
+    assert contents(f"site-{seed}") == contents(f"fresh-{seed}"), seed
+    return f"{seconds:.1f} s again, without half of the articles"
+
+
 def check(seed, page_count):
     issue = Issue(seed, page_count)
     with open("issue.json", "w") as file:
@@ -243,3 +267,4 @@ with open("words.txt", "w") as file:
 for seed in range(40):
     check(seed, 8)
 print(check(40, 500))
+print(check_again(40, 500))
