@@ -151,16 +151,20 @@ fn write_edition(options: Options, edition: Edition, originals: Originals?) {
 }
 
 fn run(options: Options) {
-  // Only `--again` overwrites or removes anything, since the other calls can't do either.
-  claim if not options.again { Output.write_again never called }
+  // Only `write` and `write_again` change what's in the folder.
   claim never uses files except [
     files.read,
     io.Folder.open_or_create,
     io.Folder.lock,
-    io.Folder.make_folders,
-    io.Folder.save_new,
+    Output.write,
     Output.write_again,
   ]
+
+  // So only `--again` overwrites or removes anything, and a run that's refused changes nothing.
+  claim if not options.again { Output.write_again never called }
+  claim if fails Failure.bad_input(_) | Failure.cannot_start(_) {
+    Output.write never called and Output.write_again never called
+  }
 
   if not options.again { check_is_unused(options) }
   var edition = read_edition(options)

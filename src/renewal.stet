@@ -35,10 +35,51 @@ fn judge(path: Text, found: Item?, earlier: Items, wanted: Items) -> Verdict {
   }
 }
 
+// Whether nothing of the editor's is lost if it's removed.
+pub spec fn is_expendable(path: Text, item: Item, earlier: Items, wanted: Items) -> Bool {
+  earlier.get(path) == item
+    or wanted.get(path) == item and not is_in_pictures(path)
+    or is_unfinished(path)
+}
+
 pub fn plan(found: Found, earlier: Items, wanted: Items) -> Renewal {
+  claim if succeeds {
+    every entry in result.removed { is_expendable(entry.0, entry.1, earlier, wanted) }
+  }
+
+  // Nothing lingers under a name of either run's, unless it's just what this one would write.
+  claim if succeeds {
+    every path, item in found {
+      if earlier.has(path) or wanted.has(path) {
+        item is some(there)
+          and (result.removed.has((path, there))
+            or result.kept.has(path) and wanted.get(path) == there)
+      }
+    }
+  }
+
+  // A picture of the editor's is never listed as the command's, or a later run could remove it.
+  claim if succeeds {
+    every path, item in result.items {
+      if result.kept.has(path) { earlier.get(path) == item }
+    }
+  }
+
+  // A folder that the editor hasn't touched is never refused.
+  claim if (every path, item in found { item is some(there) and earlier.get(path) == there }) {
+    succeeds
+  }
+
   var removed = List<(Text, Item)>(), kept = Set<Text>()
   var left_alone = List<Text>(), in_the_way = List<Text>()
   for path, item in found {
+    invariant every done, was in found {
+      if not _rest.has(done) and in_the_way.is_empty() and (earlier.has(done) or wanted.has(done)) {
+        was is some(there)
+          and (removed.has((done, there)) or kept.has(done) and wanted.get(done) == there)
+      }
+    }
+
     match judge(path, item, earlier, wanted) {
       :remove(own) => removed.push((path, own))
       :keep => _ = kept.add(path)
