@@ -44,6 +44,7 @@ fn read_edition(options: Options) -> Edition {
     fail Failure.bad_input("{options.export.text()}: {e}")
   }
 
+  // The wrong folder is refused before a faulty decision is, as it is without `--again`.
   if options.again { _ = earlier_run(options, issue.paper, issue.date) }
   assemble(issue, WordList(list), decided) catch refusal {
     file = options.decisions else panic("only decisions are refused")
