@@ -172,6 +172,7 @@ An em is the size of the body type, which is the type that most of the issue's t
 - A file that's just what the run would write is never in the way. Such a page counts as the
   command's, but a picture of mine stays mine.
 - What I've deleted is written again. Without `--pictures`, those that were copied before are removed.
+  So is a folder that held copies, once it's empty.
 - A run that failed or was stopped is finished by running it with `--again`, which also removes the
   hidden file that a stopped save leaves. Runs into one folder take turns, if its disk has locks.
 - The pictures are read before anything is written, so one that can't be read gives exit code 2.

@@ -232,6 +232,16 @@ test "a picture that the editor put there stays, and is pointed out once it's un
   })
 }
 
+test "a pictures folder that the editor made goes once the run has emptied it" with scenarios {
+  with_tool(() => {
+    expect again(plain).exit_code == 0
+    write_file("site/pictures/geese.jpg", "mine")
+    remove_file("site/pictures/geese.jpg")
+    expect again(with_geese).exit_code == 0 and files_in("site") == fresh(with_geese)
+    expect again(plain).exit_code == 0 and not is_folder("site/pictures")
+  })
+}
+
 test "a page that the editor corrected just as the run does is the command's again" with scenarios {
   with_tool(() => {
     expect again(with_geese).exit_code == 0
@@ -264,6 +274,7 @@ test "a picture is copied again when its scan changes or moves" with scenarios {
 }
 
 test "whatever stops a run, an index means a whole site, and the next run finishes" with scenarios {
+  set_time_limit(120s)
   (is_first, next) = each((true, without_geese), (false, without_geese), (false, with_geese))
   with_tool(() => {
     write_file("renamed.txt", "issue March 12, 1987\npublish geese Geese\nplace logo h\n")

@@ -61,7 +61,7 @@ pub fn plan(found: Found, earlier: Items, wanted: Items) -> Renewal {
   // A picture of the editor's is never listed as the command's, or a later run could remove it.
   claim if succeeds {
     every path, item in result.items {
-      if result.kept.has(path) { earlier.get(path) == item }
+      if result.kept.has(path) and item is :file(_) { earlier.get(path) == item }
     }
   }
 
@@ -90,8 +90,9 @@ pub fn plan(found: Found, earlier: Items, wanted: Items) -> Renewal {
 
   if not in_the_way.is_empty() { fail InTheWay { paths: in_the_way } }
 
-  // A picture that the editor put there may be the only copy, so it stays the editor's.
+  // A picture that the editor put there may be the only copy, so it stays the editor's. A folder
+  // needn't, since it's only ever removed when it's empty.
   var items = copy wanted
-  items.retain((path, item) => not kept.has(path) or earlier.get(path) == item)
+  items.retain((path, item) => item is :folder or not kept.has(path) or earlier.get(path) == item)
   Renewal { removed: removed.reversed(), kept, left_alone, items }
 }
