@@ -527,3 +527,20 @@ test "a notice that's laid over two columns of one story is followed" {
 
   expect outline([front, bridge_rest]) == ["h on a b x-head x-from x"]
 }
+
+test "a story keeps its headline and byline when a continuation is under that headline too" {
+  (top, has_border) = (each(126, 180), each(false, true))
+  rest = body("e", cell(1, 1, top, 320), "BRIDGE, continued from page 1\n  It reopens in the fall.")
+  pages: List<List<PageBox>> = [
+    story("a", 0, "Bridge to close", "  The council will close it in May.\nSee BRIDGE, page 2"),
+    [
+      headline("sh", cell(0, 2, 100, 122), "School board hires a principal", 18.0),
+      body("s", cell(0, 1, 126, 326), "By Ann Lee\n  The board hired Jo Park."),
+      PageBox { ..rest, has_border },
+    ],
+  ]
+
+  expect summary(pages) == "2 articles, 0 boxes not placed, 0 removed, 0 to check"
+  expect outline(pages) == ["A a e", "sh s"]
+  expect edition_of(pages).articles.map(article => article.bylines) == [[], ["By Ann Lee"]]
+}
