@@ -544,3 +544,50 @@ test "a story keeps its headline and byline when a continuation is under that he
   expect outline(pages) == ["A a e", "sh s"]
   expect edition_of(pages).articles.map(article => article.bylines) == [[], ["By Ann Lee"]]
 }
+
+// The rest draws a continuation in a later column of another story's headline.
+type Opening = in_box | own_box | under_title | over_title | in_title
+type Width = Int where 2 <= it <= 5
+type Fall = Int where 0 <= it <= 70
+
+data Tucked {
+  width: Width,
+  column: u8,
+  fall: Fall,
+  opening: Opening,
+  has_large_title: Bool,
+  has_byline: Bool,
+}
+
+// The ids of the continuation's boxes begin with x.
+fn Tucked.page(self) -> List<PageBox> {
+  (column, top) = (1 + Int(@column) % (@width - 1), 140 + @fall)
+  (first, second) = (cell(column, 1, top, top + 22), cell(column, 1, top + 24, top + 46))
+  (from, size) = ("Continued from page 1", if @has_large_title { 24.0 } else { 14.0 })
+  opening: List<PageBox> = match @opening {
+    :in_box => [body("x1", first, "BRIDGE from page 1\n  It is old.")]
+    :own_box => [styled("x1", first, "BRIDGE from page 1", bold)]
+    :under_title => [headline("x1", first, "Bridge", size), styled("x2", second, from, bold)]
+    :over_title => [styled("x1", first, from, bold), headline("x2", second, "Bridge", size)]
+    :in_title => [headline("x1", first, "Bridge\n{from}", size)]
+  }
+
+  var page: List<PageBox> = [headline("h", cell(0, @width, 100, 122), "School hires", 18.0)]
+  if @has_byline {
+    page.push(styled("by", cell(0, 1, 126, 137), "By Ann Lee", bold))
+  }
+
+  for at in 0..column { page.push(body("s{at}", cell(at, 1, 140, 400), bridge_text)) }
+  page + opening + [body("x", cell(column, 1, top + 24 * opening.size, 400), "  It reopens.")]
+}
+
+test "however a continuation opens under another story's headline, each keeps its own boxes" (
+  tucked: Tucked,
+) {
+  page = tucked.page()
+  ids = page.map(box => box.id)
+  articles = edition_of([story("a", 0, "Span", "  It fell.\nSee BRIDGE, page 2"), page]).articles
+  expect articles.map(article => article.headline) == ["Span", "School hires"]
+  expect articles[0].boxes == ["A", "a"] + ids.filter(id => id.starts_with("x"))
+  expect articles[1].boxes == ids.filter(id => not id.starts_with("x"))
+}

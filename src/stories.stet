@@ -42,6 +42,21 @@ fn common_owner(owners: [Owner], pieces: [Size]) -> Owner {
 }
 
 fn find_owners(sheet: Sheet) -> List<Owner> {
+  // No continuation takes body text that's left of its notice, and starts no lower.
+  claim result.size == sheet.pieces.size
+  claim every a, notice in sheet.pieces {
+    every b, text in sheet.pieces {
+      if notice.continued_from is not none
+          and text.role is :body
+          and text.area.left < notice.area.left
+          and not sheet.share_a_column(text.area, notice.area)
+          and text.area.top <= notice.area.top
+          and result[a] is :story(_) {
+        result[b] != result[a]
+      }
+    }
+  }
+
   links = sheet.pieces.map(piece => anchor_of(sheet, piece))
   var owners = List<Owner>.filled(sheet.pieces.size, :nobody(:no_headline))
   var is_settled = List.filled(sheet.pieces.size, false)
