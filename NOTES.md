@@ -26,6 +26,8 @@
 11. After a run with `--again` succeeds, the articles, index, report and pictures are as a run into a
     new folder would write them.
 12. A run that's refused changes nothing in the folder.
+13. Unless I decide otherwise, no continuation takes body text that's left of its notice and starts no
+    lower.
 
 ## Other rules
 An em is the size of the body type, which is the type that most of the issue's text is in.
@@ -37,9 +39,12 @@ An em is the size of the body type, which is the type that most of the issue's t
   there, it carries on an unfinished sentence higher in its column, or else the story that's level
   with it on the left. Text under two stories is reported. A box that spans columns is read after
   all that's over it in any of them.
+- Body text that's left of a continued-from notice, and starts no lower, keeps a headline that's over
+  both. Less than half an em lower counts as level. If there's no such headline to give up, and the text
+  would still be the continuation's, it's reported.
 - A column that starts after a gap, level with a continued-from notice on its left, could be the
-  continuation's or the story's above it. It's reported, unless it starts in the middle of a sentence
-  and the story above has ended its own.
+  continuation's or the story's above it, even if only that story's headline is. It's reported, unless
+  it starts in the middle of a sentence and the story above has ended its own.
 - **A byline** is "By" and a name of two or more words, with perhaps a job title on the next line.
   In a headline's size, it's a headline if it's directly under body type, and so is a job title with
   no byline over it.

@@ -16,9 +16,10 @@ fn headlines_below(sheet: Sheet, piece: Piece) -> List<Size> {
 }
 
 // A continued-from notice opens a story, unless it has a jump headline over or under it.
-fn continuation_anchor(sheet: Sheet, piece: Piece) -> Anchor {
+fn continuation_anchor(sheet: Sheet, piece: Piece, tucked: [Piece]) -> Anchor {
   over = kept_above(sheet, piece).filter(at => sheet.pieces[at].role is :headline | :deck)
-  if not over.is_empty() { return :follows(over) }
+  is_tucked = tucked.any(notice => notice.box == piece.box)
+  if not over.is_empty() and not is_tucked { return :follows(over) }
 
   under = headlines_below(sheet, piece)
   if piece.role is :notice and not under.is_empty() { :follows(under) } else { :opens_story }
@@ -54,22 +55,47 @@ fn interrupted_text(sheet: Sheet, piece: Piece) -> Size? {
   if runs_on { nearest } else { none }
 }
 
-// A continuation may have no headline to part its later columns from the story `over` them. All
-// that shows one is a gap, at the height where the continuation begins.
-fn may_be_continuation(sheet: Sheet, piece: Piece, over: [Size]) -> Bool {
-  over.all(at => {
-    upper = sheet.pieces[at]
-    upper.role is :body and upper.area.gap_down_to(piece.area) > sheet.slack() / 2.0
-  })
-    and sheet.pieces.any(other => {
-      other.continued_from is not none
-        and other.needs_story()
-        and other.area.left < piece.area.left
-        and (other.area.top - piece.area.top).abs() <= sheet.near()
-    })
+fn is_level_with_notice(sheet: Sheet, piece: Piece, notice: Piece) -> Bool {
+  notice.continued_from is not none
+    and notice.needs_story()
+    and notice.area.left < piece.area.left
+    and (notice.area.top - piece.area.top).abs() <= sheet.near()
 }
 
-fn text_anchor(sheet: Sheet, piece: Piece) -> Anchor {
+// Whether it's level with the notice, under a piece that's over both.
+fn is_beside_under(sheet: Sheet, piece: Piece, notice: Piece, upper: Piece) -> Bool {
+  is_level_with_notice(sheet, piece, notice) and sheet.is_over(upper.area, notice.area)
+}
+
+// A continuation may have no headline to part its later columns from the story `over` them. All
+// that shows one is a gap, at the height where the continuation begins.
+fn may_be_continuation(sheet: Sheet, piece: Piece, over: [Size], tucked: [Piece]) -> Bool {
+  over.all(at => {
+    upper = sheet.pieces[at]
+    (upper.role is :body or tucked.any(notice => is_beside_under(sheet, piece, notice, upper)))
+      and upper.area.gap_down_to(piece.area) > sheet.slack() / 2.0
+  }) and sheet.pieces.any(notice => is_level_with_notice(sheet, piece, notice))
+}
+
+// Whether the story that's `over` a piece has no sentence left for it to finish. Where a
+// continuation is tucked under the headline there, the story's text is on the left of that.
+fn has_ended(sheet: Sheet, piece: Piece, over: [Size], tucked: [Piece]) -> Bool {
+  over.all(at => {
+    upper = sheet.pieces[at]
+    if upper.role is :body { return prose.ends_sentence(upper.text) }
+
+    notice =
+      tucked.first_where(each => is_beside_under(sheet, piece, each, upper)) else return false
+    before = sheet.pieces.filter(
+      text => text.is_kept_as(:body)
+        and sheet.is_over(upper.area, text.area)
+        and sheet.comes_before(text, notice)
+    )
+    before.max_by(text => text.area.right) is some(last) and prose.ends_sentence(last.text)
+  })
+}
+
+fn text_anchor(sheet: Sheet, piece: Piece, tucked: [Piece]) -> Anchor {
   // No text follows a continued-on notice, or runs out of a boxed story.
   over = kept_above(sheet, piece).filter(at => {
     upper = sheet.pieces[at]
@@ -84,11 +110,8 @@ fn text_anchor(sheet: Sheet, piece: Piece) -> Anchor {
 
   // Half a sentence doesn't follow a whole one, so this may be the next column of the story beside
   // it.
-  is_misfit = prose.starts_in_lower_case(piece.text)
-    and over.all(
-      at => sheet.pieces[at].role is :body and prose.ends_sentence(sheet.pieces[at].text)
-    )
-  if not is_misfit and not may_be_continuation(sheet, piece, over) { return :follows(over) }
+  is_misfit = prose.starts_in_lower_case(piece.text) and has_ended(sheet, piece, over, tucked)
+  if not is_misfit and not may_be_continuation(sheet, piece, over, tucked) { return :follows(over) }
 
   beside = level_on_left(sheet, piece)
   :follows(if is_misfit and not beside.is_empty() { beside } else { over + beside })
@@ -129,13 +152,14 @@ fn notice_anchor(sheet: Sheet, piece: Piece) -> Anchor {
   :ends(behind + beside)
 }
 
-pub fn anchor_of(sheet: Sheet, piece: Piece) -> Anchor {
+// `tucked` has the continued-from notices that are known to be under another story's headline.
+pub fn anchor_of(sheet: Sheet, piece: Piece, tucked: [Piece]) -> Anchor {
   match piece.role {
     _ if not piece.needs_story() => :follows([])
     :headline => :opens_story
     :kicker => :follows(headlines_below(sheet, piece))
-    _ if piece.continued_from is not none => continuation_anchor(sheet, piece)
-    :body | :subhead => text_anchor(sheet, piece)
+    _ if piece.continued_from is not none => continuation_anchor(sheet, piece, tucked)
+    :body | :subhead => text_anchor(sheet, piece, tucked)
     :photograph => picture_anchor(sheet, piece)
     :notice => notice_anchor(sheet, piece)
     else => :follows(kept_above(sheet, piece))

@@ -26,6 +26,19 @@ fn is_jump_headline(sheet: Sheet, label: Piece) -> Bool {
   })
 }
 
+// Whether the line heads a continuation that's tucked in beside the text of the headline `upper`.
+fn is_tucked_under(sheet: Sheet, line: Piece, upper: Piece) -> Bool {
+  notices = ([line] + sheet.below(line.area).map(at => sheet.pieces[at])).filter(
+    piece => piece.continued_from is not none
+  )
+  notices.any(notice => sheet.below_within(upper.area, sheet.reach_below(upper)).any(at => {
+    text = sheet.pieces[at]
+    text.role is :body | :byline
+      and sheet.is_left_of(text.area, line.area)
+      and sheet.comes_before(text, notice)
+  }))
+}
+
 pub fn sort_out(edit sheet: Sheet) {
   for at in sheet.find_all(piece => piece.is_kept_as(:subhead)) {
     if is_jump_headline(sheet, sheet.pieces[at]) { sheet.pieces[at].role = :headline }
@@ -38,6 +51,7 @@ pub fn sort_out(edit sheet: Sheet) {
       is_stacked = upper.left_out is none
         and upper.area.gap_down_to(line.area) <= sheet.near()
         and is_lined_up(sheet, upper, line)
+        and not is_tucked_under(sheet, line, upper)
       if not is_stacked { continue }
 
       if is_kicker(sheet, upper, line) {

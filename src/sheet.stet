@@ -133,6 +133,18 @@ pub fn Sheet.is_over(self, upper: Area, lower: Area) -> Bool {
   upper.top < lower.top and upper.bottom <= lower.top + @slack() and @share_a_column(upper, lower)
 }
 
+pub fn Sheet.is_left_of(self, a: Area, b: Area) -> Bool {
+  a.left < b.left and not @share_a_column(a, b)
+}
+
+// Whether it's left of a continued-from notice and starts no lower, so that it can't be that
+// continuation's. Columns that start on one line may be a little out of level.
+pub fn Sheet.comes_before(self, text: Piece, notice: Piece) -> Bool {
+  notice.continued_from is not none
+    and @is_left_of(text.area, notice.area)
+    and (text.area.top <= notice.area.top or text.area.top - notice.area.top < @slack() / 2.0)
+}
+
 pub fn Sheet.overlap(self, a: Area, b: Area) -> Bool {
   a.shared_width(b) > @slack() and a.shared_height(b) > @slack()
 }

@@ -41,23 +41,10 @@ fn common_owner(owners: [Owner], pieces: [Size]) -> Owner {
   found
 }
 
-fn find_owners(sheet: Sheet) -> List<Owner> {
-  // No continuation takes body text that's left of its notice, and starts no lower.
+fn follow_anchors(sheet: Sheet, tucked: [Piece]) -> List<Owner> {
   claim result.size == sheet.pieces.size
-  claim every a, notice in sheet.pieces {
-    every b, text in sheet.pieces {
-      if notice.continued_from is not none
-          and text.role is :body
-          and text.area.left < notice.area.left
-          and not sheet.share_a_column(text.area, notice.area)
-          and text.area.top <= notice.area.top
-          and result[a] is :story(_) {
-        result[b] != result[a]
-      }
-    }
-  }
 
-  links = sheet.pieces.map(piece => anchor_of(sheet, piece))
+  links = sheet.pieces.map(piece => anchor_of(sheet, piece, tucked))
   var owners = List<Owner>.filled(sheet.pieces.size, :nobody(:no_headline))
   var is_settled = List.filled(sheet.pieces.size, false)
 
@@ -83,6 +70,55 @@ fn find_owners(sheet: Sheet) -> List<Owner> {
     if later.size == waiting.size { return owners }
     waiting = later
   }
+}
+
+// Whether a story has both the piece `notice` and text that can't be its continuation's.
+fn is_taken_by(sheet: Sheet, owners: [Owner], text: Size, notice: Size) -> Bool {
+  owners[text] is :story(_)
+    and owners[text] == owners[notice]
+    and sheet.pieces[text].role is :body
+    and sheet.comes_before(sheet.pieces[text], sheet.pieces[notice])
+}
+
+fn is_taken(sheet: Sheet, owners: [Owner], text: Size) -> Bool {
+  for notice in 0..owners.size {
+    if is_taken_by(sheet, owners, text, notice) { return true }
+  }
+
+  false
+}
+
+fn find_owners(sheet: Sheet) -> List<Owner> {
+  // No continuation takes body text that's left of its notice, and starts no lower.
+  claim result.size == sheet.pieces.size
+  claim every a, notice in sheet.pieces {
+    every b, text in sheet.pieces {
+      if notice.continued_from is not none
+          and text.role is :body
+          and text.area.left < notice.area.left
+          and not sheet.share_a_column(text.area, notice.area)
+          and text.area.top <= notice.area.top
+          and result[a] is :story(_) {
+        result[b] != result[a]
+      }
+    }
+  }
+
+  var owners = follow_anchors(sheet, [])
+  tucked = sheet
+    .find_all(piece => piece.continued_from is not none)
+    .filter(notice => sheet
+      .find_all(piece => piece.role is :body)
+      .any(text => { is_taken_by(sheet, owners, text, notice) }))
+
+  // Those continuations give up the headlines over them. Text that one still has is reported.
+  if not tucked.is_empty() {
+    owners = follow_anchors(sheet, tucked.map(at => sheet.pieces[at]))
+  }
+
+  List.filled_by(owners.size, at => {
+    if is_taken(sheet, owners, at) { Owner.nobody(:several_stories) } else { owners[at] }
+  })
 }
 
 // Finds the stories of the pictures and quotes that stand free, now that the stories' shapes are

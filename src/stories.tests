@@ -211,3 +211,37 @@ test "a story's own column runs on beside a continuation" {
     body("x", cell(0, 1, 315, 400), "BRIDGE from page 2\nclose."),
   ]) == ["h a b c", "x"]
 }
+
+test "a column beside a continuation that's under another story's headline isn't guessed at" {
+  (top, text, expected) = each(
+    (135, "  It is old.", "h a y|x"),
+    (180, "  It is old.", "h a|x|y: several_stories"),
+    (135, "the end of it.", "h a y|x"),
+    (180, "the end of it.", "h a|x y"),
+  )
+
+  expect gathered([
+    headline("h", cell(0, 3, 100, 130)),
+    body("a", cell(0, 1, 135, 400)),
+    body("x", cell(1, 1, 180, 400), "BRIDGE from page 2\nclose at"),
+    body("y", cell(2, 1, top, 400), text),
+  ]).join("|") == expected
+}
+
+test "a notice keeps its jump headline if the text on its left starts on a lower line" {
+  (top, expected) = each((135, "h a|n"), (136, "h a|n"), (146, "h n a"))
+  expect gathered([
+    headline("h", cell(0, 2, 100, 130)),
+    body("a", cell(0, 1, top, 400)),
+    body("n", cell(1, 1, 135, 145), "Continued from page 2"),
+  ]).join("|") == expected
+}
+
+test "and if that text has a headline of its own" {
+  expect gathered([
+    headline("j", cell(0, 2, 100, 130)),
+    headline("h", cell(0, 1, 160, 175)),
+    body("a", cell(0, 1, 180, 400)),
+    body("x", cell(1, 1, 180, 400), "Continued from page 2\nclose."),
+  ]) == ["j x", "h a"]
+}
