@@ -1,4 +1,5 @@
 import ./export { PageBox, Style }
+import ./geometry { Area }
 import ./layouts {
   body, caption, cell, edition_of, frame, headline, outline, picture, styled, summary,
 }
@@ -211,4 +212,42 @@ test "sales copy is in no article, and is only removed on purpose under a label 
     expect entry.reason.text
       == if mark is :unmarked { "possibly an advertisement" } else { "advertisement" }
   }
+}
+
+fn small(id: Str, area: Area, text: Str) -> PageBox {
+  styled(id, area, text, Style { font: "Helvetica", size: 8.0 })
+}
+
+const under_advert: List<PageBox> = [
+  frame("f", cell(0, 2, 100, 250)),
+  headline("ah", Area(30.0, 110.0, 270.0, 22.0), "Vote for Cruz", 18.0),
+  small("at", Area(30.0, 136.0, 270.0, 40.0), "He will cut your taxes."),
+  small("l", cell(0, 2, 252, 260), "Paid advertisement"),
+  headline("h", cell(0, 2, 272, 294), "Bridge to close", 18.0),
+  body(
+    "a",
+    cell(0, 1, 298, 398),
+    "By Ann Lee\n  The council will close it in May,\nthe town engineer said on Monday.",
+  ),
+]
+
+const ruled_page: List<PageBox> = [
+  frame("rule", Area(10.0, 60.0, 610.0, 780.0)),
+  headline("sh", cell(0, 2, 100, 122), "School hires a principal", 18.0),
+  body(
+    "s",
+    cell(0, 1, 126, 226),
+    "  The board hired Jo Park, who\nhas taught in Dover for ten years.",
+  ),
+  picture("p", cell(2, 2, 670, 820)),
+  small("m", cell(2, 2, 824, 832), "Advertisement"),
+]
+
+test "a label under an advertisement, or at the foot of a page's border, removes no news" {
+  pages = [under_advert, ruled_page]
+  expect outline(pages)
+    == ["h a"]
+      + removed(["f", "ah", "at", "l"])
+      + ruled_page.map(box => "{box.id}: possible_advertisement")
+  expect summary(pages) == "1 article, 5 boxes not placed, 4 removed, 0 to check"
 }
