@@ -1,7 +1,8 @@
+import ./decided { decided_outline }
 import ./export { PageBox, Style }
 import ./geometry { Area }
 import ./layouts {
-  body, caption, cell, edition_of, frame, headline, outline, picture, styled, summary,
+  body, body_type, caption, cell, edition_of, frame, headline, outline, picture, styled, summary,
 }
 import ./report
 
@@ -250,4 +251,93 @@ test "a label under an advertisement, or at the foot of a page's border, removes
       + removed(["f", "ah", "at", "l"])
       + ruled_page.map(box => "{box.id}: possible_advertisement")
   expect summary(pages) == "1 article, 5 boxes not placed, 4 removed, 0 to check"
+}
+
+// The rest draws a label between two things, and how far it is from each.
+type Block = framed | ruled_text | artwork | story | nothing
+type Gap = Int where 0 <= it <= 22
+
+// The ids of its boxes begin with `name`.
+fn Block.boxes(self, name: Str, top: Int) -> List<PageBox> {
+  area = cell(0, 2, top, top + 100)
+  text: List<PageBox> = [
+    headline("{name}h", cell(0, 2, top, top + 30)),
+    body("{name}t", cell(0, 2, top + 35, top + 100)),
+  ]
+
+  match self {
+    :framed => [frame(name, area)] + text
+    :ruled_text => [PageBox { ..body(name, area), has_border: true }]
+    :artwork => [picture(name, area)]
+    :story => text
+    :nothing => []
+  }
+}
+
+test "a label removes what it's clearly nearer to, or else what's under it, and nothing else" (
+  upper: Block,
+  lower: Block,
+  over: Gap,
+  under: Gap,
+) {
+  (above, below) = (upper.boxes("u", 200 - over), lower.boxes("d", 308 + under))
+  label = small("l", cell(0, 2, 300, 308), "Advertisement")
+  is_uppers = upper is :framed | :ruled_text | :artwork
+    and over <= 9
+    and (lower is :nothing or over * 2 < under)
+  gone = edition_of([above + [label] + below, illustrated("z", "News", [])]).unplaced
+    .filter(entry => entry.reason is :advertisement)
+  expect gone.map(entry => entry.id)
+    == (if is_uppers { above + [label] } else { [label] + below }).map(box => box.id)
+}
+
+// The rest draws a labeled frame that's as wide as its page, which is 1,200 points tall.
+type LabelPlace = above | inside_top | inside_foot | beneath | own_first_line
+type FrameHeight = Int where 590 <= it <= 610
+
+data Ruled {
+  height: FrameHeight,
+  place: LabelPlace,
+  has_body_type: Bool,
+  is_label_in_body_type: Bool,
+  has_offer: Bool,
+}
+
+fn Ruled.page(self) -> List<PageBox> {
+  foot = 100 + @height
+  rule = frame("f", Area(0.0, 100.0, 790.0, F64(@height)))
+  label_style = if @is_label_in_body_type { body_type } else { sans }
+  top = match @place {
+    :above => 88
+    :inside_top | :own_first_line => 102
+    :inside_foot => foot - 12
+    :beneath => foot + 2
+  }
+
+  var page: List<PageBox> = if @place is :own_first_line {
+    [PageBox { ..rule, text: "ADVERTISEMENT", style: label_style }]
+  } else {
+    [rule, styled("l", cell(3, 1, top, top + 10), "ADVERTISEMENT", label_style)]
+  }
+
+  page.push(headline("h", cell(0, 2, 200, 230)))
+  page.push(
+    styled("a", cell(0, 2, 235, 300), "It fell.", if @has_body_type { body_type } else { sans })
+  )
+  if @has_offer {
+    page.push(PageBox { ..styled("x", cell(0, 2, 400, 500), news, sans), has_border: true })
+  }
+
+  page
+}
+
+test "most of a page with body type on it is never removed on purpose for a label" (ruled: Ruled) {
+  page = ruled.page()
+  pages = [page, illustrated("z", "News", [caption("c", cell(0, 2, 333, 355))])]
+  is_doubtful = ruled.height > 600 and ruled.has_body_type
+  expect outline(pages)[1..] == page.map(
+    box => "{box.id}: {if is_doubtful { "possible_advertisement" } else { "advertisement" }}"
+  )
+
+  expect decided_outline(pages, "news {each("f", "a")}").any(line => line.contains("h a"))
 }
