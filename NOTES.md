@@ -94,6 +94,12 @@ An em is the size of the body type, which is the type that most of the issue's t
   has no byline or notice, and shows two signs of selling, such as a price and a phone number.
   With a label or a border around it, it's removed on purpose. With neither, it's also in no article,
   but is listed and counted among the boxes that could not be placed, as possibly an advertisement.
+- **A label** marks the frame that it's at the top or the foot of, or else what's under it. But one
+  that's in no frame belongs to the frame or picture directly over it, if that's within an em, and less
+  than half as far as anything under it. A box of text with a border is a frame, and a picture isn't
+  directly over a label if its caption is between them.
+- A labeled frame that covers over half its page, and holds body type besides the label, is listed with
+  its label and all its contents among the boxes that could not be placed, as possibly an advertisement.
 - A picture whose caption, with any title and credit, shows those signs stays where it is, since "Bake
   sale" over "Pies are $5" may be news. It's listed to check, by its opening words, as possibly an
   advertisement. Pictures that share a caption are listed once.

@@ -57,19 +57,56 @@ fn with_contents(sheet: Sheet, at: Size) -> List<Size> {
   sheet.find_all(piece => frame.area.contains(piece.area, sheet.slack() / 2.0))
 }
 
-// This comes before captions are looked for, so that a label isn't taken for one.
-pub fn remove_labels(edit sheet: Sheet) {
-  labeled = sheet.find_all(piece => {
-    piece.text.lines().first() is some(line)
-      and sales.is_label(line)
-      and not piece.is_editors_headline
-  })
-
-  for at in labeled { remove(edit sheet, with_contents(sheet, at), at) }
+fn opens_with_label(piece: Piece) -> Bool {
+  piece.text.lines().first() is some(line)
+    and sales.is_label(line)
+    and not piece.is_editors_headline
 }
 
-// What a label marks: the frame that it's at the top or the bottom of, or else what's under it.
+// This comes before captions are looked for, so that a label isn't taken for one.
+pub fn remove_labels(edit sheet: Sheet) {
+  for at in sheet.find_all(opens_with_label) { remove(edit sheet, with_contents(sheet, at), at) }
+}
+
+// Whether words stand between the two. A picture's area takes in its caption, so that counts.
+fn has_words_between(sheet: Sheet, upper: Piece, label: Piece) -> Bool {
+  sheet.pieces.any(other => {
+    other.box != upper.box
+      and other.frame != upper.box
+      and not other.text.is_blank()
+      and other.area.bottom >= upper.area.bottom
+      and sheet.is_over(other.area, label.area)
+      and sheet.share_a_column(other.area, upper.area)
+  })
+}
+
+// The frames and pictures that are directly over a label, and clearly nearer than what's under it.
+fn marked_above(sheet: Sheet, label: Piece) -> List<Size> {
+  gap_under = sheet.pieces
+    .filter(
+      piece => (piece.is_solid() or piece.has_border) and sheet.is_over(label.area, piece.area)
+    )
+    .map(piece => label.area.gap_down_to(piece.area))
+    .min()
+  sheet.find_all(upper => {
+    gap = max(upper.area.gap_down_to(label.area), 0.0)
+    (upper.has_border or upper.role is :photograph and upper.frame is none)
+      and upper.left_out is not some(:off_page)
+      and sheet.is_over(upper.area, label.area)
+      and gap <= sheet.ems(1.0)
+      and (gap_under is not some(least) or gap * 2.0 < least)
+      and not has_words_between(sheet, upper, label)
+  })
+}
+
+// What a label marks: the frame that it's at the top or the bottom of, or what it's close under, or
+// else what's under it.
 fn marked_by(sheet: Sheet, label: Piece) -> List<Size> {
+  if label.frame is none {
+    over = marked_above(sheet, label)
+    if not over.is_empty() { return over }
+  }
+
   frames = sheet.find_all(frame => {
     label.frame == frame.box
       and min(label.area.top - frame.area.top, frame.area.bottom - label.area.bottom)
@@ -148,4 +185,29 @@ pub fn remove_stories(edit sheet: Sheet, take stories: List<Story>) -> List<Stor
   }
 
   news
+}
+
+// Whether it's a frame around most of its page, with body type in it.
+fn may_be_page_border(sheet: Sheet, at: Size) -> Bool {
+  frame = sheet.pieces[at]
+  frame.has_border
+    and frame.area.shared_width(sheet.area) * frame.area.shared_height(sheet.area) * 2.0
+      > sheet.area.size()
+    and with_contents(sheet, at).any(inside => {
+      sheet.is_body_type(sheet.pieces[inside].style) and not is_label(sheet.pieces[inside])
+    })
+}
+
+// A label by a page's border may only mean one advertisement on the page, so all that it took is
+// for the editor to judge. This comes last, since some of that may be removed for other reasons
+// too.
+pub fn doubt_page_borders(edit sheet: Sheet) {
+  labeled = sheet.find_all(opens_with_label)
+    + sheet.find_all(is_label).flat_map(label => marked_by(sheet, sheet.pieces[label]))
+  borders = labeled.filter(at => may_be_page_border(sheet, at)).map(at => sheet.pieces[at].box)
+  for edit piece in sheet.pieces {
+    if piece.left_out is some(:advertisement) and piece.adverts.any(box => borders.has(box)) {
+      piece.left_out = :possible_advertisement
+    }
+  }
 }

@@ -341,3 +341,17 @@ test "most of a page with body type on it is never removed on purpose for a labe
 
   expect decided_outline(pages, "news {each("f", "a")}").any(line => line.contains("h a"))
 }
+
+test "a label under a photograph's caption marks what's under it" {
+  expect outline_under_story([
+    picture("p", cell(0, 2, 305, 400)),
+    caption("c", cell(0, 2, 402, 412)),
+    small("l", cell(0, 2, 414, 422), "Advertisement"),
+    picture("ad", cell(0, 2, 434, 500)),
+  ]) == ["h p c a"] + removed(["l", "ad"])
+}
+
+test "news brings back the frame over a label" {
+  lines = decided_outline([under_advert], "news {each("f", "at", "l")}")
+  expect lines.any(line => line.starts_with("ah at")) and lines.any(line => line.ends_with("h a"))
+}

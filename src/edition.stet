@@ -49,7 +49,9 @@ fn read_page(edit sheet: Sheet, list: WordList, headlines: Set<Size>) -> List<St
   adverts.remove_unframed(edit sheet)
   headings.sort_out(edit sheet)
   gathered = stories.gather(edit sheet)
-  adverts.remove_stories(edit sheet, gathered)
+  news = adverts.remove_stories(edit sheet, gathered)
+  adverts.doubt_page_borders(edit sheet)
+  news
 }
 
 // Whether it's one of the issue's boxes, and makes no guess that's been overruled.

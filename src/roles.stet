@@ -153,7 +153,13 @@ pub fn read_sheets(issue: Issue, index_lines: Set<Size>) -> List<Sheet> {
   }
 
   body = body_style(issue)
-  var sheets = List.filled_by(issue.pages.size, page => Sheet { page, body, pieces: [] })
+  var sheets = List.filled_by(issue.pages.size, page => Sheet {
+    page,
+    area: issue.pages[page].area,
+    body,
+    pieces: [],
+  })
+
   for at, box in issue.boxes { sheets[box.page].pieces.push(read_piece(issue, at, body)) }
   read_short_notices(issue, edit sheets, index_lines)
   for edit sheet in sheets {

@@ -47,8 +47,8 @@ pub data Piece {
   left_out: Reason? = none,
 }
 
-// `body` is the type that the issue's stories are set in.
-pub data Sheet { page: Size, body: Style, pieces: List<Piece> }
+// `area` is the whole page's, and `body` is the type that the issue's stories are set in.
+pub data Sheet { page: Size, area: Area, body: Style, pieces: List<Piece> }
 
 // Distances are judged in ems, which is the size of the body type.
 pub fn Sheet.ems(self, count: F64) -> F64 { count * @body.size }
