@@ -591,3 +591,22 @@ test "however a continuation opens under another story's headline, each keeps it
   expect articles[0].boxes == ["A", "a"] + ids.filter(id => id.starts_with("x"))
   expect articles[1].boxes == ids.filter(id => not id.starts_with("x"))
 }
+
+test "a cue on the line over its notice is followed, and so is a notice that wraps at its column" {
+  pages: List<List<PageBox>> = [
+    story("a", 0, "Council to close span", "  It will close in May.\nBRIDGE\nContinued on page 2")
+      + story("b", 1, "Mayor quits", "  Lee quit on Monday.\nCOUNCIL\nContinued on page 2")
+      + story("s", 2, "School fills a post", "  The board hired a new\nSee SCHOOL, page 2"),
+    [
+      body("e", cell(0, 1, 100, 200), "BRIDGE, continued from page 1\n  It reopens in the fall."),
+      body("f", cell(2, 1, 100, 200), "COUNCIL, continued from page 1\n  She gave no reason."),
+    ] + story("g", 4, "School", "(Continued from Page 1,\nColumn 1)\ncoach on Monday."),
+  ]
+
+  expect summary(pages) == "3 articles, 0 boxes not placed, 0 removed, 0 to check"
+  expect edition_of(pages).articles.map(article => article.body.map(block => block.text)) == [
+    ["It will close in May.", "It reopens in the fall."],
+    ["Lee quit on Monday.", "She gave no reason."],
+    ["The board hired a new coach on Monday."],
+  ]
+}
