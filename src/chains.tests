@@ -610,3 +610,75 @@ test "a cue on the line over its notice is followed, and so is a notice that wra
     ["The board hired a new coach on Monday."],
   ]
 }
+
+// The rest draws where the lines break in both notices. Each story's headline has the next one's
+// cue, so one whose own cue is missed gets the wrong ending.
+table Onward | text: Str {
+  plain      | "Continued on page 2"
+  wrapped    | "Continued on\npage 2"
+  at_column  | "(Continued on Page 2,\nColumn 1)"
+  turn       | "Please turn to page 2"
+  short      | "See Page 2"
+}
+
+table Back    | text: Str {
+  plain       | "Continued from page 1"
+  at_column   | "(Continued from Page 1,\nColumn 1)"
+  no_comma    | "(Continued from Page 1\nCol. 3)"
+  no_brackets | "From page 1,\ncolumn two"
+}
+
+type CuePlace = in_headline | on_own_line | before_notice
+
+data Wrapped {
+  onward: Onward,
+  has_own_box: Bool,
+  back: Back,
+  back_has_own_box: Bool,
+  cue: CuePlace,
+}
+
+type WrappedStories = List<Wrapped> where it.size <= 3
+
+fn Wrapped.start(self, at: Int) -> List<PageBox> {
+  (text, notice) =
+    ("  Story {at} is in the type that most of the issue is in, as\nwe", @onward.text)
+  lines = "{topics[at].upper_ascii()}\n{notice}"
+  title = "{topics[(at + 1) % topics.size]} news"
+  if not @has_own_box { return story("a{at}", at, title, "{text}\n{lines}") }
+  story("a{at}", at, title, text) + [styled("on{at}", cell(at, 1, 402, 435), lines, bold)]
+}
+
+fn Wrapped.end(self, at: Int) -> List<PageBox> {
+  (cue, text) = (topics[at].upper_ascii(), "see at the end of story {at}.")
+  var boxes = List<PageBox>()
+  if @cue is :in_headline { boxes.push(headline("j{at}", cell(at, 1, 100, 130), cue)) }
+  notice = match @cue {
+    :in_headline => copy @back.text
+    :on_own_line => "{cue}\n{@back.text}"
+    :before_notice => "{cue}, {@back.text}"
+  }
+
+  if not @back_has_own_box {
+    return boxes + [body("x{at}", cell(at, 1, 135, 300), "{notice}\n{text}")]
+  }
+
+  boxes
+    + [body("from{at}", cell(at, 1, 135, 168), notice), body("x{at}", cell(at, 1, 170, 300), text)]
+}
+
+test "wherever the lines of its notices break, a story has its own ending and none of their words" (
+  jumps: WrappedStories,
+) {
+  edition = edition_of([
+    List.filled_by(jumps.size, at => jumps[at].start(at)).flat_map(boxes => boxes),
+    List.filled_by(jumps.size, at => jumps[at].end(at)).flat_map(boxes => boxes),
+  ])
+
+  expect edition.unplaced.is_empty() and edition.articles.size == jumps.size
+  for at, article in edition.articles {
+    expect article.body.map(block => block.text) == [
+      "Story {at} is in the type that most of the issue is in, as we see at the end of story {at}.",
+    ]
+  }
+}
