@@ -51,6 +51,11 @@ An em is the size of the body type, which is the type that most of the issue's t
 - **A notice** is a whole line or two, at the top or bottom of a box. Its cue is capitalized, and at
   most four words. A bare page number is in the notice's own section. Without the word "page", one
   such as "I-95" has to be in the issue, unless the line opens with "See", "Please" or "Continued".
+- A line in capitals, directly over a continued-on notice that prints no cue and in its box, is the cue
+  if a continuation on the named page fits it, even one in no story. Otherwise it's text, unless it's all
+  else that's in the box. The notice may be full or short, but can't share a line with the text.
+- A continued-from notice that ends in a comma, or leaves its parenthesis open, takes in a next line
+  such as "Column 1)".
 - A full continued-on notice in parentheses may also end the text's last line, or wrap onto it, if it
   opens with "Continued", "Cont'd" or "Cont.". It's read as if it had its own line, and the words
   before it stay in the story. They're its cue only if they could be one, and are all in capitals or

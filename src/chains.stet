@@ -124,6 +124,11 @@ fn page_of(issue: Issue, piece: Piece) -> Text {
   page_key(issue.pages[issue.boxes[piece.box].page].label)
 }
 
+pub fn departure_at(issue: Issue, box: Size, notice: Notice, headline: [Text]) -> Departure {
+  page = page_key(issue.pages[issue.boxes[box].page].label)
+  Departure { page, to_page: notice.page, cue: notice.cue, headline }
+}
+
 fn stray_departures(issue: Issue, pieces: [Piece]) -> List<Departure> {
   pieces.filter_map(piece => {
     if not is_stray(piece) { return none }
@@ -132,7 +137,7 @@ fn stray_departures(issue: Issue, pieces: [Piece]) -> List<Departure> {
   })
 }
 
-fn stray_arrivals(issue: Issue, pieces: [Piece]) -> List<Arrival> {
+pub fn stray_arrivals(issue: Issue, pieces: [Piece]) -> List<Arrival> {
   pieces.filter_map(piece => {
     if not is_stray(piece) { return none }
     notice = try piece.continued_from

@@ -1,3 +1,4 @@
+import ./decided { decide }
 import ./export { PageBox, Style }
 import ./geometry { Area }
 import ./layouts {
@@ -681,4 +682,53 @@ test "wherever the lines of its notices break, a story has its own ending and no
       "Story {at} is in the type that most of the issue is in, as we see at the end of story {at}.",
     ]
   }
+}
+
+test "a line in capitals stays in the text unless it's directly over the notice, and is fitted" {
+  (last_lines, shown) = each(
+    ("FBI\nContinued on page 2", "FBI"),
+    ("BRIDGE\n\nContinued on page 2", "BRIDGE"),
+    ("Bridge\nContinued on page 2", "Bridge"),
+    ("BRIDGE\nSee BRIDGE, page 2", "BRIDGE"),
+    ("BRIDGE\nboard (Continued on page 2)", "BRIDGE board"),
+  )
+
+  front = story("a", 0, "Bridge to close", "{bridge_text}\n  Ask the\n{last_lines}")
+  expect edition_of([front, bridge_rest]).articles[0].body[1..].map(block => block.text)
+    == ["Ask the {shown}", "The voters will meet in April."]
+}
+
+test "a cue line counts if its continuation is in no story, and the story is then incomplete" {
+  front = story("a", 0, "Council to meet", "{bridge_text}\nBRIDGE\nContinued on page 2")
+  rest = ending("y", 3, "COUNCIL", "  She gave no reason.") + [
+    headline("j", cell(0, 1, 100, 130)),
+    headline("k", cell(1, 1, 100, 130)),
+    body("x", cell(0, 2, 135, 300), "BRIDGE from page 1\n  It reopens."),
+  ]
+
+  article = edition_of([front, rest]).articles[0]
+  expect article.missing_page == "2" and article.body[0].text.ends_with("summer.")
+}
+
+test "a caption with a cue line over its notice stays with its photograph" {
+  front = story("a", 0, "Span to close", bridge_text) + [
+    picture("p", cell(0, 1, 405, 500)),
+    caption("c", cell(0, 1, 502, 535), "The span.\nBRIDGE\nContinued on page 2"),
+  ]
+
+  article = edition_of([front, bridge_rest]).articles[0]
+  expect article.figures[0].caption == "The span." and article.pages == ["1", "2"]
+}
+
+test "a short notice has its cue line in text that the editor places" {
+  front = story("a", 0, "Span to close", bridge_text)
+    + [body("b", cell(3, 1, 600, 700), "  It is old.\nBRIDGE\nSee Page 2")]
+  expect decide([front, bridge_rest], "place b a").articles[0].body[1..].map(block => block.text)
+    == ["It is old.", "The voters will meet in April."]
+}
+
+test "a story's words about a column aren't part of its continued-from notice" {
+  front = story("a", 0, "Span to close", "  The sum is in\nSee BRIDGE, page 2")
+  rest = story("x", 0, "Bridge", "{each("Continued from page 1", "(From page 1)")}\ncolumn two.")
+  expect edition_of([front, rest]).articles[0].body[0].text == "The sum is in column two."
 }

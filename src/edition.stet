@@ -5,6 +5,7 @@ import ./article { Article, compose }
 import ./captions
 import ./chains { Draft }
 import ./counting { counts_fewer }
+import ./cue_lines
 import ./decisions { Decision, Refusal }
 import ./drops
 import ./export { Issue, PageBox }
@@ -19,7 +20,7 @@ import ./moves
 import ./outcomes
 import ./quotes
 import ./repeats { Quote }
-import ./roles
+import ./roles { Hindsight }
 import ./sheet { Piece, Sheet }
 import ./short_notices
 import ./stories { Story }
@@ -61,8 +62,34 @@ spec fn is_fresh(issue: Issue, piece: Piece, index_lines: Set<Size>, headlines: 
     and not (piece.may_head is not none and headlines.has(piece.box))
 }
 
-// Replaces `pieces` with one for each box. It reads the issue again whenever a short notice turns
-// out to be text.
+// Replaces `pieces` with one for each box.
+fn read_pages(
+  issue: Issue,
+  list: WordList,
+  marked: Marks,
+  headlines: Set<Size>,
+  index_lines: Set<Size>,
+  known: Hindsight,
+  edit pieces: List<Piece>,
+) -> List<Story> {
+  claim every piece in pieces { is_fresh(issue, piece, index_lines, headlines) }
+
+  var sheets = roles.read_sheets(issue, index_lines, known), all_stories = List<Story>()
+  furniture.remove(issue, edit sheets)
+  pieces.clear()
+  for edit sheet in sheets {
+    invariant every piece in pieces { is_fresh(issue, piece, index_lines, headlines) }
+
+    marked.apply(issue, edit sheet)
+    all_stories.append(read_page(edit sheet, list, headlines))
+    pieces.extend(sheet.pieces)
+  }
+
+  all_stories
+}
+
+// Reads the issue again if hindsight shows that a line was misread, and then whenever a short
+// notice turns out to be text.
 fn read_stories(
   issue: Issue,
   list: WordList,
@@ -76,23 +103,21 @@ fn read_stories(
   }
 
   var index_lines = Set<Size>()
+  var all_stories =
+    read_pages(issue, list, marked, headlines, index_lines, Hindsight {}, edit pieces)
+  known = Hindsight { cue_lines: cue_lines.find(issue, all_stories, pieces) }
+  if known != Hindsight {} {
+    all_stories = read_pages(issue, list, marked, headlines, index_lines, known, edit pieces)
+  }
+
   loop {
+    invariant every piece in pieces { is_fresh(issue, piece, index_lines, headlines) }
     decreases boxes_outside(issue, index_lines)
-
-    var sheets = roles.read_sheets(issue, index_lines), all_stories = List<Story>()
-    furniture.remove(issue, edit sheets)
-    pieces.clear()
-    for edit sheet in sheets {
-      invariant every piece in pieces { is_fresh(issue, piece, index_lines, headlines) }
-
-      marked.apply(issue, edit sheet)
-      all_stories.append(read_page(edit sheet, list, headlines))
-      pieces.extend(sheet.pieces)
-    }
 
     found = short_notices.find_unconfirmed(issue, all_stories, pieces)
     if found.is_empty() { return all_stories }
     overrule(issue, edit index_lines, found)
+    all_stories = read_pages(issue, list, marked, headlines, index_lines, known, edit pieces)
   }
 }
 

@@ -223,10 +223,28 @@ fn with_notice_on_own_line(text: Str, pages: [Page], here: Size) -> Text {
   if has_cue or prose.key_words(words).is_empty() { text } else { "{front.trim_end()}\n{notice}" }
 }
 
+// Closes up a continued-from notice that wraps before its column, as "(Continued from Page 1," over
+// "Column 1)" does. Its first line would read as all of it.
+fn with_column_unwrapped(text: Str, pages: [Page], here: Size) -> Text {
+  lines = printed_lines(text)
+  for at in 1..min(lines.size, 4) {
+    upper = unicode.trim(lines[at - 1])
+    is_unfinished = upper.ends_with(",") or upper.has('(') and not upper.has(')')
+    if is_unfinished
+        and prose.key_words(lines[at]) is ["col" | "column", _]
+        and read(upper, pages, here)?.direction == :continued_from {
+      return "{lines[..at].join("\n")} {lines[at..].join("\n")}"
+    }
+  }
+
+  text
+}
+
 // A notice takes one or two lines. It's at the top or the bottom of its box, or under a jump
 // headline that's in the same box. One line is tried first, so that no text is taken for a cue.
 pub fn split_off(text: Str, pages: [Page], here: Size) -> Parted {
-  printed = with_notice_on_own_line(text, pages, here)
+  unwrapped = with_column_unwrapped(text, pages, here)
+  printed = with_notice_on_own_line(unwrapped, pages, here)
   var lines = printed_lines(printed)
   both = whole_box(lines)
   under_headline: List<(Int, Int)> = if lines.size <= 3 {
@@ -248,7 +266,7 @@ pub fn split_off(text: Str, pages: [Page], here: Size) -> Parted {
     continued_from,
     text: lines.join("\n"),
     continues_on,
-    has_run_in_notice: printed != text,
+    has_run_in_notice: printed != unwrapped,
   }
 }
 

@@ -1,5 +1,6 @@
 // Tells what each box is for from its type and its words.
 import ./bylines
+import ./cue_lines
 import ./export { Issue, PageBox, Style, page_key }
 import ./ledger { Reason }
 import ./notices
@@ -109,6 +110,14 @@ fn read_short_notices(issue: Issue, edit sheets: [Sheet], index_lines: Set<Size>
   }
 }
 
+fn read_cue_line(edit piece: Piece, body: Style) {
+  notice = piece.continues_on else return
+  (text, cued) = cue_lines.split_off(piece.text, notice) else return
+  piece.text = text
+  piece.continues_on = cued
+  piece.role = role_of(piece, body)
+}
+
 // A small headline may be worded like a byline, as "By The Numbers" and "Library Hires New Staff"
 // are. But an author isn't named under the end of a story, and a job's title needs a name over it.
 fn is_headline_after_all(sheet: Sheet, piece: Piece) -> Bool {
@@ -144,9 +153,14 @@ fn find_frames(edit sheet: Sheet) {
   }
 }
 
+// What a first reading of the issue shows of the lines in its boxes.
+pub data Hindsight {
+  cue_lines: Set<Size> = Set(),  // the boxes that have a cue on the line over their notice
+}
+
 // Returns a sheet for each page. Their pieces, one after another, are in the order of the boxes.
 // `index_lines` has the boxes whose last lines are known not to be short notices.
-pub fn read_sheets(issue: Issue, index_lines: Set<Size>) -> List<Sheet> {
+pub fn read_sheets(issue: Issue, index_lines: Set<Size>, known: Hindsight) -> List<Sheet> {
   claim every sheet in result {
     heeds(sheet, index_lines)
       and every piece in sheet.pieces { piece.box < issue.boxes.size and piece.may_head is none }
@@ -163,6 +177,10 @@ pub fn read_sheets(issue: Issue, index_lines: Set<Size>) -> List<Sheet> {
   for at, box in issue.boxes { sheets[box.page].pieces.push(read_piece(issue, at, body)) }
   read_short_notices(issue, edit sheets, index_lines)
   for edit sheet in sheets {
+    for edit piece in sheet.pieces {
+      if known.cue_lines.has(piece.box) { read_cue_line(edit piece, body) }
+    }
+
     restore_headlines(edit sheet)
     find_frames(edit sheet)
   }

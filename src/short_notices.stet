@@ -1,9 +1,10 @@
 // A line such as "BRIDGE, Page 2" may be a notice, or only a line of an index. It's first read as a
 // notice, since what fits it depends on its story's headline. This finds where that was wrong.
-import ./chains
-import ./export { Issue, page_key }
+import ./chains { departure_at }
+import ./cue_lines
+import ./export { Issue }
 import ./jumps { Arrival, Departure }
-import ./notices { Notice }
+import ./notices
 import ./prose
 import ./sheet { Piece }
 import ./stories { Story }
@@ -18,11 +19,6 @@ fn headlines_over_notices(stories: [Story], pieces: [Piece]) -> Map<Size, List<T
   }
 
   headlines
-}
-
-fn departure_at(issue: Issue, box: Size, notice: Notice, headline: [Text]) -> Departure {
-  page = page_key(issue.pages[issue.boxes[box].page].label)
-  Departure { page, to_page: notice.page, cue: notice.cue, headline }
 }
 
 fn has_full_rival(short: Departure, full: [Departure], arrivals: [Arrival]) -> Bool {
@@ -96,7 +92,13 @@ pub fn judge_again(issue: Issue, stories: [Story], named: Set<Size>, edit pieces
     for box in story.boxes {
       edit piece = pieces[box]
       if piece.role is not :body | :subhead or piece.continues_on is not none { continue }
-      (text, notice) = notices.split_off_short(piece.text, issue.pages, story.page) else continue
+      var short = notices.split_off_short(piece.text, issue.pages, story.page) else continue
+      if cue_lines.split_off(short.0, short.1) is some(cued)
+          and cue_lines.is_fitted(issue, box, cued.1, arrivals) {
+        short = cued
+      }
+
+      (text, notice) = short
       if not jumps.is_confirmed(departure_at(issue, box, notice, headline), full, arrivals) {
         continue
       }
