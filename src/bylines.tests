@@ -1,4 +1,7 @@
-import ./layouts { body, cell, edition_of, headline, summary }
+import ./decided { bold_line, decide, figure, pull_quote, story }
+import ./edition { Edition }
+import ./export { PageBox }
+import ./layouts { body, cell, edition_of, headline, picture, summary }
 
 test "columns that open like a byline keep their words" {
   page = [
@@ -21,4 +24,90 @@ test "columns that open like a byline keep their words" {
     "By Labor Day, Mayor Ann Lee said, it will close.",
     "The plan was opposed by Councilman Tom Cruz.",
   ]
+}
+
+// The rest breaks a story just before words that read as a byline. `before` ends the text up to
+// there, and `after` is the rest of their paragraph.
+table Lookalike | before: Str          | line: Str                 | after: Str {
+  agency        | "It was inspected"   | "by the State Highway"    | "Department in March."
+  name          | "It was opposed"     | "by Councilman Tom Cruz." | ""
+  with_job      | "It was first told"  | "by Ann Lee, a reporter"  | "Tom Cruz had hired."
+  deadline      | "It will be mended." | "  By Labor Day, Mayor"   | "Ann Lee said, it will close."
+  job           | "It was told by the" | "Associated Press"        | "in March."
+}
+
+// Where the rest of the story is.
+type Resumption =
+  | next_column
+  | higher_column
+  | uncovered_column
+  | under_story
+  | under_quote
+  | quoted_column
+  | past_advert
+  | continuation
+  | own_notice
+  | placed
+  | joined
+
+data Resumed { words: Lookalike, resumption: Resumption, has_own_box: Bool }
+
+const opening = "  “We cannot wait for another winter,” the town engineer said.\n  "
+
+// The boxes with the rest of the story, of which the first is `b`.
+fn Resumed.rest(self, column: Int, top: Int, notice: Str = "") -> List<PageBox> {
+  (line, after) = (notice + @words.line, @words.after)
+  text = if after.is_empty() { "  That is all." } else { "{after}\n  That is all." }
+  if not @has_own_box {
+    return [body("b", cell(column, 1, top, top + 60), "{line}\n{text}")]
+  }
+
+  [
+    body("b", cell(column, 1, top, top + 22), line),
+    body("c", cell(column, 1, top + 23, top + 60), text),
+  ]
+}
+
+fn Resumed.edition(self) -> Edition {
+  text = opening + @words.before
+  wide = headline("h", cell(0, 2, 100, 122), "Bridge to close", 18.0)
+  (front, leaving) = (story("a", 0, "Bridge", text), "{text}\nSee BRIDGE, page 2")
+  match @resumption {
+    :next_column => edition_of([[wide, front[1]] + @rest(1, 126)])
+    :higher_column => edition_of([
+      [wide, body("a", cell(0, 1, 210, 300), text)] + figure("p", 0, 126) + @rest(1, 126),
+    ])
+    :uncovered_column => edition_of([front + @rest(1, 126)])
+    :under_story => edition_of([front + @rest(0, 228)])
+    :under_quote => edition_of([front + [pull_quote("q", 0, 230)] + @rest(0, 270)])
+    :quoted_column => edition_of([[wide, front[1], pull_quote("q", 1, 126)] + @rest(1, 166)])
+    :past_advert => edition_of([
+      front
+        + [bold_line("ad", 0, 230, "ADVERTISEMENT"), picture("p", cell(0, 1, 243, 300))]
+        + @rest(0, 310),
+    ])
+    :continuation =>
+      edition_of([story("a", 0, "Bridge", leaving), @rest(0, 126, "BRIDGE from page 1\n")])
+    :own_notice => edition_of([
+      story("a", 0, "Bridge", leaving),
+      [bold_line("from", 0, 112, "BRIDGE from page 1")] + @rest(0, 126),
+    ])
+    :placed => decide(
+      [front + @rest(3, 600)],
+      if @has_own_box { "place b a\nplace c b" } else { "place b a" },
+    )
+    :joined => decide([front, story("x", 0, "Span")[..1] + @rest(0, 126)], "join a b")
+  }
+}
+
+test "wherever a story resumes, no words of its sentences become a byline" (resumed: Resumed) {
+  words = resumed.words
+
+  // Only an unfinished sentence is followed past an advertisement.
+  if resumed.resumption is :past_advert and prose.ends_sentence(words.before) { return }
+
+  [article] = resumed.edition().articles else panic("expected one article")
+  expect article.bylines.is_empty()
+  expect article.body.map(block => block.text).join(" ")
+    == unicode.words("{opening}{words.before} {words.line} {words.after} That is all.").join(" ")
 }
