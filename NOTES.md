@@ -28,6 +28,8 @@
 12. A run that's refused changes nothing in the folder.
 13. Unless I decide otherwise, no continuation takes body text that's left of its notice and starts no
     lower.
+14. A line of body type that opens with a small "by", after a story's first text, is never a byline,
+    even if it's only there because I've placed or joined it.
 
 ## Other rules
 An em is the size of the body type, which is the type that most of the issue's text is in.
@@ -48,6 +50,12 @@ An em is the size of the body type, which is the type that most of the issue's t
 - **A byline** is "By" and a name of two or more words, with perhaps a job title on the next line.
   In a headline's size, it's a headline if it's directly under body type, and so is a job title with
   no byline over it.
+- After a story's first text or a continued-from notice, a line in body type is a byline only if it
+  opens with "By" or "BY" and, with any job title, ends its paragraph. An indent or a blank line has to
+  follow it in its box. A line that ends its box only runs on into text with no indent, and only if it's
+  indented itself, or stands between a finished sentence and a small letter. A job title in a box of its
+  own stays with the byline that's directly over it. A byline that's centered over the columns comes
+  before them.
 - **A notice** is a whole line or two, at the top or bottom of a box. Its cue is capitalized, and at
   most four words. A bare page number is in the notice's own section. Without the word "page", one
   such as "I-95" has to be in the issue, unless the line opens with "See", "Please" or "Continued".
@@ -163,8 +171,9 @@ An em is the size of the body type, which is the type that most of the issue's t
   it's printed on. In a story that they or `join` name, a line that could be a short notice is judged
   again.
 - In **`place`**, a subhead or a byline counts as body text, as either box, but is still published as
-  what it is. What's placed after a byline follows any of the story's text that's printed over that,
-  or else opens the story. `publish` refuses both, and neither decision takes a notice in its own box.
+  what it is, within rule 14. What's placed after a byline follows any of the story's text that's
+  printed over that, or in an earlier column if the byline is in body type, or else opens the story.
+  `publish` refuses both, and neither decision takes a notice in its own box.
   A short notice that's gone back to being text isn't one, until it's judged again.
 - What's placed by a box follows that box to its new story. A picture that's already in the story goes
   after the others, and doesn't change the order of anything else. A page that only has an article's

@@ -110,11 +110,23 @@ fn text_anchor(sheet: Sheet, piece: Piece, tucked: [Piece]) -> Anchor {
 
   // Half a sentence doesn't follow a whole one, so this may be the next column of the story beside
   // it.
-  is_misfit = prose.starts_in_lower_case(piece.text) and has_ended(sheet, piece, over, tucked)
+  opening = piece.byline_lines else piece.text
+  is_misfit = prose.starts_in_lower_case(opening) and has_ended(sheet, piece, over, tucked)
   if not is_misfit and not may_be_continuation(sheet, piece, over, tucked) { return :follows(over) }
 
   beside = level_on_left(sheet, piece)
   :follows(if is_misfit and not beside.is_empty() { beside } else { over + beside })
+}
+
+// A box that reads as a byline may only be a column's one line.
+fn byline_anchor(sheet: Sheet, piece: Piece, tucked: [Piece]) -> Anchor {
+  if piece.byline_lines is not none
+      and text_anchor(sheet, piece, tucked) is :follows(before)
+      and before.any(at => piece.runs_on_from(sheet.pieces[at])) {
+    return :follows(before)
+  }
+
+  :follows(kept_above(sheet, piece))
 }
 
 // Whether running text comes directly after it, and so has to be in the same story.
@@ -160,6 +172,7 @@ pub fn anchor_of(sheet: Sheet, piece: Piece, tucked: [Piece]) -> Anchor {
     :kicker => :follows(headlines_below(sheet, piece))
     _ if piece.continued_from is not none => continuation_anchor(sheet, piece, tucked)
     :body | :subhead => text_anchor(sheet, piece, tucked)
+    :byline => byline_anchor(sheet, piece, tucked)
     :photograph => picture_anchor(sheet, piece)
     :notice => notice_anchor(sheet, piece)
     else => :follows(kept_above(sheet, piece))

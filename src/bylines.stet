@@ -53,6 +53,10 @@ pub fn split_off(text: Str) -> (Text, Text)? {
 // Whether a byline names its author, and doesn't only give a job.
 pub fn has_name(byline: Str) -> Bool { prose.key_words(byline) is ["by", ..] }
 
+pub fn has_capital_by(byline: Str) -> Bool {
+  has_name(byline) and not prose.starts_in_lower_case(byline)
+}
+
 expect split_off("By Ann Lee\nStaff writer") == ("By Ann Lee, Staff writer", "")
 
 expect split_off("BY ANN LEE and JO DE LA CRUZ\n  It fell.")

@@ -111,3 +111,66 @@ test "wherever a story resumes, no words of its sentences become a byline" (resu
   expect article.body.map(block => block.text).join(" ")
     == unicode.words("{opening}{words.before} {words.line} {words.after} That is all.").join(" ")
 }
+
+fn bylines_of(page: List<PageBox>) -> List<List<Text>> {
+  edition_of([page]).articles.map(article => article.bylines)
+}
+
+test "after the first text, a byline opens with a capital By and ends its paragraph" {
+  (text, expected) = each(
+    ("By Ann Lee\n  It fell.", "By Ann Lee"),
+    ("BY ANN LEE\n\nIt fell.", "BY ANN LEE"),
+    ("By Ann Lee\nStaff Writer\n  It fell.", "By Ann Lee, Staff Writer"),
+    ("By Ann Lee", "By Ann Lee"),
+    ("By Ann Lee\nIt fell.", ""),
+    ("By Ann Lee\nStaff Writer\nIt fell.\n\n", ""),
+    ("by Ann Lee\n  It fell.", ""),
+    ("Staff Writer", ""),
+  )
+
+  article = edition_of([story("a", 0, "One") + [body("b", cell(0, 1, 228, 300), text)]]).articles[0]
+  expect article.bylines.join("|") == expected
+  expect article.body.map(block => block.text).join(" ").count("It fell.") == text.count("It fell.")
+}
+
+test "a byline in other type is one anywhere, and keeps a job title that's under it" {
+  first =
+    each(bold_line("by", 0, 228, "by Ann Lee"), body("by", cell(0, 1, 228, 239), "By Ann Lee"))
+  job = each(
+    bold_line("job", 0, 240, "Staff Writer"),
+    body("job", cell(0, 1, 240, 251), "Staff Writer"),
+  )
+  page = story("a", 0, "One") + [first, job]
+  expect bylines_of(page) == [[first.text, "Staff Writer"]]
+}
+
+test "a small by heads a story, over its first column or centered over them all" {
+  line = body("by", cell(each(0, 1), 1, 126, 137), "by Ann Lee")
+  columns = List.filled_by(3, at => body("a{at}", cell(at, 1, 140, 300), "It fell, they said."))
+  expect bylines_of([headline("h", cell(0, 3, 100, 122)), line] + columns) == [["by Ann Lee"]]
+}
+
+test "and still shows that a headline isn't a pull quote" {
+  page = story("a", 0, "One") + [
+    headline("t", cell(0, 1, 230, 260), "“We can’t wait.”", 18.0),
+    body("b", cell(0, 1, 264, 300), "by Jo Cruz\nSo she said."),
+  ]
+
+  expect bylines_of(page) == [[], ["by Jo Cruz"]]
+}
+
+test "a byline with no headline isn't run into the story beside it" {
+  page = story("a", 0, "One") + [
+    body("by", cell(1, 1, 126, 137), each("By Ann Lee", "by Ann Lee")),
+    body("b", cell(1, 1, 140, 300)),
+  ]
+
+  expect edition_of([page]).unplaced.map(entry => entry.id) == ["by", "b"]
+}
+
+test "a line that's put back after a move is there once, with its line breaks" {
+  page = story("a", 0, "One", "  It was inspected")
+    + [body("b", cell(3, 1, 600, 700), "by the State Highway\nDepartment.\n\n")]
+  expect decide([page], "place b a").articles[0].body.map(block => block.text)
+    == ["It was inspected by the State Highway Department."]
+}

@@ -9,6 +9,7 @@ import ./cue_lines
 import ./decisions { Decision, Refusal }
 import ./drops
 import ./export { Issue, PageBox }
+import ./false_bylines
 import ./furniture
 import ./headings
 import ./initials
@@ -105,7 +106,11 @@ fn read_stories(
   var index_lines = Set<Size>()
   var all_stories =
     read_pages(issue, list, marked, headlines, index_lines, Hindsight {}, edit pieces)
-  known = Hindsight { cue_lines: cue_lines.find(issue, all_stories, pieces) }
+  known = Hindsight {
+    cue_lines: cue_lines.find(issue, all_stories, pieces),
+    false_bylines: Set.of(all_stories.flat_map(story => false_bylines.among(story.boxes, pieces))),
+  }
+
   if known != Hindsight {} {
     all_stories = read_pages(issue, list, marked, headlines, index_lines, known, edit pieces)
   }
@@ -149,7 +154,11 @@ fn follow_as_decided(
   named =
     decided.filter(decision => decision.changes_stories()).flat_map(decision => decision.named())
   short_notices.judge_again(issue, moved, Set.of(named.map(box => pieces[box].leader)), edit pieces)
-  chains.follow(issue, moved, joins.between(issue, decided, moved, pieces), edit pieces)
+  drafts = chains.follow(issue, moved, joins.between(issue, decided, moved, pieces), edit pieces)
+
+  // A move or a join may have put what opened a story after another's text.
+  for draft in drafts { false_bylines.put_back(draft.boxes, edit pieces) }
+  drafts
 }
 
 // Text that the editor adds to a story may show that it's a quote after all. Taking text away never

@@ -89,6 +89,7 @@ fn ends_with_closed_mark(text: Str) -> Bool {
   ["—", "–", "/"].any(mark => text.strip_suffix(mark) is some(before) and not before.ends_with(" "))
 }
 
+// Given a whole box, it also says whether that opens with a blank line. Either begins a paragraph.
 pub fn is_indented(line: Str) -> Bool { line.chars.first() is some(c) and c.is_space() }
 
 // Joins all the lines of a headline or a caption into one.

@@ -167,6 +167,21 @@ fn reads_as_excerpt(sheet: Sheet, piece: Piece, splits_sentence: Bool) -> Bool {
   word_count >= 8 and resembles(piece.text, text_besides(sheet, piece))
 }
 
+// Whether the byline of some text under a quote only carries on the story that's `over` the quote.
+// Under that story's headline, the text before it is in the column on the left.
+fn resumes_story(sheet: Sheet, text: Piece, over: [Size]) -> Bool {
+  not over.is_empty() and over.all(at => {
+    upper = sheet.pieces[at]
+    text.runs_on_from(upper)
+      or upper.role is :headline and sheet.pieces.any(left => {
+        text.runs_on_from(left)
+          and sheet.is_over(upper.area, left.area)
+          and sheet.is_left_of(left.area, text.area)
+          and left.area.gap_to(text.area) <= sheet.near()
+      })
+  })
+}
+
 // Mistaking a headline for a quote would run two stories together, so it takes more than big type.
 fn is_pull_quote(sheet: Sheet, piece: Piece) -> Bool {
   if not is_display_text(sheet, piece) { return false }
@@ -175,13 +190,17 @@ fn is_pull_quote(sheet: Sheet, piece: Piece) -> Bool {
   under = sheet.below(piece.area)
     .map(at => sheet.pieces[at])
     .filter(other => other.needs_story() and not gives_speaker(sheet, other))
-  opens_story = under.any(other => other.byline is not none or other.continued_from is not none)
+  opens_story = under.any(other => {
+    other.continued_from is not none
+      or other.byline is not none and not resumes_story(sheet, other, over)
+  })
+
   if opens_story { return false }
 
   // Only the first column tells, since a story's other columns may start anywhere in a sentence.
   splits_sentence = under.min_by(other => other.area.left) is some(first)
-    and first.role is :body
-    and prose.starts_in_lower_case(first.text)
+    and first.role is :body | :byline
+    and prose.starts_in_lower_case(first.byline_lines else first.text)
   neighbors = over + sheet.text_around(piece)
   is_set_in_text = neighbors.any(at => {
     sheet.pieces[at].role is :body and sheet.pieces[at].style.size < sheet.ems(quote_scale)

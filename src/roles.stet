@@ -42,7 +42,7 @@ fn reason_to_ignore(issue: Issue, box: PageBox) -> Reason? {
   none
 }
 
-fn read_piece(issue: Issue, at: Size, body: Style) -> Piece {
+fn read_piece(issue: Issue, at: Size, sheet: Sheet, known: Hindsight) -> Piece {
   box = issue.boxes[at]
   var piece = Piece {
     box: at,
@@ -63,13 +63,18 @@ fn read_piece(issue: Issue, at: Size, body: Style) -> Piece {
   piece.has_run_in_notice = parted.has_run_in_notice
   piece.text = parted.text
 
-  if box.style.size < body.size * max_byline_scale
+  if box.style.size < sheet.ems(max_byline_scale)
+      and not known.false_bylines.has(at)
       and bylines.split_off(piece.text) is some((byline, rest)) {
+    if sheet.is_body_type(box.style) {
+      piece.byline_lines = piece.text.trim_end().trim_suffix(rest.trim_end()).trim_end()
+    }
+
     piece.byline = byline
     piece.text = rest
   }
 
-  piece.role = role_of(piece, body)
+  piece.role = role_of(piece, sheet.body)
   piece
 }
 
@@ -138,6 +143,17 @@ fn restore_headlines(edit sheet: Sheet) {
   }
 }
 
+// A job's title that's directly under a byline is part of it, though it has a box of its own.
+fn confirm_job_titles(edit sheet: Sheet) {
+  titles = sheet.find_all(piece => {
+    piece.byline_lines is some(line)
+      and not bylines.has_name(line)
+      and sheet.above(piece.area).any(at => sheet.pieces[at].role is :byline)
+  })
+
+  for at in titles { sheet.pieces[at].byline_lines = none }
+}
+
 fn find_frames(edit sheet: Sheet) {
   bordered = sheet.find_all(piece => piece.has_border)
   for at in 0..sheet.pieces.size {
@@ -155,7 +171,8 @@ fn find_frames(edit sheet: Sheet) {
 
 // What a first reading of the issue shows of the lines in its boxes.
 pub data Hindsight {
-  cue_lines: Set<Size> = Set(),  // the boxes that have a cue on the line over their notice
+  cue_lines: Set<Size> = Set(),      // the boxes that have a cue on the line over their notice
+  false_bylines: Set<Size> = Set(),  // those whose text only opens like a byline
 }
 
 // Returns a sheet for each page. Their pieces, one after another, are in the order of the boxes.
@@ -174,7 +191,11 @@ pub fn read_sheets(issue: Issue, index_lines: Set<Size>, known: Hindsight) -> Li
     pieces: [],
   })
 
-  for at, box in issue.boxes { sheets[box.page].pieces.push(read_piece(issue, at, body)) }
+  for at, box in issue.boxes {
+    piece = read_piece(issue, at, sheets[box.page], known)
+    sheets[box.page].pieces.push(piece)
+  }
+
   read_short_notices(issue, edit sheets, index_lines)
   for edit sheet in sheets {
     for edit piece in sheet.pieces {
@@ -182,6 +203,7 @@ pub fn read_sheets(issue: Issue, index_lines: Set<Size>, known: Hindsight) -> Li
     }
 
     restore_headlines(edit sheet)
+    confirm_job_titles(edit sheet)
     find_frames(edit sheet)
   }
 

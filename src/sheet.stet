@@ -1,9 +1,12 @@
 // A page that's being worked out: what each box is for, and which boxes are its neighbors.
+import ./bylines
 import ./counting { counts_fewer }
 import ./export { Issue, PageBox, Style }
+import ./flow
 import ./geometry { Area }
 import ./ledger { Reason }
 import ./notices { Notice }
+import ./prose
 
 pub type Role =
   | kicker  // a label over a headline
@@ -32,6 +35,8 @@ pub data Piece {
   has_border: Bool,
   frame: Size? = none,  // the smallest other box that has a border and is around this one
   byline: Text? = none,
+  // the byline as it's printed, if it could be the story's text instead
+  byline_lines: Text? = none,
   continued_from: Notice? = none,
   continues_on: Notice? = none,
   has_short_notice: Bool = false,  // continues_on is from a line that could be an index's
@@ -110,7 +115,16 @@ pub fn Piece.has_news_marks(self) -> Bool {
 // Makes the byline part of the text again, once it's known to be something else.
 pub fn Piece.put_byline_back(edit self) {
   line = @byline.take() else return
+  @byline_lines = none
   @text = if @text.is_blank() { line } else { "{line}\n{@text}" }
+}
+
+// Whether its byline reads as more of the text `before` it, and not as the start of a story.
+pub fn Piece.runs_on_from(self, before: Piece) -> Bool {
+  lines = @byline_lines else return false
+  if before.role is not :body or before.continues_on is not none { return false }
+  if not bylines.has_capital_by(lines) { return not prose.ends_sentence(before.text) }
+  flow.is_indented(lines) and not flow.is_indented(@text)
 }
 
 // Whatever was attached to the piece goes along, so a leader is never attached to anything itself.

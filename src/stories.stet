@@ -1,5 +1,7 @@
 // Gathers the pieces of one page into stories.
 import ./anchors { anchor_of, has_text_below }
+import ./bylines
+import ./geometry { Area }
 import ./ledger { Reason }
 import ./photographs { Candidate }
 import ./sheet { Piece, Sheet }
@@ -205,12 +207,27 @@ fn downward(sheet: Sheet, take pieces: List<Piece>) -> List<Piece> {
   order
 }
 
-fn is_running_text(piece: Piece) -> Bool { piece.role is :body | :subhead }
+// Whether a line comes after some text. One that's centered over the columns doesn't.
+fn is_after(sheet: Sheet, line: Area, text: Area) -> Bool {
+  sheet.is_over(text, line)
+    or sheet.is_left_of(text, line) and not (sheet.ems(0.5) < text.top - line.top <= sheet.ems(4.0))
+}
+
+// A byline that could be text is read in its column, unless it heads the story. So is a job title,
+// which may be under one.
+fn is_running_text(sheet: Sheet, piece: Piece, story: [Size]) -> Bool {
+  if piece.role is :body | :subhead { return true }
+  line = piece.byline else return false
+  (piece.byline_lines is not none or not bylines.has_name(line)) and story.any(at => {
+    sheet.pieces[at].role is :body and is_after(sheet, piece.area, sheet.pieces[at].area)
+  })
+}
 
 // Headlines and pictures span columns, so they're put first, from the top down.
 fn in_reading_order(sheet: Sheet, pieces: [Size]) -> List<Piece> {
-  display = pieces.map(at => sheet.pieces[at]).filter(piece => not is_running_text(piece))
-  text = in_columns(sheet, pieces.filter(at => is_running_text(sheet.pieces[at])))
+  display =
+    pieces.map(at => sheet.pieces[at]).filter(piece => not is_running_text(sheet, piece, pieces))
+  text = in_columns(sheet, pieces.filter(at => is_running_text(sheet, sheet.pieces[at], pieces)))
   display.sorted_by(piece => (piece.area.top, piece.area.left))
     + downward(sheet, text.map(at => sheet.pieces[at]))
 }
