@@ -1,4 +1,5 @@
 import ./article { Figure }
+import ./decided { decided_outline }
 import ./export { PageBox, Style }
 import ./layouts {
   body, caption, cell, edition_of, frame, headline, outline, picture, styled, summary,
@@ -372,4 +373,25 @@ test "a byline under a picture is still its story's" {
   byline = headline("by", cell(1, 1, 323, 335), "By Ann Lee", each(8.0, 9.0))
   article = edition_of([story_with(over + [byline, text])]).articles[0]
   expect article.bylines == ["By Ann Lee"] and article.body.size == 2
+}
+
+// A story with a picture across its two columns, the body type `c` under that, and then the boxes.
+fn under_wide_picture(text: Str, boxes: List<PageBox>) -> List<PageBox> {
+  [
+    headline("h", cell(0, 2, 100, 122), "Spring comes early", 18.0),
+    picture("p", cell(0, 2, 126, 276)),
+    body("c", cell(0, 2, 280, 292), text),
+  ] + boxes
+}
+
+test "body type across a wide picture is its caption, though it doesn't end as a sentence does" {
+  (text, first_column) = each(
+    ("Geese land on the pond. (Staff photo)", "  The ice went out on Sunday."),
+    ("Crews work on Main St.", "By Ann Lee\n  The work will take six weeks."),
+    ("The bridge in 1937", "  The council will close it in May."),
+  )
+
+  pages = [under_wide_picture(text, [body("a", cell(0, 1, 300, 400), first_column)])]
+  expect edition_of(pages).articles[0].figures == [Figure { pictures: ["p.jpg"], caption: text }]
+  expect decided_outline(pages, "drop p") == ["h a", "p: dropped", "c: dropped"]
 }
