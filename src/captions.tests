@@ -1,6 +1,7 @@
 import ./article { Figure }
 import ./decided { decided_outline }
 import ./export { PageBox, Style }
+import ./geometry { Area }
 import ./layouts {
   body, caption, cell, edition_of, frame, headline, outline, picture, styled, summary,
 }
@@ -394,4 +395,62 @@ test "body type across a wide picture is its caption, though it doesn't end as a
   pages = [under_wide_picture(text, [body("a", cell(0, 1, 300, 400), first_column)])]
   expect edition_of(pages).articles[0].figures == [Figure { pictures: ["p.jpg"], caption: text }]
   expect decided_outline(pages, "drop p") == ["h a", "p: dropped", "c: dropped"]
+}
+
+// The rest draws how that box ends, and what's under it in the first column.
+table LastWords | text: Str                               | is_sentence: Bool {
+  period        | "Geese land on the pond."               | true
+  question      | "Is it spring?"                         | true
+  credited      | "Geese land on the pond. (Staff photo)" | false
+  street        | "Crews work on Main St."                | false
+  year          | "The bridge in 1937"                    | false
+  names         | "From left: Ann Lee, Jo Park"           | false
+  mid_sentence  | "The ice went out, according to"        | false
+}
+
+type Beneath =
+  | nothing
+  | indent
+  | blank_line
+  | byline
+  | byline_box
+  | subhead
+  | credit
+  | large_initial
+  | small_letter
+  | capital
+
+fn Beneath.boxes(self) -> List<PageBox> {
+  (line, column) = (cell(0, 1, 296, 307), cell(0, 1, 310, 400))
+  match self {
+    :nothing => []
+    :indent => [body("a", column, "  It is early.")]
+    :blank_line => [body("a", column, "\nIt is early.")]
+    :byline => [body("a", column, "By Ann Lee\nIt is early.")]
+    :byline_box => [body("l", line, "By Ann Lee"), body("a", column, "It is early.")]
+    :subhead => [headline("l", line, "Thaw", 9.0), body("a", column, "It is early.")]
+    :credit => [caption("l", line, "Photo by Ann Lee"), body("a", column, "  It is early.")]
+    :large_initial => [
+      headline("l", Area(20.0, 310.0, 20.0, 28.0), "T"),
+      body("a", column, "he end."),
+    ]
+    :small_letter => [body("a", column, "the warden.")]
+    :capital => [body("a", column, "Mayor Lee.")]
+  }
+}
+
+test "how a wide box of body type ends only matters if the text under it runs on" (
+  last_words: LastWords,
+  beneath: Beneath,
+  has_second_column: Bool,
+) {
+  var boxes = beneath.boxes() + [body("z", cell(4, 1, 600, 900))]
+  if has_second_column and beneath is not :nothing {
+    boxes.push(body("b", cell(1, 1, 296, 400), "or so they say."))
+  }
+
+  article = edition_of([under_wide_picture(last_words.text, boxes)]).articles[0]
+  is_caption = last_words.is_sentence or beneath is not :small_letter | :capital
+  expect article.figures[0].caption == if is_caption { last_words.text } else { "" }
+  expect article.body.any(block => block.text.contains(last_words.text)) == not is_caption
 }
