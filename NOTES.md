@@ -91,6 +91,8 @@ An em is the size of the body type, which is the type that most of the issue's t
   as the story's text. Pictures that share a caption are placed together. It's at most 120 words,
   unless most are capitalized, and only starts in lower case if it carries on from another box. A
   full notice after its last sentence, or on its last line, is its story's.
+- Body type that spans a picture isn't its caption if it's indented. How it ends only matters where the
+  first column under it runs on, with no indent, blank line or byline. It then has to end a sentence.
 - **A credit** is at most ten words. It mentions a photo, or reads like "Ann Lee/The Courier",
   "Associated Press" or "Courtesy of…", or is a name in type of at most 0.75 em. Under a picture, "By
   Ann Lee" is one if it's that small or heads no story, and a job title alone is the picture's too.

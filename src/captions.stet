@@ -135,13 +135,24 @@ fn column_width(sheet: Sheet) -> F64? {
   (try columns.max_by(piece => piece.area.height())).area.width()
 }
 
+// Only the first column tells, since the others may start anywhere in a sentence.
+fn has_text_running_on(sheet: Sheet, piece: Piece) -> Bool {
+  under = sheet.below(piece.area).map(at => sheet.pieces[at])
+  under.min_by(other => other.area.left) is some(first)
+    and first.is_kept_as(:body)
+    and not has_caption_type(sheet, first)
+    and first.byline is none
+    and first.continued_from is none
+    and not flow.is_indented(first.text)
+}
+
 // A caption in body type is known by running the whole width of a picture of several columns.
 fn spans_picture(sheet: Sheet, piece: Piece, photograph: Piece) -> Bool {
   piece.area.has_sides_of(photograph.area, sheet.slack())
     and column_width(sheet) is some(width)
     and piece.area.width() > width * 1.5
-    and prose.ends_sentence(piece.text)
     and piece.text.trim_start() == piece.text
+    and (prose.ends_sentence(piece.text) or not has_text_running_on(sheet, piece))
 }
 
 // A border between them parts them, unless it's just the picture's own, or the caption's. So does
