@@ -269,3 +269,22 @@ test "whatever its headline says, a story is one article and has no part of anot
     expect edition.articles[at].boxes.sorted() == kept.sorted()
   }
 }
+
+const italic_14 = Style { font: "Helvetica", size: 14.0, is_italic: true }
+
+test "a repeated quote in single marks is removed from the top of its story's second column" {
+  quote = each("‘We cannot wait for another winter.’", "'We cannot wait for another winter.'")
+  page: List<PageBox> = [
+    headline("h", cell(0, 2, 100, 122), "Library adds hours", 18.0),
+    body(
+      "a",
+      cell(0, 1, 126, 226),
+      "  The board met on Monday.\n  “We cannot wait for another\nwinter,” Lee said.",
+    ),
+    styled("q", cell(1, 1, 126, 176), quote, italic_14),
+    body("b", cell(1, 1, 182, 226), "  The town will pay for it."),
+  ]
+
+  expect outline([page]) == ["h a b", "q: repeated_quote"]
+  expect summary([page]) == "1 article, 0 boxes not placed, 1 removed, 0 to check"
+}
