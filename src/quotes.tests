@@ -288,3 +288,61 @@ test "a repeated quote in single marks is removed from the top of its story's se
   expect outline([page]) == ["h a b", "q: repeated_quote"]
   expect summary([page]) == "1 article, 0 boxes not placed, 1 removed, 0 to check"
 }
+
+// The rest draws a quote that its story repeats, and sets it in each kind of mark.
+table Excerpt | text: Str {
+  sentence    | "<We cannot wait for another winter.>"
+  fragment    | "<We cannot wait>"
+  apostrophes | "<The farmers’ market won’t last.>"
+  shortened   | "<We cannot wait … another winter.>"
+  speaker     | "<We cannot wait,> says Lee."
+  two_parts   | "<We cannot wait,> Lee said. <The farmers’ market won’t last.>"
+  signed      | "<We cannot wait.>\n— Ann Lee"
+}
+
+type Position = second_column | middle_column | in_column | at_foot | beside
+type Source = before | after | next_page
+type QuoteSize = Int where 11 <= it <= 16
+
+data Pulled {
+  excerpt: Excerpt,
+  position: Position,
+  source: Source,
+  size: QuoteSize,
+  is_italic: Bool,
+}
+
+fn Pulled.outline(self, open: Str, close: Str) -> List<Text> {
+  said =
+    "\n  “We cannot wait for another\nwinter,” Ann Lee said. “The\nfarmers’ market won’t last.”"
+  text = @excerpt.text.replace("<", open).replace(">", close)
+  style = Style { font: "Helvetica", size: F64(@size), is_italic: @is_italic }
+  (span, quote, rest) = match @position {
+    :second_column => (2, cell(1, 1, 126, 176), cell(1, 1, 182, 300))
+    :middle_column => (3, cell(1, 1, 126, 176), cell(1, 1, 182, 300))
+    :in_column => (1, cell(0, 1, 304, 354), cell(0, 1, 360, 400))
+    :at_foot => (2, cell(0, 1, 304, 354), cell(1, 1, 126, 354))
+    :beside => (2, cell(2, 1, 200, 250), cell(1, 1, 126, 300))
+  }
+
+  parts = Source.all.map(
+    source => "  The board met on Monday, as it does each week."
+      + if source == @source { said } else { "" }
+  )
+  outline([
+    [
+      headline("h", cell(0, span, 100, 122), "Library adds hours", 18.0),
+      body("a", cell(0, 1, 126, 300), parts[0]),
+      styled("q", quote, text, style),
+      body("b", rest, parts[1] + "\nSee HOURS, page 2"),
+    ],
+    [body("x", cell(0, 1, 126, 300), "HOURS from page 1\n" + parts[2])],
+  ])
+}
+
+test "a repeated quote is removed in single marks wherever it is in double ones" (pulled: Pulled) {
+  (open, close) = each(("‘", "’"), ("'", "'"))
+  in_double = pulled.outline("“", "”")
+  if in_double.has("q: repeated_quote") { expect pulled.outline(open, close) == in_double }
+  if pulled.size >= 12 and pulled.is_italic { expect in_double == ["h a b x", "q: repeated_quote"] }
+}
