@@ -129,6 +129,10 @@ An em is the size of the body type, which is the type that most of the issue's t
   or of one like "a.m.", opens with a quoted title and goes on, or is repeated in the first paragraph
   under it. That takes a new sentence under it, past any picture, deck or subhead, and a story that
   doesn't repeat it elsewhere, on any of its pages.
+- **Single marks,** curly or straight, count as double ones if the story repeats the words. If it
+  doesn't, the box is read as if the marks showed nothing, since a headline has them too. So is one that
+  opens with a quoted title. One that only the first paragraph under it repeats is a headline by the rule
+  above, unless it's directly under a larger one.
 - **A pull quote** that its article doesn't repeat word for word is kept, after the text. So is one
   that's signed after a dash, in its box or the next, unless the article's text has the name's last
   word before any comma, ignoring case and a final 's. A name is one word, two such as "The mayor", or

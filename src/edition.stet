@@ -20,12 +20,11 @@ import ./marks { Marks }
 import ./moves
 import ./outcomes
 import ./quotes
-import ./repeats { Quote }
+import ./repeats { body_of, quote_at }
 import ./roles { Hindsight }
 import ./sheet { Piece, Sheet }
 import ./short_notices
 import ./stories { Story }
-import ./wording { Paragraph }
 import ./words { WordList }
 
 pub data Unplaced { id: Text, page: Text, reason: Reason, text: Text, picture: Text? }
@@ -223,29 +222,18 @@ fn read_marks(issue: Issue, list: WordList, decided: [Decision]) -> Marks {
   Marks { ..marked, news: marks.news_in(decided, pieces) }
 }
 
-fn body_of(pieces: [Piece], draft: Draft, list: WordList) -> List<Paragraph> {
-  texts = draft.boxes.filter(box => pieces[box].role is :body).map(box => pieces[box].text)
-  wording.paragraphs_of(texts, list)
-}
-
-// A pull quote with the line under it, if that's a box of its own.
-fn quote_at(pieces: [Piece], box: Size, list: WordList) -> Quote {
-  under = pieces.filter(piece => piece.leader == box and piece.role is :attribution)
-  Quote(([pieces[box].text] + under.map(piece => piece.text)).join("\n"), list)
-}
-
 fn repeated_quotes(pieces: [Piece], draft: Draft, list: WordList) -> List<Size> {
   // Only a pull quote is removed this way, and only if the text of its own article repeats it.
   claim every box in result {
     draft.boxes.has(box)
       and pieces[box].role is :quote
-      and repeats.is_repeated(quote_at(pieces, box, list), body_of(pieces, draft, list))
+      and repeats.is_repeated(quote_at(pieces, box, list), body_of(pieces, draft.boxes, list))
   }
 
   pulled = draft.boxes.filter(box => pieces[box].role is :quote)
   if pulled.is_empty() { return [] }
 
-  story = body_of(pieces, draft, list)
+  story = body_of(pieces, draft.boxes, list)
   pulled.filter(box => repeats.is_repeated(quote_at(pieces, box, list), story))
 }
 

@@ -4,6 +4,7 @@ import ./chains { Draft }
 import ./export { Issue }
 import ./flow { Flow }
 import ./quotes
+import ./repeats { body_of, quote_at }
 import ./sheet { Piece }
 import ./words { WordList }
 
@@ -48,6 +49,12 @@ fn groups_of(issue: Issue, drafts: [Draft]) -> List<List<Size>> {
   drafts.map(draft => draft.boxes) + left_over
 }
 
+// A quote that's in no story has none to repeat it, and may be the headline that its text lacks.
+fn is_repeated_by(group: [Size], pieces: [Piece], box: Size, list: WordList) -> Bool {
+  pieces[box].left_out is none
+    and repeats.is_repeated(quote_at(pieces, box, list), body_of(pieces, group, list))
+}
+
 pub fn find(issue: Issue, pieces: [Piece], drafts: [Draft], list: WordList) -> List<Size> {
   claim every box in result {
     pieces.any(piece => piece.box == box and piece.may_head is not none)
@@ -57,10 +64,17 @@ pub fn find(issue: Issue, pieces: [Piece], drafts: [Draft], list: WordList) -> L
   for group in groups_of(issue, drafts) {
     for box in group {
       quote = pieces[box]
-      first = quote.may_head else continue
+      doubt = quote.may_head else continue
+      if doubt.has_only_single_marks and not is_repeated_by(group, pieces, box, list) {
+        found.push(quote.box)
+        continue
+      }
+
+      first = doubt.text else continue
       story = group.map(other => pieces[other])
       (paragraph, elsewhere) = split_story(issue, story, quote, pieces[first], list)
-      if quotes.is_headline(quote.text, paragraph, elsewhere) { found.push(quote.box) }
+      text = quotes.with_double_marks(quote.text)
+      if quotes.is_headline(text, paragraph, elsewhere) { found.push(quote.box) }
     }
   }
 

@@ -2,7 +2,7 @@
 import unicode
 import ./flow
 import ./prose
-import ./sheet { Piece, Sheet }
+import ./sheet { Doubt, Piece, Sheet }
 
 const quote_scale = 1.15
 const max_attribution_words = 12
@@ -149,6 +149,39 @@ fn opens_with_title(text: Str) -> Bool {
     and quotes_a_title(text)
 }
 
+// Puts speech that opens with a single mark in double ones. An apostrophe only closes it after
+// punctuation, or as the last mark, so that the one in "the farmers’ market" doesn't.
+pub fn with_double_marks(text: Str) -> Text {
+  if unicode.trim(text).chars.first() is not some('‘' | '\'') { return text }
+
+  chars = text.char_list()
+  var doubled = "", is_inside = false
+  for at, c in chars {
+    before = chars.get(at - 1) else ' '
+    opens = not is_inside and c is '‘' | '\'' and before.is_space()
+    closes = is_inside
+      and ends_word(chars, at)
+      and (before is ',' | '.' | '!' | '?' | '…' or not has_closing_mark(chars[at + 1..]))
+    doubled.push_char(if opens { '“' } else if closes { '”' } else { c })
+    if opens or closes { is_inside = opens }
+  }
+
+  if is_inside or opens_with_title(doubled) { text } else { doubled }
+}
+
+fn ends_word(chars: [Char], at: Size) -> Bool {
+  prose.is_apostrophe(chars[at])
+    and not (chars.get(at + 1) is some(next) and unicode.is_letter(next))
+}
+
+fn has_closing_mark(chars: [Char]) -> Bool {
+  for at in 0..chars.size {
+    if ends_word(chars, at) { return true }
+  }
+
+  false
+}
+
 // A headline may be a quotation too, but then it's in bold, and it isn't a sentence.
 fn is_marked_as_quote(piece: Piece, splits_sentence: Bool) -> Bool {
   if without_attribution(piece.text) != piece.text { return true }
@@ -264,6 +297,26 @@ fn may_head(sheet: Sheet, quote: Piece) -> Size? {
   if has_new_sentence_under(sheet, quote, text) { text.box } else { none }
 }
 
+fn is_quote_in_double_marks(sheet: Sheet, piece: Piece) -> Bool {
+  if not is_display_text(sheet, piece) { return false }
+  text = with_double_marks(piece.text)
+  text != piece.text and is_pull_quote(sheet, Piece { ..piece, text })
+}
+
+fn doubt_about(sheet: Sheet, quote: Piece) -> Doubt? {
+  if is_pull_quote(sheet, quote) { return Doubt { text: try may_head(sheet, quote) } }
+
+  // Directly under a larger headline, the text that follows it already has one.
+  is_under_headline = sheet.above(quote.area).any(at => {
+    sheet.pieces[at].is_kept_as(:headline) and sheet.pieces[at].style.size > quote.style.size
+  })
+
+  Doubt {
+    text: if is_under_headline { none } else { may_head(sheet, quote) },
+    has_only_single_marks: true,
+  }
+}
+
 // Settles it for a quote that may head the text under it. `paragraph` is the first of that text,
 // and `elsewhere` is the rest of the story that the quote would be in.
 pub fn is_headline(text: Str, paragraph: Str, elsewhere: Str) -> Bool {
@@ -287,12 +340,15 @@ pub fn find(edit sheet: Sheet, headlines: Set<Size>) {
   }
 
   found = sheet
-    .find_all(piece => not headlines.has(piece.box) and is_pull_quote(sheet, piece))
-    .map(at => (at, may_head(sheet, sheet.pieces[at])))
-  for (at, text) in found {
+    .find_all(piece => {
+      not headlines.has(piece.box)
+        and (is_pull_quote(sheet, piece) or is_quote_in_double_marks(sheet, piece))
+    })
+    .map(at => (at, doubt_about(sheet, sheet.pieces[at])))
+  for (at, doubt) in found {
     if sheet.pieces[at].role is :attribution { continue }
     sheet.pieces[at].role = :quote
-    sheet.pieces[at].may_head = text
+    sheet.pieces[at].may_head = doubt
     for under in sheet.below(sheet.pieces[at].area) {
       speaker = sheet.pieces[under]
       if speaker.needs_story() and gives_speaker(sheet, speaker) {

@@ -346,3 +346,49 @@ test "a repeated quote is removed in single marks wherever it is in double ones"
   if in_double.has("q: repeated_quote") { expect pulled.outline(open, close) == in_double }
   if pulled.size >= 12 and pulled.is_italic { expect in_double == ["h a b x", "q: repeated_quote"] }
 }
+
+test "only the marks around speech are doubled" {
+  expect with_double_marks("‘The farmers’ market won’t last’") == "“The farmers’ market won’t last”"
+  expect with_double_marks("'No,' Lee said. 'Get 'em.'") == "“No,” Lee said. “Get 'em.”"
+  text = each("‘Annie’ opens Friday", "'Tis the season", "Lee says ‘no’", "’87 budget passes", "")
+  expect with_double_marks(text) == text
+}
+
+test "a headline in single marks stays one if its story doesn't repeat it, or only opens with it" {
+  (title, text) = each(
+    ("‘We will rebuild’", "  The barn burned."),
+    ("'We will rebuild.'", "  The barn burned."),
+    ("‘We will rebuild’", "  “We will rebuild,” Cruz said.\n  The barn burned."),
+    ("‘Annie’ opens Friday", "  It is a play.\n  “Annie” opens Friday at school."),
+  )
+
+  expect outline([story_around([styled("t", cell(0, 1, 310, 375), title, italic_14)], text)])
+    == ["h a", "t b"]
+}
+
+test "so does one under a photograph, whose text would have no headline without it" {
+  expect outline([
+    [
+      picture("p", cell(0, 1, 100, 200)),
+      caption("c", cell(0, 1, 202, 212)),
+      styled("t", cell(0, 1, 216, 246), "‘We will rebuild.’", italic_14),
+      body("a", cell(0, 1, 250, 400), "  The barn burned.\n  “We will rebuild,” Cruz said."),
+    ],
+  ]) == ["p c t a"]
+}
+
+test "atop a column, single marks only remove what the story repeats, even in the next paragraph" {
+  (text, expected) = each(
+    ("  “We cannot wait,” Lee said.", "h a b|q: repeated_quote"),
+    ("  “We can wait,” Lee said.", "h a|q b"),
+  )
+
+  expect outline([
+    [
+      headline("h", cell(0, 2, 100, 122), "Library adds hours", 18.0),
+      body("a", cell(0, 1, 126, 226)),
+      styled("q", cell(1, 1, 126, 176), "‘We cannot wait’", italic_14),
+      body("b", cell(1, 1, 182, 226), text),
+    ],
+  ]).join("|") == expected
+}

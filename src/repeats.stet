@@ -2,6 +2,7 @@
 import unicode
 import ./prose
 import ./quotes
+import ./sheet { Piece }
 import ./wording { Paragraph, Word }
 import ./words { WordList }
 
@@ -21,7 +22,7 @@ fn stretches_of(text: Str, list: WordList) -> List<List<Word>> {
 pub fn Quote.new(printed: Str, list: WordList) -> Quote {
   (said, signature) = quotes.split_off_name(printed)
   signer = wording.words_of(wording.joined(signature, list), list).last()
-  text = wording.joined(said, list)
+  text = wording.joined(quotes.with_double_marks(said), list)
   parts = unicode.split_where(text, prose.is_double_quote)
   var quote = Quote { whole: stretches_of(text, list), quoted: [], names: [], signer }
   for at, part in parts {
@@ -35,6 +36,17 @@ pub fn Quote.new(printed: Str, list: WordList) -> Quote {
   }
 
   quote
+}
+
+pub fn body_of(pieces: [Piece], boxes: [Size], list: WordList) -> List<Paragraph> {
+  texts = boxes.filter(box => pieces[box].role is :body).map(box => pieces[box].text)
+  wording.paragraphs_of(texts, list)
+}
+
+// A pull quote with the line under it, if that's a box of its own.
+pub fn quote_at(pieces: [Piece], box: Size, list: WordList) -> Quote {
+  under = pieces.filter(piece => piece.leader == box and piece.role is :attribution)
+  Quote(([pieces[box].text] + under.map(piece => piece.text)).join("\n"), list)
 }
 
 spec fn is_same_word(a: Word, b: Word) -> Bool {

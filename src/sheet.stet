@@ -24,6 +24,12 @@ pub type Role =
   | quote
   | attribution  // who said a quote
 
+// How a pull quote could turn out to be a headline instead.
+pub data Doubt {
+  text: Size?,                          // the box of text under it that it could head
+  has_only_single_marks: Bool = false,  // which a headline has too, so its story has to repeat it
+}
+
 // What's known about a box so far.
 pub data Piece {
   box: Size,     // a position in Issue.boxes
@@ -39,10 +45,10 @@ pub data Piece {
   byline_lines: Text? = none,
   continued_from: Notice? = none,
   continues_on: Notice? = none,
-  has_short_notice: Bool = false,  // continues_on is from a line that could be an index's
+  has_short_notice: Bool = false,   // continues_on is from a line that could be an index's
   has_run_in_notice: Bool = false,  // continues_on shared a line with the text
-  notice_from: Size? = none,  // the caption that prints a photograph's continues_on
-  may_head: Size? = none,  // the box of text under a pull quote that could instead be its headline
+  notice_from: Size? = none,        // the caption that prints a photograph's continues_on
+  may_head: Doubt? = none,
   doubtful_opening: Text? = none,  // its large initial and the next word, if a space may part them
   // a box that stands for each advertisement that it was taken for part of
   adverts: List<Size> = [],
