@@ -377,3 +377,20 @@ test "over any history, the editor's files stay, and the rest are as in a new fo
     }
   })
 }
+
+fn loses_source(names: Str, folder: Str) -> Text {
+  "this run would remove pictures from {folder}, which is its source, "
+    + "so name a copy of that folder for --pictures: {names}"
+}
+
+test "a dropped picture isn't removed from the folder that's named as the source" with scenarios {
+  with_tool(() => {
+    expect run_command("{with_geese} --out site")
+      == CommandResult { stdout: "2 articles, 0 boxes not placed, 1 removed, 0 to check\n" }
+    expect_refusal(
+      "{plain} --pictures site/pictures --decisions second.txt --again",
+      2,
+      loses_source("geese.jpg", "site/pictures"),
+    )
+  })
+}
