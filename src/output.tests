@@ -394,3 +394,53 @@ test "a dropped picture isn't removed from the folder that's named as the source
     )
   })
 }
+
+// The rest draws runs whose source may be the site's own copies, under any name.
+table Source | spelled: Text              | folder: Text {
+  scans      | "scans"                    | "scans"
+  copies     | "site/pictures"            | "site/pictures"
+  dotted     | "./site/../site/pictures/" | "site/pictures"
+  linked     | "shortcut"                 | "site/pictures"
+  via_link   | "current/pictures"         | "site/pictures"
+  subfolder  | "site/pictures/1987"       | "site/pictures/1987"
+}
+
+table Choice | lines: Text {
+  undecided  | ""
+  geese      | "publish geese Spring comes early"
+  span       | "place span h\ndrop geese"
+  every_one  | "publish geese Spring comes early\nplace span h\nplace logo h"
+}
+
+data Sourced { source: Source, choice: Choice }
+type SourcedRuns = List<Sourced> where it.size <= 4
+
+test "no run removes a picture that the export names from its source" (runs: SourcedRuns)
+    with scenarios {
+  with_tool(() => {
+    // The export has a picture in the subfolder, and another of that name outside it.
+    write_file("issue.json", bridge_issue.replace("logo.jpg", "1987/geese.jpg"))
+    write_file("scans/1987/geese.jpg", "older geese")
+    write_file("chosen.txt", "issue March 12, 1987\n{Choice.every_one.lines}")
+    expect again("{plain} --pictures scans --decisions chosen.txt").exit_code == 0
+    main_host().run_function(() => {
+      file_details.make_symlink("site/pictures", "shortcut")
+      file_details.make_symlink("site", "current")
+    })
+
+    for run in runs {
+      write_file("chosen.txt", "issue March 12, 1987\n{run.choice.lines}")
+      (site, source) = (files_in("site"), files_in(run.source.folder))
+      outcome = again("{plain} --pictures {run.source.spelled} --decisions chosen.txt")
+      for name in ["geese.jpg", "span.jpg", "1987/geese.jpg"] {
+        if source.has(name) {
+          expect files_in(run.source.folder).get(name) == source.get(name)
+        }
+      }
+
+      if outcome.exit_code != 0 {
+        expect outcome.exit_code == 2 and run.source is not :scans and files_in("site") == site
+      }
+    }
+  })
+}
