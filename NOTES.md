@@ -1,10 +1,7 @@
 # Notes
 
 ## Open questions about the spec
-1. Is a page or a copied picture mine once I've changed it? It's taken to be, so by rule 6 `--again`
-   refuses the run, until I move that file out of the folder or delete it.
-2. Should `--again` remove a picture that I put in pictures/ myself, once no article uses it? The
-   ticket says that it mustn't linger, but rule 6 outranks that. It stays, and the run names it.
+None.
 
 ## Rules that must always hold
 1. Nothing goes missing or appears twice: whatever I decide, every box is in one article, or in the
@@ -30,6 +27,7 @@
     lower.
 14. A line of body type that opens with a small "by", after a story's first text, is never a byline,
     even if it's only there because I've placed or joined it.
+15. No run removes a picture that the export names from the `--pictures` folder.
 
 ## Other rules
 An em is the size of the body type, which is the type that most of the issue's text is in.
@@ -202,6 +200,8 @@ An em is the size of the body type, which is the type that most of the issue's t
   each such file. A link is never followed, and counts as a file of mine.
 - A file that's just what the run would write is never in the way. Such a page counts as the
   command's, but a picture of mine stays mine.
+- A run that would break rule 15 is refused with exit code 2, and names each such picture. A copy that
+  the export no longer names is still removed, and a hard link in another folder counts as another file.
 - What I've deleted is written again. Without `--pictures`, those that were copied before are removed.
   So is a folder that held copies, once it's empty.
 - A run that failed or was stopped is finished by running it with `--again`, which also removes the

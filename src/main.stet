@@ -95,7 +95,7 @@ fn earlier_run(options: Options, paper: Str, date: Str) -> Inventory? {
 fn find_originals(options: Options, edit edition: Edition) -> Originals? {
   folder = io.Folder.open_to_read((try options.pictures).path())
   names = pictures.look_for(edit edition, folder)
-  Originals { folder, names }
+  Originals { folder, names, exported: pictures.all_in(edition) }
 }
 
 // It's none for an ordinary run.
@@ -112,6 +112,21 @@ fn plan_renewal(options: Options, edition: Edition, made: Output, out: io.Folder
       InTheWay(mine) => "this run would overwrite or remove what you've changed or added, "
         + "so move these out of {options.out.text()} first: {mine.paths.join(", ")}"
     })
+  }
+}
+
+// The copies of an earlier run are the editor's originals once `--pictures` names their folder.
+fn check_source_is_kept(options: Options, originals: Originals?, out: io.Folder, plan: Renewal) {
+  (some(source), some(found)) = (options.pictures, originals) else return
+  lost = found.lost_with(plan.removed.map(entry => entry.0), out) catch e {
+    fail Failure.cannot_start("{e}")
+  }
+
+  if not lost.is_empty() {
+    fail Failure.cannot_start(
+      "this run would remove pictures from {source.text()}, which is its source, "
+        + "so name a copy of that folder for --pictures: {lost.join(", ")}"
+    )
   }
 }
 
@@ -142,6 +157,7 @@ fn write_edition(options: Options, edition: Edition, originals: Originals?) {
   // Another run may have written there since the folder was first checked.
   _lock = take_turn(out) catch e { fail incomplete(e) }
   if plan_renewal(options, edition, made, out) is some(plan) {
+    check_source_is_kept(options, originals, out, plan)
     made.write_again(originals, out, plan) catch e { fail incomplete(e) }
     for path in pictures.unused_among(plan.left_alone, edition) {
       io.print_error("articles: no article uses {path}, but it's yours, so it's still there")

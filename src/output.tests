@@ -444,3 +444,21 @@ test "no run removes a picture that the export names from its source" (runs: Sou
     }
   })
 }
+
+test "the site's own pictures can be the source of a run that removes none of them" with scenarios {
+  with_tool(() => {
+    expect again(with_geese).exit_code == 0
+    expect again(with_geese.replace("scans", "site/pictures")).exit_code == 0
+    expect files_in("site") == fresh(with_geese)
+  })
+}
+
+test "a picture that's in no article needn't be within reach" with scenarios {
+  name = each("locked/logo.jpg", "../logo.jpg", "span.jpg/logo.jpg", "logo".repeat(99)[..])
+  with_tool(() => {
+    write_file("issue.json", bridge_issue.replace("logo.jpg", name))
+    write_file("scans/locked/logo.jpg", "logo")
+    main_host().run_function(() => file_details.chmod("scans/locked", 0))
+    expect again(with_geese).exit_code == 0 and again(without_geese).exit_code == 0
+  })
+}

@@ -5,8 +5,8 @@ import ./article { Article, Warning }
 import ./edition { Edition }
 import ./inventory { Items, pictures_folder }
 
-// The pictures to copy.
-pub data Originals { folder: io.Folder, names: Set<Text> }
+// `names` has the pictures to copy, and `exported` all that the export names.
+pub data Originals { folder: io.Folder, names: Set<Text>, exported: Set<Text> }
 
 fn path_of(name: Str) -> Text { "{pictures_folder}/{name}" }
 
@@ -34,6 +34,30 @@ pub fn look_for(edit edition: Edition, source: io.Folder) -> Set<Text> {
   }
 
   found
+}
+
+pub fn all_in(edition: Edition) -> Set<Text> {
+  Set.of(edition.articles.flat_map(names_in) + edition.unplaced.filter_map(entry => entry.picture))
+}
+
+// A file as one folder has it, whatever path leads there. Removing a hard link that's in another
+// folder doesn't remove this one.
+data Entry { device: Int, folder: Int, file: Int }
+
+fn entry_at(top: io.Folder, path: Str) -> Entry? {
+  if not is_there(top, path) { return none }
+  folder = try top.stat(if path.cut_last('/') is (over, some(_)) { over } else { "" })
+  Entry { device: folder.device, folder: folder.inode, file: (try top.stat(path)).inode }
+}
+
+// The export's pictures that would be gone from their source if `paths` were removed from `out`.
+pub fn Originals.lost_with(self, paths: [Text], out: io.Folder) -> List<Text> {
+  removed = Set.of(paths.filter_map(path => entry_at(out, path)))
+  @exported.keys().filter(name => {
+    // No run needs to read a picture that's in no article.
+    found = entry_at(@folder, name) catch io.Error { reason: :denied, .. } { none }
+    found is some(entry) and removed.has(entry)
+  })
 }
 
 // Those of `paths` that are in the pictures' folder, but in no article. A hidden file, such as a

@@ -35,6 +35,26 @@ expect_exit 2 "$PROGRAM" issue.json --words words.txt --again --out site
 expect_text err 'out of site first: report.txt'
 test -L site/report.txt
 
+# A source is known on the real disk under any name, but hard links to its pictures are another one.
+mkdir scans
+echo geese > scans/geese.jpg
+echo '{"paper": "Courier", "date": "1987-03-12", "pages": [{"page": 1, "width": 630, "height": 900,
+  "boxes": [{"id": "p", "x": 20, "y": 100, "width": 290, "height": 99, "picture": "geese.jpg"}]}]}' \
+  > geese.json
+printf 'issue 1987-03-12\npublish p Geese\n' > publish.txt
+expect_exit 0 "$PROGRAM" geese.json --words words.txt --pictures scans --decisions publish.txt --out birds
+ln -s birds/pictures shortcut
+for source in birds/pictures "$PWD/birds/../birds/pictures/" shortcut; do
+  expect_exit 2 "$PROGRAM" geese.json --words words.txt --pictures "$source" --again --out birds
+  expect_text err geese.jpg
+done
+
+mkdir linked
+ln birds/pictures/geese.jpg linked
+expect_exit 0 "$PROGRAM" geese.json --words words.txt --pictures linked --again --out birds
+test -f linked/geese.jpg
+test ! -e birds/pictures/geese.jpg
+
 expect_exit 2 "$PROGRAM" missing --words words.txt --out other
 expect_text err 'no such file or folder'
 
