@@ -40,6 +40,7 @@ table Lookalike | before: Str          | line: Str                 | after: Str 
 type Resumption =
   | next_column
   | higher_column
+  | beside_subhead
   | uncovered_column
   | under_story
   | under_quote
@@ -77,6 +78,10 @@ fn Resumed.edition(self) -> Edition {
     :higher_column => edition_of([
       [wide, body("a", cell(0, 1, 210, 300), text)] + figure("p", 0, 126) + @rest(1, 126),
     ])
+    :beside_subhead => edition_of([
+      [wide, bold_line("s", 0, 126, "Repairs"), body("a", cell(0, 1, 140, 300), text)]
+        + @rest(1, 126),
+    ])
     :uncovered_column => edition_of([front + @rest(1, 126)])
     :under_story => edition_of([front + @rest(0, 228)])
     :under_quote => edition_of([front + [pull_quote("q", 0, 230)] + @rest(0, 270)])
@@ -108,7 +113,7 @@ test "wherever a story resumes, no words of its sentences become a byline" (resu
 
   [article] = resumed.edition().articles else panic("expected one article")
   expect article.bylines.is_empty()
-  expect article.body.map(block => block.text).join(" ")
+  expect article.body.filter(block => not block.is_subhead).map(block => block.text).join(" ")
     == unicode.words("{opening}{words.before} {words.line} {words.after} That is all.").join(" ")
 }
 
@@ -173,4 +178,15 @@ test "a line that's put back after a move is there once, with its line breaks" {
     + [body("b", cell(3, 1, 600, 700), "by the State Highway\nDepartment.\n\n")]
   expect decide([page], "place b a").articles[0].body.map(block => block.text)
     == ["It was inspected by the State Highway Department."]
+}
+
+test "a story's last line isn't a byline because the first column starts lower" {
+  over: List<PageBox> = each(List<PageBox>(), [bold_line("by", 0, 126, "By Jo Park")])
+  page = over + [
+    headline("h", cell(0, 2, 100, 122)),
+    body("a", cell(0, 1, 140, 226), "  The plan was opposed"),
+    body("b", cell(1, 1, 126, 137), "by Councilman Tom Cruz."),
+  ]
+
+  expect bylines_of(page) == [over.map(box => box.text)]
 }

@@ -207,10 +207,21 @@ fn downward(sheet: Sheet, take pieces: List<Piece>) -> List<Piece> {
   order
 }
 
-// Whether a line comes after some text. One that's centered over the columns doesn't.
-fn is_after(sheet: Sheet, line: Area, text: Area) -> Bool {
-  sheet.is_over(text, line)
-    or sheet.is_left_of(text, line) and not (sheet.ems(0.5) < text.top - line.top <= sheet.ems(4.0))
+// Whether a line comes after some of its story's text. One that's centered over the columns
+// doesn't, and is known by having more of the story under it, and nothing beside it in those on its
+// left.
+fn is_after_text(sheet: Sheet, line: Area, story: [Size]) -> Bool {
+  texts = story.filter(at => sheet.pieces[at].role is :body).map(at => sheet.pieces[at].area)
+  if texts.any(text => sheet.is_over(text, line)) { return true }
+
+  edge = texts.filter(text => sheet.is_left_of(text, line)).map(text => text.left).min()
+    else return false
+  not story.any(at => sheet.is_over(line, sheet.pieces[at].area)) or sheet.pieces.any(other => {
+    other.is_solid()
+      and other.area.right > edge
+      and sheet.is_left_of(other.area, line)
+      and other.area.shared_height(line) > sheet.slack() / 2.0
+  })
 }
 
 // A byline that could be text is read in its column, unless it heads the story. So is a job title,
@@ -218,9 +229,8 @@ fn is_after(sheet: Sheet, line: Area, text: Area) -> Bool {
 fn is_running_text(sheet: Sheet, piece: Piece, story: [Size]) -> Bool {
   if piece.role is :body | :subhead { return true }
   line = piece.byline else return false
-  (piece.byline_lines is not none or not bylines.has_name(line)) and story.any(at => {
-    sheet.pieces[at].role is :body and is_after(sheet, piece.area, sheet.pieces[at].area)
-  })
+  (piece.byline_lines is not none or not bylines.has_name(line))
+    and is_after_text(sheet, piece.area, story)
 }
 
 // Headlines and pictures span columns, so they're put first, from the top down.
