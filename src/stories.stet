@@ -107,11 +107,10 @@ fn find_owners(sheet: Sheet) -> List<Owner> {
   }
 
   var owners = follow_anchors(sheet, [])
+  texts = sheet.find_all(piece => piece.role is :body)
   tucked = sheet
     .find_all(piece => piece.continued_from is not none)
-    .filter(notice => sheet
-      .find_all(piece => piece.role is :body)
-      .any(text => { is_taken_by(sheet, owners, text, notice) }))
+    .filter(notice => texts.any(text => is_taken_by(sheet, owners, text, notice)))
 
   // Those continuations give up the headlines over them. Text that one still has is reported.
   if not tucked.is_empty() {
