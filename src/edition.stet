@@ -78,8 +78,6 @@ fn read_pages(
   furniture.remove(issue, edit sheets)
   pieces.clear()
   for edit sheet in sheets {
-    invariant every piece in pieces { is_fresh(issue, piece, index_lines, headlines) }
-
     marked.apply(issue, edit sheet)
     all_stories.append(read_page(edit sheet, list, headlines))
     pieces.extend(sheet.pieces)

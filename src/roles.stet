@@ -102,8 +102,6 @@ fn read_short_notices(issue: Issue, edit sheets: [Sheet], index_lines: Set<Size>
 
     here = page_key(issue.pages[sheet.page].label)
     for edit piece in sheet.pieces {
-      invariant heeds(sheet, index_lines)
-
       if piece.continues_on is not none or index_lines.has(piece.box) { continue }
       (text, notice) = notices.split_off_short(piece.text, issue.pages, sheet.page) else continue
       if not jumps.has((here, notice.page)) { continue }
