@@ -82,14 +82,6 @@ fn is_taken_by(sheet: Sheet, owners: [Owner], text: Size, notice: Size) -> Bool 
     and sheet.comes_before(sheet.pieces[text], sheet.pieces[notice])
 }
 
-fn is_taken(sheet: Sheet, owners: [Owner], text: Size) -> Bool {
-  for notice in 0..owners.size {
-    if is_taken_by(sheet, owners, text, notice) { return true }
-  }
-
-  false
-}
-
 fn find_owners(sheet: Sheet) -> List<Owner> {
   // No continuation takes body text that's left of its notice, and starts no lower.
   claim result.size == sheet.pieces.size
@@ -117,9 +109,22 @@ fn find_owners(sheet: Sheet) -> List<Owner> {
     owners = follow_anchors(sheet, tucked.map(at => sheet.pieces[at]))
   }
 
-  List.filled_by(owners.size, at => {
-    if is_taken(sheet, owners, at) { Owner.nobody(:several_stories) } else { owners[at] }
-  })
+  var kept = copy owners
+  for notice, piece in sheet.pieces {
+    invariant kept.size == owners.size
+    invariant every at, owner in kept {
+      owner is :nobody(_)
+        or owner == owners[at]
+          and every done in 0..notice { not is_taken_by(sheet, owners, at, done) }
+    }
+
+    if piece.continued_from is none { continue }
+    kept = List.filled_by(kept.size, at => {
+      if is_taken_by(sheet, owners, at, notice) { Owner.nobody(:several_stories) } else { kept[at] }
+    })
+  }
+
+  kept
 }
 
 // Finds the stories of the pictures and quotes that stand free, now that the stories' shapes are
