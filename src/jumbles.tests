@@ -8,6 +8,7 @@ pub type Kind =
   | text
   | half_sentence
   | byline
+  | false_byline
   | leaving
   | run_in_notice
   | laid_notice
@@ -17,6 +18,7 @@ pub type Kind =
   | titled_photograph
   | bare_picture
   | quote
+  | single_quote
   | own_quote
   | signed_quote
   | subhead
@@ -44,6 +46,7 @@ pub fn boxes_for(id: Str, thrown: Thrown) -> List<PageBox> {
       :text => body(id, area, "This is {id} and it is the longest text of all that are here.")
       :half_sentence => body(id, area, "and {id} said the")
       :byline => body(id, area, "By Ann {id}")
+      :false_byline => body(id, area, "by Mayor {id}")
       :leaving => body(id, area, "So {id} said\nSee BRIDGE, page {other_page}")
       :run_in_notice => body(id, area, "So {id} said\nof it (Continued on page {other_page})")
       :laid_notice => body(id, foot, "See BRIDGE, page {other_page}")
@@ -64,6 +67,7 @@ pub fn boxes_for(id: Str, thrown: Thrown) -> List<PageBox> {
       }
       :bare_picture => picture(id, area)
       :quote => headline(id, area, "“It is the longest text.”", 14.0)
+      :single_quote => headline(id, area, "‘It is the longest text.’", 14.0)
       :own_quote => headline(id, area, "“Only {id} says so.”", 14.0)
       :signed_quote => {
         return [

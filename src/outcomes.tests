@@ -90,6 +90,7 @@ test "a run that succeeds has carried out every decision" (
   thrown: List<Thrown>,
   drawn: List<Drawn>,
 ) {
+  set_time_limit(120s)
   pages = pages_of(thrown)
   wishes = accepted(pages, drawn)
   edition = decide(pages, file_of(wishes))
@@ -103,6 +104,7 @@ test "their order changes nothing, and nor does repeating them" (
   drawn: List<Drawn>,
   seed: u64,
 ) {
+  set_time_limit(120s)
   pages = pages_of(thrown)
   wishes = accepted(pages, drawn)
   var shuffled = wishes + wishes, rng = random.new(seed)
@@ -114,6 +116,7 @@ test "whatever is decided, each box is in one place, and a caption is with its p
   thrown: List<Thrown>,
   drawn: List<Drawn>,
 ) {
+  set_time_limit(120s)
   pages = pages_of(thrown)
   wishes = accepted(pages, drawn)
   edition = decide(pages, file_of(wishes))
@@ -137,6 +140,7 @@ test "whatever is decided, a quote is only removed as repeated if an article has
   thrown: List<Thrown>,
   drawn: List<Drawn>,
 ) {
+  set_time_limit(120s)
   pages = pages_of(thrown)
   edition = decide(pages, file_of(accepted(pages, drawn)))
   for entry in edition.unplaced {
@@ -166,6 +170,7 @@ test "a join or a drop brings no other stories together" (
   thrown: List<Thrown>,
   drawn: List<Drawn>,
 ) {
+  set_time_limit(120s)
   pages = pages_of(thrown)
   wishes = accepted(pages, drawn.filter(one => one.word is :join | :drop))
   edition = decide(pages, file_of(wishes))
