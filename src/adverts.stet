@@ -50,11 +50,15 @@ pub fn taken_with(pieces: [Piece], box: Size) -> List<Size> {
   pieces.filter(piece => piece.adverts.any(advert => own.has(advert))).map(piece => piece.box)
 }
 
+fn is_inside(sheet: Sheet, piece: Piece, frame: Piece) -> Bool {
+  frame.area.contains(piece.area, sheet.slack() / 2.0)
+}
+
 // The piece, and all that's inside it if it has a border.
 fn with_contents(sheet: Sheet, at: Size) -> List<Size> {
   frame = sheet.pieces[at]
   if not frame.has_border { return [at] }
-  sheet.find_all(piece => frame.area.contains(piece.area, sheet.slack() / 2.0))
+  sheet.find_all(piece => is_inside(sheet, piece, frame))
 }
 
 fn opens_with_label(piece: Piece) -> Bool {
@@ -188,13 +192,12 @@ pub fn remove_stories(edit sheet: Sheet, take stories: List<Story>) -> List<Stor
 }
 
 // Whether it's a frame around most of its page, with body type in it.
-fn may_be_page_border(sheet: Sheet, at: Size) -> Bool {
-  frame = sheet.pieces[at]
+fn may_be_page_border(sheet: Sheet, frame: Piece) -> Bool {
   frame.has_border
     and frame.area.shared_width(sheet.area) * frame.area.shared_height(sheet.area) * 2.0
       > sheet.area.size()
-    and with_contents(sheet, at).any(inside => {
-      sheet.is_body_type(sheet.pieces[inside].style) and not is_label(sheet.pieces[inside])
+    and sheet.pieces.any(piece => {
+      is_inside(sheet, piece, frame) and sheet.is_body_type(piece.style) and not is_label(piece)
     })
 }
 
@@ -202,9 +205,12 @@ fn may_be_page_border(sheet: Sheet, at: Size) -> Bool {
 // for the editor to judge. This comes last, since some of that may be removed for other reasons
 // too.
 pub fn doubt_page_borders(edit sheet: Sheet) {
+  large = sheet.find_all(piece => may_be_page_border(sheet, piece))
+  if large.is_empty() { return }
+
   labeled = sheet.find_all(opens_with_label)
     + sheet.find_all(is_label).flat_map(label => marked_by(sheet, sheet.pieces[label]))
-  borders = labeled.filter(at => may_be_page_border(sheet, at)).map(at => sheet.pieces[at].box)
+  borders = large.filter(at => labeled.has(at)).map(at => sheet.pieces[at].box)
   for edit piece in sheet.pieces {
     if piece.left_out is some(:advertisement) and piece.adverts.any(box => borders.has(box)) {
       piece.left_out = :possible_advertisement
