@@ -6,7 +6,9 @@ import server/scenarios { CommandResult, read_file, run_command, start_command, 
 import ./export { PageBox }
 import ./inventory { Inventory, Item, Items, file_with }
 import ./jumbles { Thrown, throw_all }
+import ./layouts { issue_of }
 import ./ledger { Reason }
+import ./tool { Inputs, command, export_of, with_tool, written }
 
 const small_issue = """
   \{"paper": "Courier", "date": "March 12, 1987", "pages": [
@@ -20,26 +22,14 @@ const small_issue = """
       \{"id": "e", "x": 400, "y": 900, "width": 140, "height": 99, "text": ""}]}]}
   """
 
-const command = "issue.json --words words.txt --out site"
-
-fn with_tool(scene: fn()) {
-  scenarios.run(
-    main,
-    autostart: false,
-    files: [
-      ("issue.json", small_issue),
-      ("words.txt", "council\n"),
-      ("scans/bridge.jpg", "a photograph"),
-      ("scans/1987/old.jpg", "another"),
-    ],
-    scene,
-  )
-}
-
-fn written(name: Str) -> Text { read_file("site/{name}") else panic("{name} wasn't written") }
+const small_files: Inputs = [
+  ("issue.json", small_issue),
+  ("scans/bridge.jpg", "a photograph"),
+  ("scans/1987/old.jpg", "another"),
+]
 
 test "writes the articles and the report" with scenarios {
-  with_tool(() => {
+  with_tool(small_files, () => {
     expect run_command(command)
       == CommandResult { stdout: "1 article, 1 box not placed, 1 removed, 1 to check\n" }
 
@@ -73,7 +63,7 @@ const sample_issue: [u8] = embed "../sample/issue.json"
 const sample_words: [u8] = embed "../sample/words.txt"
 
 test "the sample gives the report that README.md shows" with scenarios {
-  with_tool(() => {
+  with_tool(small_files, () => {
     write_file("issue.json", sample_issue)
     write_file("words.txt", sample_words)
     expect run_command(command).stdout == "2 articles, 2 boxes not placed, 6 removed, 2 to check\n"
@@ -86,7 +76,7 @@ test "the sample gives the report that README.md shows" with scenarios {
 const sample_decisions: [u8] = embed "../sample/decisions.txt"
 
 test "the sample's decisions settle its lone photograph" with scenarios {
-  with_tool(() => {
+  with_tool(small_files, () => {
     write_file("issue.json", sample_issue)
     write_file("words.txt", sample_words)
     write_file("decisions.txt", sample_decisions)
@@ -98,7 +88,7 @@ test "the sample's decisions settle its lone photograph" with scenarios {
 
 test "copies the pictures that the articles use" with scenarios {
   name = each("bridge.jpg", "1987/old.jpg")
-  with_tool(() => {
+  with_tool(small_files, () => {
     write_file("issue.json", small_issue.replace("bridge.jpg", name))
     expect run_command("{command} --pictures scans").stdout.ends_with("1 to check\n")
     expect written("pictures/{name}") == read_file("scans/{name}")
@@ -106,7 +96,7 @@ test "copies the pictures that the articles use" with scenarios {
 }
 
 test "lists what it writes" with scenarios {
-  with_tool(() => {
+  with_tool(small_files, () => {
     write_file("issue.json", small_issue.replace("bridge.jpg", "1987/old.jpg"))
     expect run_command("{command} --pictures scans").exit_code == 0
     listed = json.decode<Inventory>(written("written.json"))
@@ -126,7 +116,7 @@ test "lists what it writes" with scenarios {
 test "a picture that isn't in the folder is reported, and nothing else is copied for it"
     with scenarios {
   name = each("gone.jpg", "../words.txt", "/words.txt", "1987", "bridge.jpg/x")
-  with_tool(() => {
+  with_tool(small_files, () => {
     write_file("issue.json", small_issue.replace("bridge.jpg", name))
     expect run_command("{command} --pictures scans").stdout.ends_with("2 to check\n")
     expect written("report.txt")
@@ -136,7 +126,7 @@ test "a picture that isn't in the folder is reported, and nothing else is copied
 }
 
 test "a folder that's in use is left alone" with scenarios {
-  with_tool(() => {
+  with_tool(small_files, () => {
     _ = run_command(command)
     write_file("site/report.txt", "corrected")
     expect run_command(command) == CommandResult {
@@ -149,7 +139,7 @@ test "a folder that's in use is left alone" with scenarios {
 }
 
 test "two issues that are written to one folder at once aren't mixed" with scenarios {
-  with_tool(() => {
+  with_tool(small_files, () => {
     write_file("other.json", small_issue.replace("Courier", "Herald"))
     simulate(except: sim.FaultKind.all, () => {
       first = start_command(command)
@@ -163,7 +153,7 @@ test "two issues that are written to one folder at once aren't mixed" with scena
 }
 
 test "whatever fails, a folder with an index is complete" with scenarios {
-  with_tool(() => {
+  with_tool(small_files, () => {
     var exit_code = 0
     simulate(() => {
       exit_code = run_command("{command} --pictures scans").exit_code
@@ -179,7 +169,7 @@ test "whatever fails, a folder with an index is complete" with scenarios {
 }
 
 test "input that can't be used is refused before anything is written" with scenarios {
-  with_tool(() => {
+  with_tool(small_files, () => {
     expect run_command(command.replace("words.txt", "x"))
       == CommandResult { exit_code: 2, stderr: "articles: \"x\": no such file or folder\n" }
 
@@ -195,7 +185,7 @@ test "input that can't be used is refused before anything is written" with scena
 
 test "decisions are read from a file, and nothing is written if they're refused" with scenarios {
   deciding = "{command} --decisions decisions.txt"
-  with_tool(() => {
+  with_tool(small_files, () => {
     expect run_command(deciding) == CommandResult {
       exit_code: 2,
       stderr: "articles: \"decisions.txt\": no such file or folder\n",
@@ -229,29 +219,6 @@ test "a damaged export is refused or assembled" (position: u16, new_byte: u8?) {
   )
 }
 
-// The rest exports a drawn layout, and looks for its boxes in the files that the command writes.
-fn box_as_json(box: PageBox) -> Text {
-  (area, style) = (box.area, box.style)
-  content = if box.picture is some(name) {
-    "\"picture\": {json.encode(name)}"
-  } else {
-    "\"text\": {json.encode(box.text)}, \"font\": \"{style.font}\", \"size\": {style.size}, "
-      + "\"bold\": {style.is_bold}, \"italic\": {style.is_italic}"
-  }
-
-  "\{\"id\": \"{box.id}\", \"x\": {area.left}, \"y\": {area.top}, \"width\": {area.width()}, "
-    + "\"height\": {area.height()}, \"border\": {box.has_border}, {content}}"
-}
-
-fn export_of(pages: [List<PageBox>]) -> Text {
-  listed = List.filled_by(pages.size, at => {
-    boxes = pages[at].map(box_as_json).join(", ")
-    "\{\"page\": {at + 1}, \"width\": 790, \"height\": 1200, \"boxes\": [{boxes}]}"
-  })
-
-  "\{\"paper\": \"Courier\", \"date\": \"March 12, 1987\", \"pages\": [{listed.join(", ")}]}"
-}
-
 // The <article> of each page that the index links to.
 fn linked_articles() -> List<Text> {
   written("index.html").split_text(`<a href="./`).list()[1..].map(link => {
@@ -278,8 +245,8 @@ fn count_of_whole(html: Str, trace: Str) -> Int {
 
 test "each box is on one web page or in report.txt" (thrown: List<Thrown>) with scenarios {
   pages = throw_all(thrown)
-  with_tool(() => {
-    write_file("issue.json", export_of(pages))
+  with_tool(small_files, () => {
+    write_file("issue.json", export_of(issue_of(pages)))
     expect run_command(command).exit_code == 0
     web_pages = linked_articles().map(html => without_descriptions(html))
     document = json.parse(written("articles.json"))

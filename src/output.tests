@@ -4,7 +4,7 @@ import sim
 import server/scenarios {
   CommandResult, check_concurrent, main_host, read_file, remove_file, run_command, write_file,
 }
-import ./main
+import ./tool { Inputs, with_tool }
 
 const bridge_issue = """
   \{"paper": "The Millbrook Courier", "date": "March 12, 1987", "pages": [
@@ -30,26 +30,18 @@ const with_geese = "{plain} --pictures scans --decisions first.txt"
 const without_geese = "{plain} --pictures scans --decisions second.txt"
 const geese_page = "02-spring-comes-early.html"
 
-fn with_tool(scene: fn()) {
-  scenarios.run(
-    main.main,
-    autostart: false,
-    files: [
-      ("issue.json", bridge_issue),
-      ("words.txt", "council\n"),
-      ("scans/geese.jpg", "geese"),
-      ("scans/span.jpg", "span"),
-      ("scans/logo.jpg", "logo"),
-      (
-        "first.txt",
-        "issue March 12, 1987\npublish geese Spring comes early\nplace span h\ndrop logo\n",
-      ),
-      ("second.txt", "issue March 12, 1987\ndrop geese\nplace span h\ndrop logo\n"),
-      ("faulty.txt", "issue March 12, 1987\ndrop ducks\n"),
-    ],
-    scene,
-  )
-}
+const bridge_files: Inputs = [
+  ("issue.json", bridge_issue),
+  ("scans/geese.jpg", "geese"),
+  ("scans/span.jpg", "span"),
+  ("scans/logo.jpg", "logo"),
+  (
+    "first.txt",
+    "issue March 12, 1987\npublish geese Spring comes early\nplace span h\ndrop logo\n",
+  ),
+  ("second.txt", "issue March 12, 1987\ndrop geese\nplace span h\ndrop logo\n"),
+  ("faulty.txt", "issue March 12, 1987\ndrop ducks\n"),
+]
 
 type Files = Map<Text, Text>
 
@@ -86,7 +78,7 @@ fn expect_refusal(arguments: Str, exit_code: Int, message: Str) {
 }
 
 test "an issue is settled over several runs into one folder" with scenarios {
-  with_tool(() => {
+  with_tool(bridge_files, () => {
     expect run_command("{plain} --pictures scans --out site")
       == CommandResult { stdout: "1 article, 5 boxes not placed, 0 removed, 0 to check\n" }
     expect again(with_geese)
@@ -119,7 +111,7 @@ test "an issue is settled over several runs into one folder" with scenarios {
 
 test "with a new or empty folder, it's an ordinary run" with scenarios {
   is_there = each(false, true)
-  with_tool(() => {
+  with_tool(bridge_files, () => {
     if is_there {
       write_file("site/x", "")
       remove_file("site/x")
@@ -133,7 +125,7 @@ test "with a new or empty folder, it's an ordinary run" with scenarios {
 
 test "another paper's folder is refused, and so is one that no run is known to have written"
     with scenarios {
-  with_tool(() => {
+  with_tool(bridge_files, () => {
     write_file("other.json", bridge_issue.replace("Courier", "Herald"))
     expect again("other.json --words words.txt").exit_code == 0
     command = "{plain} --decisions faulty.txt --again"
@@ -167,7 +159,7 @@ test "a file that the editor has changed stops the run, until it's taken away" w
     "pictures/span.jpg",
   )
   command = each(with_geese, without_geese, plain)
-  with_tool(() => {
+  with_tool(bridge_files, () => {
     expect again(with_geese).exit_code == 0
     write_file("site/{path}", "corrected")
     expect_refusal("{command} --again", 2, in_the_way(path))
@@ -181,7 +173,7 @@ test "a file that the editor has changed stops the run, until it's taken away" w
 
 test "so does one that the editor added where the run has to write" with scenarios {
   path = each(geese_page, "{geese_page}/notes.txt", "pictures", "pictures/geese.jpg")
-  with_tool(() => {
+  with_tool(bridge_files, () => {
     expect again(plain).exit_code == 0
     write_file("site/{path}", "mine")
     expect_refusal("{with_geese} --again", 2, in_the_way(path.trim_suffix("/notes.txt")))
@@ -205,7 +197,7 @@ test "the editor's other files stay" with scenarios {
   )
 
   command = each(without_geese, plain)
-  with_tool(() => {
+  with_tool(bridge_files, () => {
     expect again(with_geese).exit_code == 0
     for path, text in mine { write_file("site/{path}", text) }
     expect again(command).stderr == unused("pictures/a/me.jpg")
@@ -216,7 +208,7 @@ test "the editor's other files stay" with scenarios {
 test "a picture that the editor put there stays, and is pointed out once it's unused"
     with scenarios {
   source = each("", "--pictures scans", "--pictures site/pictures")
-  with_tool(() => {
+  with_tool(bridge_files, () => {
     expect again("{plain} --decisions first.txt").exit_code == 0
     write_file("site/pictures/geese.jpg", "geese")
     write_file("site/pictures/span.jpg", "span")
@@ -233,7 +225,7 @@ test "a picture that the editor put there stays, and is pointed out once it's un
 }
 
 test "a pictures folder that the editor made goes once the run has emptied it" with scenarios {
-  with_tool(() => {
+  with_tool(bridge_files, () => {
     expect again(plain).exit_code == 0
     write_file("site/pictures/geese.jpg", "mine")
     remove_file("site/pictures/geese.jpg")
@@ -243,7 +235,7 @@ test "a pictures folder that the editor made goes once the run has emptied it" w
 }
 
 test "a page that the editor corrected just as the run does is the command's again" with scenarios {
-  with_tool(() => {
+  with_tool(bridge_files, () => {
     expect again(with_geese).exit_code == 0
     write_file("issue.json", bridge_issue.replace("the pond", "the lake"))
     page = read_file("site/{geese_page}") else panic("it was written")
@@ -261,7 +253,7 @@ test "a picture is copied again when its scan changes or moves" with scenarios {
     ("birds/geese.jpg", "birds"),
   )
 
-  with_tool(() => {
+  with_tool(bridge_files, () => {
     for (name, source) in [(before, "earlier"), (after, "later")] {
       write_file("issue.json", bridge_issue.replace("geese.jpg", name))
       write_file("{source}/{name}", source)
@@ -276,7 +268,7 @@ test "a picture is copied again when its scan changes or moves" with scenarios {
 test "whatever stops a run, an index means a whole site, and the next run finishes" with scenarios {
   set_time_limit(120s)
   (is_first, next) = each((true, without_geese), (false, without_geese), (false, with_geese))
-  with_tool(() => {
+  with_tool(bridge_files, () => {
     write_file("renamed.txt", "issue March 12, 1987\npublish geese Geese\nplace logo h\n")
     renamed = "{plain} --pictures scans --decisions renamed.txt"
     (before, after) = (fresh(with_geese, "before"), fresh(renamed, "after"))
@@ -302,7 +294,7 @@ test "two runs into one folder take turns" with scenarios {
     (true, "next.json --words words.txt --again"),
   )
 
-  with_tool(() => {
+  with_tool(bridge_files, () => {
     write_file("next.json", bridge_issue.replace("March 12", "March 19"))
     if not is_first { expect again("{plain} --pictures scans").exit_code == 0 }
     check_concurrent("{with_geese} --again --out site", "{other} --out site")
@@ -310,7 +302,7 @@ test "two runs into one folder take turns" with scenarios {
 }
 
 test "a disk with no locks can still be written to" with scenarios {
-  with_tool(() => {
+  with_tool(bridge_files, () => {
     main_host().edit_disk(disk => disk.has_flock = false)
     expect run_command("{with_geese} --out site").exit_code == 0
     expect again(without_geese).exit_code == 0
@@ -319,7 +311,7 @@ test "a disk with no locks can still be written to" with scenarios {
 }
 
 test "a picture that can't be read is refused before anything changes" with scenarios {
-  with_tool(() => {
+  with_tool(bridge_files, () => {
     expect again(without_geese).exit_code == 0
     main_host().run_function(() => file_details.chmod("scans/geese.jpg", 0))
     expect_refusal("{with_geese} --again", 2, `"scans/geese.jpg": access is denied`)
@@ -348,7 +340,7 @@ type Steps = List<Step> where it.size <= 10
 
 test "over any history, the editor's files stay, and the rest are as in a new folder" (steps: Steps)
     with scenarios {
-  with_tool(() => {
+  with_tool(bridge_files, () => {
     write_file("renumbered.txt", "issue March 12, 1987\ndrop h\npublish geese Spring comes early\n")
     var mine = Files(), last = fresh(with_geese)
     expect again(with_geese).exit_code == 0
@@ -384,7 +376,7 @@ fn loses_source(names: Str, folder: Str) -> Text {
 }
 
 test "a dropped picture isn't removed from the folder that's named as the source" with scenarios {
-  with_tool(() => {
+  with_tool(bridge_files, () => {
     expect run_command("{with_geese} --out site")
       == CommandResult { stdout: "2 articles, 0 boxes not placed, 1 removed, 0 to check\n" }
     expect_refusal(
@@ -417,7 +409,7 @@ type SourcedRuns = List<Sourced> where it.size <= 4
 
 test "no run removes a picture that the export names from its source" (runs: SourcedRuns)
     with scenarios {
-  with_tool(() => {
+  with_tool(bridge_files, () => {
     // The export has a picture in the subfolder, and another of that name outside it.
     write_file("issue.json", bridge_issue.replace("logo.jpg", "1987/geese.jpg"))
     write_file("scans/1987/geese.jpg", "older geese")
@@ -446,7 +438,7 @@ test "no run removes a picture that the export names from its source" (runs: Sou
 }
 
 test "the site's own pictures can be the source of a run that removes none of them" with scenarios {
-  with_tool(() => {
+  with_tool(bridge_files, () => {
     expect again(with_geese).exit_code == 0
     expect again(with_geese.replace("scans", "site/pictures")).exit_code == 0
     expect files_in("site") == fresh(with_geese)
@@ -455,7 +447,7 @@ test "the site's own pictures can be the source of a run that removes none of th
 
 test "a picture that's in no article needn't be within reach" with scenarios {
   name = each("locked/logo.jpg", "../logo.jpg", "span.jpg/logo.jpg", "logo".repeat(99)[..])
-  with_tool(() => {
+  with_tool(bridge_files, () => {
     write_file("issue.json", bridge_issue.replace("logo.jpg", name))
     write_file("scans/locked/logo.jpg", "logo")
     main_host().run_function(() => file_details.chmod("scans/locked", 0))
