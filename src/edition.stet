@@ -174,11 +174,10 @@ pub fn assemble(exported: Issue, list: WordList, file: Str? = none) -> Edition {
 
   issue = Issue { ..exported, boxes: export.in_page_order(exported.boxes) }
   decided: List<Decision> = if file is some(text) { decisions.read(text, issue) } else { [] }
-  var pieces = List<Piece>()
   marked = readings.read_marks(issue, list, decided)
-  printed = readings.read_printed(issue, list, marked, decided, edit pieces)
-  drafts = drafting.choose(issue, list, decided, marked, printed, edit pieces)
-  var edition = write_up(issue, pieces, drafts, list)
+  var reading = readings.read(issue, list, marked, decided)
+  drafts = drafting.choose(issue, list, decided, marked, reading.stories, edit reading.pieces)
+  var edition = write_up(issue, reading.pieces, drafts, list)
 
   // The editor looks the reported boxes up in the export, so they keep its order.
   var positions = Map<Text, Size>()

@@ -4,6 +4,7 @@ import ./bylines
 import ./flow
 import ./prose
 import ./sheet { Piece }
+import ./stories { Story }
 
 // A line that ends its box may still run on, into the text `after` it.
 fn ends_paragraph(piece: Piece, lines: Str, before: [Piece], after: [Piece]) -> Bool {
@@ -36,7 +37,7 @@ spec fn is_small_by_after_text(boxes: [Size], pieces: [Piece], at: Int) -> Bool 
 }
 
 // `boxes` are those of a story or an article, in reading order.
-pub fn among(boxes: [Size], pieces: [Piece]) -> List<Size> {
+fn among(boxes: [Size], pieces: [Piece]) -> List<Size> {
   claim every at, box in boxes {
     if is_small_by_after_text(boxes, pieces, at) { result.has(box) }
   }
@@ -50,6 +51,10 @@ pub fn among(boxes: [Size], pieces: [Piece]) -> List<Size> {
   }
 
   found
+}
+
+pub fn find(stories: [Story], pieces: [Piece]) -> Set<Size> {
+  Set.of(stories.flat_map(story => among(story.boxes, pieces)))
 }
 
 // Makes them text again, once the article has been put together from its parts.

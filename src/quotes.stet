@@ -331,17 +331,17 @@ pub fn is_headline(text: Str, paragraph: Str, elsewhere: Str) -> Bool {
     and not resembles(words, elsewhere)
 }
 
-// `headlines` has the boxes that are known not to be quotes.
-pub fn find(edit sheet: Sheet, headlines: Set<Size>) {
+// `false_quotes` has the boxes that are known not to be quotes.
+pub fn find(edit sheet: Sheet, false_quotes: Set<Size>) {
   claim sheet.pieces.size == old sheet.pieces.size
   claim every at, piece in sheet.pieces {
     piece.may_head == (old sheet).pieces[at].may_head
-      or not headlines.has((old sheet).pieces[at].box)
+      or not false_quotes.has((old sheet).pieces[at].box)
   }
 
   found = sheet
     .find_all(piece => {
-      not headlines.has(piece.box)
+      not false_quotes.has(piece.box)
         and (is_pull_quote(sheet, piece) or is_quote_in_double_marks(sheet, piece))
     })
     .map(at => (at, doubt_about(sheet, sheet.pieces[at])))

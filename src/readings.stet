@@ -1,4 +1,5 @@
-// Reads an issue's boxes into stories, as many times as it takes.
+// Reads an issue's boxes into stories. Some guesses can only be checked once every page has been
+// read, so `read` reads it as many times as that takes.
 import ./adverts
 import ./captions
 import ./chains
@@ -10,30 +11,34 @@ import ./export { Issue }
 import ./false_bylines
 import ./furniture
 import ./headings
+import ./hindsight { Hindsight }
 import ./initials
 import ./lost_headlines
 import ./marks { Marks }
 import ./quotes
-import ./roles { Hindsight }
+import ./roles
 import ./sheet { Piece, Sheet }
 import ./short_notices
 import ./stories { Story }
 import ./words { WordList }
 
-fn read_page(edit sheet: Sheet, list: WordList, headlines: Set<Size>) -> List<Story> {
+// The stories as they're printed, and a piece for each of the issue's boxes.
+pub data Reading { stories: List<Story>, pieces: List<Piece> }
+
+fn read_page(edit sheet: Sheet, list: WordList, false_quotes: Set<Size>) -> List<Story> {
   // It brings back no guess that's been overruled, which is why reading the issue again ends.
   claim sheet.pieces.size == old sheet.pieces.size
   claim every at, piece in sheet.pieces {
     piece.box == (old sheet).pieces[at].box
       and piece.has_short_notice == (old sheet).pieces[at].has_short_notice
-      and (piece.may_head == (old sheet).pieces[at].may_head or not headlines.has(piece.box))
+      and (piece.may_head == (old sheet).pieces[at].may_head or not false_quotes.has(piece.box))
   }
 
   initials.restore(edit sheet, list)
   adverts.remove_labels(edit sheet)
   captions.attach(edit sheet)
   adverts.remove_boxes(edit sheet)
-  quotes.find(edit sheet, headlines)
+  quotes.find(edit sheet, false_quotes)
   adverts.remove_unframed(edit sheet)
   headings.sort_out(edit sheet)
   gathered = stories.gather(edit sheet)
@@ -43,71 +48,24 @@ fn read_page(edit sheet: Sheet, list: WordList, headlines: Set<Size>) -> List<St
 }
 
 // Whether it's one of the issue's boxes, and makes no guess that's been overruled.
-spec fn is_fresh(issue: Issue, piece: Piece, index_lines: Set<Size>, headlines: Set<Size>) -> Bool {
+spec fn is_fresh(issue: Issue, piece: Piece, known: Hindsight) -> Bool {
   piece.box < issue.boxes.size
-    and not (piece.has_short_notice and index_lines.has(piece.box))
-    and not (piece.may_head is not none and headlines.has(piece.box))
+    and not (piece.has_short_notice and known.index_lines.has(piece.box))
+    and not (piece.may_head is not none and known.false_quotes.has(piece.box))
 }
 
-// Replaces `pieces` with one for each box.
-fn read_pages(
-  issue: Issue,
-  list: WordList,
-  marked: Marks,
-  headlines: Set<Size>,
-  index_lines: Set<Size>,
-  known: Hindsight,
-  edit pieces: List<Piece>,
-) -> List<Story> {
-  claim every piece in pieces { is_fresh(issue, piece, index_lines, headlines) }
+fn read_once(issue: Issue, list: WordList, marked: Marks, known: Hindsight) -> Reading {
+  claim every piece in result.pieces { is_fresh(issue, piece, known) }
 
-  var sheets = roles.read_sheets(issue, index_lines, known), all_stories = List<Story>()
+  var sheets = roles.read_sheets(issue, known), reading = Reading { stories: [], pieces: [] }
   furniture.remove(issue, edit sheets)
-  pieces.clear()
   for edit sheet in sheets {
     marked.apply(issue, edit sheet)
-    all_stories.append(read_page(edit sheet, list, headlines))
-    pieces.extend(sheet.pieces)
+    reading.stories.append(read_page(edit sheet, list, known.false_quotes))
+    reading.pieces.extend(sheet.pieces)
   }
 
-  all_stories
-}
-
-// Reads the issue again if hindsight shows that a line was misread, and then whenever a short
-// notice turns out to be text.
-fn read_stories(
-  issue: Issue,
-  list: WordList,
-  marked: Marks,
-  headlines: Set<Size>,
-  edit pieces: List<Piece>,
-) -> List<Story> {
-  claim terminates
-  claim every piece in pieces {
-    piece.box < issue.boxes.size and (piece.may_head is none or not headlines.has(piece.box))
-  }
-
-  var index_lines = Set<Size>()
-  var all_stories =
-    read_pages(issue, list, marked, headlines, index_lines, Hindsight {}, edit pieces)
-  known = Hindsight {
-    cue_lines: cue_lines.find(issue, all_stories, pieces),
-    false_bylines: Set.of(all_stories.flat_map(story => false_bylines.among(story.boxes, pieces))),
-  }
-
-  if known != Hindsight {} {
-    all_stories = read_pages(issue, list, marked, headlines, index_lines, known, edit pieces)
-  }
-
-  loop {
-    invariant every piece in pieces { is_fresh(issue, piece, index_lines, headlines) }
-    decreases boxes_outside(issue, index_lines)
-
-    found = short_notices.find_unconfirmed(issue, all_stories, pieces)
-    if found.is_empty() { return all_stories }
-    overrule(issue, edit index_lines, found)
-    all_stories = read_pages(issue, list, marked, headlines, index_lines, known, edit pieces)
-  }
+  reading
 }
 
 spec fn boxes_outside(issue: Issue, overruled: Set<Size>) -> Int {
@@ -130,27 +88,26 @@ fn overrule(issue: Issue, edit overruled: Set<Size>, found: [Size]) {
 
 // Text that the editor adds to a story may show that it's a quote after all. Taking text away never
 // makes one a headline, since that would split an article that the editor saw whole.
-fn find_lost_headlines(
+fn find_false_quotes(
   issue: Issue,
   list: WordList,
   decided: [Decision],
-  printed: [Story],
-  pieces: [Piece],
+  reading: Reading,
 ) -> List<Size> {
   claim every box in result {
-    pieces.any(piece => piece.box == box and piece.may_head is not none)
+    reading.pieces.any(piece => piece.box == box and piece.may_head is not none)
   }
 
-  if pieces.all(piece => piece.may_head is none) { return [] }
+  if reading.pieces.all(piece => piece.may_head is none) { return [] }
 
-  var as_printed = copy pieces
-  found =
-    lost_headlines.find(issue, pieces, chains.follow(issue, printed, [], edit as_printed), list)
+  var as_printed = copy reading.pieces
+  printed_drafts = chains.follow(issue, reading.stories, [], edit as_printed)
+  found = lost_headlines.find(issue, reading.pieces, printed_drafts, list)
   if found.is_empty() or not decided.any(decision => decision.changes_stories()) { return found }
 
   // A decision may need the stories that these headlines open. If it's faulty, it's refused later.
-  var as_decided = copy pieces
-  drafts = follow_as_decided(issue, decided, printed, edit as_decided) catch Refusal(_) {
+  var as_decided = copy reading.pieces
+  drafts = follow_as_decided(issue, decided, reading.stories, edit as_decided) catch Refusal(_) {
     return found
   }
 
@@ -158,25 +115,45 @@ fn find_lost_headlines(
   found.filter(box => still_lost.has(box))
 }
 
-// Starts over whenever a pull quote turns out to be a headline. The short notices are then judged
-// afresh, since their stories have changed.
-pub fn read_printed(
-  issue: Issue,
-  list: WordList,
-  marked: Marks,
-  decided: [Decision],
-  edit pieces: List<Piece>,
-) -> List<Story> {
+// Every reading starts from the export, so all that it keeps of those before is what's `known`.
+// Three checks can each have the issue read again, in this order:
+//
+// 1. Cue lines and false bylines are looked for once. Nothing is forgotten.
+// 2. Index lines are looked for until there are no more, since putting one back in its text can
+//    change the stories that another is judged by. Nothing is forgotten.
+// 3. False quotes are looked for last, since that takes whole articles. Each may open a story, so
+//    all that 1 and 2 found is forgotten, and it starts over with just the false quotes so far.
+//
+// A `news` decision has all of this done twice, the first time by `read_marks`.
+pub fn read(issue: Issue, list: WordList, marked: Marks, decided: [Decision]) -> Reading {
   claim terminates
 
-  var headlines = Set<Size>()
+  var known = Hindsight {}
   loop {
-    decreases boxes_outside(issue, headlines)
+    decreases boxes_outside(issue, known.false_quotes)
 
-    all_stories = read_stories(issue, list, marked, headlines, edit pieces)
-    found = find_lost_headlines(issue, list, decided, all_stories, pieces)
-    if found.is_empty() { return all_stories }
-    overrule(issue, edit headlines, found)
+    known = Hindsight { false_quotes: known.false_quotes }
+    var reading = read_once(issue, list, marked, known)
+
+    known.cue_lines = cue_lines.find(issue, reading.stories, reading.pieces)
+    known.false_bylines = false_bylines.find(reading.stories, reading.pieces)
+    if not (known.cue_lines.is_empty() and known.false_bylines.is_empty()) {
+      reading = read_once(issue, list, marked, known)
+    }
+
+    loop {
+      invariant every piece in reading.pieces { is_fresh(issue, piece, known) }
+      decreases boxes_outside(issue, known.index_lines)
+
+      index_lines = short_notices.find_unconfirmed(issue, reading.stories, reading.pieces)
+      if index_lines.is_empty() { break }
+      overrule(issue, edit known.index_lines, index_lines)
+      reading = read_once(issue, list, marked, known)
+    }
+
+    false_quotes = find_false_quotes(issue, list, decided, reading)
+    if false_quotes.is_empty() { return reading }
+    overrule(issue, edit known.false_quotes, false_quotes)
   }
 }
 
@@ -185,7 +162,5 @@ pub fn read_marks(issue: Issue, list: WordList, decided: [Decision]) -> Marks {
   marked = Marks { headlines: marks.headlines_in(issue, decided) }
   if not decided.any(decision => decision.action is :news) { return marked }
 
-  var pieces = List<Piece>()
-  _ = read_printed(issue, list, marked, [], edit pieces)
-  Marks { ..marked, news: marks.news_in(decided, pieces) }
+  Marks { ..marked, news: marks.news_in(decided, read(issue, list, marked, []).pieces) }
 }

@@ -2,6 +2,7 @@
 import ./bylines
 import ./cue_lines
 import ./export { Issue, PageBox, Style, page_key }
+import ./hindsight { Hindsight }
 import ./ledger { Reason }
 import ./notices
 import ./prose
@@ -167,17 +168,10 @@ fn find_frames(edit sheet: Sheet) {
   }
 }
 
-// What a first reading of the issue shows of the lines in its boxes.
-pub data Hindsight {
-  cue_lines: Set<Size> = Set(),      // the boxes that have a cue on the line over their notice
-  false_bylines: Set<Size> = Set(),  // those whose text only opens like a byline
-}
-
 // Returns a sheet for each page. Their pieces, one after another, are in the order of the boxes.
-// `index_lines` has the boxes whose last lines are known not to be short notices.
-pub fn read_sheets(issue: Issue, index_lines: Set<Size>, known: Hindsight) -> List<Sheet> {
+pub fn read_sheets(issue: Issue, known: Hindsight) -> List<Sheet> {
   claim every sheet in result {
-    heeds(sheet, index_lines)
+    heeds(sheet, known.index_lines)
       and every piece in sheet.pieces { piece.box < issue.boxes.size and piece.may_head is none }
   }
 
@@ -194,7 +188,7 @@ pub fn read_sheets(issue: Issue, index_lines: Set<Size>, known: Hindsight) -> Li
     sheets[box.page].pieces.push(piece)
   }
 
-  read_short_notices(issue, edit sheets, index_lines)
+  read_short_notices(issue, edit sheets, known.index_lines)
   for edit sheet in sheets {
     for edit piece in sheet.pieces {
       if known.cue_lines.has(piece.box) { read_cue_line(edit piece, body) }

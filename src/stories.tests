@@ -1,12 +1,13 @@
 import ./export { PageBox, Style }
 import ./geometry { Area }
+import ./hindsight { Hindsight }
 import ./layouts { body, cell, frame, headline, issue_of, picture, styled }
 import ./roles
 
 // Gives the ids in each story, and then each id that's left out, with the reason.
 fn gathered(take boxes: List<PageBox>) -> List<Text> {
   issue = issue_of([boxes])
-  var sheet = copy roles.read_sheets(issue, Set(), roles.Hindsight {})[0]
+  var sheet = copy roles.read_sheets(issue, Hindsight {})[0]
   var lines = gather(edit sheet).map(story => story.boxes.map(at => issue.boxes[at].id).join(" "))
   for piece in sheet.pieces {
     if piece.left_out is some(reason) { lines.push("{issue.boxes[piece.box].id}: {reason.name}") }
