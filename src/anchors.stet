@@ -110,8 +110,7 @@ fn text_anchor(sheet: Sheet, piece: Piece, tucked: [Piece]) -> Anchor {
 
   // Half a sentence doesn't follow a whole one, so this may be the next column of the story beside
   // it.
-  opening = piece.byline_lines else piece.text
-  is_misfit = prose.starts_in_lower_case(opening) and has_ended(sheet, piece, over, tucked)
+  is_misfit = prose.starts_in_lower_case(piece.opening()) and has_ended(sheet, piece, over, tucked)
   if not is_misfit and not may_be_continuation(sheet, piece, over, tucked) { return :follows(over) }
 
   beside = level_on_left(sheet, piece)
@@ -120,7 +119,7 @@ fn text_anchor(sheet: Sheet, piece: Piece, tucked: [Piece]) -> Anchor {
 
 // A box that reads as a byline may only be a column's one line.
 fn byline_anchor(sheet: Sheet, piece: Piece, tucked: [Piece]) -> Anchor {
-  if piece.byline_lines is not none
+  if piece.byline_may_be_text()
       and text_anchor(sheet, piece, tucked) is :follows(before)
       and before.any(at => piece.runs_on_from(sheet.pieces[at])) {
     return :follows(before)

@@ -148,7 +148,7 @@ pub fn compose(issue: Issue, pieces: [Piece], draft: Draft, list: WordList) -> A
     article.boxes.push(box.id)
     _ = article.pages.push_unique(issue.pages[box.page].label)
     if box.picture is some(name) { _ = article.picture_boxes.get_or_insert(name, box.id) }
-    if piece.byline is some(byline) { article.bylines.push(byline) }
+    if piece.byline is some(byline) { article.bylines.push(byline.on_one_line()) }
     if piece.published_as is some(words) {
       if article.headline.is_empty() {
         article.headline = words

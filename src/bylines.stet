@@ -37,7 +37,21 @@ fn gives_job(line: Str) -> Bool {
       or ends_in_job_title(line) and (words.size == 2 or words.all(is_capitalized)))
 }
 
-// Returns the byline that a box begins with, and the rest of the box.
+// `lines` are as they're printed. One in body type `may_be_text` of the story instead.
+pub data Byline { lines: Text, may_be_text: Bool }
+
+pub fn Byline.on_one_line(self) -> Text {
+  @lines.lines().map(line => unicode.words(line).join(" ")).join(", ")
+}
+
+// Whether it names its author, and doesn't only give a job.
+pub fn Byline.has_name(self) -> Bool { prose.key_words(@lines) is ["by", ..] }
+
+pub fn Byline.has_capital_by(self) -> Bool {
+  @has_name() and not prose.starts_in_lower_case(@lines)
+}
+
+// Returns the lines of the byline that a box begins with, and the rest of the box.
 pub fn split_off(text: Str) -> (Text, Text)? {
   lines = text.lines()
   first = try lines.first()
@@ -47,17 +61,13 @@ pub fn split_off(text: Str) -> (Text, Text)? {
   rest = lines[end..].join("\n")
   is_unfinished = unicode.trim(lines[end - 1]).ends_with(",") and not rest.is_blank()
   if is_unfinished or prose.starts_in_lower_case(rest) { return none }
-  (lines[..end].map(line => unicode.words(line).join(" ")).join(", "), rest)
+  (lines[..end].join("\n").trim_end(), rest)
 }
 
-// Whether a byline names its author, and doesn't only give a job.
-pub fn has_name(byline: Str) -> Bool { prose.key_words(byline) is ["by", ..] }
+expect split_off("By Ann Lee\nStaff writer") == ("By Ann Lee\nStaff writer", "")
 
-pub fn has_capital_by(byline: Str) -> Bool {
-  has_name(byline) and not prose.starts_in_lower_case(byline)
-}
-
-expect split_off("By Ann Lee\nStaff writer") == ("By Ann Lee, Staff writer", "")
+expect Byline { lines: "By Ann Lee\nStaff writer", may_be_text: false }.on_one_line()
+  == "By Ann Lee, Staff writer"
 
 expect split_off("BY ANN LEE and JO DE LA CRUZ\n  It fell.")
   == ("BY ANN LEE and JO DE LA CRUZ", "  It fell.")

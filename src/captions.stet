@@ -1,6 +1,5 @@
 // Ties each caption and credit to its photograph. From then on they're one piece on the page.
 import unicode
-import ./bylines
 import ./export { Style }
 import ./flow
 import ./geometry { Area }
@@ -38,7 +37,8 @@ pub fn reads_as_credit(text: Str) -> Bool { names_photo(text) or names_source(te
 
 // A credit may have been read as a byline.
 fn is_credit(sheet: Sheet, piece: Piece) -> Bool {
-  text = piece.byline else piece.text
+  line = piece.byline.map(byline => byline.on_one_line())
+  text = line else piece.text
   if names_photo(text) { return true }
   if text.words().count() > max_credit_words or prose.ends_sentence(text) { return false }
 
@@ -91,9 +91,7 @@ fn has_earlier_part(sheet: Sheet, piece: Piece) -> Bool {
 
 // Whether it's a byline with a name, in type that's too large to be a sure credit.
 fn names_author(sheet: Sheet, piece: Piece) -> Bool {
-  piece.byline is some(line)
-    and bylines.has_name(line)
-    and piece.style.size > sheet.ems(credit_scale)
+  piece.byline is some(byline) and byline.has_name() and piece.style.size > sheet.ems(credit_scale)
 }
 
 // Whether a line such as "By Ann Lee" or "The Library Staff" could be a picture's, and no story's.

@@ -1,6 +1,5 @@
 // A column may open with words such as "by Mayor Ann Lee". They're first read as a byline, since
 // that helps to show where a story begins. This finds those that turn out to be inside one.
-import ./bylines
 import ./flow
 import ./prose
 import ./sheet { Piece }
@@ -22,17 +21,20 @@ fn ends_paragraph(piece: Piece, lines: Str, before: [Piece], after: [Piece]) -> 
 // `story` is in reading order.
 fn is_text(story: [Piece], at: Size) -> Bool {
   piece = story[at]
-  lines = piece.byline_lines else return false
+  byline = piece.byline else return false
+  if not byline.may_be_text { return false }
+
   has_begun = story[..at].any(other => other.role is :body)
     or story[..=at].any(other => other.continued_from is not none)
   has_begun
-    and not (bylines.has_capital_by(lines)
-      and ends_paragraph(piece, lines, story[..at], story[at + 1..]))
+    and not (byline.has_capital_by()
+      and ends_paragraph(piece, byline.lines, story[..at], story[at + 1..]))
 }
 
 spec fn is_small_by_after_text(boxes: [Size], pieces: [Piece], at: Int) -> Bool {
-  pieces.get(boxes[at])?.byline_lines is some(lines)
-    and prose.starts_in_lower_case(lines)
+  pieces.get(boxes[at])?.byline is some(byline)
+    and byline.may_be_text
+    and prose.starts_in_lower_case(byline.lines)
     and any earlier in 0..at { pieces.get(boxes[earlier])?.role is some(:body) }
 }
 
@@ -42,7 +44,7 @@ fn among(boxes: [Size], pieces: [Piece]) -> List<Size> {
     if is_small_by_after_text(boxes, pieces, at) { result.has(box) }
   }
 
-  if boxes.all(box => pieces[box].byline_lines is none) { return [] }
+  if not boxes.any(box => pieces[box].byline_may_be_text()) { return [] }
 
   story = boxes.map(box => pieces[box])
   var found = List<Size>()
@@ -64,10 +66,5 @@ pub fn put_back(boxes: [Size], edit pieces: [Piece]) {
     if is_small_by_after_text(boxes, old pieces, at) { pieces[box].byline is none }
   }
 
-  for box in among(boxes, pieces) {
-    edit piece = pieces[box]
-    piece.byline = piece.byline_lines
-    piece.put_byline_back()
-    piece.role = :body
-  }
+  for box in among(boxes, pieces) { pieces[box].run_byline_in() }
 }

@@ -47,7 +47,6 @@ pub fn Marks.apply(self, issue: Issue, edit sheet: Sheet) {
     piece.role = :headline
     piece.text = issue.boxes[piece.box].text
     piece.byline = none
-    piece.byline_lines = none
     piece.continues_on = none
     piece.has_short_notice = false
     if piece.left_out is some(:furniture) { piece.left_out = none }

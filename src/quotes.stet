@@ -233,7 +233,7 @@ fn is_pull_quote(sheet: Sheet, piece: Piece) -> Bool {
   // Only the first column tells, since a story's other columns may start anywhere in a sentence.
   splits_sentence = under.min_by(other => other.area.left) is some(first)
     and first.role is :body | :byline
-    and prose.starts_in_lower_case(first.byline_lines else first.text)
+    and prose.starts_in_lower_case(first.opening())
   neighbors = over + sheet.text_around(piece)
   is_set_in_text = neighbors.any(at => {
     sheet.pieces[at].role is :body and sheet.pieces[at].style.size < sheet.ems(quote_scale)

@@ -1,5 +1,5 @@
 // Tells what each box is for from its type and its words.
-import ./bylines
+import ./bylines { Byline }
 import ./cue_lines
 import ./export { Issue, PageBox, Style, page_key }
 import ./hindsight { Hindsight }
@@ -66,12 +66,8 @@ fn read_piece(issue: Issue, at: Size, sheet: Sheet, known: Hindsight) -> Piece {
 
   if box.style.size < sheet.ems(max_byline_scale)
       and not known.false_bylines.has(at)
-      and bylines.split_off(piece.text) is some((byline, rest)) {
-    if sheet.is_body_type(box.style) {
-      piece.byline_lines = piece.text.trim_end().trim_suffix(rest.trim_end()).trim_end()
-    }
-
-    piece.byline = byline
+      and bylines.split_off(piece.text) is some((lines, rest)) {
+    piece.byline = Byline { lines, may_be_text: sheet.is_body_type(box.style) }
     piece.text = rest
   }
 
@@ -125,11 +121,11 @@ fn read_cue_line(edit piece: Piece, body: Style) {
 // A small headline may be worded like a byline, as "By The Numbers" and "Library Hires New Staff"
 // are. But an author isn't named under the end of a story, and a job's title needs a name over it.
 fn is_headline_after_all(sheet: Sheet, piece: Piece) -> Bool {
-  line = piece.byline else return false
+  byline = piece.byline else return false
   if piece.style.size < sheet.ems(headline_scale) { return false }
 
   over = sheet.above(piece.area).map(at => sheet.pieces[at])
-  if not bylines.has_name(line) { return over.all(upper => upper.role is not :byline) }
+  if not byline.has_name() { return over.all(upper => upper.role is not :byline) }
   not over.is_empty()
     and over.all(upper => upper.role is :notice or sheet.is_body_type(upper.style))
 }
@@ -145,12 +141,15 @@ fn restore_headlines(edit sheet: Sheet) {
 // A job's title that's directly under a byline is part of it, though it has a box of its own.
 fn confirm_job_titles(edit sheet: Sheet) {
   titles = sheet.find_all(piece => {
-    piece.byline_lines is some(line)
-      and not bylines.has_name(line)
+    piece.byline is some(byline)
+      and byline.may_be_text
+      and not byline.has_name()
       and sheet.above(piece.area).any(at => sheet.pieces[at].role is :byline)
   })
 
-  for at in titles { sheet.pieces[at].byline_lines = none }
+  for at in titles {
+    if edit sheet.pieces[at].byline is some(title) { title.may_be_text = false }
+  }
 }
 
 fn find_frames(edit sheet: Sheet) {

@@ -1,5 +1,5 @@
 // A page that's being worked out: what each box is for, and which boxes are its neighbors.
-import ./bylines
+import ./bylines { Byline }
 import ./counting { counts_fewer }
 import ./export { Issue, PageBox, Style }
 import ./flow
@@ -40,9 +40,7 @@ pub data Piece {
   style: Style,
   has_border: Bool,
   frame: Size? = none,  // the smallest other box that has a border and is around this one
-  byline: Text? = none,
-  // the byline as it's printed, if it could be the story's text instead
-  byline_lines: Text? = none,
+  byline: Byline? = none,
   continued_from: Notice? = none,
   continues_on: Notice? = none,
   has_short_notice: Bool = false,   // continues_on is from a line that could be an index's
@@ -118,19 +116,37 @@ pub fn Piece.has_news_marks(self) -> Bool {
     or @is_editors_headline
 }
 
-// Makes the byline part of the text again, once it's known to be something else.
+fn Piece.put_in_front(edit self, lines: Str) {
+  @text = if @text.is_blank() { copy lines } else { "{lines}\n{@text}" }
+}
+
+// Makes the byline part of the box's words again, once they're known to be a headline or a caption.
 pub fn Piece.put_byline_back(edit self) {
-  line = @byline.take() else return
-  @byline_lines = none
-  @text = if @text.is_blank() { line } else { "{line}\n{@text}" }
+  if @byline.take() is some(byline) { @put_in_front(byline.on_one_line()) }
+}
+
+// Makes the byline running text, which keeps its indent and its line breaks.
+pub fn Piece.run_byline_in(edit self) {
+  if @byline.take() is some(byline) { @put_in_front(byline.lines) }
+  @role = :body
+}
+
+pub fn Piece.byline_may_be_text(self) -> Bool { @byline is some(byline) and byline.may_be_text }
+
+// How it begins, if all that may be text is read as text.
+pub fn Piece.opening(self) -> Str {
+  if @byline is some(byline) and byline.may_be_text { byline.lines } else { @text }
 }
 
 // Whether its byline reads as more of the text `before` it, and not as the start of a story.
 pub fn Piece.runs_on_from(self, before: Piece) -> Bool {
-  lines = @byline_lines else return false
-  if before.role is not :body or before.continues_on is not none { return false }
-  if not bylines.has_capital_by(lines) { return not prose.ends_sentence(before.text) }
-  flow.is_indented(lines) and not flow.is_indented(@text)
+  byline = @byline else return false
+  if not byline.may_be_text or before.role is not :body or before.continues_on is not none {
+    return false
+  }
+
+  if not byline.has_capital_by() { return not prose.ends_sentence(before.text) }
+  flow.is_indented(byline.lines) and not flow.is_indented(@text)
 }
 
 // Whatever was attached to the piece goes along, so a leader is never attached to anything itself.

@@ -1,6 +1,5 @@
 // Gathers the pieces of one page into stories.
 import ./anchors { anchor_of, has_text_below }
-import ./bylines
 import ./geometry { Area }
 import ./ledger { Reason }
 import ./photographs { Candidate }
@@ -232,9 +231,8 @@ fn is_after_text(sheet: Sheet, line: Area, story: [Size]) -> Bool {
 // which may be under one.
 fn is_running_text(sheet: Sheet, piece: Piece, story: [Size]) -> Bool {
   if piece.role is :body | :subhead { return true }
-  line = piece.byline else return false
-  (piece.byline_lines is not none or not bylines.has_name(line))
-    and is_after_text(sheet, piece.area, story)
+  byline = piece.byline else return false
+  (byline.may_be_text or not byline.has_name()) and is_after_text(sheet, piece.area, story)
 }
 
 // Headlines and pictures span columns, so they're put first, from the top down.
