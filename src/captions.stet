@@ -52,10 +52,14 @@ fn is_credit(sheet: Sheet, piece: Piece) -> Bool {
 // mustn't part it from its picture.
 fn is_marked_as_story(sheet: Sheet, piece: Piece) -> Bool {
   if piece.byline is not none or piece.continued_from is not none { return true }
-  may_end_caption = piece.has_short_notice
-    or (piece.has_run_in_notice or prose.ends_sentence(piece.text))
-      and not flow.is_indented(piece.text)
-  piece.continues_on is not none and (sheet.is_body_type(piece.style) or not may_end_caption)
+  onward = piece.continues_on else return false
+  may_end_caption = match onward.form {
+    :short => true
+    :run_in => not flow.is_indented(piece.text)
+    :full => prose.ends_sentence(piece.text) and not flow.is_indented(piece.text)
+  }
+
+  sheet.is_body_type(piece.style) or not may_end_caption
 }
 
 // The names of a team or a class may run to any length.
@@ -358,9 +362,8 @@ pub fn attach(edit sheet: Sheet) {
     sheet.attach(at, leader)
 
     // A story only follows its leaders' notices.
-    if not sheet.pieces[at].has_short_notice and sheet.pieces[leader].continues_on is none {
+    if not sheet.pieces[at].has_short_notice() and sheet.pieces[leader].continues_on is none {
       sheet.pieces[leader].continues_on = sheet.pieces[at].continues_on.take()
-      sheet.pieces[leader].notice_from = sheet.pieces[at].box
     }
   }
 }

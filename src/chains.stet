@@ -62,23 +62,23 @@ fn label_of(headline: Str) -> List<Text>? {
 fn departures_in(issue: Issue, story: Story, pieces: [Piece]) -> List<Departure> {
   // There's one for each different notice that the story prints, with that notice's page and cue.
   claim every box in story.boxes {
-    if pieces[box].continues_on is some(notice) {
-      result.any(end => end.to_page == notice.page and end.cue == notice.cue)
+    if pieces[box].continues_on is some(onward) {
+      result.any(end => end.to_page == onward.notice.page and end.cue == onward.notice.cue)
     }
   }
 
   claim every end in result {
     any box in story.boxes {
-      pieces[box].continues_on is some(notice)
-        and end.to_page == notice.page
-        and end.cue == notice.cue
+      pieces[box].continues_on is some(onward)
+        and end.to_page == onward.notice.page
+        and end.cue == onward.notice.cue
     }
   }
 
   headline = prose.key_words(headline_of(story, pieces))
   var found = List<Departure>()
   for box in story.boxes {
-    notice = pieces[box].continues_on else continue
+    notice = pieces[box].continues_on?.notice else continue
 
     // A picture that the editor placed may have brought its caption's notice from another page.
     page = page_of(issue, pieces[box])
@@ -132,7 +132,7 @@ pub fn departure_at(issue: Issue, box: Size, notice: Notice, headline: [Text]) -
 fn stray_departures(issue: Issue, pieces: [Piece]) -> List<Departure> {
   pieces.filter_map(piece => {
     if not is_stray(piece) { return none }
-    notice = try piece.continues_on
+    notice = try piece.continues_on?.notice
     Departure { page: page_of(issue, piece), to_page: notice.page, cue: notice.cue, headline: [] }
   })
 }
@@ -189,11 +189,8 @@ fn has_only_cue(issue: Issue, story: Story, next: Story, pieces: [Piece]) -> Boo
 
 fn notice_at(issue: Issue, story: Story, pieces: [Piece], broken_off: Break?) -> Size? {
   gap = try broken_off
-  box = try story.boxes.first_where(
-    box => pieces[box].continues_on is some(notice) and issue.page_label(notice.page) == gap.page
-  )
-
-  pieces[box].notice_from else box
+  printed = story.boxes.filter_map(box => pieces[box].continues_on)
+  printed.first_where(onward => issue.page_label(onward.notice.page) == gap.page)?.box
 }
 
 spec fn is_whole(stories: [Story], all_ties: [Ties], draft: Draft) -> Bool {

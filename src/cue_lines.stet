@@ -23,9 +23,9 @@ pub fn is_fitted(issue: Issue, box: Size, notice: Notice, arrivals: [Arrival]) -
 // Returns the boxes whose notices have a cue on the line over them.
 pub fn find(issue: Issue, stories: [Story], pieces: [Piece]) -> Set<Size> {
   doubtful = pieces.filter_map(piece => {
-    printed = pieces[piece.notice_from else piece.box]
-    if printed.has_run_in_notice { return none }
-    (printed.box, (try split_off(printed.text, try piece.continues_on)).1)
+    onward = try piece.continues_on
+    if onward.form is :run_in { return none }
+    (onward.box, (try split_off(pieces[onward.box].text, onward.notice)).1)
   })
 
   if doubtful.is_empty() { return Set() }

@@ -114,10 +114,10 @@ fn is_jump_cue(issue: Issue, sheets: [Sheet], sheet: Sheet, name: Piece) -> Bool
   })
 
   heads_continuation and sheets.any(other => other.pieces.any(piece => {
-    not piece.has_short_notice
-      and piece.continues_on is some(notice)
-      and notice.page == page
-      and notice.cue == cue
+    piece.continues_on is some(onward)
+      and onward.form is not :short
+      and onward.notice.page == page
+      and onward.notice.cue == cue
   }))
 }
 

@@ -57,20 +57,20 @@ fn is_repeated_by(group: [Size], pieces: [Piece], box: Size, list: WordList) -> 
 
 pub fn find(issue: Issue, pieces: [Piece], drafts: [Draft], list: WordList) -> List<Size> {
   claim every box in result {
-    pieces.any(piece => piece.box == box and piece.may_head is not none)
+    pieces.any(piece => piece.box == box and piece.headline_doubt is not none)
   }
 
   var found = List<Size>()
   for group in groups_of(issue, drafts) {
     for box in group {
       quote = pieces[box]
-      doubt = quote.may_head else continue
+      doubt = quote.headline_doubt else continue
       if doubt.has_only_single_marks and not is_repeated_by(group, pieces, box, list) {
         found.push(quote.box)
         continue
       }
 
-      first = doubt.text else continue
+      first = doubt.may_head else continue
       story = group.map(other => pieces[other])
       (paragraph, elsewhere) = split_story(issue, story, quote, pieces[first], list)
       text = quotes.with_double_marks(quote.text)

@@ -31,8 +31,8 @@ pub fn Marks.apply(self, issue: Issue, edit sheet: Sheet) {
   claim sheet.pieces.size == old sheet.pieces.size
   claim every at, piece in sheet.pieces {
     piece.box == (old sheet).pieces[at].box
-      and piece.may_head == (old sheet).pieces[at].may_head
-      and (not piece.has_short_notice or (old sheet).pieces[at].has_short_notice)
+      and piece.headline_doubt == (old sheet).pieces[at].headline_doubt
+      and (not piece.has_short_notice() or (old sheet).pieces[at].has_short_notice())
   }
 
   var news = Set<Size>()
@@ -48,7 +48,6 @@ pub fn Marks.apply(self, issue: Issue, edit sheet: Sheet) {
     piece.text = issue.boxes[piece.box].text
     piece.byline = none
     piece.continues_on = none
-    piece.has_short_notice = false
     if piece.left_out is some(:furniture) { piece.left_out = none }
   }
 }

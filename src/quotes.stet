@@ -2,7 +2,7 @@
 import unicode
 import ./flow
 import ./prose
-import ./sheet { Doubt, Piece, Sheet }
+import ./sheet { HeadlineDoubt, Piece, Sheet }
 
 const quote_scale = 1.15
 const max_attribution_words = 12
@@ -303,16 +303,18 @@ fn is_quote_in_double_marks(sheet: Sheet, piece: Piece) -> Bool {
   text != piece.text and is_pull_quote(sheet, Piece { ..piece, text })
 }
 
-fn doubt_about(sheet: Sheet, quote: Piece) -> Doubt? {
-  if is_pull_quote(sheet, quote) { return Doubt { text: try may_head(sheet, quote) } }
+fn doubt_about(sheet: Sheet, quote: Piece) -> HeadlineDoubt? {
+  if is_pull_quote(sheet, quote) {
+    return HeadlineDoubt { may_head: try may_head(sheet, quote) }
+  }
 
   // Directly under a larger headline, the text that follows it already has one.
   is_under_headline = sheet.above(quote.area).any(at => {
     sheet.pieces[at].is_kept_as(:headline) and sheet.pieces[at].style.size > quote.style.size
   })
 
-  Doubt {
-    text: if is_under_headline { none } else { may_head(sheet, quote) },
+  HeadlineDoubt {
+    may_head: if is_under_headline { none } else { may_head(sheet, quote) },
     has_only_single_marks: true,
   }
 }
@@ -335,7 +337,7 @@ pub fn is_headline(text: Str, paragraph: Str, elsewhere: Str) -> Bool {
 pub fn find(edit sheet: Sheet, false_quotes: Set<Size>) {
   claim sheet.pieces.size == old sheet.pieces.size
   claim every at, piece in sheet.pieces {
-    piece.may_head == (old sheet).pieces[at].may_head
+    piece.headline_doubt == (old sheet).pieces[at].headline_doubt
       or not false_quotes.has((old sheet).pieces[at].box)
   }
 
@@ -348,7 +350,7 @@ pub fn find(edit sheet: Sheet, false_quotes: Set<Size>) {
   for (at, doubt) in found {
     if sheet.pieces[at].role is :attribution { continue }
     sheet.pieces[at].role = :quote
-    sheet.pieces[at].may_head = doubt
+    sheet.pieces[at].headline_doubt = doubt
     for under in sheet.below(sheet.pieces[at].area) {
       speaker = sheet.pieces[under]
       if speaker.needs_story() and gives_speaker(sheet, speaker) {

@@ -30,8 +30,9 @@ fn read_page(edit sheet: Sheet, list: WordList, false_quotes: Set<Size>) -> List
   claim sheet.pieces.size == old sheet.pieces.size
   claim every at, piece in sheet.pieces {
     piece.box == (old sheet).pieces[at].box
-      and piece.has_short_notice == (old sheet).pieces[at].has_short_notice
-      and (piece.may_head == (old sheet).pieces[at].may_head or not false_quotes.has(piece.box))
+      and piece.has_short_notice() == (old sheet).pieces[at].has_short_notice()
+      and (piece.headline_doubt == (old sheet).pieces[at].headline_doubt
+        or not false_quotes.has(piece.box))
   }
 
   initials.restore(edit sheet, list)
@@ -50,8 +51,8 @@ fn read_page(edit sheet: Sheet, list: WordList, false_quotes: Set<Size>) -> List
 // Whether it's one of the issue's boxes, and makes no guess that's been overruled.
 spec fn is_fresh(issue: Issue, piece: Piece, known: Hindsight) -> Bool {
   piece.box < issue.boxes.size
-    and not (piece.has_short_notice and known.index_lines.has(piece.box))
-    and not (piece.may_head is not none and known.false_quotes.has(piece.box))
+    and not (piece.has_short_notice() and known.index_lines.has(piece.box))
+    and not (piece.headline_doubt is not none and known.false_quotes.has(piece.box))
 }
 
 fn read_once(issue: Issue, list: WordList, marked: Marks, known: Hindsight) -> Reading {
@@ -95,10 +96,10 @@ fn find_false_quotes(
   reading: Reading,
 ) -> List<Size> {
   claim every box in result {
-    reading.pieces.any(piece => piece.box == box and piece.may_head is not none)
+    reading.pieces.any(piece => piece.box == box and piece.headline_doubt is not none)
   }
 
-  if reading.pieces.all(piece => piece.may_head is none) { return [] }
+  if reading.pieces.all(piece => piece.headline_doubt is none) { return [] }
 
   var as_printed = copy reading.pieces
   printed_drafts = chains.follow(issue, reading.stories, [], edit as_printed)

@@ -6,7 +6,7 @@ import ./hindsight { Hindsight }
 import ./ledger { Reason }
 import ./notices
 import ./prose
-import ./sheet { Piece, Role, Sheet, body_style }
+import ./sheet { Onward, Piece, Role, Sheet, body_style }
 
 const headline_scale = 1.25
 const max_byline_scale = 1.5
@@ -60,8 +60,14 @@ fn read_piece(issue: Issue, at: Size, sheet: Sheet, known: Hindsight) -> Piece {
 
   parted = notices.split_off(box.text, issue.pages, box.page)
   piece.continued_from = parted.continued_from
-  piece.continues_on = parted.continues_on
-  piece.has_run_in_notice = parted.has_run_in_notice
+  if parted.continues_on is some(notice) {
+    piece.continues_on = Onward {
+      notice,
+      form: if parted.has_run_in_notice { :run_in } else { :full },
+      box: at,
+    }
+  }
+
   piece.text = parted.text
 
   if box.style.size < sheet.ems(max_byline_scale)
@@ -77,7 +83,9 @@ fn read_piece(issue: Issue, at: Size, sheet: Sheet, known: Hindsight) -> Piece {
 
 // Whether it takes none of the known index lines for a notice.
 spec fn heeds(sheet: Sheet, index_lines: Set<Size>) -> Bool {
-  every piece in sheet.pieces { not (piece.has_short_notice and index_lines.has(piece.box)) }
+  every piece in sheet.pieces {
+    not (piece.has_short_notice() and index_lines.has(piece.box))
+  }
 }
 
 // A short notice needs a continuation from its page on the page that it names. Whether that one
@@ -103,18 +111,17 @@ fn read_short_notices(issue: Issue, edit sheets: [Sheet], index_lines: Set<Size>
       (text, notice) = notices.split_off_short(piece.text, issue.pages, sheet.page) else continue
       if not jumps.has((here, notice.page)) { continue }
       piece.text = text
-      piece.continues_on = notice
-      piece.has_short_notice = true
+      piece.continues_on = Onward { notice, form: :short, box: piece.box }
       piece.role = role_of(piece, sheet.body)
     }
   }
 }
 
 fn read_cue_line(edit piece: Piece, body: Style) {
-  notice = piece.continues_on else return
-  (text, cued) = cue_lines.split_off(piece.text, notice) else return
+  onward = piece.continues_on else return
+  (text, cued) = cue_lines.split_off(piece.text, onward.notice) else return
   piece.text = text
-  piece.continues_on = cued
+  piece.continues_on = Onward { ..onward, notice: cued }
   piece.role = role_of(piece, body)
 }
 
@@ -170,8 +177,9 @@ fn find_frames(edit sheet: Sheet) {
 // Returns a sheet for each page. Their pieces, one after another, are in the order of the boxes.
 pub fn read_sheets(issue: Issue, known: Hindsight) -> List<Sheet> {
   claim every sheet in result {
-    heeds(sheet, known.index_lines)
-      and every piece in sheet.pieces { piece.box < issue.boxes.size and piece.may_head is none }
+    heeds(sheet, known.index_lines) and every piece in sheet.pieces {
+      piece.box < issue.boxes.size and piece.headline_doubt is none
+    }
   }
 
   body = body_style(issue)

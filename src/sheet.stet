@@ -24,9 +24,18 @@ pub type Role =
   | quote
   | attribution  // who said a quote
 
+// How a continued-on notice is printed.
+pub type Form =
+  | full
+  | run_in  // a full one that shares a line with the text
+  | short   // a line that could be an index's
+
+// A continued-on notice. `box` prints it, and is the caption if it's a photograph's.
+pub data Onward { notice: Notice, form: Form, box: Size }
+
 // How a pull quote could turn out to be a headline instead.
-pub data Doubt {
-  text: Size?,                          // the box of text under it that it could head
+pub data HeadlineDoubt {
+  may_head: Size?,                      // the box of text under it that it could head
   has_only_single_marks: Bool = false,  // which a headline has too, so its story has to repeat it
 }
 
@@ -42,11 +51,8 @@ pub data Piece {
   frame: Size? = none,  // the smallest other box that has a border and is around this one
   byline: Byline? = none,
   continued_from: Notice? = none,
-  continues_on: Notice? = none,
-  has_short_notice: Bool = false,   // continues_on is from a line that could be an index's
-  has_run_in_notice: Bool = false,  // continues_on shared a line with the text
-  notice_from: Size? = none,        // the caption that prints a photograph's continues_on
-  may_head: Doubt? = none,
+  continues_on: Onward? = none,
+  headline_doubt: HeadlineDoubt? = none,
   doubtful_opening: Text? = none,  // its large initial and the next word, if a space may part them
   // a box that stands for each advertisement that it was taken for part of
   adverts: List<Size> = [],
@@ -99,6 +105,8 @@ pub fn Piece.is_solid(self) -> Bool {
 pub fn Piece.needs_story(self) -> Bool { @leader == @box and @left_out is none }
 
 pub fn Piece.is_kept_as(self, role: Role) -> Bool { @role == role and @needs_story() }
+
+pub fn Piece.has_short_notice(self) -> Bool { @continues_on?.form is some(:short) }
 
 pub fn Piece.is_boxed_off_from(self, other: Piece) -> Bool {
   @frame is not none and @frame != other.frame

@@ -6,7 +6,7 @@ import ./export { Issue }
 import ./jumps { Arrival, Departure }
 import ./notices
 import ./prose
-import ./sheet { Piece }
+import ./sheet { Onward, Piece }
 import ./stories { Story }
 
 // For each box in a story that has a continued-on notice, the story's headline.
@@ -28,14 +28,14 @@ fn has_full_rival(short: Departure, full: [Departure], arrivals: [Arrival]) -> B
 }
 
 pub spec fn has_short_notice(pieces: [Piece], box: Size) -> Bool {
-  pieces.any(piece => piece.box == box and piece.has_short_notice)
+  pieces.any(piece => piece.box == box and piece.has_short_notice())
 }
 
 // Returns the boxes whose short notices are only text.
 pub fn find_unconfirmed(issue: Issue, stories: [Story], pieces: [Piece]) -> List<Size> {
   claim every box in result { has_short_notice(pieces, box) }
 
-  if not pieces.any(piece => piece.has_short_notice) { return [] }
+  if not pieces.any(piece => piece.has_short_notice()) { return [] }
 
   headlines = headlines_over_notices(stories, pieces)
   var full = List<Departure>(), short = List<(Size, Departure)>(), storyless = List<Size>()
@@ -45,11 +45,11 @@ pub fn find_unconfirmed(issue: Issue, stories: [Story], pieces: [Piece]) -> List
     invariant every box in storyless { has_short_notice(pieces, box) }
 
     box = piece.box
-    notice = piece.continues_on else continue
+    notice = piece.continues_on?.notice else continue
     departure = departure_at(issue, box, notice, headlines.get(box) else [])
 
     // A full notice counts even in no story, or an index would get the end of its text.
-    if not piece.has_short_notice {
+    if not piece.has_short_notice() {
       if piece.left_out is not some(:off_page) { full.push(departure) }
     } else if headlines.has(box) {
       short.push((box, departure))
@@ -83,8 +83,8 @@ pub fn judge_again(issue: Issue, stories: [Story], named: Set<Size>, edit pieces
   headlines = headlines_over_notices(stories, pieces)
   arrivals = chains.arrivals_of(issue, stories, pieces).map(link => link.end)
   full = pieces.filter_map(piece => {
-    if piece.has_short_notice or piece.left_out is some(:off_page) { return none }
-    departure_at(issue, piece.box, try piece.continues_on, headlines.get(piece.box) else [])
+    if piece.has_short_notice() or piece.left_out is some(:off_page) { return none }
+    departure_at(issue, piece.box, try piece.continues_on?.notice, headlines.get(piece.box) else [])
   })
 
   for story in stories.filter(story => story.boxes.any(box => named.has(box))) {
@@ -105,8 +105,7 @@ pub fn judge_again(issue: Issue, stories: [Story], named: Set<Size>, edit pieces
 
       if text.is_blank() { piece.role = :notice }
       piece.text = text
-      piece.continues_on = notice
-      piece.has_short_notice = true
+      piece.continues_on = Onward { notice, form: :short, box }
     }
   }
 }
