@@ -1,12 +1,11 @@
 // Tells what each box is for from its type and its words.
+import ./box_notices
 import ./bylines { Byline }
-import ./cue_lines
 import ./export { Issue, PageBox, Style, page_key }
 import ./hindsight { Hindsight }
 import ./ledger { Reason }
-import ./notices
 import ./prose
-import ./sheet { Onward, Piece, Role, Sheet, body_style }
+import ./sheet { Piece, Role, Sheet, body_style }
 
 const headline_scale = 1.25
 const max_byline_scale = 1.5
@@ -43,12 +42,13 @@ fn reason_to_ignore(issue: Issue, box: PageBox) -> Reason? {
   none
 }
 
+// Takes off the lines that are known by their own words: its full notices and its byline.
 fn read_piece(issue: Issue, at: Size, sheet: Sheet, known: Hindsight) -> Piece {
   box = issue.boxes[at]
   var piece = Piece {
     box: at,
     leader: at,
-    role: :photograph,
+    role: if box.picture is none { :body } else { :photograph },
     area: box.area,
     text: box.text,
     style: box.style,
@@ -56,20 +56,9 @@ fn read_piece(issue: Issue, at: Size, sheet: Sheet, known: Hindsight) -> Piece {
     left_out: reason_to_ignore(issue, box),
   }
 
-  if box.picture is not none { return piece }
+  if piece.role is :photograph { return piece }
 
-  parted = notices.split_off(box.text, issue.pages, box.page)
-  piece.continued_from = parted.continued_from
-  if parted.continues_on is some(notice) {
-    piece.continues_on = Onward {
-      notice,
-      form: if parted.has_run_in_notice { :run_in } else { :full },
-      box: at,
-    }
-  }
-
-  piece.text = parted.text
-
+  box_notices.take_full(issue, edit piece)
   if box.style.size < sheet.ems(max_byline_scale)
       and not known.false_bylines.has(at)
       and bylines.split_off(piece.text) is some((lines, rest)) {
@@ -77,7 +66,6 @@ fn read_piece(issue: Issue, at: Size, sheet: Sheet, known: Hindsight) -> Piece {
     piece.text = rest
   }
 
-  piece.role = role_of(piece, sheet.body)
   piece
 }
 
@@ -88,12 +76,8 @@ spec fn heeds(sheet: Sheet, index_lines: Set<Size>) -> Bool {
   }
 }
 
-// A short notice needs a continuation from its page on the page that it names. Whether that one
-// fits is only known later.
-fn read_short_notices(issue: Issue, edit sheets: [Sheet], index_lines: Set<Size>) {
-  proved require every sheet in sheets { heeds(sheet, index_lines) }
-  claim every sheet in sheets { heeds(sheet, index_lines) }
-
+// The keys of the pages that each continued-from notice leads from and to.
+fn jumps_in(issue: Issue, sheets: [Sheet]) -> Set<(Text, Text)> {
   var jumps = Set<(Text, Text)>()
   for sheet in sheets {
     for piece in sheet.pieces {
@@ -102,27 +86,29 @@ fn read_short_notices(issue: Issue, edit sheets: [Sheet], index_lines: Set<Size>
     }
   }
 
-  for edit sheet in sheets {
-    invariant every each in sheets { heeds(each, index_lines) }
-
-    here = page_key(issue.pages[sheet.page].label)
-    for edit piece in sheet.pieces {
-      if piece.continues_on is not none or index_lines.has(piece.box) { continue }
-      (text, notice) = notices.split_off_short(piece.text, issue.pages, sheet.page) else continue
-      if not jumps.has((here, notice.page)) { continue }
-      piece.text = text
-      piece.continues_on = Onward { notice, form: :short, box: piece.box }
-      piece.role = role_of(piece, sheet.body)
-    }
-  }
+  jumps
 }
 
-fn read_cue_line(edit piece: Piece, body: Style) {
-  onward = piece.continues_on else return
-  (text, cued) = cue_lines.split_off(piece.text, onward.notice) else return
-  piece.text = text
-  piece.continues_on = Onward { ..onward, notice: cued }
-  piece.role = role_of(piece, body)
+// Takes off the short notices and cue lines, and then gives each text its role by what's left. A
+// short notice needs one of the `jumps` to the page that it names. Whether that continuation fits
+// is only known later.
+fn read_texts(issue: Issue, edit sheet: Sheet, jumps: Set<(Text, Text)>, known: Hindsight) {
+  proved require heeds(sheet, known.index_lines)
+  claim heeds(sheet, known.index_lines)
+
+  here = page_key(issue.pages[sheet.page].label)
+  for edit piece in sheet.pieces {
+    if piece.role is :photograph { continue }
+    box = piece.box
+    box_notices.take_doubtful(
+      issue,
+      edit piece,
+      is_cued: _ => known.cue_lines.has(box),
+      counts: short => not known.index_lines.has(box) and jumps.has((here, short.page)),
+    )
+
+    piece.role = role_of(piece, sheet.body)
+  }
 }
 
 // A small headline may be worded like a byline, as "By The Numbers" and "Library Hires New Staff"
@@ -195,12 +181,9 @@ pub fn read_sheets(issue: Issue, known: Hindsight) -> List<Sheet> {
     sheets[box.page].pieces.push(piece)
   }
 
-  read_short_notices(issue, edit sheets, known.index_lines)
+  jumps = jumps_in(issue, sheets)
   for edit sheet in sheets {
-    for edit piece in sheet.pieces {
-      if known.cue_lines.has(piece.box) { read_cue_line(edit piece, body) }
-    }
-
+    read_texts(issue, edit sheet, jumps, known)
     restore_headlines(edit sheet)
     confirm_job_titles(edit sheet)
     find_frames(edit sheet)
