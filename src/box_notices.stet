@@ -34,8 +34,8 @@ fn split_off_short(issue: Issue, piece: Piece) -> (Text, Onward)? {
 pub fn take_doubtful(
   issue: Issue,
   edit piece: Piece,
-  is_cued: fn(Notice) -> Bool,
-  counts: fn(Notice) -> Bool,
+  is_cued: fn(Onward) -> Bool,
+  counts: fn(Onward) -> Bool,
 ) {
   var (text, onward) = if piece.continues_on is some(full) {
     (piece.text, full)
@@ -43,11 +43,11 @@ pub fn take_doubtful(
     split_off_short(issue, piece) else return
   }
 
-  if split_off_cue(text, onward) is some((rest, cued)) and is_cued(cued.notice) {
+  if split_off_cue(text, onward) is some((rest, cued)) and is_cued(cued) {
     (text, onward) = (rest, cued)
   }
 
-  if onward.form is :short and not counts(onward.notice) { return }
+  if onward.form is :short and not counts(onward) { return }
   piece.text = text
   piece.continues_on = onward
 }

@@ -4,7 +4,7 @@ import ./jumps { Arrival, Departure }
 import ./ledger { Reason }
 import ./notices { Notice }
 import ./prose
-import ./sheet { Piece }
+import ./sheet { Onward, Piece }
 import ./stories { Story }
 import ./ties { Break, Join, Link, Start, Ties }
 
@@ -59,6 +59,13 @@ fn label_of(headline: Str) -> List<Text>? {
   prose.key_words(label)
 }
 
+// It leaves from the page that prints the notice, even if the editor has placed that caption's
+// picture in a story on another.
+pub fn departure_of(issue: Issue, onward: Onward, headline: [Text]) -> Departure {
+  page = issue.key_of_page(issue.boxes[onward.box].page)
+  Departure { page, to_page: onward.notice.page, cue: onward.notice.cue, headline }
+}
+
 fn departures_in(issue: Issue, story: Story, pieces: [Piece]) -> List<Departure> {
   // There's one for each different notice that the story prints, with that notice's page and cue.
   claim every box in story.boxes {
@@ -78,11 +85,8 @@ fn departures_in(issue: Issue, story: Story, pieces: [Piece]) -> List<Departure>
   headline = prose.key_words(headline_of(story, pieces))
   var found = List<Departure>()
   for box in story.boxes {
-    notice = pieces[box].continues_on?.notice else continue
-
-    // A picture that the editor placed may have brought its caption's notice from another page.
-    page = page_of(issue, pieces[box])
-    _ = found.push_unique(Departure { page, to_page: notice.page, cue: notice.cue, headline })
+    onward = pieces[box].continues_on else continue
+    _ = found.push_unique(departure_of(issue, onward, headline))
   }
 
   found
@@ -98,7 +102,7 @@ fn arrivals_in(issue: Issue, story: Story, pieces: [Piece]) -> List<Arrival> {
     }
   }
 
-  page = page_key(issue.pages[story.page].label)
+  page = issue.key_of_page(story.page)
   title = headline_of(story, pieces)
   headline = prose.key_words(title)
   printed = from_notices_in(story, pieces)
@@ -120,20 +124,10 @@ fn arrivals_in(issue: Issue, story: Story, pieces: [Piece]) -> List<Arrival> {
 // Whether it's printed, but is in no story. Its notices can't be followed, but they still compete.
 fn is_stray(piece: Piece) -> Bool { piece.left_out is some(reason) and reason is not :off_page }
 
-fn page_of(issue: Issue, piece: Piece) -> Text {
-  page_key(issue.pages[issue.boxes[piece.box].page].label)
-}
-
-pub fn departure_at(issue: Issue, box: Size, notice: Notice, headline: [Text]) -> Departure {
-  page = page_key(issue.pages[issue.boxes[box].page].label)
-  Departure { page, to_page: notice.page, cue: notice.cue, headline }
-}
-
 fn stray_departures(issue: Issue, pieces: [Piece]) -> List<Departure> {
   pieces.filter_map(piece => {
     if not is_stray(piece) { return none }
-    notice = try piece.continues_on?.notice
-    Departure { page: page_of(issue, piece), to_page: notice.page, cue: notice.cue, headline: [] }
+    departure_of(issue, try piece.continues_on, [])
   })
 }
 
@@ -141,7 +135,8 @@ pub fn stray_arrivals(issue: Issue, pieces: [Piece]) -> List<Arrival> {
   pieces.filter_map(piece => {
     if not is_stray(piece) { return none }
     notice = try piece.continued_from
-    Arrival { page: page_of(issue, piece), from_page: notice.page, cue: notice.cue, headline: [] }
+    page = issue.key_of_page(issue.boxes[piece.box].page)
+    Arrival { page, from_page: notice.page, cue: notice.cue, headline: [] }
   })
 }
 

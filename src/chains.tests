@@ -614,12 +614,12 @@ test "a cue on the line over its notice is followed, and so is a notice that wra
 
 // The rest draws where the lines break in both notices. Each story's headline has the next one's
 // cue, so one whose own cue is missed gets the wrong ending.
-table Onward | text: Str {
-  plain      | "Continued on page 2"
-  wrapped    | "Continued on\npage 2"
-  at_column  | "(Continued on Page 2,\nColumn 1)"
-  turn       | "Please turn to page 2"
-  short      | "See Page 2"
+table Ahead | text: Str {
+  plain     | "Continued on page 2"
+  wrapped   | "Continued on\npage 2"
+  at_column | "(Continued on Page 2,\nColumn 1)"
+  turn      | "Please turn to page 2"
+  short     | "See Page 2"
 }
 
 table Back    | text: Str {
@@ -631,19 +631,12 @@ table Back    | text: Str {
 
 type CuePlace = in_headline | on_own_line | before_notice
 
-data Wrapped {
-  onward: Onward,
-  has_own_box: Bool,
-  back: Back,
-  back_has_own_box: Bool,
-  cue: CuePlace,
-}
+data Wrapped { ahead: Ahead, has_own_box: Bool, back: Back, back_has_own_box: Bool, cue: CuePlace }
 
 type WrappedStories = List<Wrapped> where it.size <= 3
 
 fn Wrapped.start(self, at: Int) -> List<PageBox> {
-  (text, notice) =
-    ("  Story {at} is in the type that most of the issue is in, as\nwe", @onward.text)
+  (text, notice) = ("  Story {at} is in the type that most of the issue is in, as\nwe", @ahead.text)
   lines = "{topics[at].upper_ascii()}\n{notice}"
   title = "{topics[(at + 1) % topics.size]} news"
   if not @has_own_box { return story("a{at}", at, title, "{text}\n{lines}") }

@@ -4,12 +4,11 @@ import ./box_notices
 import ./chains
 import ./export { Issue }
 import ./jumps { Arrival }
-import ./notices { Notice }
-import ./sheet { Piece }
+import ./sheet { Onward, Piece }
 import ./stories { Story }
 
-pub fn is_fitted(issue: Issue, box: Size, notice: Notice, arrivals: [Arrival]) -> Bool {
-  departure = chains.departure_at(issue, box, notice, [])
+pub fn is_fitted(issue: Issue, onward: Onward, arrivals: [Arrival]) -> Bool {
+  departure = chains.departure_of(issue, onward, [])
   arrivals.any(arrival => jumps.fits(departure, arrival))
 }
 
@@ -25,7 +24,5 @@ pub fn find(issue: Issue, stories: [Story], pieces: [Piece]) -> Set<Size> {
   // A continuation counts even in no story, or the notice could be taken for another's.
   arrivals = chains.arrivals_of(issue, stories, pieces).map(link => link.end)
     + chains.stray_arrivals(issue, pieces)
-  Set.of(
-    doubtful.filter(cued => is_fitted(issue, cued.box, cued.notice, arrivals)).map(cued => cued.box)
-  )
+  Set.of(doubtful.filter(cued => is_fitted(issue, cued, arrivals)).map(cued => cued.box))
 }

@@ -64,6 +64,9 @@ pub fn page_key(label: Str) -> Text {
   letters + digits
 }
 
+// `page` is a position in `pages`.
+pub fn Issue.key_of_page(self, page: Size) -> Text { page_key(@pages[page].label) }
+
 // How the issue itself spells a page's number, if it has that page.
 pub fn Issue.page_label(self, key: Str) -> Text {
   if @pages.first_where(page => page_key(page.label) == key) is some(page) { return page.label }

@@ -1,7 +1,7 @@
 // Removes what's printed on a page whatever the news is: the nameplate, folios and section names.
 import unicode
 import ./captions
-import ./export { Issue, page_key }
+import ./export { Issue }
 import ./prose
 import ./sheet { Piece, Sheet }
 
@@ -105,7 +105,7 @@ fn is_folio(
 // "SCHOOLS" may be the cue over a continuation's deck, and then the story can't be joined without
 // it.
 fn is_jump_cue(issue: Issue, sheets: [Sheet], sheet: Sheet, name: Piece) -> Bool {
-  page = page_key(issue.pages[sheet.page].label)
+  page = issue.key_of_page(sheet.page)
   cue = prose.key_words(name.text)
   heads_continuation = sheet.below(name.area).any(deck => {
     sheet.below(sheet.pieces[deck].area).any(at => {

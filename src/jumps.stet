@@ -7,7 +7,8 @@ pub data Departure { page: Text, to_page: Text, cue: List<Text>, headline: List<
 // Where one may resume. `from_page` is none if it has no notice, but only the cue as a headline.
 pub data Arrival { page: Text, from_page: Text?, cue: List<Text>, headline: List<Text> }
 
-pub type Join = joined(Size) | missing | ambiguous
+// What a departure leads to. `matched` has a position among the arrivals.
+pub type Match = matched(Size) | missing | ambiguous
 
 const common_words: List<Text> = [
   "about", "after", "again", "before", "from", "have", "into", "more", "over", "said", "says",
@@ -74,11 +75,11 @@ pub spec fn is_only_match(
     }
 }
 
-pub fn find_join(departures: [Departure], arrivals: [Arrival], from: Size) -> Join {
+pub fn find_match(departures: [Departure], arrivals: [Arrival], from: Size) -> Match {
   // They're joined exactly when they fit each other, and neither fits anything else.
-  claim if result is :joined(to) { is_only_match(departures, arrivals, from, to) }
+  claim if result is :matched(to) { is_only_match(departures, arrivals, from, to) }
   claim every to in 0..arrivals.size {
-    if is_only_match(departures, arrivals, from, to) { result is :joined(found) and found == to }
+    if is_only_match(departures, arrivals, from, to) { result is :matched(found) and found == to }
   }
 
   departure = departures[from]
@@ -91,15 +92,15 @@ pub fn find_join(departures: [Departure], arrivals: [Arrival], from: Size) -> Jo
     if other != from and fits(rival, arrivals[to]) { return :ambiguous }
   }
 
-  :joined(to)
+  :matched(to)
 }
 
 // Two stories never get the same ending.
 pub proof fn no_ending_is_shared(departures: [Departure], arrivals: [Arrival], a: Size, b: Size) {
   require a < departures.size, b < departures.size, a != b
-  claim if find_join(departures, arrivals, a) returns first {
-    if find_join(departures, arrivals, b) returns second {
-      first is not :joined(_) or first != second
+  claim if find_match(departures, arrivals, a) returns first {
+    if find_match(departures, arrivals, b) returns second {
+      first is not :matched(_) or first != second
     }
   }
 }
@@ -122,8 +123,8 @@ pub proof fn short_notice_gets_no_other_ending(
   from: Size,
 ) {
   require from < departures.size, is_confirmed(departures[from], full, arrivals)
-  claim if find_join(departures, arrivals, from) returns join {
-    if join is :joined(to) {
+  claim if find_match(departures, arrivals, from) returns found {
+    if found is :matched(to) {
       arrivals[to].from_page is not none and every rival in full { not fits(rival, arrivals[to]) }
     }
   }

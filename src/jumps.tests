@@ -30,8 +30,8 @@ test "a headline with no notice only fits a printed cue" {
 
 test "a tie on either side joins nothing" {
   bridge = resuming("BRIDGE")
-  expect find_join([leaving("BRIDGE")], [resuming("FAIR"), bridge], 0) == :joined(1)
-  expect find_join([leaving("BRIDGE")], [bridge, bridge], 0) == :ambiguous
-  expect find_join([leaving("BRIDGE"), leaving("BRIDGE")], [bridge], each(0, 1)) == :ambiguous
-  expect find_join([leaving("BRIDGE")], [], 0) == :missing
+  expect find_match([leaving("BRIDGE")], [resuming("FAIR"), bridge], 0) == :matched(1)
+  expect find_match([leaving("BRIDGE")], [bridge, bridge], 0) == :ambiguous
+  expect find_match([leaving("BRIDGE"), leaving("BRIDGE")], [bridge], each(0, 1)) == :ambiguous
+  expect find_match([leaving("BRIDGE")], [], 0) == :missing
 }

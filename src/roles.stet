@@ -1,7 +1,7 @@
 // Tells what each box is for from its type and its words.
 import ./box_notices
 import ./bylines { Byline }
-import ./export { Issue, PageBox, Style, page_key }
+import ./export { Issue, PageBox, Style }
 import ./hindsight { Hindsight }
 import ./ledger { Reason }
 import ./prose
@@ -82,7 +82,7 @@ fn jumps_in(issue: Issue, sheets: [Sheet]) -> Set<(Text, Text)> {
   for sheet in sheets {
     for piece in sheet.pieces {
       notice = piece.continued_from else continue
-      _ = jumps.add((notice.page, page_key(issue.pages[sheet.page].label)))
+      _ = jumps.add((notice.page, issue.key_of_page(sheet.page)))
     }
   }
 
@@ -96,7 +96,7 @@ fn read_texts(issue: Issue, edit sheet: Sheet, jumps: Set<(Text, Text)>, known: 
   proved require heeds(sheet, known.index_lines)
   claim heeds(sheet, known.index_lines)
 
-  here = page_key(issue.pages[sheet.page].label)
+  here = issue.key_of_page(sheet.page)
   for edit piece in sheet.pieces {
     if piece.role is :photograph { continue }
     box = piece.box
@@ -104,7 +104,7 @@ fn read_texts(issue: Issue, edit sheet: Sheet, jumps: Set<(Text, Text)>, known: 
       issue,
       edit piece,
       is_cued: _ => known.cue_lines.has(box),
-      counts: short => not known.index_lines.has(box) and jumps.has((here, short.page)),
+      counts: short => not known.index_lines.has(box) and jumps.has((here, short.notice.page)),
     )
 
     piece.role = role_of(piece, sheet.body)

@@ -1,12 +1,12 @@
 // A line such as "BRIDGE, Page 2" may be a notice, or only a line of an index. It's first read as a
 // notice, since what fits it depends on its story's headline. This finds where that was wrong.
 import ./box_notices
-import ./chains { departure_at }
+import ./chains { departure_of }
 import ./cue_lines
 import ./export { Issue }
 import ./jumps { Arrival, Departure }
 import ./prose
-import ./sheet { Onward, Piece }
+import ./sheet { Piece }
 import ./stories { Story }
 
 // For each box in a story that has a continued-on notice, the story's headline.
@@ -35,7 +35,7 @@ fn full_notices(
 ) -> List<Departure> {
   pieces.filter_map(piece => {
     if piece.has_short_notice() or piece.left_out is some(:off_page) { return none }
-    departure_at(issue, piece.box, try piece.continues_on?.notice, headlines.get(piece.box) else [])
+    departure_of(issue, try piece.continues_on, headlines.get(piece.box) else [])
   })
 }
 
@@ -57,8 +57,9 @@ pub fn find_unconfirmed(issue: Issue, stories: [Story], pieces: [Piece]) -> List
     invariant every box in misfits { has_short_notice(pieces, box) }
     invariant every box in storyless { has_short_notice(pieces, box) }
 
-    some(Onward { notice, form: :short, .. }) = piece.continues_on else continue
-    short = departure_at(issue, piece.box, notice, headlines.get(piece.box) else [])
+    onward = piece.continues_on else continue
+    if onward.form is not :short { continue }
+    short = departure_of(issue, onward, headlines.get(piece.box) else [])
 
     // A box that could end either of two stories stays in the report, as a rival to all but a full
     // notice. As text, it might be published in one of them.
@@ -89,12 +90,8 @@ pub fn judge_again(issue: Issue, stories: [Story], named: Set<Size>, edit pieces
       box_notices.take_doubtful(
         issue,
         edit piece,
-        is_cued: cued => cue_lines.is_fitted(issue, box, cued, arrivals),
-        counts: short => jumps.is_confirmed(
-          departure_at(issue, box, short, headline),
-          full,
-          arrivals,
-        ),
+        is_cued: cued => cue_lines.is_fitted(issue, cued, arrivals),
+        counts: short => jumps.is_confirmed(departure_of(issue, short, headline), full, arrivals),
       )
 
       // The page has been worked out, so any text that's left keeps its role.

@@ -148,15 +148,15 @@ pub fn find(
         and (ties[done.story].next is not none or ties[done.story].broken_off is not none)
     }
 
-    join = jumps.find_join(departures, arrivals, at)
-    if join is :joined(to) and link.is_alone and resuming[to].is_alone {
+    found = jumps.find_match(departures, arrivals, at)
+    if found is :matched(to) and link.is_alone and resuming[to].is_alone {
       ties[link.story].next = resuming[to].story
       ties[resuming[to].story].is_continuation = true
       continue
     }
 
     page = issue.page_label(link.end.to_page)
-    ties[link.story].broken_off = Break { page, is_ambiguous: join is not :missing }
+    ties[link.story].broken_off = Break { page, is_ambiguous: found is not :missing }
     mark_contested(edit ties, link.end, resuming)
   }
 
