@@ -1,9 +1,12 @@
 // Finds the headlines that were taken for pull quotes. That can only be done once the stories have
 // been followed, since a real quote may be repeated on another page.
+import unicode
 import ./chains { Draft }
+import ./excerpts { resembles }
 import ./export { Issue }
 import ./flow { Flow }
-import ./quotes
+import ./prose
+import ./quote_marks { ends_with_period, quotes_a_title, with_double_marks }
 import ./repeats { body_of, quote_at }
 import ./sheet { Piece }
 import ./words { WordList }
@@ -36,6 +39,20 @@ fn split_story(
   var paragraphs = onward.blocks.map(block => block.text)
   later = paragraphs.split_off(min(1, paragraphs.size))
   (paragraphs.join("\n"), (elsewhere + later).join("\n"))
+}
+
+// Settles it for a quote that may head the text under it. `paragraph` is the first of that text,
+// and `elsewhere` is the rest of the story that the quote would be in.
+fn is_headline(text: Str, paragraph: Str, elsewhere: Str) -> Bool {
+  // The words around a title are no speaker's, so they have to be repeated in order too.
+  words = if quotes_a_title(text) {
+    unicode.split_where(text, prose.is_double_quote).join("")
+  } else {
+    copy text
+  }
+
+  (ends_with_period(text) or quotes_a_title(text) or resembles(text, paragraph))
+    and not resembles(words, elsewhere)
 }
 
 // The boxes of each draft, and then those of each page that are in none.
@@ -73,8 +90,8 @@ pub fn find(issue: Issue, pieces: [Piece], drafts: [Draft], list: WordList) -> L
       first = doubt.may_head else continue
       story = group.map(other => pieces[other])
       (paragraph, elsewhere) = split_story(issue, story, quote, pieces[first], list)
-      text = quotes.with_double_marks(quote.text)
-      if quotes.is_headline(text, paragraph, elsewhere) { found.push(quote.box) }
+      text = with_double_marks(quote.text)
+      if is_headline(text, paragraph, elsewhere) { found.push(quote.box) }
     }
   }
 

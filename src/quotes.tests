@@ -8,30 +8,6 @@ import ./report
 const speech =
   "“We can’t wait for Mill-brook to flood,” said Ann Lee. “It is not safe to drive on it any more.”"
 
-test "a quote resembles a story that has its stretches" {
-  expect resembles(
-    each(
-      "“We can't wait for Millbrook to flood.”",
-      "WE CAN’T WAIT … IT IS NOT SAFE",
-      "“We can’t wait,” Lee says. “It is not safe.”",
-      "It is not safe to dri-\nve on it\n— The mayor",
-    ),
-    speech,
-  )
-}
-
-test "a quote that says anything else doesn't" {
-  expect not resembles(
-    each(
-      "“We can”",
-      "“It is safe to drive on it.”",
-      "“We can’t wait,” said nobody.",
-      "It is not safe\n— or so they say",
-    ),
-    speech,
-  )
-}
-
 fn story_around(take inset: List<PageBox>, rest: Str = "The vote is on Monday.") -> List<PageBox> {
   [headline("h", cell(0, 1, 100, 130)), body("a", cell(0, 1, 135, 300), speech)]
     + inset
@@ -345,13 +321,6 @@ test "a repeated quote is removed in single marks wherever it is in double ones"
   in_double = pulled.outline("“", "”")
   if in_double.has("q: repeated_quote") { expect pulled.outline(open, close) == in_double }
   if pulled.size >= 12 and pulled.is_italic { expect in_double == ["h a b x", "q: repeated_quote"] }
-}
-
-test "only the marks around speech are doubled" {
-  expect with_double_marks("‘The farmers’ market won’t last’") == "“The farmers’ market won’t last”"
-  expect with_double_marks("'No,' Lee said. 'Get 'em.'") == "“No,” Lee said. “Get 'em.”"
-  text = each("‘Annie’ opens Friday", "'Tis the season", "Lee says ‘no’", "’87 budget passes", "")
-  expect with_double_marks(text) == text
 }
 
 test "a headline in single marks stays one if its story doesn't repeat it, or only opens with it" {

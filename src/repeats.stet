@@ -1,8 +1,9 @@
 // Decides whether an article already says what a pull quote does, so that the quote can be removed.
 import unicode
 import ./prose
-import ./quotes
+import ./quote_marks
 import ./sheet { Piece }
+import ./signatures
 import ./wording { Paragraph, Word }
 import ./words { WordList }
 
@@ -20,9 +21,9 @@ fn stretches_of(text: Str, list: WordList) -> List<List<Word>> {
 }
 
 pub fn Quote.new(printed: Str, list: WordList) -> Quote {
-  (said, signature) = quotes.split_off_name(printed)
+  (said, signature) = signatures.split_off_name(printed)
   signer = wording.words_of(wording.joined(signature, list), list).last()
-  text = wording.joined(quotes.with_double_marks(said), list)
+  text = wording.joined(quote_marks.with_double_marks(said), list)
   parts = unicode.split_where(text, prose.is_double_quote)
   var quote = Quote { whole: stretches_of(text, list), quoted: [], names: [], signer }
   for at, part in parts {
