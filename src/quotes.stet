@@ -26,6 +26,13 @@ fn is_marked_as_quote(piece: Piece, splits_sentence: Bool) -> Bool {
     and (ends_with_period(piece.text) or splits_sentence or not has_headline_type)
 }
 
+fn text_besides(sheet: Sheet, piece: Piece) -> Text {
+  sheet.pieces
+    .filter(other => other.role is :body and other.box != piece.box)
+    .map(other => other.text)
+    .join("\n")
+}
+
 fn reads_as_excerpt(sheet: Sheet, piece: Piece, splits_sentence: Bool) -> Bool {
   word_count = piece.text.words().count()
   if word_count >= 5 and piece.role is :headline {
@@ -50,10 +57,12 @@ fn resumes_story(sheet: Sheet, text: Piece, over: [Size]) -> Bool {
   })
 }
 
-// Mistaking a headline for a quote would run two stories together, so it takes more than big type.
-fn is_pull_quote(sheet: Sheet, piece: Piece) -> Bool {
-  if not is_display_text(sheet, piece) { return false }
+// Where large type stands, whatever it says. At the top of a story, it's the headline, or a first
+// paragraph in larger type.
+data Setting { splits_sentence: Bool, is_in_text: Bool, is_at_top: Bool }
 
+// It's none if a byline or a continued-from notice shows that a story opens there.
+fn setting_of(sheet: Sheet, piece: Piece) -> Setting? {
   over = sheet.above(piece.area).filter(at => sheet.pieces[at].needs_story())
   under = sheet.below(piece.area)
     .map(at => sheet.pieces[at])
@@ -63,30 +72,45 @@ fn is_pull_quote(sheet: Sheet, piece: Piece) -> Bool {
       or other.byline is not none and not resumes_story(sheet, other, over)
   })
 
-  if opens_story { return false }
+  if opens_story { return none }
 
   // Only the first column tells, since a story's other columns may start anywhere in a sentence.
   splits_sentence = under.min_by(other => other.area.left) is some(first)
     and first.role is :body | :byline
     and prose.starts_in_lower_case(first.opening())
   neighbors = over + sheet.text_around(piece)
-  is_set_in_text = neighbors.any(at => {
+  is_in_text = neighbors.any(at => {
     sheet.pieces[at].role is :body and sheet.pieces[at].style.size < sheet.ems(quote_scale)
   })
 
-  if not is_marked_as_quote(piece, splits_sentence) {
-    return is_set_in_text and reads_as_excerpt(sheet, piece, splits_sentence)
-  }
-
-  // At the top of a story, it's the headline, or a first paragraph in larger type.
-  is_set_in_text or under.is_empty() or piece.role is :headline and not over.is_empty()
+  is_at_top =
+    not (is_in_text or under.is_empty() or piece.role is :headline and not over.is_empty())
+  Setting { splits_sentence, is_in_text, is_at_top }
 }
 
-fn text_besides(sheet: Sheet, piece: Piece) -> Text {
-  sheet.pieces
-    .filter(other => other.role is :body and other.box != piece.box)
-    .map(other => other.text)
-    .join("\n")
+// Mistaking a headline for a quote would run two stories together, so it takes more than big type.
+fn reads_as_quote(sheet: Sheet, piece: Piece, setting: Setting) -> Bool {
+  if is_marked_as_quote(piece, setting.splits_sentence) { return not setting.is_at_top }
+  setting.is_in_text and reads_as_excerpt(sheet, piece, setting.splits_sentence)
+}
+
+// Why large type is taken for a pull quote.
+type Grounds =
+  | as_printed
+  | single_marks  // it only reads as one if those count as double ones
+
+fn grounds_for_quote(sheet: Sheet, piece: Piece) -> Grounds? {
+  if not is_display_text(sheet, piece) { return none }
+
+  setting = try setting_of(sheet, piece)
+  if reads_as_quote(sheet, piece, setting) { return :as_printed }
+
+  text = with_double_marks(piece.text)
+  if text != piece.text and reads_as_quote(sheet, Piece { ..piece, text }, setting) {
+    return :single_marks
+  }
+
+  none
 }
 
 // The first column under a piece, past what may stand between a headline of that size and its text.
@@ -132,14 +156,9 @@ fn may_head(sheet: Sheet, quote: Piece) -> Size? {
   if has_new_sentence_under(sheet, quote, text) { text.box } else { none }
 }
 
-fn is_quote_in_double_marks(sheet: Sheet, piece: Piece) -> Bool {
-  if not is_display_text(sheet, piece) { return false }
-  text = with_double_marks(piece.text)
-  text != piece.text and is_pull_quote(sheet, Piece { ..piece, text })
-}
-
-fn doubt_about(sheet: Sheet, quote: Piece) -> HeadlineDoubt? {
-  if is_pull_quote(sheet, quote) {
+// It's none if the piece is surely a quote.
+fn doubt_about(sheet: Sheet, quote: Piece, grounds: Grounds) -> HeadlineDoubt? {
+  if grounds is :as_printed {
     return HeadlineDoubt { may_head: try may_head(sheet, quote) }
   }
 
@@ -162,12 +181,17 @@ pub fn find(edit sheet: Sheet, false_quotes: Set<Size>) {
       or not false_quotes.has((old sheet).pieces[at].box)
   }
 
-  found = sheet
-    .find_all(piece => {
-      not false_quotes.has(piece.box)
-        and (is_pull_quote(sheet, piece) or is_quote_in_double_marks(sheet, piece))
-    })
-    .map(at => (at, doubt_about(sheet, sheet.pieces[at])))
+  var found = List<(Size, HeadlineDoubt?)>()
+  for at, piece in sheet.pieces {
+    invariant every entry in found {
+      entry.0 < at and not false_quotes.has(sheet.pieces[entry.0].box)
+    }
+
+    if false_quotes.has(piece.box) { continue }
+    grounds = grounds_for_quote(sheet, piece) else continue
+    found.push((at, doubt_about(sheet, piece, grounds)))
+  }
+
   for (at, doubt) in found {
     if sheet.pieces[at].role is :attribution { continue }
     sheet.pieces[at].role = :quote
