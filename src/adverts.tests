@@ -355,3 +355,12 @@ test "news brings back the frame over a label" {
   lines = decided_outline([under_advert], "news {each("f", "at", "l")}")
   expect lines.any(line => line.starts_with("ah at")) and lines.any(line => line.ends_with("h a"))
 }
+
+test "an empty frame that a label removes then stands between that label and the next story" {
+  expect outline_under_story([
+    small("l", cell(0, 2, 305, 313), "Advertisement"),
+    frame("f", cell(0, 2, 315, 323)),
+    headline("t", cell(0, 2, 327, 357)),
+    body("b", cell(0, 2, 362, 400)),
+  ]) == ["h a", "t b"] + removed(["l", "f"])
+}

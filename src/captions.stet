@@ -350,6 +350,12 @@ fn find_figures(sheet: Sheet) -> List<Size?> {
 }
 
 pub fn attach(edit sheet: Sheet) {
+  // A short notice stays in its own box, where it may yet go back to being text.
+  claim sheet.pieces.size == old sheet.pieces.size
+  claim every at, piece in sheet.pieces {
+    piece.has_short_notice() == (old sheet).pieces[at].has_short_notice()
+  }
+
   for at, figure in find_figures(sheet) {
     leader = figure else continue
     sheet.pieces[at].role = match sheet.pieces[at].role {

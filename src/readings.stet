@@ -40,12 +40,10 @@ fn read_page(edit sheet: Sheet, list: WordList, false_quotes: Set<Size>) -> List
   captions.attach(edit sheet)
   adverts.remove_boxes(edit sheet)
   quotes.find(edit sheet, false_quotes)
-  adverts.remove_unframed(edit sheet)
+  unmarked = adverts.remove_unframed(edit sheet)
   headings.sort_out(edit sheet)
   gathered = stories.gather(edit sheet)
-  news = adverts.remove_stories(edit sheet, gathered)
-  adverts.doubt_page_borders(edit sheet)
-  news
+  adverts.remove_stories(edit sheet, gathered, unmarked)
 }
 
 // Whether it's one of the issue's boxes, and makes no guess that's been overruled.

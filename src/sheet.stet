@@ -189,6 +189,10 @@ pub fn Sheet.comes_before(self, text: Piece, notice: Piece) -> Bool {
     and (text.area.top <= notice.area.top or text.area.top - notice.area.top < @slack() / 2.0)
 }
 
+pub fn Sheet.is_inside(self, piece: Piece, frame: Piece) -> Bool {
+  frame.area.contains(piece.area, @slack() / 2.0)
+}
+
 pub fn Sheet.overlap(self, a: Area, b: Area) -> Bool {
   a.shared_width(b) > @slack() and a.shared_height(b) > @slack()
 }
