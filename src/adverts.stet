@@ -143,9 +143,9 @@ pub fn remove_stories(
 // advertisement on the page. Neither is known sooner, since a later pass may find a label for the
 // one, and what a label marks can change.
 fn mark_doubts(edit sheet: Sheet, unmarked: Unmarked, borders: [Size]) {
-  for at, edit piece in sheet.pieces {
-    if piece.left_out is not some(:advertisement) { continue }
-    if unmarked.has(at) or piece.adverts.any(box => borders.has(box)) {
+  for at in unmarked { sheet.pieces[at].left_out = :possible_advertisement }
+  for edit piece in sheet.pieces {
+    if piece.left_out is some(:advertisement) and piece.adverts.any(box => borders.has(box)) {
       piece.left_out = :possible_advertisement
     }
   }
