@@ -2,7 +2,8 @@ import ./decided { decided_outline }
 import ./export { PageBox, Style }
 import ./geometry { Area }
 import ./layouts {
-  body, body_type, caption, cell, edition_of, frame, headline, outline, picture, styled, summary,
+  body, body_type, caption, cell, edition_of, frame, headline, outline, picture, small, styled,
+  summary,
 }
 import ./report
 
@@ -213,10 +214,6 @@ test "sales copy is in no article, and is only removed on purpose under a label 
     expect entry.reason.text
       == if mark is :unmarked { "possibly an advertisement" } else { "advertisement" }
   }
-}
-
-fn small(id: Str, area: Area, text: Str) -> PageBox {
-  styled(id, area, text, Style { font: "Helvetica", size: 8.0 })
 }
 
 const under_advert: List<PageBox> = [

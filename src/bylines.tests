@@ -1,7 +1,8 @@
-import ./decided { bold_line, decide, figure, pull_quote, story }
+import ./decided { decide }
 import ./edition { Edition }
 import ./export { PageBox }
-import ./layouts { body, cell, edition_of, headline, picture, summary }
+import ./layouts { body, bold_line, cell, edition_of, headline, picture, summary }
+import ./samples { figure, pull_quote, story }
 
 test "columns that open like a byline keep their words" {
   page = [

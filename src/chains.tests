@@ -2,23 +2,16 @@ import ./decided { decide }
 import ./export { PageBox, Style }
 import ./geometry { Area }
 import ./layouts {
-  body, caption, cell, edition_of, headline, outline, picture, styled, summary, warnings_of,
+  body, bold, caption, cell, edition_of, headline, outline, picture, styled, summary, warnings_of,
 }
-
-// A headline and a column of text, whose ids are the story's name in capitals and in lower case.
-fn story(name: Str, column: Int, title: Str, text: Str) -> List<PageBox> {
-  [
-    headline(name.upper_ascii(), cell(column, 1, 100, 130), title),
-    body(name, cell(column, 1, 135, 400), text),
-  ]
-}
+import ./samples { bridge_rest, bridge_text, continuation, tall_story }
 
 test "a story is followed over three pages, and a word that's broken between two is repaired" {
   edition = edition_of([
-    story("a", 0, "Span to close", "  So said the coun-")
+    tall_story("a", 0, "Span to close", "  So said the coun-")
       + [body("on", cell(0, 1, 402, 412), "Please see BRIDGE,\npage 3")],
-    story("c", 0, "Bridge", "From page 3\nand left."),
-    story(
+    tall_story("c", 0, "Bridge", "From page 3\nand left."),
+    tall_story(
       "b",
       0,
       "BRIDGE: Vote is split",
@@ -36,8 +29,10 @@ test "a story is followed over three pages, and a word that's broken between two
 
 test "cue words tell apart two stories that go to one page" {
   expect outline([
-    story("a", 0, "One", "It\nSee BRIDGE, page 2") + story("b", 1, "Two", "It\nSee FAIR, page 2"),
-    story("y", 0, "FAIR\nContinued from page 1", "opens.") + story("x", 1, "Bridge", "closes."),
+    tall_story("a", 0, "One", "It\nSee BRIDGE, page 2")
+      + tall_story("b", 1, "Two", "It\nSee FAIR, page 2"),
+    tall_story("y", 0, "FAIR\nContinued from page 1", "opens.")
+      + tall_story("x", 1, "Bridge", "closes."),
   ]) == ["A a X x", "B b Y y"]
 }
 
@@ -48,8 +43,8 @@ test "a continuation is kept apart from the story above it" {
   )
 
   expect outline([
-    story("a", 0, "One", "It\nSee BRIDGE, page 2"),
-    story("b", 0, "Two", "Another story, in the type that most of the issue is in.")
+    tall_story("a", 0, "One", "It\nSee BRIDGE, page 2"),
+    tall_story("b", 0, "Two", "Another story, in the type that most of the issue is in.")
       + top
       + [body("x", cell(0, 1, 430, 500), "closes.")],
   ]) == ["A a n x", "B b"]
@@ -57,8 +52,8 @@ test "a continuation is kept apart from the story above it" {
 
 test "a small jump headline is found by the notice under it" {
   expect outline([
-    story("a", 0, "One", "It\nSee BRIDGE, page 2"),
-    story("b", 0, "Two", "Another story.") + [
+    tall_story("a", 0, "One", "It\nSee BRIDGE, page 2"),
+    tall_story("b", 0, "Two", "Another story.") + [
       body("j", cell(0, 1, 405, 415), "BRIDGE"),
       body("x", cell(0, 1, 417, 500), "Continued from page 1\ncloses."),
     ],
@@ -67,9 +62,9 @@ test "a small jump headline is found by the notice under it" {
 
 test "with two candidates, neither is joined and the article is marked" {
   pages = [
-    story("a", 0, "One", "It\nSee BRIDGE, page 2"),
-    story("x", 0, "Bridge club", "From page 1\nmeets.")
-      + story("y", 1, "Bridge", "From page 1\nfell."),
+    tall_story("a", 0, "One", "It\nSee BRIDGE, page 2"),
+    tall_story("x", 0, "Bridge club", "From page 1\nmeets.")
+      + tall_story("y", 1, "Bridge", "From page 1\nfell."),
   ]
 
   expect outline(pages) == ["A a"] + ["X", "x", "Y", "y"].map(id => "{id}: ambiguous_continuation")
@@ -81,7 +76,10 @@ test "with two candidates, neither is joined and the article is marked" {
 
 test "a continuation with the wrong page or cue isn't joined" {
   notice = each("See BRIDGE, page 3", "See FAIR, page 2")
-  pages = [story("a", 0, "One", "It\n{notice}"), story("x", 0, "Bridge", "From page 1\nfell.")]
+  pages = [
+    tall_story("a", 0, "One", "It\n{notice}"),
+    tall_story("x", 0, "Bridge", "From page 1\nfell."),
+  ]
   expect outline(pages) == ["A a", "X: stray_continuation", "x: stray_continuation"]
   expect edition_of(pages).articles[0].warnings[0].text
     .starts_with("incomplete: no continuation fits")
@@ -94,26 +92,30 @@ test "a story with two different notices follows neither" {
       body("a", cell(0, 1, 135, 400), "It\nSee BRIDGE, page 2"),
       body("b", cell(1, 1, 135, 400), "It\nSee FAIR, page 2"),
     ],
-    story("x", 0, "Bridge", "From page 1\nfell."),
+    tall_story("x", 0, "Bridge", "From page 1\nfell."),
   ]) == ["A a b", "X: ambiguous_continuation", "x: ambiguous_continuation"]
 }
 
 test "continuations that lead to each other are reported" {
   expect outline([
-    story("x", 0, "Loop", "From page 2\nand\nSee LOOP, page 2"),
-    story("y", 0, "Loop", "From page 1\nso\nSee LOOP, page 1"),
+    tall_story("x", 0, "Loop", "From page 2\nand\nSee LOOP, page 2"),
+    tall_story("y", 0, "Loop", "From page 1\nso\nSee LOOP, page 1"),
   ]) == ["X", "x", "Y", "y"].map(id => "{id}: stray_continuation")
 }
 
 test "a join that only a headline confirms is pointed out" {
-  pages = [story("a", 0, "One", "It\nSee BRIDGE, page 2"), story("x", 0, "Bridge", "fell.")]
+  pages = [
+    tall_story("a", 0, "One", "It\nSee BRIDGE, page 2"),
+    tall_story("x", 0, "Bridge", "fell."),
+  ]
   expect edition_of(pages).articles.map(warnings_of)
     == [["the part on page 2 has the cue, but no continued-from notice (box A)"]]
 }
 
 test "an incomplete article's warning names the box that prints its last notice" {
-  first = story("a", 0, "One", "  It begins in the type that the paper uses.\nSee BRIDGE, page 2")
-  rest = story("x", 0, "Bridge", "From page 1\nIt goes on.")
+  first =
+    tall_story("a", 0, "One", "  It begins in the type that the paper uses.\nSee BRIDGE, page 2")
+  rest = tall_story("x", 0, "Bridge", "From page 1\nIt goes on.")
   last: List<PageBox> = each(
     [body("n", cell(0, 1, 402, 412), "See BRIDGE, page 3")][..],
     [
@@ -124,16 +126,6 @@ test "an incomplete article's warning names the box that prints its last notice"
 
   expect edition_of([first, rest + last]).articles.map(warnings_of)
     == [["incomplete: no continuation fits its notice for page 3 (box n)"]]
-}
-
-const bold = Style { font: "Helvetica", size: 9.0, is_bold: true }
-
-fn ending(id: Str, column: Int, title: Str, text: Str) -> List<PageBox> {
-  [
-    headline("{id}-head", cell(column, 1, 120, 142), title, 18.0),
-    styled("{id}-from", cell(column, 1, 146, 157), "Continued from Page 1", bold),
-    body(id, cell(column, 1, 160, 193), text),
-  ]
 }
 
 test "short notices are followed, and aren't shown" {
@@ -154,8 +146,8 @@ test "short notices are followed, and aren't shown" {
       ),
       styled("levy-on", cell(2, 1, 182, 193), "See Page 3", bold),
     ],
-    ending("bridge-2", 0, "BRIDGE", "voters at a special meeting."),
-    ending("levy-2", 0, "Levy", "roof on the gymnasium."),
+    continuation("BRIDGE", "voters at a special meeting.", "bridge-2"),
+    continuation("Levy", "roof on the gymnasium.", "levy-2"),
   ]
 
   expect summary(pages) == "2 articles, 0 boxes not placed, 0 removed, 0 to check"
@@ -180,8 +172,8 @@ test "a short notice with two candidates joins neither" {
           + "approval of the voters.\nBRIDGE, Page 2",
       ),
     ],
-    ending("left", 0, "BRIDGE", "  They will meet on March 30.")
-      + ending("right", 2, "BRIDGE", "  The card club meets at noon."),
+    continuation("BRIDGE", "  They will meet on March 30.", "left")
+      + continuation("BRIDGE", "  The card club meets at noon.", "right", 2),
   ]
 
   edition = edition_of(pages)
@@ -191,9 +183,9 @@ test "a short notice with two candidates joins neither" {
 }
 
 test "a road or a club isn't a page" {
-  page = story("a", 0, "Chase ends", "  Police said that the chase\ncontinued on I-95.")
-    + story("b", 1, "Work continues on I-95", "  Crews are paving.")
-    + story("c", 2, "Lessons from 4-H", "  Members spoke.")
+  page = tall_story("a", 0, "Chase ends", "  Police said that the chase\ncontinued on I-95.")
+    + tall_story("b", 1, "Work continues on I-95", "  Crews are paving.")
+    + tall_story("c", 2, "Lessons from 4-H", "  Members spoke.")
   expect outline([page]) == ["A a", "B b", "C c"]
   expect edition_of([page]).articles[0].body[0].text
     == "Police said that the chase continued on I-95."
@@ -209,8 +201,8 @@ test "the space under a continued-from notice doesn't split a paragraph" {
   )
 
   edition = edition_of([
-    story("a", 0, "Span", "  The span will{gap}See BRIDGE, page 2"),
-    story("x", 0, "Bridge", top + gap + rest),
+    tall_story("a", 0, "Span", "  The span will{gap}See BRIDGE, page 2"),
+    tall_story("x", 0, "Bridge", top + gap + rest),
   ])
 
   expect edition.articles[0].body.map(block => block.text).join("|") == expected
@@ -218,17 +210,17 @@ test "the space under a continued-from notice doesn't split a paragraph" {
 
 test "a story doesn't get the ending of a column that has no headline" {
   expect outline([
-    story("a", 0, "Span to close", "  The span will\nContinued on page 2")
+    tall_story("a", 0, "Span to close", "  The span will\nContinued on page 2")
       + [body("o", cell(2, 1, 500, 600), "  My tomatoes will\nContinued on page 2")],
-    story("x", 0, "BRIDGE", "Continued from page 1\nclose in May.")
+    tall_story("x", 0, "BRIDGE", "Continued from page 1\nclose in May.")
       + [body("y", cell(2, 1, 500, 600), "Continued from page 1\nripen in July.")],
   ])[0] == "A a"
 }
 
 test "nor another story's, because its own couldn't be placed" {
   expect outline([
-    story("a", 0, "Span to close", "  The span will\nSee BRIDGE, page 2"),
-    story("y", 3, "Bridge", "  The card club met.") + [
+    tall_story("a", 0, "Span to close", "  The span will\nSee BRIDGE, page 2"),
+    tall_story("y", 3, "Bridge", "  The card club met.") + [
       headline("j", cell(0, 1, 100, 130)),
       headline("k", cell(1, 1, 100, 130)),
       body("x", cell(0, 2, 135, 300), "BRIDGE from page 1\nclose in May."),
@@ -237,9 +229,9 @@ test "nor another story's, because its own couldn't be placed" {
 }
 
 test "nor because the headline over its own gives a time" {
-  front = story("a", 0, "Span to close", "  The span will\nSee BRIDGE, page 2")
-  own = story("x", 0, "Bridge hearing is at 7:30", "From page 1\nclose in May.")
-  expect outline([front, own + story("y", 1, "Bridge club", "From page 1\nmet.")])[0] == "A a"
+  front = tall_story("a", 0, "Span to close", "  The span will\nSee BRIDGE, page 2")
+  own = tall_story("x", 0, "Bridge hearing is at 7:30", "From page 1\nclose in May.")
+  expect outline([front, own + tall_story("y", 1, "Bridge club", "From page 1\nmet.")])[0] == "A a"
   expect outline([front, own]) == ["A a X x"]
 }
 
@@ -289,18 +281,16 @@ test "an ending is joined just when no other printed notice competes, in a story
   }
 }
 
-const bridge_text = "  The council will close the bridge\nin May, and expects the repairs to\ntake most of the summer."
-
-const library_text = "  The library will stay open late\non Fridays.\n  The cost falls on\n"
+const unfinished_text = "  The library will stay open late\non Fridays.\n  The cost falls on\n"
 
 test "a notice that ends the text's last line is followed, and only takes capitals for its cue" {
   pages: List<List<PageBox>> = [
-    story("a", 0, "Bridge to close", "  It was signed by\nAnn Lee. (Continued on page 2)")
-      + story("b", 1, "Library adds hours", library_text + "the town (Continued on page 2)")
-      + story("c", 2, "Home is damaged", "  Nobody was hurt.\nFIRE (Continued on page 2)"),
-    ending("x", 0, "BRIDGE", "  The voters will meet in April.")
-      + ending("y", 1, "LIBRARY", "and the county alike.")
-      + ending("z", 2, "FIRE", "  The family is with friends."),
+    tall_story("a", 0, "Bridge to close", "  It was signed by\nAnn Lee. (Continued on page 2)")
+      + tall_story("b", 1, "Library adds hours", unfinished_text + "the town (Continued on page 2)")
+      + tall_story("c", 2, "Home is damaged", "  Nobody was hurt.\nFIRE (Continued on page 2)"),
+    continuation("BRIDGE", "  The voters will meet in April.", "x")
+      + continuation("LIBRARY", "and the county alike.", "y", 1)
+      + continuation("FIRE", "  The family is with friends.", "z", 2),
   ]
 
   expect summary(pages) == "3 articles, 0 boxes not placed, 0 removed, 0 to check"
@@ -316,8 +306,12 @@ test "a notice that ends the text's last line is followed, and only takes capita
 
 test "a story doesn't get the ending of one whose notice shares a line with its text" {
   pages: List<List<PageBox>> = [
-    story("a", 0, "Bridge to close", bridge_text + "\n(Continued on page 2)")
-      + story("b", 2, "Library adds hours", library_text + "the town (Continued on page 2)"),
+    tall_story("a", 0, "Bridge to close", bridge_text + "\n(Continued on page 2)") + tall_story(
+      "b",
+      2,
+      "Library adds hours",
+      unfinished_text + "the town (Continued on page 2)",
+    ),
     [
       styled("from", cell(0, 1, 126, 137), "Continued from page 1", bold),
       body("x", cell(0, 1, 140, 173), "and the county alike."),
@@ -357,7 +351,7 @@ const topics: List<Text> = ["Bridge", "Library", "Harvest"]
 fn Broken.start(self, at: Int) -> List<PageBox> {
   text = "  Story {at} is in the type that most of the issue is in, says\n{@last_words.text}"
   notice = @notice.text
-  story("a{at}", at, "{topics[at]} news", match @setting {
+  tall_story("a{at}", at, "{topics[at]} news", match @setting {
     :own_line => "{text}\n{notice}"
     :same_line => "{text} {notice}"
     :wrapped => "{text} {notice.replace(" on ", "\non ")}"
@@ -365,7 +359,7 @@ fn Broken.start(self, at: Int) -> List<PageBox> {
 }
 
 fn Broken.end(self, at: Int) -> List<PageBox> {
-  boxes = ending("x{at}", at, topics[at], "and ends in {at}.")
+  boxes = continuation(topics[at], "and ends in {at}.", "x{at}", at)
   match @rest {
     :absent => []
     :headed => boxes
@@ -392,8 +386,6 @@ test "however its notice is set, a story keeps its words, and has its own ending
   }
 }
 
-const bridge_rest = ending("x", 0, "BRIDGE", "  The voters will meet in April.")
-
 test "a notice that's laid over the foot of its column is followed" {
   pages: List<List<PageBox>> = [
     [
@@ -411,8 +403,8 @@ test "a notice that's laid over the foot of its column is followed" {
 
 test "so is a short one, and a story is marked if such a notice leads nowhere" {
   pages: List<List<PageBox>> = [
-    story("a", 0, "Bridge to close", bridge_text)
-      + story("b", 2, "Library adds hours", "  The library will stay open late.")
+    tall_story("a", 0, "Bridge to close", bridge_text)
+      + tall_story("b", 2, "Library adds hours", "  The library will stay open late.")
       + [
         styled("on", cell(0, 1, 379, 390), "BRIDGE, Page 2", bold),
         styled("on2", cell(2, 1, 389, 400), "See LIBRARY, page 3", bold),
@@ -488,15 +480,14 @@ test "a notice is only on a column's foot if it ends within 2.5 ems of it, and i
     (Area(20.0, 378.0, 140.0, 22.0), "It is old.\nSee BRIDGE, page 2", false),
   )
 
-  front = story("a", 0, "Bridge to close", bridge_text) + [styled("on", area, text, bold)]
-  expect outline([front, bridge_rest])[0]
-    == if is_followed { "A on a x-head x-from x" } else { "A a" }
+  front = tall_story("a", 0, "Bridge to close", bridge_text) + [styled("on", area, text, bold)]
+  expect outline([front, bridge_rest])[0] == if is_followed { "A on a xh xf x" } else { "A a" }
 }
 
 test "a notice that's laid over two stories' columns is reported, and neither gets its ending" {
   pointer = each(Pointer.all)
   other: List<PageBox> = each(
-    story("b", 1, "Library adds hours", bridge_text),
+    tall_story("b", 1, "Library adds hours", bridge_text),
     [headline("B", cell(1, 1, 300, 330)), body("b", cell(1, 1, 335, 400))],
     [headline("B", cell(1, 1, 100, 130)), body("b", cell(1, 1, 135, 386))],
     [body("b", cell(1, 1, 200, 400))],
@@ -504,16 +495,16 @@ test "a notice that's laid over two stories' columns is reported, and neither ge
 
   notice = styled("on", cell(0, 2, 388, 399), pointer.text, bold)
   edition =
-    edition_of([story("a", 0, "Bridge to close", bridge_text) + other + [notice], bridge_rest])
+    edition_of([tall_story("a", 0, "Bridge to close", bridge_text) + other + [notice], bridge_rest])
   expect edition.articles.all(article => article.pages == ["1"])
   expect edition.unplaced.any(entry => entry.id == "on" and entry.reason is :several_stories)
 }
 
 test "such a short notice is a rival to another short one, but not to a full one" {
   (last_line, pages) = each(("BRIDGE, Page 2", "1"), ("See BRIDGE, page 2", "1 2"))
-  front = story("a", 0, "One", bridge_text)
-    + story("b", 1, "Two", bridge_text)
-    + story("c", 3, "Three", "  It fell.\n{last_line}")
+  front = tall_story("a", 0, "One", bridge_text)
+    + tall_story("b", 1, "Two", bridge_text)
+    + tall_story("c", 3, "Three", "  It fell.\n{last_line}")
     + [styled("on", cell(0, 2, 388, 399), "BRIDGE, Page 2", bold)]
   expect edition_of([front, bridge_rest]).articles[2].pages.join(" ") == pages
 }
@@ -526,14 +517,19 @@ test "a notice that's laid over two columns of one story is followed" {
     styled("on", cell(0, 2, 388, 399), each("See BRIDGE, page 2", "See Page 2"), bold),
   ]
 
-  expect outline([front, bridge_rest]) == ["h on a b x-head x-from x"]
+  expect outline([front, bridge_rest]) == ["h on a b xh xf x"]
 }
 
 test "a story keeps its headline and byline when a continuation is under that headline too" {
   (top, has_border) = (each(126, 180), each(false, true))
   rest = body("e", cell(1, 1, top, 320), "BRIDGE, continued from page 1\n  It reopens in the fall.")
   pages: List<List<PageBox>> = [
-    story("a", 0, "Bridge to close", "  The council will close it in May.\nSee BRIDGE, page 2"),
+    tall_story(
+      "a",
+      0,
+      "Bridge to close",
+      "  The council will close it in May.\nSee BRIDGE, page 2",
+    ),
     [
       headline("sh", cell(0, 2, 100, 122), "School board hires a principal", 18.0),
       body("s", cell(0, 1, 126, 326), "By Ann Lee\n  The board hired Jo Park."),
@@ -587,7 +583,8 @@ test "however a continuation opens under another story's headline, each keeps it
 ) {
   page = tucked.page()
   ids = page.map(box => box.id)
-  articles = edition_of([story("a", 0, "Span", "  It fell.\nSee BRIDGE, page 2"), page]).articles
+  articles =
+    edition_of([tall_story("a", 0, "Span", "  It fell.\nSee BRIDGE, page 2"), page]).articles
   expect articles.map(article => article.headline) == ["Span", "School hires"]
   expect articles[0].boxes == ["A", "a"] + ids.filter(id => id.starts_with("x"))
   expect articles[1].boxes == ids.filter(id => not id.starts_with("x"))
@@ -595,13 +592,18 @@ test "however a continuation opens under another story's headline, each keeps it
 
 test "a cue on the line over its notice is followed, and so is a notice that wraps at its column" {
   pages: List<List<PageBox>> = [
-    story("a", 0, "Council to close span", "  It will close in May.\nBRIDGE\nContinued on page 2")
-      + story("b", 1, "Mayor quits", "  Lee quit on Monday.\nCOUNCIL\nContinued on page 2")
-      + story("s", 2, "School fills a post", "  The board hired a new\nSee SCHOOL, page 2"),
+    tall_story(
+      "a",
+      0,
+      "Council to close span",
+      "  It will close in May.\nBRIDGE\nContinued on page 2",
+    )
+      + tall_story("b", 1, "Mayor quits", "  Lee quit on Monday.\nCOUNCIL\nContinued on page 2")
+      + tall_story("s", 2, "School fills a post", "  The board hired a new\nSee SCHOOL, page 2"),
     [
       body("e", cell(0, 1, 100, 200), "BRIDGE, continued from page 1\n  It reopens in the fall."),
       body("f", cell(2, 1, 100, 200), "COUNCIL, continued from page 1\n  She gave no reason."),
-    ] + story("g", 4, "School", "(Continued from Page 1,\nColumn 1)\ncoach on Monday."),
+    ] + tall_story("g", 4, "School", "(Continued from Page 1,\nColumn 1)\ncoach on Monday."),
   ]
 
   expect summary(pages) == "3 articles, 0 boxes not placed, 0 removed, 0 to check"
@@ -639,8 +641,8 @@ fn Wrapped.start(self, at: Int) -> List<PageBox> {
   (text, notice) = ("  Story {at} is in the type that most of the issue is in, as\nwe", @ahead.text)
   lines = "{topics[at].upper_ascii()}\n{notice}"
   title = "{topics[(at + 1) % topics.size]} news"
-  if not @has_own_box { return story("a{at}", at, title, "{text}\n{lines}") }
-  story("a{at}", at, title, text) + [styled("on{at}", cell(at, 1, 402, 435), lines, bold)]
+  if not @has_own_box { return tall_story("a{at}", at, title, "{text}\n{lines}") }
+  tall_story("a{at}", at, title, text) + [styled("on{at}", cell(at, 1, 402, 435), lines, bold)]
 }
 
 fn Wrapped.end(self, at: Int) -> List<PageBox> {
@@ -686,14 +688,14 @@ test "a line in capitals stays in the text unless it's directly over the notice,
     ("BRIDGE\nboard (Continued on page 2)", "BRIDGE board"),
   )
 
-  front = story("a", 0, "Bridge to close", "{bridge_text}\n  Ask the\n{last_lines}")
+  front = tall_story("a", 0, "Bridge to close", "{bridge_text}\n  Ask the\n{last_lines}")
   expect edition_of([front, bridge_rest]).articles[0].body[1..].map(block => block.text)
     == ["Ask the {shown}", "The voters will meet in April."]
 }
 
 test "a cue line counts if its continuation is in no story, and the story is then incomplete" {
-  front = story("a", 0, "Council to meet", "{bridge_text}\nBRIDGE\nContinued on page 2")
-  rest = ending("y", 3, "COUNCIL", "  She gave no reason.") + [
+  front = tall_story("a", 0, "Council to meet", "{bridge_text}\nBRIDGE\nContinued on page 2")
+  rest = continuation("COUNCIL", "  She gave no reason.", "y", 3) + [
     headline("j", cell(0, 1, 100, 130)),
     headline("k", cell(1, 1, 100, 130)),
     body("x", cell(0, 2, 135, 300), "BRIDGE from page 1\n  It reopens."),
@@ -704,7 +706,7 @@ test "a cue line counts if its continuation is in no story, and the story is the
 }
 
 test "a caption with a cue line over its notice stays with its photograph" {
-  front = story("a", 0, "Span to close", bridge_text) + [
+  front = tall_story("a", 0, "Span to close", bridge_text) + [
     picture("p", cell(0, 1, 405, 500)),
     caption("c", cell(0, 1, 502, 535), "The span.\nBRIDGE\nContinued on page 2"),
   ]
@@ -714,14 +716,15 @@ test "a caption with a cue line over its notice stays with its photograph" {
 }
 
 test "a short notice has its cue line in text that the editor places" {
-  front = story("a", 0, "Span to close", bridge_text)
+  front = tall_story("a", 0, "Span to close", bridge_text)
     + [body("b", cell(3, 1, 600, 700), "  It is old.\nBRIDGE\nSee Page 2")]
   expect decide([front, bridge_rest], "place b a").articles[0].body[1..].map(block => block.text)
     == ["It is old.", "The voters will meet in April."]
 }
 
 test "a story's words about a column aren't part of its continued-from notice" {
-  front = story("a", 0, "Span to close", "  The sum is in\nSee BRIDGE, page 2")
-  rest = story("x", 0, "Bridge", "{each("Continued from page 1", "(From page 1)")}\ncolumn two.")
+  front = tall_story("a", 0, "Span to close", "  The sum is in\nSee BRIDGE, page 2")
+  rest =
+    tall_story("x", 0, "Bridge", "{each("Continued from page 1", "(From page 1)")}\ncolumn two.")
   expect edition_of([front, rest]).articles[0].body[0].text == "The sum is in column two."
 }

@@ -1,5 +1,6 @@
-import ./decided { refusal, story }
+import ./decided { refusal }
 import ./layouts { body, cell, issue_of }
+import ./samples { story }
 
 fn issue_with(ids: [Str]) -> Issue { issue_of([ids.map(id => body(id, cell(0, 1, 100, 200)))]) }
 

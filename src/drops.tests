@@ -1,9 +1,7 @@
-import ./decided {
-  bold_line, bridge_text, continuation, decide, decided_outline, figure, library_text, quoted_story,
-  story,
-}
-import ./layouts { body, cell, headline, warnings_of }
+import ./decided { decide, decided_outline }
+import ./layouts { body, bold_line, cell, headline, warnings_of }
 import ./report
+import ./samples { bridge_text, continuation, figure, library_text, quoted_story, story }
 
 test "a dropped headline takes its article along, and a quote that's no longer repeated is kept" {
   pages = [

@@ -2,10 +2,9 @@ import random
 import unicode
 import ./export { PageBox, Style }
 import ./geometry { Area }
-import ./jumbles { Thrown, boxes_for, throw_all }
+import ./jumbles { Thrown, boxes_for, expect_removed_quotes_are_repeated, throw_all }
 import ./layouts {
-  body, body_type, caption, cell, edition_of, frame, headline, outline, picture, styled,
-  warnings_of,
+  body, body_type, cell, edition_of, frame, headline, outline, reason_for, styled, warnings_of,
 }
 import ./report
 
@@ -73,10 +72,6 @@ test "whatever the layout, each box and its words are in just one place" (thrown
   }
 }
 
-fn reason_for(edition: Edition, id: Str) -> Reason? {
-  edition.unplaced.first_where(entry => entry.id == id)?.reason
-}
-
 test "whatever is around it, a caption and its title stay with their photograph" (
   thrown: List<Thrown>,
 ) {
@@ -109,16 +104,7 @@ test "whatever the layout, the report points out each quote that's kept" (thrown
 test "whatever the layout, a quote is only removed if an article has its words" (
   thrown: List<Thrown>,
 ) {
-  edition = edition_of(throw_all(thrown))
-  for entry in edition.unplaced {
-    // A speaker's name goes with the quote that it's under.
-    if entry.reason is not :repeated_quote or not entry.text.starts_with("“") { continue }
-    words = entry.text.trim_prefix("“").trim_suffix(".”").lower_ascii()
-    expect edition.articles.any(article => {
-      article.pages.has(entry.page)
-        and article.body.any(block => block.text.lower_ascii().contains(words))
-    })
-  }
+  expect_removed_quotes_are_repeated(edition_of(throw_all(thrown)))
 }
 
 // The report lists its boxes in the export's order, so that's the one thing that may differ.

@@ -1,7 +1,5 @@
-import ./export { PageBox, Style }
-import ./layouts { body, cell, edition_of, headline, outline, styled }
-
-const bold = Style { font: "Helvetica", size: 9.0, is_bold: true }
+import ./export { PageBox }
+import ./layouts { body, bold, cell, edition_of, headline, outline, styled }
 
 test "a kicker, a deck and a byline go with their headline" {
   edition = edition_of([

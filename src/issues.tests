@@ -1,12 +1,12 @@
 // Runs the command on small issues in which several rules meet.
 import json
 import server/scenarios { CommandResult, read_file, run_command, write_file }
-import ./export { Issue, Page, PageBox, Style }
+import ./export { Issue, Page, PageBox }
 import ./geometry { Area }
-import ./layouts { body, caption, cell, frame, headline, issue_of, picture, styled }
+import ./layouts {
+  body, caption, cell, frame, headline, issue_of, picture, quote_type, small, styled,
+}
 import ./tool { command, export_of, with_tool, written }
-
-const small = Style { font: "Helvetica", size: 8.0 }
 
 // Its pages are 630 by 900.
 fn with_issue(pages: [List<PageBox>], scene: fn(), labels: [Str] = ["1", "2"]) {
@@ -119,7 +119,7 @@ test "what isn't news is removed, and a photograph between two stories is report
     body("b", cell(0, 2, 385, 485), "  The work will take six weeks."),
     body("blank", cell(2, 1, 600, 650), ""),
     body("spare", Area(700.0, 100.0, 140.0, 50.0), "  This was cut."),
-    styled("folio", cell(0, 1, 870, 880), "Page 1", small),
+    small("folio", cell(0, 1, 870, 880), "Page 1"),
   ]
 
   with_issue([page], () => {
@@ -142,7 +142,7 @@ test "news brings back a page that has a label by its border" with scenarios {
     headline("h", cell(0, 2, 100, 122), "School hires a principal", 18.0),
     body("a", cell(0, 1, 126, 226), text),
     picture("p", cell(2, 2, 670, 820)),
-    styled("m", cell(2, 2, 824, 832), "Advertisement", small),
+    small("m", cell(2, 2, 824, 832), "Advertisement"),
   ]
 
   with_issue([page], () => {
@@ -180,11 +180,10 @@ test "a picture that's in the folder is copied, and those that aren't are listed
 }
 
 test "a headline in single marks that its story doesn't repeat opens an article" with scenarios {
-  italic = Style { font: "Helvetica", size: 14.0, is_italic: true }
   page: List<PageBox> = [
     headline("h", cell(0, 1, 100, 122), "Bridge to close", 18.0),
     body("a", cell(0, 1, 126, 226), "  The council will close it in May."),
-    styled("q", cell(0, 1, 236, 272), "‘We will rebuild’", italic),
+    styled("q", cell(0, 1, 236, 272), "‘We will rebuild’", quote_type),
     body("b", cell(0, 1, 276, 376), "  The Cruz barn burned on Sunday."),
   ]
 

@@ -1,10 +1,8 @@
-import ./decided {
-  bold_line, bridge_text, continuation, decide, decided_outline, figure, library_text, more_text,
-  refusal, story,
-}
+import ./decided { decide, decided_outline, refusal }
 import ./export { PageBox }
-import ./layouts { body, cell, edition_of, warnings_of }
+import ./layouts { body, bold_line, cell, edition_of, warnings_of }
 import ./report
+import ./samples { bridge_text, continuation, figure, library_text, more_text, story }
 
 // Either story on the first page could end with `j` or with `k`.
 fn two_doubtful_stories() -> List<List<PageBox>> {

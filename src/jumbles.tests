@@ -1,4 +1,5 @@
 // Helpers that throw boxes at a few places on two pages, so that they often touch, tie and overlap.
+import ./edition { Edition }
 import ./export { PageBox }
 import ./layouts { body, caption, cell, frame, headline, picture }
 
@@ -93,4 +94,17 @@ pub fn throw_all(thrown: [Thrown]) -> List<List<PageBox>> {
   }
 
   pages
+}
+
+// Each thrown quote that was removed has its words in an article on its page.
+pub fn expect_removed_quotes_are_repeated(edition: Edition) {
+  for entry in edition.unplaced {
+    // A speaker's name goes with the quote that it's under.
+    if entry.reason is not :repeated_quote or not entry.text.starts_with("“") { continue }
+    words = entry.text.trim_prefix("“").trim_suffix(".”").lower_ascii()
+    expect edition.articles.any(article => {
+      article.pages.has(entry.page)
+        and article.body.any(block => block.text.lower_ascii().contains(words))
+    })
+  }
 }

@@ -3,10 +3,14 @@ import ./article { Article }
 import ./edition { Edition, assemble }
 import ./export { Issue, Page, PageBox, Style }
 import ./geometry { Area }
+import ./ledger { Reason }
 import ./report
 import ./words { WordList }
 
 pub const body_type = Style { font: "Times", size: 9.0 }
+pub const bold = Style { font: "Helvetica", size: 9.0, is_bold: true }
+pub const quote_type = Style { font: "Helvetica", size: 14.0, is_italic: true }
+pub const some_text = "The words of a story, which are set in body type."
 
 // The area that starts at `column` and spans `span` of them.
 pub fn cell(column: Int, span: Int, top: Int, bottom: Int) -> Area {
@@ -17,11 +21,7 @@ pub fn styled(id: Str, area: Area, text: Str, style: Style) -> PageBox {
   PageBox { id, page: 0, area, text, style }
 }
 
-pub fn body(
-  id: Str,
-  area: Area,
-  text: Str = "The words of a story, which are set in body type.",
-) -> PageBox {
+pub fn body(id: Str, area: Area, text: Str = some_text) -> PageBox {
   styled(id, area, text, body_type)
 }
 
@@ -31,6 +31,14 @@ pub fn headline(id: Str, area: Area, text: Str = "News", size: F64 = 24.0) -> Pa
 
 pub fn light_headline(id: Str, area: Area, text: Str, size: F64) -> PageBox {
   styled(id, area, text, Style { font: "Helvetica", size })
+}
+
+pub fn bold_line(id: Str, column: Int, top: Int, text: Str) -> PageBox {
+  styled(id, cell(column, 1, top, top + 11), text, bold)
+}
+
+pub fn small(id: Str, area: Area, text: Str) -> PageBox {
+  styled(id, area, text, Style { font: "Helvetica", size: 8.0 })
 }
 
 pub fn caption(id: Str, area: Area, text: Str = "A caption.") -> PageBox {
@@ -65,6 +73,11 @@ pub fn outline_of(edition: Edition) -> List<Text> {
 }
 
 pub fn outline(pages: [List<PageBox>]) -> List<Text> { outline_of(edition_of(pages)) }
+
+// It's none if the box is in an article.
+pub fn reason_for(edition: Edition, id: Str) -> Reason? {
+  edition.unplaced.first_where(entry => entry.id == id)?.reason
+}
 
 // The line that the command prints.
 pub fn summary(pages: [List<PageBox>]) -> Text { report.summary(edition_of(pages)) }

@@ -1,10 +1,10 @@
-import ./decided {
-  bold_line, bridge_text, continuation, decide, decided_outline, figure, library_text, more_text,
-  pull_quote, refusal, story,
-}
+import ./decided { decide, decided_outline, refusal }
 import ./export { PageBox }
-import ./layouts { body, caption, cell, edition_of, frame, headline, outline, picture, warnings_of }
+import ./layouts {
+  body, bold_line, caption, cell, edition_of, frame, headline, outline, picture, warnings_of,
+}
 import ./report
+import ./samples { bridge_text, continuation, figure, library_text, more_text, pull_quote, story }
 
 fn briefs(title: Str = "Around town") -> List<PageBox> {
   [

@@ -1,11 +1,9 @@
 import ./article { Figure }
-import ./decided {
-  bold_line, bridge_text, continuation, decide, decided_outline, figure, library_text, more_text,
-  quoted_story, refusal, story,
-}
+import ./decided { decide, decided_outline, refusal }
 import ./export { PageBox }
-import ./layouts { body, caption, cell, edition_of, headline, picture, warnings_of }
+import ./layouts { body, bold_line, caption, cell, edition_of, headline, picture, warnings_of }
 import ./report
+import ./samples { bridge_text, continuation, figure, library_text, more_text, quoted_story, story }
 
 test "a lone photograph is published, and listed by its page and position" {
   pages = [

@@ -4,9 +4,8 @@ import ./article { Article }
 import ./decided { decide }
 import ./edition { Edition }
 import ./export { PageBox }
-import ./jumbles { Thrown, boxes_for, throw_all }
-import ./layouts { body, cell, edition_of, headline }
-import ./ledger { Reason }
+import ./jumbles { Thrown, boxes_for, expect_removed_quotes_are_repeated, throw_all }
+import ./layouts { body, cell, edition_of, headline, reason_for }
 
 type Word = headline | news | publish | place | join | drop
 data Drawn { word: Word, box: u8, other: u8 }
@@ -55,10 +54,6 @@ fn accepted(pages: [List<PageBox>], drawn: [Drawn]) -> List<Wish> {
 
 fn article_of(edition: Edition, id: Str) -> Article? {
   edition.articles.first_where(article => article.boxes.any(each => each == id))
-}
-
-fn reason_for(edition: Edition, id: Str) -> Reason? {
-  edition.unplaced.first_where(entry => entry.id == id)?.reason
 }
 
 // A repeated quote is in its article's story, but isn't published.
@@ -142,15 +137,7 @@ test "whatever is decided, a quote is only removed as repeated if an article has
 ) {
   set_time_limit(120s)
   pages = pages_of(thrown)
-  edition = decide(pages, file_of(accepted(pages, drawn)))
-  for entry in edition.unplaced {
-    if entry.reason is not :repeated_quote or not entry.text.starts_with("“") { continue }
-    words = entry.text.trim_prefix("“").trim_suffix(".”").lower_ascii()
-    expect edition.articles.any(article => {
-      article.pages.has(entry.page)
-        and article.body.any(block => block.text.lower_ascii().contains(words))
-    })
-  }
+  expect_removed_quotes_are_repeated(decide(pages, file_of(accepted(pages, drawn))))
 }
 
 // The pairs of boxes, on different pages, that are in one article. Quotes and their signatures come

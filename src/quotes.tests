@@ -1,7 +1,8 @@
 import ./export { PageBox, Style }
 import ./geometry { Area }
 import ./layouts {
-  body, caption, cell, edition_of, headline, light_headline, outline, picture, styled, summary,
+  body, caption, cell, edition_of, headline, light_headline, outline, picture, quote_type, styled,
+  summary,
 }
 import ./report
 
@@ -246,8 +247,6 @@ test "whatever its headline says, a story is one article and has no part of anot
   }
 }
 
-const italic_14 = Style { font: "Helvetica", size: 14.0, is_italic: true }
-
 test "a repeated quote in single marks is removed from the top of its story's second column" {
   quote = each("‘We cannot wait for another winter.’", "'We cannot wait for another winter.'")
   page: List<PageBox> = [
@@ -257,7 +256,7 @@ test "a repeated quote in single marks is removed from the top of its story's se
       cell(0, 1, 126, 226),
       "  The board met on Monday.\n  “We cannot wait for another\nwinter,” Lee said.",
     ),
-    styled("q", cell(1, 1, 126, 176), quote, italic_14),
+    styled("q", cell(1, 1, 126, 176), quote, quote_type),
     body("b", cell(1, 1, 182, 226), "  The town will pay for it."),
   ]
 
@@ -331,7 +330,7 @@ test "a headline in single marks stays one if its story doesn't repeat it, or on
     ("‘Annie’ opens Friday", "  It is a play.\n  “Annie” opens Friday at school."),
   )
 
-  expect outline([story_around([styled("t", cell(0, 1, 310, 375), title, italic_14)], text)])
+  expect outline([story_around([styled("t", cell(0, 1, 310, 375), title, quote_type)], text)])
     == ["h a", "t b"]
 }
 
@@ -340,7 +339,7 @@ test "so does one under a photograph, whose text would have no headline without 
     [
       picture("p", cell(0, 1, 100, 200)),
       caption("c", cell(0, 1, 202, 212)),
-      styled("t", cell(0, 1, 216, 246), "‘We will rebuild.’", italic_14),
+      styled("t", cell(0, 1, 216, 246), "‘We will rebuild.’", quote_type),
       body("a", cell(0, 1, 250, 400), "  The barn burned.\n  “We will rebuild,” Cruz said."),
     ],
   ]) == ["p c t a"]
@@ -356,7 +355,7 @@ test "atop a column, single marks only remove what the story repeats, even in th
     [
       headline("h", cell(0, 2, 100, 122), "Library adds hours", 18.0),
       body("a", cell(0, 1, 126, 226)),
-      styled("q", cell(1, 1, 126, 176), "‘We cannot wait’", italic_14),
+      styled("q", cell(1, 1, 126, 176), "‘We cannot wait’", quote_type),
       body("b", cell(1, 1, 182, 226), text),
     ],
   ]).join("|") == expected

@@ -1,9 +1,9 @@
 import ./edition { assemble }
-import ./export { PageBox, Style }
-import ./layouts { body, caption, cell, edition_of, headline, issue_of, outline, picture, styled }
+import ./export { PageBox }
+import ./layouts {
+  body, bold, caption, cell, edition_of, headline, issue_of, outline, picture, styled,
+}
 import ./words { WordList }
-
-const bold = Style { font: "Helvetica", size: 9.0, is_bold: true }
 
 const bridge_ending: List<PageBox> = [
   headline("j", cell(0, 1, 100, 130), "BRIDGE"),
