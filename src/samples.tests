@@ -12,6 +12,9 @@ pub const library_text =
 
 pub const more_text = "  There will be more to tell in next\nweek’s paper, after the council has\nmet again on Monday night."
 
+// A word for each of several drawn stories.
+pub const topics: List<Text> = ["Bridge", "Library", "Harvest"]
+
 // `text_top` is how far the text starts below the top of the headline.
 pub table Heading | size: F64 | height: F64 | text_top: F64 {
   large           | 24.0      | 30.0        | 35.0

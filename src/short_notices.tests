@@ -1,8 +1,9 @@
 import ./edition { assemble }
 import ./export { PageBox }
 import ./layouts {
-  body, bold, caption, cell, edition_of, headline, issue_of, outline, picture, styled,
+  body, bold, caption, cell, edition_of, headline, issue_of, outline, picture, styled, summary,
 }
+import ./samples { continuation }
 import ./words { WordList }
 
 const bridge_ending: List<PageBox> = [
@@ -16,6 +17,60 @@ const bridge_ending: List<PageBox> = [
 
 fn bridge_story(text: Str) -> List<PageBox> {
   [headline("h", cell(0, 1, 100, 130), "Bridge to close"), body("a", cell(0, 1, 135, 300), text)]
+}
+
+test "short notices are followed, and aren't shown" {
+  pages: List<List<PageBox>> = [
+    [
+      headline("bridge-head", cell(0, 1, 120, 142), "Bridge to close", 18.0),
+      body(
+        "bridge-1",
+        cell(0, 1, 146, 179),
+        "  The bridge will close in April,\nand the repairs will need the\napproval of",
+      ),
+      styled("bridge-on", cell(0, 1, 182, 193), "BRIDGE, Page 2", bold),
+      headline("levy-head", cell(2, 1, 120, 142), "Levy passes", 18.0),
+      body(
+        "levy-1",
+        cell(2, 1, 146, 179),
+        "  The school levy passed by nine\nvotes on Tuesday, and it will pay\nfor a new",
+      ),
+      styled("levy-on", cell(2, 1, 182, 193), "See Page 3", bold),
+    ],
+    continuation("BRIDGE", "voters at a special meeting.", "bridge-2"),
+    continuation("Levy", "roof on the gymnasium.", "levy-2"),
+  ]
+
+  expect summary(pages) == "2 articles, 0 boxes not placed, 0 removed, 0 to check"
+  articles = edition_of(pages).articles
+  expect articles.map(article => article.pages) == [["1", "2"], ["1", "3"]]
+  expect articles.flat_map(article => article.body.map(block => block.text)) == [
+    "The bridge will close in April, and the repairs will need the approval of voters at a "
+      + "special meeting.",
+    "The school levy passed by nine votes on Tuesday, and it will pay for a new roof on the "
+      + "gymnasium.",
+  ]
+}
+
+test "a short notice with two candidates joins neither" {
+  pages: List<List<PageBox>> = [
+    [
+      headline("bridge-head", cell(0, 1, 120, 142), "Bridge to close", 18.0),
+      body(
+        "bridge-1",
+        cell(0, 1, 146, 190),
+        "  The bridge will close in April,\nand the repairs will need the\n"
+          + "approval of the voters.\nBRIDGE, Page 2",
+      ),
+    ],
+    continuation("BRIDGE", "  They will meet on March 30.", "left")
+      + continuation("BRIDGE", "  The card club meets at noon.", "right", 2),
+  ]
+
+  edition = edition_of(pages)
+  expect edition.articles[0].missing_page == "2"
+  expect edition.unplaced.all(entry => entry.reason is :ambiguous_continuation)
+  expect summary(pages) == "1 article, 6 boxes not placed, 0 removed, 1 to check"
 }
 
 test "a short line isn't joined to a headline with no continued-from notice" {
