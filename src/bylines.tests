@@ -27,7 +27,7 @@ test "columns that open like a byline keep their words" {
   ]
 }
 
-// The rest breaks a story just before words that read as a byline. `before` ends the text up to
+// Words that read as a byline, where a story is broken before them. `before` ends the text up to
 // there, and `after` is the rest of their paragraph.
 table Lookalike | before: Str          | line: Str                 | after: Str {
   agency        | "It was inspected"   | "by the State Highway"    | "Department in March."
@@ -156,7 +156,7 @@ test "a small by heads a story, over its first column or centered over them all"
   expect bylines_of([headline("h", cell(0, 3, 100, 122)), line] + columns) == [["by Ann Lee"]]
 }
 
-test "and still shows that a headline isn't a pull quote" {
+test "a byline with a small by shows that the large type over it isn't a pull quote" {
   page = story("a", 0, "One") + [
     headline("t", cell(0, 1, 230, 260), "“We can’t wait.”", 18.0),
     body("b", cell(0, 1, 264, 300), "by Jo Cruz\nSo she said."),

@@ -276,7 +276,7 @@ test "a caption that ends in a notice stays with its picture, and the notice is 
     == [([Figure { pictures: ["p.jpg"], caption: "Geese pass." }], ["1", "2"])]
 }
 
-test "so does one whose last line ends in a notice, even with no period" {
+test "a caption whose last line ends in a notice stays with its picture, even with no period" {
   text = each("Geese pass.", "Geese over the pond", "Signs of spring\nat Mill Pond")
   edition = edition_of([
     [
@@ -291,7 +291,7 @@ test "so does one whose last line ends in a notice, even with no period" {
     == [([Figure { pictures: ["p.jpg"], caption: text.replace("\n", " ") }], ["1", "2"])]
 }
 
-// The rest draws what a caption and its credit say, and how they're set.
+// What a caption says, in the two parts that it may be set in.
 table Wording | first: Str            | rest: Str {
   sentence    | "Geese pass over the" | "pond at dawn."
   name        | "Geese pass over"     | "Mill Pond."
@@ -397,7 +397,7 @@ test "body type across a wide picture is its caption, though it doesn't end as a
   expect decided_outline(pages, "drop p") == ["h a", "p: dropped", "c: dropped"]
 }
 
-// The rest draws how that box ends, and what's under it in the first column.
+// How a box of body type across a wide picture ends.
 table LastWords | text: Str                               | is_sentence: Bool {
   period        | "Geese land on the pond."               | true
   question      | "Is it spring?"                         | true

@@ -136,7 +136,7 @@ test "a story doesn't get the ending of a column that has no headline" {
   ])[0] == "A a"
 }
 
-test "nor another story's, because its own couldn't be placed" {
+test "a story doesn't get another's ending because its own couldn't be placed" {
   expect outline([
     tall_story("a", 0, "Span to close", "  The span will\nSee BRIDGE, page 2"),
     tall_story("y", 3, "Bridge", "  The card club met.") + [
@@ -147,7 +147,7 @@ test "nor another story's, because its own couldn't be placed" {
   ])[..2] == ["A a", "Y y"]
 }
 
-test "nor because the headline over its own gives a time" {
+test "a story doesn't get another's ending because the headline over its own gives a time" {
   front = tall_story("a", 0, "Span to close", "  The span will\nSee BRIDGE, page 2")
   own = tall_story("x", 0, "Bridge hearing is at 7:30", "From page 1\nclose in May.")
   expect outline([front, own + tall_story("y", 1, "Bridge club", "From page 1\nmet.")])[0] == "A a"

@@ -120,7 +120,7 @@ test "the order of the boxes changes nothing" (thrown: List<Thrown>, seed: u64) 
   expect is_same_edition(edition_of(pages), edition)
 }
 
-test "nor does it where they tie" {
+test "the order of boxes that tie changes nothing" {
   top = headline("h", cell(0, 1, 100, 130))
   column = cell(0, 1, 135, 300)
   boxes: List<PageBox> = each(

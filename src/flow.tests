@@ -94,8 +94,8 @@ test "only spacing and the hyphens of listed words change" (boxes: List<List<Scr
   expect after.replace("coun-cil", "council") == before.replace("coun-cil", "council")
 }
 
-// The rest typesets drawn words, and expects them back exactly, with their spacing. Each word is in
-// two halves, which its writer may have hyphenated. `listed` is what the list has of it.
+// Words to typeset. Each is in two halves, which its writer may have hyphenated. `listed` is what
+// the list has of it.
 type Listed = this_spelling | both | neither
 
 table Written  | left: Str | mark: Str | right: Str | listed: Listed {

@@ -40,7 +40,7 @@ test "joining one of two doubtful stories doesn't settle the other" {
   expect decided_outline(pages, "join b j\n{line}") == ["A a kf k", "B b jf j"]
 }
 
-test "the other joins at both ends are undone" {
+test "a join undoes the other joins at both of its ends" {
   expect decided_outline(two_joined_stories(), "join a y")
     == ["A a Y y", "B b", "X: stray_continuation", "x: stray_continuation"]
   expect decide(two_joined_stories(), "join a y").articles.map(warnings_of)

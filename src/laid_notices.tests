@@ -21,7 +21,7 @@ test "a notice that's laid over the foot of its column is followed" {
   expect edition_of(pages).articles[0].pages == ["1", "2"]
 }
 
-test "so is a short one, and a story is marked if such a notice leads nowhere" {
+test "a short notice over a column's foot is followed, and one that leads nowhere marks its story" {
   pages: List<List<PageBox>> = [
     tall_story("a", 0, "Bridge to close", bridge_text)
       + tall_story("b", 2, "Library adds hours", "  The library will stay open late.")
@@ -120,7 +120,7 @@ test "a notice that's laid over two stories' columns is reported, and neither ge
   expect edition.unplaced.any(entry => entry.id == "on" and entry.reason is :several_stories)
 }
 
-test "such a short notice is a rival to another short one, but not to a full one" {
+test "a short notice over two stories' columns is a rival to a short one, but not to a full one" {
   (last_line, pages) = each(("BRIDGE, Page 2", "1"), ("See BRIDGE, page 2", "1 2"))
   front = tall_story("a", 0, "One", bridge_text)
     + tall_story("b", 1, "Two", bridge_text)

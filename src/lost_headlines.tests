@@ -26,14 +26,14 @@ test "a quote that the story repeats past the first paragraph, or above, is stil
   expect outline([column(over, closing, under)]) == ["h a b", "q: repeated_quote"]
 }
 
-test "so is one that only its continuation repeats" {
+test "a quote that only its story's continuation repeats is removed" {
   expect outline([
     column(opening, closing, "  It voted.\nSee BRIDGE, page 2"),
     [body("c", cell(0, 1, 100, 300), "BRIDGE, from page 1\n  {closing}")],
   ]) == ["h a b c", "q: repeated_quote"]
 }
 
-test "so is one that's only repeated by text that the editor joins or places" {
+test "a quote that's only repeated by text that the editor joins or places is removed" {
   page = column(opening, closing, "  It voted.") + [body("c", cell(3, 1, 600, 700), "  {closing}")]
   expect outline([page]) == ["h a", "q b", "c: no_headline"]
   expect decided_outline([page], each("join b c", "place c b")) == ["h a b c", "q: repeated_quote"]
@@ -46,7 +46,7 @@ test "a quote doesn't become a headline when the text that repeats it is taken a
   expect decided_outline([page], "drop c") == ["h q a b", "c: dropped"]
 }
 
-test "a story that such a headline opens can be joined to the one over it" {
+test "a story whose headline was first taken for a quote can be joined to the one over it" {
   expect decided_outline([column(opening, closing, "  It voted.")], "join a b") == ["h a q b"]
 }
 
@@ -56,7 +56,7 @@ test "a headline isn't a quote because another story repeats it" {
     == ["h a", "o c", "q b"]
 }
 
-test "nor because its story has its words here and there" {
+test "a headline isn't a quote because its story has its words here and there" {
   large = each("“Annie” opens Friday at school", "The school opens “Annie” on Friday at six")
   under = "  Tickets are few.\n  The school opens on Friday, and “Annie” is at six."
   expect outline([column(opening, large, under)]) == ["h a", "q b"]

@@ -206,7 +206,7 @@ test "a short notice in text from no story is followed from the story that it's 
   })
 }
 
-test "but it stays text if a full notice has that ending" {
+test "a short notice in moved text stays text if a full notice has its ending" {
   pages = [
     story("a", 0, "One")
       + story("b", 1, "Two", "{library_text}\nSee BRIDGE, page 2")

@@ -142,7 +142,7 @@ test "the words before a notice in parentheses are its cue if they're in capital
   expect parting("It fell.\n■ (Continued on page 2)") == "It fell.|2 []"
 }
 
-test "any other words before it stay as they were printed" {
+test "words before a notice in parentheses that aren't its cue stay as they were printed" {
   words = each(
     "It fell.\nFire",
     "It fell.\n  The coun-",
@@ -159,7 +159,7 @@ test "what's left of a continuation's box isn't a box by itself" {
   expect parting("Continued from page 2\nAnn Lee (Continued on page 2)") == "Ann Lee|2 []"
 }
 
-test "no other notice may share a line with the text" {
+test "only a continued-on notice in parentheses may share a line with the text" {
   text = "It fell on\nthe town " + each(
     "(See BRIDGE, page 2)",
     "(Continues on page 2)",

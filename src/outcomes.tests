@@ -94,7 +94,7 @@ test "a run that succeeds has carried out every decision" (
   }
 }
 
-test "their order changes nothing, and nor does repeating them" (
+test "neither the order of the decisions nor repeating them changes anything" (
   thrown: List<Thrown>,
   drawn: List<Drawn>,
   seed: u64,

@@ -171,7 +171,7 @@ test "a file that the editor has changed stops the run, until it's taken away" w
   })
 }
 
-test "so does one that the editor added where the run has to write" with scenarios {
+test "a file that the editor added where the run has to write stops the run" with scenarios {
   path = each(geese_page, "{geese_page}/notes.txt", "pictures", "pictures/geese.jpg")
   with_tool(bridge_files, () => {
     expect again(plain).exit_code == 0
@@ -387,7 +387,7 @@ test "a dropped picture isn't removed from the folder that's named as the source
   })
 }
 
-// The rest draws runs whose source may be the site's own copies, under any name.
+// A run's source of pictures, which may be the site's own copies under any name.
 table Source | spelled: Text              | folder: Text {
   scans      | "scans"                    | "scans"
   copies     | "site/pictures"            | "site/pictures"

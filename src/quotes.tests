@@ -164,8 +164,6 @@ test "a long quote is listed by its opening words" {
   expect warning.text.ends_with(`: "“We can wait, and wait, and wait, until the river has carri…"`)
 }
 
-// The rest stacks drawn stories in a column. None has a byline, so only its headline parts it from
-// the one above.
 table Opening | text: Str {
   plain       | "Crowd is due"
   title       | "“Arsenic and Old Lace” opens"
@@ -185,6 +183,8 @@ table Ending | text: Str {
 type UnderHeadline = text | deck | photograph
 type PullQuote = absent | repeated | unrepeated
 
+// One of the stories in a column. None has a byline, so only its headline parts it from the one
+// above.
 data Stacked {
   opening: Opening,
   ending: Ending,
@@ -264,7 +264,7 @@ test "a repeated quote in single marks is removed from the top of its story's se
   expect summary([page]) == "1 article, 0 boxes not placed, 1 removed, 0 to check"
 }
 
-// The rest draws a quote that its story repeats, and sets it in each kind of mark.
+// A quote that its story repeats. The angle brackets stand for either kind of mark.
 table Excerpt | text: Str {
   sentence    | "<We cannot wait for another winter.>"
   fragment    | "<We cannot wait>"
@@ -334,7 +334,7 @@ test "a headline in single marks stays one if its story doesn't repeat it, or on
     == ["h a", "t b"]
 }
 
-test "so does one under a photograph, whose text would have no headline without it" {
+test "a headline in single marks under a photograph stays one, if its text would have no other" {
   expect outline([
     [
       picture("p", cell(0, 1, 100, 200)),

@@ -48,7 +48,7 @@ test "a quote that says anything else isn't repeated" {
   expect not repeats(story, quote)
 }
 
-test "nor is one that gives the words to another speaker" {
+test "a quote that gives the words to another speaker isn't repeated" {
   story = each(
     "“I will resign,” Lee said of the vote, but Cruz would not.",
     "“I will resign,” Lee said. Cruz would not.",
@@ -61,7 +61,7 @@ test "nor is one that gives the words to another speaker" {
   expect not repeats(story, "“I will resign,” Cruz said.")
 }
 
-test "such a quote stays in its article" {
+test "a quote that differs from its story stays in its article" {
   expect outline([
     [
       headline("h", cell(0, 1, 100, 130)),
@@ -72,9 +72,8 @@ test "such a quote stays in its article" {
   ]) == ["h q a b"]
 }
 
-// The rest draws a story and a quote from words that look alike, and breaks their lines
-// differently. `broken` is how a word is printed over two lines. The list settles all of those that
-// differ.
+// Words that look alike, for a story and its quote. `broken` is how one is printed over two lines.
+// The list settles all of those that differ.
 table Term  | text: Str   | broken: Str {
   resign    | "resign"    | "re\u{ad}\nsign"
   re_sign   | "re-sign"   | "re-\nsign"
@@ -229,7 +228,7 @@ test "a quote that's signed by somebody who isn't in its article is kept, and li
     == [["{quote} — Tom Cruz"], [], ["{quote} — Jo Park"]]
 }
 
-// The rest draws who signs a quote, and whom its article mentions. `key` is the word that counts.
+// Who signs a quote. `key` is the word that counts.
 table Signature | text: Str                         | key: Str {
   surname       | "Lee"                             | "lee"
   capitals      | "ANN LEE"                         | "lee"

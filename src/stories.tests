@@ -238,7 +238,7 @@ test "a notice keeps its jump headline if the text on its left starts on a lower
   ]).join("|") == expected
 }
 
-test "and if that text has a headline of its own" {
+test "a notice keeps its jump headline if the text on its left has a headline of its own" {
   expect gathered([
     headline("j", cell(0, 2, 100, 130)),
     headline("h", cell(0, 1, 160, 175)),
