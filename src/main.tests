@@ -67,7 +67,21 @@ test "the sample gives the report that README.md shows" with scenarios {
     write_file("issue.json", sample_issue)
     write_file("words.txt", sample_words)
     expect run_command(command).stdout == "2 articles, 2 boxes not placed, 6 removed, 2 to check\n"
-    expect written("report.txt").contains(`"Science fair draws 60": incomplete`)
+    expect written("report.txt").starts_with("""
+      The Millbrook Courier, March 12, 1987
+
+      Boxes that could not be placed (2)
+        page 2, box geese-photo: photograph, or its caption, with no story: picture geese.svg
+        page 2, box geese-caption: photograph, or its caption, with no story: "The first geese of spring pass over Miller’s Pond."
+
+      To check in the articles (2)
+        page 1, "Science fair draws 60": incomplete: no continuation fits its notice for page 3 (box fair-1)
+        page 1, "Science fair draws 60": the word list doesn't settle the hyphen in "Kowal-czyk" (box fair-head)
+
+      Boxes removed on purpose (6)
+        page 1, box nameplate: nameplate, folio or section name: "The Millbrook Courier"
+      """)
+
     expect written("01-council-votes-to-close-span.html")
       .contains("must be borrowed, and that needs the approval of voters at a special meeting")
   })
