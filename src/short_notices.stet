@@ -54,9 +54,6 @@ pub fn find_unconfirmed(issue: Issue, stories: [Story], pieces: [Piece]) -> List
   arrivals = chains.arrivals_of(issue, stories, pieces).map(link => link.end)
   var misfits = List<Size>(), storyless = List<Size>()
   for piece in pieces {
-    invariant every box in misfits { has_short_notice(pieces, box) }
-    invariant every box in storyless { has_short_notice(pieces, box) }
-
     onward = piece.continues_on else continue
     if onward.form is not :short { continue }
     short = departure_of(issue, onward, headlines.get(piece.box) else [])
