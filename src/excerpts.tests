@@ -1,5 +1,4 @@
-const speech =
-  "“We can’t wait for Mill-brook to flood,” said Ann Lee. “It is not safe to drive on it any more.”"
+import ./samples { speech }
 
 test "a quote resembles a story that has its stretches" {
   expect resembles(

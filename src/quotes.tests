@@ -5,9 +5,7 @@ import ./layouts {
   summary,
 }
 import ./report
-
-const speech =
-  "“We can’t wait for Mill-brook to flood,” said Ann Lee. “It is not safe to drive on it any more.”"
+import ./samples { speech }
 
 fn story_around(take inset: List<PageBox>, rest: Str = "The vote is on Monday.") -> List<PageBox> {
   [headline("h", cell(0, 1, 100, 130)), body("a", cell(0, 1, 135, 300), speech)]

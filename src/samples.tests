@@ -12,6 +12,9 @@ pub const library_text =
 
 pub const more_text = "  There will be more to tell in next\nweek’s paper, after the council has\nmet again on Monday night."
 
+pub const speech =
+  "“We can’t wait for Mill-brook to flood,” said Ann Lee. “It is not safe to drive on it any more.”"
+
 // A word for each of several drawn stories.
 pub const topics: List<Text> = ["Bridge", "Library", "Harvest"]
 
